@@ -1,0 +1,3 @@
+// A behavior tree runtime that shares one flat program among thousands of robots.
+
+pub module
