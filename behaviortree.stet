@@ -1,3 +1,42 @@
 // A behavior tree runtime that shares one flat program among thousands of robots.
+//
+// Build a tree with the functions below, `compile` it to a Program, and `tick` a Fleet that runs
+// it. Throughout, C is your type of condition, and A is your type of action.
 
 pub module
+
+import ./field { Field, Width, width_for }
+
+part program, compile, fleet
+
+// A behavior tree, or a branch of one.
+pub type Node<C: Plain, A: Plain> { shape: Shape<C, A> }
+
+type Shape<C: Plain, A: Plain> =
+  | action(A)
+  | check(C)
+  | invert(Node<C, A>)
+  | sequence(List<Node<C, A>>)
+  | fallback(List<Node<C, A>>)
+
+// Starts an action, and runs until the world says that it has succeeded or failed.
+pub fn action<C: Plain, A: Plain>(what: A) -> Node<C, A> { Node { shape: :action(what) } }
+
+// Succeeds if the condition holds, and otherwise fails. It's asked only when the robot reaches it,
+// so it never interrupts anything.
+pub fn check<C: Plain, A: Plain>(condition: C) -> Node<C, A> { Node { shape: :check(condition) } }
+
+// Succeeds when its child fails, and fails when it succeeds.
+pub fn invert<C: Plain, A: Plain>(take child: Node<C, A>) -> Node<C, A> {
+  Node { shape: :invert(child) }
+}
+
+// Runs its children in order, and fails as soon as one fails. With no children, it succeeds.
+pub fn sequence<C: Plain, A: Plain>(take children: List<Node<C, A>>) -> Node<C, A> {
+  Node { shape: :sequence(children) }
+}
+
+// Tries its children in order, and succeeds as soon as one succeeds. With no children, it fails.
+pub fn fallback<C: Plain, A: Plain>(take children: List<Node<C, A>>) -> Node<C, A> {
+  Node { shape: :fallback(children) }
+}

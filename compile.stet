@@ -1,0 +1,79 @@
+part of behaviortree
+
+// Flattens a tree into jump instructions, and lays out the bytes that each robot keeps.
+pub fn compile<C: Plain, A: Plain>(tree: Node<C, A>) -> Program<C, A> {
+  // A slot's width depends on the number of points, which only compiling tells.
+  narrow = compile_with(tree, 1)
+  width = width_for(u64(narrow.points.size - 1))
+  if width == 1 { narrow } else { compile_with(tree, width) }
+}
+
+fn compile_with<C: Plain, A: Plain>(tree: Node<C, A>, slot_width: Width) -> Program<C, A> {
+  root = Field { at: 0, width: slot_width }
+  var program = Program<C, A> {
+    code: [:halt],
+    points: [Point { wait: :next_tick, next: halt }],
+    start: halt,
+    root,
+    bytes_per_robot: root.end(),
+  }
+
+  scope = Scope { slot: root, on_wait: halt }
+  succeeded = program.add_point(:ended(:succeeded), halt)
+  failed = program.add_point(:ended(:failed), halt)
+  on_success = program.emit_park(succeeded, scope)
+  on_failure = program.emit_park(failed, scope)
+  entry = program.emit_node(tree, scope, Exits { on_success, on_failure })
+  program.points[succeeded].next = entry
+  program.points[failed].next = entry
+  program.start = program.emit(:resume(root, entry))
+  program
+}
+
+// What a node needs to know about the nodes around it.
+data Scope {
+  slot: Field,       // Where it keeps its point.
+  on_wait: Address,  // Where it jumps when it has to wait for a later tick.
+}
+
+// Returns the address of the node's first instruction. Code is emitted from the end of the tree to
+// its beginning, so every instruction's targets are known, and are at lower addresses than it is.
+fn Program.emit_node(edit self, node: Node<C, A>, scope: Scope, exits: Exits) -> Address {
+  match node.shape {
+    :action(what) => @emit_park(@add_point(:action(what, exits), scope.on_wait), scope)
+    :check(condition) => @emit(:test(condition, exits))
+    :invert(child) => {
+      @emit_node(child, scope, Exits { on_success: exits.on_failure, on_failure: exits.on_success })
+    }
+    :sequence(children) => {
+      var next = exits.on_success
+      for child in reverse children {
+        next = @emit_node(child, scope, Exits { ..exits, on_success: next })
+      }
+
+      next
+    }
+    :fallback(children) => {
+      var next = exits.on_failure
+      for child in reverse children {
+        next = @emit_node(child, scope, Exits { ..exits, on_failure: next })
+      }
+
+      next
+    }
+  }
+}
+
+fn Program.emit(edit self, instruction: Instruction<C>) -> Address {
+  @code.push(instruction)
+  u32(@code.size - 1)
+}
+
+fn Program.emit_park(edit self, point: PointId, scope: Scope) -> Address {
+  @emit(:park(scope.slot, point, scope.on_wait))
+}
+
+fn Program.add_point(edit self, wait: Wait<A>, next: Address) -> PointId {
+  @points.push(Point { wait, next })
+  u32(@points.size - 1)
+}

@@ -1,0 +1,44 @@
+part of behaviortree
+
+// The flat form of a tree. A robot runs instructions until it parks at a *point*, which is a place
+// where it can wait between ticks. The point's number is all that it has to remember of the
+// sequences and fallbacks around it, since those have become jumps.
+
+// A compiled tree. It holds nothing about any one robot.
+pub type Program<C: Plain, A: Plain> {
+  code: List<Instruction<C>>,
+  points: List<Point<A>>,
+  start: Address,  // Every tick that has work to do begins here.
+  root: Field,     // The slot that holds the robot's point.
+  pub readonly bytes_per_robot: Size,
+}
+
+type Address = u32  // An index into Program.code.
+type PointId = u32  // An index into Program.points.
+
+// Every program has these. Zeroed state is thus a robot that hasn't begun.
+const halt: Address = 0
+const not_begun: PointId = 0
+
+type Instruction<C: Plain> =
+  // Ends the robot's tick.
+  | halt
+  // Jumps by whether a condition holds.
+  | test(C, Exits)
+  // Stores a point in a slot, and jumps.
+  | park(Field, PointId, Address)
+  // Goes on from the point that's in a slot, or jumps to the address if it hasn't begun.
+  | resume(Field, Address)
+
+// Where to jump after something succeeds or fails.
+data Exits { on_success: Address, on_failure: Address }
+
+// `next` is where a robot that's parked here goes on, unless its action has finished.
+type Point<A: Plain> { wait: Wait<A>, next: Address }
+
+type Wait<A: Plain> =
+  | action(A, Exits)
+  | next_tick
+  | ended(Status)  // The whole tree has ended, and begins again on the next tick.
+
+inline fn Program.point_in(self, slot: Field, state: [u8]) -> PointId { u32(slot.load(state)) }
