@@ -1,0 +1,96 @@
+// Runs fleets on random trees in random worlds, beside a plain tree for each robot.
+import behaviortree { Command, Fleet, Job, Status, World, compile }
+import random
+import ./plain { Result, Turn, Walker }
+import ./random_trees { Grower, build, condition_count }
+
+// Keeps its own books of what's running, from the commands alone. So its checks hold the package to
+// the rules even where the plain tree would share a mistake.
+type Audit { turns: List<Turn>, running: List<Job<Int>> = [], polled: List<Job<Int>> = [] }
+
+Audit is World<Int, Int> {
+  fn holds(edit self, robot: Size, condition: Int) -> Bool {
+    @turns[robot].asked.push(condition)
+    @turns[robot].facts[condition]
+  }
+
+  fn poll(edit self, job: Job<Int>) -> Status {
+    @polled.push(job)
+    match @turns[job.robot].results[job.action] {
+      :running => :running
+      :succeeded => :succeeded
+      :failed => :failed
+    }
+  }
+}
+
+fn Audit.settle(edit self, commands: [Command<Int>]) {
+  // Every running job was polled once, and nothing else was.
+  expect @polled.size == @running.size and @running.all(job => @polled.has(job))
+  @polled.clear()
+  @running.retain(job => @turns[job.robot].results[job.action] == :running)
+  for command in commands {
+    match command {
+      :start(job) => {
+        expect not @running.has(job)
+        @running.push(job)
+      }
+    }
+  }
+}
+
+fn next_turn(last: Turn, pace: F64, edit rng: random.Rng) -> Turn {
+  Turn {
+    facts: last.facts.map(fact => fact != rng.chance(pace / 2.0)),
+    results: last.results.map(_ => random_result(pace, edit rng)),
+  }
+}
+
+fn random_result(pace: F64, edit rng: random.Rng) -> Result {
+  if not rng.chance(pace) { :running } else if rng.chance(0.6) { :succeeded } else { :failed }
+}
+
+fn describe(commands: [Command<Int>], robot: Size) -> List<Text> {
+  commands.filter_map(command => match command {
+    :start(job) => if job.robot == robot { "start {job.action}" } else { none }
+  })
+}
+
+fn describe_plain(turn: Turn) -> List<Text> { turn.started.map(number => "start {number}") }
+
+// Returns the fleet's bytes per robot.
+fn compare(seed: u64, tree_size: Int, robots: Size, ticks: Int) -> Size {
+  var grower = Grower(seed), rng = random.new(~seed)
+  tree = grower.grow(tree_size)
+  pace = [0.1, 0.4, 0.8][rng.below(3)]  // How often facts change and actions finish.
+  first = Turn {
+    facts: List.filled_by(condition_count, _ => rng.chance(0.5)),
+    results: List.filled(grower.action_count, Result.running),
+  }
+
+  var fleet = Fleet.new(compile(build(tree)), robots)
+  var walkers: List<Walker> = List.filled(robots, tree)
+  var audit = Audit { turns: List.filled(robots, first) }
+  for _ in 0..ticks {
+    var turns = audit.turns.map(last => next_turn(last, pace, edit rng))
+    audit.turns = turns
+    commands = fleet.tick(edit audit)
+    audit.settle(commands)
+    for robot in 0..robots {
+      status = walkers[robot].tick(edit turns[robot])
+      expect describe(commands, robot) == describe_plain(turns[robot])
+      expect fleet.status(robot).name == status.name
+      expect audit.turns[robot].asked.sorted() == turns[robot].asked.sorted()
+    }
+  }
+
+  fleet.program.bytes_per_robot
+}
+
+test "a fleet decides as the plain tree does" (seed: u64, tree_size: u8) {
+  _ = compare(seed, tree_size % 48, robots: 3, ticks: 40)
+}
+
+test "so does one whose tree is too large for one-byte slots" {
+  expect compare(u64(each(0..8)), 900, robots: 2, ticks: 150) >= 2
+}

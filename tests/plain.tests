@@ -1,0 +1,62 @@
+// The plain tree, which the package has to agree with. It's walked from the root on every tick, and
+// each node has state of its own. It's written from the rules, and uses none of the package's code.
+
+pub type Result = running | succeeded | failed
+
+// Conditions and actions are numbers, and no two actions in a tree have the same one.
+pub type Kind = action(Int) | check(Int) | invert | sequence | fallback
+
+pub data Walker {
+  kind: Kind,
+  children: List<Walker> = [],
+  is_running: Bool = false,
+  current: Size = 0,  // The child that's being run.
+}
+
+// What one robot's world says in one tick, and what the walk did there.
+pub data Turn {
+  facts: List<Bool>,
+  results: List<Result>,  // What each action would report, if it's running.
+  asked: List<Int> = [],
+  started: List<Int> = [],
+}
+
+fn Turn.ask(edit self, condition: Int) -> Bool {
+  @asked.push(condition)
+  @facts[condition]
+}
+
+pub fn Walker.tick(edit self, edit turn: Turn) -> Result {
+  if not @is_running { @current = 0 }
+  status = match @kind {
+    :action(number) => @tick_action(number, edit turn)
+    :check(condition) => if turn.ask(condition) { Result.succeeded } else { Result.failed }
+    :invert => match @children[0].tick(edit turn) {
+      :running => Result.running
+      :succeeded => Result.failed
+      :failed => Result.succeeded
+    }
+    :sequence => @tick_in_order(:succeeded, edit turn)
+    :fallback => @tick_in_order(:failed, edit turn)
+  }
+
+  @is_running = status == :running
+  status
+}
+
+fn Walker.tick_action(self, number: Int, edit turn: Turn) -> Result {
+  if @is_running { return turn.results[number] }
+  turn.started.push(number)
+  :running
+}
+
+// Goes on to the next child for as long as they end with `usual`.
+fn Walker.tick_in_order(edit self, usual: Result, edit turn: Turn) -> Result {
+  while @current < @children.size {
+    status = @children[@current].tick(edit turn)
+    if status != usual { return status }
+    @current += 1
+  }
+
+  usual
+}

@@ -1,0 +1,49 @@
+// Grows random plain trees, and builds the same trees with the package's calls.
+import behaviortree as bt
+import random
+import ./plain { Kind, Walker }
+
+// There are few conditions, so that several nodes depend on the same one.
+pub const condition_count = 5
+
+pub type Grower { rng: random.Rng, pub readonly action_count: Size = 0 }
+
+pub fn Grower.new(seed: u64) -> Grower { Grower { rng: random.new(seed) } }
+
+// Returns a tree of about `size` nodes. Its actions are numbered from left to right.
+pub fn Grower.grow(edit self, size: Int) -> Walker {
+  if size <= 1 and @rng.chance(0.9) { return Walker { kind: @leaf() } }
+  match @rng.below(5) {
+    0 => Walker { kind: :invert, children: [@grow(size - 1)] }
+    1 | 2 => Walker { kind: :sequence, children: @grow_several(size - 1) }
+    else => Walker { kind: :fallback, children: @grow_several(size - 1) }
+  }
+}
+
+fn Grower.leaf(edit self) -> Kind {
+  if @rng.chance(0.25) { return :check(@rng.below(condition_count)) }
+  @action_count += 1
+  :action(@action_count - 1)
+}
+
+fn Grower.grow_several(edit self, size: Int) -> List<Walker> {
+  var children = List<Walker>(), left = size
+  while left > 0 {
+    share = min(left, 1 + @rng.below(size / 2 + 1))
+    children.push(@grow(share))
+    left -= share
+  }
+
+  children
+}
+
+pub fn build(walker: Walker) -> bt.Node<Int, Int> {
+  children = walker.children.map(build)
+  match walker.kind {
+    :action(number) => bt.action(number)
+    :check(condition) => bt.check(condition)
+    :invert => bt.invert(children[0])
+    :sequence => bt.sequence(children)
+    :fallback => bt.fallback(children)
+  }
+}
