@@ -18,6 +18,9 @@ type Shape<C: Plain, A: Plain> =
   | invert(Node<C, A>)
   | sequence(List<Node<C, A>>)
   | fallback(List<Node<C, A>>)
+  | retry(Attempts, Node<C, A>)
+
+pub type Attempts = Int where it >= 1
 
 // Starts an action, and runs until the world says that it has succeeded or failed.
 pub fn action<C: Plain, A: Plain>(what: A) -> Node<C, A> { Node { shape: :action(what) } }
@@ -39,4 +42,10 @@ pub fn sequence<C: Plain, A: Plain>(take children: List<Node<C, A>>) -> Node<C, 
 // Tries its children in order, and succeeds as soon as one succeeds. With no children, it fails.
 pub fn fallback<C: Plain, A: Plain>(take children: List<Node<C, A>>) -> Node<C, A> {
   Node { shape: :fallback(children) }
+}
+
+// Runs its child until it succeeds, and fails once it has failed `attempts` times. Each new attempt
+// begins in the tick after the failure, so that the world has had a chance to change.
+pub fn retry<C: Plain, A: Plain>(attempts: Attempts, take child: Node<C, A>) -> Node<C, A> {
+  Node { shape: :retry(attempts, child) }
 }

@@ -18,7 +18,7 @@ fn compile_with<C: Plain, A: Plain>(tree: Node<C, A>, slot_width: Width) -> Prog
     bytes_per_robot: root.end(),
   }
 
-  scope = Scope { slot: root, on_wait: halt }
+  scope = Scope { slot: root, on_wait: halt, free: root.end() }
   succeeded = program.add_point(:ended(:succeeded), halt)
   failed = program.add_point(:ended(:failed), halt)
   on_success = program.emit_park(succeeded, scope)
@@ -34,6 +34,11 @@ fn compile_with<C: Plain, A: Plain>(tree: Node<C, A>, slot_width: Width) -> Prog
 data Scope {
   slot: Field,       // Where it keeps its point.
   on_wait: Address,  // Where it jumps when it has to wait for a later tick.
+
+  // The first byte that's not in use while the node runs. Children that run one at a time are all
+  // given the same one, which is how they share bytes. So a node must set its bytes as it's
+  // entered.
+  free: Size,
 }
 
 // Returns the address of the node's first instruction. Code is emitted from the end of the tree to
@@ -61,7 +66,34 @@ fn Program.emit_node(edit self, node: Node<C, A>, scope: Scope, exits: Exits) ->
 
       next
     }
+    :retry(attempts, child) => @emit_retry(attempts, child, scope, exits)
   }
+}
+
+fn Program.emit_retry(
+  edit self,
+  attempts: Attempts,
+  child: Node<C, A>,
+  scope: Scope,
+  exits: Exits,
+) -> Address {
+  if attempts == 1 { return @emit_node(child, scope, exits) }
+  limit = u64(attempts - 1)
+  counter = Field { at: scope.free, width: width_for(limit) }
+  inner = @reserve(counter.width, scope)
+  pause = @add_point(:next_tick, halt)
+  again = @emit_park(pause, scope)
+  on_failure = @emit(:count(counter, limit, Exits { ..exits, on_success: again }))
+  attempt = @emit_node(child, inner, Exits { ..exits, on_failure })
+  @points[pause].next = attempt
+  @emit(:clear(counter, attempt))
+}
+
+// Sets aside the scope's first free bytes, and returns the scope that's left.
+fn Program.reserve(edit self, bytes: Size, scope: Scope) -> Scope {
+  free = scope.free + bytes
+  @bytes_per_robot = max(@bytes_per_robot, free)
+  Scope { ..scope, free }
 }
 
 fn Program.emit(edit self, instruction: Instruction<C>) -> Address {

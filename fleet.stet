@@ -95,6 +95,15 @@ fn Program.run<C: Plain, A: Plain, W: World<C, A>>(
     at = match @code[at] {
       :halt => return
       :test(condition, exits) => exits.after(world.holds(robot, condition))
+      :clear(field, next) => {
+        field.store(edit state, 0)
+        next
+      }
+      :count(counter, limit, exits) => {
+        count = counter.load(state)
+        if count < limit { counter.store(edit state, count + 1) }
+        exits.after(count < limit)
+      }
       :park(slot, point, next) => {
         slot.store(edit state, point)
         next

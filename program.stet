@@ -25,6 +25,10 @@ type Instruction<C: Plain> =
   | halt
   // Jumps by whether a condition holds.
   | test(C, Exits)
+  // Sets a counter to 0, and jumps.
+  | clear(Field, Address)
+  // Adds 1 to a counter and succeeds, or fails if the counter is at its limit.
+  | count(Field, u64, Exits)
   // Stores a point in a slot, and jumps.
   | park(Field, PointId, Address)
   // Goes on from the point that's in a slot, or jumps to the address if it hasn't begun.

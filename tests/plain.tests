@@ -4,13 +4,14 @@
 pub type Result = running | succeeded | failed
 
 // Conditions and actions are numbers, and no two actions in a tree have the same one.
-pub type Kind = action(Int) | check(Int) | invert | sequence | fallback
+pub type Kind = action(Int) | check(Int) | invert | sequence | fallback | retry(Int)
 
 pub data Walker {
   kind: Kind,
   children: List<Walker> = [],
   is_running: Bool = false,
   current: Size = 0,  // The child that's being run.
+  failures: Int = 0,
 }
 
 // What one robot's world says in one tick, and what the walk did there.
@@ -27,7 +28,7 @@ fn Turn.ask(edit self, condition: Int) -> Bool {
 }
 
 pub fn Walker.tick(edit self, edit turn: Turn) -> Result {
-  if not @is_running { @current = 0 }
+  if not @is_running { (@current, @failures) = (0, 0) }
   status = match @kind {
     :action(number) => @tick_action(number, edit turn)
     :check(condition) => if turn.ask(condition) { Result.succeeded } else { Result.failed }
@@ -38,6 +39,7 @@ pub fn Walker.tick(edit self, edit turn: Turn) -> Result {
     }
     :sequence => @tick_in_order(:succeeded, edit turn)
     :fallback => @tick_in_order(:failed, edit turn)
+    :retry(attempts) => @tick_retry(attempts, edit turn)
   }
 
   @is_running = status == :running
@@ -59,4 +61,11 @@ fn Walker.tick_in_order(edit self, usual: Result, edit turn: Turn) -> Result {
   }
 
   usual
+}
+
+fn Walker.tick_retry(edit self, attempts: Int, edit turn: Turn) -> Result {
+  status = @children[0].tick(edit turn)
+  if status != :failed { return status }
+  @failures += 1
+  if @failures == attempts { :failed } else { :running }
 }

@@ -13,9 +13,10 @@ pub fn Grower.new(seed: u64) -> Grower { Grower { rng: random.new(seed) } }
 // Returns a tree of about `size` nodes. Its actions are numbered from left to right.
 pub fn Grower.grow(edit self, size: Int) -> Walker {
   if size <= 1 and @rng.chance(0.9) { return Walker { kind: @leaf() } }
-  match @rng.below(5) {
+  match @rng.below(6) {
     0 => Walker { kind: :invert, children: [@grow(size - 1)] }
     1 | 2 => Walker { kind: :sequence, children: @grow_several(size - 1) }
+    3 => Walker { kind: :retry(1 + @rng.below(4)), children: [@grow(size - 1)] }
     else => Walker { kind: :fallback, children: @grow_several(size - 1) }
   }
 }
@@ -45,5 +46,6 @@ pub fn build(walker: Walker) -> bt.Node<Int, Int> {
     :invert => bt.invert(children[0])
     :sequence => bt.sequence(children)
     :fallback => bt.fallback(children)
+    :retry(attempts) => bt.retry(attempts, children[0])
   }
 }
