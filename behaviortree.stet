@@ -7,7 +7,7 @@ pub module
 
 import ./field { Field, Width, width_for }
 
-part program, compile, fleet
+part program, compile, fleet, tick
 
 // A behavior tree, or a branch of one.
 pub type Node<C: Plain, A: Plain> { shape: Shape<C, A> }
@@ -19,6 +19,7 @@ type Shape<C: Plain, A: Plain> =
   | sequence(List<Node<C, A>>)
   | fallback(List<Node<C, A>>)
   | retry(Attempts, Node<C, A>)
+  | as_long_as(C, Node<C, A>)
 
 pub type Attempts = Int where it >= 1
 
@@ -48,4 +49,10 @@ pub fn fallback<C: Plain, A: Plain>(take children: List<Node<C, A>>) -> Node<C, 
 // begins in the tick after the failure, so that the world has had a chance to change.
 pub fn retry<C: Plain, A: Plain>(attempts: Attempts, take child: Node<C, A>) -> Node<C, A> {
   Node { shape: :retry(attempts, child) }
+}
+
+// Runs its child while the condition holds. The condition is rechecked on every tick, and once it
+// doesn't hold, the child's actions are canceled and this node fails.
+pub fn as_long_as<C: Plain, A: Plain>(condition: C, take child: Node<C, A>) -> Node<C, A> {
+  Node { shape: :as_long_as(condition, child) }
 }

@@ -13,14 +13,15 @@ fn compile_with<C: Plain, A: Plain>(tree: Node<C, A>, slot_width: Width) -> Prog
   var program = Program<C, A> {
     code: [:halt],
     points: [Point { wait: :next_tick, next: halt }],
+    watches: [],
     start: halt,
     root,
     bytes_per_robot: root.end(),
   }
 
-  scope = Scope { slot: root, on_wait: halt, free: root.end() }
-  succeeded = program.add_point(:ended(:succeeded), halt)
-  failed = program.add_point(:ended(:failed), halt)
+  scope = Scope { slot: root, on_wait: halt, watch: none, free: root.end() }
+  succeeded = program.add_point(:ended(:succeeded), scope)
+  failed = program.add_point(:ended(:failed), scope)
   on_success = program.emit_park(succeeded, scope)
   on_failure = program.emit_park(failed, scope)
   entry = program.emit_node(tree, scope, Exits { on_success, on_failure })
@@ -34,6 +35,7 @@ fn compile_with<C: Plain, A: Plain>(tree: Node<C, A>, slot_width: Width) -> Prog
 data Scope {
   slot: Field,       // Where it keeps its point.
   on_wait: Address,  // Where it jumps when it has to wait for a later tick.
+  watch: WatchId?,   // The innermost of the conditions that may interrupt it.
 
   // The first byte that's not in use while the node runs. Children that run one at a time are all
   // given the same one, which is how they share bytes. So a node must set its bytes as it's
@@ -45,7 +47,7 @@ data Scope {
 // its beginning, so every instruction's targets are known, and are at lower addresses than it is.
 fn Program.emit_node(edit self, node: Node<C, A>, scope: Scope, exits: Exits) -> Address {
   match node.shape {
-    :action(what) => @emit_park(@add_point(:action(what, exits), scope.on_wait), scope)
+    :action(what) => @emit_park(@add_point(:action(what, exits), scope), scope)
     :check(condition) => @emit(:test(condition, exits))
     :invert(child) => {
       @emit_node(child, scope, Exits { on_success: exits.on_failure, on_failure: exits.on_success })
@@ -67,6 +69,11 @@ fn Program.emit_node(edit self, node: Node<C, A>, scope: Scope, exits: Exits) ->
       next
     }
     :retry(attempts, child) => @emit_retry(attempts, child, scope, exits)
+    :as_long_as(condition, child) => {
+      watch = @add_watch(Watch { condition, target: exits.on_failure, outer: scope.watch })
+      body = @emit_node(child, Scope { ..scope, watch }, exits)
+      @emit(:test(condition, Exits { ..exits, on_success: body }))
+    }
   }
 }
 
@@ -81,7 +88,7 @@ fn Program.emit_retry(
   limit = u64(attempts - 1)
   counter = Field { at: scope.free, width: width_for(limit) }
   inner = @reserve(counter.width, scope)
-  pause = @add_point(:next_tick, halt)
+  pause = @add_point(:next_tick, scope)
   again = @emit_park(pause, scope)
   on_failure = @emit(:count(counter, limit, Exits { ..exits, on_success: again }))
   attempt = @emit_node(child, inner, Exits { ..exits, on_failure })
@@ -105,7 +112,12 @@ fn Program.emit_park(edit self, point: PointId, scope: Scope) -> Address {
   @emit(:park(scope.slot, point, scope.on_wait))
 }
 
-fn Program.add_point(edit self, wait: Wait<A>, next: Address) -> PointId {
-  @points.push(Point { wait, next })
+fn Program.add_point(edit self, wait: Wait<A>, scope: Scope) -> PointId {
+  @points.push(Point { wait, next: scope.on_wait, watch: scope.watch })
   u32(@points.size - 1)
+}
+
+fn Program.add_watch(edit self, watch: Watch<C>) -> WatchId {
+  @watches.push(watch)
+  u32(@watches.size - 1)
 }

@@ -8,6 +8,7 @@ part of behaviortree
 pub type Program<C: Plain, A: Plain> {
   code: List<Instruction<C>>,
   points: List<Point<A>>,
+  watches: List<Watch<C>>,
   start: Address,  // Every tick that has work to do begins here.
   root: Field,     // The slot that holds the robot's point.
   pub readonly bytes_per_robot: Size,
@@ -15,6 +16,7 @@ pub type Program<C: Plain, A: Plain> {
 
 type Address = u32  // An index into Program.code.
 type PointId = u32  // An index into Program.points.
+type WatchId = u32  // An index into Program.watches.
 
 // Every program has these. Zeroed state is thus a robot that hasn't begun.
 const halt: Address = 0
@@ -37,12 +39,20 @@ type Instruction<C: Plain> =
 // Where to jump after something succeeds or fails.
 data Exits { on_success: Address, on_failure: Address }
 
-// `next` is where a robot that's parked here goes on, unless its action has finished.
-type Point<A: Plain> { wait: Wait<A>, next: Address }
+type Point<A: Plain> {
+  wait: Wait<A>,
+  // Where a robot goes on from here, unless it's interrupted or its action finishes.
+  next: Address,
+  watch: WatchId? = none,  // The innermost of the conditions that may interrupt it here.
+}
 
 type Wait<A: Plain> =
   | action(A, Exits)
   | next_tick
   | ended(Status)  // The whole tree has ended, and begins again on the next tick.
+
+// A condition that's allowed to interrupt. Each links to the next one out, so the points in a
+// branch share one chain.
+type Watch<C: Plain> { condition: C, target: Address, outer: WatchId? }
 
 inline fn Program.point_in(self, slot: Field, state: [u8]) -> PointId { u32(slot.load(state)) }

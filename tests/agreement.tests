@@ -29,11 +29,18 @@ fn Audit.settle(edit self, commands: [Command<Int>]) {
   expect @polled.size == @running.size and @running.all(job => @polled.has(job))
   @polled.clear()
   @running.retain(job => @turns[job.robot].results[job.action] == :running)
+  var started = List<Job<Int>>()
   for command in commands {
     match command {
       :start(job) => {
         expect not @running.has(job)
         @running.push(job)
+        started.push(job)
+      }
+      :cancel(job) => {
+        expect @running.has(job)
+        expect not started.any(other => other.robot == job.robot)
+        @running.retain(other => other != job)
       }
     }
   }
@@ -53,10 +60,13 @@ fn random_result(pace: F64, edit rng: random.Rng) -> Result {
 fn describe(commands: [Command<Int>], robot: Size) -> List<Text> {
   commands.filter_map(command => match command {
     :start(job) => if job.robot == robot { "start {job.action}" } else { none }
+    :cancel(job) => if job.robot == robot { "cancel {job.action}" } else { none }
   })
 }
 
-fn describe_plain(turn: Turn) -> List<Text> { turn.started.map(number => "start {number}") }
+fn describe_plain(turn: Turn) -> List<Text> {
+  turn.canceled.map(number => "cancel {number}") + turn.started.map(number => "start {number}")
+}
 
 // Returns the fleet's bytes per robot.
 fn compare(seed: u64, tree_size: Int, robots: Size, ticks: Int) -> Size {
@@ -77,10 +87,11 @@ fn compare(seed: u64, tree_size: Int, robots: Size, ticks: Int) -> Size {
     commands = fleet.tick(edit audit)
     audit.settle(commands)
     for robot in 0..robots {
+      watched = walkers[robot].watched()
       status = walkers[robot].tick(edit turns[robot])
       expect describe(commands, robot) == describe_plain(turns[robot])
       expect fleet.status(robot).name == status.name
-      expect audit.turns[robot].asked.sorted() == turns[robot].asked.sorted()
+      expect audit.turns[robot].asked.sorted() == (watched + turns[robot].asked).sorted()
     }
   }
 

@@ -4,7 +4,14 @@
 pub type Result = running | succeeded | failed
 
 // Conditions and actions are numbers, and no two actions in a tree have the same one.
-pub type Kind = action(Int) | check(Int) | invert | sequence | fallback | retry(Int)
+pub type Kind =
+  | action(Int)
+  | check(Int)
+  | invert
+  | sequence
+  | fallback
+  | retry(Int)
+  | as_long_as(Int)
 
 pub data Walker {
   kind: Kind,
@@ -18,8 +25,9 @@ pub data Walker {
 pub data Turn {
   facts: List<Bool>,
   results: List<Result>,  // What each action would report, if it's running.
-  asked: List<Int> = [],
+  asked: List<Int> = [],  // The conditions that it reached, leaving out those that it rechecked.
   started: List<Int> = [],
+  canceled: List<Int> = [],
 }
 
 fn Turn.ask(edit self, condition: Int) -> Bool {
@@ -40,10 +48,35 @@ pub fn Walker.tick(edit self, edit turn: Turn) -> Result {
     :sequence => @tick_in_order(:succeeded, edit turn)
     :fallback => @tick_in_order(:failed, edit turn)
     :retry(attempts) => @tick_retry(attempts, edit turn)
+    :as_long_as(condition) => {
+      holds = if @is_running { turn.facts[condition] } else { turn.ask(condition) }
+      if holds { @children[0].tick(edit turn) } else { Result.failed }
+    }
   }
 
+  if status != :running { @halt(edit turn) }
   @is_running = status == :running
   status
+}
+
+// Stops this node and all that's below it.
+fn Walker.halt(edit self, edit turn: Turn) {
+  if @is_running and @kind is :action(number) and turn.results[number] == :running {
+    turn.canceled.push(number)
+  }
+
+  @is_running = false
+  for edit child in @children {
+    if child.is_running { child.halt(edit turn) }
+  }
+}
+
+// The conditions that are allowed to interrupt the walk where it now is.
+pub fn Walker.watched(self) -> List<Int> {
+  if not @is_running { return [] }
+  var conditions = @children.flat_map(child => child.watched())
+  if @kind is :as_long_as(condition) { conditions.push(condition) }
+  conditions
 }
 
 fn Walker.tick_action(self, number: Int, edit turn: Turn) -> Result {

@@ -13,16 +13,19 @@ pub fn Grower.new(seed: u64) -> Grower { Grower { rng: random.new(seed) } }
 // Returns a tree of about `size` nodes. Its actions are numbered from left to right.
 pub fn Grower.grow(edit self, size: Int) -> Walker {
   if size <= 1 and @rng.chance(0.9) { return Walker { kind: @leaf() } }
-  match @rng.below(6) {
+  match @rng.below(7) {
     0 => Walker { kind: :invert, children: [@grow(size - 1)] }
     1 | 2 => Walker { kind: :sequence, children: @grow_several(size - 1) }
     3 => Walker { kind: :retry(1 + @rng.below(4)), children: [@grow(size - 1)] }
+    4 => Walker { kind: :as_long_as(@condition()), children: [@grow(size - 1)] }
     else => Walker { kind: :fallback, children: @grow_several(size - 1) }
   }
 }
 
+fn Grower.condition(edit self) -> Int { @rng.below(condition_count) }
+
 fn Grower.leaf(edit self) -> Kind {
-  if @rng.chance(0.25) { return :check(@rng.below(condition_count)) }
+  if @rng.chance(0.25) { return :check(@condition()) }
   @action_count += 1
   :action(@action_count - 1)
 }
@@ -47,5 +50,6 @@ pub fn build(walker: Walker) -> bt.Node<Int, Int> {
     :sequence => bt.sequence(children)
     :fallback => bt.fallback(children)
     :retry(attempts) => bt.retry(attempts, children[0])
+    :as_long_as(condition) => bt.as_long_as(condition, children[0])
   }
 }

@@ -35,5 +35,6 @@ pub fn Rig.tick(edit self, facts: Str = "", done: Str = "", failed: Str = "") ->
 fn describe(command: Command<Char>) -> Text {
   match command {
     :start(job) => "start {job.action}"
+    :cancel(job) => "cancel {job.action}"
   }
 }
