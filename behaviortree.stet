@@ -5,7 +5,7 @@
 
 pub module
 
-import ./field { Field, Width, width_for }
+import ./field { Field, Flag, Width, width_for }
 
 part program, compile, fleet, tick
 
@@ -20,6 +20,10 @@ type Shape<C: Plain, A: Plain> =
   | fallback(List<Node<C, A>>)
   | retry(Attempts, Node<C, A>)
   | as_long_as(C, Node<C, A>)
+  | priority(List<Branch<C, A>>, Node<C, A>)
+
+// A branch of a `priority`. Make one with `when`.
+pub type Branch<C: Plain, A: Plain> { condition: C, body: Node<C, A> }
 
 pub type Attempts = Int where it >= 1
 
@@ -55,4 +59,20 @@ pub fn retry<C: Plain, A: Plain>(attempts: Attempts, take child: Node<C, A>) -> 
 // doesn't hold, the child's actions are canceled and this node fails.
 pub fn as_long_as<C: Plain, A: Plain>(condition: C, take child: Node<C, A>) -> Node<C, A> {
   Node { shape: :as_long_as(condition, child) }
+}
+
+// A fallback whose branches can interrupt. It tries each branch whose condition holds, in order,
+// and then `otherwise`. While one runs, the conditions of those before it are rechecked on every
+// tick, and a branch whose condition has become true takes over, unless it would fail at once.
+pub fn priority<C: Plain, A: Plain>(
+  take branches: List<Branch<C, A>>,
+  take otherwise: Node<C, A>,
+) -> Node<C, A> {
+  Node { shape: :priority(branches, otherwise) }
+}
+
+// Once the body has begun, it runs on even if the condition stops holding. To stop it then, put an
+// `as_long_as` in the body.
+pub fn when<C: Plain, A: Plain>(condition: C, take body: Node<C, A>) -> Branch<C, A> {
+  Branch { condition, body }
 }

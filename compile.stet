@@ -70,10 +70,18 @@ fn Program.emit_node(edit self, node: Node<C, A>, scope: Scope, exits: Exits) ->
     }
     :retry(attempts, child) => @emit_retry(attempts, child, scope, exits)
     :as_long_as(condition, child) => {
-      watch = @add_watch(Watch { condition, target: exits.on_failure, outer: scope.watch })
+      watch = @add_watch(Watch {
+        condition,
+        last_answer: Flag.always_set(),
+        trigger: :fall,
+        target: exits.on_failure,
+        outer: scope.watch,
+      })
+
       body = @emit_node(child, Scope { ..scope, watch }, exits)
       @emit(:test(condition, Exits { ..exits, on_success: body }))
     }
+    :priority(branches, otherwise) => @emit_priority(branches, otherwise, scope, exits)
   }
 }
 
@@ -94,6 +102,39 @@ fn Program.emit_retry(
   attempt = @emit_node(child, inner, Exits { ..exits, on_failure })
   @points[pause].next = attempt
   @emit(:clear(counter, attempt))
+}
+
+fn Program.emit_priority(
+  edit self,
+  branches: [Branch<C, A>],
+  otherwise: Node<C, A>,
+  scope: Scope,
+  exits: Exits,
+) -> Address {
+  var inner = @reserve(branches.size.ceil_div(8), scope), watches = List<WatchId>()
+  for index, branch in branches {
+    watch = @add_watch(Watch {
+      condition: branch.condition,
+      last_answer: Flag(scope.free, index),
+      trigger: :rise,
+      target: halt,  // This is set below.
+      outer: inner.watch,
+    })
+
+    watches.push(watch)
+    inner.watch = watch
+  }
+
+  var next = @emit_node(otherwise, inner, exits)
+  for index, watch in reverse watches {
+    inner.watch = @watches[watch].outer  // Only the branches before this one may interrupt it.
+    on_failure = @emit(:give_up(watch, next))
+    body = @emit_node(branches[index].body, inner, Exits { ..exits, on_failure })
+    @watches[watch].target = body
+    next = @emit(:latch(watch, Exits { on_success: body, on_failure: next }))
+  }
+
+  next
 }
 
 // Sets aside the scope's first free bytes, and returns the scope that's left.

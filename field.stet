@@ -21,3 +21,20 @@ pub inline fn Field.store(self, edit state: [u8], value: u64) {
 
   for i in 0..@width { state[@at + i] = u8.wrap(value >> (8 * i)) }
 }
+
+// One bit of a robot's state.
+pub type Flag { at: Size, mask: u8 }
+
+// The flag that's `index` bits from the start of the byte `at`.
+pub fn Flag.new(at: Size, index: Size) -> Flag {
+  Flag { at: at + index / 8, mask: u8(1) << (index % 8) }
+}
+
+// A flag that takes no room. It reads as true, whatever is stored in it.
+pub fn Flag.always_set() -> Flag { Flag { at: 0, mask: 0 } }
+
+pub inline fn Flag.load(self, state: [u8]) -> Bool { (state[@at] & @mask) == @mask }
+
+pub inline fn Flag.store(self, edit state: [u8], value: Bool) {
+  state[@at] = if value { state[@at] | @mask } else { state[@at] & ~@mask }
+}

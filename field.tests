@@ -8,3 +8,15 @@ test "a number reads back, and its neighbors are left alone" (value: u64, filler
   expect field.load(state) == value
   expect state[0] == filler and state[field.end()] == filler
 }
+
+test "storing a flag changes no other" (state: [u8; 3], value: Bool) {
+  index = each(0..24)
+  var changed = state
+  Flag(0, index).store(edit changed, value)
+  Flag.always_set().store(edit changed, value)
+  expect Flag.always_set().load(changed)
+  for other in 0..24 {
+    expect Flag(0, other).load(changed)
+      == if other == index { value } else { Flag(0, other).load(state) }
+  }
+}

@@ -51,7 +51,7 @@ pub fn Fleet.tick<C: Plain, A: Plain, W: World<C, A>>(
   size = @program.bytes_per_robot
   for robot in 0..@size() {
     edit state = @states[robot * size..(robot + 1) * size]
-    if @program.observe(robot, state, edit world, edit @scratch) {
+    if @program.observe(robot, edit state, edit world, edit @scratch) {
       @program.advance(robot, edit state, edit world, edit @scratch, edit commands)
     }
   }

@@ -27,6 +27,11 @@ type Instruction<C: Plain> =
   | halt
   // Jumps by whether a condition holds.
   | test(C, Exits)
+  // Jumps by whether a watch's condition holds, and remembers the answer.
+  | latch(WatchId, Exits)
+  // A branch of a priority has failed. If it was on trial, that's undone. Otherwise this remembers
+  // whether its condition holds, which wasn't watched while it ran, and jumps.
+  | give_up(WatchId, Address)
   // Sets a counter to 0, and jumps.
   | clear(Field, Address)
   // Adds 1 to a counter and succeeds, or fails if the counter is at its limit.
@@ -53,6 +58,17 @@ type Wait<A: Plain> =
 
 // A condition that's allowed to interrupt. Each links to the next one out, so the points in a
 // branch share one chain.
-type Watch<C: Plain> { condition: C, target: Address, outer: WatchId? }
+type Watch<C: Plain> {
+  condition: C,
+  last_answer: Flag,
+  trigger: Trigger,
+  target: Address,
+  outer: WatchId?,
+}
+
+// The change that fires a watch. An `as_long_as` fires on a fall, and its last answer has to have
+// been true. A branch of a priority fires on a rise, and is then on *trial*: if it fails without
+// waiting, the robot's bytes are put back and it goes on where it was.
+type Trigger = fall | rise
 
 inline fn Program.point_in(self, slot: Field, state: [u8]) -> PointId { u32(slot.load(state)) }

@@ -7,13 +7,19 @@ part of behaviortree
 // Working space for the robot that's being ticked. Nothing in it carries over to another.
 type Scratch {
   news: List<News>,  // For each point that the robot is parked at, what `observe` found.
+  next_interrupt: List<WatchId?>,  // For each watch that has fired, the next one in that has too.
+  before_trial: List<u8>,  // The robot's bytes, which a branch that's on trial may overwrite.
 }
 
-// `interrupt` is the outermost watch that has fired.
+// `interrupt` is the outermost watch that has fired, and hasn't been acted on yet.
 data News { status: Status = :running, interrupt: WatchId? = none }
 
 fn Scratch.new<C: Plain, A: Plain>(program: Program<C, A>) -> Scratch {
-  Scratch { news: List.filled(program.points.size, News {}) }
+  Scratch {
+    news: List.filled(program.points.size, News {}),
+    next_interrupt: List.filled(program.watches.size, none),
+    before_trial: List.filled(program.bytes_per_robot, u8(0)),
+  }
 }
 
 // Polls the robot's action, rechecks the conditions that may interrupt it, and returns whether it
@@ -22,7 +28,7 @@ fn Scratch.new<C: Plain, A: Plain>(program: Program<C, A>) -> Scratch {
 inline fn Program.observe<C: Plain, A: Plain, W: World<C, A>>(
   self,
   robot: Size,
-  state: [u8],
+  edit state: [u8],
   edit world: W,
   edit scratch: Scratch,
 ) -> Bool {
@@ -37,12 +43,15 @@ inline fn Program.observe<C: Plain, A: Plain, W: World<C, A>>(
   var link = point.watch
   while link is some(watch_id) {
     watch = @watches[watch_id]
-    if not world.holds(robot, watch.condition) {
+    link = watch.outer
+    holds = world.holds(robot, watch.condition)
+    if holds == watch.last_answer.load(state) { continue }
+    watch.last_answer.store(edit state, holds)
+    if holds == (watch.trigger == :rise) {
+      scratch.next_interrupt[watch_id] = news.interrupt
       news.interrupt = watch_id
       has_work = true
     }
-
-    link = watch.outer
   }
 
   scratch.news[id] = news
@@ -79,10 +88,21 @@ fn Program.run<C: Plain, A: Plain, W: World<C, A>>(
   edit scratch: Scratch,
 ) {
   var at = @start
+  var on_trial: WatchId? = none, after_trial = halt
   loop {
     at = match @code[at] {
       :halt => return
       :test(condition, exits) => exits.after(world.holds(robot, condition))
+      :latch(watch, exits) => exits.after(@latch(watch, robot, edit state, edit world))
+      :give_up(watch, _) if on_trial == watch => {
+        state.copy_from(scratch.before_trial)
+        on_trial = none
+        after_trial
+      }
+      :give_up(watch, next) => {
+        _ = @latch(watch, robot, edit state, edit world)
+        next
+      }
       :clear(field, next) => {
         field.store(edit state, 0)
         next
@@ -102,6 +122,13 @@ fn Program.run<C: Plain, A: Plain, W: World<C, A>>(
         if id == not_begun {
           entry
         } else if news.interrupt is some(watch) {
+          scratch.news[id].interrupt = scratch.next_interrupt[watch]
+          if @watches[watch].trigger == :rise {
+            scratch.before_trial.copy_from(state)
+            on_trial = watch
+            after_trial = at
+          }
+
           @watches[watch].target
         } else {
           @points[id].after(news.status)
@@ -109,6 +136,18 @@ fn Program.run<C: Plain, A: Plain, W: World<C, A>>(
       }
     }
   }
+}
+
+fn Program.latch<C: Plain, A: Plain, W: World<C, A>>(
+  self,
+  watch: WatchId,
+  robot: Size,
+  edit state: [u8],
+  edit world: W,
+) -> Bool {
+  holds = world.holds(robot, @watches[watch].condition)
+  @watches[watch].last_answer.store(edit state, holds)
+  holds
 }
 
 fn Exits.after(self, is_success: Bool) -> Address {

@@ -12,6 +12,7 @@ pub type Kind =
   | fallback
   | retry(Int)
   | as_long_as(Int)
+  | priority(List<Int>)  // There's a condition for each child but the last.
 
 pub data Walker {
   kind: Kind,
@@ -19,6 +20,7 @@ pub data Walker {
   is_running: Bool = false,
   current: Size = 0,  // The child that's being run.
   failures: Int = 0,
+  held: Set<Int> = Set(),  // The children whose conditions held when they were last looked at.
 }
 
 // What one robot's world says in one tick, and what the walk did there.
@@ -52,6 +54,7 @@ pub fn Walker.tick(edit self, edit turn: Turn) -> Result {
       holds = if @is_running { turn.facts[condition] } else { turn.ask(condition) }
       if holds { @children[0].tick(edit turn) } else { Result.failed }
     }
+    :priority(conditions) => @tick_priority(conditions, edit turn)
   }
 
   if status != :running { @halt(edit turn) }
@@ -76,6 +79,7 @@ pub fn Walker.watched(self) -> List<Int> {
   if not @is_running { return [] }
   var conditions = @children.flat_map(child => child.watched())
   if @kind is :as_long_as(condition) { conditions.push(condition) }
+  if @kind is :priority(all) { conditions.extend(all[..@current]) }
   conditions
 }
 
@@ -101,4 +105,38 @@ fn Walker.tick_retry(edit self, attempts: Int, edit turn: Turn) -> Result {
   if status != :failed { return status }
   @failures += 1
   if @failures == attempts { :failed } else { :running }
+}
+
+fn Walker.tick_priority(edit self, conditions: [Int], edit turn: Turn) -> Result {
+  for index in 0..@current {
+    holds = turn.facts[conditions[index]]
+    has_become_true = holds and not @held.has(index)
+    @remember(index, holds)
+    if not has_become_true { continue }
+    status = @children[index].tick(edit turn)
+    if status != :failed {
+      @children[@current].halt(edit turn)
+      @current = index
+      return status
+    }
+  }
+
+  while @current < conditions.size {
+    condition = conditions[@current]
+    if @children[@current].is_running or turn.ask(condition) {
+      status = @children[@current].tick(edit turn)
+      if status != :failed { return status }
+      @remember(@current, turn.ask(condition))
+    } else {
+      @remember(@current, false)
+    }
+
+    @current += 1
+  }
+
+  @children[@current].tick(edit turn)
+}
+
+fn Walker.remember(edit self, child: Int, holds: Bool) {
+  if holds { @held.add(child) } else { _ = @held.swap_remove(child) }
 }

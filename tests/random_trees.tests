@@ -13,11 +13,15 @@ pub fn Grower.new(seed: u64) -> Grower { Grower { rng: random.new(seed) } }
 // Returns a tree of about `size` nodes. Its actions are numbered from left to right.
 pub fn Grower.grow(edit self, size: Int) -> Walker {
   if size <= 1 and @rng.chance(0.9) { return Walker { kind: @leaf() } }
-  match @rng.below(7) {
+  match @rng.below(9) {
     0 => Walker { kind: :invert, children: [@grow(size - 1)] }
     1 | 2 => Walker { kind: :sequence, children: @grow_several(size - 1) }
     3 => Walker { kind: :retry(1 + @rng.below(4)), children: [@grow(size - 1)] }
     4 => Walker { kind: :as_long_as(@condition()), children: [@grow(size - 1)] }
+    5 | 6 => {
+      children = @grow_several(max(size - 1, 1))
+      Walker { kind: :priority(List.filled_by(children.size - 1, _ => @condition())), children }
+    }
     else => Walker { kind: :fallback, children: @grow_several(size - 1) }
   }
 }
@@ -51,5 +55,9 @@ pub fn build(walker: Walker) -> bt.Node<Int, Int> {
     :fallback => bt.fallback(children)
     :retry(attempts) => bt.retry(attempts, children[0])
     :as_long_as(condition) => bt.as_long_as(condition, children[0])
+    :priority(conditions) => {
+      branches = List.filled_by(conditions.size, i => bt.when(conditions[i], children[i]))
+      bt.priority(branches, children[conditions.size])
+    }
   }
 }
