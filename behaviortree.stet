@@ -21,6 +21,8 @@ type Shape<C: Plain, A: Plain> =
   | retry(Attempts, Node<C, A>)
   | as_long_as(C, Node<C, A>)
   | priority(List<Branch<C, A>>, Node<C, A>)
+  | parallel(List<Node<C, A>>)
+  | race(List<Node<C, A>>)
 
 // A branch of a `priority`. Make one with `when`.
 pub type Branch<C: Plain, A: Plain> { condition: C, body: Node<C, A> }
@@ -75,4 +77,16 @@ pub fn priority<C: Plain, A: Plain>(
 // `as_long_as` in the body.
 pub fn when<C: Plain, A: Plain>(condition: C, take body: Node<C, A>) -> Branch<C, A> {
   Branch { condition, body }
+}
+
+// Runs its children at the same time, and succeeds when all have succeeded. As soon as one fails,
+// it cancels the rest and fails. With no children, it succeeds.
+pub fn parallel<C: Plain, A: Plain>(take children: List<Node<C, A>>) -> Node<C, A> {
+  Node { shape: :parallel(children) }
+}
+
+// Runs its children at the same time. The first to end decides the result, and the rest are
+// canceled. A tie goes to the one that's listed first. With no children, it runs until interrupted.
+pub fn race<C: Plain, A: Plain>(take children: List<Node<C, A>>) -> Node<C, A> {
+  Node { shape: :race(children) }
 }

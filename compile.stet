@@ -17,9 +17,18 @@ fn compile_with<C: Plain, A: Plain>(tree: Node<C, A>, slot_width: Width) -> Prog
     start: halt,
     root,
     bytes_per_robot: root.end(),
+    lanes_per_robot: 0,
   }
 
-  scope = Scope { slot: root, on_wait: halt, watch: none, free: root.end() }
+  scope = Scope {
+    slot: root,
+    on_wait: halt,
+    watch: none,
+    next_slot: none,
+    free: root.end(),
+    lane: 0,
+  }
+
   succeeded = program.add_point(:ended(:succeeded), scope)
   failed = program.add_point(:ended(:failed), scope)
   on_success = program.emit_park(succeeded, scope)
@@ -33,21 +42,31 @@ fn compile_with<C: Plain, A: Plain>(tree: Node<C, A>, slot_width: Width) -> Prog
 
 // What a node needs to know about the nodes around it.
 data Scope {
-  slot: Field,       // Where it keeps its point.
-  on_wait: Address,  // Where it jumps when it has to wait for a later tick.
-  watch: WatchId?,   // The innermost of the conditions that may interrupt it.
+  slot: Field,        // Where it keeps its point.
+  on_wait: Address,   // Where it jumps when it has to wait for a later tick.
+  watch: WatchId?,    // The innermost of the conditions that may interrupt it.
+  next_slot: Field?,  // The slot to visit after its own, and any below it.
 
   // The first byte that's not in use while the node runs. Children that run one at a time are all
   // given the same one, which is how they share bytes. So a node must set its bytes as it's
   // entered.
   free: Size,
+  lane: Size,  // The first lane that's not in use. Lanes are shared in the same way.
+}
+
+fn Scope.point<A: Plain>(self, wait: Wait<A>) -> Point<A> {
+  Point { wait, next: @on_wait, watch: @watch, next_slot: @next_slot }
 }
 
 // Returns the address of the node's first instruction. Code is emitted from the end of the tree to
 // its beginning, so every instruction's targets are known, and are at lower addresses than it is.
 fn Program.emit_node(edit self, node: Node<C, A>, scope: Scope, exits: Exits) -> Address {
   match node.shape {
-    :action(what) => @emit_park(@add_point(:action(what, exits), scope), scope)
+    :action(what) => {
+      @lanes_per_robot = max(@lanes_per_robot, scope.lane + 1)
+      point = @add_point(:action(Task { action: what, lane: scope.lane }, exits), scope)
+      @emit_park(point, scope)
+    }
     :check(condition) => @emit(:test(condition, exits))
     :invert(child) => {
       @emit_node(child, scope, Exits { on_success: exits.on_failure, on_failure: exits.on_success })
@@ -82,6 +101,8 @@ fn Program.emit_node(edit self, node: Node<C, A>, scope: Scope, exits: Exits) ->
       @emit(:test(condition, Exits { ..exits, on_success: body }))
     }
     :priority(branches, otherwise) => @emit_priority(branches, otherwise, scope, exits)
+    :parallel(children) => @emit_fork(children, :all_succeed, scope, exits)
+    :race(children) => @emit_fork(children, :first_ends, scope, exits)
   }
 }
 
@@ -137,6 +158,64 @@ fn Program.emit_priority(
   next
 }
 
+type Join = all_succeed | first_ends
+
+// The children take turns: where one has to wait, the next resumes. A child that decides the result
+// jumps straight out, and the others are canceled because nothing leads to their slots any more.
+fn Program.emit_fork(
+  edit self,
+  children: [Node<C, A>],
+  join: Join,
+  scope: Scope,
+  exits: Exits,
+) -> Address {
+  width = @root.width
+  slots = List.filled_by(children.size, index => Field { at: scope.free + index * width, width })
+
+  // A parallel's children park at these when they've succeeded, and it ends when all are there.
+  var done = List<PointId>(), next = scope.on_wait
+  if join == :all_succeed {
+    next = exits.on_success
+    for slot in slots {
+      point = @add_point(:other_slots, scope)  // Its links are set below.
+      done.push(point)
+      next = @emit(:is_at(slot, point, Exits { on_success: next, on_failure: scope.on_wait }))
+    }
+  }
+
+  // Each child's bytes and lanes begin where the last one's ended. The program's totals measure
+  // that, so they're wound back for now, to leave out branches that can't be active with this one.
+  (other_bytes, other_lanes) = (@bytes_per_robot, @lanes_per_robot)
+  (@bytes_per_robot, @lanes_per_robot) = (scope.free + slots.size * width, scope.lane)
+  var next_slot = scope.next_slot
+  for index, slot in reverse slots {
+    inner = Scope {
+      slot,
+      on_wait: next,
+      watch: none,
+      next_slot,
+      free: @bytes_per_robot,
+      lane: @lanes_per_robot,
+    }
+
+    var child_exits = exits
+    if join == :all_succeed {
+      @points[done[index]] = inner.point(:other_slots)
+      child_exits.on_success = @emit_park(done[index], inner)
+    }
+
+    next = @emit(:resume(slot, @emit_node(children[index], inner, child_exits)))
+    next_slot = slot
+  }
+
+  @bytes_per_robot = max(@bytes_per_robot, other_bytes)
+  @lanes_per_robot = max(@lanes_per_robot, other_lanes)
+  fork = Scope { ..scope, on_wait: next, next_slot }
+  var entry = @emit_park(@add_point(:other_slots, fork), fork)
+  for slot in slots { entry = @emit(:clear(slot, entry)) }
+  entry
+}
+
 // Sets aside the scope's first free bytes, and returns the scope that's left.
 fn Program.reserve(edit self, bytes: Size, scope: Scope) -> Scope {
   free = scope.free + bytes
@@ -154,7 +233,7 @@ fn Program.emit_park(edit self, point: PointId, scope: Scope) -> Address {
 }
 
 fn Program.add_point(edit self, wait: Wait<A>, scope: Scope) -> PointId {
-  @points.push(Point { wait, next: scope.on_wait, watch: scope.watch })
+  @points.push(scope.point(wait))
   u32(@points.size - 1)
 }
 

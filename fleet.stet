@@ -3,8 +3,10 @@ part of behaviortree
 // How an action, or a robot's whole tree, is getting on.
 pub type Status = running | succeeded | failed
 
-// One run of an action by one robot. Robots are numbered from 0.
-pub data Job<A: Plain> { robot: Size, action: A }
+// One run of an action by one robot. Robots are numbered from 0. No two jobs that a robot is
+// running have the same lane, even if they have the same action, so a table of robots by lanes can
+// hold them.
+pub data Job<A: Plain> { robot: Size, lane: Size, action: A }
 
 pub type Command<A: Plain> = start(Job<A>) | cancel(Job<A>)
 
@@ -43,6 +45,7 @@ pub fn Fleet.status(self, robot: Size) -> Status {
 }
 
 // Advances every robot, and returns the commands to carry out, in order, before the next tick.
+// Each robot's cancels come before its starts.
 pub fn Fleet.tick<C: Plain, A: Plain, W: World<C, A>>(
   edit self,
   edit world: W,

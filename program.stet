@@ -3,6 +3,9 @@ part of behaviortree
 // The flat form of a tree. A robot runs instructions until it parks at a *point*, which is a place
 // where it can wait between ticks. The point's number is all that it has to remember of the
 // sequences and fallbacks around it, since those have become jumps.
+//
+// The number is kept in a *slot*. The root has one, and so does each child of a running parallel or
+// race, whose own slot then holds a point that leads to theirs.
 
 // A compiled tree. It holds nothing about any one robot.
 pub type Program<C: Plain, A: Plain> {
@@ -12,6 +15,7 @@ pub type Program<C: Plain, A: Plain> {
   start: Address,  // Every tick that has work to do begins here.
   root: Field,     // The slot that holds the robot's point.
   pub readonly bytes_per_robot: Size,
+  pub readonly lanes_per_robot: Size,  // Every Job's lane is less than this.
 }
 
 type Address = u32  // An index into Program.code.
@@ -32,7 +36,7 @@ type Instruction<C: Plain> =
   // A branch of a priority has failed. If it was on trial, that's undone. Otherwise this remembers
   // whether its condition holds, which wasn't watched while it ran, and jumps.
   | give_up(WatchId, Address)
-  // Sets a counter to 0, and jumps.
+  // Sets a counter or a slot to 0, and jumps.
   | clear(Field, Address)
   // Adds 1 to a counter and succeeds, or fails if the counter is at its limit.
   | count(Field, u64, Exits)
@@ -40,6 +44,8 @@ type Instruction<C: Plain> =
   | park(Field, PointId, Address)
   // Goes on from the point that's in a slot, or jumps to the address if it hasn't begun.
   | resume(Field, Address)
+  // Jumps by whether a slot holds this point.
+  | is_at(Field, PointId, Exits)
 
 // Where to jump after something succeeds or fails.
 data Exits { on_success: Address, on_failure: Address }
@@ -48,13 +54,19 @@ type Point<A: Plain> {
   wait: Wait<A>,
   // Where a robot goes on from here, unless it's interrupted or its action finishes.
   next: Address,
-  watch: WatchId? = none,  // The innermost of the conditions that may interrupt it here.
+  watch: WatchId? = none,    // The innermost of the conditions that may interrupt it here.
+  next_slot: Field? = none,  // Following these from the root visits every slot that's in use.
 }
 
 type Wait<A: Plain> =
-  | action(A, Exits)
+  | action(Task<A>, Exits)
+  | other_slots  // This is a parallel or a race, or a child that's done before its siblings.
   | next_tick
   | ended(Status)  // The whole tree has ended, and begins again on the next tick.
+
+data Task<A: Plain> { action: A, lane: Size }
+
+fn Task.job(self, robot: Size) -> Job<A> { Job { robot, lane: @lane, action: @action } }
 
 // A condition that's allowed to interrupt. Each links to the next one out, so the points in a
 // branch share one chain.

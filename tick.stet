@@ -1,7 +1,7 @@
 part of behaviortree
 
 // One robot's tick has three stages. `observe` asks the world what has happened, `run` moves the
-// robot to its next point, and the commands are the difference between what was running before and
+// robot to its next points, and the commands are the difference between what was running before and
 // what's running after. No instruction starts or cancels anything, so no jump can forget to.
 
 // Working space for the robot that's being ticked. Nothing in it carries over to another.
@@ -9,6 +9,10 @@ type Scratch {
   news: List<News>,  // For each point that the robot is parked at, what `observe` found.
   next_interrupt: List<WatchId?>,  // For each watch that has fired, the next one in that has too.
   before_trial: List<u8>,  // The robot's bytes, which a branch that's on trial may overwrite.
+
+  // For each lane, the point of the action that's running there, before and after `run`.
+  before: List<PointId?>,
+  after: List<PointId?>,
 }
 
 // `interrupt` is the outermost watch that has fired, and hasn't been acted on yet.
@@ -19,12 +23,14 @@ fn Scratch.new<C: Plain, A: Plain>(program: Program<C, A>) -> Scratch {
     news: List.filled(program.points.size, News {}),
     next_interrupt: List.filled(program.watches.size, none),
     before_trial: List.filled(program.bytes_per_robot, u8(0)),
+    before: List.filled(program.lanes_per_robot, none),
+    after: List.filled(program.lanes_per_robot, none),
   }
 }
 
-// Polls the robot's action, rechecks the conditions that may interrupt it, and returns whether it
-// has anything to decide. Most robots in most ticks don't, so this is the hot path, and it runs no
-// instructions.
+// Polls the robot's actions, rechecks the conditions that may interrupt them, and returns whether
+// it has anything to decide. Most robots in most ticks don't, so this is the hot path, and it runs
+// no instructions.
 inline fn Program.observe<C: Plain, A: Plain, W: World<C, A>>(
   self,
   robot: Size,
@@ -32,30 +38,34 @@ inline fn Program.observe<C: Plain, A: Plain, W: World<C, A>>(
   edit world: W,
   edit scratch: Scratch,
 ) -> Bool {
-  id = @point_in(@root, state)
-  point = @points[id]
-  var news = News {}, has_work = true
-  if point.wait is :action(action, _) {
-    news.status = world.poll(Job { robot, action })
-    has_work = news.status != :running
-  }
-
-  var link = point.watch
-  while link is some(watch_id) {
-    watch = @watches[watch_id]
-    link = watch.outer
-    holds = world.holds(robot, watch.condition)
-    if holds == watch.last_answer.load(state) { continue }
-    watch.last_answer.store(edit state, holds)
-    if holds == (watch.trigger == :rise) {
-      scratch.next_interrupt[watch_id] = news.interrupt
-      news.interrupt = watch_id
-      has_work = true
+  var slot = @root, has_work = false
+  loop {
+    id = @point_in(slot, state)
+    point = @points[id]
+    var news = News {}
+    match point.wait {
+      :action(task, _) => news.status = world.poll(task.job(robot))
+      :other_slots => {}
+      :next_tick | :ended(_) => has_work = true
     }
-  }
 
-  scratch.news[id] = news
-  has_work
+    var link = point.watch
+    while link is some(watch_id) {
+      watch = @watches[watch_id]
+      link = watch.outer
+      holds = world.holds(robot, watch.condition)
+      if holds == watch.last_answer.load(state) { continue }
+      watch.last_answer.store(edit state, holds)
+      if holds == (watch.trigger == :rise) {
+        scratch.next_interrupt[watch_id] = news.interrupt
+        news.interrupt = watch_id
+      }
+    }
+
+    scratch.news[id] = news
+    has_work |= news.status != :running or news.interrupt is not none
+    slot = point.next_slot else return has_work
+  }
 }
 
 // Acts on what `observe` found, and adds the robot's commands.
@@ -67,16 +77,43 @@ fn Program.advance<C: Plain, A: Plain, W: World<C, A>>(
   edit scratch: Scratch,
   edit commands: List<Command<A>>,
 ) {
-  before = @point_in(@root, state)
-  is_unfinished = scratch.news[before].status == :running
-  @run(robot, edit state, edit world, edit scratch)
-  after = @point_in(@root, state)
-  if is_unfinished and after == before { return }
-  if is_unfinished and @points[before].wait is :action(action, _) {
-    commands.push(:cancel(Job { robot, action }))
+  @find_actions(state, edit scratch.before)
+  for edit lane in scratch.before {
+    if lane is some(id) and scratch.news[id].status != :running { lane = none }
   }
 
-  if @points[after].wait is :action(action, _) { commands.push(:start(Job { robot, action })) }
+  @run(robot, edit state, edit world, edit scratch)
+  @find_actions(state, edit scratch.after)
+
+  // An action that's in both was never left, since no tick leaves a branch and enters it again.
+  // Lanes are numbered from the end of the tree, so going backward gives the tree's order.
+  for lane, before in reverse scratch.before {
+    if before is some(id) and before != scratch.after[lane] {
+      commands.push(:cancel(@job(robot, id)))
+    }
+  }
+
+  for lane, after in reverse scratch.after {
+    if after is some(id) and after != scratch.before[lane] {
+      commands.push(:start(@job(robot, id)))
+    }
+  }
+}
+
+// Fills in the point of the action that the robot is parked at in each lane.
+fn Program.find_actions(self, state: [u8], edit lanes: [PointId?]) {
+  lanes.fill(none)
+  var slot = @root
+  loop {
+    id = @point_in(slot, state)
+    if @points[id].wait is :action(task, _) { lanes[task.lane] = id }
+    slot = @points[id].next_slot else return
+  }
+}
+
+fn Program.job(self, robot: Size, id: PointId) -> Job<A> {
+  :action(task, _) = @points[id].wait else panic("only an action's point is put in a lane")
+  task.job(robot)
 }
 
 // Runs instructions until the robot has to wait.
@@ -116,6 +153,7 @@ fn Program.run<C: Plain, A: Plain, W: World<C, A>>(
         slot.store(edit state, point)
         next
       }
+      :is_at(slot, point, exits) => exits.after(@point_in(slot, state) == point)
       :resume(slot, entry) => {
         id = @point_in(slot, state)
         news = scratch.news[id]

@@ -6,7 +6,12 @@ import ./random_trees { Grower, build, condition_count }
 
 // Keeps its own books of what's running, from the commands alone. So its checks hold the package to
 // the rules even where the plain tree would share a mistake.
-type Audit { turns: List<Turn>, running: List<Job<Int>> = [], polled: List<Job<Int>> = [] }
+type Audit {
+  lanes: Size,
+  turns: List<Turn>,
+  running: List<Job<Int>> = [],
+  polled: List<Job<Int>> = [],
+}
 
 Audit is World<Int, Int> {
   fn holds(edit self, robot: Size, condition: Int) -> Bool {
@@ -33,7 +38,8 @@ fn Audit.settle(edit self, commands: [Command<Int>]) {
   for command in commands {
     match command {
       :start(job) => {
-        expect not @running.has(job)
+        expect job.lane < @lanes
+        expect not @running.any(other => other.robot == job.robot and other.lane == job.lane)
         @running.push(job)
         started.push(job)
       }
@@ -65,7 +71,8 @@ fn describe(commands: [Command<Int>], robot: Size) -> List<Text> {
 }
 
 fn describe_plain(turn: Turn) -> List<Text> {
-  turn.canceled.map(number => "cancel {number}") + turn.started.map(number => "start {number}")
+  turn.canceled.sorted().map(number => "cancel {number}")
+    + turn.started.sorted().map(number => "start {number}")
 }
 
 // Returns the fleet's bytes per robot.
@@ -80,7 +87,7 @@ fn compare(seed: u64, tree_size: Int, robots: Size, ticks: Int) -> Size {
 
   var fleet = Fleet.new(compile(build(tree)), robots)
   var walkers: List<Walker> = List.filled(robots, tree)
-  var audit = Audit { turns: List.filled(robots, first) }
+  var audit = Audit { lanes: fleet.program.lanes_per_robot, turns: List.filled(robots, first) }
   for _ in 0..ticks {
     var turns = audit.turns.map(last => next_turn(last, pace, edit rng))
     audit.turns = turns

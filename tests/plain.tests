@@ -13,6 +13,8 @@ pub type Kind =
   | retry(Int)
   | as_long_as(Int)
   | priority(List<Int>)  // There's a condition for each child but the last.
+  | parallel
+  | race
 
 pub data Walker {
   kind: Kind,
@@ -20,7 +22,8 @@ pub data Walker {
   is_running: Bool = false,
   current: Size = 0,  // The child that's being run.
   failures: Int = 0,
-  held: Set<Int> = Set(),  // The children whose conditions held when they were last looked at.
+  held: Set<Int> = Set(),       // The children whose conditions held when they were last looked at.
+  succeeded: Set<Int> = Set(),  // The children of a parallel that are done.
 }
 
 // What one robot's world says in one tick, and what the walk did there.
@@ -38,7 +41,7 @@ fn Turn.ask(edit self, condition: Int) -> Bool {
 }
 
 pub fn Walker.tick(edit self, edit turn: Turn) -> Result {
-  if not @is_running { (@current, @failures) = (0, 0) }
+  if not @is_running { (@current, @failures, @succeeded) = (0, 0, Set()) }
   status = match @kind {
     :action(number) => @tick_action(number, edit turn)
     :check(condition) => if turn.ask(condition) { Result.succeeded } else { Result.failed }
@@ -55,6 +58,8 @@ pub fn Walker.tick(edit self, edit turn: Turn) -> Result {
       if holds { @children[0].tick(edit turn) } else { Result.failed }
     }
     :priority(conditions) => @tick_priority(conditions, edit turn)
+    :parallel => @tick_parallel(edit turn)
+    :race => @tick_race(edit turn)
   }
 
   if status != :running { @halt(edit turn) }
@@ -64,8 +69,12 @@ pub fn Walker.tick(edit self, edit turn: Turn) -> Result {
 
 // Stops this node and all that's below it.
 fn Walker.halt(edit self, edit turn: Turn) {
-  if @is_running and @kind is :action(number) and turn.results[number] == :running {
-    turn.canceled.push(number)
+  if @is_running and @kind is :action(number) {
+    if turn.started.has(number) {
+      turn.started.retain(other => other != number)  // The robot is never told of it.
+    } else if turn.results[number] == :running {
+      turn.canceled.push(number)
+    }
   }
 
   @is_running = false
@@ -139,4 +148,24 @@ fn Walker.tick_priority(edit self, conditions: [Int], edit turn: Turn) -> Result
 
 fn Walker.remember(edit self, child: Int, holds: Bool) {
   if holds { @held.add(child) } else { _ = @held.swap_remove(child) }
+}
+
+fn Walker.tick_parallel(edit self, edit turn: Turn) -> Result {
+  for index in 0..@children.size {
+    if @succeeded.has(index) { continue }
+    status = @children[index].tick(edit turn)
+    if status == :failed { return :failed }
+    if status == :succeeded { @succeeded.add(index) }
+  }
+
+  if @succeeded.size == @children.size { :succeeded } else { :running }
+}
+
+fn Walker.tick_race(edit self, edit turn: Turn) -> Result {
+  for edit child in @children {
+    status = child.tick(edit turn)
+    if status != :running { return status }
+  }
+
+  :running
 }

@@ -13,7 +13,7 @@ pub fn Grower.new(seed: u64) -> Grower { Grower { rng: random.new(seed) } }
 // Returns a tree of about `size` nodes. Its actions are numbered from left to right.
 pub fn Grower.grow(edit self, size: Int) -> Walker {
   if size <= 1 and @rng.chance(0.9) { return Walker { kind: @leaf() } }
-  match @rng.below(9) {
+  match @rng.below(12) {
     0 => Walker { kind: :invert, children: [@grow(size - 1)] }
     1 | 2 => Walker { kind: :sequence, children: @grow_several(size - 1) }
     3 => Walker { kind: :retry(1 + @rng.below(4)), children: [@grow(size - 1)] }
@@ -22,6 +22,8 @@ pub fn Grower.grow(edit self, size: Int) -> Walker {
       children = @grow_several(max(size - 1, 1))
       Walker { kind: :priority(List.filled_by(children.size - 1, _ => @condition())), children }
     }
+    7 | 8 => Walker { kind: :parallel, children: @grow_several(size - 1) }
+    9 => Walker { kind: :race, children: @grow_several(size - 1) }
     else => Walker { kind: :fallback, children: @grow_several(size - 1) }
   }
 }
@@ -53,6 +55,8 @@ pub fn build(walker: Walker) -> bt.Node<Int, Int> {
     :invert => bt.invert(children[0])
     :sequence => bt.sequence(children)
     :fallback => bt.fallback(children)
+    :parallel => bt.parallel(children)
+    :race => bt.race(children)
     :retry(attempts) => bt.retry(attempts, children[0])
     :as_long_as(condition) => bt.as_long_as(condition, children[0])
     :priority(conditions) => {
