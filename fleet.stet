@@ -15,8 +15,8 @@ pub trait World<C: Plain, A: Plain> {
   // Says whether a condition holds for a robot now.
   holds(edit self, robot: Size, condition: C) -> Bool
 
-  // Says how a job is getting on. It's called once in each tick, from the one after the job's start
-  // until the job ends. Any answer but :running ends it, and it then gets no cancel.
+  // Says how a job is getting on. Each later `tick` asks once, until the job ends, and so does a
+  // `reset` of its robot. Any answer but :running ends it, and it then gets no cancel.
   poll(edit self, job: Job<A>) -> Status
 }
 
@@ -35,6 +35,12 @@ pub fn Fleet.new(take program: Program<C, A>, robots: Size) -> Fleet<C, A> {
 
 // The number of robots.
 pub fn Fleet.size(self) -> Size { @states.size / @program.bytes_per_robot }
+
+// Adds a robot, which begins its tree on the next tick, and returns its number.
+pub fn Fleet.add_robot(edit self) -> Size {
+  @states.grow_by(@program.bytes_per_robot, 0)
+  @size() - 1
+}
 
 // Says whether the robot's tree ended in the last tick, and how. If so, the next begins it again.
 pub fn Fleet.status(self, robot: Size) -> Status {
@@ -57,6 +63,28 @@ pub fn Fleet.tick<C: Plain, A: Plain, W: World<C, A>>(
     if @program.observe(robot, edit state, edit world, edit @scratch) {
       @program.advance(robot, edit state, edit world, edit @scratch, edit commands)
     }
+  }
+
+  commands
+}
+
+// Returns the commands that cancel whatever the robot is doing, and puts it back at the beginning
+// of its tree. Do this for every robot before you drop a fleet, or their actions are left running.
+pub fn Fleet.reset<C: Plain, A: Plain, W: World<C, A>>(
+  edit self,
+  robot: Size,
+  edit world: W,
+) -> List<Command<A>> {
+  require robot < @size()
+
+  size = @program.bytes_per_robot
+  edit state = @states[robot * size..(robot + 1) * size]
+  @program.find_actions(state, edit @scratch.before)
+  state.fill(0)
+  var commands = List<Command<A>>()
+  for lane in reverse @scratch.before {
+    job = @program.job(robot, lane else continue)
+    if world.poll(job) == :running { commands.push(:cancel(job)) }
   }
 
   commands

@@ -29,11 +29,11 @@ Audit is World<Int, Int> {
   }
 }
 
-fn Audit.settle(edit self, commands: [Command<Int>]) {
-  // Every running job was polled once, and nothing else was.
-  expect @polled.size == @running.size and @running.all(job => @polled.has(job))
+// Takes the commands from a call that should have polled the jobs in `due`, once each.
+fn Audit.settle(edit self, due: [Job<Int>], commands: [Command<Int>]) {
+  expect @polled.size == due.size and due.all(job => @polled.has(job))
+  @running.retain(job => not due.has(job) or @turns[job.robot].results[job.action] == :running)
   @polled.clear()
-  @running.retain(job => @turns[job.robot].results[job.action] == :running)
   var started = List<Job<Int>>()
   for command in commands {
     match command {
@@ -50,6 +50,13 @@ fn Audit.settle(edit self, commands: [Command<Int>]) {
       }
     }
   }
+}
+
+fn Audit.reset(edit self, edit fleet: Fleet<Int, Int>, robot: Size) {
+  due = @running.filter(job => job.robot == robot)
+  commands = fleet.reset(robot, edit self)
+  @settle(due, commands)
+  expect not @running.any(job => job.robot == robot)
 }
 
 fn next_turn(last: Turn, pace: F64, edit rng: random.Rng) -> Turn {
@@ -85,15 +92,27 @@ fn compare(seed: u64, tree_size: Int, robots: Size, ticks: Int) -> Size {
     results: List.filled(grower.action_count, Result.running),
   }
 
-  var fleet = Fleet.new(compile(build(tree)), robots)
-  var walkers: List<Walker> = List.filled(robots, tree)
+  var fleet = Fleet.new(compile(build(tree)), robots - 1)
+  var walkers: List<Walker> = List.filled(robots - 1, tree)
   var audit = Audit { lanes: fleet.program.lanes_per_robot, turns: List.filled(robots, first) }
-  for _ in 0..ticks {
+  for tick in 0..ticks {
+    if tick == 5 {
+      expect fleet.add_robot() == walkers.size
+      walkers.push(tree)
+    }
+
     var turns = audit.turns.map(last => next_turn(last, pace, edit rng))
     audit.turns = turns
+    for robot in 0..walkers.size {
+      if rng.chance(0.01) {
+        audit.reset(edit fleet, robot)
+        walkers[robot] = tree
+      }
+    }
+
     commands = fleet.tick(edit audit)
-    audit.settle(commands)
-    for robot in 0..robots {
+    audit.settle(audit.running, commands)
+    for robot in 0..walkers.size {
       watched = walkers[robot].watched()
       status = walkers[robot].tick(edit turns[robot])
       expect describe(commands, robot) == describe_plain(turns[robot])
@@ -102,6 +121,8 @@ fn compare(seed: u64, tree_size: Int, robots: Size, ticks: Int) -> Size {
     }
   }
 
+  for robot in 0..robots { audit.reset(edit fleet, robot) }
+  expect audit.running.is_empty()
   fleet.program.bytes_per_robot
 }
 
