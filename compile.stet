@@ -61,6 +61,8 @@ fn Scope.point<A: Plain>(self, wait: Wait<A>) -> Point<A> {
 // Returns the address of the node's first instruction. Code is emitted from the end of the tree to
 // its beginning, so every instruction's targets are known, and are at lower addresses than it is.
 fn Program.emit_node(edit self, node: Node<C, A>, scope: Scope, exits: Exits) -> Address {
+  claim terminates
+
   match node.shape {
     :action(what) => {
       @lanes_per_robot = max(@lanes_per_robot, scope.lane + 1)
@@ -69,6 +71,7 @@ fn Program.emit_node(edit self, node: Node<C, A>, scope: Scope, exits: Exits) ->
     }
     :check(condition) => @emit(:test(condition, exits))
     :invert(child) => {
+      // allow(deep-input): It goes only as deep as the tree, which the program builds by calls.
       @emit_node(child, scope, Exits { on_success: exits.on_failure, on_failure: exits.on_success })
     }
     :sequence(children) => {

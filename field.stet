@@ -19,6 +19,9 @@ pub inline fn Field.load(self, state: [u8]) -> u64 {
 pub inline fn Field.store(self, edit state: [u8], value: u64) {
   require width_for(value) <= @width
 
+  claim @load(state) == value
+  claim every i in 0..state.size { @at <= i < @end() or state[i] == (old state)[i] }
+
   for i in 0..@width { state[@at + i] = u8.wrap(value >> (8 * i)) }
 }
 
@@ -36,5 +39,9 @@ pub fn Flag.always_set() -> Flag { Flag { at: 0, mask: 0 } }
 pub inline fn Flag.load(self, state: [u8]) -> Bool { (state[@at] & @mask) == @mask }
 
 pub inline fn Flag.store(self, edit state: [u8], value: Bool) {
+  claim @load(state) == (value or @mask == 0)
+  claim (state[@at] & ~@mask) == ((old state)[@at] & ~@mask)
+  claim every i in 0..state.size { i == @at or state[i] == (old state)[i] }
+
   state[@at] = if value { state[@at] | @mask } else { state[@at] & ~@mask }
 }

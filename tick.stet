@@ -84,20 +84,59 @@ fn Program.advance<C: Plain, A: Plain, W: World<C, A>>(
 
   @run(robot, edit state, edit world, edit scratch)
   @find_actions(state, edit scratch.after)
+  @hand_over(robot, scratch.before, scratch.after, edit commands)
+}
 
-  // An action that's in both was never left, since no tick leaves a branch and enters it again.
+// Adds the commands that take a robot from one set of running actions to another. An action that's
+// in both was never left, since no tick leaves a branch and enters it again.
+fn Program.hand_over(
+  self,
+  robot: Size,
+  before: [PointId?],
+  after: [PointId?],
+  edit commands: List<Command<A>>,
+) {
+  require before.size == after.size
+
+  // Each action that's left gets one cancel, and each that's new gets one start.
+  claim identical(
+    commands,
+    old commands
+      + only_in(before, after, 0).map(id => Command<A>.cancel(@job(robot, id)))
+      + only_in(after, before, 0).map(id => Command<A>.start(@job(robot, id))),
+  )
+
+  // No cancel comes after a start.
+  claim every i in (old commands).size..commands.size {
+    every j in i..commands.size { commands[i] is :cancel(_) or commands[j] is :start(_) }
+  }
+
   // Lanes are numbered from the end of the tree, so going backward gives the tree's order.
-  for lane, before in reverse scratch.before {
-    if before is some(id) and before != scratch.after[lane] {
-      commands.push(:cancel(@job(robot, id)))
-    }
+  for lane, point in reverse before {
+    invariant identical(
+      commands,
+      old commands + only_in(before, after, lane).map(id => Command<A>.cancel(@job(robot, id))),
+    )
+
+    if point is some(id) and point != after[lane] { commands.push(:cancel(@job(robot, id))) }
   }
 
-  for lane, after in reverse scratch.after {
-    if after is some(id) and after != scratch.before[lane] {
-      commands.push(:start(@job(robot, id)))
-    }
+  spec with_cancels = commands
+  for lane, point in reverse after {
+    invariant identical(
+      commands,
+      with_cancels + only_in(after, before, lane).map(id => Command<A>.start(@job(robot, id))),
+    )
+
+    if point is some(id) and point != before[lane] { commands.push(:start(@job(robot, id))) }
   }
+}
+
+// The points in `these` that aren't in the same lane of `those`, from the last lane down to `lane`.
+spec fn only_in(these: [PointId?], those: [PointId?], lane: Int) -> [PointId] {
+  if not 0 <= lane < min(these.size, those.size) { return [] }
+  later = only_in(these, those, lane + 1)
+  if these[lane] is some(id) and these[lane] != those[lane] { later + [id] } else { later }
 }
 
 // Fills in the point of the action that the robot is parked at in each lane.
