@@ -18,3 +18,19 @@
 4. While a robot is mid-action, only the conditions that are allowed to interrupt are rechecked.
 5. One robot's progress never affects another's.
 6. A tick always ends, whatever the tree is.
+
+## Other rules
+- When several interrupts fire in one tick, the outermost wins, and within a priority the earliest.
+- A displaced branch loses its progress. If it's reached again, it starts from its beginning, with
+  all of its retries.
+- When a branch of a priority fails, the later ones are tried afresh, by whether their conditions
+  hold then. When one succeeds, the whole priority does.
+- A retry that's waiting for its next attempt is running, so it can displace a lower branch, and can
+  be interrupted.
+- An action that would be started and canceled in the same tick gets neither command.
+- Commands are in order of robot. A robot's cancels, and then its starts, are in the tree's order.
+- The children of a parallel or a race take their turns in order, so a tie goes to the first listed.
+- An empty sequence or parallel succeeds, an empty fallback fails, and an empty race never ends.
+- A condition may be asked more than once in a tick, and should give the same answer each time.
+- A cancel takes effect at once. The job is never polled again, so a result that arrives after it is
+  the caller's to ignore, and a robot that needs time to stop has to hold its next start till then.
