@@ -1,49 +1,22 @@
-// Times a large fleet on a busy floor, and checks as it goes that every started action ends exactly
-// once. The arguments are the numbers of robots and of ticks.
+// Times a shift of a large fleet on a busy floor, and checks as it goes that every started action
+// ends exactly once. The arguments are the tree, and the numbers of robots and of ticks.
 import behaviortree as bt
 import random
-
-type Condition = emergency | battery_low | has_order | needs_count | path_clear | has_item
-type Action = halt | dock | charge | drive | detour | lift | grip | scan | drop | timer | idle
-type Tree = bt.Node<Condition, Action>
-
-fn travel() -> Tree {
-  bt.retry(5, bt.fallback([bt.as_long_as(:path_clear, bt.action(:drive)), bt.action(:detour)]))
-}
-
-fn with_timeout(take work: Tree) -> Tree { bt.race([work, bt.invert(bt.action(:timer))]) }
-
-fn warehouse_tree() -> Tree {
-  pick: Tree = bt.sequence([
-    bt.parallel([travel(), bt.action(:lift)]),
-    bt.retry(3, bt.sequence([bt.action(:scan), with_timeout(bt.action(:grip))])),
-  ])
-
-  order: Tree = bt.sequence([bt.fallback([bt.check(:has_item), pick]), travel(), bt.action(:drop)])
-  recharge: Tree = bt.sequence([travel(), bt.retry(3, bt.action(:dock)), bt.action(:charge)])
-  bt.priority(
-    [
-      bt.when(:emergency, bt.as_long_as(:emergency, bt.action(:halt))),
-      bt.when(:battery_low, recharge),
-      bt.when(:has_order, bt.as_long_as(:has_order, order)),
-      bt.when(:needs_count, bt.sequence([travel(), bt.action(:scan)])),
-    ],
-    otherwise: bt.action(:idle),
-  )
-}
+import ./trees { Action, Condition, Tree }
 
 // A running job, and when and how it will finish.
 data Run { action: Action, ends_at: u32, result: bt.Status }
 
 type Floor {
   lanes: Size,
-  facts: List<u8>,   // For each robot, a bit for each condition.
+  facts: List<u32>,  // For each robot, a bit for each condition.
   runs: List<Run?>,  // By robot, and then by lane.
   rng: random.Rng,
   now: u32 = 0,
   started: Int = 0,
   finished: Int = 0,
   canceled: Int = 0,
+  digest: u32 = 0,  // Of every command in order, so that two builds can be compared.
 }
 
 Floor is bt.World<Condition, Action> {
@@ -61,69 +34,108 @@ Floor is bt.World<Condition, Action> {
   }
 }
 
-// An action takes 5 to 34 ticks, and one in ten fails.
+fn bit(condition: Condition) -> u32 { u32(1) << Int(condition) }
+
+fn random_facts(edit rng: random.Rng) -> u32 {
+  var facts: u32 = 0
+  for condition in Condition.all {
+    if rng.chance(condition.chance) { facts |= bit(condition) }
+  }
+
+  facts
+}
+
+// An action takes 5 to 200 ticks, and one in ten fails.
 fn Floor.carry_out(edit self, commands: [bt.Command<Action>]) {
   for command in commands {
     match command {
       :start(job) => {
         result: bt.Status = if @rng.chance(0.1) { :failed } else { :succeeded }
-        run = Run { action: job.action, ends_at: @now + 5 + u32(@rng.below(30)), result }
+        run = Run { action: job.action, ends_at: @now + u32(@rng.between(5, 200)), result }
         displaced = replace(edit @runs[job.robot * @lanes + job.lane], run)
         if displaced is not none { panic("a job was started in a lane that was in use") }
         @started += 1
+        @record(job, 0)
       }
       :cancel(job) => {
         run = @runs[job.robot * @lanes + job.lane].take()
         if run?.action != job.action { panic("a job that isn't running was canceled") }
         @canceled += 1
+        @record(job, 1)
       }
     }
   }
 }
 
-// One robot in twenty has a condition drawn afresh, with these chances of its being true.
-fn Floor.move_on(edit self) {
-  chances = [0.02, 0.1, 0.7, 0.3, 0.9, 0.2]
+fn Floor.record(edit self, job: bt.Job<Action>, kind: u32) {
+  @digest = @digest *% 1_000_003
+    +% u32.wrap((job.robot * @lanes + job.lane) * 32)
+    +% u32(Int(job.action) * 2)
+    +% kind
+}
+
+// One robot in fifty has a condition change, and every 1,000 ticks there's an emergency of 20.
+fn Floor.move_on(edit self, conditions: [Condition]) {
   @now += 1
-  for _ in 0..@facts.size.ceil_div(20) {
-    bit = @rng.below(chances.size)
-    is_true = @rng.chance(chances[bit])
+  for _ in 0..@facts.size.ceil_div(50) {
     edit facts = @facts[@rng.below(@facts.size)]
-    facts = (facts & ~(u8(1) << bit)) | (u8(Int(is_true)) << bit)
+    loop {
+      condition = conditions[@rng.below(conditions.size)]
+      if @rng.chance(condition.chance) != ((facts & bit(condition)) != 0) {
+        facts ^= bit(condition)
+        break
+      }
+    }
+  }
+
+  if @now >= 1000 and @now % 1000 is 0 | 20 {
+    for edit facts in @facts { facts ^= bit(:emergency) }
   }
 }
 
-fn main() -> u8 {
-  counts = Env.args().filter_map(arg => arg.to_int())
-  if Env.args().size != 2 or counts.size != 2 or counts.any(n => not 1 <= n <= 1 << 30) {
-    Log.line("usage: bench ROBOTS TICKS")
-    return 2
-  }
-
-  (robots, ticks) = (counts[0], counts[1])
-  var fleet = bt.Fleet.new(bt.compile(warehouse_tree()), robots)
+// `conditions` are the ones that change at random.
+fn run_shift(tree: Tree, conditions: [Condition], robots: Size, ticks: Size) {
+  var fleet = bt.Fleet.new(bt.compile(tree), robots), rng = random.new(1)
   lanes = fleet.program.lanes_per_robot
-  var floor = Floor {
-    lanes,
-    facts: List.filled(robots, u8(0b1_0100)),
-    runs: List.filled(robots * lanes, none),
-    rng: random.new(1),
-  }
-
-  var times = List<Duration>()
+  facts = List.filled_by(robots, _ => random_facts(edit rng))
+  var floor = Floor { lanes, facts, runs: List.filled(robots * lanes, none), rng }
+  var in_ticks = 0s, slowest = 0s
   for _ in 0..ticks {
-    floor.move_on()
+    floor.move_on(conditions)
     start = Clock.monotonic()
     commands = fleet.tick(edit floor)
-    times.push(Clock.monotonic() - start)
+    took = Clock.monotonic() - start
+    (in_ticks, slowest) = (in_ticks + took, max(slowest, took))
     floor.carry_out(commands)
   }
 
   for robot in 0..robots { floor.carry_out(fleet.reset(robot, edit floor)) }
-  times.sort()
-  Console.print("{robots} robots, {fleet.program.bytes_per_robot} bytes each")
-  Console.print("a tick takes {times[ticks / 2]} (median), and at worst {times[ticks - 1]}")
+  Log.line("the ticks took {in_ticks}: {in_ticks / ticks} each, and at worst {slowest}")
+  Console.print(
+    "{robots} robots, with {fleet.program.bytes_per_robot} bytes and {lanes} lanes each"
+  )
   Console.print("{floor.started} started, {floor.finished} finished, {floor.canceled} canceled")
+  Console.print("the commands' digest is {floor.digest}")
   if floor.started != floor.finished + floor.canceled { panic("a job was left running") }
+}
+
+fn main() -> u8 {
+  [tree, robots, ticks] = Env.args() else return usage()
+  robot_count = robots.to_int() else return usage()
+  tick_count = ticks.to_int() else return usage()
+  if not (1 <= robot_count <= 1 << 30 and 1 <= tick_count <= 1 << 30) { return usage() }
+  if tree == "small" {
+    run_shift(trees.small(), Condition.all[1..6], robot_count, tick_count)
+  } else if tree == "large" {
+    run_shift(trees.large(), Condition.all[1..], robot_count, tick_count)
+  } else {
+    return usage()
+  }
+
   0
+}
+
+fn usage() -> u8 {
+  Log.line("usage: bench small|large ROBOTS TICKS")
+  2
 }

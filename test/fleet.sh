@@ -1,9 +1,16 @@
 #!/bin/sh
 # Runs ten thousand robots through the built benchmark, which fails unless every action ends once.
+# The counts and digests are those of the first, untuned version of the package.
 set -e
 
 stet build bench/main.stet -o tmp/bench
-tmp/bench 10000 2000 > tmp/bench.txt
-cat tmp/bench.txt
-grep -qx '10000 robots, 5 bytes each' tmp/bench.txt
-grep -Eqx '[0-9]{7} started, [0-9]{7} finished, [0-9]{6} canceled' tmp/bench.txt
+tmp/bench small 10000 2000 > tmp/bench.txt
+tmp/bench large 10000 2000 >> tmp/bench.txt
+diff - tmp/bench.txt <<END
+10000 robots, with 5 bytes and 2 lanes each
+361124 started, 181536 finished, 179588 canceled
+the commands' digest is 55232980
+10000 robots, with 32 bytes and 9 lanes each
+402212 started, 241732 finished, 160480 canceled
+the commands' digest is 2668640926
+END

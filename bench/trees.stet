@@ -1,0 +1,119 @@
+// The two trees that the benchmark runs.
+import behaviortree as bt
+import random
+
+// `chance` is how often a condition is true when it's drawn afresh.
+pub table Condition | chance: F64 {
+  emergency         | 0.0
+  battery_low       | 0.1
+  has_order         | 0.7
+  needs_count       | 0.3
+  path_clear        | 0.9
+  has_item          | 0.2
+  rush_order        | 0.1
+  cold_order        | 0.1
+  bulk_order        | 0.1
+  small_order       | 0.2
+  return_order      | 0.2
+  restock           | 0.2
+  transfer          | 0.2
+  needs_wash        | 0.2
+  door_open         | 0.9
+  lift_ready        | 0.9
+  load_steady       | 0.9
+  is_localized      | 0.9
+  shelf_found       | 0.9
+  label_read        | 0.9
+}
+
+pub type Action = halt | dock | charge | drive | detour | lift | grip | scan | drop | timer | idle
+pub type Tree = bt.Node<Condition, Action>
+
+fn travel() -> Tree {
+  bt.retry(5, bt.fallback([bt.as_long_as(:path_clear, bt.action(:drive)), bt.action(:detour)]))
+}
+
+fn with_timeout(take work: Tree) -> Tree { bt.race([work, bt.invert(bt.action(:timer))]) }
+
+fn halt() -> Tree { bt.as_long_as(:emergency, bt.action(:halt)) }
+
+fn recharge() -> Tree {
+  bt.sequence([travel(), bt.retry(3, bt.action(:dock)), bt.action(:charge)])
+}
+
+// A tree of 45 nodes.
+pub fn small() -> Tree {
+  pick: Tree = bt.sequence([
+    bt.parallel([travel(), bt.action(:lift)]),
+    bt.retry(3, bt.sequence([bt.action(:scan), with_timeout(bt.action(:grip))])),
+  ])
+
+  order: Tree = bt.sequence([bt.fallback([bt.check(:has_item), pick]), travel(), bt.action(:drop)])
+  bt.priority(
+    [
+      bt.when(:emergency, halt()),
+      bt.when(:battery_low, recharge()),
+      bt.when(:has_order, bt.as_long_as(:has_order, order)),
+      bt.when(:needs_count, bt.sequence([travel(), bt.action(:scan)])),
+    ],
+    otherwise: bt.action(:idle),
+  )
+}
+
+const orders: List<Condition> = [
+  :rush_order,
+  :cold_order,
+  :bulk_order,
+  :small_order,
+  :return_order,
+  :restock,
+  :transfer,
+  :needs_wash,
+  :needs_count,
+  :has_order,
+]
+
+const guards: List<Condition> = [
+  :path_clear,
+  :door_open,
+  :lift_ready,
+  :load_steady,
+  :is_localized,
+  :shelf_found,
+  :label_read,
+]
+
+// A tree of about 1,000 nodes, with a dozen branches.
+pub fn large() -> Tree {
+  var rng = random.new(1)
+  urgent: List<bt.Branch<Condition, Action>> = [
+    bt.when(:emergency, halt()),
+    bt.when(:battery_low, recharge()),
+  ]
+
+  rest = orders.map(order => bt.when(order, bt.sequence(several(4, 110, 7, edit rng))))
+  bt.priority(urgent + rest, otherwise: bt.action(:idle))
+}
+
+// Returns `count` branches, which have about `nodes` nodes between them.
+fn several(count: Int, nodes: Int, depth: Int, edit rng: random.Rng) -> List<Tree> {
+  List.filled_by(count, _ => branch(nodes / count, depth, edit rng))
+}
+
+// Returns a branch that has about `nodes` nodes, and at most `depth` levels.
+fn branch(nodes: Int, depth: Int, edit rng: random.Rng) -> Tree {
+  guard = guards[rng.below(guards.size)]
+  if nodes < 3 or depth == 1 {
+    return if rng.chance(0.2) { bt.check(guard) } else { bt.action(Action.all[rng.between(3, 9)]) }
+  }
+
+  count = rng.between(2, 3)
+  match rng.below(10) {
+    0..=2 => bt.sequence(several(count, nodes, depth - 1, edit rng))
+    3 | 4 => bt.fallback(several(count, nodes, depth - 1, edit rng))
+    5 => bt.retry(3, branch(nodes - 1, depth - 1, edit rng))
+    6 | 7 => bt.as_long_as(guard, branch(nodes - 1, depth - 1, edit rng))
+    8 => bt.parallel(several(count, nodes, depth - 1, edit rng))
+    else => bt.race(several(count, nodes, depth - 1, edit rng))
+  }
+}
