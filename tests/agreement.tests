@@ -1,7 +1,7 @@
 // Runs fleets on random trees in random worlds, beside a plain tree for each robot.
 import behaviortree { Command, Fleet, Job, Status, World, compile }
 import random
-import ./plain { Result, Turn, Walker }
+import ./plain { Question, Result, Turn, Walker }
 import ./random_trees { Grower, build, condition_count }
 
 // Keeps its own books of what's running, from the commands alone. So its checks hold the package to
@@ -11,16 +11,18 @@ type Audit {
   turns: List<Turn>,
   running: List<Job<Int>> = [],
   polled: List<Job<Int>> = [],
+  questions: List<(Size, Question)> = [],  // Each with its robot, in the order they were asked.
 }
 
 Audit is World<Int, Int> {
   fn holds(edit self, robot: Size, condition: Int) -> Bool {
-    @turns[robot].asked.push(condition)
+    @questions.push((robot, :holds(condition)))
     @turns[robot].facts[condition]
   }
 
   fn poll(edit self, job: Job<Int>) -> Status {
     @polled.push(job)
+    @questions.push((job.robot, :poll(job.action)))
     match @turns[job.robot].results[job.action] {
       :running => :running
       :succeeded => :succeeded
@@ -110,15 +112,20 @@ fn compare(seed: u64, tree_size: Int, robots: Size, ticks: Int) -> Size {
       }
     }
 
+    audit.questions.clear()
     commands = fleet.tick(edit audit)
     audit.settle(audit.running, commands)
+    var questions = List<(Size, Question)>()
     for robot in 0..walkers.size {
-      watched = walkers[robot].watched()
+      for question in walkers[robot].questions() { questions.push((robot, question)) }
       status = walkers[robot].tick(edit turns[robot])
       expect describe(commands, robot) == describe_plain(turns[robot])
       expect fleet.status(robot).name == status.name
-      expect audit.turns[robot].asked.sorted() == (watched + turns[robot].asked).sorted()
+      for condition in turns[robot].asked { questions.push((robot, :holds(condition))) }
     }
+
+    // A world may change as it answers, so the order of the questions can change a decision.
+    expect audit.questions == questions
   }
 
   for robot in 0..robots { audit.reset(edit fleet, robot) }

@@ -83,13 +83,31 @@ fn Walker.halt(edit self, edit turn: Turn) {
   }
 }
 
-// The conditions that are allowed to interrupt the walk where it now is.
-pub fn Walker.watched(self) -> List<Int> {
-  if not @is_running { return [] }
-  var conditions = @children.flat_map(child => child.watched())
-  if @kind is :as_long_as(condition) { conditions.push(condition) }
-  if @kind is :priority(all) { conditions.extend(all[..@current]) }
-  conditions
+pub type Question = poll(Int) | holds(Int)
+
+// What a tick asks before it decides anything: how each running action is getting on, and whether
+// each condition that's allowed to interrupt holds. A branch is asked about from the inside out,
+// but the children of a parallel or a race come after whatever is around it.
+pub fn Walker.questions(self) -> List<Question> {
+  (own, of_children) = @split_questions()
+  own + of_children
+}
+
+fn Walker.split_questions(self) -> (List<Question>, List<Question>) {
+  if not @is_running { return ([], []) }
+  if @kind is :action(number) { return ([:poll(number)], []) }
+  if @kind is :parallel | :race { return ([], @children.flat_map(child => child.questions())) }
+  var own = List<Question>(), of_children = List<Question>()
+  if @children.first_where(child => child.is_running) is some(child) {
+    (own, of_children) = child.split_questions()
+  }
+
+  if @kind is :as_long_as(condition) { own.push(:holds(condition)) }
+  if @kind is :priority(all) {
+    for condition in reverse all[..@current] { own.push(:holds(condition)) }
+  }
+
+  (own, of_children)
 }
 
 fn Walker.tick_action(self, number: Int, edit turn: Turn) -> Result {
