@@ -7,7 +7,7 @@ pub module
 
 import ./field { Field, Flag, Width, width_for }
 
-part program, compile, fleet, tick
+part program, compile, checklist, fleet, routine, tick
 
 // A behavior tree, or a branch of one.
 pub type Node<C: Plain, A: Plain> { shape: Shape<C, A> }

@@ -5,7 +5,9 @@ pub fn compile<C: Plain, A: Plain>(tree: Node<C, A>) -> Program<C, A> {
   // A slot's width depends on the number of points, which only compiling tells.
   narrow = compile_with(tree, 1)
   width = width_for(u64(narrow.points.size - 1))
-  if width == 1 { narrow } else { compile_with(tree, width) }
+  var program = if width == 1 { narrow } else { compile_with(tree, width) }
+  program.checklists = Checklists.new(program.points, program.watches)
+  program
 }
 
 fn compile_with<C: Plain, A: Plain>(tree: Node<C, A>, slot_width: Width) -> Program<C, A> {
@@ -14,6 +16,7 @@ fn compile_with<C: Plain, A: Plain>(tree: Node<C, A>, slot_width: Width) -> Prog
     code: [:halt],
     points: [Point { wait: :next_tick, next: halt }],
     watches: [],
+    checklists: Checklists {},
     start: halt,
     root,
     bytes_per_robot: root.end(),

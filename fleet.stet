@@ -23,14 +23,16 @@ pub trait World<C: Plain, A: Plain> {
 // Many robots that run one program.
 pub type Fleet<C: Plain, A: Plain> {
   pub readonly program: Program<C, A>,
-  states: List<u8>,  // Each robot's bytes, one robot after another.
+  states: List<u8>,         // Each robot's bytes, one robot after another.
+  routines: List<Routine>,  // One for each robot, and one more for `follow` to read ahead.
   scratch: Scratch,
 }
 
 pub fn Fleet.new(take program: Program<C, A>, robots: Size) -> Fleet<C, A> {
   states = List.filled(robots * program.bytes_per_robot, u8(0))
   scratch = Scratch.new(program)
-  Fleet { program, states, scratch }
+  routines = List.filled(robots + 1, Routine { form: moving_on })
+  Fleet { program, states, routines, scratch }
 }
 
 // The number of robots.
@@ -39,6 +41,7 @@ pub fn Fleet.size(self) -> Size { @states.size / @program.bytes_per_robot }
 // Adds a robot, which begins its tree on the next tick, and returns its number.
 pub fn Fleet.add_robot(edit self) -> Size {
   @states.grow_by(@program.bytes_per_robot, 0)
+  @routines.push(Routine { form: moving_on })
   @size() - 1
 }
 
@@ -58,14 +61,24 @@ pub fn Fleet.tick<C: Plain, A: Plain, W: World<C, A>>(
 ) -> List<Command<A>> {
   var commands = List<Command<A>>()
   size = @program.bytes_per_robot
-  for robot in 0..@size() {
+  var from: Size = 0
+  loop {
+    robot = @program.checklists.follow(@routines, from, edit world, edit @scratch.surprises)
+      else return commands
     edit state = @states[robot * size..(robot + 1) * size]
-    if @program.observe(robot, edit state, edit world, edit @scratch) {
+    has_work = if @routines[robot].form >= irregular {
+      @program.observe(robot, edit state, edit world, edit @scratch)
+    } else {
+      @program.take_surprises(edit state, edit @scratch)
+    }
+
+    if has_work {
       @program.advance(robot, edit state, edit world, edit @scratch, edit commands)
     }
-  }
 
-  commands
+    @routines[robot] = @program.plan(state)
+    from = robot + 1
+  }
 }
 
 // Returns the commands that cancel whatever the robot is doing, and puts it back at the beginning
@@ -81,6 +94,7 @@ pub fn Fleet.reset<C: Plain, A: Plain, W: World<C, A>>(
   edit state = @states[robot * size..(robot + 1) * size]
   @program.find_actions(state, edit @scratch.before)
   state.fill(0)
+  @routines[robot] = Routine { form: moving_on }
   var commands = List<Command<A>>()
   for lane in reverse @scratch.before {
     job = @program.job(robot, lane else continue)

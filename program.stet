@@ -12,6 +12,7 @@ pub type Program<C: Plain, A: Plain> {
   code: List<Instruction<C>>,
   points: List<Point<A>>,
   watches: List<Watch<C>>,
+  checklists: Checklists<C, A>,
   start: Address,  // Every tick that has work to do begins here.
   root: Field,     // The slot that holds the robot's point.
   pub readonly bytes_per_robot: Size,

@@ -6,6 +6,7 @@ part of behaviortree
 
 // Working space for the robot that's being ticked. Nothing in it carries over to another.
 type Scratch {
+  surprises: List<Surprise>,  // For each point, until `take_surprises` clears it.
   news: List<News>,  // For each point that the robot is parked at, what `observe` found.
   next_interrupt: List<WatchId?>,  // For each watch that has fired, the next one in that has too.
   before_trial: List<u8>,  // The robot's bytes, which a branch that's on trial may overwrite.
@@ -20,6 +21,7 @@ data News { status: Status = :running, interrupt: WatchId? = none }
 
 fn Scratch.new<C: Plain, A: Plain>(program: Program<C, A>) -> Scratch {
   Scratch {
+    surprises: List.filled(program.points.size, Surprise {}),
     news: List.filled(program.points.size, News {}),
     next_interrupt: List.filled(program.watches.size, none),
     before_trial: List.filled(program.bytes_per_robot, u8(0)),
@@ -29,9 +31,8 @@ fn Scratch.new<C: Plain, A: Plain>(program: Program<C, A>) -> Scratch {
 }
 
 // Polls the robot's actions, rechecks the conditions that may interrupt them, and returns whether
-// it has anything to decide. Most robots in most ticks don't, so this is the hot path, and it runs
-// no instructions.
-inline fn Program.observe<C: Plain, A: Plain, W: World<C, A>>(
+// it has anything to decide. It runs no instructions.
+fn Program.observe<C: Plain, A: Plain, W: World<C, A>>(
   self,
   robot: Size,
   edit state: [u8],
@@ -54,17 +55,51 @@ inline fn Program.observe<C: Plain, A: Plain, W: World<C, A>>(
       watch = @watches[watch_id]
       link = watch.outer
       holds = world.holds(robot, watch.condition)
-      if holds == watch.last_answer.load(state) { continue }
-      watch.last_answer.store(edit state, holds)
-      if holds == (watch.trigger == :rise) {
-        scratch.next_interrupt[watch_id] = news.interrupt
-        news.interrupt = watch_id
+      if holds != watch.last_answer.load(state) {
+        @note_change(watch_id, edit news, edit state, edit scratch)
       }
     }
 
     scratch.news[id] = news
     has_work |= news.status != :running or news.interrupt is not none
     slot = point.next_slot else return has_work
+  }
+}
+
+// Does the same for a robot whose routine has already asked.
+fn Program.take_surprises(self, edit state: [u8], edit scratch: Scratch) -> Bool {
+  var slot = @root, has_work = false
+  loop {
+    id = @point_in(slot, state)
+    surprise = replace(edit scratch.surprises[id], Surprise {})
+    var news = News { status: surprise.status }, changed = surprise.changed
+    while changed != 0 {
+      bit = changed.bit_width() - 1
+      changed ^= u16(1) << bit
+      watch = @checklists.watches[@checklists.by_point[id].watched.first + bit]
+      @note_change(watch, edit news, edit state, edit scratch)
+    }
+
+    scratch.news[id] = news
+    has_work |= news.status != :running or news.interrupt is not none
+    slot = @points[id].next_slot else return has_work
+  }
+}
+
+// Records that a watch's condition has changed. Call it from the innermost watch out.
+inline fn Program.note_change(
+  self,
+  id: WatchId,
+  edit news: News,
+  edit state: [u8],
+  edit scratch: Scratch,
+) {
+  watch = @watches[id]
+  holds = not watch.last_answer.load(state)
+  watch.last_answer.store(edit state, holds)
+  if holds == (watch.trigger == :rise) {
+    scratch.next_interrupt[id] = news.interrupt
+    news.interrupt = id
   }
 }
 

@@ -85,9 +85,9 @@ fn describe_plain(turn: Turn) -> List<Text> {
 }
 
 // Returns the fleet's bytes per robot.
-fn compare(seed: u64, tree_size: Int, robots: Size, ticks: Int) -> Size {
+fn compare(seed: u64, robots: Size, ticks: Int, grow: fn(edit Grower) -> Walker) -> Size {
   var grower = Grower(seed), rng = random.new(~seed)
-  tree = grower.grow(tree_size)
+  tree = grow(edit grower)
   pace = [0.1, 0.4, 0.8][rng.below(3)]  // How often facts change and actions finish.
   first = Turn {
     facts: List.filled_by(condition_count, _ => rng.chance(0.5)),
@@ -134,9 +134,25 @@ fn compare(seed: u64, tree_size: Int, robots: Size, ticks: Int) -> Size {
 }
 
 test "a fleet decides as the plain tree does" (seed: u64, tree_size: u8) {
-  _ = compare(seed, tree_size % 48, robots: 3, ticks: 40)
+  _ = compare(seed, robots: 3, ticks: 40, grow: (edit grower) => grower.grow(tree_size % 48))
 }
 
 test "so does one whose tree is too large for one-byte slots" {
-  expect compare(u64(each(0..8)), 900, robots: 2, ticks: 150) >= 2
+  seed = u64(each(0..8))
+  expect compare(seed, robots: 2, ticks: 150, grow: (edit grower) => grower.grow(900)) >= 2
+}
+
+// These three cross each limit of a routine, so that robots go in and out of having one.
+
+test "so does one that watches many conditions at once" (seed: u64) {
+  _ = compare(seed, robots: 2, ticks: 25, grow: (edit grower) => grower.many_branches())
+}
+
+test "so does one that runs many actions at once" (seed: u64) {
+  _ = compare(seed, robots: 2, ticks: 25, grow: (edit grower) => grower.many_children())
+}
+
+test "so does one whose parallel has a long child" {
+  length = each(250..260)
+  _ = compare(u64(length), robots: 2, ticks: 60, grow: (edit grower) => grower.long_child(length))
 }

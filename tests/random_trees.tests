@@ -12,7 +12,7 @@ pub fn Grower.new(seed: u64) -> Grower { Grower { rng: random.new(seed) } }
 
 // Returns a tree of about `size` nodes. Its actions are numbered from left to right.
 pub fn Grower.grow(edit self, size: Int) -> Walker {
-  if size <= 1 and @rng.chance(0.9) { return Walker { kind: @leaf() } }
+  if size <= 1 and @rng.chance(0.9) { return @leaf() }
   match @rng.below(12) {
     0 => Walker { kind: :invert, children: [@grow(size - 1)] }
     1 | 2 => Walker { kind: :sequence, children: @grow_several(size - 1) }
@@ -28,12 +28,47 @@ pub fn Grower.grow(edit self, size: Int) -> Walker {
   }
 }
 
+// Returns a priority whose first branches fail at once, so that the rest watch all of them.
+pub fn Grower.many_branches(edit self) -> Walker {
+  failing = List.filled(@rng.below(18), Walker { kind: :fallback })
+  children = failing + @grow_several(10)
+  priority = Walker {
+    kind: :priority(List.filled_by(children.size - 1, _ => @condition())),
+    children,
+  }
+
+  if @rng.chance(0.7) {
+    priority
+  } else {
+    Walker { kind: :parallel, children: [priority, @action()] }
+  }
+}
+
+// Returns a parallel that begins with 6 to 11 actions or more.
+pub fn Grower.many_children(edit self) -> Walker {
+  children = List.filled_by(@rng.between(6, 11), _ => {
+    Walker { kind: :fallback, children: [@action(), @grow(2)] }
+  })
+
+  Walker { kind: :parallel, children }
+}
+
+// Returns a parallel whose last child comes after `length` other actions.
+pub fn Grower.long_child(edit self, length: Size) -> Walker {
+  long = Walker { kind: :sequence, children: List.filled_by(length, _ => @action()) }
+  last = Walker { kind: :sequence, children: List.filled_by(4, _ => @action()) }
+  Walker { kind: :parallel, children: [long, last] }
+}
+
 fn Grower.condition(edit self) -> Int { @rng.below(condition_count) }
 
-fn Grower.leaf(edit self) -> Kind {
-  if @rng.chance(0.25) { return :check(@condition()) }
+fn Grower.leaf(edit self) -> Walker {
+  if @rng.chance(0.25) { Walker { kind: :check(@condition()) } } else { @action() }
+}
+
+fn Grower.action(edit self) -> Walker {
   @action_count += 1
-  :action(@action_count - 1)
+  Walker { kind: :action(@action_count - 1) }
 }
 
 fn Grower.grow_several(edit self, size: Int) -> List<Walker> {
