@@ -57,7 +57,7 @@ fn Checklist.new(wait: Wait<A>, span: Span?) -> Checklist<A> {
     :action(_, _) | :other_slots if span is none => {}
     :other_slots => list.form = no_poll + list.watched.count
     :action(task, _) => {
-      (list.action, list.lane, list.form) = (task.action, u32(task.lane), list.watched.count)
+      (list.action, list.lane, list.form) = (task.action, task.lane, list.watched.count)
     }
   }
 
@@ -83,9 +83,6 @@ fn Checklists.extend(edit self, outer: Span, id: WatchId, watch: Watch<C>) -> Sp
   }
 }
 
-// How the answers at a point differed from those that were expected.
-data Surprise { status: Status = :running, changed: Answers = 0 }
-
 // Asks the questions at a point, whose form is `form`. Returns whether the answers were as
 // expected, and otherwise leaves them in `surprises`.
 inline fn Checklists.ask<C: Plain, A: Plain, W: World<C, A>>(
@@ -104,7 +101,7 @@ inline fn Checklists.ask<C: Plain, A: Plain, W: World<C, A>>(
     status = world.poll(Job { robot, lane: list.lane, action })
     if status != :running {
       hint.cold_path()
-      (surprises[point].status, is_calm) = (status, false)
+      (surprises[point].news.status, is_calm) = (status, false)
     }
   }
 

@@ -69,7 +69,7 @@ fn Program.emit_node(edit self, node: Node<C, A>, scope: Scope, exits: Exits) ->
   match node.shape {
     :action(what) => {
       @lanes_per_robot = max(@lanes_per_robot, scope.lane + 1)
-      point = @add_point(:action(Task { action: what, lane: scope.lane }, exits), scope)
+      point = @add_point(:action(Task { action: what, lane: u32(scope.lane) }, exits), scope)
       @emit_park(point, scope)
     }
     :check(condition) => @emit(:test(condition, exits))
@@ -121,7 +121,7 @@ fn Program.emit_retry(
 ) -> Address {
   if attempts == 1 { return @emit_node(child, scope, exits) }
   limit = u64(attempts - 1)
-  counter = Field { at: scope.free, width: width_for(limit) }
+  counter = Field { at: u32(scope.free), width: width_for(limit) }
   inner = @reserve(counter.width, scope)
   pause = @add_point(:next_tick, scope)
   again = @emit_park(pause, scope)
@@ -176,7 +176,8 @@ fn Program.emit_fork(
   exits: Exits,
 ) -> Address {
   width = @root.width
-  slots = List.filled_by(children.size, index => Field { at: scope.free + index * width, width })
+  slots =
+    List.filled_by(children.size, index => Field { at: u32(scope.free + index * width), width })
 
   // A parallel's children park at these when they've succeeded, and it ends when all are there.
   var done = List<PointId>(), next = scope.on_wait

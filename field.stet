@@ -1,18 +1,20 @@
 // Numbers that are kept in a robot's state bytes, each in as few bytes as it needs.
 
-pub type Width = Int where 1 <= it <= 8
+pub type Width = u8 where 1 <= it <= 8
 
 // Where a number is, counted from the robot's first byte. It's stored little-endian.
-pub data Field { at: Size, width: Width }
+pub data Field { at: u32, width: Width }
 
 // Returns the width of a field that can hold every number from 0 to `largest`.
-pub fn width_for(largest: u64) -> Width { max(1, (Int(largest.bit_width()) + 7) / 8) }
+pub fn width_for(largest: u64) -> Width { u8(max(1, (Int(largest.bit_width()) + 7) / 8)) }
 
-pub fn Field.end(self) -> Int { @at + @width }
+pub fn Field.end(self) -> Int { Int(@at) + @width }
 
 pub inline fn Field.load(self, state: [u8]) -> u64 {
   var value = u64(state[@at])
-  for i in 1..@width { value |= u64(state[@at + i]) << (8 * i) }
+  if @width == 1 { return value }
+  value |= u64(state[Int(@at) + 1]) << 8
+  for i in 2..Int(@width) { value |= u64(state[@at + i]) << (8 * i) }
   value
 }
 
@@ -22,15 +24,18 @@ pub inline fn Field.store(self, edit state: [u8], value: u64) {
   claim @load(state) == value
   claim every i in 0..state.size { @at <= i < @end() or state[i] == (old state)[i] }
 
-  for i in 0..@width { state[@at + i] = u8.wrap(value >> (8 * i)) }
+  state[@at] = u8.wrap(value)
+  if @width == 1 { return }
+  state[Int(@at) + 1] = u8.wrap(value >> 8)
+  for i in 2..Int(@width) { state[@at + i] = u8.wrap(value >> (8 * i)) }
 }
 
 // One bit of a robot's state.
-pub type Flag { at: Size, mask: u8 }
+pub type Flag { at: u32, mask: u8 }
 
 // The flag that's `index` bits from the start of the byte `at`.
 pub fn Flag.new(at: Size, index: Size) -> Flag {
-  Flag { at: at + index / 8, mask: u8(1) << (index % 8) }
+  Flag { at: u32(at + index / 8), mask: u8(1) << (index % 8) }
 }
 
 // A flag that takes no room. It reads as true, whatever is stored in it.

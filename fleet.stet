@@ -61,24 +61,25 @@ pub fn Fleet.tick<C: Plain, A: Plain, W: World<C, A>>(
 ) -> List<Command<A>> {
   var commands = List<Command<A>>()
   size = @program.bytes_per_robot
-  var from: Size = 0
-  loop {
-    robot = @program.checklists.follow(@routines, from, edit world, edit @scratch.surprises)
-      else return commands
+  var robot: Size = 0
+  while robot < @routines.size - 1 {
+    if @routines[robot].form < irregular {
+      robot =
+        @program.checklists.follow(@routines, robot, edit world, edit @scratch.surprises) else break
+    }
+
+    form = @routines[robot].form
     edit state = @states[robot * size..(robot + 1) * size]
-    has_work = if @routines[robot].form >= irregular {
-      @program.observe(robot, edit state, edit world, edit @scratch)
-    } else {
-      @program.take_surprises(edit state, edit @scratch)
+    is_calm = form >= irregular and @program.observe(robot, edit state, edit world, edit @scratch)
+    if not is_calm or form == moving_on {
+      @routines[robot] =
+        @program.advance(robot, edit state, edit world, edit @scratch, edit commands)
     }
 
-    if has_work {
-      @program.advance(robot, edit state, edit world, edit @scratch, edit commands)
-    }
-
-    @routines[robot] = @program.plan(state)
-    from = robot + 1
+    robot += 1
   }
+
+  commands
 }
 
 // Returns the commands that cancel whatever the robot is doing, and puts it back at the beginning
@@ -92,14 +93,15 @@ pub fn Fleet.reset<C: Plain, A: Plain, W: World<C, A>>(
 
   size = @program.bytes_per_robot
   edit state = @states[robot * size..(robot + 1) * size]
-  @program.find_actions(state, edit @scratch.before)
-  state.fill(0)
-  @routines[robot] = Routine { form: moving_on }
-  var commands = List<Command<A>>()
-  for lane in reverse @scratch.before {
-    job = @program.job(robot, lane else continue)
-    if world.poll(job) == :running { commands.push(:cancel(job)) }
+  var commands = List<Command<A>>(), link: Field? = @program.root
+  while link is some(slot) {
+    point = @program.points[@program.point_in(slot, state)]
+    link = point.next_slot
+    :action(task, _) = point.wait else continue
+    if world.poll(task.job(robot)) == :running { commands.push(:cancel(task.job(robot))) }
   }
 
+  state.fill(0)
+  @routines[robot] = Routine { form: moving_on }
   commands
 }

@@ -65,7 +65,7 @@ type Wait<A: Plain> =
   | next_tick
   | ended(Status)  // The whole tree has ended, and begins again on the next tick.
 
-data Task<A: Plain> { action: A, lane: Size }
+data Task<A: Plain> { action: A, lane: u32 }
 
 fn Task.job(self, robot: Size) -> Job<A> { Job { robot, lane: @lane, action: @action } }
 

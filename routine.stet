@@ -18,13 +18,16 @@ data Routine {
   children: u64 = 0,
 }
 
-// Works out a robot's routine from its state.
-fn Program.plan(self, state: [u8]) -> Routine {
+// Works out a robot's routine from its state, and calls `visit` with each point that it's parked
+// at.
+inline fn Program.plan(self, state: [u8], visit: fn(PointId)) -> Routine {
   point = @point_in(@root, state)
+  visit(point)
   var form = @checklists.by_point[point].form, children: u64 = 0, count = 0
   var link = @points[point].next_slot
   while link is some(slot) {
     child = @point_in(slot, state)
+    visit(child)
     link = @points[child].next_slot
     list = @checklists.by_point[child]
     if list.form == no_poll { continue }  // There's nothing to ask.

@@ -1,23 +1,29 @@
 part of behaviortree
 
-// One robot's tick has three stages. `observe` asks the world what has happened, `run` moves the
-// robot to its next points, and the commands are the difference between what was running before and
-// what's running after. No instruction starts or cancels anything, so no jump can forget to.
+// One robot's tick has three stages. Its routine or `observe` asks the world what has happened,
+// `run` moves the robot to its next points, and the commands are the difference between what was
+// running before and what's running after. No instruction starts or cancels anything, so no jump
+// can forget to.
 
 // Working space for the robot that's being ticked. Nothing in it carries over to another.
 type Scratch {
-  surprises: List<Surprise>,  // For each point, until `take_surprises` clears it.
-  news: List<News>,  // For each point that the robot is parked at, what `observe` found.
+  surprises: List<Surprise>,  // For each point. They're blank between robots.
+  news: List<News>,  // For each point that the robot is parked at, what `run` has to act on.
   next_interrupt: List<WatchId?>,  // For each watch that has fired, the next one in that has too.
   before_trial: List<u8>,  // The robot's bytes, which a branch that's on trial may overwrite.
 
-  // For each lane, the point of the action that's running there, before and after `run`.
+  // For each lane, the point of the action that's running there, before and after `run`. They're
+  // blank between robots.
   before: List<PointId?>,
   after: List<PointId?>,
 }
 
 // `interrupt` is the outermost watch that has fired, and hasn't been acted on yet.
 data News { status: Status = :running, interrupt: WatchId? = none }
+
+// How the answers at a point differed from the last. `changed` has the conditions of its checklist
+// that haven't been passed to `note_change` yet.
+data Surprise { news: News = News {}, changed: Answers = 0 }
 
 fn Scratch.new<C: Plain, A: Plain>(program: Program<C, A>) -> Scratch {
   Scratch {
@@ -30,59 +36,36 @@ fn Scratch.new<C: Plain, A: Plain>(program: Program<C, A>) -> Scratch {
   }
 }
 
-// Polls the robot's actions, rechecks the conditions that may interrupt them, and returns whether
-// it has anything to decide. It runs no instructions.
-fn Program.observe<C: Plain, A: Plain, W: World<C, A>>(
+// Polls the actions of a robot that has no routine, and rechecks the conditions that may interrupt
+// them. Returns whether the answers were the same as the last, and otherwise leaves surprises.
+inline fn Program.observe<C: Plain, A: Plain, W: World<C, A>>(
   self,
   robot: Size,
   edit state: [u8],
   edit world: W,
   edit scratch: Scratch,
 ) -> Bool {
-  var slot = @root, has_work = false
+  var slot = @root, is_calm = true
   loop {
     id = @point_in(slot, state)
     point = @points[id]
-    var news = News {}
-    match point.wait {
-      :action(task, _) => news.status = world.poll(task.job(robot))
-      :other_slots => {}
-      :next_tick | :ended(_) => has_work = true
+    edit news = scratch.surprises[id].news
+    if point.wait is :action(task, _) {
+      news.status = world.poll(task.job(robot))
+      is_calm &= news.status == :running
     }
 
     var link = point.watch
     while link is some(watch_id) {
       watch = @watches[watch_id]
       link = watch.outer
-      holds = world.holds(robot, watch.condition)
-      if holds != watch.last_answer.load(state) {
-        @note_change(watch_id, edit news, edit state, edit scratch)
+      if world.holds(robot, watch.condition) != watch.last_answer.load(state) {
+        @note_change(watch_id, edit news, edit state, edit scratch.next_interrupt)
+        is_calm = false
       }
     }
 
-    scratch.news[id] = news
-    has_work |= news.status != :running or news.interrupt is not none
-    slot = point.next_slot else return has_work
-  }
-}
-
-// Does the same for a robot whose routine has already asked.
-fn Program.take_surprises(self, edit state: [u8], edit scratch: Scratch) -> Bool {
-  var slot = @root, has_work = false
-  loop {
-    id = @point_in(slot, state)
-    surprise = replace(edit scratch.surprises[id], Surprise {})
-    var news = News { status: surprise.status }, changed = surprise.changed
-    while changed != 0 {
-      bit = changed.bit_width() - 1
-      changed ^= u16(1) << bit
-      watch = @checklists.watches[@checklists.by_point[id].watched.first + bit]
-      @note_change(watch, edit news, edit state, edit scratch)
-    }
-
-    scratch.news[id] = news
-    has_work |= news.status != :running or news.interrupt is not none
-    slot = @points[id].next_slot else return has_work
+    slot = point.next_slot else return is_calm
   }
 }
 
@@ -92,18 +75,18 @@ inline fn Program.note_change(
   id: WatchId,
   edit news: News,
   edit state: [u8],
-  edit scratch: Scratch,
+  edit next_interrupt: [WatchId?],
 ) {
   watch = @watches[id]
   holds = not watch.last_answer.load(state)
   watch.last_answer.store(edit state, holds)
   if holds == (watch.trigger == :rise) {
-    scratch.next_interrupt[id] = news.interrupt
+    next_interrupt[id] = news.interrupt
     news.interrupt = id
   }
 }
 
-// Acts on what `observe` found, and adds the robot's commands.
+// Acts on the robot's surprises, adds its commands, and returns its next routine.
 fn Program.advance<C: Plain, A: Plain, W: World<C, A>>(
   self,
   robot: Size,
@@ -111,15 +94,50 @@ fn Program.advance<C: Plain, A: Plain, W: World<C, A>>(
   edit world: W,
   edit scratch: Scratch,
   edit commands: List<Command<A>>,
-) {
-  @find_actions(state, edit scratch.before)
-  for edit lane in scratch.before {
-    if lane is some(id) and scratch.news[id].status != :running { lane = none }
+) -> Routine {
+  hint.no_inline()
+  var lanes_used: Size = 0, has_work = false
+  var slot = @root
+  loop {
+    id = @point_in(slot, state)
+    news = @take_surprise(id, edit state, edit scratch)
+    scratch.news[id] = news
+    has_work |= news != News {} or @checklists.by_point[id].form == moving_on
+    if news.status == :running { @put_in_lane(id, edit scratch.before, edit lanes_used) }
+    slot = @points[id].next_slot else break
   }
 
-  @run(robot, edit state, edit world, edit scratch)
-  @find_actions(state, edit scratch.after)
-  @hand_over(robot, scratch.before, scratch.after, edit commands)
+  if has_work { @run(robot, edit state, edit world, edit scratch) }
+  routine = @plan(state, id => @put_in_lane(id, edit scratch.after, edit lanes_used))
+  @hand_over(robot, scratch.before[..lanes_used], scratch.after[..lanes_used], edit commands)
+  for lane in 0..lanes_used { (scratch.before[lane], scratch.after[lane]) = (none, none) }
+  routine
+}
+
+inline fn Program.take_surprise(
+  self,
+  id: PointId,
+  edit state: [u8],
+  edit scratch: Scratch,
+) -> News {
+  surprise = replace(edit scratch.surprises[id], Surprise {})
+  var news = surprise.news, changed = surprise.changed
+  while changed != 0 {
+    bit = changed.bit_width() - 1
+    changed ^= u16(1) << bit
+    watch = @checklists.watches[@checklists.by_point[id].watched.first + bit]
+    @note_change(watch, edit news, edit state, edit scratch.next_interrupt)
+  }
+
+  news
+}
+
+// If a point has an action, puts it in its lane, and raises `lanes_used` to cover that.
+inline fn Program.put_in_lane(self, id: PointId, edit lanes: [PointId?], edit lanes_used: Size) {
+  if @points[id].wait is :action(task, _) {
+    lanes[task.lane] = id
+    lanes_used = max(lanes_used, Int(task.lane) + 1)
+  }
 }
 
 // Adds the commands that take a robot from one set of running actions to another. An action that's
@@ -174,17 +192,6 @@ spec fn only_in(these: [PointId?], those: [PointId?], lane: Int) -> [PointId] {
   if these[lane] is some(id) and these[lane] != those[lane] { later + [id] } else { later }
 }
 
-// Fills in the point of the action that the robot is parked at in each lane.
-fn Program.find_actions(self, state: [u8], edit lanes: [PointId?]) {
-  lanes.fill(none)
-  var slot = @root
-  loop {
-    id = @point_in(slot, state)
-    if @points[id].wait is :action(task, _) { lanes[task.lane] = id }
-    slot = @points[id].next_slot else return
-  }
-}
-
 fn Program.job(self, robot: Size, id: PointId) -> Job<A> {
   :action(task, _) = @points[id].wait else panic("only an action's point is put in a lane")
   task.job(robot)
@@ -200,7 +207,7 @@ fn Program.run<C: Plain, A: Plain, W: World<C, A>>(
 ) {
   var at = @start
   var on_trial: WatchId? = none, after_trial = halt
-  loop {
+  while at != halt {
     at = match @code[at] {
       :halt => return
       :test(condition, exits) => exits.after(world.holds(robot, condition))

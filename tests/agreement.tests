@@ -58,6 +58,9 @@ fn Audit.reset(edit self, edit fleet: Fleet<Int, Int>, robot: Size) {
   due = @running.filter(job => job.robot == robot)
   commands = fleet.reset(robot, edit self)
   @settle(due, commands)
+  expect commands
+    .filter_map(command => if command is :cancel(job) { job.action } else { none })
+    .is_sorted()
   expect not @running.any(job => job.robot == robot)
 }
 
