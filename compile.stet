@@ -2,16 +2,7 @@ part of behaviortree
 
 // Flattens a tree into jump instructions, and lays out the bytes that each robot keeps.
 pub fn compile<C: Plain, A: Plain>(tree: Node<C, A>) -> Program<C, A> {
-  // A slot's width depends on the number of points, which only compiling tells.
-  narrow = compile_with(tree, 1)
-  width = width_for(u64(narrow.points.size - 1))
-  var program = if width == 1 { narrow } else { compile_with(tree, width) }
-  program.checklists = Checklists.new(program.points, program.watches)
-  program
-}
-
-fn compile_with<C: Plain, A: Plain>(tree: Node<C, A>, slot_width: Width) -> Program<C, A> {
-  root = Field { at: 0, width: slot_width }
+  root = Slot.new(points_in(tree) + 2, base: not_begun)  // Two more are for the tree's endings.
   var program = Program<C, A> {
     code: [:halt],
     points: [Point { wait: :next_tick, next: halt }],
@@ -19,7 +10,7 @@ fn compile_with<C: Plain, A: Plain>(tree: Node<C, A>, slot_width: Width) -> Prog
     checklists: Checklists {},
     start: halt,
     root,
-    bytes_per_robot: root.end(),
+    bytes_per_robot: root.field.end(),
     lanes_per_robot: 0,
   }
 
@@ -28,7 +19,7 @@ fn compile_with<C: Plain, A: Plain>(tree: Node<C, A>, slot_width: Width) -> Prog
     on_wait: halt,
     watch: none,
     next_slot: none,
-    free: root.end(),
+    free: root.field.end(),
     lane: 0,
   }
 
@@ -40,15 +31,48 @@ fn compile_with<C: Plain, A: Plain>(tree: Node<C, A>, slot_width: Width) -> Prog
   program.points[succeeded].next = entry
   program.points[failed].next = entry
   program.start = program.emit(:resume(root, entry))
+  program.checklists = Checklists.new(program.points, program.watches)
   program
+}
+
+// The number of points that `emit_node` adds. A slot's width depends on it.
+fn points_in<C: Plain, A: Plain>(node: Node<C, A>) -> Int {
+  claim terminates
+
+  var count = 0
+  match node.shape {
+    :action(_) => count = 1
+    :check(_) => {}
+    // allow(deep-input): It goes only as deep as the tree, which the program builds by calls.
+    :invert(child) | :as_long_as(_, child) => count = points_in(child)
+    :retry(attempts, child) => count = points_in(child) + Int(attempts > 1)
+    :sequence(children) | :fallback(children) => {
+      for child in children { count += points_in(child) }
+    }
+    :priority(branches, otherwise) => {
+      count = points_in(otherwise)
+      for branch in branches { count += points_in(branch.body) }
+    }
+    :parallel(children) => count = points_below(children, :all_succeed) + 1
+    :race(children) => count = points_below(children, :first_ends) + 1
+  }
+
+  count
+}
+
+// The number of points that a fork's children can park at.
+fn points_below<C: Plain, A: Plain>(children: [Node<C, A>], join: Join) -> Int {
+  var count = if join == :all_succeed { children.size } else { 0 }
+  for child in children { count += points_in(child) }
+  count
 }
 
 // What a node needs to know about the nodes around it.
 data Scope {
-  slot: Field,        // Where it keeps its point.
-  on_wait: Address,   // Where it jumps when it has to wait for a later tick.
-  watch: WatchId?,    // The innermost of the conditions that may interrupt it.
-  next_slot: Field?,  // The slot to visit after its own, and any below it.
+  slot: Slot,        // Where it keeps its point.
+  on_wait: Address,  // Where it jumps when it has to wait for a later tick.
+  watch: WatchId?,   // The innermost of the conditions that may interrupt it.
+  next_slot: Slot?,  // The slot to visit after its own, and any below it.
 
   // The first byte that's not in use while the node runs. Children that run one at a time are all
   // given the same one, which is how they share bytes. So a node must set its bytes as it's
@@ -175,9 +199,15 @@ fn Program.emit_fork(
   scope: Scope,
   exits: Exits,
 ) -> Address {
-  width = @root.width
-  slots =
-    List.filled_by(children.size, index => Field { at: u32(scope.free + index * width), width })
+  // An outermost fork numbers its points afresh, so that its slots can be narrower than the root's.
+  model = if scope.slot != @root {
+    scope.slot
+  } else {
+    Slot.new(points_below(children, join), base: u32(@points.size - 1))
+  }
+
+  width = model.field.width
+  slots = List.filled_by(children.size, index => model.moved_to(scope.free + index * width))
 
   // A parallel's children park at these when they've succeeded, and it ends when all are there.
   var done = List<PointId>(), next = scope.on_wait
@@ -186,7 +216,10 @@ fn Program.emit_fork(
     for slot in slots {
       point = @add_point(:other_slots, scope)  // Its links are set below.
       done.push(point)
-      next = @emit(:is_at(slot, point, Exits { on_success: next, on_failure: scope.on_wait }))
+      next = @emit(:is_at(slot.field, slot.number_for(point), Exits {
+        on_success: next,
+        on_failure: scope.on_wait,
+      }))
     }
   }
 
@@ -219,7 +252,7 @@ fn Program.emit_fork(
   @lanes_per_robot = max(@lanes_per_robot, other_lanes)
   fork = Scope { ..scope, on_wait: next, next_slot }
   var entry = @emit_park(@add_point(:other_slots, fork), fork)
-  for slot in slots { entry = @emit(:clear(slot, entry)) }
+  for slot in slots { entry = @emit(:clear(slot.field, entry)) }
   entry
 }
 
@@ -236,7 +269,7 @@ fn Program.emit(edit self, instruction: Instruction<C>) -> Address {
 }
 
 fn Program.emit_park(edit self, point: PointId, scope: Scope) -> Address {
-  @emit(:park(scope.slot, point, scope.on_wait))
+  @emit(:park(scope.slot.field, scope.slot.number_for(point), scope.on_wait))
 }
 
 fn Program.add_point(edit self, wait: Wait<A>, scope: Scope) -> PointId {

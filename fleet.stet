@@ -49,7 +49,7 @@ pub fn Fleet.add_robot(edit self) -> Size {
 pub fn Fleet.status(self, robot: Size) -> Status {
   require robot < @size()
 
-  point = @program.point_in(@program.root, @states[robot * @program.bytes_per_robot..])
+  point = @program.root.point(@states[robot * @program.bytes_per_robot..])
   if @program.points[point].wait is :ended(status) { status } else { :running }
 }
 
@@ -93,9 +93,9 @@ pub fn Fleet.reset<C: Plain, A: Plain, W: World<C, A>>(
 
   size = @program.bytes_per_robot
   edit state = @states[robot * size..(robot + 1) * size]
-  var commands = List<Command<A>>(), link: Field? = @program.root
+  var commands = List<Command<A>>(), link: Slot? = @program.root
   while link is some(slot) {
-    point = @program.points[@program.point_in(slot, state)]
+    point = @program.points[slot.point(state)]
     link = point.next_slot
     :action(task, _) = point.wait else continue
     if world.poll(task.job(robot)) == :running { commands.push(:cancel(task.job(robot))) }

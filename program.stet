@@ -14,7 +14,7 @@ pub type Program<C: Plain, A: Plain> {
   watches: List<Watch<C>>,
   checklists: Checklists<C, A>,
   start: Address,  // Every tick that has work to do begins here.
-  root: Field,     // The slot that holds the robot's point.
+  root: Slot,      // The slot that holds the robot's point.
   pub readonly bytes_per_robot: Size,
   pub readonly lanes_per_robot: Size,  // Every Job's lane is less than this.
 }
@@ -41,12 +41,26 @@ type Instruction<C: Plain> =
   | clear(Field, Address)
   // Adds 1 to a counter and succeeds, or fails if the counter is at its limit.
   | count(Field, u64, Exits)
-  // Stores a point in a slot, and jumps.
-  | park(Field, PointId, Address)
+  // Stores a point's number in a slot, and jumps.
+  | park(Field, u32, Address)
   // Goes on from the point that's in a slot, or jumps to the address if it hasn't begun.
-  | resume(Field, Address)
-  // Jumps by whether a slot holds this point.
-  | is_at(Field, PointId, Exits)
+  | resume(Slot, Address)
+  // Jumps by whether a slot holds this number.
+  | is_at(Field, u32, Exits)
+
+// Holds a point as its distance from `base`, or 0 if its branch hasn't begun.
+data Slot { field: Field, base: PointId }
+
+// Returns a slot, at a robot's first byte, for the `count` points that come after `base`.
+fn Slot.new(count: Size, base: PointId) -> Slot {
+  Slot { field: Field { at: 0, width: width_for(u64(count)) }, base }
+}
+
+fn Slot.moved_to(self, at: Size) -> Slot { Slot { ..self, field: Field { ..@field, at: u32(at) } } }
+
+fn Slot.number_for(self, point: PointId) -> u32 { point - @base }
+
+inline fn Slot.point(self, state: [u8]) -> PointId { @base + u32(@field.load(state)) }
 
 // Where to jump after something succeeds or fails.
 data Exits { on_success: Address, on_failure: Address }
@@ -55,8 +69,8 @@ type Point<A: Plain> {
   wait: Wait<A>,
   // Where a robot goes on from here, unless it's interrupted or its action finishes.
   next: Address,
-  watch: WatchId? = none,    // The innermost of the conditions that may interrupt it here.
-  next_slot: Field? = none,  // Following these from the root visits every slot that's in use.
+  watch: WatchId? = none,   // The innermost of the conditions that may interrupt it here.
+  next_slot: Slot? = none,  // Following these from the root visits every slot that's in use.
 }
 
 type Wait<A: Plain> =
@@ -83,5 +97,3 @@ type Watch<C: Plain> {
 // been true. A branch of a priority fires on a rise, and is then on *trial*: if it fails without
 // waiting, the robot's bytes are put back and it goes on where it was.
 type Trigger = fall | rise
-
-inline fn Program.point_in(self, slot: Field, state: [u8]) -> PointId { u32(slot.load(state)) }

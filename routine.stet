@@ -21,12 +21,12 @@ data Routine {
 // Works out a robot's routine from its state, and calls `visit` with each point that it's parked
 // at.
 inline fn Program.plan(self, state: [u8], visit: fn(PointId)) -> Routine {
-  point = @point_in(@root, state)
+  point = @root.point(state)
   visit(point)
   var form = @checklists.by_point[point].form, children: u64 = 0, count = 0
   var link = @points[point].next_slot
   while link is some(slot) {
-    child = @point_in(slot, state)
+    child = slot.point(state)
     visit(child)
     link = @points[child].next_slot
     list = @checklists.by_point[child]

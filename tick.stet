@@ -47,7 +47,7 @@ inline fn Program.observe<C: Plain, A: Plain, W: World<C, A>>(
 ) -> Bool {
   var slot = @root, is_calm = true
   loop {
-    id = @point_in(slot, state)
+    id = slot.point(state)
     point = @points[id]
     edit news = scratch.surprises[id].news
     if point.wait is :action(task, _) {
@@ -99,7 +99,7 @@ fn Program.advance<C: Plain, A: Plain, W: World<C, A>>(
   var lanes_used: Size = 0, has_work = false
   var slot = @root
   loop {
-    id = @point_in(slot, state)
+    id = slot.point(state)
     news = @take_surprise(id, edit state, edit scratch)
     scratch.news[id] = news
     has_work |= news != News {} or @checklists.by_point[id].form == moving_on
@@ -230,15 +230,15 @@ fn Program.run<C: Plain, A: Plain, W: World<C, A>>(
         if count < limit { counter.store(edit state, count + 1) }
         exits.after(count < limit)
       }
-      :park(slot, point, next) => {
-        slot.store(edit state, point)
+      :park(slot, number, next) => {
+        slot.store(edit state, number)
         next
       }
-      :is_at(slot, point, exits) => exits.after(@point_in(slot, state) == point)
+      :is_at(slot, number, exits) => exits.after(slot.load(state) == number)
       :resume(slot, entry) => {
-        id = @point_in(slot, state)
+        id = slot.point(state)
         news = scratch.news[id]
-        if id == not_begun {
+        if id == slot.base {
           entry
         } else if news.interrupt is some(watch) {
           scratch.news[id].interrupt = scratch.next_interrupt[watch]

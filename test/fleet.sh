@@ -1,6 +1,6 @@
 #!/bin/sh
 # Runs ten thousand robots through the built benchmark, which fails unless every action ends once.
-# The counts and digests are those of the first, untuned version of the package.
+# The counts of actions and the digests are those of the first, untuned version of the package.
 set -e
 
 stet build bench/main.stet -o tmp/bench
@@ -10,7 +10,7 @@ diff - tmp/bench.txt <<END
 10000 robots, with 5 bytes and 2 lanes each
 361124 started, 181536 finished, 179588 canceled
 the commands' digest is 55232980
-10000 robots, with 32 bytes and 9 lanes each
+10000 robots, with 19 bytes and 9 lanes each
 402212 started, 241732 finished, 160480 canceled
 the commands' digest is 2668640926
 END

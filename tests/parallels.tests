@@ -58,3 +58,15 @@ test "children that run together get their own bytes and lanes, and other branch
   program = compile(sequence([pair, pair, retry(2, one), pair]))
   expect program.bytes_per_robot == 5 and program.lanes_per_robot == 2
 }
+
+test "a parallel's slots take one byte in a large tree, unless it's large itself" {
+  (count, bytes) = each((252, 4), (253, 6))
+  leaf: Tree = action('a')
+  pair: Tree = parallel([sequence([action('b')] + List.filled(count - 1, leaf)), action('c')])
+  var rig = Rig(sequence([pair] + List.filled(300, leaf)))
+  expect rig.fleet.program.bytes_per_robot == bytes
+  expect rig.tick() == "start b, start c"
+  expect rig.tick(done: "bc") == "start a"
+  for _ in 1..count { expect rig.tick(done: "a") == "start a" }
+  expect rig.tick(failed: "a") == "failed"
+}
