@@ -36,7 +36,7 @@ pub fn Fleet.new(take program: Program<C, A>, robots: Size) -> Fleet<C, A> {
 }
 
 // The number of robots.
-pub fn Fleet.size(self) -> Size { @states.size / @program.bytes_per_robot }
+pub fn Fleet.size(self) -> Size { @routines.size - 1 }
 
 // Adds a robot, which begins its tree on the next tick, and returns its number.
 pub fn Fleet.add_robot(edit self) -> Size {
@@ -60,12 +60,30 @@ pub fn Fleet.tick<C: Plain, A: Plain, W: World<C, A>>(
   edit world: W,
 ) -> List<Command<A>> {
   var commands = List<Command<A>>()
+
+  // The first few robots tell how many commands to expect. In an emergency the list is larger
+  // than the fleet itself, and growing it by steps would leave the smaller copies in memory.
+  sample = @size() / 16
+  @tick_range(0, sample, edit world, edit commands)
+  commands.reserve(commands.size * 17)
+  @tick_range(sample, @size(), edit world, edit commands)
+  commands
+}
+
+// Advances the robots from `from` up to `to`.
+fn Fleet.tick_range<C: Plain, A: Plain, W: World<C, A>>(
+  edit self,
+  from: Size,
+  to: Size,
+  edit world: W,
+  edit commands: List<Command<A>>,
+) {
   size = @program.bytes_per_robot
-  var robot: Size = 0
-  while robot < @routines.size - 1 {
+  var robot = from
+  while robot < to {
     if @routines[robot].form < irregular {
-      robot =
-        @program.checklists.follow(@routines, robot, edit world, edit @scratch.surprises) else break
+      lists = @program.checklists
+      robot = lists.follow(@routines[..=to], robot, edit world, edit @scratch.surprises) else return
     }
 
     form = @routines[robot].form
@@ -78,8 +96,6 @@ pub fn Fleet.tick<C: Plain, A: Plain, W: World<C, A>>(
 
     robot += 1
   }
-
-  commands
 }
 
 // Returns the commands that cancel whatever the robot is doing, and puts it back at the beginning

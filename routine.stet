@@ -54,7 +54,7 @@ inline fn Program.last_answers(self, span: Span, state: [u8]) -> Answers {
 }
 
 // Follows the routines from robot `from` on. Returns the first robot that's surprised or has no
-// routine, or none if it gets to the end. There's an extra routine there, which is never followed.
+// routine, or none if it gets to the end. The last of `routines` is only there to be read ahead.
 fn Checklists.follow<C: Plain, A: Plain, W: World<C, A>>(
   self,
   routines: [Routine],
