@@ -19,7 +19,7 @@ pub inline fn Field.load(self, state: [u8]) -> u64 {
 }
 
 pub inline fn Field.store(self, edit state: [u8], value: u64) {
-  require width_for(value) <= @width
+  require Int(value.bit_width()) <= 8 * Int(@width)
 
   claim @load(state) == value
   claim every i in 0..state.size { @at <= i < @end() or state[i] == (old state)[i] }

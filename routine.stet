@@ -24,6 +24,7 @@ inline fn Program.plan(self, state: [u8], visit: fn(PointId)) -> Routine {
   point = @root.point(state)
   visit(point)
   var form = @checklists.by_point[point].form, children: u64 = 0, count = 0
+  if form == moving_on { return Routine { form } }  // It isn't at a fork.
   var link = @points[point].next_slot
   while link is some(slot) {
     child = slot.point(state)

@@ -87,7 +87,7 @@ inline fn Program.note_change(
 }
 
 // Acts on the robot's surprises, adds its commands, and returns its next routine.
-fn Program.advance<C: Plain, A: Plain, W: World<C, A>>(
+inline fn Program.advance<C: Plain, A: Plain, W: World<C, A>>(
   self,
   robot: Size,
   edit state: [u8],
@@ -95,7 +95,6 @@ fn Program.advance<C: Plain, A: Plain, W: World<C, A>>(
   edit scratch: Scratch,
   edit commands: List<Command<A>>,
 ) -> Routine {
-  hint.no_inline()
   var lanes_used: Size = 0, has_work = false
   var slot = @root
   loop {
@@ -109,6 +108,7 @@ fn Program.advance<C: Plain, A: Plain, W: World<C, A>>(
 
   if has_work { @run(robot, edit state, edit world, edit scratch) }
   routine = @plan(state, id => @put_in_lane(id, edit scratch.after, edit lanes_used))
+  if lanes_used == 0 { return routine }
   @hand_over(robot, scratch.before[..lanes_used], scratch.after[..lanes_used], edit commands)
   for lane in 0..lanes_used { (scratch.before[lane], scratch.after[lane]) = (none, none) }
   routine
@@ -198,7 +198,7 @@ fn Program.job(self, robot: Size, id: PointId) -> Job<A> {
 }
 
 // Runs instructions until the robot has to wait.
-fn Program.run<C: Plain, A: Plain, W: World<C, A>>(
+inline fn Program.run<C: Plain, A: Plain, W: World<C, A>>(
   self,
   robot: Size,
   edit state: [u8],
