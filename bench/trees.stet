@@ -97,6 +97,7 @@ pub fn large() -> Tree {
 
 // Returns `count` branches, which have about `nodes` nodes between them.
 fn several(count: Int, nodes: Int, depth: Int, edit rng: random.Rng) -> List<Tree> {
+  // allow(may-not-terminate): Each level has a smaller `depth`, and the last is 1.
   List.filled_by(count, _ => branch(nodes / count, depth, edit rng))
 }
 
