@@ -59,14 +59,39 @@ pub fn Fleet.tick<C: Plain, A: Plain, W: World<C, A>>(
   edit self,
   edit world: W,
 ) -> List<Command<A>> {
-  var commands = List<Command<A>>()
+  gather(@size(), (from, to, edit commands) => @tick_range(from, to, edit world, edit commands))
+}
 
-  // The first few robots tell how many commands to expect. In an emergency the list is larger
-  // than the fleet itself, and growing it by steps would leave the smaller copies in memory.
-  sample = @size() / 16
-  @tick_range(0, sample, edit world, edit commands)
+// Gives the same commands as `tick`, and is several times faster, if you can tell which robots have
+// news. `has_news` is called once for each robot, before it's advanced. It has to return true if
+// one of the robot's jobs has ended, or one of its conditions has changed, since the last call. If
+// it returns false, a robot that's only waiting for its actions is asked nothing, so nothing can
+// interrupt it.
+pub fn Fleet.tick_with_news<C: Plain, A: Plain, W: World<C, A>>(
+  edit self,
+  edit world: W,
+  has_news: fn(edit W, Size) -> Bool,
+) -> List<Command<A>> {
+  gather(@size(), (from, to, edit commands) => {
+    for robot in from..to {
+      if has_news(edit world, robot) or @routines[robot].form == moving_on {
+        @tick_range(robot, robot + 1, edit world, edit commands)
+      }
+    }
+  })
+}
+
+// Returns the commands that `add` adds for each range of robots, in order.
+inline fn gather<A: Plain>(
+  robots: Size,
+  add: fn(Size, Size, edit List<Command<A>>),
+) -> List<Command<A>> {
+  // The first few robots tell how many commands to expect. In an emergency the list is larger than
+  // the fleet itself, and growing it by steps would leave the smaller copies in memory.
+  var commands = List<Command<A>>()
+  add(0, robots / 16, edit commands)
   commands.reserve(commands.size * 17)
-  @tick_range(sample, @size(), edit world, edit commands)
+  add(robots / 16, robots, edit commands)
   commands
 }
 

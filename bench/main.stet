@@ -1,5 +1,7 @@
 // Times a shift of a large fleet on a busy floor, and checks as it goes that every started action
-// ends exactly once. The arguments are the tree, and the numbers of robots and of ticks.
+// ends exactly once. The arguments are the tree, and the numbers of robots and of ticks. With
+// `news` after them, the floor also keeps track of which robots have any, and calls
+// `tick_with_news`.
 import behaviortree as bt
 import random
 import ./trees { Action, Condition, Tree }
@@ -9,8 +11,9 @@ data Run { action: Action, ends_at: u32, result: bt.Status }
 
 type Floor {
   lanes: Size,
-  facts: List<u32>,  // For each robot, a bit for each condition.
-  runs: List<Run?>,  // By robot, and then by lane.
+  facts: List<u32>,    // For each robot, a bit for each condition.
+  runs: List<Run?>,    // By robot, and then by lane.
+  news_at: List<u32>,  // The next tick in which each robot may have news, if that's being tracked.
   rng: random.Rng,
   now: u32 = 0,
   started: Int = 0,
@@ -34,6 +37,22 @@ Floor is bt.World<Condition, Action> {
   }
 }
 
+fn Floor.expect_news(edit self, robot: Size, at: u32) {
+  if not @news_at.is_empty() { @news_at[robot] = min(@news_at[robot], at) }
+}
+
+fn Floor.has_news(edit self, robot: Size) -> Bool {
+  if @now < @news_at[robot] { return false }
+  var next = u32.max_value()
+  for run in @runs[robot * @lanes..(robot + 1) * @lanes] {
+    ends_at = run?.ends_at else 0
+    if ends_at > @now { next = min(next, ends_at) }
+  }
+
+  @news_at[robot] = next
+  true
+}
+
 fn bit(condition: Condition) -> u32 { u32(1) << Int(condition) }
 
 fn random_facts(edit rng: random.Rng) -> u32 {
@@ -54,6 +73,7 @@ fn Floor.carry_out(edit self, commands: [bt.Command<Action>]) {
         run = Run { action: job.action, ends_at: @now + u32(@rng.between(5, 200)), result }
         displaced = replace(edit @runs[job.robot * @lanes + job.lane], run)
         if displaced is not none { panic("a job was started in a lane that was in use") }
+        @expect_news(job.robot, run.ends_at)
         @started += 1
         @record(job, 0)
       }
@@ -78,7 +98,9 @@ fn Floor.record(edit self, job: bt.Job<Action>, kind: u32) {
 fn Floor.move_on(edit self, conditions: [Condition]) {
   @now += 1
   for _ in 0..@facts.size.ceil_div(50) {
-    edit facts = @facts[@rng.below(@facts.size)]
+    robot = @rng.below(@facts.size)
+    @expect_news(robot, @now)
+    edit facts = @facts[robot]
     loop {
       condition = conditions[@rng.below(conditions.size)]
       if @rng.chance(condition.chance) != ((facts & bit(condition)) != 0) {
@@ -90,20 +112,27 @@ fn Floor.move_on(edit self, conditions: [Condition]) {
 
   if @now >= 1000 and @now % 1000 is 0 | 20 {
     for edit facts in @facts { facts ^= bit(:emergency) }
+    @news_at.fill(@now)
   }
 }
 
 // `conditions` are the ones that change at random.
-fn run_shift(tree: Tree, conditions: [Condition], robots: Size, ticks: Size) {
+fn run_shift(tree: Tree, conditions: [Condition], robots: Size, ticks: Size, tracks_news: Bool) {
   var fleet = bt.Fleet.new(bt.compile(tree), robots), rng = random.new(1)
   lanes = fleet.program.lanes_per_robot
   facts = List.filled_by(robots, _ => random_facts(edit rng))
-  var floor = Floor { lanes, facts, runs: List.filled(robots * lanes, none), rng }
+  news_at = List.filled(if tracks_news { robots } else { 0 }, u32(0))
+  var floor = Floor { lanes, facts, news_at, runs: List.filled(robots * lanes, none), rng }
   var in_ticks = 0s, slowest = 0s
   for _ in 0..ticks {
     floor.move_on(conditions)
     start = Clock.monotonic()
-    commands = fleet.tick(edit floor)
+    commands = if tracks_news {
+      fleet.tick_with_news(edit floor, Floor.has_news)
+    } else {
+      fleet.tick(edit floor)
+    }
+
     took = Clock.monotonic() - start
     (in_ticks, slowest) = (in_ticks + took, max(slowest, took))
     floor.carry_out(commands)
@@ -120,14 +149,16 @@ fn run_shift(tree: Tree, conditions: [Condition], robots: Size, ticks: Size) {
 }
 
 fn main() -> u8 {
-  [tree, robots, ticks] = Env.args() else return usage()
+  args = Env.args()
+  tracks_news = args.size == 4 and args[3] == "news"
+  [tree, robots, ticks] = args[..args.size - Int(tracks_news)] else return usage()
   robot_count = robots.to_int() else return usage()
   tick_count = ticks.to_int() else return usage()
   if not (1 <= robot_count <= 1 << 30 and 1 <= tick_count <= 1 << 30) { return usage() }
   if tree == "small" {
-    run_shift(trees.small(), Condition.all[1..6], robot_count, tick_count)
+    run_shift(trees.small(), Condition.all[1..6], robot_count, tick_count, tracks_news)
   } else if tree == "large" {
-    run_shift(trees.large(), Condition.all[1..], robot_count, tick_count)
+    run_shift(trees.large(), Condition.all[1..], robot_count, tick_count, tracks_news)
   } else {
     return usage()
   }
@@ -136,6 +167,6 @@ fn main() -> u8 {
 }
 
 fn usage() -> u8 {
-  Log.line("usage: bench small|large ROBOTS TICKS")
+  Log.line("usage: bench small|large ROBOTS TICKS [news]")
   2
 }

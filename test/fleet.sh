@@ -4,9 +4,10 @@
 set -e
 
 stet build bench/main.stet -o tmp/bench
-tmp/bench small 10000 2000 > tmp/bench.txt
-tmp/bench large 10000 2000 >> tmp/bench.txt
-diff - tmp/bench.txt <<END
+for mode in '' news; do
+  tmp/bench small 10000 2000 $mode > tmp/bench.txt
+  tmp/bench large 10000 2000 $mode >> tmp/bench.txt
+  diff - tmp/bench.txt <<END
 10000 robots, with 5 bytes and 2 lanes each
 361124 started, 181536 finished, 179588 canceled
 the commands' digest is 55232980
@@ -14,3 +15,4 @@ the commands' digest is 55232980
 402212 started, 241732 finished, 160480 canceled
 the commands' digest is 2668640926
 END
+done

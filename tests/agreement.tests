@@ -58,10 +58,29 @@ fn Audit.reset(edit self, edit fleet: Fleet<Int, Int>, robot: Size) {
   due = @running.filter(job => job.robot == robot)
   commands = fleet.reset(robot, edit self)
   @settle(due, commands)
-  expect commands
-    .filter_map(command => if command is :cancel(job) { job.action } else { none })
-    .is_sorted()
+  expect commands.map(command => job_of(command).action).is_sorted()
   expect not @running.any(job => job.robot == robot)
+}
+
+fn Audit.has_ended_job(self, robot: Size) -> Bool {
+  @running.any(job => job.robot == robot and @turns[robot].results[job.action] != :running)
+}
+
+fn Audit.tick_with_news(
+  edit self,
+  edit fleet: Fleet<Int, Int>,
+  has_news: [Bool],
+) -> List<Command<Int>> {
+  fleet.tick_with_news(edit self, (edit audit, robot) => {
+    audit.questions.push((robot, :has_news))
+    has_news[robot]
+  })
+}
+
+fn job_of(command: Command<Int>) -> Job<Int> {
+  match command {
+    :start(job) | :cancel(job) => job
+  }
 }
 
 fn next_turn(last: Turn, pace: F64, edit rng: random.Rng) -> Turn {
@@ -107,6 +126,7 @@ fn compare(seed: u64, robots: Size, ticks: Int, grow: fn(edit Grower) -> Walker)
     }
 
     var turns = audit.turns.map(last => next_turn(last, pace, edit rng))
+    has_changed = List.filled_by(robots, robot => turns[robot].facts != audit.turns[robot].facts)
     audit.turns = turns
     for robot in 0..walkers.size {
       if rng.chance(0.01) {
@@ -116,11 +136,28 @@ fn compare(seed: u64, robots: Size, ticks: Int, grow: fn(edit Grower) -> Walker)
     }
 
     audit.questions.clear()
-    commands = fleet.tick(edit audit)
-    audit.settle(audit.running, commands)
+    uses_news = rng.chance(0.3)
+    has_news = List.filled_by(robots, robot => {
+      not uses_news or has_changed[robot] or audit.has_ended_job(robot)
+    })
+
+    is_asked =
+      List.filled_by(walkers.size, robot => has_news[robot] or walkers[robot].is_restless())
+    commands = if uses_news {
+      audit.tick_with_news(edit fleet, has_news)
+    } else {
+      fleet.tick(edit audit)
+    }
+
+    audit.settle(audit.running.filter(job => is_asked[job.robot]), commands)
+    expect commands.map(command => job_of(command).robot).is_sorted()
     var questions = List<(Size, Question)>()
     for robot in 0..walkers.size {
-      for question in walkers[robot].questions() { questions.push((robot, question)) }
+      if uses_news { questions.push((robot, :has_news)) }
+      if is_asked[robot] {
+        for question in walkers[robot].questions() { questions.push((robot, question)) }
+      }
+
       status = walkers[robot].tick(edit turns[robot])
       expect describe(commands, robot) == describe_plain(turns[robot])
       expect fleet.status(robot).name == status.name
@@ -143,6 +180,11 @@ test "a fleet decides as the plain tree does" (seed: u64, tree_size: u8) {
 test "so does one whose tree is too large for one-byte slots" {
   seed = u64(each(0..8))
   expect compare(seed, robots: 2, ticks: 150, grow: (edit grower) => grower.grow(900)) >= 2
+}
+
+test "so does one of many robots, whose commands are in order of robot" {
+  seed = u64(each(0..6))
+  _ = compare(seed, robots: 35, ticks: 20, grow: (edit grower) => grower.grow(30))
 }
 
 // These three cross each limit of a routine, so that robots go in and out of having one.

@@ -83,7 +83,14 @@ fn Walker.halt(edit self, edit turn: Turn) {
   }
 }
 
-pub type Question = poll(Int) | holds(Int)
+// Whether it has somewhere to go in the next tick, even if nothing changes.
+pub fn Walker.is_restless(self) -> Bool {
+  not @is_running
+    or (@kind is :retry(_) and not @children[0].is_running)
+    or @children.any(child => child.is_running and child.is_restless())
+}
+
+pub type Question = has_news | poll(Int) | holds(Int)
 
 // What a tick asks before it decides anything: how each running action is getting on, and whether
 // each condition that's allowed to interrupt holds. A branch is asked about from the inside out,
