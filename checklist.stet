@@ -1,7 +1,5 @@
 part of behaviortree
 
-import hint
-
 // The questions that a tick asks at each point, laid out so that there are no links to follow.
 
 type Checklists<C: Plain, A: Plain> {
@@ -20,7 +18,7 @@ data Span {
   usual: Answers = 0,  // Each `as_long_as` holds, and no higher branch's condition does.
 }
 
-const max_span = 15
+const max_span = 15  // Checklists.visit has two arms for each count.
 
 // A bit for each condition of a span. Bit 0 is the outermost, which is asked last.
 type Answers = u16

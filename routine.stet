@@ -18,17 +18,16 @@ data Routine {
   children: u64 = 0,
 }
 
-// Works out a robot's routine from its state, and calls `visit` with each point that it's parked
-// at.
-inline fn Program.plan(self, state: [u8], visit: fn(PointId)) -> Routine {
+// Works out a robot's routine from its state, and calls `found` with each point that it's at.
+inline fn Program.plan(self, state: [u8], found: fn(PointId)) -> Routine {
   point = @root.point(state)
-  visit(point)
+  found(point)
   var form = @checklists.by_point[point].form, children: u64 = 0, count = 0
   if form == moving_on { return Routine { form } }  // It isn't at a fork.
   var link = @points[point].next_slot
   while link is some(slot) {
     child = slot.point(state)
-    visit(child)
+    found(child)
     link = @points[child].next_slot
     list = @checklists.by_point[child]
     if list.form == no_poll { continue }  // There's nothing to ask.
@@ -37,7 +36,7 @@ inline fn Program.plan(self, state: [u8], visit: fn(PointId)) -> Routine {
       children |= u64(point - child) << (8 * count)
       count += 1
     } else {
-      form = max(form, max(list.form, irregular))
+      form = if form == moving_on or list.form == moving_on { moving_on } else { irregular }
     }
   }
 

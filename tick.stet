@@ -114,6 +114,7 @@ inline fn Program.advance<C: Plain, A: Plain, W: World<C, A>>(
   routine
 }
 
+// Turns a point's surprise into news, and leaves it blank for the next robot.
 inline fn Program.take_surprise(
   self,
   id: PointId,
