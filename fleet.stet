@@ -89,9 +89,13 @@ inline fn gather<A: Plain>(
   // The first few robots tell how many commands to expect. In an emergency the list is larger than
   // the fleet itself, and growing it by steps would leave the smaller copies in memory.
   var commands = List<Command<A>>()
-  add(0, robots / 16, edit commands)
-  commands.reserve(commands.size * 17)
-  add(robots / 16, robots, edit commands)
+  sample = robots / 16
+  if sample > 0 {
+    add(0, sample, edit commands)
+    commands.reserve(commands.size * 17)
+  }
+
+  add(sample, robots, edit commands)
   commands
 }
 
