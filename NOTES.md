@@ -9,6 +9,8 @@
   cancel. The interrupt still decides where the tree goes, and the action's result isn't used.
 - **Can a robot run several actions at once?** The spec lists no parallel node, but speaks of
   "running actions" and of branches that can't be active together. So there are two such nodes.
+- **May a tick leave a robot unasked?** The spec has each tick recheck the conditions that may
+  interrupt, so `tick` always does. `tick_with_news` takes the caller's word that nothing has changed.
 
 ## Rules that must always hold
 1. Every started action ends exactly once, by finishing or by being canceled.
@@ -31,6 +33,9 @@
 - Commands are in order of robot. A robot's cancels, and then its starts, are in the tree's order.
 - The children of a parallel or a race take their turns in order, so a tie goes to the first listed.
 - An empty sequence or parallel succeeds, an empty fallback fails, and an empty race never ends.
+- The world is asked about one robot at a time, in order. A robot's action is polled, and then the
+  conditions around it are rechecked from the inside out. The children of a parallel or a race come
+  after the conditions around it. The conditions that the robot then reaches come last.
 - A condition may be asked more than once in a tick, and should give the same answer each time.
 - A cancel takes effect at once. The job is never polled again, so a result that arrives after it is
   the caller's to ignore, and a robot that needs time to stop has to hold its next start till then.
