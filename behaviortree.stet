@@ -5,7 +5,6 @@
 
 pub module
 
-import hint
 import ./field { Field, Flag, Width, width_for }
 
 part program, compile, checklist, fleet, routine, tick

@@ -97,10 +97,7 @@ inline fn Checklists.ask<C: Plain, A: Plain, W: World<C, A>>(
   if form < no_poll {
     action = list.action else panic("only an action's form has a poll")
     status = world.poll(Job { robot, lane: list.lane, action })
-    if status != :running {
-      hint.cold_path()
-      (surprises[point].news.status, is_calm) = (status, false)
-    }
+    if status != :running { (surprises[point].news.status, is_calm) = (status, false) }
   }
 
   count = Int(form % no_poll)
@@ -112,7 +109,6 @@ inline fn Checklists.ask<C: Plain, A: Plain, W: World<C, A>>(
   }
 
   if answers != expected {
-    hint.cold_path()
     (surprises[point].changed, is_calm) = (u16(answers) ^ expected, false)
   }
 

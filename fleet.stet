@@ -107,7 +107,6 @@ fn Fleet.tick_range<C: Plain, A: Plain, W: World<C, A>>(
   edit world: W,
   edit commands: List<Command<A>>,
 ) {
-  hint.no_inline()
   size = @program.bytes_per_robot
   var robot = from
   while robot < to {

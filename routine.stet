@@ -62,8 +62,6 @@ fn Checklists.follow<C: Plain, A: Plain, W: World<C, A>>(
   edit world: W,
   edit surprises: [Surprise],
 ) -> Size? {
-  hint.no_inline()  // The loop needs all of the registers.
-
   // A form is read one robot early, so that a mispredicted jump doesn't wait for memory too.
   var next_form = routines[from].form
   for robot in from..routines.size - 1 {
