@@ -1,41 +1,47 @@
 // Runs fleets on random trees in random worlds, beside a plain tree for each robot.
 import behaviortree { Command, Fleet, Job, Status, World, compile }
 import random
-import ./plain { Question, Result, Turn, Walker }
+import ./plain { Question, Turn, Walker }
 import ./random_trees { Grower, build, condition_count }
+import ./random_worlds { Surroundings }
 
 // Keeps its own books of what's running, from the commands alone. So its checks hold the package to
 // the rules even where the plain tree would share a mistake.
 type Audit {
   lanes: Size,
-  turns: List<Turn>,
+  worlds: List<Surroundings>,
   running: List<Job<Int>> = [],
   polled: List<Job<Int>> = [],
+  finished: List<Job<Int>> = [],
   questions: List<(Size, Question)> = [],  // Each with its robot, in the order they were asked.
 }
 
 Audit is World<Int, Int> {
   fn holds(edit self, robot: Size, condition: Int) -> Bool {
     @questions.push((robot, :holds(condition)))
-    @turns[robot].facts[condition]
+    @worlds[robot].holds(condition)
   }
 
   fn poll(edit self, job: Job<Int>) -> Status {
     @polled.push(job)
     @questions.push((job.robot, :poll(job.action)))
-    match @turns[job.robot].results[job.action] {
+    status: Status = match @worlds[job.robot].poll(job.action) {
       :running => :running
       :succeeded => :succeeded
       :failed => :failed
     }
+
+    if status != :running { @finished.push(job) }
+    status
   }
 }
 
 // Takes the commands from a call that should have polled the jobs in `due`, once each.
 fn Audit.settle(edit self, due: [Job<Int>], commands: [Command<Int>]) {
   expect @polled.size == due.size and due.all(job => @polled.has(job))
-  @running.retain(job => not due.has(job) or @turns[job.robot].results[job.action] == :running)
+  @running.retain(job => not @finished.has(job))
   @polled.clear()
+  @finished.clear()
   var started = List<Job<Int>>()
   for command in commands {
     match command {
@@ -62,8 +68,8 @@ fn Audit.reset(edit self, edit fleet: Fleet<Int, Int>, robot: Size) {
   expect not @running.any(job => job.robot == robot)
 }
 
-fn Audit.has_ended_job(self, robot: Size) -> Bool {
-  @running.any(job => job.robot == robot and @turns[robot].results[job.action] != :running)
+fn Audit.take_news(edit self, robot: Size) -> Bool {
+  @worlds[robot].take_news(@running.filter(job => job.robot == robot).map(job => job.action))
 }
 
 fn Audit.tick_with_news(
@@ -83,17 +89,6 @@ fn job_of(command: Command<Int>) -> Job<Int> {
   }
 }
 
-fn next_turn(last: Turn, pace: F64, edit rng: random.Rng) -> Turn {
-  Turn {
-    facts: last.facts.map(fact => fact != rng.chance(pace / 2.0)),
-    results: last.results.map(_ => random_result(pace, edit rng)),
-  }
-}
-
-fn random_result(pace: F64, edit rng: random.Rng) -> Result {
-  if not rng.chance(pace) { :running } else if rng.chance(0.6) { :succeeded } else { :failed }
-}
-
 fn describe(commands: [Command<Int>], robot: Size) -> List<Text> {
   commands.filter_map(command => match command {
     :start(job) => if job.robot == robot { "start {job.action}" } else { none }
@@ -110,24 +105,22 @@ fn describe_plain(turn: Turn) -> List<Text> {
 fn compare(seed: u64, robots: Size, ticks: Int, grow: fn(edit Grower) -> Walker) -> Size {
   var grower = Grower(seed), rng = random.new(~seed)
   tree = grow(edit grower)
-  pace = [0.1, 0.4, 0.8][rng.below(3)]  // How often facts change and actions finish.
-  first = Turn {
-    facts: List.filled_by(condition_count, _ => rng.chance(0.5)),
-    results: List.filled(grower.action_count, Result.running),
-  }
+  pace = [0.1, 0.4, 0.8][rng.below(3)]
+  fickleness = [0.0, 0.0, 0.1, 0.5][rng.below(4)]
+  worlds = List.filled_by(robots, _ => {
+    Surroundings(u64(rng.below(1 << 60)), condition_count, grower.action_count, pace, fickleness)
+  })
 
   var fleet = Fleet.new(compile(build(tree)), robots - 1)
   var walkers: List<Walker> = List.filled(robots - 1, tree)
-  var audit = Audit { lanes: fleet.program.lanes_per_robot, turns: List.filled(robots, first) }
+  var audit = Audit { lanes: fleet.program.lanes_per_robot, worlds }
   for tick in 0..ticks {
     if tick == 5 {
       expect fleet.add_robot() == walkers.size
       walkers.push(tree)
     }
 
-    var turns = audit.turns.map(last => next_turn(last, pace, edit rng))
-    has_changed = List.filled_by(robots, robot => turns[robot].facts != audit.turns[robot].facts)
-    audit.turns = turns
+    for edit world in audit.worlds { world.move_on() }
     for robot in 0..walkers.size {
       if rng.chance(0.01) {
         audit.reset(edit fleet, robot)
@@ -137,10 +130,8 @@ fn compare(seed: u64, robots: Size, ticks: Int, grow: fn(edit Grower) -> Walker)
 
     audit.questions.clear()
     uses_news = rng.chance(0.3)
-    has_news = List.filled_by(robots, robot => {
-      not uses_news or has_changed[robot] or audit.has_ended_job(robot)
-    })
-
+    has_news = List.filled_by(robots, robot => audit.take_news(robot) or not uses_news)
+    var turns = audit.worlds.map(world => Turn { world })
     is_asked =
       List.filled_by(walkers.size, robot => has_news[robot] or walkers[robot].is_restless())
     commands = if uses_news {
@@ -154,14 +145,15 @@ fn compare(seed: u64, robots: Size, ticks: Int, grow: fn(edit Grower) -> Walker)
     var questions = List<(Size, Question)>()
     for robot in 0..walkers.size {
       if uses_news { questions.push((robot, :has_news)) }
-      if is_asked[robot] {
-        for question in walkers[robot].questions() { questions.push((robot, question)) }
-      }
 
+      // The plain tree is always walked, to show that skipping a robot changes no command.
+      if not is_asked[robot] { turns[robot].world.fickleness = 0.0 }
       status = walkers[robot].tick(edit turns[robot])
       expect describe(commands, robot) == describe_plain(turns[robot])
       expect fleet.status(robot).name == status.name
-      for condition in turns[robot].asked { questions.push((robot, :holds(condition))) }
+      if is_asked[robot] {
+        questions.append(turns[robot].asked.map(asked => (robot, asked)))
+      }
     }
 
     // A world may change as it answers, so the order of the questions can change a decision.

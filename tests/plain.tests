@@ -1,7 +1,6 @@
 // The plain tree, which the package has to agree with. It's walked from the root on every tick, and
 // each node has state of its own. It's written from the rules, and uses none of the package's code.
-
-pub type Result = running | succeeded | failed
+import ./random_worlds { Result, Surroundings }
 
 // Conditions and actions are numbers, and no two actions in a tree have the same one.
 pub type Kind =
@@ -24,42 +23,52 @@ pub data Walker {
   failures: Int = 0,
   held: Set<Int> = Set(),       // The children whose conditions held when they were last looked at.
   succeeded: Set<Int> = Set(),  // The children of a parallel that are done.
+
+  // What `recheck` was told in this tick, about its action or about each condition that it watches.
+  result: Result = :running,
+  answers: List<Bool> = [],
 }
 
-// What one robot's world says in one tick, and what the walk did there.
+pub type Question = has_news | poll(Int) | holds(Int)
+
+// One robot's world in one tick, and what the walk did there.
 pub data Turn {
-  facts: List<Bool>,
-  results: List<Result>,  // What each action would report, if it's running.
-  asked: List<Int> = [],  // The conditions that it reached, leaving out those that it rechecked.
+  world: Surroundings,
+  asked: List<Question> = [],
   started: List<Int> = [],
   canceled: List<Int> = [],
 }
 
 fn Turn.ask(edit self, condition: Int) -> Bool {
-  @asked.push(condition)
-  @facts[condition]
+  @asked.push(:holds(condition))
+  @world.holds(condition)
 }
 
 pub fn Walker.tick(edit self, edit turn: Turn) -> Result {
+  @recheck(edit turn)
+  @walk(edit turn)
+}
+
+fn Walker.walk(edit self, edit turn: Turn) -> Result {
   if not @is_running { (@current, @failures, @succeeded) = (0, 0, Set()) }
   status = match @kind {
-    :action(number) => @tick_action(number, edit turn)
+    :action(number) => @walk_action(number, edit turn)
     :check(condition) => if turn.ask(condition) { Result.succeeded } else { Result.failed }
-    :invert => match @children[0].tick(edit turn) {
+    :invert => match @children[0].walk(edit turn) {
       :running => Result.running
       :succeeded => Result.failed
       :failed => Result.succeeded
     }
-    :sequence => @tick_in_order(:succeeded, edit turn)
-    :fallback => @tick_in_order(:failed, edit turn)
-    :retry(attempts) => @tick_retry(attempts, edit turn)
+    :sequence => @walk_in_order(:succeeded, edit turn)
+    :fallback => @walk_in_order(:failed, edit turn)
+    :retry(attempts) => @walk_retry(attempts, edit turn)
     :as_long_as(condition) => {
-      holds = if @is_running { turn.facts[condition] } else { turn.ask(condition) }
-      if holds { @children[0].tick(edit turn) } else { Result.failed }
+      holds = if @is_running { @answers[0] } else { turn.ask(condition) }
+      if holds { @children[0].walk(edit turn) } else { Result.failed }
     }
-    :priority(conditions) => @tick_priority(conditions, edit turn)
-    :parallel => @tick_parallel(edit turn)
-    :race => @tick_race(edit turn)
+    :priority(conditions) => @walk_priority(conditions, edit turn)
+    :parallel => @walk_parallel(edit turn)
+    :race => @walk_race(edit turn)
   }
 
   if status != :running { @halt(edit turn) }
@@ -72,7 +81,7 @@ fn Walker.halt(edit self, edit turn: Turn) {
   if @is_running and @kind is :action(number) {
     if turn.started.has(number) {
       turn.started.retain(other => other != number)  // The robot is never told of it.
-    } else if turn.results[number] == :running {
+    } else if @result == :running {
       turn.canceled.push(number)
     }
   }
@@ -90,43 +99,47 @@ pub fn Walker.is_restless(self) -> Bool {
     or @children.any(child => child.is_running and child.is_restless())
 }
 
-pub type Question = has_news | poll(Int) | holds(Int)
-
-// What a tick asks before it decides anything: how each running action is getting on, and whether
-// each condition that's allowed to interrupt holds. A branch is asked about from the inside out,
-// but the children of a parallel or a race come after whatever is around it.
-pub fn Walker.questions(self) -> List<Question> {
-  (own, of_children) = @split_questions()
-  own + of_children
+// Asks what a tick does before it decides anything: how each running action is getting on, and
+// whether each condition that's allowed to interrupt holds. A branch is asked about from the inside
+// out, but the children of a parallel or a race come after whatever is around it.
+fn Walker.recheck(edit self, edit turn: Turn) {
+  @recheck_own(edit turn)
+  @recheck_forked(edit turn)
 }
 
-fn Walker.split_questions(self) -> (List<Question>, List<Question>) {
-  if not @is_running { return ([], []) }
-  if @kind is :action(number) { return ([:poll(number)], []) }
-  if @kind is :parallel | :race { return ([], @children.flat_map(child => child.questions())) }
-  var own = List<Question>(), of_children = List<Question>()
-  if @children.first_where(child => child.is_running) is some(child) {
-    (own, of_children) = child.split_questions()
+fn Walker.recheck_own(edit self, edit turn: Turn) {
+  if not @is_running or @kind is :parallel | :race { return }
+  for edit child in @children { child.recheck_own(edit turn) }
+  if @kind is :action(number) {
+    turn.asked.push(:poll(number))
+    @result = turn.world.poll(number)
   }
 
-  if @kind is :as_long_as(condition) { own.push(:holds(condition)) }
+  if @kind is :as_long_as(condition) { @answers = [turn.ask(condition)] }
   if @kind is :priority(all) {
-    for condition in reverse all[..@current] { own.push(:holds(condition)) }
+    @answers = List.filled(@current, false)
+    for index in reverse 0..@current { @answers[index] = turn.ask(all[index]) }
   }
-
-  (own, of_children)
 }
 
-fn Walker.tick_action(self, number: Int, edit turn: Turn) -> Result {
-  if @is_running { return turn.results[number] }
+fn Walker.recheck_forked(edit self, edit turn: Turn) {
+  if not @is_running { return }
+  is_fork = @kind is :parallel | :race
+  for edit child in @children {
+    if is_fork { child.recheck(edit turn) } else { child.recheck_forked(edit turn) }
+  }
+}
+
+fn Walker.walk_action(self, number: Int, edit turn: Turn) -> Result {
+  if @is_running { return @result }
   turn.started.push(number)
   :running
 }
 
 // Goes on to the next child for as long as they end with `usual`.
-fn Walker.tick_in_order(edit self, usual: Result, edit turn: Turn) -> Result {
+fn Walker.walk_in_order(edit self, usual: Result, edit turn: Turn) -> Result {
   while @current < @children.size {
-    status = @children[@current].tick(edit turn)
+    status = @children[@current].walk(edit turn)
     if status != usual { return status }
     @current += 1
   }
@@ -134,20 +147,20 @@ fn Walker.tick_in_order(edit self, usual: Result, edit turn: Turn) -> Result {
   usual
 }
 
-fn Walker.tick_retry(edit self, attempts: Int, edit turn: Turn) -> Result {
-  status = @children[0].tick(edit turn)
+fn Walker.walk_retry(edit self, attempts: Int, edit turn: Turn) -> Result {
+  status = @children[0].walk(edit turn)
   if status != :failed { return status }
   @failures += 1
   if @failures == attempts { :failed } else { :running }
 }
 
-fn Walker.tick_priority(edit self, conditions: [Int], edit turn: Turn) -> Result {
+fn Walker.walk_priority(edit self, conditions: [Int], edit turn: Turn) -> Result {
   for index in 0..@current {
-    holds = turn.facts[conditions[index]]
+    holds = @answers[index]
     has_become_true = holds and not @held.has(index)
     @remember(index, holds)
     if not has_become_true { continue }
-    status = @children[index].tick(edit turn)
+    status = @children[index].walk(edit turn)
     if status != :failed {
       @children[@current].halt(edit turn)
       @current = index
@@ -158,7 +171,7 @@ fn Walker.tick_priority(edit self, conditions: [Int], edit turn: Turn) -> Result
   while @current < conditions.size {
     condition = conditions[@current]
     if @children[@current].is_running or turn.ask(condition) {
-      status = @children[@current].tick(edit turn)
+      status = @children[@current].walk(edit turn)
       if status != :failed { return status }
       @remember(@current, turn.ask(condition))
     } else {
@@ -168,17 +181,17 @@ fn Walker.tick_priority(edit self, conditions: [Int], edit turn: Turn) -> Result
     @current += 1
   }
 
-  @children[@current].tick(edit turn)
+  @children[@current].walk(edit turn)
 }
 
 fn Walker.remember(edit self, child: Int, holds: Bool) {
   if holds { @held.add(child) } else { _ = @held.swap_remove(child) }
 }
 
-fn Walker.tick_parallel(edit self, edit turn: Turn) -> Result {
+fn Walker.walk_parallel(edit self, edit turn: Turn) -> Result {
   for index in 0..@children.size {
     if @succeeded.has(index) { continue }
-    status = @children[index].tick(edit turn)
+    status = @children[index].walk(edit turn)
     if status == :failed { return :failed }
     if status == :succeeded { @succeeded.add(index) }
   }
@@ -186,9 +199,9 @@ fn Walker.tick_parallel(edit self, edit turn: Turn) -> Result {
   if @succeeded.size == @children.size { :succeeded } else { :running }
 }
 
-fn Walker.tick_race(edit self, edit turn: Turn) -> Result {
+fn Walker.walk_race(edit self, edit turn: Turn) -> Result {
   for edit child in @children {
-    status = child.tick(edit turn)
+    status = child.walk(edit turn)
     if status != :running { return status }
   }
 
