@@ -1,7 +1,7 @@
 // Runs fleets on random trees in random worlds, beside a plain tree for each robot.
 import behaviortree { Command, Fleet, Job, Status, World, compile }
 import random
-import ./plain { Question, Turn, Walker }
+import ./plain { Question, Turn, Use, Walker }
 import ./random_trees { Grower, build, condition_count }
 import ./random_worlds { Surroundings }
 
@@ -14,6 +14,9 @@ type Audit {
   polled: List<Job<Int>> = [],
   finished: List<Job<Int>> = [],
   questions: List<(Size, Question)> = [],  // Each with its robot, in the order they were asked.
+
+  // The use of an action that the plain tree started along with each job. It tells twins apart.
+  uses: Map<Job<Int>, Use> = Map(),
 }
 
 Audit is World<Int, Int> {
@@ -24,7 +27,7 @@ Audit is World<Int, Int> {
 
   fn poll(edit self, job: Job<Int>) -> Status {
     @polled.push(job)
-    @questions.push((job.robot, :poll(job.action)))
+    @questions.push((job.robot, :poll(@uses[job])))
     status: Status = match @worlds[job.robot].poll(job.action) {
       :running => :running
       :succeeded => :succeeded
@@ -64,7 +67,7 @@ fn Audit.reset(edit self, edit fleet: Fleet<Int, Int>, robot: Size) {
   due = @running.filter(job => job.robot == robot)
   commands = fleet.reset(robot, edit self)
   @settle(due, commands)
-  expect commands.map(command => job_of(command).action).is_sorted()
+  expect commands.map(command => @uses[job_of(command)]).is_sorted()
   expect not @running.any(job => job.robot == robot)
 }
 
@@ -89,16 +92,18 @@ fn job_of(command: Command<Int>) -> Job<Int> {
   }
 }
 
-fn describe(commands: [Command<Int>], robot: Size) -> List<Text> {
-  commands.filter_map(command => match command {
-    :start(job) => if job.robot == robot { "start {job.action}" } else { none }
-    :cancel(job) => if job.robot == robot { "cancel {job.action}" } else { none }
-  })
-}
-
-fn describe_plain(turn: Turn) -> List<Text> {
-  turn.canceled.sorted().map(number => "cancel {number}")
-    + turn.started.sorted().map(number => "start {number}")
+// Expects a robot's commands to be the plain tree's cancels and then its starts, from left to
+// right.
+fn Audit.expect_commands(edit self, commands: [Command<Int>], turn: Turn) {
+  uses = turn.canceled.sorted() + turn.started.sorted()
+  expect commands.map(command => job_of(command).action) == uses.map(use => use.action)
+  for index, command in commands {
+    expect (command is :cancel(_)) == (index < turn.canceled.size)
+    match command {
+      :cancel(job) => expect @uses[job] == uses[index]
+      :start(job) => @uses[job] = uses[index]
+    }
+  }
 }
 
 // Returns the fleet's bytes per robot.
@@ -149,7 +154,10 @@ fn compare(seed: u64, robots: Size, ticks: Int, grow: fn(edit Grower) -> Walker)
       // The plain tree is always walked, to show that skipping a robot changes no command.
       if not is_asked[robot] { turns[robot].world.fickleness = 0.0 }
       status = walkers[robot].tick(edit turns[robot])
-      expect describe(commands, robot) == describe_plain(turns[robot])
+      audit.expect_commands(
+        commands.filter(command => job_of(command).robot == robot),
+        turns[robot],
+      )
       expect fleet.status(robot).name == status.name
       if is_asked[robot] {
         questions.append(turns[robot].asked.map(asked => (robot, asked)))

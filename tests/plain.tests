@@ -2,9 +2,14 @@
 // each node has state of its own. It's written from the rules, and uses none of the package's code.
 import ./random_worlds { Result, Surroundings }
 
-// Conditions and actions are numbers, and no two actions in a tree have the same one.
+// Conditions and actions are numbers. A tree may use an action many times, so each use also has a
+// place, which counts from the left.
+pub data Use { place: Int, action: Int }
+
+Use is Ordered
+
 pub type Kind =
-  | action(Int)
+  | action(Use)
   | check(Int)
   | invert
   | sequence
@@ -29,14 +34,14 @@ pub data Walker {
   answers: List<Bool> = [],
 }
 
-pub type Question = has_news | poll(Int) | holds(Int)
+pub type Question = has_news | poll(Use) | holds(Int)
 
 // One robot's world in one tick, and what the walk did there.
 pub data Turn {
   world: Surroundings,
   asked: List<Question> = [],
-  started: List<Int> = [],
-  canceled: List<Int> = [],
+  started: List<Use> = [],
+  canceled: List<Use> = [],
 }
 
 fn Turn.ask(edit self, condition: Int) -> Bool {
@@ -52,7 +57,7 @@ pub fn Walker.tick(edit self, edit turn: Turn) -> Result {
 fn Walker.walk(edit self, edit turn: Turn) -> Result {
   if not @is_running { (@current, @failures, @succeeded) = (0, 0, Set()) }
   status = match @kind {
-    :action(number) => @walk_action(number, edit turn)
+    :action(use) => @walk_action(use, edit turn)
     :check(condition) => if turn.ask(condition) { Result.succeeded } else { Result.failed }
     :invert => match @children[0].walk(edit turn) {
       :running => Result.running
@@ -78,11 +83,11 @@ fn Walker.walk(edit self, edit turn: Turn) -> Result {
 
 // Stops this node and all that's below it.
 fn Walker.halt(edit self, edit turn: Turn) {
-  if @is_running and @kind is :action(number) {
-    if turn.started.has(number) {
-      turn.started.retain(other => other != number)  // The robot is never told of it.
+  if @is_running and @kind is :action(use) {
+    if turn.started.has(use) {
+      turn.started.retain(other => other != use)  // The robot is never told of it.
     } else if @result == :running {
-      turn.canceled.push(number)
+      turn.canceled.push(use)
     }
   }
 
@@ -110,9 +115,9 @@ fn Walker.recheck(edit self, edit turn: Turn) {
 fn Walker.recheck_own(edit self, edit turn: Turn) {
   if not @is_running or @kind is :parallel | :race { return }
   for edit child in @children { child.recheck_own(edit turn) }
-  if @kind is :action(number) {
-    turn.asked.push(:poll(number))
-    @result = turn.world.poll(number)
+  if @kind is :action(use) {
+    turn.asked.push(:poll(use))
+    @result = turn.world.poll(use.action)
   }
 
   if @kind is :as_long_as(condition) { @answers = [turn.ask(condition)] }
@@ -130,9 +135,9 @@ fn Walker.recheck_forked(edit self, edit turn: Turn) {
   }
 }
 
-fn Walker.walk_action(self, number: Int, edit turn: Turn) -> Result {
+fn Walker.walk_action(self, use: Use, edit turn: Turn) -> Result {
   if @is_running { return @result }
-  turn.started.push(number)
+  turn.started.push(use)
   :running
 }
 

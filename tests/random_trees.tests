@@ -1,16 +1,24 @@
 // Grows random plain trees, and builds the same trees with the package's calls.
 import behaviortree as bt
 import random
-import ./plain { Kind, Walker }
+import ./plain { Kind, Use, Walker }
 
 // There are few conditions, so that several nodes depend on the same one.
 pub const condition_count = 5
 
-pub type Grower { rng: random.Rng, pub readonly action_count: Size = 0 }
+pub type Grower {
+  rng: random.Rng,
+  pub readonly action_count: Size,  // If there are few, twins often run together or in a row.
+  places: Size = 0,
+}
 
-pub fn Grower.new(seed: u64) -> Grower { Grower { rng: random.new(seed) } }
+pub fn Grower.new(seed: u64) -> Grower {
+  var rng = random.new(seed)
+  action_count = [1, 3, 64, 64][rng.below(4)]
+  Grower { rng, action_count }
+}
 
-// Returns a tree of about `size` nodes. Its actions are numbered from left to right.
+// Returns a tree of about `size` nodes.
 pub fn Grower.grow(edit self, size: Int) -> Walker {
   if size <= 1 and @rng.chance(0.9) { return @leaf() }
   match @rng.below(12) {
@@ -67,8 +75,8 @@ fn Grower.leaf(edit self) -> Walker {
 }
 
 fn Grower.action(edit self) -> Walker {
-  @action_count += 1
-  Walker { kind: :action(@action_count - 1) }
+  @places += 1
+  Walker { kind: :action(Use { place: @places, action: @places % @action_count }) }
 }
 
 fn Grower.grow_several(edit self, size: Int) -> List<Walker> {
@@ -85,7 +93,7 @@ fn Grower.grow_several(edit self, size: Int) -> List<Walker> {
 pub fn build(walker: Walker) -> bt.Node<Int, Int> {
   children = walker.children.map(build)
   match walker.kind {
-    :action(number) => bt.action(number)
+    :action(use) => bt.action(use.action)
     :check(condition) => bt.check(condition)
     :invert => bt.invert(children[0])
     :sequence => bt.sequence(children)
