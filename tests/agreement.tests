@@ -2,7 +2,7 @@
 import behaviortree { Command, Fleet, Job, Status, World, compile }
 import random
 import ./plain { Question, Turn, Use, Walker }
-import ./random_trees { Grower, build, condition_count }
+import ./random_trees { Grower, build }
 import ./random_worlds { Surroundings }
 
 // Keeps its own books of what's running, from the commands alone. So its checks hold the package to
@@ -107,13 +107,25 @@ fn Audit.expect_commands(edit self, commands: [Command<Int>], turn: Turn) {
 }
 
 // Returns the fleet's bytes per robot.
-fn compare(seed: u64, robots: Size, ticks: Int, grow: fn(edit Grower) -> Walker) -> Size {
+fn compare(
+  seed: u64,
+  robots: Size,
+  ticks: Int,
+  grow: fn(edit Grower) -> Walker,
+  reset_chance: F64 = 0.01,
+) -> Size {
   var grower = Grower(seed), rng = random.new(~seed)
   tree = grow(edit grower)
   pace = [0.1, 0.4, 0.8][rng.below(3)]
   fickleness = [0.0, 0.0, 0.1, 0.5][rng.below(4)]
   worlds = List.filled_by(robots, _ => {
-    Surroundings(u64(rng.below(1 << 60)), condition_count, grower.action_count, pace, fickleness)
+    Surroundings(
+      u64(rng.below(1 << 60)),
+      grower.condition_count,
+      grower.action_count,
+      pace,
+      fickleness,
+    )
   })
 
   var fleet = Fleet.new(compile(build(tree)), robots - 1)
@@ -127,7 +139,7 @@ fn compare(seed: u64, robots: Size, ticks: Int, grow: fn(edit Grower) -> Walker)
 
     for edit world in audit.worlds { world.move_on() }
     for robot in 0..walkers.size {
-      if rng.chance(0.01) {
+      if rng.chance(reset_chance) {
         audit.reset(edit fleet, robot)
         walkers[robot] = tree
       }
@@ -185,6 +197,21 @@ test "so does one whose tree is too large for one-byte slots" {
 test "so does one of many robots, whose commands are in order of robot" {
   seed = u64(each(0..6))
   _ = compare(seed, robots: 35, ticks: 20, grow: (edit grower) => grower.grow(30))
+}
+
+test "so does one whose priority has several bytes of flags" (seed: u64) {
+  _ = compare(seed, robots: 2, ticks: 30, grow: (edit grower) => grower.wide_priority())
+}
+
+test "so does one whose retry counts past its first byte" {
+  attempts = each(254..260)
+  _ = compare(
+    u64(attempts),
+    robots: 2,
+    ticks: 600,
+    grow: (edit grower) => grower.hopeless(attempts),
+    reset_chance: 0.0,
+  )
 }
 
 // These three cross each limit of a routine, so that robots go in and out of having one.

@@ -76,3 +76,11 @@ test "each of many branches interrupts those after it" {
     expect rig.tick(letters[i..]) == "cancel {Char(u8('a' + i + 1))}, start {Char(u8('a' + i))}"
   }
 }
+
+test "a wide priority's flags are apart from its branches' bytes" {
+  count = each(8, 9, 24, 25, 64, 65)
+  branches = List.filled(count, when<Char, Char>('X', check('Z')))
+  var rig = Rig(priority(branches, retry(3, check('Z'))))
+  expect rig.fleet.program.bytes_per_robot == 2 + count.ceil_div(8)
+  expect rig.tick() == "" and rig.tick(facts: "X") == "" and rig.tick() == "failed"
+}

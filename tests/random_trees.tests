@@ -3,19 +3,18 @@ import behaviortree as bt
 import random
 import ./plain { Kind, Use, Walker }
 
-// There are few conditions, so that several nodes depend on the same one.
-pub const condition_count = 5
-
 pub type Grower {
   rng: random.Rng,
-  pub readonly action_count: Size,  // If there are few, twins often run together or in a row.
+  pub readonly action_count: Size,     // If there are few, twins often run together or in a row.
+  pub readonly condition_count: Size,  // If there are few, several nodes depend on each.
   places: Size = 0,
 }
 
 pub fn Grower.new(seed: u64) -> Grower {
   var rng = random.new(seed)
   action_count = [1, 3, 64, 64][rng.below(4)]
-  Grower { rng, action_count }
+  condition_count = [2, 5, 5, 40][rng.below(4)]
+  Grower { rng, action_count, condition_count }
 }
 
 // Returns a tree of about `size` nodes.
@@ -24,7 +23,7 @@ pub fn Grower.grow(edit self, size: Int) -> Walker {
   match @rng.below(12) {
     0 => Walker { kind: :invert, children: [@grow(size - 1)] }
     1 | 2 => Walker { kind: :sequence, children: @grow_several(size - 1) }
-    3 => Walker { kind: :retry(1 + @rng.below(4)), children: [@grow(size - 1)] }
+    3 => Walker { kind: :retry(@attempts()), children: [@grow(size - 1)] }
     4 => Walker { kind: :as_long_as(@condition()), children: [@grow(size - 1)] }
     5 | 6 => {
       children = @grow_several(max(size - 1, 1))
@@ -52,6 +51,37 @@ pub fn Grower.many_branches(edit self) -> Walker {
   }
 }
 
+// Returns a priority that has up to nine bytes of flags, with counters and slots on either side of
+// them. Most of its branches usually fail at once, so the last ones run and are interrupted.
+pub fn Grower.wide_priority(edit self) -> Walker {
+  var children = List.filled_by(@rng.between(16, 70), _ => {
+    checks = List.filled_by(4, _ => Walker { kind: :check(@condition()) })
+    gate = if @rng.chance(0.3) { checks } else { [Walker { kind: :fallback }] }
+    Walker { kind: :sequence, children: gate + [@retried(3)] }
+  })
+
+  for _ in 0..3 { children.push(@retried(4)) }
+  conditions = List.filled_by(children.size - 1, _ => @condition())
+  priority = Walker {
+    kind: :retry(3),
+    children: [Walker { kind: :priority(conditions), children }],
+  }
+
+  if @rng.chance(0.5) { return priority }
+  Walker { kind: :parallel, children: [priority, @retried(2)] }
+}
+
+// Returns a retry whose every attempt fails, after using whatever bytes it has been given.
+pub fn Grower.hopeless(edit self, attempts: Int) -> Walker {
+  attempt = Walker { kind: :race, children: [@retried(4), Walker { kind: :fallback }] }
+  doomed = Walker { kind: :sequence, children: [attempt, Walker { kind: :fallback }] }
+  Walker { kind: :retry(attempts), children: [doomed] }
+}
+
+fn Grower.retried(edit self, size: Int) -> Walker {
+  Walker { kind: :retry(@attempts()), children: [@grow(size)] }
+}
+
 // Returns a parallel that begins with 6 to 11 actions or more.
 pub fn Grower.many_children(edit self) -> Walker {
   children = List.filled_by(@rng.between(6, 11), _ => {
@@ -68,7 +98,13 @@ pub fn Grower.long_child(edit self, length: Size) -> Walker {
   Walker { kind: :parallel, children: [long, last] }
 }
 
-fn Grower.condition(edit self) -> Int { @rng.below(condition_count) }
+fn Grower.condition(edit self) -> Int { @rng.below(@condition_count) }
+
+// Most are few enough to run out. The rest need counters of one, two, three and eight bytes.
+fn Grower.attempts(edit self) -> Int {
+  if @rng.chance(0.8) { return 1 + @rng.below(4) }
+  [9, 256, 257, 65_537, Int.max_value()][@rng.below(5)]
+}
 
 fn Grower.leaf(edit self) -> Walker {
   if @rng.chance(0.25) { Walker { kind: :check(@condition()) } } else { @action() }
