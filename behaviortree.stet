@@ -5,9 +5,9 @@
 
 pub module
 
-import ./field { Field, Flag, Width, width_for }
+import ./field { Field, Flag, Width, capacity, width_for }
 
-part program, compile, checklist, fleet, routine, tick
+part program, compile, layout, checklist, fleet, routine, tick
 
 // A behavior tree, or a branch of one.
 pub type Node<C: Plain, A: Plain> { shape: Shape<C, A> }

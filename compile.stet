@@ -38,6 +38,7 @@ pub fn compile<C: Plain, A: Plain>(tree: Node<C, A>) -> Program<C, A> {
 // The number of points that `emit_node` adds. A slot's width depends on it.
 fn points_in<C: Plain, A: Plain>(node: Node<C, A>) -> Int {
   claim terminates
+  claim result == point_count(node)
 
   var count = 0
   match node.shape {
@@ -62,6 +63,8 @@ fn points_in<C: Plain, A: Plain>(node: Node<C, A>) -> Int {
 
 // The number of points that a fork's children can park at.
 fn points_below<C: Plain, A: Plain>(children: [Node<C, A>], join: Join) -> Int {
+  claim result == count_below(children, join)
+
   var count = if join == :all_succeed { children.size } else { 0 }
   for child in children { count += points_in(child) }
   count
@@ -88,7 +91,9 @@ fn Scope.point<A: Plain>(self, wait: Wait<A>) -> Point<A> {
 // Returns the address of the node's first instruction. Code is emitted from the end of the tree to
 // its beginning, so every instruction's targets are known, and are at lower addresses than it is.
 fn Program.emit_node(edit self, node: Node<C, A>, scope: Scope, exits: Exits) -> Address {
+  proved require @has_room(scope.slot, point_count(node))
   claim terminates
+  claim @points.size == old @points.size + point_count(node)
 
   match node.shape {
     :action(what) => {
@@ -103,7 +108,13 @@ fn Program.emit_node(edit self, node: Node<C, A>, scope: Scope, exits: Exits) ->
     }
     :sequence(children) => {
       var next = exits.on_success
-      for child in reverse children {
+      for index, child in reverse children {
+        invariant @points.size == old @points.size + total_points(children[index..])
+
+        prove total_points(children)
+          == total_points(children[..index])
+            + point_count(child)
+            + total_points(children[index + 1..])
         next = @emit_node(child, scope, Exits { ..exits, on_success: next })
       }
 
@@ -111,7 +122,13 @@ fn Program.emit_node(edit self, node: Node<C, A>, scope: Scope, exits: Exits) ->
     }
     :fallback(children) => {
       var next = exits.on_failure
-      for child in reverse children {
+      for index, child in reverse children {
+        invariant @points.size == old @points.size + total_points(children[index..])
+
+        prove total_points(children)
+          == total_points(children[..index])
+            + point_count(child)
+            + total_points(children[index + 1..])
         next = @emit_node(child, scope, Exits { ..exits, on_failure: next })
       }
 
@@ -143,6 +160,9 @@ fn Program.emit_retry(
   scope: Scope,
   exits: Exits,
 ) -> Address {
+  proved require @has_room(scope.slot, point_count(child) + Int(attempts > 1))
+  claim @points.size == old @points.size + point_count(child) + Int(attempts > 1)
+
   if attempts == 1 { return @emit_node(child, scope, exits) }
   limit = u64(attempts - 1)
   counter = Field { at: u32(scope.free), width: width_for(limit) }
@@ -162,6 +182,10 @@ fn Program.emit_priority(
   scope: Scope,
   exits: Exits,
 ) -> Address {
+  spec count = point_count(otherwise) + branches.sum(branch => point_count(branch.body))
+  proved require @has_room(scope.slot, count)
+  claim @points.size == old @points.size + count
+
   var inner = @reserve(branches.size.ceil_div(8), scope), watches = List<WatchId>()
   for index, branch in branches {
     watch = @add_watch(Watch {
@@ -178,6 +202,11 @@ fn Program.emit_priority(
 
   var next = @emit_node(otherwise, inner, exits)
   for index, watch in reverse watches {
+    invariant @points.size
+      == old @points.size
+        + point_count(otherwise)
+        + branches[index..].sum(branch => point_count(branch.body))
+
     inner.watch = @watches[watch].outer  // Only the branches before this one may interrupt it.
     on_failure = @emit(:give_up(watch, next))
     body = @emit_node(branches[index].body, inner, Exits { ..exits, on_failure })
@@ -199,6 +228,9 @@ fn Program.emit_fork(
   scope: Scope,
   exits: Exits,
 ) -> Address {
+  proved require @has_room(scope.slot, count_below(children, join) + 1)
+  claim @points.size == old @points.size + count_below(children, join) + 1
+
   // An outermost fork numbers its points afresh, so that its slots can be narrower than the root's.
   model = if scope.slot != @root {
     scope.slot
@@ -229,6 +261,8 @@ fn Program.emit_fork(
   (@bytes_per_robot, @lanes_per_robot) = (scope.free + slots.size * width, scope.lane)
   var next_slot = scope.next_slot
   for index, slot in reverse slots {
+    invariant @points.size == old @points.size + done.size + total_points(children[index..])
+
     inner = Scope {
       slot,
       on_wait: next,
@@ -269,6 +303,9 @@ fn Program.emit(edit self, instruction: Instruction<C>) -> Address {
 }
 
 fn Program.emit_park(edit self, point: PointId, scope: Scope) -> Address {
+  // A point's number fits its slot, and isn't the 0 that stands for not having begun.
+  proved require 0 < point - scope.slot.base < capacity(scope.slot.field.width)
+
   @emit(:park(scope.slot.field, scope.slot.number_for(point), scope.on_wait))
 }
 

@@ -6,7 +6,15 @@ pub type Width = u8 where 1 <= it <= 8
 pub data Field { at: u32, width: Width }
 
 // Returns the width of a field that can hold every number from 0 to `largest`.
-pub fn width_for(largest: u64) -> Width { u8(max(1, (Int(largest.bit_width()) + 7) / 8)) }
+pub fn width_for(largest: u64) -> Width {
+  claim largest < capacity(result)
+  claim result == 1 or largest >= capacity(result - 1)
+
+  u8(max(1, (Int(largest.bit_width()) + 7) / 8))
+}
+
+// How many different numbers fit in this many bytes.
+pub spec fn capacity(width: Int) -> Int { 1 << (8 * max(width, 0)) }
 
 pub fn Field.end(self) -> Int { Int(@at) + @width }
 
