@@ -92,8 +92,12 @@ fn Scope.point<A: Plain>(self, wait: Wait<A>) -> Point<A> {
 // its beginning, so every instruction's targets are known, and are at lower addresses than it is.
 fn Program.emit_node(edit self, node: Node<C, A>, scope: Scope, exits: Exits) -> Address {
   proved require @has_room(scope.slot, point_count(node))
+  proved require scope.slot.field.end() <= scope.free
   claim terminates
   claim @points.size == old @points.size + point_count(node)
+
+  // It leaves alone the bytes of the nodes around it.
+  claim @has_grown_within(old self, scope) and @bytes_per_robot >= old @bytes_per_robot
 
   match node.shape {
     :action(what) => {
@@ -110,6 +114,7 @@ fn Program.emit_node(edit self, node: Node<C, A>, scope: Scope, exits: Exits) ->
       var next = exits.on_success
       for index, child in reverse children {
         invariant @points.size == old @points.size + total_points(children[index..])
+        invariant @has_grown_within(old self, scope)
 
         prove total_points(children)
           == total_points(children[..index])
@@ -124,6 +129,7 @@ fn Program.emit_node(edit self, node: Node<C, A>, scope: Scope, exits: Exits) ->
       var next = exits.on_failure
       for index, child in reverse children {
         invariant @points.size == old @points.size + total_points(children[index..])
+        invariant @has_grown_within(old self, scope)
 
         prove total_points(children)
           == total_points(children[..index])
@@ -161,7 +167,22 @@ fn Program.emit_retry(
   exits: Exits,
 ) -> Address {
   proved require @has_room(scope.slot, point_count(child) + Int(attempts > 1))
+  proved require scope.slot.field.end() <= scope.free
   claim @points.size == old @points.size + point_count(child) + Int(attempts > 1)
+  claim @has_grown_within(old self, scope) and @bytes_per_robot >= old @bytes_per_robot
+
+  // Only the retry's own two instructions can touch its counter.
+  claim if attempts > 1 {
+    result == @code.size - 1
+      and @code[result] is :clear(counter, _)
+      and @code[old @code.size + 1] is :count(counted, _, _)
+      and counted == counter
+      and not counter.overlaps(scope.slot.field)
+      and (every at in old @code.size + 2..result { not @code[at].touches(counter) })
+      and every id in old @watches.size..@watches.size {
+        not @watches[id].last_answer.is_in(counter.at, counter.end())
+      }
+  }
 
   if attempts == 1 { return @emit_node(child, scope, exits) }
   limit = u64(attempts - 1)
@@ -184,10 +205,29 @@ fn Program.emit_priority(
 ) -> Address {
   spec count = point_count(otherwise) + branches.sum(branch => point_count(branch.body))
   proved require @has_room(scope.slot, count)
+  proved require scope.slot.field.end() <= scope.free
   claim @points.size == old @points.size + count
+  claim @has_grown_within(old self, scope) and @bytes_per_robot >= old @bytes_per_robot
+
+  // Each branch has a flag of its own, which nothing else in the priority can touch.
+  spec first = old @watches.size
+  claim first + branches.size <= @watches.size
+  claim every id in first..first + branches.size {
+    flag = @watches[id].last_answer
+    flag.overlaps(flag)
+      and (every other in id + 1..@watches.size { not flag.overlaps(@watches[other].last_answer) })
+      and every at in old @code.size..@code.size {
+        not (@code[at].field() is some(field) and flag.is_in(field.at, field.end()))
+      }
+  }
 
   var inner = @reserve(branches.size.ceil_div(8), scope), watches = List<WatchId>()
   for index, branch in branches {
+    invariant @watches.size == first + index and identical(@watches[..first], old @watches)
+    invariant every i in 0..index {
+      watches[i] == first + i and @watches[first + i].last_answer.is_bit(8 * scope.free + i)
+    }
+
     watch = @add_watch(Watch {
       condition: branch.condition,
       last_answer: Flag(scope.free, index),
@@ -206,12 +246,32 @@ fn Program.emit_priority(
       == old @points.size
         + point_count(otherwise)
         + branches[index..].sum(branch => point_count(branch.body))
+    invariant @has_grown_within(old self, scope)
+    invariant @watches.size >= first + branches.size
+    invariant every i in 0..branches.size {
+      @watches[first + i].last_answer.is_bit(8 * scope.free + i)
+    }
+
+    invariant @keeps_to(inner, old @code.size, first + branches.size)
 
     inner.watch = @watches[watch].outer  // Only the branches before this one may interrupt it.
     on_failure = @emit(:give_up(watch, next))
     body = @emit_node(branches[index].body, inner, Exits { ..exits, on_failure })
     @watches[watch].target = body
     next = @emit(:latch(watch, Exits { on_success: body, on_failure: next }))
+  }
+
+  prove every id in first..first + branches.size {
+    every other in first..first + branches.size {
+      @watches[id].last_answer.overlaps(@watches[other].last_answer) == (id == other)
+    }
+  } by {
+    bits_overlap(
+      @watches[id].last_answer,
+      8 * scope.free + id - first,
+      @watches[other].last_answer,
+      8 * scope.free + other - first,
+    )
   }
 
   next
@@ -229,7 +289,9 @@ fn Program.emit_fork(
   exits: Exits,
 ) -> Address {
   proved require @has_room(scope.slot, count_below(children, join) + 1)
+  proved require scope.slot.field.end() <= scope.free
   claim @points.size == old @points.size + count_below(children, join) + 1
+  claim @has_grown_within(old self, scope) and @bytes_per_robot >= old @bytes_per_robot
 
   // An outermost fork numbers its points afresh, so that its slots can be narrower than the root's.
   model = if scope.slot != @root {
@@ -262,6 +324,8 @@ fn Program.emit_fork(
   var next_slot = scope.next_slot
   for index, slot in reverse slots {
     invariant @points.size == old @points.size + done.size + total_points(children[index..])
+    invariant @has_grown_within(old self, scope)
+    invariant @bytes_per_robot >= scope.free + slots.size * width
 
     inner = Scope {
       slot,

@@ -18,6 +18,8 @@ pub spec fn capacity(width: Int) -> Int { 1 << (8 * max(width, 0)) }
 
 pub fn Field.end(self) -> Int { Int(@at) + @width }
 
+pub spec fn Field.overlaps(self, other: Field) -> Bool { @at < other.end() and other.at < @end() }
+
 pub inline fn Field.load(self, state: [u8]) -> u64 {
   var value = u64(state[@at])
   if @width == 1 { return value }
@@ -43,11 +45,32 @@ pub type Flag { at: u32, mask: u8 }
 
 // The flag that's `index` bits from the start of the byte `at`.
 pub fn Flag.new(at: Size, index: Size) -> Flag {
+  claim result.is_bit(8 * at + index)
+
   Flag { at: u32(at + index / 8), mask: u8(1) << (index % 8) }
 }
 
 // A flag that takes no room. It reads as true, whatever is stored in it.
 pub fn Flag.always_set() -> Flag { Flag { at: 0, mask: 0 } }
+
+// Whether it's this many bits from the start of the robot's first byte.
+pub spec fn Flag.is_bit(self, position: Int) -> Bool {
+  claim if result { @mask != 0 }
+
+  position >= 0 and @at == position / 8 and @mask == 1 << (position % 8)
+}
+
+// Whether it takes any room in the bytes from `from` up to `to`.
+pub spec fn Flag.is_in(self, from: Int, to: Int) -> Bool { @mask != 0 and from <= @at < to }
+
+pub spec fn Flag.overlaps(self, other: Flag) -> Bool {
+  @at == other.at and (@mask & other.mask) != 0
+}
+
+pub proof fn bits_overlap(a: Flag, i: Int, b: Flag, j: Int) {
+  require a.is_bit(i), b.is_bit(j)
+  claim a.overlaps(b) == (i == j) by { cases i % 8, j % 8 }
+}
 
 pub inline fn Flag.load(self, state: [u8]) -> Bool { (state[@at] & @mask) == @mask }
 

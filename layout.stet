@@ -33,3 +33,35 @@ spec fn count_below<C: Plain, A: Plain>(children: [Node<C, A>], join: Join) -> I
 spec fn Program.has_room(self, slot: Slot, count: Int) -> Bool {
   slot.base < @points.size and @points.size + count - slot.base <= capacity(slot.field.width)
 }
+
+// The number that an instruction reads or writes, if there's one.
+spec fn Instruction.field(self) -> Field? {
+  match self {
+    :clear(field, _) | :count(field, _, _) | :park(field, _, _) | :is_at(field, _, _) => field
+    :resume(slot, _) => slot.field
+    :halt | :test(_, _) | :latch(_, _) | :give_up(_, _) => none
+  }
+}
+
+spec fn Instruction.touches(self, field: Field) -> Bool {
+  @field() is some(own) and own.overlaps(field)
+}
+
+// Whether the instructions and watches from these on use only the scope's slot and its free bytes.
+spec fn Program.keeps_to(self, scope: Scope, first_address: Int, first_watch: Int) -> Bool {
+  (every at in max(first_address, 0)..@code.size {
+    if @code[at].field() is some(field) { field == scope.slot.field or field.at >= scope.free }
+  })
+    and every id in max(first_watch, 0)..@watches.size {
+      not @watches[id].last_answer.is_in(0, scope.free)
+    }
+}
+
+// Whether this is an earlier program, and more instructions and watches that keep to the scope.
+spec fn Program.has_grown_within(self, earlier: Program<C, A>, scope: Scope) -> Bool {
+  @code.size >= earlier.code.size
+    and @watches.size >= earlier.watches.size
+    and (every at in 0..earlier.code.size { identical(@code[at], earlier.code[at]) })
+    and (every id in 0..earlier.watches.size { identical(@watches[id], earlier.watches[id]) })
+    and @keeps_to(scope, earlier.code.size, earlier.watches.size)
+}
