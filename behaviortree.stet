@@ -5,7 +5,7 @@
 
 pub module
 
-import ./field { Field, Flag, Width, bits_overlap, capacity, width_for }
+import ./field { Field, Flag, Width, bits_overlap, bytes_in, capacity, width_for }
 
 part program, compile, layout, checklist, fleet, routine, tick
 

@@ -2,6 +2,10 @@ part of behaviortree
 
 // Flattens a tree into jump instructions, and lays out the bytes that each robot keeps.
 pub fn compile<C: Plain, A: Plain>(tree: Node<C, A>) -> Program<C, A> {
+  // Branches that can't be active together share their bytes and lanes, and no others do.
+  claim result.bytes_per_robot == bytes_in(point_count(tree) + 2) + byte_count(tree, none)
+  claim result.lanes_per_robot == lane_count(tree)
+
   root = Slot.new(points_in(tree) + 2, base: not_begun)  // Two more are for the tree's endings.
   var program = Program<C, A> {
     code: [:halt],
@@ -91,13 +95,9 @@ fn Scope.point<A: Plain>(self, wait: Wait<A>) -> Point<A> {
 // Returns the address of the node's first instruction. Code is emitted from the end of the tree to
 // its beginning, so every instruction's targets are known, and are at lower addresses than it is.
 fn Program.emit_node(edit self, node: Node<C, A>, scope: Scope, exits: Exits) -> Address {
-  proved require @has_room(scope.slot, point_count(node))
-  proved require scope.slot.field.end() <= scope.free
+  proved require @can_add(needs(node, scope), scope)
   claim terminates
-  claim @points.size == old @points.size + point_count(node)
-
-  // It leaves alone the bytes of the nodes around it.
-  claim @has_grown_within(old self, scope) and @bytes_per_robot >= old @bytes_per_robot
+  claim @has_added(old self, needs(node, scope), scope)
 
   match node.shape {
     :action(what) => {
@@ -113,13 +113,9 @@ fn Program.emit_node(edit self, node: Node<C, A>, scope: Scope, exits: Exits) ->
     :sequence(children) => {
       var next = exits.on_success
       for index, child in reverse children {
-        invariant @points.size == old @points.size + total_points(children[index..])
-        invariant @has_grown_within(old self, scope)
+        invariant @has_added(old self, needs_in_turn(children, index, scope), scope)
 
-        prove total_points(children)
-          == total_points(children[..index])
-            + point_count(child)
-            + total_points(children[index + 1..])
+        proof one_more_in_turn(children, index, scope)
         next = @emit_node(child, scope, Exits { ..exits, on_success: next })
       }
 
@@ -128,13 +124,9 @@ fn Program.emit_node(edit self, node: Node<C, A>, scope: Scope, exits: Exits) ->
     :fallback(children) => {
       var next = exits.on_failure
       for index, child in reverse children {
-        invariant @points.size == old @points.size + total_points(children[index..])
-        invariant @has_grown_within(old self, scope)
+        invariant @has_added(old self, needs_in_turn(children, index, scope), scope)
 
-        prove total_points(children)
-          == total_points(children[..index])
-            + point_count(child)
-            + total_points(children[index + 1..])
+        proof one_more_in_turn(children, index, scope)
         next = @emit_node(child, scope, Exits { ..exits, on_failure: next })
       }
 
@@ -166,10 +158,8 @@ fn Program.emit_retry(
   scope: Scope,
   exits: Exits,
 ) -> Address {
-  proved require @has_room(scope.slot, point_count(child) + Int(attempts > 1))
-  proved require scope.slot.field.end() <= scope.free
-  claim @points.size == old @points.size + point_count(child) + Int(attempts > 1)
-  claim @has_grown_within(old self, scope) and @bytes_per_robot >= old @bytes_per_robot
+  proved require @can_add(retry_needs(attempts, child, scope), scope)
+  claim @has_added(old self, retry_needs(attempts, child, scope), scope)
 
   // Only the retry's own two instructions can touch its counter.
   claim if attempts > 1 {
@@ -203,11 +193,8 @@ fn Program.emit_priority(
   scope: Scope,
   exits: Exits,
 ) -> Address {
-  spec count = point_count(otherwise) + branches.sum(branch => point_count(branch.body))
-  proved require @has_room(scope.slot, count)
-  proved require scope.slot.field.end() <= scope.free
-  claim @points.size == old @points.size + count
-  claim @has_grown_within(old self, scope) and @bytes_per_robot >= old @bytes_per_robot
+  proved require @can_add(priority_needs(branches, 0, otherwise, scope), scope)
+  claim @has_added(old self, priority_needs(branches, 0, otherwise, scope), scope)
 
   // Each branch has a flag of its own, which nothing else in the priority can touch.
   spec first = old @watches.size
@@ -242,11 +229,7 @@ fn Program.emit_priority(
 
   var next = @emit_node(otherwise, inner, exits)
   for index, watch in reverse watches {
-    invariant @points.size
-      == old @points.size
-        + point_count(otherwise)
-        + branches[index..].sum(branch => point_count(branch.body))
-    invariant @has_grown_within(old self, scope)
+    invariant @has_added(old self, priority_needs(branches, index, otherwise, scope), scope)
     invariant @watches.size >= first + branches.size
     invariant every i in 0..branches.size {
       @watches[first + i].last_answer.is_bit(8 * scope.free + i)
@@ -254,6 +237,7 @@ fn Program.emit_priority(
 
     invariant @keeps_to(inner, old @code.size, first + branches.size)
 
+    proof one_more_branch(branches, index, otherwise, scope)
     inner.watch = @watches[watch].outer  // Only the branches before this one may interrupt it.
     on_failure = @emit(:give_up(watch, next))
     body = @emit_node(branches[index].body, inner, Exits { ..exits, on_failure })
@@ -288,10 +272,8 @@ fn Program.emit_fork(
   scope: Scope,
   exits: Exits,
 ) -> Address {
-  proved require @has_room(scope.slot, count_below(children, join) + 1)
-  proved require scope.slot.field.end() <= scope.free
-  claim @points.size == old @points.size + count_below(children, join) + 1
-  claim @has_grown_within(old self, scope) and @bytes_per_robot >= old @bytes_per_robot
+  proved require @can_add(fork_needs(children, join, scope), scope)
+  claim @has_added(old self, fork_needs(children, join, scope), scope)
 
   // An outermost fork numbers its points afresh, so that its slots can be narrower than the root's.
   model = if scope.slot != @root {
@@ -325,7 +307,9 @@ fn Program.emit_fork(
   for index, slot in reverse slots {
     invariant @points.size == old @points.size + done.size + total_points(children[index..])
     invariant @has_grown_within(old self, scope)
-    invariant @bytes_per_robot >= scope.free + slots.size * width
+    invariant @bytes_per_robot
+      == scope.free + slots.size * width + total_bytes(children[index..], width)
+    invariant @lanes_per_robot == scope.lane + total_lanes(children[index..])
 
     inner = Scope {
       slot,

@@ -8,9 +8,16 @@ pub data Field { at: u32, width: Width }
 // Returns the width of a field that can hold every number from 0 to `largest`.
 pub fn width_for(largest: u64) -> Width {
   claim largest < capacity(result)
-  claim result == 1 or largest >= capacity(result - 1)
+  claim result == bytes_in(largest) by { unfold bytes_in(largest) 8 }
 
   u8(max(1, (Int(largest.bit_width()) + 7) / 8))
+}
+
+// How many bytes it takes to write a number.
+pub spec fn bytes_in(number: Int) -> Int {
+  claim result >= 1
+
+  if number < 256 { 1 } else { 1 + bytes_in(number / 256) }
 }
 
 // How many different numbers fit in this many bytes.

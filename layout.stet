@@ -29,6 +29,150 @@ spec fn count_below<C: Plain, A: Plain>(children: [Node<C, A>], join: Join) -> I
   total_points(children) + if join == :all_succeed { children.size } else { 0 }
 }
 
+// The bytes that a node needs beside its slot. Children that run one at a time need only as many as
+// the largest of them. `width` is that of the slots in the fork around it, if there's one.
+spec fn byte_count<C: Plain, A: Plain>(node: Node<C, A>, width: Width?) -> Int {
+  claim result >= 0
+
+  match node.shape {
+    :action(_) | :check(_) => 0
+    :invert(child) | :as_long_as(_, child) => byte_count(child, width)
+    :retry(attempts, child) => counter_bytes(attempts) + byte_count(child, width)
+    :sequence(children) | :fallback(children) =>
+      largest(children.map(child => byte_count(child, width)))
+    :priority(branches, otherwise) => {
+      bodies = largest(branches.map(branch => byte_count(branch.body, width)))
+      (branches.size + 7) / 8 + max(bodies, byte_count(otherwise, width))
+    }
+    :parallel(children) => {
+      inner = slot_width(count_below(children, :all_succeed), width)
+      children.size * inner + children.sum(child => byte_count(child, inner))
+    }
+    :race(children) => {
+      inner = slot_width(count_below(children, :first_ends), width)
+      children.size * inner + children.sum(child => byte_count(child, inner))
+    }
+  }
+}
+
+spec fn counter_bytes(attempts: Int) -> Int {
+  if attempts > 1 { bytes_in(attempts - 1) } else { 0 }
+}
+
+spec fn slot_width(points: Int, outer: Width?) -> Width { outer else u8(min(bytes_in(points), 8)) }
+
+// The most actions that a node can run at once.
+spec fn lane_count<C: Plain, A: Plain>(node: Node<C, A>) -> Int {
+  claim result >= 0
+
+  match node.shape {
+    :action(_) => 1
+    :check(_) => 0
+    :invert(child) | :as_long_as(_, child) | :retry(_, child) => lane_count(child)
+    :sequence(children) | :fallback(children) => largest(children.map(child => lane_count(child)))
+    :priority(branches, otherwise) =>
+      max(largest(branches.map(branch => lane_count(branch.body))), lane_count(otherwise))
+    :parallel(children) | :race(children) => children.sum(child => lane_count(child))
+  }
+}
+
+spec fn largest(numbers: [Int]) -> Int {
+  claim result >= 0 and every number in numbers { number <= result }
+
+  if numbers.is_empty() { 0 } else { max(numbers[0], largest(numbers[1..])) }
+}
+
+// What a node adds to a program.
+spec data Needs { points: Int, bytes: Int, lanes: Int }
+
+spec fn needs<C: Plain, A: Plain>(node: Node<C, A>, scope: Scope) -> Needs {
+  Needs {
+    points: point_count(node),
+    bytes: byte_count(node, scope.fork_width()),
+    lanes: lane_count(node),
+  }
+}
+
+// What the nodes from `first` on need, if they run one at a time.
+spec fn needs_in_turn<C: Plain, A: Plain>(nodes: [Node<C, A>], first: Int, scope: Scope) -> Needs {
+  require 0 <= first <= nodes.size
+
+  Needs {
+    points: total_points(nodes[first..]),
+    bytes: largest(nodes.map(node => byte_count(node, scope.fork_width()))[first..]),
+    lanes: largest(nodes.map(node => lane_count(node))[first..]),
+  }
+}
+
+// What a priority needs for its flags, its `otherwise`, and its branches from `first` on.
+spec fn priority_needs<C: Plain, A: Plain>(
+  branches: [Branch<C, A>],
+  first: Int,
+  otherwise: Node<C, A>,
+  scope: Scope,
+) -> Needs {
+  require 0 <= first <= branches.size
+
+  last = needs(otherwise, scope)
+  bytes = largest(branches.map(branch => byte_count(branch.body, scope.fork_width()))[first..])
+  Needs {
+    points: last.points + branches[first..].sum(branch => point_count(branch.body)),
+    bytes: (branches.size + 7) / 8 + max(bytes, last.bytes),
+    lanes: max(largest(branches.map(branch => lane_count(branch.body))[first..]), last.lanes),
+  }
+}
+
+spec fn retry_needs<C: Plain, A: Plain>(attempts: Int, child: Node<C, A>, scope: Scope) -> Needs {
+  own = needs(child, scope)
+  Needs {
+    ..own,
+    points: own.points + Int(attempts > 1),
+    bytes: counter_bytes(attempts) + own.bytes,
+  }
+}
+
+spec fn fork_needs<C: Plain, A: Plain>(children: [Node<C, A>], join: Join, scope: Scope) -> Needs {
+  width = slot_width(count_below(children, join), scope.fork_width())
+  Needs {
+    points: count_below(children, join) + 1,
+    bytes: children.size * width + total_bytes(children, width),
+    lanes: total_lanes(children),
+  }
+}
+
+spec fn total_bytes<C: Plain, A: Plain>(nodes: [Node<C, A>], width: Width) -> Int {
+  claim result >= 0
+
+  nodes.sum(node => byte_count(node, width))
+}
+
+spec fn total_lanes<C: Plain, A: Plain>(nodes: [Node<C, A>]) -> Int {
+  claim result >= 0
+
+  nodes.sum(node => lane_count(node))
+}
+
+spec fn Scope.fork_width(self) -> Width? {
+  if @slot.field.at == 0 { none } else { @slot.field.width }
+}
+
+// Whether a node with these needs can be emitted in the scope.
+spec fn Program.can_add(self, wanted: Needs, scope: Scope) -> Bool {
+  @has_room(scope.slot, wanted.points)
+    and (scope.slot == @root) == (scope.slot.field.at == 0)
+    and @root.field.at == 0
+    and scope.slot.field.end() <= scope.free <= @bytes_per_robot
+    and scope.lane <= @lanes_per_robot
+}
+
+// Whether this is an earlier program and a node that took just what it needs.
+spec fn Program.has_added(self, earlier: Program<C, A>, wanted: Needs, scope: Scope) -> Bool {
+  @has_grown_within(earlier, scope)
+    and @points.size == earlier.points.size + wanted.points
+    and @bytes_per_robot == max(earlier.bytes_per_robot, scope.free + wanted.bytes)
+    and @lanes_per_robot == max(earlier.lanes_per_robot, scope.lane + wanted.lanes)
+}
+
 // Whether a slot can hold the next `count` points.
 spec fn Program.has_room(self, slot: Slot, count: Int) -> Bool {
   slot.base < @points.size and @points.size + count - slot.base <= capacity(slot.field.width)
@@ -59,9 +203,63 @@ spec fn Program.keeps_to(self, scope: Scope, first_address: Int, first_watch: In
 
 // Whether this is an earlier program, and more instructions and watches that keep to the scope.
 spec fn Program.has_grown_within(self, earlier: Program<C, A>, scope: Scope) -> Bool {
-  @code.size >= earlier.code.size
+  @root == earlier.root
+    and @code.size >= earlier.code.size
     and @watches.size >= earlier.watches.size
     and (every at in 0..earlier.code.size { identical(@code[at], earlier.code[at]) })
     and (every id in 0..earlier.watches.size { identical(@watches[id], earlier.watches[id]) })
     and @keeps_to(scope, earlier.code.size, earlier.watches.size)
+}
+
+proof fn one_more_in_turn<C: Plain, A: Plain>(nodes: [Node<C, A>], index: Int, scope: Scope) {
+  require 0 <= index < nodes.size
+
+  spec later = needs_in_turn(nodes, index + 1, scope)
+  spec own = needs(nodes[index], scope)
+  spec both = needs_in_turn(nodes, index, scope)
+  claim both == Needs {
+    points: own.points + later.points,
+    bytes: max(own.bytes, later.bytes),
+    lanes: max(own.lanes, later.lanes),
+  }
+
+  claim both.is_within(needs_in_turn(nodes, 0, scope))
+
+  largest_from(nodes.map(node => byte_count(node, scope.fork_width())), index)
+  largest_from(nodes.map(node => lane_count(node)), index)
+}
+
+proof fn one_more_branch<C: Plain, A: Plain>(
+  branches: [Branch<C, A>],
+  index: Int,
+  otherwise: Node<C, A>,
+  scope: Scope,
+) {
+  require 0 <= index < branches.size
+
+  spec later = priority_needs(branches, index + 1, otherwise, scope)
+  spec own = needs(branches[index].body, scope)
+  spec both = priority_needs(branches, index, otherwise, scope)
+  claim both == Needs {
+    points: own.points + later.points,
+    bytes: max((branches.size + 7) / 8 + own.bytes, later.bytes),
+    lanes: max(own.lanes, later.lanes),
+  }
+
+  claim both.is_within(priority_needs(branches, 0, otherwise, scope))
+
+  largest_from(branches.map(branch => byte_count(branch.body, scope.fork_width())), index)
+  largest_from(branches.map(branch => lane_count(branch.body)), index)
+}
+
+proof fn largest_from(numbers: [Int], index: Int) {
+  require 0 <= index < numbers.size
+  claim largest(numbers[index..]) == max(numbers[index], largest(numbers[index + 1..]))
+  claim largest(numbers[index..]) <= largest(numbers)
+
+  if index > 0 { largest_from(numbers[1..], index - 1) }
+}
+
+spec fn Needs.is_within(self, all: Needs) -> Bool {
+  @points <= all.points and @bytes <= all.bytes and @lanes <= all.lanes
 }
