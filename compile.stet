@@ -7,12 +7,10 @@ pub fn compile<C: Plain, A: Plain>(tree: Node<C, A>) -> Program<C, A> {
   claim result.lanes_per_robot == lane_count(tree)
 
   root = Slot.new(points_in(tree) + 2, base: not_begun)  // Two more are for the tree's endings.
-  var program = Program<C, A> {
+  var draft = Draft<C, A> {
     code: [:halt],
     points: [Point { wait: :next_tick, next: halt }],
     watches: [],
-    checklists: Checklists {},
-    start: halt,
     root,
     bytes_per_robot: root.field.end(),
     lanes_per_robot: 0,
@@ -27,16 +25,27 @@ pub fn compile<C: Plain, A: Plain>(tree: Node<C, A>) -> Program<C, A> {
     lane: 0,
   }
 
-  succeeded = program.add_point(:ended(:succeeded), scope)
-  failed = program.add_point(:ended(:failed), scope)
-  on_success = program.emit_park(succeeded, scope)
-  on_failure = program.emit_park(failed, scope)
-  entry = program.emit_node(tree, scope, Exits { on_success, on_failure })
-  program.points[succeeded].next = entry
-  program.points[failed].next = entry
-  program.start = program.emit(:resume(root, entry))
-  program.checklists = Checklists.new(program.points, program.watches)
-  program
+  succeeded = draft.add_point(:ended(:succeeded), scope)
+  failed = draft.add_point(:ended(:failed), scope)
+  on_success = draft.emit_park(succeeded, scope)
+  on_failure = draft.emit_park(failed, scope)
+  entry = draft.emit_node(tree, scope, Exits { on_success, on_failure })
+  draft.points[succeeded].next = entry
+  draft.points[failed].next = entry
+  start = draft.emit(:resume(root, entry))
+  Draft { code, points, watches, bytes_per_robot, lanes_per_robot, .. } = take draft
+  checklists = Checklists.new(points, watches)
+  Program { code, points, watches, checklists, start, root, bytes_per_robot, lanes_per_robot }
+}
+
+// As much of a Program as has been compiled. Some of its jumps may not be filled in yet.
+type Draft<C: Plain, A: Plain> {
+  code: List<Instruction<C>>,
+  points: List<Point<A>>,
+  watches: List<Watch<C>>,
+  root: Slot,
+  bytes_per_robot: Size,
+  lanes_per_robot: Size,
 }
 
 // The number of points that `emit_node` adds. A slot's width depends on it.
@@ -94,7 +103,7 @@ fn Scope.point<A: Plain>(self, wait: Wait<A>) -> Point<A> {
 
 // Returns the address of the node's first instruction. Code is emitted from the end of the tree to
 // its beginning, so every instruction's targets are known, and are at lower addresses than it is.
-fn Program.emit_node(edit self, node: Node<C, A>, scope: Scope, exits: Exits) -> Address {
+fn Draft.emit_node(edit self, node: Node<C, A>, scope: Scope, exits: Exits) -> Address {
   proved require @can_add(needs(node, scope), scope)
   claim terminates
   claim @has_added(old self, needs(node, scope), scope)
@@ -151,7 +160,7 @@ fn Program.emit_node(edit self, node: Node<C, A>, scope: Scope, exits: Exits) ->
   }
 }
 
-fn Program.emit_retry(
+fn Draft.emit_retry(
   edit self,
   attempts: Attempts,
   child: Node<C, A>,
@@ -186,7 +195,7 @@ fn Program.emit_retry(
   @emit(:clear(counter, attempt))
 }
 
-fn Program.emit_priority(
+fn Draft.emit_priority(
   edit self,
   branches: [Branch<C, A>],
   otherwise: Node<C, A>,
@@ -265,7 +274,7 @@ type Join = all_succeed | first_ends
 
 // The children take turns: where one has to wait, the next resumes. A child that decides the result
 // jumps straight out, and the others are canceled because nothing leads to their slots any more.
-fn Program.emit_fork(
+fn Draft.emit_fork(
   edit self,
   children: [Node<C, A>],
   join: Join,
@@ -339,30 +348,30 @@ fn Program.emit_fork(
 }
 
 // Sets aside the scope's first free bytes, and returns the scope that's left.
-fn Program.reserve(edit self, bytes: Size, scope: Scope) -> Scope {
+fn Draft.reserve(edit self, bytes: Size, scope: Scope) -> Scope {
   free = scope.free + bytes
   @bytes_per_robot = max(@bytes_per_robot, free)
   Scope { ..scope, free }
 }
 
-fn Program.emit(edit self, instruction: Instruction<C>) -> Address {
+fn Draft.emit(edit self, instruction: Instruction<C>) -> Address {
   @code.push(instruction)
   u32(@code.size - 1)
 }
 
-fn Program.emit_park(edit self, point: PointId, scope: Scope) -> Address {
+fn Draft.emit_park(edit self, point: PointId, scope: Scope) -> Address {
   // A point's number fits its slot, and isn't the 0 that stands for not having begun.
   proved require 0 < point - scope.slot.base < capacity(scope.slot.field.width)
 
   @emit(:park(scope.slot.field, scope.slot.number_for(point), scope.on_wait))
 }
 
-fn Program.add_point(edit self, wait: Wait<A>, scope: Scope) -> PointId {
+fn Draft.add_point(edit self, wait: Wait<A>, scope: Scope) -> PointId {
   @points.push(scope.point(wait))
   u32(@points.size - 1)
 }
 
-fn Program.add_watch(edit self, watch: Watch<C>) -> WatchId {
+fn Draft.add_watch(edit self, watch: Watch<C>) -> WatchId {
   @watches.push(watch)
   u32(@watches.size - 1)
 }

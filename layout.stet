@@ -157,7 +157,7 @@ spec fn Scope.fork_width(self) -> Width? {
 }
 
 // Whether a node with these needs can be emitted in the scope.
-spec fn Program.can_add(self, wanted: Needs, scope: Scope) -> Bool {
+spec fn Draft.can_add(self, wanted: Needs, scope: Scope) -> Bool {
   @has_room(scope.slot, wanted.points)
     and (scope.slot == @root) == (scope.slot.field.at == 0)
     and @root.field.at == 0
@@ -165,8 +165,8 @@ spec fn Program.can_add(self, wanted: Needs, scope: Scope) -> Bool {
     and scope.lane <= @lanes_per_robot
 }
 
-// Whether this is an earlier program and a node that took just what it needs.
-spec fn Program.has_added(self, earlier: Program<C, A>, wanted: Needs, scope: Scope) -> Bool {
+// Whether this is an earlier draft and a node that took just what it needs.
+spec fn Draft.has_added(self, earlier: Draft<C, A>, wanted: Needs, scope: Scope) -> Bool {
   @has_grown_within(earlier, scope)
     and @points.size == earlier.points.size + wanted.points
     and @bytes_per_robot == max(earlier.bytes_per_robot, scope.free + wanted.bytes)
@@ -174,7 +174,7 @@ spec fn Program.has_added(self, earlier: Program<C, A>, wanted: Needs, scope: Sc
 }
 
 // Whether a slot can hold the next `count` points.
-spec fn Program.has_room(self, slot: Slot, count: Int) -> Bool {
+spec fn Draft.has_room(self, slot: Slot, count: Int) -> Bool {
   slot.base < @points.size and @points.size + count - slot.base <= capacity(slot.field.width)
 }
 
@@ -192,7 +192,7 @@ spec fn Instruction.touches(self, field: Field) -> Bool {
 }
 
 // Whether the instructions and watches from these on use only the scope's slot and its free bytes.
-spec fn Program.keeps_to(self, scope: Scope, first_address: Int, first_watch: Int) -> Bool {
+spec fn Draft.keeps_to(self, scope: Scope, first_address: Int, first_watch: Int) -> Bool {
   (every at in max(first_address, 0)..@code.size {
     if @code[at].field() is some(field) { field == scope.slot.field or field.at >= scope.free }
   })
@@ -201,8 +201,8 @@ spec fn Program.keeps_to(self, scope: Scope, first_address: Int, first_watch: In
     }
 }
 
-// Whether this is an earlier program, and more instructions and watches that keep to the scope.
-spec fn Program.has_grown_within(self, earlier: Program<C, A>, scope: Scope) -> Bool {
+// Whether this is an earlier draft, and more instructions and watches that keep to the scope.
+spec fn Draft.has_grown_within(self, earlier: Draft<C, A>, scope: Scope) -> Bool {
   @root == earlier.root
     and @code.size >= earlier.code.size
     and @watches.size >= earlier.watches.size
