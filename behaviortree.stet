@@ -7,7 +7,7 @@ pub module
 
 import ./field { Field, Flag, Width, bits_overlap, bytes_in, capacity, width_for }
 
-part program, compile, layout, checklist, fleet, routine, tick
+part program, compile, layout, outline, checklist, fleet, routine, tick
 
 // A behavior tree, or a branch of one.
 pub type Node<C: Plain, A: Plain> { shape: Shape<C, A> }

@@ -14,6 +14,7 @@ pub fn compile<C: Plain, A: Plain>(tree: Node<C, A>) -> Program<C, A> {
     root,
     bytes_per_robot: root.field.end(),
     lanes_per_robot: 0,
+    outline: proof_only(Outline.new(root, byte_count(tree, none), lane_count(tree))),
   }
 
   scope = Scope {
@@ -23,6 +24,7 @@ pub fn compile<C: Plain, A: Plain>(tree: Node<C, A>) -> Program<C, A> {
     next_slot: none,
     free: root.field.end(),
     lane: 0,
+    stage: proof_only(Stage { strand: 0, phase: :inside }),
   }
 
   succeeded = draft.add_point(:ended(:succeeded), scope)
@@ -30,12 +32,22 @@ pub fn compile<C: Plain, A: Plain>(tree: Node<C, A>) -> Program<C, A> {
   on_success = draft.emit_park(succeeded, scope)
   on_failure = draft.emit_park(failed, scope)
   entry = draft.emit_node(tree, scope, Exits { on_success, on_failure })
-  draft.points[succeeded].next = entry
-  draft.points[failed].next = entry
-  start = draft.emit(:resume(root, entry))
-  Draft { code, points, watches, bytes_per_robot, lanes_per_robot, .. } = take draft
+  draft.set_next(succeeded, entry)
+  draft.set_next(failed, entry)
+  start = draft.emit(:resume(root, entry), proof_only(scope.stage.at(:resuming)))
+  Draft { code, points, watches, bytes_per_robot, lanes_per_robot, outline, .. } = take draft
   checklists = Checklists.new(points, watches)
-  Program { code, points, watches, checklists, start, root, bytes_per_robot, lanes_per_robot }
+  Program {
+    code,
+    points,
+    watches,
+    checklists,
+    start,
+    root,
+    bytes_per_robot,
+    lanes_per_robot,
+    outline,
+  }
 }
 
 // As much of a Program as has been compiled. Some of its jumps may not be filled in yet.
@@ -46,6 +58,7 @@ type Draft<C: Plain, A: Plain> {
   root: Slot,
   bytes_per_robot: Size,
   lanes_per_robot: Size,
+  outline: ProofOnly<Outline>,
 }
 
 // The number of points that `emit_node` adds. A slot's width depends on it.
@@ -95,6 +108,7 @@ data Scope {
   // entered.
   free: Size,
   lane: Size,  // The first lane that's not in use. Lanes are shared in the same way.
+  stage: ProofOnly<Stage>,
 }
 
 fn Scope.point<A: Plain>(self, wait: Wait<A>) -> Point<A> {
@@ -104,9 +118,9 @@ fn Scope.point<A: Plain>(self, wait: Wait<A>) -> Point<A> {
 // Returns the address of the node's first instruction. Code is emitted from the end of the tree to
 // its beginning, so every instruction's targets are known, and are at lower addresses than it is.
 fn Draft.emit_node(edit self, node: Node<C, A>, scope: Scope, exits: Exits) -> Address {
-  proved require @can_add(needs(node, scope), scope)
+  proved require @can_add(needs(node, scope), scope, exits)
   claim terminates
-  claim @has_added(old self, needs(node, scope), scope)
+  claim @has_added(old self, needs(node, scope), scope, result)
 
   match node.shape {
     :action(what) => {
@@ -114,7 +128,7 @@ fn Draft.emit_node(edit self, node: Node<C, A>, scope: Scope, exits: Exits) -> A
       point = @add_point(:action(Task { action: what, lane: u32(scope.lane) }, exits), scope)
       @emit_park(point, scope)
     }
-    :check(condition) => @emit(:test(condition, exits))
+    :check(condition) => @emit(:test(condition, exits), scope.stage)
     :invert(child) => {
       // allow(deep-input): It goes only as deep as the tree, which the program builds by calls.
       @emit_node(child, scope, Exits { on_success: exits.on_failure, on_failure: exits.on_success })
@@ -122,7 +136,7 @@ fn Draft.emit_node(edit self, node: Node<C, A>, scope: Scope, exits: Exits) -> A
     :sequence(children) => {
       var next = exits.on_success
       for index, child in reverse children {
-        invariant @has_added(old self, needs_in_turn(children, index, scope), scope)
+        invariant @has_added(old self, needs_in_turn(children, index, scope), scope, next)
 
         proof one_more_in_turn(children, index, scope)
         next = @emit_node(child, scope, Exits { ..exits, on_success: next })
@@ -133,7 +147,7 @@ fn Draft.emit_node(edit self, node: Node<C, A>, scope: Scope, exits: Exits) -> A
     :fallback(children) => {
       var next = exits.on_failure
       for index, child in reverse children {
-        invariant @has_added(old self, needs_in_turn(children, index, scope), scope)
+        invariant @has_added(old self, needs_in_turn(children, index, scope), scope, next)
 
         proof one_more_in_turn(children, index, scope)
         next = @emit_node(child, scope, Exits { ..exits, on_failure: next })
@@ -143,16 +157,19 @@ fn Draft.emit_node(edit self, node: Node<C, A>, scope: Scope, exits: Exits) -> A
     }
     :retry(attempts, child) => @emit_retry(attempts, child, scope, exits)
     :as_long_as(condition, child) => {
-      watch = @add_watch(Watch {
-        condition,
-        last_answer: Flag.always_set(),
-        trigger: :fall,
-        target: exits.on_failure,
-        outer: scope.watch,
-      })
+      watch = @add_watch(
+        Watch {
+          condition,
+          last_answer: Flag.always_set(),
+          trigger: :fall,
+          target: exits.on_failure,
+          outer: scope.watch,
+        },
+        scope,
+      )
 
       body = @emit_node(child, Scope { ..scope, watch }, exits)
-      @emit(:test(condition, Exits { ..exits, on_success: body }))
+      @emit(:test(condition, Exits { ..exits, on_success: body }), scope.stage)
     }
     :priority(branches, otherwise) => @emit_priority(branches, otherwise, scope, exits)
     :parallel(children) => @emit_fork(children, :all_succeed, scope, exits)
@@ -167,8 +184,8 @@ fn Draft.emit_retry(
   scope: Scope,
   exits: Exits,
 ) -> Address {
-  proved require @can_add(retry_needs(attempts, child, scope), scope)
-  claim @has_added(old self, retry_needs(attempts, child, scope), scope)
+  proved require @can_add(retry_needs(attempts, child, scope), scope, exits)
+  claim @has_added(old self, retry_needs(attempts, child, scope), scope, result)
 
   // Only the retry's own two instructions can touch its counter.
   claim if attempts > 1 {
@@ -189,10 +206,10 @@ fn Draft.emit_retry(
   inner = @reserve(counter.width, scope)
   pause = @add_point(:next_tick, scope)
   again = @emit_park(pause, scope)
-  on_failure = @emit(:count(counter, limit, Exits { ..exits, on_success: again }))
+  on_failure = @emit(:count(counter, limit, Exits { ..exits, on_success: again }), scope.stage)
   attempt = @emit_node(child, inner, Exits { ..exits, on_failure })
-  @points[pause].next = attempt
-  @emit(:clear(counter, attempt))
+  @set_next(pause, attempt)
+  @emit(:clear(counter, attempt), scope.stage)
 }
 
 fn Draft.emit_priority(
@@ -202,8 +219,8 @@ fn Draft.emit_priority(
   scope: Scope,
   exits: Exits,
 ) -> Address {
-  proved require @can_add(priority_needs(branches, 0, otherwise, scope), scope)
-  claim @has_added(old self, priority_needs(branches, 0, otherwise, scope), scope)
+  proved require @can_add(priority_needs(branches, 0, otherwise, scope), scope, exits)
+  claim @has_added(old self, priority_needs(branches, 0, otherwise, scope), scope, result)
 
   // Each branch has a flag of its own, which nothing else in the priority can touch.
   spec first = old @watches.size
@@ -221,16 +238,24 @@ fn Draft.emit_priority(
   for index, branch in branches {
     invariant @watches.size == first + index and identical(@watches[..first], old @watches)
     invariant every i in 0..index {
-      watches[i] == first + i and @watches[first + i].last_answer.is_bit(8 * scope.free + i)
+      watches[i] == first + i
+        and @watches[first + i].last_answer.is_bit(8 * scope.free + i)
+        and @outline.posts[first + i] == Post { strand: scope.stage.strand, free: inner.free }
     }
 
-    watch = @add_watch(Watch {
-      condition: branch.condition,
-      last_answer: Flag(scope.free, index),
-      trigger: :rise,
-      target: halt,  // This is set below.
-      outer: inner.watch,
-    })
+    invariant @is_outlined() and @outline.extends(old @outline)
+    invariant @outline.is_posted(inner.watch, scope.stage.strand, inner.free)
+
+    watch = @add_watch(
+      Watch {
+        condition: branch.condition,
+        last_answer: Flag(scope.free, index),
+        trigger: :rise,
+        target: exits.on_failure,  // This is set below.
+        outer: inner.watch,
+      },
+      inner,
+    )
 
     watches.push(watch)
     inner.watch = watch
@@ -238,20 +263,21 @@ fn Draft.emit_priority(
 
   var next = @emit_node(otherwise, inner, exits)
   for index, watch in reverse watches {
-    invariant @has_added(old self, priority_needs(branches, index, otherwise, scope), scope)
+    invariant @has_added(old self, priority_needs(branches, index, otherwise, scope), scope, next)
     invariant @watches.size >= first + branches.size
     invariant every i in 0..branches.size {
       @watches[first + i].last_answer.is_bit(8 * scope.free + i)
+        and @outline.posts[first + i] == Post { strand: scope.stage.strand, free: inner.free }
     }
 
     invariant @keeps_to(inner, old @code.size, first + branches.size)
 
     proof one_more_branch(branches, index, otherwise, scope)
     inner.watch = @watches[watch].outer  // Only the branches before this one may interrupt it.
-    on_failure = @emit(:give_up(watch, next))
+    on_failure = @emit(:give_up(watch, next), scope.stage)
     body = @emit_node(branches[index].body, inner, Exits { ..exits, on_failure })
-    @watches[watch].target = body
-    next = @emit(:latch(watch, Exits { on_success: body, on_failure: next }))
+    @set_target(watch, body)
+    next = @emit(:latch(watch, Exits { on_success: body, on_failure: next }), scope.stage)
   }
 
   prove every id in first..first + branches.size {
@@ -281,8 +307,8 @@ fn Draft.emit_fork(
   scope: Scope,
   exits: Exits,
 ) -> Address {
-  proved require @can_add(fork_needs(children, join, scope), scope)
-  claim @has_added(old self, fork_needs(children, join, scope), scope)
+  proved require @can_add(fork_needs(children, join, scope), scope, exits)
+  claim @has_added(old self, fork_needs(children, join, scope), scope, result)
 
   // An outermost fork numbers its points afresh, so that its slots can be narrower than the root's.
   model = if scope.slot != @root {
@@ -292,33 +318,35 @@ fn Draft.emit_fork(
   }
 
   width = model.field.width
-  slots = List.filled_by(children.size, index => model.moved_to(scope.free + index * width))
-
-  // A parallel's children park at these when they've succeeded, and it ends when all are there.
-  var done = List<PointId>(), next = scope.on_wait
-  if join == :all_succeed {
-    next = exits.on_success
-    for slot in slots {
-      point = @add_point(:other_slots, scope)  // Its links are set below.
-      done.push(point)
-      next = @emit(:is_at(slot.field, slot.number_for(point), Exits {
-        on_success: next,
-        on_failure: scope.on_wait,
-      }))
-    }
-  }
+  slots = model.row_from(scope.free, children.size)
+  (done, on_wait) = @emit_join(slots, join, scope, exits)
+  spec first = @outline.strands.size
+  spec strands = child_strands(children, slots, width, scope, exits, on_wait)
+  proof children_are_apart(@outline, children, slots, width, scope, exits, on_wait)
+  @add_strands(proof_only(strands))
 
   // Each child's bytes and lanes begin where the last one's ended. The program's totals measure
   // that, so they're wound back for now, to leave out branches that can't be active with this one.
   (other_bytes, other_lanes) = (@bytes_per_robot, @lanes_per_robot)
   (@bytes_per_robot, @lanes_per_robot) = (scope.free + slots.size * width, scope.lane)
-  var next_slot = scope.next_slot
+  var next = on_wait, next_slot = scope.next_slot
+  spec declared = @outline
   for index, slot in reverse slots {
     invariant @points.size == old @points.size + done.size + total_points(children[index..])
-    invariant @has_grown_within(old self, scope)
     invariant @bytes_per_robot
       == scope.free + slots.size * width + total_bytes(children[index..], width)
     invariant @lanes_per_robot == scope.lane + total_lanes(children[index..])
+    invariant @has_grown_within(old self, scope) and @is_outlined()
+    invariant @outline.extends(old @outline)
+    invariant declared.strands.is_prefix_of(@outline.strands)
+      and declared.stages.is_prefix_of(@outline.stages)
+    invariant every i in 0..index { @outline.is_open(first + i) }
+    invariant every i in 0..min(index, done.size) { @outline.places[old @points.size + i] is none }
+    invariant if index == slots.size {
+      next == on_wait and next_slot == scope.next_slot
+    } else {
+      @outline.is_at(next, first + index, :resuming) and next_slot == slots[index]
+    }
 
     inner = Scope {
       slot,
@@ -327,23 +355,114 @@ fn Draft.emit_fork(
       next_slot,
       free: @bytes_per_robot,
       lane: @lanes_per_robot,
+      stage: proof_only(Stage { strand: first + index, phase: :inside }),
     }
 
-    var child_exits = exits
-    if join == :all_succeed {
-      @points[done[index]] = inner.point(:other_slots)
-      child_exits.on_success = @emit_park(done[index], inner)
-    }
-
-    next = @emit(:resume(slot, @emit_node(children[index], inner, child_exits)))
+    proof one_more_child(children, index, width)
+    prove @outline.strands[first + index] == strands[index]
+    prove @outline.has_scope(inner, needs(children[index], inner))
+    next = @emit_child(children[index], done.get(index), inner, exits)
     next_slot = slot
   }
 
   @bytes_per_robot = max(@bytes_per_robot, other_bytes)
   @lanes_per_robot = max(@lanes_per_robot, other_lanes)
+  prove every i in 0..slots.size { @outline.strands[first + i] == strands[i] }
   fork = Scope { ..scope, on_wait: next, next_slot }
+  @emit_fork_entry(slots, fork, proof_only(Extent { from: first, to: first + slots.size }))
+}
+
+// Returns where a fork goes when its last child has had its turn. A parallel's children park at
+// points of their own when they've succeeded, and it ends when all are there. Those are returned
+// too.
+fn Draft.emit_join(
+  edit self,
+  slots: [Slot],
+  join: Join,
+  scope: Scope,
+  exits: Exits,
+) -> (List<PointId>, Address) {
+  spec strand = scope.stage.strand
+  proved require @is_outlined()
+    and @outline.may_exit(strand, exits)
+    and @outline.may_wait(strand, scope.on_wait)
+  proved require every slot in slots { slot.field.at >= scope.free }
+  claim @has_grown_in_place(old self, scope) and @outline.may_wait(strand, result.1)
+  claim result.0.size == (if join == :all_succeed { slots.size } else { 0 })
+  claim @has_reserved(old self, result.0)
+
+  var done = List<PointId>()
+  if join == :first_ends { return (done, scope.on_wait) }
+  var next = exits.on_success
+  for index, slot in slots {
+    invariant @has_grown_in_place(old self, scope) and @outline.may_wait(strand, next)
+    invariant done.size == index and @has_reserved(old self, done)
+
+    point = @reserve_point(scope)
+    done.push(point)
+    ways = Exits { on_success: next, on_failure: scope.on_wait }
+    next =
+      @emit(:is_at(slot.field, slot.number_for(point), ways), proof_only(scope.stage.at(:waiting)))
+  }
+
+  (done, next)
+}
+
+// Returns the address that resumes a child of a fork. It parks at `done`, if there's one, when it
+// has succeeded.
+fn Draft.emit_child(
+  edit self,
+  child: Node<C, A>,
+  done: PointId?,
+  scope: Scope,
+  exits: Exits,
+) -> Address {
+  proved require @can_add(needs(child, scope), scope, exits)
+  proved require if done is some(id) {
+    scope.slot.base < id < @points.size and @outline.places[id] is none
+  }
+
+  claim @has_taken(old self, needs(child, scope), scope)
+  claim @outline.extends_but_for(old @outline, scope.stage.strand, done)
+  claim @outline.is_at(result, scope.stage.strand, :resuming)
+
+  var own_exits = exits
+  if done is some(point) {
+    @set_point(point, :other_slots, scope)
+    own_exits.on_success = @emit_park(point, scope)
+  }
+
+  entry = @emit_node(child, scope, own_exits)
+  @emit(:resume(scope.slot, entry), proof_only(scope.stage.at(:resuming)))
+}
+
+// Returns the address that zeroes a fork's slots, parks at its point, and goes to its first child.
+fn Draft.emit_fork_entry(
+  edit self,
+  slots: [Slot],
+  scope: Scope,
+  children: ProofOnly<Extent>,
+) -> Address {
+  spec strand = scope.stage.strand
+  spec first = children.from
+  spec end = children.to
+  proved require end == first + slots.size
+  proved require @is_outlined()
+    and @has_room(scope.slot, 1)
+    and @outline.has_fork(first, slots, scope)
+  claim @has_grown_in_place(old self, scope) and @points.size == old @points.size + 1
+  claim @outline.is_at(result, strand, :inside)
+
+  fork = Scope { ..scope, stage: proof_only(scope.stage.clearing(first, end)) }
   var entry = @emit_park(@add_point(:other_slots, fork), fork)
-  for slot in slots { entry = @emit(:clear(slot.field, entry)) }
+  for index, slot in slots {
+    invariant @has_grown_in_place(old self, scope) and @points.size == old @points.size + 1
+    invariant @outline.is_at(entry, strand, scope.stage.clearing(first + index, end).phase)
+
+    entry =
+      @emit(:clear(slot.field, entry), proof_only(scope.stage.clearing(first + index + 1, end)))
+  }
+
   entry
 }
 
@@ -354,7 +473,11 @@ fn Draft.reserve(edit self, bytes: Size, scope: Scope) -> Scope {
   Scope { ..scope, free }
 }
 
-fn Draft.emit(edit self, instruction: Instruction<C>) -> Address {
+fn Draft.emit(edit self, instruction: Instruction<C>, stage: ProofOnly<Stage>) -> Address {
+  proved require @is_outlined() and @outline.allows_instruction(instruction, stage)
+  claim @is_outlined()
+
+  @outline = proof_only(Outline { ..@outline, stages: @outline.stages + [stage] })
   @code.push(instruction)
   u32(@code.size - 1)
 }
@@ -362,16 +485,81 @@ fn Draft.emit(edit self, instruction: Instruction<C>) -> Address {
 fn Draft.emit_park(edit self, point: PointId, scope: Scope) -> Address {
   // A point's number fits its slot, and isn't the 0 that stands for not having begun.
   proved require 0 < point - scope.slot.base < capacity(scope.slot.field.width)
+  proved require @is_outlined()
+    and @outline.allows_instruction(
+      Instruction<C>.park(scope.slot.field, u32(point - scope.slot.base), scope.on_wait),
+      scope.stage,
+    )
 
-  @emit(:park(scope.slot.field, scope.slot.number_for(point), scope.on_wait))
+  @emit(:park(scope.slot.field, scope.slot.number_for(point), scope.on_wait), scope.stage)
 }
 
 fn Draft.add_point(edit self, wait: Wait<A>, scope: Scope) -> PointId {
+  proved require @is_outlined() and @outline.is_open(scope.stage.strand)
+  proved require @outline.allows_point(scope.point(wait), scope.place(wait))
+  claim @is_outlined()
+
+  @outline = proof_only(Outline { ..@outline, places: @outline.places + [scope.place(wait)] })
   @points.push(scope.point(wait))
   u32(@points.size - 1)
 }
 
-fn Draft.add_watch(edit self, watch: Watch<C>) -> WatchId {
+// Returns the number for a point whose links aren't known yet. `set_point` fills it in.
+fn Draft.reserve_point(edit self, scope: Scope) -> PointId {
+  proved require @is_outlined()
+  claim @is_outlined()
+
+  @outline = proof_only(Outline { ..@outline, places: @outline.places + [none] })
+  @points.push(scope.point(:other_slots))
+  u32(@points.size - 1)
+}
+
+fn Draft.set_point(edit self, id: PointId, wait: Wait<A>, scope: Scope) {
+  proved require @is_outlined() and @outline.is_open(scope.stage.strand)
+  proved require id < @points.size and @outline.places[id] is none
+  proved require @outline.allows_point(scope.point(wait), scope.place(wait))
+  claim @is_outlined()
+
+  @outline =
+    proof_only(Outline { ..@outline, places: @outline.places.with_item_at(id, scope.place(wait)) })
+  @points[id] = scope.point(wait)
+}
+
+fn Draft.set_next(edit self, id: PointId, next: Address) {
+  proved require @is_outlined()
+    and @outline.place(id) is some(place)
+    and @outline.is_open(place.strand)
+    and @outline.may_follow(place, next)
+  claim @is_outlined()
+
+  @points[id].next = next
+}
+
+fn Draft.add_watch(edit self, watch: Watch<C>, scope: Scope) -> WatchId {
+  spec post = Post { strand: scope.stage.strand, free: scope.free }
+  proved require @is_outlined() and @outline.is_open(post.strand)
+  proved require @outline.allows_watch(@watches.size, watch, post)
+  claim @is_outlined()
+
+  @outline = proof_only(Outline { ..@outline, posts: @outline.posts + [post] })
   @watches.push(watch)
   u32(@watches.size - 1)
+}
+
+fn Draft.set_target(edit self, id: WatchId, target: Address) {
+  proved require @is_outlined() and id < @watches.size
+  proved require @outline.is_open(@outline.posts[id].strand)
+    and @outline.may_go(@outline.posts[id].strand, target)
+  claim @is_outlined()
+
+  @watches[id].target = target
+}
+
+fn Draft.add_strands(edit self, strands: ProofOnly<List<Strand>>) {
+  proved require @is_outlined()
+    and Outline { ..@outline, strands: @outline.strands + strands }.is_tree()
+  claim @is_outlined()
+  claim every id in (old @outline).strands.size..@outline.strands.size { @outline.is_open(id) }
+
+  @outline = proof_only(Outline { ..@outline, strands: @outline.strands + strands })
 }

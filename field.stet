@@ -70,6 +70,9 @@ pub spec fn Flag.is_bit(self, position: Int) -> Bool {
 // Whether it takes any room in the bytes from `from` up to `to`.
 pub spec fn Flag.is_in(self, from: Int, to: Int) -> Bool { @mask != 0 and from <= @at < to }
 
+// Whether it takes no room outside those bytes.
+pub spec fn Flag.is_within(self, from: Int, to: Int) -> Bool { @mask == 0 or from <= @at < to }
+
 pub spec fn Flag.overlaps(self, other: Flag) -> Bool {
   @at == other.at and (@mask & other.mask) != 0
 }

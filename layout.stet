@@ -157,20 +157,63 @@ spec fn Scope.fork_width(self) -> Width? {
 }
 
 // Whether a node with these needs can be emitted in the scope.
-spec fn Draft.can_add(self, wanted: Needs, scope: Scope) -> Bool {
+spec fn Draft.can_add(self, wanted: Needs, scope: Scope, exits: Exits) -> Bool {
   @has_room(scope.slot, wanted.points)
+    and @is_outlined()
+    and @outline.has_scope(scope, wanted)
+    and @outline.may_exit(scope.stage.strand, exits)
     and (scope.slot == @root) == (scope.slot.field.at == 0)
     and @root.field.at == 0
     and scope.slot.field.end() <= scope.free <= @bytes_per_robot
     and scope.lane <= @lanes_per_robot
 }
 
-// Whether this is an earlier draft and a node that took just what it needs.
-spec fn Draft.has_added(self, earlier: Draft<C, A>, wanted: Needs, scope: Scope) -> Bool {
-  @has_grown_within(earlier, scope)
+// Whether this is an earlier draft and a node that begins at `entry`.
+spec fn Draft.has_added(
+  self,
+  earlier: Draft<C, A>,
+  wanted: Needs,
+  scope: Scope,
+  entry: Address,
+) -> Bool {
+  @has_taken(earlier, wanted, scope)
+    and @outline.extends(earlier.outline)
+    and @outline.may_go(scope.stage.strand, entry)
+}
+
+// Whether what's been added took just what it needs.
+spec fn Draft.has_taken(self, earlier: Draft<C, A>, wanted: Needs, scope: Scope) -> Bool {
+  @is_outlined()
+    and @has_grown_within(earlier, scope)
     and @points.size == earlier.points.size + wanted.points
     and @bytes_per_robot == max(earlier.bytes_per_robot, scope.free + wanted.bytes)
     and @lanes_per_robot == max(earlier.lanes_per_robot, scope.lane + wanted.lanes)
+}
+
+// Whether what's been added took no bytes, lanes or strands.
+spec fn Draft.has_grown_in_place(self, earlier: Draft<C, A>, scope: Scope) -> Bool {
+  @is_outlined()
+    and @has_grown_within(earlier, scope)
+    and @outline.extends(earlier.outline)
+    and @outline.strands == earlier.outline.strands
+    and @bytes_per_robot == earlier.bytes_per_robot
+    and @lanes_per_robot == earlier.lanes_per_robot
+}
+
+// Whether these are the points that have been added, and none has its links yet.
+spec fn Draft.has_reserved(self, earlier: Draft<C, A>, points: [PointId]) -> Bool {
+  @points.size == earlier.points.size + points.size and every i in 0..points.size {
+    points[i] == earlier.points.size + i and @outline.place(earlier.points.size + i) is none
+  }
+}
+
+// Whether the slots have this width, and follow one another from the byte `at`.
+spec fn is_row(slots: [Slot], at: Int, width: Int) -> Bool {
+  (every slot in slots {
+    slot.field.width == width
+      and at <= slot.field.at
+      and slot.field.end() <= at + slots.size * width
+  }) and every i in 1..slots.size { slots[i - 1].field.end() <= slots[i].field.at }
 }
 
 // Whether a slot can hold the next `count` points.
@@ -262,4 +305,15 @@ proof fn largest_from(numbers: [Int], index: Int) {
 
 spec fn Needs.is_within(self, all: Needs) -> Bool {
   @points <= all.points and @bytes <= all.bytes and @lanes <= all.lanes
+}
+
+proof fn one_more_child<C: Plain, A: Plain>(nodes: [Node<C, A>], index: Int, width: Width) {
+  require 0 <= index < nodes.size
+
+  spec (both, later) = (nodes[index..], nodes[index + 1..])
+  claim total_points(both) == point_count(nodes[index]) + total_points(later) <= total_points(nodes)
+  claim total_bytes(both, width)
+    == byte_count(nodes[index], width) + total_bytes(later, width)
+    <= total_bytes(nodes, width)
+  claim total_lanes(both) == lane_count(nodes[index]) + total_lanes(later) <= total_lanes(nodes)
 }

@@ -17,7 +17,12 @@ pub type Program<C: Plain, A: Plain> {
   root: Slot,      // The slot that holds the robot's point.
   pub readonly bytes_per_robot: Size,
   pub readonly lanes_per_robot: Size,  // Every Job's lane is less than this.
+  outline: ProofOnly<Outline>,
 }
+  // Nothing that can be active together shares a slot or a lane, and every jump goes down.
+  claim @outline.describes(@code, @points, @watches)
+  claim @outline.begins_with(@root, @bytes_per_robot, @lanes_per_robot)
+  claim @outline.is_at(@start, 0, :resuming)
 
 type Address = u32  // An index into Program.code.
 type PointId = u32  // An index into Program.points.
@@ -56,7 +61,16 @@ fn Slot.new(count: Size, base: PointId) -> Slot {
   Slot { field: Field { at: 0, width: width_for(u64(count)) }, base }
 }
 
-fn Slot.moved_to(self, at: Size) -> Slot { Slot { ..self, field: Field { ..@field, at: u32(at) } } }
+// Returns `count` slots like this one, side by side from the byte `at`.
+fn Slot.row_from(self, at: Size, count: Size) -> List<Slot> {
+  claim result.size == count and is_row(result, at, @field.width)
+  claim every slot in result { slot.base == @base }
+
+  List.filled_by(count, index => Slot {
+    ..self,
+    field: Field { ..@field, at: u32(at + index * @field.width) },
+  })
+}
 
 fn Slot.number_for(self, point: PointId) -> u32 { point - @base }
 
