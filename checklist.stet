@@ -32,11 +32,22 @@ const irregular: Form = 2 * no_poll    // The questions don't fit.
 const moving_on: Form = irregular + 1  // There's work to do, whatever the answers are.
 
 fn Checklists.new(points: [Point<A>], watches: [Watch<C>]) -> Checklists<C, A> {
+  proved require every id in 0..watches.size {
+    if watches[id].outer is some(outer) { outer < id }
+  }
+
+  claim result.agrees_with(points, watches)
+
   var lists = Checklists<C, A> {}
 
   // A watch comes after the one that's around it. A chain that's too long has no span.
   var spans = List<Span?>()
   for id, watch in watches {
+    invariant spans.size == id and lists.has_conditions_of(watches)
+    invariant every i in 0..id {
+      if spans[i] is some(span) { lists.spells(span, chain(watches, i)) }
+    }
+
     outer = if watch.outer is some(outer_id) { spans[outer_id] } else { Span {} }
     spans.push(if outer is some(span) { lists.extend(span, u32(id), watch) } else { none })
   }
@@ -64,6 +75,19 @@ fn Checklist.new(wait: Wait<A>, span: Span?) -> Checklist<A> {
 
 // Returns the span of a chain with one more watch inside it.
 fn Checklists.extend(edit self, outer: Span, id: WatchId, watch: Watch<C>) -> Span? {
+  spec ids = (old @watches)[outer.first..outer.first + outer.count]
+  proved require outer.count <= max_span
+    and outer.first + outer.count <= @watches.size == @conditions.size
+  claim if result is some(span) { @spells(span, ids + [id]) }
+  claim (old @watches).is_prefix_of(@watches)
+  claim @conditions.size == @watches.size
+  claim every i in 0..@watches.size {
+    @watches[i] == id and identical(@conditions[i], watch.condition)
+      or any j in 0..(old @watches).size {
+        @watches[i] == (old @watches)[j] and identical(@conditions[i], (old @conditions)[j])
+      }
+  }
+
   if outer.count == max_span { return none }
   if outer.first + outer.count != @watches.size {
     for at in outer.first..outer.first + outer.count {
@@ -113,4 +137,70 @@ inline fn Checklists.ask<C: Plain, A: Plain, W: World<C, A>>(
   }
 
   is_calm
+}
+
+// A watch and those around it, from the outermost in.
+spec fn chain<C: Plain>(watches: [Watch<C>], innermost: Int) -> [WatchId] {
+  decreases innermost
+  claim every id in result { id <= innermost and id < watches.size }
+  claim every j in 0..result.size {
+    every i in 0..j { result[i] < result[j] }
+  }
+
+  if not 0 <= innermost < min(watches.size, 1 << 32) { return [] }
+  around = if watches[innermost].outer is some(outer) and outer < innermost {
+    chain(watches, outer)
+  } else {
+    []
+  }
+
+  around + [u32(innermost)]
+}
+
+spec fn watched<C: Plain>(watches: [Watch<C>], innermost: WatchId?) -> [WatchId] {
+  if innermost is some(id) { chain(watches, id) } else { [] }
+}
+
+spec fn Checklists.spells(self, span: Span, ids: [WatchId]) -> Bool {
+  span.count == ids.size <= max_span
+    and span.first + span.count <= @watches.size
+    and every i in 0..ids.size { @watches[span.first + i] == ids[i] }
+}
+
+spec fn Checklists.has_conditions_of(self, watches: [Watch<C>]) -> Bool {
+  @conditions.size == @watches.size and every i, id in @watches {
+    id < watches.size and identical(@conditions[i], watches[id].condition)
+  }
+}
+
+// Whether a point's checklist has just its action and its watches.
+spec fn Checklists.is_list_for(
+  self,
+  list: Checklist<A>,
+  point: Point<A>,
+  watches: [Watch<C>],
+) -> Bool {
+  (if list.form < irregular { @spells(list.watched, watched(watches, point.watch)) })
+    and match point.wait {
+      :next_tick | :ended(_) => list.form == moving_on
+      :other_slots =>
+        list.form == irregular or list.form == no_poll + list.watched.count < irregular
+      :action(task, _) => {
+        list.form == irregular
+          or list.form == list.watched.count < no_poll
+            and list.lane == task.lane
+            and list.action is some(action)
+            and identical(action, task.action)
+      }
+    }
+}
+
+spec fn Checklists.agrees_with(self, points: [Point<A>], watches: [Watch<C>]) -> Bool {
+  opaque
+
+  claim if result { @by_point.size == points.size }
+
+  @has_conditions_of(watches)
+    and @by_point.size == points.size
+    and every id in 0..points.size { @is_list_for(@by_point[id], points[id], watches) }
 }

@@ -23,6 +23,7 @@ pub type Program<C: Plain, A: Plain> {
   claim @outline.describes(@code, @points, @watches)
   claim @outline.begins_with(@root, @bytes_per_robot, @lanes_per_robot)
   claim @outline.is_at(@start, 0, :resuming)
+  claim @checklists.agrees_with(@points, @watches)
 
 type Address = u32  // An index into Program.code.
 type PointId = u32  // An index into Program.points.
