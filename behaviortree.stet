@@ -5,9 +5,10 @@
 
 pub module
 
-import ./field { Field, Flag, Width, bits_overlap, bytes_in, capacity, width_for }
+import ./field { Field, Flag, Width, bits_overlap, bytes_in, capacity, same_value, width_for }
 
-part program, compile, layout, outline, checklist, fleet, routine, tick
+part program, compile, checklist, fleet, routine, tick
+part layout, outline, state, scratch, proofs/state, proofs/tick
 
 // A behavior tree, or a branch of one.
 pub type Node<C: Plain, A: Plain> { shape: Shape<C, A> }

@@ -116,6 +116,12 @@ inline fn Checklists.ask<C: Plain, A: Plain, W: World<C, A>>(
   edit world: W,
   edit surprises: [Surprise],
 ) -> Bool {
+  proved require form == @form_at(point) and @can_ask(point, expected)
+  proved require point < surprises.size and surprises[point] == Surprise {}
+  claim surprises == (old surprises).with_item_at(point, surprises[point])
+  claim result == (surprises[point] == Surprise {})
+  claim @is_surprise_at(point, surprises[point])
+
   list = @by_point[point]
   var is_calm = true
   if form < no_poll {
@@ -129,10 +135,13 @@ inline fn Checklists.ask<C: Plain, A: Plain, W: World<C, A>>(
   conditions = @conditions[list.watched.first..count + list.watched.first]
   var answers: u32 = 0
   for i in reverse 0..count {
+    invariant answers < 1 << (count - i)
+
     answers = answers * 2 + u32(Int(world.holds(robot, conditions[i])))
   }
 
   if answers != expected {
+    prove 0 < (u16(answers) ^ expected) < 1 << count by { cases count }
     (surprises[point].changed, is_calm) = (u16(answers) ^ expected, false)
   }
 
@@ -203,4 +212,35 @@ spec fn Checklists.agrees_with(self, points: [Point<A>], watches: [Watch<C>]) ->
   @has_conditions_of(watches)
     and @by_point.size == points.size
     and every id in 0..points.size { @is_list_for(@by_point[id], points[id], watches) }
+}
+
+spec fn Checklists.form_at(self, id: Int) -> Form {
+  if 0 <= id < @by_point.size { @by_point[id].form } else { irregular }
+}
+
+spec fn Checklists.watches_in(self, span: Span) -> [WatchId] {
+  if span.first + span.count <= @watches.size {
+    @watches[span.first..span.first + span.count]
+  } else {
+    []
+  }
+}
+
+// Whether a point has a checklist, with a condition for each of these bits.
+spec fn Checklists.can_ask(self, id: Int, answers: Answers) -> Bool {
+  @form_at(id) < irregular
+    and @form_at(id) % no_poll == @by_point[id].watched.count
+    and answers < 1 << @by_point[id].watched.count
+}
+
+// Whether `ask` can leave this at a point.
+spec fn Checklists.is_surprise_at(self, id: Int, surprise: Surprise) -> Bool {
+  surprise.news.interrupt is none and @can_ask(id, surprise.changed)
+}
+
+// Whether it can leave these, after asking at just these points.
+spec fn Checklists.are_surprises_at(self, surprises: [Surprise], points: [Int]) -> Bool {
+  surprises.size == @by_point.size and every id, surprise in surprises {
+    surprise == Surprise {} or points.has(id) and @is_surprise_at(id, surprise)
+  }
 }

@@ -27,7 +27,38 @@ pub fn Field.end(self) -> Int { Int(@at) + @width }
 
 pub spec fn Field.overlaps(self, other: Field) -> Bool { @at < other.end() and other.at < @end() }
 
+// The number that's in it.
+pub spec fn Field.value(self, state: [u8]) -> Int {
+  opaque
+
+  claim result >= 0
+
+  @byte(0, state)
+    + (@byte(1, state) << 8)
+    + (@byte(2, state) << 16)
+    + (@byte(3, state) << 24)
+    + (@byte(4, state) << 32)
+    + (@byte(5, state) << 40)
+    + (@byte(6, state) << 48)
+    + (@byte(7, state) << 56)
+}
+
+spec fn Field.byte(self, index: Int, state: [u8]) -> Int {
+  if 0 <= index < @width and @at + index < state.size { state[@at + index] } else { 0 }
+}
+
+pub proof fn same_value(field: Field, a: [u8], b: [u8]) {
+  require a.size == b.size
+  require every i in 0..a.size {
+    if field.at <= i < field.end() { a[i] == b[i] }
+  }
+
+  claim field.value(a) == field.value(b)
+}
+
 pub inline fn Field.load(self, state: [u8]) -> u64 {
+  claim result == @value(state) by { cases @width }
+
   var value = u64(state[@at])
   if @width == 1 { return value }
   value |= u64(state[Int(@at) + 1]) << 8
@@ -38,7 +69,7 @@ pub inline fn Field.load(self, state: [u8]) -> u64 {
 pub inline fn Field.store(self, edit state: [u8], value: u64) {
   require Int(value.bit_width()) <= 8 * Int(@width)
 
-  claim @load(state) == value
+  claim @value(state) == value by { cases @width }
   claim every i in 0..state.size { @at <= i < @end() or state[i] == (old state)[i] }
 
   state[@at] = u8.wrap(value)
@@ -73,6 +104,14 @@ pub spec fn Flag.is_in(self, from: Int, to: Int) -> Bool { @mask != 0 and from <
 // Whether it takes no room outside those bytes.
 pub spec fn Flag.is_within(self, from: Int, to: Int) -> Bool { @mask == 0 or from <= @at < to }
 
+pub spec fn Flag.has_all_changes(self, a: [u8], b: [u8]) -> Bool {
+  a.size == b.size and every i in 0..a.size { a[i] == b[i] or @mask != 0 and i == @at }
+}
+
+pub spec fn Flag.is_set(self, state: [u8]) -> Bool {
+  @at < state.size and (state[@at] & @mask) == @mask
+}
+
 pub spec fn Flag.overlaps(self, other: Flag) -> Bool {
   @at == other.at and (@mask & other.mask) != 0
 }
@@ -82,12 +121,16 @@ pub proof fn bits_overlap(a: Flag, i: Int, b: Flag, j: Int) {
   claim a.overlaps(b) == (i == j) by { cases i % 8, j % 8 }
 }
 
-pub inline fn Flag.load(self, state: [u8]) -> Bool { (state[@at] & @mask) == @mask }
+pub inline fn Flag.load(self, state: [u8]) -> Bool {
+  claim result == @is_set(state)
+
+  (state[@at] & @mask) == @mask
+}
 
 pub inline fn Flag.store(self, edit state: [u8], value: Bool) {
-  claim @load(state) == (value or @mask == 0)
+  claim @is_set(state) == (value or @mask == 0)
   claim (state[@at] & ~@mask) == ((old state)[@at] & ~@mask)
-  claim every i in 0..state.size { i == @at or state[i] == (old state)[i] }
+  claim @has_all_changes(old state, state)
 
   state[@at] = if value { state[@at] | @mask } else { state[@at] & ~@mask }
 }

@@ -27,11 +27,21 @@ pub type Fleet<C: Plain, A: Plain> {
   routines: List<Routine>,  // One for each robot, and one more for `follow` to read ahead.
   scratch: Scratch,
 }
+  claim @routines.last() == Routine { form: moving_on }
+  claim @routines.size >= 1 and @states.size == (@routines.size - 1) * @program.bytes_per_robot
+  // Each robot is at points of the program, and its routine says just what its bytes do.
+  claim @program.are_robots(@states, @routines)
+  // No robot leaves a surprise or a lane in the scratch space for the next.
+  claim @program.is_clean(@scratch)
 
 pub fn Fleet.new(take program: Program<C, A>, robots: Size) -> Fleet<C, A> {
   states = List.filled(robots * program.bytes_per_robot, u8(0))
   scratch = Scratch.new(program)
   routines = List.filled(robots + 1, Routine { form: moving_on })
+  prove program.are_robots(states, routines) by {
+    robots_begin(program, [], routines[..1], states, routines)
+  }
+
   Fleet { program, states, routines, scratch }
 }
 
@@ -42,6 +52,7 @@ pub fn Fleet.size(self) -> Size { @routines.size - 1 }
 pub fn Fleet.add_robot(edit self) -> Size {
   @states.grow_by(@program.bytes_per_robot, 0)
   @routines.push(Routine { form: moving_on })
+  proof robots_begin(@program, old @states, old @routines, @states, @routines)
   @size() - 1
 }
 
@@ -59,6 +70,8 @@ pub fn Fleet.tick<C: Plain, A: Plain, W: World<C, A>>(
   edit self,
   edit world: W,
 ) -> List<Command<A>> {
+  claim terminates
+
   gather(@size(), (from, to, edit commands) => @tick_range(from, to, edit world, edit commands))
 }
 
@@ -72,6 +85,8 @@ pub fn Fleet.tick_with_news<C: Plain, A: Plain, W: World<C, A>>(
   edit world: W,
   has_news: fn(edit W, Size) -> Bool,
 ) -> List<Command<A>> {
+  claim terminates
+
   gather(@size(), (from, to, edit commands) => {
     for robot in from..to {
       if has_news(edit world, robot) or @routines[robot].form == moving_on {
@@ -107,22 +122,35 @@ fn Fleet.tick_range<C: Plain, A: Plain, W: World<C, A>>(
   edit world: W,
   edit commands: List<Command<A>>,
 ) {
+  proved require to <= @size()
+  claim @size() == (old self).size()
+
   size = @program.bytes_per_robot
   var robot = from
   while robot < to {
+    invariant @routines.size == old @routines.size and @states.size == old @states.size
+    invariant @routines.last() == Routine { form: moving_on }
+    invariant @program.are_robots(@states, @routines) and @program.is_clean(@scratch)
+    decreases to - robot
+
+    proof can_follow_all(@program, @states, @routines)
     if @routines[robot].form < irregular {
       lists = @program.checklists
       robot = lists.follow(@routines[..=to], robot, edit world, edit @scratch.surprises) else return
     }
 
-    form = @routines[robot].form
+    spec (states, routines) = (@states, @routines)
+    proof is_in_fleet(robot, @routines.size - 1, size)
     edit state = @states[robot * size..(robot + 1) * size]
-    is_calm = form >= irregular and @program.observe(robot, edit state, edit world, edit @scratch)
-    if not is_calm or form == moving_on {
-      @routines[robot] =
-        @program.advance(robot, edit state, edit world, edit @scratch, edit commands)
-    }
-
+    @program.tick_robot(
+      robot,
+      edit @routines[robot],
+      edit state,
+      edit world,
+      edit @scratch,
+      edit commands,
+    )
+    proof others_are_untouched(@program, robot, states, routines, @states, @routines)
     robot += 1
   }
 }
@@ -135,11 +163,26 @@ pub fn Fleet.reset<C: Plain, A: Plain, W: World<C, A>>(
   edit world: W,
 ) -> List<Command<A>> {
   require robot < @size()
+  claim terminates
 
   size = @program.bytes_per_robot
+  proof is_in_fleet(robot, @routines.size - 1, size)
   edit state = @states[robot * size..(robot + 1) * size]
+  spec stops = @program.stops(state)
+  spec var done = 0
+  proof has_route(@program, state)
   var commands = List<Command<A>>(), link: Slot? = @program.root
   while link is some(slot) {
+    invariant 0 <= done <= stops.size
+      and if link is some(next) {
+        done < stops.size and next.point_in(state) == stops[done]
+      } else {
+        done == stops.size
+      }
+
+    decreases stops.size - done
+
+    spec done += 1
     point = @program.points[slot.point(state)]
     link = point.next_slot
     :action(task, _) = point.wait else continue
@@ -147,6 +190,8 @@ pub fn Fleet.reset<C: Plain, A: Plain, W: World<C, A>>(
   }
 
   state.fill(0)
+  proof begins_validly(@program, state)
   @routines[robot] = Routine { form: moving_on }
+  proof others_are_untouched(@program, robot, old @states, old @routines, @states, @routines)
   commands
 }

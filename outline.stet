@@ -283,6 +283,8 @@ spec fn Outline.describes<C: Plain, A: Plain>(
     and @stages.size == code.size
     and @places.size == points.size
     and @posts.size == watches.size
+    and @place(not_begun) is not none
+    and points[not_begun].wait is :next_tick
     and (every at in 0..code.size {
       @allows_instruction(code[at], @stages[at]) and code[at].jumps_below(at)
     })

@@ -18,35 +18,72 @@ data Routine {
   children: u64 = 0,
 }
 
-// Works out a robot's routine from its state, and calls `found` with each point that it's at.
-inline fn Program.plan(self, state: [u8], found: fn(PointId)) -> Routine {
+// Works out a robot's routine from its state, and puts each of its actions in its lane.
+inline fn Program.plan(
+  self,
+  state: [u8],
+  edit lanes: [PointId?],
+  edit lanes_used: Size,
+) -> Routine {
+  spec stops = @stops(state)
+  proved require @is_valid(state) and is_blank_from(lanes, lanes_used)
+  claim @is_routine_for(result, state)
+  claim is_blank_from(lanes, lanes_used) and lanes_used >= old lanes_used
+
+  proof has_route(self, state)
+  proof lists_agree(self)
   point = @root.point(state)
-  found(point)
+  @put_in_lane(point, edit lanes, edit lanes_used)
   var form = @checklists.by_point[point].form, children: u64 = 0, count = 0
   if form == moving_on { return Routine { form } }  // It isn't at a fork.
   var link = @points[point].next_slot
+  spec var done = 1
   while link is some(slot) {
+    invariant 1 <= done <= stops.size and link == @points[stops[done - 1]].next_slot
+    invariant is_blank_from(lanes, lanes_used) and lanes_used >= old lanes_used
+    invariant 0 <= count <= 8
+      and children < capacity(count)
+      and unpack(children, point).size == count
+    invariant @is_plan_for(form, unpack(children, point), stops[..done], state)
+    decreases stops.size - done
+
     child = slot.point(state)
-    found(child)
+    prove child == stops[done]
+    spec done += 1
+    prove stops[..done] == stops[..done - 1] + [Int(child)]
+    @put_in_lane(child, edit lanes, edit lanes_used)
     link = @points[child].next_slot
     list = @checklists.by_point[child]
     if list.form == no_poll { continue }  // There's nothing to ask.
     is_usual = @last_answers(list.watched, state) == list.watched.usual
     if list.form < irregular and is_usual and count < 8 and point - child <= 255 {
-      children |= u64(point - child) << (8 * count)
+      proof packs_one_more(children, count, point, child)
+      children = with_byte(children, count, point - child)
       count += 1
     } else {
       form = if form == moving_on or list.form == moving_on { moving_on } else { irregular }
     }
   }
 
+  prove stops[..done] == stops
   expected = @last_answers(@checklists.by_point[point].watched, state)
   Routine { form, point, expected, children }
 }
 
+inline fn with_byte(bytes: u64, count: Int, byte: u32) -> u64 {
+  proved require 0 <= count < 8 and bytes < capacity(count) and byte <= 255
+  claim result == bytes + byte * capacity(count) by { cases count }
+
+  bytes | (u64(byte) << (8 * count))
+}
+
 inline fn Program.last_answers(self, span: Span, state: [u8]) -> Answers {
+  claim result == @flag_bits(@checklists.watches_in(span), state)
+
   var answers: Answers = 0
-  for id in reverse @checklists.watches[span.first..span.first + span.count] {
+  for at, id in reverse @checklists.watches[span.first..span.first + span.count] {
+    invariant answers == @flag_bits(@checklists.watches_in(span)[at..], state)
+
     answers = answers * 2 + u16(Int(@watches[id].last_answer.load(state)))
   }
 
@@ -62,72 +99,166 @@ fn Checklists.follow<C: Plain, A: Plain, W: World<C, A>>(
   edit world: W,
   edit surprises: [Surprise],
 ) -> Size? {
+  proved require @are_surprises_at(surprises, [])
+  proved require every routine in routines[..max(routines.size - 1, 0)] { @can_follow(routine) }
+  claim match result {
+    none => @are_surprises_at(surprises, [])
+    some(robot) =>
+      from <= robot < routines.size - 1 and @are_surprises_at(surprises, routines[robot].points())
+  }
+
   // A form is read one robot early, so that a mispredicted jump doesn't wait for memory too.
   var next_form = routines[from].form
   for robot in from..routines.size - 1 {
-    form = replace(edit next_form, routines[robot + 1].form)
-    is_calm = @visit(routines[robot], form, (point, its_form, expected) => {
-      @ask(point, its_form, expected, robot, edit world, edit surprises)
-    })
+    invariant next_form == routines[robot].form and @are_surprises_at(surprises, [])
 
-    if not is_calm { return robot }
+    form = replace(edit next_form, routines[robot + 1].form)
+    if not @visit(routines[robot], form, robot, edit world, edit surprises) { return robot }
   }
 
   none
 }
 
-// Calls `ask` for each point of a routine. Returns whether every call returned true, or false if
-// the form has nothing to follow.
-inline fn Checklists.visit(
+// Asks the questions at each point of a routine. Returns whether the answers were all as expected,
+// or false if the form has nothing to follow.
+inline fn Checklists.visit<C: Plain, A: Plain, W: World<C, A>>(
   self,
   routine: Routine,
   form: Form,
-  ask: fn(PointId, Form, Answers) -> Bool,
+  robot: Size,
+  edit world: W,
+  edit surprises: [Surprise],
 ) -> Bool {
-  // Each arm gets a copy of `ask` in which the form is a constant. So its loop over conditions is
-  // unrolled, and has no exit to mispredict.
-  var is_calm = match form {
-    0 => return ask(routine.point, 0, routine.expected)
-    1 => return ask(routine.point, 1, routine.expected)
-    2 => return ask(routine.point, 2, routine.expected)
-    3 => return ask(routine.point, 3, routine.expected)
-    4 => return ask(routine.point, 4, routine.expected)
-    5 => return ask(routine.point, 5, routine.expected)
-    6 => return ask(routine.point, 6, routine.expected)
-    7 => return ask(routine.point, 7, routine.expected)
-    8 => return ask(routine.point, 8, routine.expected)
-    9 => return ask(routine.point, 9, routine.expected)
-    10 => return ask(routine.point, 10, routine.expected)
-    11 => return ask(routine.point, 11, routine.expected)
-    12 => return ask(routine.point, 12, routine.expected)
-    13 => return ask(routine.point, 13, routine.expected)
-    14 => return ask(routine.point, 14, routine.expected)
-    15 => return ask(routine.point, 15, routine.expected)
-    16 => ask(routine.point, 16, routine.expected)
-    17 => ask(routine.point, 17, routine.expected)
-    18 => ask(routine.point, 18, routine.expected)
-    19 => ask(routine.point, 19, routine.expected)
-    20 => ask(routine.point, 20, routine.expected)
-    21 => ask(routine.point, 21, routine.expected)
-    22 => ask(routine.point, 22, routine.expected)
-    23 => ask(routine.point, 23, routine.expected)
-    24 => ask(routine.point, 24, routine.expected)
-    25 => ask(routine.point, 25, routine.expected)
-    26 => ask(routine.point, 26, routine.expected)
-    27 => ask(routine.point, 27, routine.expected)
-    28 => ask(routine.point, 28, routine.expected)
-    29 => ask(routine.point, 29, routine.expected)
-    30 => ask(routine.point, 30, routine.expected)
-    31 => ask(routine.point, 31, routine.expected)
-    else => return false
-  }
+  spec points = routine.points()
+  proved require form == routine.form and @can_follow(routine) and @are_surprises_at(surprises, [])
+  claim @are_surprises_at(surprises, if result { [] } else { points })
 
+  var is_calm = as_constant(
+    form,
+    constant => @ask(routine.point, constant, routine.expected, robot, edit world, edit surprises),
+  ) else return false
+  if form < no_poll { return is_calm }  // It isn't at a fork.
   var children = routine.children
+  spec var done = 1
   while children != 0 {
+    invariant 1 <= done <= points.size and unpack(children, routine.point) == points[done..]
+    invariant @are_surprises_at(surprises, if is_calm { [] } else { points[..done] })
+    decreases children
+
     child = routine.point - u32(children & 255)
-    is_calm &= ask(child, @by_point[child].form, @by_point[child].watched.usual)
+    prove done < points.size and child == points[done]
+    is_calm &= @ask(
+      child,
+      @by_point[child].form,
+      @by_point[child].watched.usual,
+      robot,
+      edit world,
+      edit surprises,
+    )
     children >>= 8
+    spec done += 1
   }
 
   is_calm
+}
+
+// Returns `ask(form)`, or none if the form has no checklist. Each arm gets a copy of `ask` in which
+// the form is a constant. So its loop over conditions is unrolled, and has no exit to mispredict.
+inline fn as_constant(form: Form, ask: fn(Form) -> Bool) -> Bool? {
+  match form {
+    0 => ask(0)
+    1 => ask(1)
+    2 => ask(2)
+    3 => ask(3)
+    4 => ask(4)
+    5 => ask(5)
+    6 => ask(6)
+    7 => ask(7)
+    8 => ask(8)
+    9 => ask(9)
+    10 => ask(10)
+    11 => ask(11)
+    12 => ask(12)
+    13 => ask(13)
+    14 => ask(14)
+    15 => ask(15)
+    16 => ask(16)
+    17 => ask(17)
+    18 => ask(18)
+    19 => ask(19)
+    20 => ask(20)
+    21 => ask(21)
+    22 => ask(22)
+    23 => ask(23)
+    24 => ask(24)
+    25 => ask(25)
+    26 => ask(26)
+    27 => ask(27)
+    28 => ask(28)
+    29 => ask(29)
+    30 => ask(30)
+    31 => ask(31)
+    else => none
+  }
+}
+
+// The points that a routine asks about.
+spec fn Routine.points(self) -> [Int] {
+  if @form < irregular { [Int(@point)] + unpack(@children, @point) } else { [] }
+}
+
+spec fn unpack(children: Int, point: Int) -> [Int] {
+  if children <= 0 { [] } else { [point - children % 256] + unpack(children / 256, point) }
+}
+
+// The last answers of these watches, with the first in the lowest bit.
+spec fn Program.flag_bits(self, ids: [WatchId], state: [u8]) -> Int {
+  claim 0 <= result < 1 << ids.size
+
+  if ids.is_empty() { return 0 }
+  2 * @flag_bits(ids[1..], state)
+    + Int(ids[0] < @watches.size and @watches[ids[0]].last_answer.is_set(state))
+}
+
+// Whether a routine says just what a robot's bytes do.
+spec fn Program.is_routine_for(self, routine: Routine, state: [u8]) -> Bool {
+  opaque
+
+  stops = @stops(state)
+  @is_plan_for(routine.form, unpack(routine.children, routine.point), stops, state)
+    and if routine.form < irregular {
+      routine.point == stops[0]
+        and routine.expected == @flag_bits(@watches_at(routine.point), state)
+    }
+}
+
+// Whether a routine's form and children suit a robot that's at these points.
+spec fn Program.is_plan_for(self, form: Form, children: [Int], stops: [Int], state: [u8]) -> Bool {
+  stops.size > 0
+    and (form == moving_on) == (any id in stops { @checklists.form_at(id) == moving_on })
+    and if form < irregular {
+      form == @checklists.form_at(stops[0])
+        and children == stops[1..].filter(id => @checklists.form_at(id) != no_poll)
+        and every id in children {
+          @checklists.form_at(id) < irregular
+            and @checklists.by_point[id].watched.usual == @flag_bits(@watches_at(id), state)
+        }
+    }
+}
+
+// What `follow` needs of a routine.
+spec fn Checklists.can_follow(self, routine: Routine) -> Bool {
+  children = unpack(routine.children, routine.point)
+  points = routine.points()
+  if routine.form < irregular {
+    routine.form == @form_at(routine.point)
+      and @can_ask(routine.point, routine.expected)
+      and (routine.form >= no_poll or children.is_empty())
+      and (every id in children {
+        0 <= id < @by_point.size and @can_ask(id, @by_point[id].watched.usual)
+      })
+      and every j in 0..points.size {
+        every i in 0..j { points[i] != points[j] }
+      }
+  }
 }

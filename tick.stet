@@ -26,6 +26,8 @@ data News { status: Status = :running, interrupt: WatchId? = none }
 data Surprise { news: News = News {}, changed: Answers = 0 }
 
 fn Scratch.new<C: Plain, A: Plain>(program: Program<C, A>) -> Scratch {
+  claim program.is_clean(result)
+
   Scratch {
     surprises: List.filled(program.points.size, Surprise {}),
     news: List.filled(program.points.size, News {}),
@@ -33,6 +35,28 @@ fn Scratch.new<C: Plain, A: Plain>(program: Program<C, A>) -> Scratch {
     before_trial: List.filled(program.bytes_per_robot, u8(0)),
     before: List.filled(program.lanes_per_robot, none),
     after: List.filled(program.lanes_per_robot, none),
+  }
+}
+
+// Ticks a robot that has no routine to follow, or that has followed its own and been surprised.
+inline fn Program.tick_robot<C: Plain, A: Plain, W: World<C, A>>(
+  self,
+  robot: Size,
+  edit routine: Routine,
+  edit state: [u8],
+  edit world: W,
+  edit scratch: Scratch,
+  edit commands: List<Command<A>>,
+) {
+  proved require @is_valid(state) and @is_routine_for(routine, state)
+  proved require @is_surprised(scratch, routine.points())
+  claim @is_valid(state) and @is_routine_for(routine, state) and @is_clean(scratch)
+
+  proof can_follow_routine(self, routine, state)
+  form = routine.form
+  is_calm = form >= irregular and @observe(robot, edit state, edit world, edit scratch)
+  if not is_calm or form == moving_on {
+    routine = @advance(robot, edit state, edit world, edit scratch, edit commands)
   }
 }
 
@@ -45,28 +69,74 @@ inline fn Program.observe<C: Plain, A: Plain, W: World<C, A>>(
   edit world: W,
   edit scratch: Scratch,
 ) -> Bool {
+  spec stops = @stops(old state)
+  proved require @is_valid(state) and @is_clean(scratch)
+  claim @is_valid(state) and @stops(state) == stops and @is_surprised(scratch, stops)
+  claim if result { state == old state and @is_clean(scratch) }
+
   var slot = @root, is_calm = true
+  spec var done = 0
+  proof has_route(self, state)
   loop {
+    invariant @is_valid(state) and @stops(state) == stops and @is_surprised(scratch, stops[..done])
+    invariant 0 <= done < stops.size and slot.point_in(state) == stops[done]
+    invariant if is_calm { state == old state and @is_clean(scratch) }
+    decreases stops.size - done
+
     id = slot.point(state)
     point = @points[id]
     edit news = scratch.surprises[id].news
+    prove news == News {}
     if point.wait is :action(task, _) {
       news.status = world.poll(task.job(robot))
       is_calm &= news.status == :running
     }
 
-    var link = point.watch
-    while link is some(watch_id) {
-      watch = @watches[watch_id]
-      link = watch.outer
-      if world.holds(robot, watch.condition) != watch.last_answer.load(state) {
-        @note_change(watch_id, edit news, edit state, edit scratch.next_interrupt)
-        is_calm = false
-      }
-    }
-
+    is_calm &= @recheck(id, robot, edit news, edit state, edit world, edit scratch.next_interrupt)
+    proof has_route(self, state)
+    spec done += 1
     slot = point.next_slot else return is_calm
   }
+}
+
+// Rechecks the conditions that may interrupt a robot at a point, from the innermost out. Returns
+// whether the answers were the same as the last.
+inline fn Program.recheck<C: Plain, A: Plain, W: World<C, A>>(
+  self,
+  id: PointId,
+  robot: Size,
+  edit news: News,
+  edit state: [u8],
+  edit world: W,
+  edit next_interrupt: [WatchId?],
+) -> Bool {
+  proved require @is_valid(state) and @stops(state).has(id) and @is_queue(next_interrupt)
+  proved require news.interrupt is none
+  claim @has_noted(id, old news, news, old state, state, next_interrupt)
+  claim if result { state == old state and news == old news }
+
+  var link = @points[id].watch, is_calm = true
+  proof watches_are_beside(self, id, state)
+  proof chains_go_out(self)
+  while link is some(watch_id) {
+    invariant @has_noted(id, old news, news, old state, state, next_interrupt)
+    invariant watched(@watches, link).is_prefix_of(@watches_at(id))
+    invariant if link is some(next) and news.interrupt is some(inner) { next < inner }
+    invariant if is_calm { state == old state and news == old news }
+    decreases if link is some(next) { next + 1 } else { 0 }
+
+    watch = @watches[watch_id]
+    prove watched(@watches, link) == watched(@watches, watch.outer) + [watch_id]
+    link = watch.outer
+    if world.holds(robot, watch.condition) != watch.last_answer.load(state) {
+      spec bytes = state
+      @note_change(watch_id, edit news, edit state, edit next_interrupt)
+      proof flips_safely(self, id, watch_id, bytes, state)
+      is_calm = false
+    }
+  }
+
+  is_calm
 }
 
 // Records that a watch's condition has changed. Call it from the innermost watch out.
@@ -77,6 +147,10 @@ inline fn Program.note_change(
   edit state: [u8],
   edit next_interrupt: [WatchId?],
 ) {
+  proved require @is_queue(next_interrupt) and @may_queue(id, news.interrupt)
+  claim @is_queue(next_interrupt) and @only_flips(id, old state, state)
+  claim news == old news or news == News { ..old news, interrupt: id }
+
   watch = @watches[id]
   holds = not watch.last_answer.load(state)
   watch.last_answer.store(edit state, holds)
@@ -95,39 +169,91 @@ inline fn Program.advance<C: Plain, A: Plain, W: World<C, A>>(
   edit scratch: Scratch,
   edit commands: List<Command<A>>,
 ) -> Routine {
-  var lanes_used: Size = 0, has_work = false
-  var slot = @root
-  loop {
-    id = slot.point(state)
-    news = @take_surprise(id, edit state, edit scratch)
-    scratch.news[id] = news
-    has_work |= news != News {} or @checklists.by_point[id].form == moving_on
-    if news.status == :running { @put_in_lane(id, edit scratch.before, edit lanes_used) }
-    slot = @points[id].next_slot else break
-  }
+  proved require @is_valid(state) and @is_surprised(scratch, @stops(state))
+  claim @is_valid(state) and @is_routine_for(result, state) and @is_clean(scratch)
 
+  var lanes_used: Size = 0
+  has_work = @take_surprises(edit state, edit scratch, edit lanes_used)
   if has_work { @run(robot, edit state, edit world, edit scratch) }
-  routine = @plan(state, id => @put_in_lane(id, edit scratch.after, edit lanes_used))
+  routine = @plan(state, edit scratch.after, edit lanes_used)
   if lanes_used == 0 { return routine }
   @hand_over(robot, scratch.before[..lanes_used], scratch.after[..lanes_used], edit commands)
   for lane in 0..lanes_used { (scratch.before[lane], scratch.after[lane]) = (none, none) }
   routine
 }
 
-// Turns a point's surprise into news, and leaves it blank for the next robot.
-inline fn Program.take_surprise(
+// Turns the robot's surprises into news, and puts the actions that are still running in the lanes
+// of `scratch.before`. Returns whether `run` has anything to do.
+inline fn Program.take_surprises(
   self,
-  id: PointId,
   edit state: [u8],
   edit scratch: Scratch,
+  edit lanes_used: Size,
+) -> Bool {
+  spec stops = @stops(old state)
+  proved require @is_valid(state) and @is_surprised(scratch, stops) and lanes_used == 0
+  claim @is_valid(state) and @is_usable(scratch) and @has_surprises_at(scratch.surprises, [])
+  claim is_blank_from(scratch.before, lanes_used) and is_blank_from(scratch.after, 0)
+
+  var slot = @root, has_work = false
+  spec var done = 0
+  proof has_route(self, state)
+  loop {
+    invariant @is_valid(state) and @stops(state) == stops
+    invariant 0 <= done < stops.size and slot.point_in(state) == stops[done]
+    invariant @is_usable(scratch) and @has_surprises_at(scratch.surprises, stops[done..])
+    invariant is_blank_from(scratch.before, lanes_used) and is_blank_from(scratch.after, 0)
+    decreases stops.size - done
+
+    id = slot.point(state)
+    surprise = replace(edit scratch.surprises[id], Surprise {})
+    news = @news_from(surprise, id, edit state, edit scratch.next_interrupt)
+    scratch.news[id] = news
+    has_work |= news != News {} or @checklists.by_point[id].form == moving_on
+    if news.status == :running { @put_in_lane(id, edit scratch.before, edit lanes_used) }
+    proof has_route(self, state)
+    spec done += 1
+    slot = @points[id].next_slot else return has_work
+  }
+}
+
+// Turns a point's surprise into news.
+inline fn Program.news_from(
+  self,
+  surprise: Surprise,
+  id: PointId,
+  edit state: [u8],
+  edit next_interrupt: [WatchId?],
 ) -> News {
-  surprise = replace(edit scratch.surprises[id], Surprise {})
+  proved require @is_valid(state) and @stops(state).has(id) and @is_queue(next_interrupt)
+  proved require @is_surprise_at(id, surprise)
+  claim @has_noted(id, surprise.news, result, old state, state, next_interrupt)
+
   var news = surprise.news, changed = surprise.changed
+  spec ids = @watches_at(id)
+  spec var left = ids.size
+  proof watches_are_beside(self, id, state)
+  proof lists_agree(self)
   while changed != 0 {
+    invariant @has_noted(id, surprise.news, news, old state, state, next_interrupt)
+    invariant 0 <= left <= ids.size
+    invariant if changed != 0 { surprise.changed != 0 and changed < 1 << left }
+    invariant if changed != 0 and news.interrupt is some(inner) {
+      every i in 0..left { ids[i] < inner }
+    }
+
+    decreases left
+
     bit = changed.bit_width() - 1
+    prove 0 <= bit < left by { cases left }
+    prove (changed ^ (u16(1) << bit)) < 1 << bit by { cases bit }
     changed ^= u16(1) << bit
     watch = @checklists.watches[@checklists.by_point[id].watched.first + bit]
-    @note_change(watch, edit news, edit state, edit scratch.next_interrupt)
+    prove watch == ids[bit]
+    spec left = bit
+    spec bytes = state
+    @note_change(watch, edit news, edit state, edit next_interrupt)
+    proof flips_safely(self, id, watch, bytes, state)
   }
 
   news
@@ -206,9 +332,25 @@ inline fn Program.run<C: Plain, A: Plain, W: World<C, A>>(
   edit world: W,
   edit scratch: Scratch,
 ) {
+  proved require @is_valid(state) and @is_usable(scratch)
+  claim terminates
+  claim @is_valid(state) and @is_usable(scratch)
+  claim scratch == Scratch { ..old scratch, news: scratch.news, before_trial: scratch.before_trial }
+
   var at = @start
   var on_trial: WatchId? = none, after_trial = halt
   while at != halt {
+    invariant @outline.may_run(at, state) and state.size == @bytes_per_robot
+    invariant if on_trial is not none { @outline.may_run(after_trial, scratch.before_trial) }
+    invariant @is_usable(scratch)
+    invariant scratch
+      == Scratch { ..old scratch, news: scratch.news, before_trial: scratch.before_trial }
+
+    // Every jump goes down, but the one that undoes a trial. Each trial uses up an interrupt.
+    decreases (@interrupts_left(scratch.news), Int(on_trial is not none), at)
+
+    spec (from, bytes) = (at, state)
+    spec is_undoing = @code[at] is :give_up(watch, _) and on_trial == watch
     at = match @code[at] {
       :halt => return
       :test(condition, exits) => exits.after(world.holds(robot, condition))
@@ -255,7 +397,11 @@ inline fn Program.run<C: Plain, A: Plain, W: World<C, A>>(
         }
       }
     }
+
+    proof if not is_undoing { steps_safely(self, from, bytes, at, state) }
   }
+
+  proof parked_with_siblings(@outline, 0, state)
 }
 
 fn Program.latch<C: Plain, A: Plain, W: World<C, A>>(

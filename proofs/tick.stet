@@ -1,0 +1,149 @@
+part of behaviortree
+
+// Lemmas about routines, and about the stages of a tick.
+
+proof fn packs_one_more(children: Int, count: Int, point: Int, child: Int) {
+  spec more = children + (point - child) * capacity(count)
+
+  require 0 <= children < capacity(count),
+    unpack(children, point).size == count,
+    0 < point - child <= 255
+  decreases count
+
+  claim unpack(more, point) == unpack(children, point) + [child]
+  claim more < capacity(count + 1)
+
+  if count > 0 {
+    prove capacity(count) == 256 * capacity(count - 1)
+    packs_one_more(children / 256, count - 1, point, child)
+  }
+}
+
+proof fn lists_agree<C: Plain, A: Plain>(program: Program<C, A>) {
+  spec lists = program.checklists
+  claim every id in 0..program.points.size {
+    list = lists.by_point[id]
+    lists.is_list_for(list, program.points[id], program.watches)
+      and if list.form < irregular { lists.watches_in(list.watched) == program.watches_at(id) }
+  }
+}
+
+proof fn can_follow_routine<C: Plain, A: Plain>(
+  program: Program<C, A>,
+  routine: Routine,
+  state: [u8],
+) {
+  require program.is_valid(state), program.is_routine_for(routine, state)
+  claim program.checklists.can_follow(routine)
+  claim every id in routine.points() { program.stops(state).has(id) }
+
+  has_route(program, state)
+  lists_agree(program)
+  if routine.form < irregular {
+    stops = program.stops(state)
+    children = unpack(routine.children, routine.point)
+    prove every id in children { stops[1..].has(id) }
+    prove every j in 0..children.size {
+      every i in 0..j { children[i] != children[j] }
+    }
+  }
+}
+
+// Zeroed bytes are a robot that hasn't begun.
+proof fn begins_validly<C: Plain, A: Plain>(program: Program<C, A>, state: [u8]) {
+  require state.size == program.bytes_per_robot, every byte in state { byte == 0 }
+  claim program.is_valid(state) and program.stops(state) == [0]
+  claim program.is_routine_for(Routine { form: moving_on }, state)
+
+  prove program.outline.is_apart(0)
+  prove program.root.field.value(state) == 0
+
+  lists_agree(program)
+}
+
+proof fn chains_go_out<C: Plain, A: Plain>(program: Program<C, A>) {
+  claim every id, watch in program.watches {
+    if watch.outer is some(outer) { outer < id }
+  }
+}
+
+proof fn can_follow_all<C: Plain, A: Plain>(
+  program: Program<C, A>,
+  states: [u8],
+  routines: [Routine],
+) {
+  require program.are_robots(states, routines)
+  claim every robot in 0..routines.size - 1 { program.checklists.can_follow(routines[robot]) } by {
+    can_follow_routine(program, routines[robot], program.state_in(states, robot))
+  }
+}
+
+proof fn is_in_fleet(robot: Int, robots: Int, size: Int) {
+  require 0 <= robot < robots, size >= 0
+  claim 0 <= robot * size and robot * size + size == (robot + 1) * size <= robots * size
+}
+
+// Adding zeroed bytes adds robots that haven't begun.
+proof fn robots_begin<C: Plain, A: Plain>(
+  program: Program<C, A>,
+  old_states: [u8],
+  old_routines: [Routine],
+  states: [u8],
+  routines: [Routine],
+) {
+  spec size = program.bytes_per_robot
+  spec first = old_routines.size - 1
+
+  require first >= 0, old_states.size == first * size, states.size == (routines.size - 1) * size
+  require program.are_robots(old_states, old_routines)
+  require old_states.is_prefix_of(states), old_routines.is_prefix_of(routines)
+  require every at in old_states.size..states.size { states[at] == 0 }
+  require every robot in first..routines.size { routines[robot] == Routine { form: moving_on } }
+
+  claim program.are_robots(states, routines)
+
+  prove every robot in 0..first {
+    program.state_in(states, robot) == program.state_in(old_states, robot)
+  } by {
+    is_in_fleet(robot, first, size)
+  }
+
+  prove every robot in first..routines.size - 1 {
+    program.is_valid(program.state_in(states, robot))
+      and program.is_routine_for(routines[robot], program.state_in(states, robot))
+  } by {
+    is_in_fleet(robot, routines.size - 1, size)
+    prove first * size <= robot * size
+    begins_validly(program, program.state_in(states, robot))
+  }
+}
+
+// Changing one robot's bytes and routine changes no other's.
+proof fn others_are_untouched<C: Plain, A: Plain>(
+  program: Program<C, A>,
+  robot: Int,
+  old_states: [u8],
+  old_routines: [Routine],
+  states: [u8],
+  routines: [Routine],
+) {
+  spec size = program.bytes_per_robot
+  spec robots = routines.size - 1
+
+  require 0 <= robot < robots, states.size == robots * size, old_routines.size == routines.size
+  require Extent { from: robot * size, to: (robot + 1) * size }.has_all_changes(old_states, states)
+  require routines == old_routines.with_item_at(robot, routines[robot])
+  require program.are_robots(old_states, old_routines)
+  require program.is_valid(program.state_in(states, robot)),
+    program.is_routine_for(routines[robot], program.state_in(states, robot))
+
+  claim every other in 0..robots {
+    other == robot or program.state_in(states, other) == program.state_in(old_states, other)
+  } by {
+    is_in_fleet(other, robots, size)
+    if other < robot { is_in_fleet(other, robot, size) }
+    if robot < other { is_in_fleet(robot, other, size) }
+  }
+
+  claim program.are_robots(states, routines)
+}
