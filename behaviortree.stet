@@ -7,7 +7,7 @@ pub module
 
 import ./field { Field, Flag, Width, bits_overlap, bytes_in, capacity, same_value, width_for }
 
-part program, compile, checklist, fleet, routine, tick
+part program, compile, checklist, fleet, routine, tick, transcript
 part layout, outline, state, scratch, proofs/state, proofs/tick
 
 // A behavior tree, or a branch of one.

@@ -107,37 +107,44 @@ fn Checklists.extend(edit self, outer: Span, id: WatchId, watch: Watch<C>) -> Sp
 
 // Asks the questions at a point, whose form is `form`. Returns whether the answers were as
 // expected, and otherwise leaves them in `surprises`.
-inline fn Checklists.ask<C: Plain, A: Plain, W: World<C, A>>(
+inline fn Program.ask<C: Plain, A: Plain, W: World<C, A>>(
   self,
   point: PointId,
   form: Form,
   expected: Answers,
   robot: Size,
   edit world: W,
+  edit transcript: Transcript<C, A>,
   edit surprises: [Surprise],
 ) -> Bool {
-  proved require form == @form_at(point) and @can_ask(point, expected)
+  spec noted = (old transcript).about(robot)
+  proved require form == @checklists.form_at(point) and @checklists.can_ask(point, expected)
   proved require point < surprises.size and surprises[point] == Surprise {}
   claim surprises == (old surprises).with_item_at(point, surprises[point])
   claim result == (surprises[point] == Surprise {})
-  claim @is_surprise_at(point, surprises[point])
+  claim @checklists.is_surprise_at(point, surprises[point])
+  claim transcript.has_only(old transcript, robot, @noting(noted, robot, point))
 
-  list = @by_point[point]
+  proof lists_agree(self)
+  list = @checklists.by_point[point]
   var is_calm = true
   if form < no_poll {
     action = list.action else panic("only an action's form has a poll")
-    status = world.poll(Job { robot, lane: list.lane, action })
+    status = transcript.poll(Job { robot, lane: list.lane, action }, edit world)
     if status != :running { (surprises[point].news.status, is_calm) = (status, false) }
   }
 
   count = Int(form % no_poll)
   if count == 0 { return is_calm }
-  conditions = @conditions[list.watched.first..count + list.watched.first]
+  conditions = @checklists.conditions[list.watched.first..count + list.watched.first]
+  prove identical(conditions, @conditions_at(point))
+  spec polled = transcript.about(robot)
   var answers: u32 = 0
   for i in reverse 0..count {
     invariant answers < 1 << (count - i)
+    invariant transcript.has_only(old transcript, robot, polled.with_rechecks(conditions[i..]))
 
-    answers = answers * 2 + u32(Int(world.holds(robot, conditions[i])))
+    answers = answers * 2 + u32(Int(transcript.recheck(robot, conditions[i], edit world)))
   }
 
   if answers != expected {

@@ -26,6 +26,7 @@ pub type Fleet<C: Plain, A: Plain> {
   states: List<u8>,         // Each robot's bytes, one robot after another.
   routines: List<Routine>,  // One for each robot, and one more for `follow` to read ahead.
   scratch: Scratch,
+  transcript: Transcript<C, A>,
 }
   claim @routines.last() == Routine { form: moving_on }
   claim @routines.size >= 1 and @states.size == (@routines.size - 1) * @program.bytes_per_robot
@@ -42,7 +43,7 @@ pub fn Fleet.new(take program: Program<C, A>, robots: Size) -> Fleet<C, A> {
     robots_begin(program, [], routines[..1], states, routines)
   }
 
-  Fleet { program, states, routines, scratch }
+  Fleet { program, states, routines, scratch, transcript: Transcript.new() }
 }
 
 // The number of robots.
@@ -71,7 +72,10 @@ pub fn Fleet.tick<C: Plain, A: Plain, W: World<C, A>>(
   edit world: W,
 ) -> List<Command<A>> {
   claim terminates
+  claim @size() == (old self).size()
+  claim every robot in 0..@size() { @has_ticked(old self, robot) }
 
+  @transcript = Transcript.new()
   gather(@size(), (from, to, edit commands) => @tick_range(from, to, edit world, edit commands))
 }
 
@@ -86,9 +90,19 @@ pub fn Fleet.tick_with_news<C: Plain, A: Plain, W: World<C, A>>(
   has_news: fn(edit W, Size) -> Bool,
 ) -> List<Command<A>> {
   claim terminates
+  claim @size() == (old self).size()
+  claim every robot in 0..@size() {
+    @has_ticked(old self, robot) or @has_skipped(old self, robot)
+  }
 
+  @transcript = Transcript.new()
   gather(@size(), (from, to, edit commands) => {
     for robot in from..to {
+      invariant identical(@program, old @program) and @size() == (old self).size()
+      invariant every other in 0..@size() {
+        @has_skipped(old self, other) or other < robot and @has_ticked(old self, other)
+      }
+
       if has_news(edit world, robot) or @routines[robot].form == moving_on {
         @tick_range(robot, robot + 1, edit world, edit commands)
       }
@@ -122,8 +136,10 @@ fn Fleet.tick_range<C: Plain, A: Plain, W: World<C, A>>(
   edit world: W,
   edit commands: List<Command<A>>,
 ) {
-  proved require to <= @size()
-  claim @size() == (old self).size()
+  proved require from <= to <= @size()
+  proved require every robot in from..to { @transcript.about(robot).is_empty() }
+  claim @size() == (old self).size() and identical(@program, old @program)
+  claim @has_ticked_only(old self, from, to)
 
   size = @program.bytes_per_robot
   var robot = from
@@ -131,12 +147,18 @@ fn Fleet.tick_range<C: Plain, A: Plain, W: World<C, A>>(
     invariant @routines.size == old @routines.size and @states.size == old @states.size
     invariant @routines.last() == Routine { form: moving_on }
     invariant @program.are_robots(@states, @routines) and @program.is_clean(@scratch)
+    invariant from <= robot <= to and @has_ticked_only(old self, from, robot)
     decreases to - robot
 
     proof can_follow_all(@program, @states, @routines)
     if @routines[robot].form < irregular {
-      lists = @program.checklists
-      robot = lists.follow(@routines[..=to], robot, edit world, edit @scratch.surprises) else return
+      robot = @program.follow(
+        @routines[..=to],
+        robot,
+        edit world,
+        edit @transcript,
+        edit @scratch.surprises,
+      ) else return
     }
 
     spec (states, routines) = (@states, @routines)
@@ -147,6 +169,7 @@ fn Fleet.tick_range<C: Plain, A: Plain, W: World<C, A>>(
       edit @routines[robot],
       edit state,
       edit world,
+      edit @transcript,
       edit @scratch,
       edit commands,
     )
@@ -165,6 +188,7 @@ pub fn Fleet.reset<C: Plain, A: Plain, W: World<C, A>>(
   require robot < @size()
   claim terminates
 
+  @transcript = Transcript.new()
   size = @program.bytes_per_robot
   proof is_in_fleet(robot, @routines.size - 1, size)
   edit state = @states[robot * size..(robot + 1) * size]
@@ -186,7 +210,9 @@ pub fn Fleet.reset<C: Plain, A: Plain, W: World<C, A>>(
     point = @program.points[slot.point(state)]
     link = point.next_slot
     :action(task, _) = point.wait else continue
-    if world.poll(task.job(robot)) == :running { commands.push(:cancel(task.job(robot))) }
+    if @transcript.poll(task.job(robot), edit world) == :running {
+      commands.push(:cancel(task.job(robot)))
+    }
   }
 
   state.fill(0)
@@ -194,4 +220,31 @@ pub fn Fleet.reset<C: Plain, A: Plain, W: World<C, A>>(
   @routines[robot] = Routine { form: moving_on }
   proof others_are_untouched(@program, robot, old @states, old @routines, @states, @routines)
   commands
+}
+
+spec fn Fleet.state_of(self, robot: Int) -> [u8] { @program.state_in(@states, robot) }
+
+// Whether a robot has been asked about just the jobs it was running, and just the conditions that
+// may interrupt them, once each.
+spec fn Fleet.has_ticked(self, earlier: Fleet<C, A>, robot: Size) -> Bool {
+  identical(
+    @transcript.about(robot),
+    @program.notes_for(robot, @program.stops(earlier.state_of(robot))),
+  )
+}
+
+// Whether it's as it was, and has been asked nothing.
+spec fn Fleet.has_skipped(self, earlier: Fleet<C, A>, robot: Size) -> Bool {
+  @state_of(robot) == earlier.state_of(robot) and @transcript.about(robot).is_empty()
+}
+
+spec fn Fleet.has_ticked_only(self, earlier: Fleet<C, A>, from: Int, to: Int) -> Bool {
+  every robot: Size {
+    if from <= robot < to {
+      @has_ticked(earlier, robot)
+    } else {
+      (robot >= @routines.size - 1 or @state_of(robot) == earlier.state_of(robot))
+        and identical(@transcript.about(robot), earlier.transcript.about(robot))
+    }
+  }
 }

@@ -92,28 +92,47 @@ inline fn Program.last_answers(self, span: Span, state: [u8]) -> Answers {
 
 // Follows the routines from robot `from` on. Returns the first robot that's surprised or has no
 // routine, or none if it gets to the end. The last of `routines` is only there to be read ahead.
-fn Checklists.follow<C: Plain, A: Plain, W: World<C, A>>(
+fn Program.follow<C: Plain, A: Plain, W: World<C, A>>(
   self,
   routines: [Routine],
   from: Size,
   edit world: W,
+  edit transcript: Transcript<C, A>,
   edit surprises: [Surprise],
 ) -> Size? {
-  proved require @are_surprises_at(surprises, [])
-  proved require every routine in routines[..max(routines.size - 1, 0)] { @can_follow(routine) }
-  claim match result {
-    none => @are_surprises_at(surprises, [])
-    some(robot) =>
-      from <= robot < routines.size - 1 and @are_surprises_at(surprises, routines[robot].points())
+  proved require @checklists.are_surprises_at(surprises, [])
+  proved require every routine in routines[..max(routines.size - 1, 0)] {
+    @checklists.can_follow(routine)
   }
+
+  claim match result {
+    none => @checklists.are_surprises_at(surprises, [])
+    some(robot) => from <= robot < routines.size - 1
+      and @checklists.are_surprises_at(surprises, routines[robot].points())
+  }
+
+  claim every robot in from..(result else routines.size - 1) { routines[robot].form < irregular }
+  proved require from < routines.size
+  proved require every robot in from..routines.size - 1 { transcript.about(robot).is_empty() }
+  claim @has_followed(
+    transcript,
+    old transcript,
+    routines,
+    from,
+    if result is some(last) { last + 1 } else { routines.size - 1 },
+  )
 
   // A form is read one robot early, so that a mispredicted jump doesn't wait for memory too.
   var next_form = routines[from].form
   for robot in from..routines.size - 1 {
-    invariant next_form == routines[robot].form and @are_surprises_at(surprises, [])
+    invariant next_form == routines[robot].form and @checklists.are_surprises_at(surprises, [])
+    invariant @has_followed(transcript, old transcript, routines, from, robot)
+    invariant every earlier in from..robot { routines[earlier].form < irregular }
 
     form = replace(edit next_form, routines[robot + 1].form)
-    if not @visit(routines[robot], form, robot, edit world, edit surprises) { return robot }
+    if not @visit(routines[robot], form, robot, edit world, edit transcript, edit surprises) {
+      return robot
+    }
   }
 
   none
@@ -121,38 +140,54 @@ fn Checklists.follow<C: Plain, A: Plain, W: World<C, A>>(
 
 // Asks the questions at each point of a routine. Returns whether the answers were all as expected,
 // or false if the form has nothing to follow.
-inline fn Checklists.visit<C: Plain, A: Plain, W: World<C, A>>(
+inline fn Program.visit<C: Plain, A: Plain, W: World<C, A>>(
   self,
   routine: Routine,
   form: Form,
   robot: Size,
   edit world: W,
+  edit transcript: Transcript<C, A>,
   edit surprises: [Surprise],
 ) -> Bool {
   spec points = routine.points()
-  proved require form == routine.form and @can_follow(routine) and @are_surprises_at(surprises, [])
-  claim @are_surprises_at(surprises, if result { [] } else { points })
+  proved require form == routine.form
+    and @checklists.can_follow(routine)
+    and @checklists.are_surprises_at(surprises, [])
+  claim @checklists.are_surprises_at(surprises, if result { [] } else { points })
+  claim if result { form < irregular }
+  proved require transcript.about(robot).is_empty()
+  claim transcript.has_only(old transcript, robot, @notes_for(robot, points))
 
   var is_calm = as_constant(
     form,
-    constant => @ask(routine.point, constant, routine.expected, robot, edit world, edit surprises),
+    constant => @ask(
+      routine.point,
+      constant,
+      routine.expected,
+      robot,
+      edit world,
+      edit transcript,
+      edit surprises,
+    ),
   ) else return false
   if form < no_poll { return is_calm }  // It isn't at a fork.
   var children = routine.children
   spec var done = 1
   while children != 0 {
     invariant 1 <= done <= points.size and unpack(children, routine.point) == points[done..]
-    invariant @are_surprises_at(surprises, if is_calm { [] } else { points[..done] })
+    invariant @checklists.are_surprises_at(surprises, if is_calm { [] } else { points[..done] })
+    invariant transcript.has_only(old transcript, robot, @notes_for(robot, points[..done]))
     decreases children
 
     child = routine.point - u32(children & 255)
     prove done < points.size and child == points[done]
     is_calm &= @ask(
       child,
-      @by_point[child].form,
-      @by_point[child].watched.usual,
+      @checklists.by_point[child].form,
+      @checklists.by_point[child].watched.usual,
       robot,
       edit world,
+      edit transcript,
       edit surprises,
     )
     children >>= 8
@@ -260,5 +295,24 @@ spec fn Checklists.can_follow(self, routine: Routine) -> Bool {
       and every j in 0..points.size {
         every i in 0..j { points[i] != points[j] }
       }
+  }
+}
+
+// Whether the robots from `from` up to `to` have been asked their routines' questions, and no
+// others.
+spec fn Program.has_followed(
+  self,
+  transcript: Transcript<C, A>,
+  earlier: Transcript<C, A>,
+  routines: [Routine],
+  from: Int,
+  to: Int,
+) -> Bool {
+  every robot: Size {
+    if from <= robot < min(to, routines.size) {
+      identical(transcript.about(robot), @notes_for(robot, routines[robot].points()))
+    } else {
+      identical(transcript.about(robot), earlier.about(robot))
+    }
   }
 }

@@ -45,16 +45,21 @@ inline fn Program.tick_robot<C: Plain, A: Plain, W: World<C, A>>(
   edit routine: Routine,
   edit state: [u8],
   edit world: W,
+  edit transcript: Transcript<C, A>,
   edit scratch: Scratch,
   edit commands: List<Command<A>>,
 ) {
   proved require @is_valid(state) and @is_routine_for(routine, state)
   proved require @is_surprised(scratch, routine.points())
   claim @is_valid(state) and @is_routine_for(routine, state) and @is_clean(scratch)
+  proved require identical(transcript.about(robot), @notes_for(robot, routine.points()))
+  claim transcript.has_only(old transcript, robot, @notes_for(robot, @stops(old state)))
 
   proof can_follow_routine(self, routine, state)
+  proof if routine.form < irregular { routine_asks_the_same(self, robot, routine, state) }
   form = routine.form
-  is_calm = form >= irregular and @observe(robot, edit state, edit world, edit scratch)
+  is_calm =
+    form >= irregular and @observe(robot, edit state, edit world, edit transcript, edit scratch)
   if not is_calm or form == moving_on {
     routine = @advance(robot, edit state, edit world, edit scratch, edit commands)
   }
@@ -67,12 +72,15 @@ inline fn Program.observe<C: Plain, A: Plain, W: World<C, A>>(
   robot: Size,
   edit state: [u8],
   edit world: W,
+  edit transcript: Transcript<C, A>,
   edit scratch: Scratch,
 ) -> Bool {
   spec stops = @stops(old state)
   proved require @is_valid(state) and @is_clean(scratch)
   claim @is_valid(state) and @stops(state) == stops and @is_surprised(scratch, stops)
   claim if result { state == old state and @is_clean(scratch) }
+  proved require transcript.about(robot).is_empty()
+  claim transcript.has_only(old transcript, robot, @notes_for(robot, stops))
 
   var slot = @root, is_calm = true
   spec var done = 0
@@ -81,6 +89,7 @@ inline fn Program.observe<C: Plain, A: Plain, W: World<C, A>>(
     invariant @is_valid(state) and @stops(state) == stops and @is_surprised(scratch, stops[..done])
     invariant 0 <= done < stops.size and slot.point_in(state) == stops[done]
     invariant if is_calm { state == old state and @is_clean(scratch) }
+    invariant transcript.has_only(old transcript, robot, @notes_for(robot, stops[..done]))
     decreases stops.size - done
 
     id = slot.point(state)
@@ -88,11 +97,19 @@ inline fn Program.observe<C: Plain, A: Plain, W: World<C, A>>(
     edit news = scratch.surprises[id].news
     prove news == News {}
     if point.wait is :action(task, _) {
-      news.status = world.poll(task.job(robot))
+      news.status = transcript.poll(task.job(robot), edit world)
       is_calm &= news.status == :running
     }
 
-    is_calm &= @recheck(id, robot, edit news, edit state, edit world, edit scratch.next_interrupt)
+    is_calm &= @recheck(
+      id,
+      robot,
+      edit news,
+      edit state,
+      edit world,
+      edit transcript,
+      edit scratch.next_interrupt,
+    )
     proof has_route(self, state)
     spec done += 1
     slot = point.next_slot else return is_calm
@@ -108,12 +125,16 @@ inline fn Program.recheck<C: Plain, A: Plain, W: World<C, A>>(
   edit news: News,
   edit state: [u8],
   edit world: W,
+  edit transcript: Transcript<C, A>,
   edit next_interrupt: [WatchId?],
 ) -> Bool {
+  spec noted = (old transcript).about(robot)
+  spec conditions = @conditions_at(id)
   proved require @is_valid(state) and @stops(state).has(id) and @is_queue(next_interrupt)
   proved require news.interrupt is none
   claim @has_noted(id, old news, news, old state, state, next_interrupt)
   claim if result { state == old state and news == old news }
+  claim transcript.has_only(old transcript, robot, noted.with_rechecks(conditions))
 
   var link = @points[id].watch, is_calm = true
   proof watches_are_beside(self, id, state)
@@ -123,12 +144,18 @@ inline fn Program.recheck<C: Plain, A: Plain, W: World<C, A>>(
     invariant watched(@watches, link).is_prefix_of(@watches_at(id))
     invariant if link is some(next) and news.interrupt is some(inner) { next < inner }
     invariant if is_calm { state == old state and news == old news }
+    invariant transcript.has_only(
+      old transcript,
+      robot,
+      noted.with_rechecks(conditions[watched(@watches, link).size..]),
+    )
     decreases if link is some(next) { next + 1 } else { 0 }
 
     watch = @watches[watch_id]
     prove watched(@watches, link) == watched(@watches, watch.outer) + [watch_id]
     link = watch.outer
-    if world.holds(robot, watch.condition) != watch.last_answer.load(state) {
+    prove identical(watch.condition, conditions[watched(@watches, link).size])
+    if transcript.recheck(robot, watch.condition, edit world) != watch.last_answer.load(state) {
       spec bytes = state
       @note_change(watch_id, edit news, edit state, edit next_interrupt)
       proof flips_safely(self, id, watch_id, bytes, state)

@@ -76,6 +76,17 @@ proof fn can_follow_all<C: Plain, A: Plain>(
   claim every robot in 0..routines.size - 1 { program.checklists.can_follow(routines[robot]) } by {
     can_follow_routine(program, routines[robot], program.state_in(states, robot))
   }
+
+  claim every robot: Size {
+    if robot < routines.size - 1 and routines[robot].form < irregular {
+      identical(
+        program.notes_for(robot, routines[robot].points()),
+        program.notes_for(robot, program.stops(program.state_in(states, robot))),
+      )
+    }
+  } by {
+    routine_asks_the_same(program, robot, routines[robot], program.state_in(states, robot))
+  }
 }
 
 proof fn is_in_fleet(robot: Int, robots: Int, size: Int) {
@@ -146,4 +157,65 @@ proof fn others_are_untouched<C: Plain, A: Plain>(
   }
 
   claim program.are_robots(states, routines)
+}
+
+// Following a routine asks just what `observe` would.
+proof fn routine_asks_the_same<C: Plain, A: Plain>(
+  program: Program<C, A>,
+  robot: Size,
+  routine: Routine,
+  state: [u8],
+) {
+  require program.is_valid(state), program.is_routine_for(routine, state), routine.form < irregular
+  claim identical(
+    program.notes_for(robot, routine.points()),
+    program.notes_for(robot, program.stops(state)),
+  )
+
+  stops = program.stops(state)
+  prove program.is_plan_for(routine.form, unpack(routine.children, routine.point), stops, state)
+  skips_nothing(program, robot, stops[0], stops[1..])
+  prove [stops[0]] + stops[1..] == stops
+}
+
+proof fn skips_nothing<C: Plain, A: Plain>(
+  program: Program<C, A>,
+  robot: Size,
+  first: Int,
+  rest: [Int],
+) {
+  spec kept = rest.filter(id => program.checklists.form_at(id) != no_poll)
+
+  decreases rest.size
+
+  claim identical(
+    program.notes_for(robot, [first] + kept),
+    program.notes_for(robot, [first] + rest),
+  )
+
+  if rest.last() is some(last) {
+    front = rest[..rest.size - 1]
+    skips_nothing(program, robot, first, front)
+    notes_one_more(program, robot, [first] + front, last)
+    notes_one_more(
+      program,
+      robot,
+      [first] + front.filter(id => program.checklists.form_at(id) != no_poll),
+      last,
+    )
+    lists_agree(program)
+    prove rest == front + [last]
+  }
+}
+
+proof fn notes_one_more<C: Plain, A: Plain>(
+  program: Program<C, A>,
+  robot: Size,
+  points: [Int],
+  id: Int,
+) {
+  claim identical(
+    program.notes_for(robot, points + [id]),
+    program.noting(program.notes_for(robot, points), robot, id),
+  )
 }

@@ -1,0 +1,106 @@
+part of behaviortree
+
+// What a fleet's latest call asked its world, so that claims can speak of it. It exists only in
+// proofs. Every poll and every recheck has to go through here. A condition that a robot reaches
+// isn't a recheck, and is left out.
+type Transcript<C: Plain, A: Plain> { notes: ProofOnly<SpecMap<Int, Notes<C, A>>> }
+
+// What was asked about one robot, in order.
+spec data Notes<C: Plain, A: Plain> { questions: List<Question<C, A>> = [] }
+
+spec type Question<C: Plain, A: Plain> = poll(Job<A>) | recheck(C)
+
+inline fn Transcript.new() -> Transcript<C, A> {
+  claim every robot: Size { result.about(robot).is_empty() }
+
+  Transcript { notes: proof_only(SpecMap<Int, Notes<C, A>>()) }
+}
+
+inline fn Transcript.poll<C: Plain, A: Plain, W: World<C, A>>(
+  edit self,
+  job: Job<A>,
+  edit world: W,
+) -> Status {
+  spec noted = (old self).about(job.robot)
+  claim @has_only(old self, job.robot, noted.with_poll(job))
+
+  status = world.poll(job)
+  @notes = proof_only(@notes.with_entry(job.robot, noted.with_poll(job)))
+  status
+}
+
+inline fn Transcript.recheck<C: Plain, A: Plain, W: World<C, A>>(
+  edit self,
+  robot: Size,
+  condition: C,
+  edit world: W,
+) -> Bool {
+  spec noted = (old self).about(robot)
+  claim @has_only(old self, robot, noted.with_rechecks([condition]))
+
+  @notes = proof_only(@notes.with_entry(robot, noted.with_rechecks([condition])))
+  world.holds(robot, condition)
+}
+
+spec fn Transcript.about(self, robot: Int) -> Notes<C, A> {
+  opaque
+
+  @notes.get(robot) else Notes<C, A> {}
+}
+
+// Whether it differs from an earlier transcript at most in one robot's notes.
+spec fn Transcript.differs_only_in(self, earlier: Transcript<C, A>, robot: Int) -> Bool {
+  every other: Size {
+    other == robot or identical(@about(other), earlier.about(other))
+  }
+}
+
+// The same, and that robot's notes are now these.
+spec fn Transcript.has_only(
+  self,
+  earlier: Transcript<C, A>,
+  robot: Int,
+  notes: Notes<C, A>,
+) -> Bool {
+  @differs_only_in(earlier, robot) and identical(@about(robot), notes)
+}
+
+spec fn Notes.is_empty(self) -> Bool { identical(self, Notes<C, A> {}) }
+
+spec fn Notes.with_poll(self, job: Job<A>) -> Notes<C, A> {
+  Notes { questions: @questions + [Question<C, A>.poll(job)] }
+}
+
+// The conditions are listed from the outermost in, and asked in the opposite order.
+spec fn Notes.with_rechecks(self, conditions: [C]) -> Notes<C, A> {
+  if conditions.is_empty() { return self }
+  inner = @with_rechecks(conditions[1..])
+  Notes { questions: inner.questions + [Question<C, A>.recheck(conditions[0])] }
+}
+
+// The job that a robot is running while it's at a point.
+spec fn Program.job_at(self, robot: Size, id: Int) -> Job<A>? {
+  if not 0 <= id < @points.size { return none }
+  :action(task, _) = @points[id].wait else return none
+  Job { robot, lane: task.lane, action: task.action }
+}
+
+// The conditions that may interrupt it there.
+spec fn Program.conditions_at(self, id: Int) -> [C] {
+  claim result.size == @watches_at(id).size
+
+  @watches_at(id).map(watch => @watches[watch].condition)
+}
+
+// Adds what a tick has to ask at a point: how its job is getting on, and whether each condition
+// that may interrupt it holds.
+spec fn Program.noting(self, notes: Notes<C, A>, robot: Size, id: Int) -> Notes<C, A> {
+  polled = if @job_at(robot, id) is some(job) { notes.with_poll(job) } else { notes }
+  polled.with_rechecks(@conditions_at(id))
+}
+
+// All that a tick has to ask about a robot that's at these points.
+spec fn Program.notes_for(self, robot: Size, points: [Int]) -> Notes<C, A> {
+  last = points.last() else return Notes<C, A> {}
+  @noting(@notes_for(robot, points[..points.size - 1]), robot, last)
+}
