@@ -8,7 +8,8 @@ pub module
 import ./field { Field, Flag, Width, bits_overlap, bytes_in, capacity, same_value, width_for }
 
 part program, compile, checklist, fleet, routine, tick, transcript
-part layout, outline, state, scratch, proofs/state, proofs/tick
+part layout, outline, state, scratch, books
+part proofs/state, proofs/tick, proofs/books
 
 // A behavior tree, or a branch of one.
 pub type Node<C: Plain, A: Plain> { shape: Shape<C, A> }

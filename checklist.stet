@@ -124,6 +124,7 @@ inline fn Program.ask<C: Plain, A: Plain, W: World<C, A>>(
   claim result == (surprises[point] == Surprise {})
   claim @checklists.is_surprise_at(point, surprises[point])
   claim transcript.has_only(old transcript, robot, @noting(noted, robot, point))
+  claim @has_heard_at(transcript, old transcript, robot, point, surprises[point].news.status)
 
   proof lists_agree(self)
   list = @checklists.by_point[point]
@@ -138,11 +139,16 @@ inline fn Program.ask<C: Plain, A: Plain, W: World<C, A>>(
   if count == 0 { return is_calm }
   conditions = @checklists.conditions[list.watched.first..count + list.watched.first]
   prove identical(conditions, @conditions_at(point))
-  spec polled = transcript.about(robot)
+  spec polled = transcript
   var answers: u32 = 0
   for i in reverse 0..count {
     invariant answers < 1 << (count - i)
-    invariant transcript.has_only(old transcript, robot, polled.with_rechecks(conditions[i..]))
+    invariant transcript.has_only(
+      old transcript,
+      robot,
+      polled.about(robot).with_rechecks(conditions[i..]),
+    )
+    invariant transcript.has_same_finishes(polled)
 
     answers = answers * 2 + u32(Int(transcript.recheck(robot, conditions[i], edit world)))
   }

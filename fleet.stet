@@ -34,16 +34,28 @@ pub type Fleet<C: Plain, A: Plain> {
   claim @program.are_robots(@states, @routines)
   // No robot leaves a surprise or a lane in the scratch space for the next.
   claim @program.is_clean(@scratch)
+  claim every method { identical(@program, old @program) }
 
 pub fn Fleet.new(take program: Program<C, A>, robots: Size) -> Fleet<C, A> {
+  claim result.size() == robots and every robot in 0..robots { result.is_at_start(robot) }
+
   states = List.filled(robots * program.bytes_per_robot, u8(0))
   scratch = Scratch.new(program)
   routines = List.filled(robots + 1, Routine { form: moving_on })
-  prove program.are_robots(states, routines) by {
-    robots_begin(program, [], routines[..1], states, routines)
-  }
+  proof { robots_begin(program, [], routines[..1], states, routines) }
 
   Fleet { program, states, routines, scratch, transcript: Transcript.new() }
+}
+
+// In any fleet, each running job has a lane that no other job of its robot has.
+pub proof fn jobs_have_own_lanes<C: Plain, A: Plain>(fleet: Fleet<C, A>) {
+  claim fleet.has_jobs_in_lanes()
+
+  prove every robot in 0..fleet.routines.size - 1 {
+    fleet.program.are_apart(fleet.program.stops(fleet.state_of(robot)))
+  } by {
+    has_route(fleet.program, fleet.state_of(robot))
+  }
 }
 
 // The number of robots.
@@ -51,6 +63,9 @@ pub fn Fleet.size(self) -> Size { @routines.size - 1 }
 
 // Adds a robot, which begins its tree on the next tick, and returns its number.
 pub fn Fleet.add_robot(edit self) -> Size {
+  claim result == (old self).size() == @size() - 1 and @is_at_start(result)
+  claim every robot in 0..result { @state_of(robot) == (old self).state_of(robot) }
+
   @states.grow_by(@program.bytes_per_robot, 0)
   @routines.push(Routine { form: moving_on })
   proof robots_begin(@program, old @states, old @routines, @states, @routines)
@@ -75,6 +90,10 @@ pub fn Fleet.tick<C: Plain, A: Plain, W: World<C, A>>(
   claim @size() == (old self).size()
   claim every robot in 0..@size() { @has_ticked(old self, robot) }
 
+  // Every started action ends exactly once, and a robot's cancels come before its starts.
+  claim every job: Job<A> { @accounts_for(job, old self, result) }
+  claim are_in_order(result, @size())
+
   @transcript = Transcript.new()
   gather(@size(), (from, to, edit commands) => @tick_range(from, to, edit world, edit commands))
 }
@@ -95,12 +114,22 @@ pub fn Fleet.tick_with_news<C: Plain, A: Plain, W: World<C, A>>(
     @has_ticked(old self, robot) or @has_skipped(old self, robot)
   }
 
+  // Every started action ends exactly once, and a robot's cancels come before its starts.
+  claim every job: Job<A> { @accounts_for(job, old self, result) }
+  claim are_in_order(result, @size())
+
   @transcript = Transcript.new()
   gather(@size(), (from, to, edit commands) => {
     for robot in from..to {
       invariant identical(@program, old @program) and @size() == (old self).size()
       invariant every other in 0..@size() {
         @has_skipped(old self, other) or other < robot and @has_ticked(old self, other)
+      }
+
+      invariant are_in_order(commands, robot)
+      invariant every job: Job<A> {
+        @accounts_for(job, old self, commands)
+          and (job.robot < robot or @transcript.tally(job, commands) == Tally {})
       }
 
       if has_news(edit world, robot) or @routines[robot].form == moving_on {
@@ -138,8 +167,15 @@ fn Fleet.tick_range<C: Plain, A: Plain, W: World<C, A>>(
 ) {
   proved require from <= to <= @size()
   proved require every robot in from..to { @transcript.about(robot).is_empty() }
-  claim @size() == (old self).size() and identical(@program, old @program)
+  claim @size() == (old self).size()
   claim @has_ticked_only(old self, from, to)
+  proved require are_in_order(commands, from)
+  proved require every job: Job<A> {
+    if from <= job.robot { @transcript.tally(job, commands) == Tally {} }
+  }
+
+  claim are_in_order(commands, to)
+    and @accounts_for_range(from, to, old self, old commands, commands)
 
   size = @program.bytes_per_robot
   var robot = from
@@ -148,6 +184,8 @@ fn Fleet.tick_range<C: Plain, A: Plain, W: World<C, A>>(
     invariant @routines.last() == Routine { form: moving_on }
     invariant @program.are_robots(@states, @routines) and @program.is_clean(@scratch)
     invariant from <= robot <= to and @has_ticked_only(old self, from, robot)
+    invariant are_in_order(commands, robot)
+      and @accounts_for_range(from, robot, old self, old commands, commands)
     decreases to - robot
 
     proof can_follow_all(@program, @states, @routines)
@@ -187,6 +225,12 @@ pub fn Fleet.reset<C: Plain, A: Plain, W: World<C, A>>(
 ) -> List<Command<A>> {
   require robot < @size()
   claim terminates
+  claim @size() == (old self).size()
+  claim every other in 0..@size() { other == robot or @has_skipped(old self, other) }
+
+  // Each of its jobs ends exactly once, and none is left running.
+  claim every job: Job<A> { @accounts_for(job, old self, result) }
+  claim @is_at_start(robot) and result.all(command => command is :cancel(_))
 
   @transcript = Transcript.new()
   size = @program.bytes_per_robot
@@ -204,8 +248,16 @@ pub fn Fleet.reset<C: Plain, A: Plain, W: World<C, A>>(
         done == stops.size
       }
 
+    invariant @transcript.differs_only_in(Transcript<C, A>.new(), robot)
+    invariant commands.all(command => command is :cancel(_))
+    invariant every job: Job<A> {
+      @transcript.tally(job, commands).explains(@program.runs(robot, stops[..done], job), false)
+        and @transcript.tally(job, commands).starts == 0
+    }
+
     decreases stops.size - done
 
+    proof runs_one_more(@program, robot, stops, done)
     spec done += 1
     point = @program.points[slot.point(state)]
     link = point.next_slot
@@ -231,6 +283,11 @@ spec fn Fleet.has_ticked(self, earlier: Fleet<C, A>, robot: Size) -> Bool {
     @transcript.about(robot),
     @program.notes_for(robot, @program.stops(earlier.state_of(robot))),
   )
+}
+
+// Whether it's yet to begin its tree, and so is running nothing.
+spec fn Fleet.is_at_start(self, robot: Size) -> Bool {
+  @program.stops(@state_of(robot)) == [Int(not_begun)] and @program.job_at(robot, not_begun) is none
 }
 
 // Whether it's as it was, and has been asked nothing.

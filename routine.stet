@@ -26,9 +26,9 @@ inline fn Program.plan(
   edit lanes_used: Size,
 ) -> Routine {
   spec stops = @stops(state)
-  proved require @is_valid(state) and is_blank_from(lanes, lanes_used)
+  proved require @is_valid(state) and is_blank_from(lanes, 0)
   claim @is_routine_for(result, state)
-  claim is_blank_from(lanes, lanes_used) and lanes_used >= old lanes_used
+  claim @is_table(lanes, lanes_used, stops) and lanes_used >= old lanes_used
 
   proof has_route(self, state)
   proof lists_agree(self)
@@ -40,7 +40,7 @@ inline fn Program.plan(
   spec var done = 1
   while link is some(slot) {
     invariant 1 <= done <= stops.size and link == @points[stops[done - 1]].next_slot
-    invariant is_blank_from(lanes, lanes_used) and lanes_used >= old lanes_used
+    invariant @is_table(lanes, lanes_used, stops[..done]) and lanes_used >= old lanes_used
     invariant 0 <= count <= 8
       and children < capacity(count)
       and unpack(children, point).size == count
@@ -101,14 +101,18 @@ fn Program.follow<C: Plain, A: Plain, W: World<C, A>>(
   edit surprises: [Surprise],
 ) -> Size? {
   proved require @checklists.are_surprises_at(surprises, [])
-  proved require every routine in routines[..max(routines.size - 1, 0)] {
-    @checklists.can_follow(routine)
-  }
+  proved require every routine in routines[..max(routines.size - 1, 0)] { @can_follow(routine) }
 
   claim match result {
     none => @checklists.are_surprises_at(surprises, [])
     some(robot) => from <= robot < routines.size - 1
       and @checklists.are_surprises_at(surprises, routines[robot].points())
+  }
+
+  claim if result is some(robot) {
+    @has_heard(transcript, old transcript, robot, surprises)
+  } else {
+    transcript.has_same_finishes(old transcript)
   }
 
   claim every robot in from..(result else routines.size - 1) { routines[robot].form < irregular }
@@ -128,6 +132,7 @@ fn Program.follow<C: Plain, A: Plain, W: World<C, A>>(
     invariant next_form == routines[robot].form and @checklists.are_surprises_at(surprises, [])
     invariant @has_followed(transcript, old transcript, routines, from, robot)
     invariant every earlier in from..robot { routines[earlier].form < irregular }
+    invariant transcript.has_same_finishes(old transcript)
 
     form = replace(edit next_form, routines[robot + 1].form)
     if not @visit(routines[robot], form, robot, edit world, edit transcript, edit surprises) {
@@ -151,12 +156,13 @@ inline fn Program.visit<C: Plain, A: Plain, W: World<C, A>>(
 ) -> Bool {
   spec points = routine.points()
   proved require form == routine.form
-    and @checklists.can_follow(routine)
+    and @can_follow(routine)
     and @checklists.are_surprises_at(surprises, [])
   claim @checklists.are_surprises_at(surprises, if result { [] } else { points })
   claim if result { form < irregular }
   proved require transcript.about(robot).is_empty()
   claim transcript.has_only(old transcript, robot, @notes_for(robot, points))
+  claim @has_heard(transcript, old transcript, robot, surprises)
 
   var is_calm = as_constant(
     form,
@@ -170,6 +176,17 @@ inline fn Program.visit<C: Plain, A: Plain, W: World<C, A>>(
       edit surprises,
     ),
   ) else return false
+  proof hears_one_more(
+    self,
+    robot,
+    points,
+    0,
+    old transcript,
+    old transcript,
+    transcript,
+    old surprises,
+    surprises,
+  )
   if form < no_poll { return is_calm }  // It isn't at a fork.
   var children = routine.children
   spec var done = 1
@@ -177,10 +194,12 @@ inline fn Program.visit<C: Plain, A: Plain, W: World<C, A>>(
     invariant 1 <= done <= points.size and unpack(children, routine.point) == points[done..]
     invariant @checklists.are_surprises_at(surprises, if is_calm { [] } else { points[..done] })
     invariant transcript.has_only(old transcript, robot, @notes_for(robot, points[..done]))
+    invariant @has_heard(transcript, old transcript, robot, surprises)
     decreases children
 
     child = routine.point - u32(children & 255)
     prove done < points.size and child == points[done]
+    spec (heard, known) = (transcript, surprises)
     is_calm &= @ask(
       child,
       @checklists.by_point[child].form,
@@ -189,6 +208,17 @@ inline fn Program.visit<C: Plain, A: Plain, W: World<C, A>>(
       edit world,
       edit transcript,
       edit surprises,
+    )
+    proof hears_one_more(
+      self,
+      robot,
+      points,
+      done,
+      old transcript,
+      heard,
+      transcript,
+      known,
+      surprises,
     )
     children >>= 8
     spec done += 1
@@ -282,19 +312,17 @@ spec fn Program.is_plan_for(self, form: Form, children: [Int], stops: [Int], sta
 }
 
 // What `follow` needs of a routine.
-spec fn Checklists.can_follow(self, routine: Routine) -> Bool {
+spec fn Program.can_follow(self, routine: Routine) -> Bool {
+  lists = @checklists
   children = unpack(routine.children, routine.point)
-  points = routine.points()
   if routine.form < irregular {
-    routine.form == @form_at(routine.point)
-      and @can_ask(routine.point, routine.expected)
+    routine.form == lists.form_at(routine.point)
+      and lists.can_ask(routine.point, routine.expected)
       and (routine.form >= no_poll or children.is_empty())
       and (every id in children {
-        0 <= id < @by_point.size and @can_ask(id, @by_point[id].watched.usual)
+        0 <= id < lists.by_point.size and lists.can_ask(id, lists.by_point[id].watched.usual)
       })
-      and every j in 0..points.size {
-        every i in 0..j { points[i] != points[j] }
-      }
+      and @are_apart(routine.points())
   }
 }
 

@@ -54,6 +54,22 @@ inline fn Program.tick_robot<C: Plain, A: Plain, W: World<C, A>>(
   claim @is_valid(state) and @is_routine_for(routine, state) and @is_clean(scratch)
   proved require identical(transcript.about(robot), @notes_for(robot, routine.points()))
   claim transcript.has_only(old transcript, robot, @notes_for(robot, @stops(old state)))
+  proved require are_in_order(commands, robot)
+  proved require every job: Job<A> {
+    if job.robot == robot {
+      transcript.finishes(job) == Int(@has_finished(robot, scratch.surprises, job))
+    }
+  }
+
+  claim are_in_order(commands, robot + 1)
+  claim every job: Job<A> {
+    if job.robot == robot {
+      transcript.tally(job, commands)
+        .explains(@runs(robot, @stops(old state), job), @runs(robot, @stops(state), job))
+    } else {
+      transcript.tally(job, commands) == (old transcript).tally(job, old commands)
+    }
+  }
 
   proof can_follow_routine(self, routine, state)
   proof if routine.form < irregular { routine_asks_the_same(self, robot, routine, state) }
@@ -61,7 +77,23 @@ inline fn Program.tick_robot<C: Plain, A: Plain, W: World<C, A>>(
   is_calm =
     form >= irregular and @observe(robot, edit state, edit world, edit transcript, edit scratch)
   if not is_calm or form == moving_on {
+    spec surprises = scratch.surprises
     routine = @advance(robot, edit state, edit world, edit scratch, edit commands)
+    proof adds_handover(
+      self,
+      robot,
+      @stops(old state),
+      surprises,
+      @stops(state),
+      old commands,
+      commands[(old commands).size..],
+    )
+  }
+
+  prove every job: Job<A> {
+    if job.robot == robot { tally(job, 0, old commands) == Tally {} }
+  } by {
+    has_no_commands(old commands, job)
   }
 }
 
@@ -81,6 +113,7 @@ inline fn Program.observe<C: Plain, A: Plain, W: World<C, A>>(
   claim if result { state == old state and @is_clean(scratch) }
   proved require transcript.about(robot).is_empty()
   claim transcript.has_only(old transcript, robot, @notes_for(robot, stops))
+  claim @has_heard(transcript, old transcript, robot, scratch.surprises)
 
   var slot = @root, is_calm = true
   spec var done = 0
@@ -90,8 +123,10 @@ inline fn Program.observe<C: Plain, A: Plain, W: World<C, A>>(
     invariant 0 <= done < stops.size and slot.point_in(state) == stops[done]
     invariant if is_calm { state == old state and @is_clean(scratch) }
     invariant transcript.has_only(old transcript, robot, @notes_for(robot, stops[..done]))
+    invariant @has_heard(transcript, old transcript, robot, scratch.surprises)
     decreases stops.size - done
 
+    spec (heard, known) = (transcript, scratch.surprises)
     id = slot.point(state)
     point = @points[id]
     edit news = scratch.surprises[id].news
@@ -111,6 +146,17 @@ inline fn Program.observe<C: Plain, A: Plain, W: World<C, A>>(
       edit scratch.next_interrupt,
     )
     proof has_route(self, state)
+    proof hears_one_more(
+      self,
+      robot,
+      stops,
+      done,
+      old transcript,
+      heard,
+      transcript,
+      known,
+      scratch.surprises,
+    )
     spec done += 1
     slot = point.next_slot else return is_calm
   }
@@ -135,6 +181,7 @@ inline fn Program.recheck<C: Plain, A: Plain, W: World<C, A>>(
   claim @has_noted(id, old news, news, old state, state, next_interrupt)
   claim if result { state == old state and news == old news }
   claim transcript.has_only(old transcript, robot, noted.with_rechecks(conditions))
+  claim transcript.has_same_finishes(old transcript)
 
   var link = @points[id].watch, is_calm = true
   proof watches_are_beside(self, id, state)
@@ -149,6 +196,7 @@ inline fn Program.recheck<C: Plain, A: Plain, W: World<C, A>>(
       robot,
       noted.with_rechecks(conditions[watched(@watches, link).size..]),
     )
+    invariant transcript.has_same_finishes(old transcript)
     decreases if link is some(next) { next + 1 } else { 0 }
 
     watch = @watches[watch_id]
@@ -198,11 +246,31 @@ inline fn Program.advance<C: Plain, A: Plain, W: World<C, A>>(
 ) -> Routine {
   proved require @is_valid(state) and @is_surprised(scratch, @stops(state))
   claim @is_valid(state) and @is_routine_for(result, state) and @is_clean(scratch)
+  claim commands.size >= (old commands).size
+    and identical(commands[..(old commands).size], old commands)
+  claim @is_handover(
+    robot,
+    @stops(old state),
+    old scratch.surprises,
+    @stops(state),
+    commands[(old commands).size..],
+  )
 
   var lanes_used: Size = 0
   has_work = @take_surprises(edit state, edit scratch, edit lanes_used)
   if has_work { @run(robot, edit state, edit world, edit scratch) }
   routine = @plan(state, edit scratch.after, edit lanes_used)
+  proof has_route(self, old state)
+  proof hands_over(
+    self,
+    robot,
+    @stops(old state),
+    old scratch.surprises,
+    @stops(state),
+    scratch.before,
+    scratch.after,
+    min(lanes_used, @lanes_per_robot),
+  )
   if lanes_used == 0 { return routine }
   @hand_over(robot, scratch.before[..lanes_used], scratch.after[..lanes_used], edit commands)
   for lane in 0..lanes_used { (scratch.before[lane], scratch.after[lane]) = (none, none) }
@@ -220,7 +288,8 @@ inline fn Program.take_surprises(
   spec stops = @stops(old state)
   proved require @is_valid(state) and @is_surprised(scratch, stops) and lanes_used == 0
   claim @is_valid(state) and @is_usable(scratch) and @has_surprises_at(scratch.surprises, [])
-  claim is_blank_from(scratch.before, lanes_used) and is_blank_from(scratch.after, 0)
+  claim @is_table(scratch.before, lanes_used, still_running(stops, old scratch.surprises))
+    and is_blank_from(scratch.after, 0)
 
   var slot = @root, has_work = false
   spec var done = 0
@@ -229,7 +298,15 @@ inline fn Program.take_surprises(
     invariant @is_valid(state) and @stops(state) == stops
     invariant 0 <= done < stops.size and slot.point_in(state) == stops[done]
     invariant @is_usable(scratch) and @has_surprises_at(scratch.surprises, stops[done..])
-    invariant is_blank_from(scratch.before, lanes_used) and is_blank_from(scratch.after, 0)
+    invariant @is_table(
+      scratch.before,
+      lanes_used,
+      still_running(stops[..done], old scratch.surprises),
+    ) and is_blank_from(scratch.after, 0)
+    invariant every i in done..stops.size {
+      scratch.surprises[stops[i]] == (old scratch.surprises)[stops[i]]
+    }
+
     decreases stops.size - done
 
     id = slot.point(state)
@@ -237,6 +314,7 @@ inline fn Program.take_surprises(
     news = @news_from(surprise, id, edit state, edit scratch.next_interrupt)
     scratch.news[id] = news
     has_work |= news != News {} or @checklists.by_point[id].form == moving_on
+    prove stops[..done + 1] == stops[..done] + [Int(id)]
     if news.status == :running { @put_in_lane(id, edit scratch.before, edit lanes_used) }
     proof has_route(self, state)
     spec done += 1
@@ -309,8 +387,7 @@ fn Program.hand_over(
   claim identical(
     commands,
     old commands
-      + only_in(before, after, 0).map(id => Command<A>.cancel(@job(robot, id)))
-      + only_in(after, before, 0).map(id => Command<A>.start(@job(robot, id))),
+      + cancels_and_starts(@only_in(robot, before, after, 0), @only_in(robot, after, before, 0)),
   )
 
   // No cancel comes after a start.
@@ -322,7 +399,7 @@ fn Program.hand_over(
   for lane, point in reverse before {
     invariant identical(
       commands,
-      old commands + only_in(before, after, lane).map(id => Command<A>.cancel(@job(robot, id))),
+      old commands + @only_in(robot, before, after, lane).map(job => Command<A>.cancel(job)),
     )
 
     if point is some(id) and point != after[lane] { commands.push(:cancel(@job(robot, id))) }
@@ -332,21 +409,39 @@ fn Program.hand_over(
   for lane, point in reverse after {
     invariant identical(
       commands,
-      with_cancels + only_in(after, before, lane).map(id => Command<A>.start(@job(robot, id))),
+      with_cancels + @only_in(robot, after, before, lane).map(job => Command<A>.start(job)),
     )
 
     if point is some(id) and point != before[lane] { commands.push(:start(@job(robot, id))) }
   }
 }
 
-// The points in `these` that aren't in the same lane of `those`, from the last lane down to `lane`.
-spec fn only_in(these: [PointId?], those: [PointId?], lane: Int) -> [PointId] {
+// The jobs in `these` that aren't in the same lane of `those`, from the last lane down to `lane`.
+spec fn Program.only_in(
+  self,
+  robot: Size,
+  these: [PointId?],
+  those: [PointId?],
+  lane: Int,
+) -> [Job<A>] {
+  claim every job in result { job.robot == robot }
+
   if not 0 <= lane < min(these.size, those.size) { return [] }
-  later = only_in(these, those, lane + 1)
-  if these[lane] is some(id) and these[lane] != those[lane] { later + [id] } else { later }
+  later = @only_in(robot, these, those, lane + 1)
+  if these[lane] is some(id) and these[lane] != those[lane] and @job_at(robot, id) is some(job) {
+    later + [job]
+  } else {
+    later
+  }
+}
+
+spec fn cancels_and_starts<A: Plain>(left: [Job<A>], begun: [Job<A>]) -> [Command<A>] {
+  left.map(job => Command<A>.cancel(job)) + begun.map(job => Command<A>.start(job))
 }
 
 fn Program.job(self, robot: Size, id: PointId) -> Job<A> {
+  claim @has_job_at(robot, id, result)
+
   :action(task, _) = @points[id].wait else panic("only an action's point is put in a lane")
   task.job(robot)
 }

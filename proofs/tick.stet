@@ -34,7 +34,7 @@ proof fn can_follow_routine<C: Plain, A: Plain>(
   state: [u8],
 ) {
   require program.is_valid(state), program.is_routine_for(routine, state)
-  claim program.checklists.can_follow(routine)
+  claim program.can_follow(routine)
   claim every id in routine.points() { program.stops(state).has(id) }
 
   has_route(program, state)
@@ -45,6 +45,12 @@ proof fn can_follow_routine<C: Plain, A: Plain>(
     prove every id in children { stops[1..].has(id) }
     prove every j in 0..children.size {
       every i in 0..j { children[i] != children[j] }
+    }
+
+    prove every a in stops {
+      every b in stops {
+        a == b or program.lane_at(a) is none or program.lane_at(a) != program.lane_at(b)
+      }
     }
   }
 }
@@ -73,7 +79,7 @@ proof fn can_follow_all<C: Plain, A: Plain>(
   routines: [Routine],
 ) {
   require program.are_robots(states, routines)
-  claim every robot in 0..routines.size - 1 { program.checklists.can_follow(routines[robot]) } by {
+  claim every robot in 0..routines.size - 1 { program.can_follow(routines[robot]) } by {
     can_follow_routine(program, routines[robot], program.state_in(states, robot))
   }
 
@@ -112,15 +118,19 @@ proof fn robots_begin<C: Plain, A: Plain>(
   require every robot in first..routines.size { routines[robot] == Routine { form: moving_on } }
 
   claim program.are_robots(states, routines)
+  claim every robot in first..routines.size - 1 {
+    program.stops(program.state_in(states, robot)) == [0]
+  }
 
-  prove every robot in 0..first {
+  claim every robot in 0..first {
     program.state_in(states, robot) == program.state_in(old_states, robot)
   } by {
     is_in_fleet(robot, first, size)
   }
 
   prove every robot in first..routines.size - 1 {
-    program.is_valid(program.state_in(states, robot))
+    program.stops(program.state_in(states, robot)) == [0]
+      and program.is_valid(program.state_in(states, robot))
       and program.is_routine_for(routines[robot], program.state_in(states, robot))
   } by {
     is_in_fleet(robot, routines.size - 1, size)
