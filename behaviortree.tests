@@ -1,3 +1,6 @@
+import random
+import ./tests/random_trees { Grower, build }
+
 test "points are counted exactly, for each kind of node" {
   a: Node<Char, Char> = action('a')
   trees: List<Node<Char, Char>> = [
@@ -18,4 +21,44 @@ test "points are counted exactly, for each kind of node" {
 
   // It can be not begun, or ended two ways.
   expect compile(tree).points.size == points_in(tree) + 3
+}
+
+// Fills the parts of the scratch space that aren't blank between robots with anything at all.
+fn Fleet.scribble(edit self, edit rng: random.Rng) {
+  watches = @program.watches.size
+  for edit byte in @scratch.before_trial { byte = u8(rng.below(256)) }
+  for edit next in @scratch.next_interrupt { next = any_watch(watches, edit rng) }
+  for edit news in @scratch.news {
+    news = News { status: Status.all[rng.below(3)], interrupt: any_watch(watches, edit rng) }
+  }
+}
+
+fn any_watch(count: Size, edit rng: random.Rng) -> WatchId? {
+  if count > 0 and rng.chance(0.8) { u32(rng.below(count)) } else { none }
+}
+
+type Dice { rng: random.Rng, questions: Int = 0 }
+
+Dice is World<Int, Int> {
+  fn holds(edit self, _robot: Size, _condition: Int) -> Bool {
+    @questions += 1
+    @rng.chance(0.6)
+  }
+
+  fn poll(edit self, _job: Job<Int>) -> Status {
+    @questions += 1
+    if @rng.chance(0.6) { :running } else if @rng.chance(0.5) { :succeeded } else { :failed }
+  }
+}
+
+test "whatever another robot has left in the scratch space changes nothing" (seed: u64, size: u8) {
+  var grower = Grower(seed), rng = random.new(~seed)
+  var fleet = Fleet.new(compile(build(grower.grow(size % 64))), 1)
+  var scribbled = copy fleet
+  var dice = Dice { rng: random.new(seed) }, same_dice = Dice { rng: random.new(seed) }
+  for _ in 0..60 {
+    scribbled.scribble(edit rng)
+    expect scribbled.tick(edit same_dice) == fleet.tick(edit dice)
+    expect scribbled.states == fleet.states and same_dice.questions == dice.questions
+  }
 }
