@@ -42,6 +42,7 @@ pub data Turn {
   asked: List<Question> = [],
   started: List<Use> = [],
   canceled: List<Use> = [],
+  left: List<Use> = [],  // The actions that it has stopped being at, for whatever reason.
 }
 
 fn Turn.ask(edit self, condition: Int) -> Bool {
@@ -84,6 +85,7 @@ fn Walker.walk(edit self, edit turn: Turn) -> Result {
 // Stops this node and all that's below it.
 fn Walker.halt(edit self, edit turn: Turn) {
   if @is_running and @kind is :action(use) {
+    turn.left.push(use)
     if turn.started.has(use) {
       turn.started.retain(other => other != use)  // The robot is never told of it.
     } else if @result == :running {
@@ -137,6 +139,9 @@ fn Walker.recheck_forked(edit self, edit turn: Turn) {
 
 fn Walker.walk_action(self, use: Use, edit turn: Turn) -> Result {
   if @is_running { return @result }
+
+  // The package compares where a robot was with where it is, so it couldn't tell if this happened.
+  expect not turn.left.has(use)
   turn.started.push(use)
   :running
 }
