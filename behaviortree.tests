@@ -23,6 +23,22 @@ test "points are counted exactly, for each kind of node" {
   expect compile(tree).points.size == points_in(tree) + 3
 }
 
+// A fleet that never used a routine would keep every claim, and be much slower.
+test "a robot that's waiting as usual has a routine" {
+  guarded: Node<Int, Int> = as_long_as(0, action(1))
+  var fleet = Fleet.new(compile(as_long_as(0, parallel([guarded, race([guarded, guarded])]))), 1)
+  var world = Steady {}
+  expect fleet.tick(edit world).size == 3
+  expect fleet.routines[0].form < irregular
+}
+
+type Steady {}
+
+Steady is World<Int, Int> {
+  fn holds(edit self, _robot: Size, _condition: Int) -> Bool { true }
+  fn poll(edit self, _job: Job<Int>) -> Status { :running }
+}
+
 // Fills the parts of the scratch space that aren't blank between robots with anything at all.
 fn Fleet.scribble(edit self, edit rng: random.Rng) {
   watches = @program.watches.size

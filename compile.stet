@@ -187,12 +187,13 @@ fn Draft.emit_retry(
   proved require @can_add(retry_needs(attempts, child, scope), scope, exits)
   claim @has_added(old self, retry_needs(attempts, child, scope), scope, result)
 
-  // Only the retry's own two instructions can touch its counter.
+  // Its counter can count every attempt, and only the retry's own two instructions can touch it.
   claim if attempts > 1 {
     result == @code.size - 1
       and @code[result] is :clear(counter, _)
-      and @code[old @code.size + 1] is :count(counted, _, _)
+      and @code[old @code.size + 1] is :count(counted, limit, _)
       and counted == counter
+      and limit == attempts - 1 < capacity(counter.width)
       and not counter.overlaps(scope.slot.field)
       and (every at in old @code.size + 2..result { not @code[at].touches(counter) })
       and every id in old @watches.size..@watches.size {

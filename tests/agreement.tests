@@ -214,6 +214,11 @@ test "so does one whose retry counts past its first byte" {
   )
 }
 
+test "so does one whose parallel is far into a large race" {
+  seed = u64(each(0..16))
+  _ = compare(seed, robots: 2, ticks: 40, grow: (edit grower) => grower.wide_slots())
+}
+
 // These three cross each limit of a routine, so that robots go in and out of having one.
 
 test "so does one that watches many conditions at once" (seed: u64) {

@@ -98,6 +98,13 @@ pub fn Grower.long_child(edit self, length: Size) -> Walker {
   Walker { kind: :parallel, children: [long, last] }
 }
 
+// Returns a race whose slots take two bytes, and whose first child's points are all past 255.
+pub fn Grower.wide_slots(edit self) -> Walker {
+  first = Walker { kind: :parallel, children: @grow_several(8) }
+  long = Walker { kind: :sequence, children: List.filled_by(260, _ => @action()) }
+  Walker { kind: :race, children: [first, Walker { kind: :retry(1000), children: [long] }] }
+}
+
 fn Grower.condition(edit self) -> Int { @rng.below(@condition_count) }
 
 // Most are few enough to run out. The rest need counters of one, two, three and eight bytes.
