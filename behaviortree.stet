@@ -8,8 +8,10 @@ pub module
 import ./field { Field, Flag, Width, bits_overlap, bytes_in, capacity, same_value, width_for }
 
 part program, compile, checklist, fleet, routine, tick, transcript
-part layout, outline, state, scratch, books
-part proofs/state, proofs/tick, proofs/books
+
+// These define the terms that claims use, and the lemmas that their proofs do. None is compiled.
+part terms/layout, terms/outline, terms/state, terms/scratch, terms/questions, terms/books
+part proofs/compile, proofs/state, proofs/tick, proofs/books
 
 // A behavior tree, or a branch of one.
 pub type Node<C: Plain, A: Plain> { shape: Shape<C, A> }

@@ -18,7 +18,7 @@ data Span {
   usual: Answers = 0,  // Each `as_long_as` holds, and no higher branch's condition does.
 }
 
-const max_span = 15  // Checklists.visit has two arms for each count.
+const max_span = 15  // `as_constant` has two arms for each count.
 
 // A bit for each condition of a span. Bit 0 is the outermost, which is asked last.
 type Answers = u16
@@ -159,101 +159,4 @@ inline fn Program.ask<C: Plain, A: Plain, W: World<C, A>>(
   }
 
   is_calm
-}
-
-// A watch and those around it, from the outermost in.
-spec fn chain<C: Plain>(watches: [Watch<C>], innermost: Int) -> [WatchId] {
-  decreases innermost
-  claim every id in result { id <= innermost and id < watches.size }
-  claim every j in 0..result.size {
-    every i in 0..j { result[i] < result[j] }
-  }
-
-  if not 0 <= innermost < min(watches.size, 1 << 32) { return [] }
-  around = if watches[innermost].outer is some(outer) and outer < innermost {
-    chain(watches, outer)
-  } else {
-    []
-  }
-
-  around + [u32(innermost)]
-}
-
-spec fn watched<C: Plain>(watches: [Watch<C>], innermost: WatchId?) -> [WatchId] {
-  if innermost is some(id) { chain(watches, id) } else { [] }
-}
-
-spec fn Checklists.spells(self, span: Span, ids: [WatchId]) -> Bool {
-  span.count == ids.size <= max_span
-    and span.first + span.count <= @watches.size
-    and every i in 0..ids.size { @watches[span.first + i] == ids[i] }
-}
-
-spec fn Checklists.has_conditions_of(self, watches: [Watch<C>]) -> Bool {
-  @conditions.size == @watches.size and every i, id in @watches {
-    id < watches.size and identical(@conditions[i], watches[id].condition)
-  }
-}
-
-// Whether a point's checklist has just its action and its watches.
-spec fn Checklists.is_list_for(
-  self,
-  list: Checklist<A>,
-  point: Point<A>,
-  watches: [Watch<C>],
-) -> Bool {
-  (if list.form < irregular { @spells(list.watched, watched(watches, point.watch)) })
-    and match point.wait {
-      :next_tick | :ended(_) => list.form == moving_on
-      :other_slots =>
-        list.form == irregular or list.form == no_poll + list.watched.count < irregular
-      :action(task, _) => {
-        list.form == irregular
-          or list.form == list.watched.count < no_poll
-            and list.lane == task.lane
-            and list.action is some(action)
-            and identical(action, task.action)
-      }
-    }
-}
-
-spec fn Checklists.agrees_with(self, points: [Point<A>], watches: [Watch<C>]) -> Bool {
-  opaque
-
-  claim if result { @by_point.size == points.size }
-
-  @has_conditions_of(watches)
-    and @by_point.size == points.size
-    and every id in 0..points.size { @is_list_for(@by_point[id], points[id], watches) }
-}
-
-spec fn Checklists.form_at(self, id: Int) -> Form {
-  if 0 <= id < @by_point.size { @by_point[id].form } else { irregular }
-}
-
-spec fn Checklists.watches_in(self, span: Span) -> [WatchId] {
-  if span.first + span.count <= @watches.size {
-    @watches[span.first..span.first + span.count]
-  } else {
-    []
-  }
-}
-
-// Whether a point has a checklist, with a condition for each of these bits.
-spec fn Checklists.can_ask(self, id: Int, answers: Answers) -> Bool {
-  @form_at(id) < irregular
-    and @form_at(id) % no_poll == @by_point[id].watched.count
-    and answers < 1 << @by_point[id].watched.count
-}
-
-// Whether `ask` can leave this at a point.
-spec fn Checklists.is_surprise_at(self, id: Int, surprise: Surprise) -> Bool {
-  surprise.news.interrupt is none and @can_ask(id, surprise.changed)
-}
-
-// Whether it can leave these, after asking at just these points.
-spec fn Checklists.are_surprises_at(self, surprises: [Surprise], points: [Int]) -> Bool {
-  surprises.size == @by_point.size and every id, surprise in surprises {
-    surprise == Surprise {} or points.has(id) and @is_surprise_at(id, surprise)
-  }
 }

@@ -42,8 +42,7 @@ pub fn Fleet.new(take program: Program<C, A>, robots: Size) -> Fleet<C, A> {
   states = List.filled(robots * program.bytes_per_robot, u8(0))
   scratch = Scratch.new(program)
   routines = List.filled(robots + 1, Routine { form: moving_on })
-  proof { robots_begin(program, [], routines[..1], states, routines) }
-
+  proof robots_begin(program, [], routines[..1], states, routines)
   Fleet { program, states, routines, scratch, transcript: Transcript.new() }
 }
 
@@ -88,7 +87,9 @@ pub fn Fleet.tick<C: Plain, A: Plain, W: World<C, A>>(
 ) -> List<Command<A>> {
   claim terminates
   claim @size() == (old self).size()
-  claim every robot in 0..@size() { @has_ticked(old self, robot) }
+
+  // It polls each running job once, and rechecks just the conditions that may interrupt.
+  claim every robot in 0..@size() { @has_asked(old self, robot) }
 
   // Every started action ends exactly once, and a robot's cancels come before its starts.
   claim every job: Job<A> { @accounts_for(job, old self, result) }
@@ -110,9 +111,7 @@ pub fn Fleet.tick_with_news<C: Plain, A: Plain, W: World<C, A>>(
 ) -> List<Command<A>> {
   claim terminates
   claim @size() == (old self).size()
-  claim every robot in 0..@size() {
-    @has_ticked(old self, robot) or @has_skipped(old self, robot)
-  }
+  claim every robot in 0..@size() { @has_asked(old self, robot) or @has_skipped(old self, robot) }
 
   // Every started action ends exactly once, and a robot's cancels come before its starts.
   claim every job: Job<A> { @accounts_for(job, old self, result) }
@@ -123,7 +122,7 @@ pub fn Fleet.tick_with_news<C: Plain, A: Plain, W: World<C, A>>(
     for robot in from..to {
       invariant identical(@program, old @program) and @size() == (old self).size()
       invariant every other in 0..@size() {
-        @has_skipped(old self, other) or other < robot and @has_ticked(old self, other)
+        @has_skipped(old self, other) or other < robot and @has_asked(old self, other)
       }
 
       invariant are_in_order(commands, robot)
@@ -167,13 +166,13 @@ fn Fleet.tick_range<C: Plain, A: Plain, W: World<C, A>>(
 ) {
   proved require from <= to <= @size()
   proved require every robot in from..to { @transcript.about(robot).is_empty() }
-  claim @size() == (old self).size()
-  claim @has_ticked_only(old self, from, to)
   proved require are_in_order(commands, from)
   proved require every job: Job<A> {
     if from <= job.robot { @transcript.tally(job, commands) == Tally {} }
   }
 
+  claim @size() == (old self).size()
+  claim @has_asked_only(old self, from, to)
   claim are_in_order(commands, to)
     and @accounts_for_range(from, to, old self, old commands, commands)
 
@@ -183,7 +182,7 @@ fn Fleet.tick_range<C: Plain, A: Plain, W: World<C, A>>(
     invariant @routines.size == old @routines.size and @states.size == old @states.size
     invariant @routines.last() == Routine { form: moving_on }
     invariant @program.are_robots(@states, @routines) and @program.is_clean(@scratch)
-    invariant from <= robot <= to and @has_ticked_only(old self, from, robot)
+    invariant from <= robot <= to and @has_asked_only(old self, from, robot)
     invariant are_in_order(commands, robot)
       and @accounts_for_range(from, robot, old self, old commands, commands)
     decreases to - robot
@@ -272,36 +271,4 @@ pub fn Fleet.reset<C: Plain, A: Plain, W: World<C, A>>(
   @routines[robot] = Routine { form: moving_on }
   proof others_are_untouched(@program, robot, old @states, old @routines, @states, @routines)
   commands
-}
-
-spec fn Fleet.state_of(self, robot: Int) -> [u8] { @program.state_in(@states, robot) }
-
-// Whether a robot has been asked about just the jobs it was running, and just the conditions that
-// may interrupt them, once each.
-spec fn Fleet.has_ticked(self, earlier: Fleet<C, A>, robot: Size) -> Bool {
-  identical(
-    @transcript.about(robot),
-    @program.notes_for(robot, @program.stops(earlier.state_of(robot))),
-  )
-}
-
-// Whether it's yet to begin its tree, and so is running nothing.
-spec fn Fleet.is_at_start(self, robot: Size) -> Bool {
-  @program.stops(@state_of(robot)) == [Int(not_begun)] and @program.job_at(robot, not_begun) is none
-}
-
-// Whether it's as it was, and has been asked nothing.
-spec fn Fleet.has_skipped(self, earlier: Fleet<C, A>, robot: Size) -> Bool {
-  @state_of(robot) == earlier.state_of(robot) and @transcript.about(robot).is_empty()
-}
-
-spec fn Fleet.has_ticked_only(self, earlier: Fleet<C, A>, from: Int, to: Int) -> Bool {
-  every robot: Size {
-    if from <= robot < to {
-      @has_ticked(earlier, robot)
-    } else {
-      (robot >= @routines.size - 1 or @state_of(robot) == earlier.state_of(robot))
-        and identical(@transcript.about(robot), earlier.transcript.about(robot))
-    }
-  }
 }

@@ -102,6 +102,8 @@ fn Program.follow<C: Plain, A: Plain, W: World<C, A>>(
 ) -> Size? {
   proved require @checklists.are_surprises_at(surprises, [])
   proved require every routine in routines[..max(routines.size - 1, 0)] { @can_follow(routine) }
+  proved require from < routines.size
+  proved require every robot in from..routines.size - 1 { transcript.about(robot).is_empty() }
 
   claim match result {
     none => @checklists.are_surprises_at(surprises, [])
@@ -116,8 +118,6 @@ fn Program.follow<C: Plain, A: Plain, W: World<C, A>>(
   }
 
   claim every robot in from..(result else routines.size - 1) { routines[robot].form < irregular }
-  proved require from < routines.size
-  proved require every robot in from..routines.size - 1 { transcript.about(robot).is_empty() }
   claim @has_followed(
     transcript,
     old transcript,
@@ -158,9 +158,10 @@ inline fn Program.visit<C: Plain, A: Plain, W: World<C, A>>(
   proved require form == routine.form
     and @can_follow(routine)
     and @checklists.are_surprises_at(surprises, [])
+  proved require transcript.about(robot).is_empty()
+
   claim @checklists.are_surprises_at(surprises, if result { [] } else { points })
   claim if result { form < irregular }
-  proved require transcript.about(robot).is_empty()
   claim transcript.has_only(old transcript, robot, @notes_for(robot, points))
   claim @has_heard(transcript, old transcript, robot, surprises)
 
@@ -264,83 +265,5 @@ inline fn as_constant(form: Form, ask: fn(Form) -> Bool) -> Bool? {
     30 => ask(30)
     31 => ask(31)
     else => none
-  }
-}
-
-// The points that a routine asks about.
-spec fn Routine.points(self) -> [Int] {
-  if @form < irregular { [Int(@point)] + unpack(@children, @point) } else { [] }
-}
-
-spec fn unpack(children: Int, point: Int) -> [Int] {
-  if children <= 0 { [] } else { [point - children % 256] + unpack(children / 256, point) }
-}
-
-// The last answers of these watches, with the first in the lowest bit.
-spec fn Program.flag_bits(self, ids: [WatchId], state: [u8]) -> Int {
-  claim 0 <= result < 1 << ids.size
-
-  if ids.is_empty() { return 0 }
-  2 * @flag_bits(ids[1..], state)
-    + Int(ids[0] < @watches.size and @watches[ids[0]].last_answer.is_set(state))
-}
-
-// Whether a routine says just what a robot's bytes do.
-spec fn Program.is_routine_for(self, routine: Routine, state: [u8]) -> Bool {
-  opaque
-
-  stops = @stops(state)
-  @is_plan_for(routine.form, unpack(routine.children, routine.point), stops, state)
-    and if routine.form < irregular {
-      routine.point == stops[0]
-        and routine.expected == @flag_bits(@watches_at(routine.point), state)
-    }
-}
-
-// Whether a routine's form and children suit a robot that's at these points.
-spec fn Program.is_plan_for(self, form: Form, children: [Int], stops: [Int], state: [u8]) -> Bool {
-  stops.size > 0
-    and (form == moving_on) == (any id in stops { @checklists.form_at(id) == moving_on })
-    and if form < irregular {
-      form == @checklists.form_at(stops[0])
-        and children == stops[1..].filter(id => @checklists.form_at(id) != no_poll)
-        and every id in children {
-          @checklists.form_at(id) < irregular
-            and @checklists.by_point[id].watched.usual == @flag_bits(@watches_at(id), state)
-        }
-    }
-}
-
-// What `follow` needs of a routine.
-spec fn Program.can_follow(self, routine: Routine) -> Bool {
-  lists = @checklists
-  children = unpack(routine.children, routine.point)
-  if routine.form < irregular {
-    routine.form == lists.form_at(routine.point)
-      and lists.can_ask(routine.point, routine.expected)
-      and (routine.form >= no_poll or children.is_empty())
-      and (every id in children {
-        0 <= id < lists.by_point.size and lists.can_ask(id, lists.by_point[id].watched.usual)
-      })
-      and @are_apart(routine.points())
-  }
-}
-
-// Whether the robots from `from` up to `to` have been asked their routines' questions, and no
-// others.
-spec fn Program.has_followed(
-  self,
-  transcript: Transcript<C, A>,
-  earlier: Transcript<C, A>,
-  routines: [Routine],
-  from: Int,
-  to: Int,
-) -> Bool {
-  every robot: Size {
-    if from <= robot < min(to, routines.size) {
-      identical(transcript.about(robot), @notes_for(robot, routines[robot].points()))
-    } else {
-      identical(transcript.about(robot), earlier.about(robot))
-    }
   }
 }

@@ -5,7 +5,8 @@ part of behaviortree
 // running before and what's running after. No instruction starts or cancels anything, so no jump
 // can forget to.
 
-// Working space for the robot that's being ticked. Nothing in it carries over to another.
+// Working space for the robot that's being ticked. Nothing in it carries over to another: each part
+// is either blank between robots, as Fleet claims, or written before it's read.
 type Scratch {
   surprises: List<Surprise>,  // For each point. They're blank between robots.
   news: List<News>,  // For each point that the robot is parked at, what `run` has to act on.
@@ -51,9 +52,7 @@ inline fn Program.tick_robot<C: Plain, A: Plain, W: World<C, A>>(
 ) {
   proved require @is_valid(state) and @is_routine_for(routine, state)
   proved require @is_surprised(scratch, routine.points())
-  claim @is_valid(state) and @is_routine_for(routine, state) and @is_clean(scratch)
   proved require identical(transcript.about(robot), @notes_for(robot, routine.points()))
-  claim transcript.has_only(old transcript, robot, @notes_for(robot, @stops(old state)))
   proved require are_in_order(commands, robot)
   proved require every job: Job<A> {
     if job.robot == robot {
@@ -61,6 +60,8 @@ inline fn Program.tick_robot<C: Plain, A: Plain, W: World<C, A>>(
     }
   }
 
+  claim @is_valid(state) and @is_routine_for(routine, state) and @is_clean(scratch)
+  claim transcript.has_only(old transcript, robot, @notes_for(robot, @stops(old state)))
   claim are_in_order(commands, robot + 1)
   claim every job: Job<A> {
     if job.robot == robot {
@@ -109,9 +110,10 @@ inline fn Program.observe<C: Plain, A: Plain, W: World<C, A>>(
 ) -> Bool {
   spec stops = @stops(old state)
   proved require @is_valid(state) and @is_clean(scratch)
+  proved require transcript.about(robot).is_empty()
+
   claim @is_valid(state) and @stops(state) == stops and @is_surprised(scratch, stops)
   claim if result { state == old state and @is_clean(scratch) }
-  proved require transcript.about(robot).is_empty()
   claim transcript.has_only(old transcript, robot, @notes_for(robot, stops))
   claim @has_heard(transcript, old transcript, robot, scratch.surprises)
 
@@ -414,29 +416,6 @@ fn Program.hand_over(
 
     if point is some(id) and point != before[lane] { commands.push(:start(@job(robot, id))) }
   }
-}
-
-// The jobs in `these` that aren't in the same lane of `those`, from the last lane down to `lane`.
-spec fn Program.only_in(
-  self,
-  robot: Size,
-  these: [PointId?],
-  those: [PointId?],
-  lane: Int,
-) -> [Job<A>] {
-  claim every job in result { job.robot == robot }
-
-  if not 0 <= lane < min(these.size, those.size) { return [] }
-  later = @only_in(robot, these, those, lane + 1)
-  if these[lane] is some(id) and these[lane] != those[lane] and @job_at(robot, id) is some(job) {
-    later + [job]
-  } else {
-    later
-  }
-}
-
-spec fn cancels_and_starts<A: Plain>(left: [Job<A>], begun: [Job<A>]) -> [Command<A>] {
-  left.map(job => Command<A>.cancel(job)) + begun.map(job => Command<A>.start(job))
 }
 
 fn Program.job(self, robot: Size, id: PointId) -> Job<A> {

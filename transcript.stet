@@ -99,30 +99,3 @@ spec fn Notes.with_rechecks(self, conditions: [C]) -> Notes<C, A> {
   inner = @with_rechecks(conditions[1..])
   Notes { questions: inner.questions + [Question<C, A>.recheck(conditions[0])] }
 }
-
-// The job that a robot is running while it's at a point.
-spec fn Program.job_at(self, robot: Size, id: Int) -> Job<A>? {
-  if not 0 <= id < @points.size { return none }
-  :action(task, _) = @points[id].wait else return none
-  Job { robot, lane: task.lane, action: task.action }
-}
-
-// The conditions that may interrupt it there.
-spec fn Program.conditions_at(self, id: Int) -> [C] {
-  claim result.size == @watches_at(id).size
-
-  @watches_at(id).map(watch => @watches[watch].condition)
-}
-
-// Adds what a tick has to ask at a point: how its job is getting on, and whether each condition
-// that may interrupt it holds.
-spec fn Program.noting(self, notes: Notes<C, A>, robot: Size, id: Int) -> Notes<C, A> {
-  polled = if @job_at(robot, id) is some(job) { notes.with_poll(job) } else { notes }
-  polled.with_rechecks(@conditions_at(id))
-}
-
-// All that a tick has to ask about a robot that's at these points.
-spec fn Program.notes_for(self, robot: Size, points: [Int]) -> Notes<C, A> {
-  last = points.last() else return Notes<C, A> {}
-  @noting(@notes_for(robot, points[..points.size - 1]), robot, last)
-}

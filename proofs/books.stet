@@ -1,6 +1,6 @@
 part of behaviortree
 
-// Lemmas about the terms in books.stet.
+// Lemmas about the terms in terms/books.stet.
 
 proof fn hears_one_more<C: Plain, A: Plain>(
   program: Program<C, A>,

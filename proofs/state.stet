@@ -1,6 +1,6 @@
 part of behaviortree
 
-// Lemmas about the terms in state.stet.
+// Lemmas about the terms in terms/state.stet.
 
 // A strand and its later siblings depend only on its region.
 proof fn region_decides(outline: Outline, id: Int, a: [u8], b: [u8]) {
@@ -314,7 +314,6 @@ proof fn orders_join(outline: Outline, a: [Int], b: [Int]) {
   claim outline.are_in_order(a + b)
 }
 
-// A child's points are in the bytes and lanes of its parent.
 proof fn stops_are_in_order(outline: Outline, id: Int, state: [u8]) {
   require outline.is_tree(), outline.are_parked(id, state)
   decreases outline.strands.size - id

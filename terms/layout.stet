@@ -254,66 +254,6 @@ spec fn Draft.has_grown_within(self, earlier: Draft<C, A>, scope: Scope) -> Bool
     and @keeps_to(scope, earlier.code.size, earlier.watches.size)
 }
 
-proof fn one_more_in_turn<C: Plain, A: Plain>(nodes: [Node<C, A>], index: Int, scope: Scope) {
-  require 0 <= index < nodes.size
-
-  spec later = needs_in_turn(nodes, index + 1, scope)
-  spec own = needs(nodes[index], scope)
-  spec both = needs_in_turn(nodes, index, scope)
-  claim both == Needs {
-    points: own.points + later.points,
-    bytes: max(own.bytes, later.bytes),
-    lanes: max(own.lanes, later.lanes),
-  }
-
-  claim both.is_within(needs_in_turn(nodes, 0, scope))
-
-  largest_from(nodes.map(node => byte_count(node, scope.fork_width())), index)
-  largest_from(nodes.map(node => lane_count(node)), index)
-}
-
-proof fn one_more_branch<C: Plain, A: Plain>(
-  branches: [Branch<C, A>],
-  index: Int,
-  otherwise: Node<C, A>,
-  scope: Scope,
-) {
-  require 0 <= index < branches.size
-
-  spec later = priority_needs(branches, index + 1, otherwise, scope)
-  spec own = needs(branches[index].body, scope)
-  spec both = priority_needs(branches, index, otherwise, scope)
-  claim both == Needs {
-    points: own.points + later.points,
-    bytes: max((branches.size + 7) / 8 + own.bytes, later.bytes),
-    lanes: max(own.lanes, later.lanes),
-  }
-
-  claim both.is_within(priority_needs(branches, 0, otherwise, scope))
-
-  largest_from(branches.map(branch => byte_count(branch.body, scope.fork_width())), index)
-  largest_from(branches.map(branch => lane_count(branch.body)), index)
-}
-
-proof fn largest_from(numbers: [Int], index: Int) {
-  require 0 <= index < numbers.size
-  claim largest(numbers[index..]) == max(numbers[index], largest(numbers[index + 1..]))
-  claim largest(numbers[index..]) <= largest(numbers)
-
-  if index > 0 { largest_from(numbers[1..], index - 1) }
-}
-
 spec fn Needs.is_within(self, all: Needs) -> Bool {
   @points <= all.points and @bytes <= all.bytes and @lanes <= all.lanes
-}
-
-proof fn one_more_child<C: Plain, A: Plain>(nodes: [Node<C, A>], index: Int, width: Width) {
-  require 0 <= index < nodes.size
-
-  spec (both, later) = (nodes[index..], nodes[index + 1..])
-  claim total_points(both) == point_count(nodes[index]) + total_points(later) <= total_points(nodes)
-  claim total_bytes(both, width)
-    == byte_count(nodes[index], width) + total_bytes(later, width)
-    <= total_bytes(nodes, width)
-  claim total_lanes(both) == lane_count(nodes[index]) + total_lanes(later) <= total_lanes(nodes)
 }

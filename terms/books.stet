@@ -168,3 +168,26 @@ spec fn Fleet.accounts_for_range(
     }
   }
 }
+
+// The jobs in `these` that aren't in the same lane of `those`, from the last lane down to `lane`.
+spec fn Program.only_in(
+  self,
+  robot: Size,
+  these: [PointId?],
+  those: [PointId?],
+  lane: Int,
+) -> [Job<A>] {
+  claim every job in result { job.robot == robot }
+
+  if not 0 <= lane < min(these.size, those.size) { return [] }
+  later = @only_in(robot, these, those, lane + 1)
+  if these[lane] is some(id) and these[lane] != those[lane] and @job_at(robot, id) is some(job) {
+    later + [job]
+  } else {
+    later
+  }
+}
+
+spec fn cancels_and_starts<A: Plain>(left: [Job<A>], begun: [Job<A>]) -> [Command<A>] {
+  left.map(job => Command<A>.cancel(job)) + begun.map(job => Command<A>.start(job))
+}

@@ -215,3 +215,10 @@ spec fn Program.are_robots(self, states: [u8], routines: [Routine]) -> Bool {
       and @is_routine_for(routines[robot], @state_in(states, robot))
   }
 }
+
+spec fn Fleet.state_of(self, robot: Int) -> [u8] { @program.state_in(@states, robot) }
+
+// Whether it's yet to begin its tree, and so is running nothing.
+spec fn Fleet.is_at_start(self, robot: Size) -> Bool {
+  @program.stops(@state_of(robot)) == [Int(not_begun)] and @program.job_at(robot, not_begun) is none
+}

@@ -449,36 +449,3 @@ spec fn child_strands<C: Plain, A: Plain>(
     next_slot: if index == slots.size - 1 { scope.next_slot } else { slots[index + 1] },
   })
 }
-
-proof fn children_are_apart<C: Plain, A: Plain>(
-  outline: Outline,
-  children: [Node<C, A>],
-  slots: [Slot],
-  width: Width,
-  scope: Scope,
-  exits: Exits,
-  on_wait: Address,
-) {
-  spec wanted = Needs {
-    points: 0,
-    bytes: slots.size * width + total_bytes(children, width),
-    lanes: total_lanes(children),
-  }
-
-  spec strands = child_strands(children, slots, width, scope, exits, on_wait)
-  spec grown = Outline { ..outline, strands: outline.strands + strands }
-
-  require slots.size == children.size, is_row(slots, scope.free, width)
-  require outline.is_tree(), outline.has_scope(scope, wanted)
-  require outline.may_exit(scope.stage.strand, exits), outline.may_wait(scope.stage.strand, on_wait)
-
-  claim grown.is_tree()
-
-  spec first = outline.strands.size
-  prove every id in 0..first { grown.is_apart(id) } by { prove outline.is_apart(id) }
-  prove outline.is_apart(scope.stage.strand)
-  prove every id in first..grown.strands.size { grown.is_apart(id) } by {
-    one_more_child(children, id - first, width)
-    prove grown.strands[id] == strands[id - first]
-  }
-}
