@@ -235,50 +235,18 @@ fn Draft.emit_priority(
       }
   }
 
-  var inner = @reserve(branches.size.ceil_div(8), scope), watches = List<WatchId>()
-  for index, branch in branches {
-    invariant @watches.size == first + index and identical(@watches[..first], old @watches)
-    invariant every i in 0..index {
-      watches[i] == first + i
-        and @watches[first + i].last_answer.is_bit(8 * scope.free + i)
-        and @outline.posts[first + i] == Post { strand: scope.stage.strand, free: inner.free }
-    }
-
-    invariant @is_outlined() and @outline.extends(old @outline)
-    invariant @outline.is_posted(inner.watch, scope.stage.strand, inner.free)
-
-    watch = @add_watch(
-      Watch {
-        condition: branch.condition,
-        last_answer: Flag(scope.free, index),
-        trigger: :rise,
-        target: exits.on_failure,  // This is set below.
-        outer: inner.watch,
-      },
-      inner,
-    )
-
-    watches.push(watch)
-    inner.watch = watch
-  }
-
+  var inner = @reserve(branches.size.ceil_div(8), scope)
+  watches = @add_branch_watches(branches, scope.free, inner, exits.on_failure)
+  inner.watch = watches.last() else scope.watch
   var next = @emit_node(otherwise, inner, exits)
   for index, watch in reverse watches {
     invariant @has_added(old self, priority_needs(branches, index, otherwise, scope), scope, next)
-    invariant @watches.size >= first + branches.size
-    invariant every i in 0..branches.size {
-      @watches[first + i].last_answer.is_bit(8 * scope.free + i)
-        and @outline.posts[first + i] == Post { strand: scope.stage.strand, free: inner.free }
-    }
-
+    invariant @has_flags(first, branches.size, scope.free, inner)
     invariant @keeps_to(inner, old @code.size, first + branches.size)
 
     proof one_more_branch(branches, index, otherwise, scope)
     inner.watch = @watches[watch].outer  // Only the branches before this one may interrupt it.
-    on_failure = @emit(:give_up(watch, next), scope.stage)
-    body = @emit_node(branches[index].body, inner, Exits { ..exits, on_failure })
-    @set_target(watch, body)
-    next = @emit(:latch(watch, Exits { on_success: body, on_failure: next }), scope.stage)
+    next = @emit_branch(branches[index].body, watch, inner, Exits { ..exits, on_failure: next })
   }
 
   prove every id in first..first + branches.size {
@@ -295,6 +263,67 @@ fn Draft.emit_priority(
   }
 
   next
+}
+
+// Adds a watch for each branch of a priority, each inside the last, with flags from the byte
+// `flags` on. They all lead to `target` until `emit_branch` sets theirs.
+fn Draft.add_branch_watches(
+  edit self,
+  branches: [Branch<C, A>],
+  flags: Size,
+  scope: Scope,
+  target: Address,
+) -> List<WatchId> {
+  spec first = old @watches.size
+  spec strand = scope.stage.strand
+  proved require @is_outlined() and @outline.is_open(strand) and @outline.may_go(strand, target)
+  proved require @outline.is_posted(scope.watch, strand, scope.free)
+  proved require @outline.strands[strand].bytes.from <= flags
+    and 8 * flags + branches.size <= 8 * scope.free
+
+  claim identical(self, Draft { ..old self, watches: @watches, outline: @outline })
+  claim @is_outlined() and @outline.extends(old @outline)
+  claim @watches.size == first + branches.size and identical(@watches[..first], old @watches)
+  claim @has_flags(first, branches.size, flags, scope)
+  claim result.size == branches.size and every i, id in result { id == first + i }
+
+  var watches = List<WatchId>()
+  for index, branch in branches {
+    invariant @is_outlined() and @outline.extends(old @outline)
+    invariant @watches.size == first + index and identical(@watches[..first], old @watches)
+    invariant @has_flags(first, index, flags, scope)
+    invariant watches.size == index and every i, id in watches { id == first + i }
+
+    watch = Watch {
+      condition: branch.condition,
+      last_answer: Flag(flags, index),
+      trigger: :rise,
+      target,
+      outer: watches.last() else scope.watch,
+    }
+
+    watches.push(@add_watch(watch, scope))
+  }
+
+  watches
+}
+
+// Returns the address that tries a branch of a priority, if its condition holds.
+fn Draft.emit_branch(
+  edit self,
+  body: Node<C, A>,
+  watch: WatchId,
+  scope: Scope,
+  exits: Exits,
+) -> Address {
+  proved require @can_add(needs(body, scope), scope, exits)
+  proved require @outline.is_posted(watch, scope.stage.strand, scope.free)
+  claim @has_added(old self, needs(body, scope), scope, result)
+
+  on_failure = @emit(:give_up(watch, exits.on_failure), scope.stage)
+  entry = @emit_node(body, scope, Exits { ..exits, on_failure })
+  @set_target(watch, entry)
+  @emit(:latch(watch, Exits { ..exits, on_success: entry }), scope.stage)
 }
 
 type Join = all_succeed | first_ends

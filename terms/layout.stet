@@ -207,6 +207,16 @@ spec fn Draft.has_reserved(self, earlier: Draft<C, A>, points: [PointId]) -> Boo
   }
 }
 
+// Whether `count` watches from `first` on are in a scope, and have the bits from the byte `at` on.
+spec fn Draft.has_flags(self, first: Int, count: Int, at: Int, scope: Scope) -> Bool {
+  0 <= first
+    and first + count <= min(@watches.size, @outline.posts.size)
+    and every id in first..first + count {
+      @watches[id].last_answer.is_bit(8 * at + id - first)
+        and @outline.posts[id] == Post { strand: scope.stage.strand, free: scope.free }
+    }
+}
+
 // Whether the slots have this width, and follow one another from the byte `at`.
 spec fn is_row(slots: [Slot], at: Int, width: Int) -> Bool {
   (every slot in slots {
@@ -250,7 +260,9 @@ spec fn Draft.has_grown_within(self, earlier: Draft<C, A>, scope: Scope) -> Bool
     and @code.size >= earlier.code.size
     and @watches.size >= earlier.watches.size
     and (every at in 0..earlier.code.size { identical(@code[at], earlier.code[at]) })
-    and (every id in 0..earlier.watches.size { identical(@watches[id], earlier.watches[id]) })
+    and (every id in 0..earlier.watches.size {
+      @watches[id].last_answer == earlier.watches[id].last_answer
+    })
     and @keeps_to(scope, earlier.code.size, earlier.watches.size)
 }
 
