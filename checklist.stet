@@ -148,13 +148,12 @@ inline fn Program.ask<C: Plain, A: Plain, W: World<C, A>>(
       robot,
       polled.about(robot).with_rechecks(conditions[i..]),
     )
-    invariant transcript.has_same_finishes(polled)
 
     answers = answers * 2 + u32(Int(transcript.recheck(robot, conditions[i], edit world)))
   }
 
   if answers != expected {
-    prove 0 < (u16(answers) ^ expected) < 1 << count by { cases count }
+    prove 0 < (u16(answers) ^ expected) < 1 << count
     (surprises[point].changed, is_calm) = (u16(answers) ^ expected, false)
   }
 

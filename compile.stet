@@ -289,9 +289,7 @@ fn Draft.add_branch_watches(
 
   var watches = List<WatchId>()
   for index, branch in branches {
-    invariant @is_outlined() and @outline.extends(old @outline)
     invariant @watches.size == first + index and identical(@watches[..first], old @watches)
-    invariant @has_flags(first, index, flags, scope)
     invariant watches.size == index and every i, id in watches { id == first + i }
 
     watch = Watch {
@@ -389,6 +387,7 @@ fn Draft.emit_fork(
     }
 
     proof one_more_child(children, index, width)
+    prove first + index < declared.strands.size <= @outline.strands.size  // This speeds the next.
     prove @outline.strands[first + index] == strands[index]
     prove @outline.has_scope(inner, needs(children[index], inner))
     next = @emit_child(children[index], done.get(index), inner, exits)
@@ -486,7 +485,6 @@ fn Draft.emit_fork_entry(
   fork = Scope { ..scope, stage: proof_only(scope.stage.clearing(first, end)) }
   var entry = @emit_park(@add_point(:other_slots, fork), fork)
   for index, slot in slots {
-    invariant @has_grown_in_place(old self, scope) and @points.size == old @points.size + 1
     invariant @outline.is_at(entry, strand, scope.stage.clearing(first + index, end).phase)
 
     entry =

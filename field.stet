@@ -8,7 +8,7 @@ pub data Field { at: u32, width: Width }
 // Returns the width of a field that can hold every number from 0 to `largest`.
 pub fn width_for(largest: u64) -> Width {
   claim largest < capacity(result)
-  claim result == bytes_in(largest) by { unfold bytes_in(largest) 8 }
+  claim result == bytes_in(largest)
 
   u8(max(1, (Int(largest.bit_width()) + 7) / 8))
 }
@@ -57,7 +57,7 @@ pub proof fn same_value(field: Field, a: [u8], b: [u8]) {
 }
 
 pub inline fn Field.load(self, state: [u8]) -> u64 {
-  claim result == @value(state) by { cases @width }
+  claim result == @value(state)
 
   var value = u64(state[@at])
   if @width == 1 { return value }
@@ -69,7 +69,7 @@ pub inline fn Field.load(self, state: [u8]) -> u64 {
 pub inline fn Field.store(self, edit state: [u8], value: u64) {
   require Int(value.bit_width()) <= 8 * Int(@width)
 
-  claim @value(state) == value by { cases @width }
+  claim @value(state) == value
   claim every i in 0..state.size { @at <= i < @end() or state[i] == (old state)[i] }
 
   state[@at] = u8.wrap(value)
@@ -118,7 +118,7 @@ pub spec fn Flag.overlaps(self, other: Flag) -> Bool {
 
 pub proof fn bits_overlap(a: Flag, i: Int, b: Flag, j: Int) {
   require a.is_bit(i), b.is_bit(j)
-  claim a.overlaps(b) == (i == j) by { cases i % 8, j % 8 }
+  claim a.overlaps(b) == (i == j)
 }
 
 pub inline fn Flag.load(self, state: [u8]) -> Bool {

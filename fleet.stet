@@ -120,12 +120,11 @@ pub fn Fleet.tick_with_news<C: Plain, A: Plain, W: World<C, A>>(
   @transcript = Transcript.new()
   gather(@size(), (from, to, edit commands) => {
     for robot in from..to {
-      invariant identical(@program, old @program) and @size() == (old self).size()
       invariant every other in 0..@size() {
         @has_skipped(old self, other) or other < robot and @has_asked(old self, other)
       }
 
-      invariant are_in_order(commands, robot)
+      // A robot that's skipped has no polls and no commands, so its jobs run on.
       invariant every job: Job<A> {
         @accounts_for(job, old self, commands)
           and (job.robot < robot or @transcript.tally(job, commands) == Tally {})
@@ -235,6 +234,7 @@ pub fn Fleet.reset<C: Plain, A: Plain, W: World<C, A>>(
   size = @program.bytes_per_robot
   proof is_in_fleet(robot, @routines.size - 1, size)
   edit state = @states[robot * size..(robot + 1) * size]
+  prove state == (old self).state_of(robot)  // The proof is slow without this.
   spec stops = @program.stops(state)
   spec var done = 0
   proof has_route(@program, state)

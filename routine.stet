@@ -41,6 +41,8 @@ inline fn Program.plan(
   while link is some(slot) {
     invariant 1 <= done <= stops.size and link == @points[stops[done - 1]].next_slot
     invariant @is_table(lanes, lanes_used, stops[..done]) and lanes_used >= old lanes_used
+
+    // `children` has a byte for each of `count` points, and none of them is zero.
     invariant 0 <= count <= 8
       and children < capacity(count)
       and unpack(children, point).size == count
@@ -72,7 +74,7 @@ inline fn Program.plan(
 
 inline fn with_byte(bytes: u64, count: Int, byte: u32) -> u64 {
   proved require 0 <= count < 8 and bytes < capacity(count) and byte <= 255
-  claim result == bytes + byte * capacity(count) by { cases count }
+  claim result == bytes + byte * capacity(count)
 
   bytes | (u64(byte) << (8 * count))
 }
@@ -81,9 +83,7 @@ inline fn Program.last_answers(self, span: Span, state: [u8]) -> Answers {
   claim result == @flag_bits(@checklists.watches_in(span), state)
 
   var answers: Answers = 0
-  for at, id in reverse @checklists.watches[span.first..span.first + span.count] {
-    invariant answers == @flag_bits(@checklists.watches_in(span)[at..], state)
-
+  for id in reverse @checklists.watches[span.first..span.first + span.count] {
     answers = answers * 2 + u16(Int(@watches[id].last_answer.load(state)))
   }
 
@@ -129,9 +129,7 @@ fn Program.follow<C: Plain, A: Plain, W: World<C, A>>(
   // A form is read one robot early, so that a mispredicted jump doesn't wait for memory too.
   var next_form = routines[from].form
   for robot in from..routines.size - 1 {
-    invariant next_form == routines[robot].form and @checklists.are_surprises_at(surprises, [])
     invariant @has_followed(transcript, old transcript, routines, from, robot)
-    invariant every earlier in from..robot { routines[earlier].form < irregular }
     invariant transcript.has_same_finishes(old transcript)
 
     form = replace(edit next_form, routines[robot + 1].form)

@@ -125,7 +125,6 @@ inline fn Program.observe<C: Plain, A: Plain, W: World<C, A>>(
     invariant 0 <= done < stops.size and slot.point_in(state) == stops[done]
     invariant if is_calm { state == old state and @is_clean(scratch) }
     invariant transcript.has_only(old transcript, robot, @notes_for(robot, stops[..done]))
-    invariant @has_heard(transcript, old transcript, robot, scratch.surprises)
     decreases stops.size - done
 
     spec (heard, known) = (transcript, scratch.surprises)
@@ -192,13 +191,11 @@ inline fn Program.recheck<C: Plain, A: Plain, W: World<C, A>>(
     invariant @has_noted(id, old news, news, old state, state, next_interrupt)
     invariant watched(@watches, link).is_prefix_of(@watches_at(id))
     invariant if link is some(next) and news.interrupt is some(inner) { next < inner }
-    invariant if is_calm { state == old state and news == old news }
     invariant transcript.has_only(
       old transcript,
       robot,
       noted.with_rechecks(conditions[watched(@watches, link).size..]),
     )
-    invariant transcript.has_same_finishes(old transcript)
     decreases if link is some(next) { next + 1 } else { 0 }
 
     watch = @watches[watch_id]
@@ -444,8 +441,6 @@ inline fn Program.run<C: Plain, A: Plain, W: World<C, A>>(
     invariant @outline.may_run(at, state) and state.size == @bytes_per_robot
     invariant if on_trial is not none { @outline.may_run(after_trial, scratch.before_trial) }
     invariant @is_usable(scratch)
-    invariant scratch
-      == Scratch { ..old scratch, news: scratch.news, before_trial: scratch.before_trial }
 
     // Every jump goes down, but the one that undoes a trial. Each trial uses up an interrupt.
     decreases (@interrupts_left(scratch.news), Int(on_trial is not none), at)

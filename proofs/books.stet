@@ -26,18 +26,6 @@ proof fn hears_one_more<C: Plain, A: Plain>(
     surprises[points[done]].news.status,
   )
   claim program.has_heard(after, first, robot, surprises)
-
-  id = points[done]
-  prove old_surprises[id] == Surprise {}
-  prove every job: Job<A> {
-    not (program.has_finished(robot, old_surprises, job) and program.has_job_at(robot, id, job))
-  }
-
-  prove every job: Job<A> {
-    program.has_finished(robot, surprises, job)
-      == (program.has_finished(robot, old_surprises, job)
-        or surprises[id].news.status != :running and program.has_job_at(robot, id, job))
-  }
 }
 
 proof fn counts_only_in<C: Plain, A: Plain>(
@@ -70,19 +58,6 @@ proof fn tallies_handover<A: Plain>(left: [Job<A>], begun: [Job<A>], job: Job<A>
   claim counts.starts == begun.count(each => identical(each, job))
 }
 
-proof fn table_runs<C: Plain, A: Plain>(
-  program: Program<C, A>,
-  robot: Size,
-  lanes: [PointId?],
-  used: Int,
-  points: [Int],
-  job: Job<A>,
-) {
-  require program.is_table(lanes, used, points), 0 <= used <= lanes.size
-  claim program.runs(robot, points, job)
-    == (job.lane < used and lanes[job.lane] is some(id) and program.has_job_at(robot, id, job))
-}
-
 proof fn finishes_or_runs_on<C: Plain, A: Plain>(
   program: Program<C, A>,
   robot: Size,
@@ -99,11 +74,6 @@ proof fn finishes_or_runs_on<C: Plain, A: Plain>(
     every b in points {
       if program.has_job_at(robot, a, job) and program.has_job_at(robot, b, job) { a == b }
     }
-  }
-
-  if points.first_where(id => program.has_job_at(robot, id, job)) is some(id) {
-    prove program.has_finished(robot, surprises, job) == (surprises[id].news.status != :running)
-    prove still_running(points, surprises).has(id) == (surprises[id].news.status == :running)
   }
 }
 
@@ -131,7 +101,6 @@ proof fn hands_over<C: Plain, A: Plain>(
   claim program.is_handover(robot, from, surprises, to, commands)
 
   prove every command in commands { command.robot() == robot }
-  prove are_in_order(commands, robot + 1)
   prove every job: Job<A> {
     tally(job, Int(program.has_finished(robot, surprises, job)), commands)
       .explains(program.runs(robot, from, job), program.runs(robot, to, job))
@@ -139,8 +108,6 @@ proof fn hands_over<C: Plain, A: Plain>(
     tallies_handover(left, begun, job)
     counts_only_in(program, robot, before[..used], after[..used], 0, job)
     counts_only_in(program, robot, after[..used], before[..used], 0, job)
-    table_runs(program, robot, before, used, still_running(from, surprises), job)
-    table_runs(program, robot, after, used, to, job)
     finishes_or_runs_on(program, robot, from, surprises, job)
   }
 }
@@ -165,7 +132,6 @@ proof fn adds_handover<C: Plain, A: Plain>(
       tally(job, 0, earlier + added) == tally(job, 0, earlier)
     }
   } by {
-    prove every command in added { command.robot() == robot }
     if job.robot == robot { has_no_commands(earlier, job) } else { has_no_commands(added, job) }
   }
 }

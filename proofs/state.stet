@@ -11,16 +11,10 @@ proof fn region_decides(outline: Outline, id: Int, a: [u8], b: [u8]) {
   claim outline.are_cleared(id, a) == outline.are_cleared(id, b)
   claim outline.stops(id, a) == outline.stops(id, b)
 
-  prove outline.is_apart(id)
-
   same_value(outline.strands[id].slot.field, a, b)
-  if not outline.strands[id].is_last {
-    prove outline.is_apart(id + 1)
-    region_decides(outline, id + 1, a, b)
-  }
+  if not outline.strands[id].is_last { region_decides(outline, id + 1, a, b) }
 
   if outline.place_of(id, a) is some(place) and place.child is some(child) {
-    prove outline.is_apart(child)
     region_decides(outline, child, a, b)
   }
 }
@@ -31,9 +25,7 @@ proof fn own_bytes_decide(outline: Outline, id: Int, a: [u8], b: [u8]) {
   require outline.strands[id].bytes.is_same_in(a, b)
   claim outline.is_parked(id, a) == outline.is_parked(id, b)
 
-  same_value(outline.strands[id].slot.field, a, b)
   if outline.place_of(id, a) is some(place) and place.child is some(child) {
-    prove outline.is_apart(child)
     region_decides(outline, child, a, b)
   }
 }
@@ -46,15 +38,12 @@ proof fn stays_reached(outline: Outline, id: Int, a: [u8], b: [u8]) {
   claim outline.is_reached(id, b)
 
   if id == 0 { return }
-  prove outline.is_apart(id)
   parent = outline.strands[id].parent
   if outline.strands[id].is_first {
-    prove outline.is_apart(parent)
     stays_reached(outline, parent, a, b)
     same_value(outline.strands[parent].slot.field, a, b)
     if not outline.strands[parent].is_last { region_decides(outline, parent + 1, a, b) }
   } else {
-    prove outline.is_apart(id - 1)
     stays_reached(outline, id - 1, a, b)
     own_bytes_decide(outline, id - 1, a, b)
   }
@@ -67,8 +56,6 @@ proof fn keeps_turn(outline: Outline, id: Int, a: [u8], b: [u8]) {
     or extent_of(outline.strands[id].slot.field).has_all_changes(a, b)
   claim outline.has_turn(id, b)
 
-  prove outline.is_apart(id)
-
   stays_reached(outline, id, a, b)
   if not outline.strands[id].is_last { region_decides(outline, id + 1, a, b) }
 }
@@ -79,12 +66,7 @@ proof fn returns_to_parent(outline: Outline, id: Int, state: [u8]) {
   claim outline.has_turn(outline.strands[id].parent, state)
   claim if outline.are_parked(id, state) { outline.is_parked(outline.strands[id].parent, state) }
 
-  prove outline.is_apart(id) and outline.is_apart(id - 1)
-
-  if not outline.strands[id].is_first {
-    returns_to_parent(outline, id - 1, state)
-    parked_with_siblings(outline, id - 1, state)
-  }
+  if not outline.strands[id].is_first { returns_to_parent(outline, id - 1, state) }
 }
 
 proof fn parked_with_siblings(outline: Outline, id: Int, state: [u8]) {
@@ -92,10 +74,6 @@ proof fn parked_with_siblings(outline: Outline, id: Int, state: [u8]) {
   claim outline.are_parked(id, state)
     == (outline.is_parked(id, state)
       and (outline.strands[id].is_last or outline.are_parked(id + 1, state)))
-
-  if outline.place_of(id, state) is some(place) and place.child is some(child) {
-    prove outline.is_apart(child)
-  }
 }
 
 proof fn goes_safely(outline: Outline, id: Int, to: Int, state: [u8]) {
@@ -104,7 +82,6 @@ proof fn goes_safely(outline: Outline, id: Int, to: Int, state: [u8]) {
   claim outline.may_run(to, state)
 
   if outline.is_at(to, id, :inside) { return }
-  prove outline.is_apart(id)
   returns_to_parent(outline, id, state)
   goes_safely(outline, outline.strands[id].parent, to, state)
 }
@@ -117,18 +94,13 @@ proof fn waits_safely(outline: Outline, id: Int, to: Int, state: [u8]) {
   decreases id
   claim outline.may_run(to, state)
 
-  prove outline.is_apart(id)
-
   if outline.may_go(id, to) {
     goes_safely(outline, id, to, state)
   } else if outline.is_at(to, id, :waiting) {
     return
   } else if outline.strands[id].is_last {
-    parked_with_siblings(outline, id, state)
     returns_to_parent(outline, id, state)
     waits_safely(outline, outline.strands[id].parent, to, state)
-  } else {
-    prove outline.is_apart(id + 1)
   }
 }
 
@@ -138,11 +110,7 @@ proof fn follows_safely(outline: Outline, place: Place, to: Int, state: [u8]) {
   require if place.child is some(child) { outline.are_ready(child, state) }
   claim outline.may_run(to, state)
 
-  if place.child is some(child) {
-    prove outline.is_apart(child)
-  } else {
-    waits_safely(outline, place.strand, to, state)
-  }
+  if place.child is none { waits_safely(outline, place.strand, to, state) }
 }
 
 // Each of these says that an instruction which writes leaves the bytes as the next one needs them.
@@ -164,7 +132,6 @@ proof fn clears_safely(outline: Outline, at: Int, field: Field, to: Int, a: [u8]
   claim outline.may_run(to, b)
 
   if outline.stages[to].phase is :cleared(child) {
-    prove outline.is_apart(child)
     keeps_turn(outline, outline.stages[at].strand, a, b)
     if not outline.strands[child].is_last { region_decides(outline, child + 1, a, b) }
   }
@@ -177,13 +144,8 @@ proof fn parks_safely(outline: Outline, at: Int, place: Place, to: Int, a: [u8],
   require extent_of(outline.strands[place.strand].slot.field).has_all_changes(a, b)
   claim outline.may_run(to, b)
 
-  prove outline.is_apart(place.strand)
-
   keeps_turn(outline, place.strand, a, b)
-  if place.child is some(child) {
-    prove outline.is_apart(child)
-    region_decides(outline, child, a, b)
-  }
+  if place.child is some(child) { region_decides(outline, child, a, b) }
 
   follows_safely(outline, place, to, b)
 }
@@ -203,6 +165,8 @@ proof fn steps_safely<C: Plain, A: Plain>(
   id = outline.stages[at].strand
   prove outline.allows_instruction(program.code[at], outline.stages[at])
     and program.code[at].jumps_below(at)
+
+  // There's a case for each instruction, though the prover could find some by itself.
   if program.code[at] is :test(_, _) { goes_safely(outline, id, to, a) }
   if program.code[at] is :is_at(_, _, _) { waits_safely(outline, id, to, a) }
   if program.code[at] is :count(_, _, _) { writes_safely(outline, id, to, a, b) }
@@ -248,11 +212,6 @@ proof fn resumes_safely<C: Plain, A: Plain>(program: Program<C, A>, at: Int, sta
   if outline.place_of(id, state) is some(place) {
     prove outline.allows_point(program.points[point], place)
       and program.points[point].jumps_below(at)
-    prove every watch in 0..program.watches.size {
-      if outline.posts[watch].strand == id {
-        outline.may_go(id, program.watches[watch].target) and program.watches[watch].target < at
-      }
-    }
 
     if to == program.points[point].next {
       follows_safely(outline, place, to, state)
@@ -379,7 +338,6 @@ proof fn stops_are_linked(outline: Outline, id: Int, state: [u8]) {
     outline.strands[strand.parent].next_slot,
   )
 
-  prove outline.is_apart(id)
   own = [strand.slot.point_in(state)]
   below = outline.stops_below(id, state)
   if outline.place_of(id, state) is some(place) and place.child is some(child) {
@@ -387,18 +345,7 @@ proof fn stops_are_linked(outline: Outline, id: Int, state: [u8]) {
     links_join(outline, strand.slot, own, outline.strands[child].slot, below, strand.next_slot)
   }
 
-  prove outline.are_linked(strand.slot, own + below, strand.next_slot)
-  if not strand.is_last {
-    stops_are_linked(outline, id + 1, state)
-    links_join(
-      outline,
-      strand.slot,
-      own + below,
-      strand.next_slot,
-      outline.stops(id + 1, state),
-      outline.strands[strand.parent].next_slot,
-    )
-  }
+  if not strand.is_last { stops_are_linked(outline, id + 1, state) }
 }
 
 proof fn has_route<C: Plain, A: Plain>(program: Program<C, A>, state: [u8]) {
@@ -407,7 +354,6 @@ proof fn has_route<C: Plain, A: Plain>(program: Program<C, A>, state: [u8]) {
 
   outline = program.outline
   stops = program.stops(state)
-  prove outline.is_apart(0)
   stops_are_within(outline, 0, state)
   stops_are_in_order(outline, 0, state)
   stops_are_linked(outline, 0, state)
@@ -480,8 +426,6 @@ proof fn chain_is_posted<C: Plain, A: Plain>(
   decreases id
   claim every watch in chain(program.watches, id) { program.outline.is_posted(watch, strand, free) }
 
-  prove program.outline.allows_watch(id, program.watches[id], program.outline.posts[id])
-
   if program.watches[id].outer is some(outer) { chain_is_posted(program, outer, strand, free) }
 }
 
@@ -500,9 +444,7 @@ proof fn flips_safely<C: Plain, A: Plain>(
   outline = program.outline
   stops_are_within(outline, 0, a)
   if outline.place(point) is some(place) and program.points[point].watch is some(innermost) {
-    prove outline.allows_point(program.points[point], place)
     chain_is_posted(program, innermost, place.strand, outline.flag_room(place).to)
-    prove outline.allows_watch(watch, program.watches[watch], outline.posts[watch])
     flags_are_apart(outline, 0, point, place, a, b)
   }
 }
@@ -514,7 +456,6 @@ proof fn watches_are_beside<C: Plain, A: Plain>(program: Program<C, A>, point: I
   outline = program.outline
   stops_are_within(outline, 0, state)
   if outline.place(point) is some(place) and program.points[point].watch is some(innermost) {
-    prove outline.allows_point(program.points[point], place)
     chain_is_posted(program, innermost, place.strand, outline.flag_room(place).to)
   }
 }

@@ -60,11 +60,6 @@ proof fn begins_validly<C: Plain, A: Plain>(program: Program<C, A>, state: [u8])
   require state.size == program.bytes_per_robot, every byte in state { byte == 0 }
   claim program.is_valid(state) and program.stops(state) == [0]
   claim program.is_routine_for(Routine { form: moving_on }, state)
-
-  prove program.outline.is_apart(0)
-  prove program.root.field.value(state) == 0
-
-  lists_agree(program)
 }
 
 proof fn chains_go_out<C: Plain, A: Plain>(program: Program<C, A>) {
@@ -124,8 +119,6 @@ proof fn robots_begin<C: Plain, A: Plain>(
 
   claim every robot in 0..first {
     program.state_in(states, robot) == program.state_in(old_states, robot)
-  } by {
-    is_in_fleet(robot, first, size)
   }
 
   prove every robot in first..routines.size - 1 {
@@ -133,8 +126,6 @@ proof fn robots_begin<C: Plain, A: Plain>(
       and program.is_valid(program.state_in(states, robot))
       and program.is_routine_for(routines[robot], program.state_in(states, robot))
   } by {
-    is_in_fleet(robot, routines.size - 1, size)
-    prove first * size <= robot * size
     begins_validly(program, program.state_in(states, robot))
   }
 }
@@ -160,10 +151,6 @@ proof fn others_are_untouched<C: Plain, A: Plain>(
 
   claim every other in 0..robots {
     other == robot or program.state_in(states, other) == program.state_in(old_states, other)
-  } by {
-    is_in_fleet(other, robots, size)
-    if other < robot { is_in_fleet(other, robot, size) }
-    if robot < other { is_in_fleet(robot, other, size) }
   }
 
   claim program.are_robots(states, routines)
@@ -183,9 +170,7 @@ proof fn routine_asks_the_same<C: Plain, A: Plain>(
   )
 
   stops = program.stops(state)
-  prove program.is_plan_for(routine.form, unpack(routine.children, routine.point), stops, state)
   skips_nothing(program, robot, stops[0], stops[1..])
-  prove [stops[0]] + stops[1..] == stops
 }
 
 proof fn skips_nothing<C: Plain, A: Plain>(
