@@ -163,7 +163,7 @@ inline fn Program.visit<C: Plain, A: Plain, W: World<C, A>>(
   claim transcript.has_only(old transcript, robot, @notes_for(robot, points))
   claim @has_heard(transcript, old transcript, robot, surprises)
 
-  var is_calm = as_constant(
+  first = as_constant(
     form,
     constant => @ask(
       routine.point,
@@ -174,19 +174,27 @@ inline fn Program.visit<C: Plain, A: Plain, W: World<C, A>>(
       edit transcript,
       edit surprises,
     ),
-  ) else return false
-  proof hears_one_more(
-    self,
-    robot,
-    points,
-    0,
-    old transcript,
-    old transcript,
-    transcript,
-    old surprises,
-    surprises,
   )
-  if form < no_poll { return is_calm }  // It isn't at a fork.
+  proof if form < irregular {
+    hears_one_more(
+      self,
+      robot,
+      points,
+      0,
+      old transcript,
+      old transcript,
+      transcript,
+      old surprises,
+      surprises,
+    )
+  }
+
+  var is_calm = match first {
+    :at_action(calm) => return calm
+    :at_fork(calm) => calm
+    :no_checklist => return false
+  }
+
   var children = routine.children
   spec var done = 1
   while children != 0 {
@@ -226,42 +234,46 @@ inline fn Program.visit<C: Plain, A: Plain, W: World<C, A>>(
   is_calm
 }
 
-// Returns `ask(form)`, or none if the form has no checklist. Each arm gets a copy of `ask` in which
-// the form is a constant. So its loop over conditions is unrolled, and has no exit to mispredict.
-inline fn as_constant(form: Form, ask: fn(Form) -> Bool) -> Bool? {
+// Whether the answers at a robot's first point were as expected. Each kind of point has its own
+// case so that `visit` needn't test the form again, which made a small tree's ticks 3% slower.
+type Asked = at_action(Bool) | at_fork(Bool) | no_checklist
+
+// Calls `ask(form)`, if the form has a checklist. Each arm gets a copy of `ask` in which the form
+// is a constant. So its loop over conditions is unrolled, and has no exit to mispredict.
+inline fn as_constant(form: Form, ask: fn(Form) -> Bool) -> Asked {
   match form {
-    0 => ask(0)
-    1 => ask(1)
-    2 => ask(2)
-    3 => ask(3)
-    4 => ask(4)
-    5 => ask(5)
-    6 => ask(6)
-    7 => ask(7)
-    8 => ask(8)
-    9 => ask(9)
-    10 => ask(10)
-    11 => ask(11)
-    12 => ask(12)
-    13 => ask(13)
-    14 => ask(14)
-    15 => ask(15)
-    16 => ask(16)
-    17 => ask(17)
-    18 => ask(18)
-    19 => ask(19)
-    20 => ask(20)
-    21 => ask(21)
-    22 => ask(22)
-    23 => ask(23)
-    24 => ask(24)
-    25 => ask(25)
-    26 => ask(26)
-    27 => ask(27)
-    28 => ask(28)
-    29 => ask(29)
-    30 => ask(30)
-    31 => ask(31)
-    else => none
+    0 => :at_action(ask(0))
+    1 => :at_action(ask(1))
+    2 => :at_action(ask(2))
+    3 => :at_action(ask(3))
+    4 => :at_action(ask(4))
+    5 => :at_action(ask(5))
+    6 => :at_action(ask(6))
+    7 => :at_action(ask(7))
+    8 => :at_action(ask(8))
+    9 => :at_action(ask(9))
+    10 => :at_action(ask(10))
+    11 => :at_action(ask(11))
+    12 => :at_action(ask(12))
+    13 => :at_action(ask(13))
+    14 => :at_action(ask(14))
+    15 => :at_action(ask(15))
+    16 => :at_fork(ask(16))
+    17 => :at_fork(ask(17))
+    18 => :at_fork(ask(18))
+    19 => :at_fork(ask(19))
+    20 => :at_fork(ask(20))
+    21 => :at_fork(ask(21))
+    22 => :at_fork(ask(22))
+    23 => :at_fork(ask(23))
+    24 => :at_fork(ask(24))
+    25 => :at_fork(ask(25))
+    26 => :at_fork(ask(26))
+    27 => :at_fork(ask(27))
+    28 => :at_fork(ask(28))
+    29 => :at_fork(ask(29))
+    30 => :at_fork(ask(30))
+    31 => :at_fork(ask(31))
+    else => :no_checklist
   }
 }
