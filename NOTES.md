@@ -36,6 +36,7 @@
 - The world is asked about one robot at a time, in order. A robot's action is polled, and then the
   conditions around it are rechecked from the inside out. The children of a parallel or a race come
   after the conditions around it. The conditions that the robot then reaches come last.
-- A condition may be asked more than once in a tick, and should give the same answer each time.
+- A condition may be asked more than once in a tick, and should give the same answer each time. If
+  it doesn't, each answer decides only for the node that asked.
 - A cancel takes effect at once. The job is never polled again, so a result that arrives after it is
   the caller's to ignore, and a robot that needs time to stop has to hold its next start till then.
