@@ -352,6 +352,7 @@ fn Draft.emit_fork(
   spec strands = child_strands(children, slots, width, scope, exits, on_wait)
   proof children_are_apart(@outline, children, slots, width, scope, exits, on_wait)
   @add_strands(proof_only(strands))
+  prove @outline.strands.size == first + slots.size  // The loop's proof is slow without this.
 
   // Each child's bytes and lanes begin where the last one's ended. The program's totals measure
   // that, so they're wound back for now, to leave out branches that can't be active with this one.
@@ -387,7 +388,6 @@ fn Draft.emit_fork(
     }
 
     proof one_more_child(children, index, width)
-    prove first + index < declared.strands.size <= @outline.strands.size  // This speeds the next.
     prove @outline.strands[first + index] == strands[index]
     prove @outline.has_scope(inner, needs(children[index], inner))
     next = @emit_child(children[index], done.get(index), inner, exits)
