@@ -11,7 +11,7 @@ part program, compile, checklist, fleet, routine, tick, transcript
 
 // These define the terms that claims use, and the lemmas that their proofs do. None is compiled.
 part terms/layout, terms/outline, terms/state, terms/scratch, terms/questions, terms/books
-part proofs/compile, proofs/state, proofs/tick, proofs/books
+part proofs/compile, proofs/state, proofs/tick, proofs/books, proofs/transcript
 
 // A behavior tree, or a branch of one.
 pub type Node<C: Plain, A: Plain> { shape: Shape<C, A> }

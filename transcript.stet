@@ -2,7 +2,7 @@ part of behaviortree
 
 // What a fleet's latest call asked its world, so that claims can speak of it. It exists only in
 // proofs. Every poll and every recheck has to go through here. A condition that a robot reaches
-// isn't a recheck, and is left out.
+// isn't a recheck, and is left out. proofs/transcript.stet proves that the notes are true.
 type Transcript<C: Plain, A: Plain> {
   notes: ProofOnly<SpecMap<Int, Notes<C, A>>>,
   finished: ProofOnly<List<Job<A>>>,  // The jobs whose polls said that they had ended.
