@@ -4,13 +4,16 @@
 - **What does "becomes possible" mean?** Here a higher-priority branch interrupts when its condition
   goes from false to true. If it fails while its condition stays true, it doesn't interrupt again,
   or the lower branch would be canceled on every tick and never get anything done. A branch that
-  would fail without waiting for anything isn't possible, and displaces nothing.
+  would fail without waiting for anything isn't possible, and displaces nothing. It too waits for
+  its condition to go false and then true, even if what made it fail has cleared.
 - **What if an action finishes in the tick that it's interrupted?** It has finished, so it gets no
   cancel. The interrupt still decides where the tree goes, and the action's result isn't used.
 - **Can a robot run several actions at once?** The spec lists no parallel node, but speaks of
   "running actions" and of branches that can't be active together. So there are two such nodes.
 - **May a tick leave a robot unasked?** The spec has each tick recheck the conditions that may
   interrupt, so `tick` always does. `tick_with_news` takes the caller's word that nothing has changed.
+
+REVIEWS.md shows how these answers could hurt a robot, and what the alternatives are.
 
 ## Rules that must always hold
 1. Every started action ends exactly once, by finishing or by being canceled.
@@ -30,6 +33,7 @@
 - A retry that's waiting for its next attempt is running, so it can displace a lower branch, and can
   be interrupted.
 - An action that would be started and canceled in the same tick gets neither command.
+- After a `reset`, `status` says `:running`, however the robot's tree ended in the last tick.
 - Commands are in order of robot. A robot's cancels, and then its starts, are in the tree's order.
 - The children of a parallel or a race take their turns in order, so a tie goes to the first listed.
 - An empty sequence or parallel succeeds, an empty fallback fails, and an empty race never ends.

@@ -1,0 +1,56 @@
+# Reviews
+
+## 2027-01-07: independent review
+
+**No bug was found.** Each case below does what README.md or NOTES.md says.
+
+### For the owner to decide
+Each was run, and could hurt a user. The spec doesn't settle them, so the code is unchanged. The
+worst is first.
+
+1. **Should a branch that was blocked take over once it's clear?** Take
+   `priority([when(battery_low, sequence([check(charger_free), charge]))], work)`. The battery goes
+   low while the charger is busy, and then the charger comes free. The robot works on, and doesn't
+   charge until `work` ends. The spec's "becomes possible" could well mean that it should. A branch
+   that fails at once cancels nothing, so it could be tried on every tick, at the cost of asking its
+   checks each time. Today the caller has to put both facts in one condition.
+2. **Should a robot go back to work when its emergency branch fails?** In
+   `priority([when(emergency, halt)], drive)`, if `halt` fails, the robot starts `drive`, and isn't
+   interrupted for the rest of that emergency. The alternative is a kind of branch whose failure
+   fails the whole priority. Today the caller has to put `drive` in an `as_long_as`.
+3. **May a world read live sensors?** In
+   `priority([when(emergency, as_long_as(emergency, halt))], drive)`, the benchmark's pattern, one
+   false reading of `emergency` between true ones has the same effect. The tick that gets it asks
+   again, hears true, and takes it that the branch failed during the emergency. NOTES.md asks for
+   one answer in each tick, and nothing checks that. The fleet could remember each answer for the
+   tick, if conditions had to be comparable.
+4. **Should an action's success count in the tick that it's interrupted?** In
+   `fallback([as_long_as(holding, drop), recover])`, a `drop` that succeeds also makes `holding`
+   false, so the robot starts `recover`. In a `priority`, a finished action is done again when its
+   branch is next reached. The alternative is to use the result first, and then interrupt.
+5. **Should each run of an action have its own number?** With `drive` in two branches, an interrupt
+   gives a cancel and a start of equal `Job`s. A late result of the first then looks like the
+   second's, unless the caller numbers its runs. A number would cost bytes for each lane.
+6. **Should the compiler stop a fleet from being copied or dropped?** Resetting a fleet and its copy
+   cancels the same job twice, and dropping one cancels nothing. Making it a `unique type` that
+   `must finish` would refuse both, and would also rule out snapshots.
+7. **Is it enough to take `has_news` at its word?** A wrong `false` leaves a robot moving under a
+   false `as_long_as` until the next `true`. An ordinary `tick` now and then would limit the delay.
+
+### What the claims permit
+- They let every job be polled twice, and the wrong robot be rechecked, since nothing tied the
+  transcript to the world. proofs/transcript.stet now rules that out.
+- They let a robot act on another's result, which README.md called proved. It now calls that tested.
+- They still allow a fleet that never moves, and a question that goes round the transcript. For the
+  second, `claim never uses` can't name a trait's member, and blames a concrete world's calls on
+  whoever chose that world. A count of calls would need a claim on each loop of a tick.
+
+### What was tried
+- From another project: the README's example and its release, a world that uses ports, and
+  conditions and actions that are optional, empty, NaN or 4 KB each.
+- Each kind of node 50,000 deep, lists of 50,000 children, and fleets of no robots and of two
+  million. Nothing took over half a second. A `parallel` 100,000 deep compiles, and one 200,000 deep
+  runs out of stack.
+- Four minutes of fresh inputs for the existing tests, and two million runs of tests/harms.tests.
+- Eleven planted slips in what's only tested, such as a lost interrupt, an unset counter, a wrong
+  `status` and a question that goes round the transcript. The tests caught each.
