@@ -17,17 +17,32 @@ Script is World<Char, Char> {
   }
 }
 
-// `asked` has the conditions that the last tick asked about.
-pub type Rig { pub fleet: Fleet<Char, Char>, pub asked: Text = "" }
+pub type Rig {
+  pub fleet: Fleet<Char, Char>,
+  pub asked: Text = "",     // The conditions that the last tick asked about.
+  twin: Fleet<Char, Char>,  // It's advanced by `tick_with_news`, and has to do just the same.
+  last_facts: Text = "",
+}
 
-pub fn Rig.new(tree: Tree) -> Rig { Rig { fleet: Fleet.new(compile(tree), 1) } }
+pub fn Rig.new(tree: Tree) -> Rig {
+  fleet = Fleet.new(compile(tree), 1)
+  Rig { fleet, twin: fleet }
+}
 
 // Ticks once, with `facts` true and the given actions finishing. It describes the commands, and
 // then how the tree ended, if it did.
 pub fn Rig.tick(edit self, facts: Str = "", done: Str = "", failed: Str = "") -> Text {
   var script = Script { facts, succeeding: done, failing: failed }
-  var words = @fleet.tick(edit script).map(describe)
+  var same_script = copy script
+  commands = @fleet.tick(edit script)
   @asked = script.asked
+
+  has_news = facts != @last_facts or done != "" or failed != ""
+  @last_facts = facts
+  expect @twin.tick_with_news(edit same_script, (edit _, _) => has_news) == commands
+  expect @twin.status(0) == @fleet.status(0)
+
+  var words = commands.map(describe)
   if @fleet.status(0) != :running { words.push(@fleet.status(0).name) }
   words.join(", ")
 }
