@@ -1,6 +1,6 @@
 // What must never happen to a robot, on random trees. These don't walk the plain tree, so they
 // would catch a rule that it and the package both get wrong.
-import behaviortree { Fleet, Job, Status, World, compile }
+import behaviortree { Command, Fleet, Job, Status, World, compile }
 import ./plain { Use, Walker }
 import ./random_trees { Grower, build }
 import ./random_worlds { Surroundings }
@@ -26,7 +26,7 @@ fn Floor.new(seed: u64, conditions: Size, actions: Size) -> Floor {
   Floor { world: Surroundings(~seed, conditions, actions, pace: 0.3, fickleness: 0.0) }
 }
 
-fn Floor.tick(edit self, edit fleet: Fleet<Int, Int>, uses_news: Bool) {
+fn Floor.tick(edit self, edit fleet: Fleet<Int, Int>, uses_news: Bool) -> List<Command<Int>> {
   @world.move_on()
   has_news = @world.take_news(@running)
   commands = if uses_news {
@@ -41,6 +41,8 @@ fn Floor.tick(edit self, edit fleet: Fleet<Int, Int>, uses_news: Bool) {
       :cancel(job) => @running.retain(action => action != job.action)
     }
   }
+
+  commands
 }
 
 // Numbers a tree's actions from the left, and lists for each the conditions of the `as_long_as`
@@ -63,7 +65,7 @@ test "no action runs on while an as_long_as around it is false" (seed: u64, size
   var fleet = Fleet.new(compile(build(tree)), 1)
   var floor = Floor(seed, grower.condition_count, guards.size)
   for _ in 0..100 {
-    floor.tick(edit fleet, news)
+    _ = floor.tick(edit fleet, news)
     for action in copy floor.running {
       for condition in guards[action] { expect floor.holds(0, condition) }
     }
@@ -80,7 +82,107 @@ test "an emergency at once replaces whatever a robot is doing" (seed: u64, size:
   var floor = Floor(seed, grower.condition_count, guards.size)
   for _ in 0..100 {
     was_calm = not floor.holds(0, emergency) and not floor.running.has(halt)
-    floor.tick(edit fleet, news)
+    _ = floor.tick(edit fleet, news)
     if was_calm and floor.holds(0, emergency) { expect floor.running == [halt] }
+  }
+}
+
+// A branch of a priority, as it can be seen from outside the package.
+type Branch {
+  condition: Int,
+  alone: Fleet<Int, Int>,  // A robot that has just the body as its tree, and hasn't begun.
+  own: Set<Int>,           // The actions in the body.
+  later: Set<Int>,         // The actions in the rest of the priority.
+}
+
+// Makes sure that a priority's child has an action running for as long as it runs, so that the
+// commands show where the robot is.
+fn mark_waits(edit node: Walker) {
+  for edit child in node.children {
+    if node.kind is :priority(_) and can_wait_idle(child) {
+      marker = Walker { kind: :action(Use { place: 0, action: 0 }) }
+      child = Walker { kind: :race, children: [child, marker] }
+    }
+
+    mark_waits(edit child)
+  }
+}
+
+fn can_wait_idle(node: Walker) -> Bool {
+  node.kind is :retry(_)
+    or (node.kind is :race and node.children.is_empty())
+    or node.children.any(can_wait_idle)
+}
+
+fn actions_in(node: Walker) -> List<Int> {
+  if node.kind is :action(use) { [use.action] } else { node.children.flat_map(actions_in) }
+}
+
+fn branches_in(node: Walker) -> List<Branch> {
+  var branches = node.children.flat_map(branches_in)
+  :priority(conditions) = node.kind else return branches
+  for index, condition in conditions {
+    branches.push(Branch {
+      condition,
+      alone: Fleet.new(compile(build(node.children[index])), 1),
+      own: Set.of(actions_in(node.children[index])),
+      later: Set.of(node.children[index + 1..].flat_map(actions_in)),
+    })
+  }
+
+  branches
+}
+
+fn Floor.runs_any(self, actions: Set<Int>) -> Bool { @running.any(action => actions.has(action)) }
+
+fn Floor.could_begin(edit self, branch: Branch) -> Bool {
+  var robot = copy branch.alone
+  _ = robot.tick(edit self)
+  robot.status(0) != :failed
+}
+
+test "a robot passes over a possible branch only after it has run and failed" (
+  seed: u64,
+  size: u8,
+  news: Bool,
+) {
+  var grower = Grower(seed), guards = List<List<Int>>()
+  var tree = grower.grow(size % 96)
+  mark_waits(edit tree)
+  number_actions(edit tree, [], edit guards)
+  branches = branches_in(tree)
+  var fleet = Fleet.new(compile(build(tree)), 1)
+  var floor = Floor(seed, grower.condition_count, guards.size)
+
+  // Whether each branch has run and failed, and its condition has held ever since.
+  var has_failed = List.filled(branches.size, false)
+  for _ in 0..100 {
+    was_running = branches.map(branch => floor.runs_any(branch.own))
+    _ = floor.tick(edit fleet, news)
+    for i, branch in branches {
+      // Nor may it be started over and over, or the later ones would never get anything done.
+      if has_failed[i] { expect not floor.runs_any(branch.own) }
+
+      is_passed_over = floor.holds(0, branch.condition) and floor.runs_any(branch.later)
+      has_failed[i] = is_passed_over and (was_running[i] or has_failed[i])
+      if is_passed_over and not has_failed[i] { expect not floor.could_begin(branch) }
+    }
+  }
+}
+
+test "a branch that's always blocked changes no command" (seed: u64, size: u8, news: Bool) {
+  var grower = Grower(seed), guards = List<List<Int>>()
+  var tree = grower.grow(size % 48)
+  number_actions(edit tree, [], edit guards)
+
+  // Each try writes to the bytes that the body shares with the tree, and then fails.
+  begun = Walker { kind: :parallel, children: [grower.grow(16), Walker { kind: :fallback }] }
+  above = Walker { kind: :priority([0]), children: [begun, tree] }
+  var fleet = Fleet.new(compile(build(tree)), 1), other = Fleet.new(compile(build(above)), 1)
+  var floor = Floor(seed, grower.condition_count, guards.size)
+  for _ in 0..100 {
+    var same_floor = copy floor
+    expect same_floor.tick(edit other, news) == floor.tick(edit fleet, news)
+    expect other.status(0) == fleet.status(0)
   }
 }
