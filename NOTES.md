@@ -1,11 +1,6 @@
 # Notes
 
 ## Open questions about the spec
-- **What does "becomes possible" mean?** Here a higher-priority branch interrupts when its condition
-  goes from false to true. If it fails while its condition stays true, it doesn't interrupt again,
-  or the lower branch would be canceled on every tick and never get anything done. A branch that
-  would fail without waiting for anything isn't possible, and displaces nothing. It too waits for
-  its condition to go false and then true, even if what made it fail has cleared.
 - **What if an action finishes in the tick that it's interrupted?** It has finished, so it gets no
   cancel. The interrupt still decides where the tree goes, and the action's result isn't used.
 - **Can a robot run several actions at once?** The spec lists no parallel node, but speaks of
@@ -21,10 +16,18 @@ REVIEWS.md shows how these answers could hurt a robot, and what the alternatives
    its own begin.
 3. Sharing state bytes never changes a decision compared with walking the plain tree.
 4. While a robot is mid-action, only the conditions that are allowed to interrupt are rechecked.
+   Those that the try of a blocked branch reaches count among them.
 5. One robot's progress never affects another's.
 6. A tick always ends, whatever the tree is.
+7. A robot never stays in a later branch while an earlier one's condition holds and its body could
+   begin, unless that branch ran and failed and its condition has held ever since.
 
 ## Other rules
+- A try that fails gives no commands, and leaves the running branch's progress as it was.
+- A branch has *run* only if it was running at the end of a tick. One that fails on the way into its
+  priority is blocked.
+- `tick_with_news` doesn't try a blocked branch for a robot that it skips, since the try would fail
+  as the last one did.
 - When several interrupts fire in one tick, the outermost wins, and within a priority the earliest.
 - A displaced branch loses its progress. If it's reached again, it starts from its beginning, with
   all of its retries.

@@ -69,7 +69,7 @@ pub fn as_long_as<C: Plain, A: Plain>(condition: C, take child: Node<C, A>) -> N
 
 // A fallback whose branches can interrupt. It tries each branch whose condition holds, in order,
 // and then `otherwise`. While one runs, the conditions of those before it are rechecked on every
-// tick, and a branch whose condition has become true takes over, unless it would fail at once.
+// tick, and a branch whose condition holds takes over as soon as it wouldn't fail at once.
 pub fn priority<C: Plain, A: Plain>(
   take branches: List<Branch<C, A>>,
   take otherwise: Node<C, A>,
@@ -78,7 +78,8 @@ pub fn priority<C: Plain, A: Plain>(
 }
 
 // Once the body has begun, it runs on even if the condition stops holding. To stop it then, put an
-// `as_long_as` in the body.
+// `as_long_as` in the body. If the body has been running and then fails, the branch doesn't
+// interrupt again until its condition has gone false and then true.
 pub fn when<C: Plain, A: Plain>(condition: C, take body: Node<C, A>) -> Branch<C, A> {
   Branch { condition, body }
 }

@@ -101,7 +101,7 @@ fn Checklists.extend(edit self, outer: Span, id: WatchId, watch: Watch<C>) -> Sp
   Span {
     first: u32(@watches.size - outer.count - 1),
     count: outer.count + 1,
-    usual: outer.usual | (u16(Int(watch.trigger == :fall)) << outer.count),
+    usual: outer.usual | (u16(Int(watch.trigger == :as_long_as)) << outer.count),
   }
 }
 

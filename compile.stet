@@ -160,8 +160,8 @@ fn Draft.emit_node(edit self, node: Node<C, A>, scope: Scope, exits: Exits) -> A
       watch = @add_watch(
         Watch {
           condition,
-          last_answer: Flag.always_set(),
-          trigger: :fall,
+          expected: Flag.always_set(),
+          trigger: :as_long_as,
           target: exits.on_failure,
           outer: scope.watch,
         },
@@ -197,7 +197,7 @@ fn Draft.emit_retry(
       and not counter.overlaps(scope.slot.field)
       and (every at in old @code.size + 2..result { not @code[at].touches(counter) })
       and every id in old @watches.size..@watches.size {
-        not @watches[id].last_answer.is_in(counter.at, counter.end())
+        not @watches[id].expected.is_in(counter.at, counter.end())
       }
   }
 
@@ -227,9 +227,9 @@ fn Draft.emit_priority(
   spec first = old @watches.size
   claim first + branches.size <= @watches.size
   claim every id in first..first + branches.size {
-    flag = @watches[id].last_answer
+    flag = @watches[id].expected
     flag.overlaps(flag)
-      and (every other in id + 1..@watches.size { not flag.overlaps(@watches[other].last_answer) })
+      and (every other in id + 1..@watches.size { not flag.overlaps(@watches[other].expected) })
       and every at in old @code.size..@code.size {
         not (@code[at].field() is some(field) and flag.is_in(field.at, field.end()))
       }
@@ -251,13 +251,13 @@ fn Draft.emit_priority(
 
   prove every id in first..first + branches.size {
     every other in first..first + branches.size {
-      @watches[id].last_answer.overlaps(@watches[other].last_answer) == (id == other)
+      @watches[id].expected.overlaps(@watches[other].expected) == (id == other)
     }
   } by {
     bits_overlap(
-      @watches[id].last_answer,
+      @watches[id].expected,
       8 * scope.free + id - first,
-      @watches[other].last_answer,
+      @watches[other].expected,
       8 * scope.free + other - first,
     )
   }
@@ -294,8 +294,8 @@ fn Draft.add_branch_watches(
 
     watch = Watch {
       condition: branch.condition,
-      last_answer: Flag(flags, index),
-      trigger: :rise,
+      expected: Flag(flags, index),
+      trigger: :when,
       target,
       outer: watches.last() else scope.watch,
     }

@@ -101,9 +101,9 @@ pub fn Fleet.tick<C: Plain, A: Plain, W: World<C, A>>(
 
 // Gives the same commands as `tick`, and is several times faster, if you can tell which robots have
 // news. `has_news` is called once for each robot, before it's advanced. It has to return true if
-// one of the robot's jobs has ended, or one of its conditions has changed, since the last call. If
-// it returns false, a robot that's only waiting for its actions is asked nothing, so nothing can
-// interrupt it.
+// one of the robot's jobs has ended, or one of its conditions has changed, since the last call.
+// That includes a condition that's blocking a branch. If it returns false, a robot that's only
+// waiting for its actions is asked nothing, so nothing can interrupt it.
 pub fn Fleet.tick_with_news<C: Plain, A: Plain, W: World<C, A>>(
   edit self,
   edit world: W,

@@ -38,10 +38,10 @@ type Instruction<C: Plain> =
   | halt
   // Jumps by whether a condition holds.
   | test(C, Exits)
-  // Jumps by whether a watch's condition holds, and remembers the answer.
+  // Jumps by whether a watch's condition holds, and expects that answer from now on.
   | latch(WatchId, Exits)
-  // A branch of a priority has failed. If it was on trial, that's undone. Otherwise this remembers
-  // whether its condition holds, which wasn't watched while it ran, and jumps.
+  // A branch of a priority has failed. If it was on trial, that's undone. Otherwise this sets what
+  // its watch expects, and jumps.
   | give_up(WatchId, Address)
   // Sets a counter or a slot to 0, and jumps.
   | clear(Field, Address)
@@ -102,13 +102,17 @@ fn Task.job(self, robot: Size) -> Job<A> { Job { robot, lane: @lane, action: @ac
 // branch share one chain.
 type Watch<C: Plain> {
   condition: C,
-  last_answer: Flag,
+  expected: Flag,  // The answer on which there's nothing to do.
   trigger: Trigger,
   target: Address,
   outer: WatchId?,
 }
 
-// The change that fires a watch. An `as_long_as` fires on a fall, and its last answer has to have
-// been true. A branch of a priority fires on a rise, and is then on *trial*: if it fails without
-// waiting, the robot's bytes are put back and it goes on where it was.
-type Trigger = fall | rise
+// The kind of node that a watch is for, which decides what it expects and when it fires.
+type Trigger =
+  // It always expects true, and fires on false.
+  | as_long_as
+  // It expects false, and fires on every tick that it gets true. The branch is then on *trial*: if
+  // it fails without waiting, the robot's bytes are put back and it goes on where it was. Once the
+  // branch has run and failed, it expects true instead, until it gets false.
+  | when

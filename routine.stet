@@ -11,9 +11,9 @@ part of behaviortree
 data Routine {
   form: Form,
   point: PointId = not_begun,  // The point in the root slot.
-  expected: Answers = 0,       // The answers that the robot last got there.
+  expected: Answers = 0,       // The answers that its watches expect there.
 
-  // The points in its other slots that have questions, all of which last got their usual answers.
+  // The points in its other slots that have questions, all of which expect their usual answers.
   // Each byte, from the lowest, is how far one is before `point`. A zero ends them.
   children: u64 = 0,
 }
@@ -57,7 +57,7 @@ inline fn Program.plan(
     link = @points[child].next_slot
     list = @checklists.by_point[child]
     if list.form == no_poll { continue }  // There's nothing to ask.
-    is_usual = @last_answers(list.watched, state) == list.watched.usual
+    is_usual = @expected_answers(list.watched, state) == list.watched.usual
     if list.form < irregular and is_usual and count < 8 and point - child <= 255 {
       proof packs_one_more(children, count, point, child)
       children = with_byte(children, count, point - child)
@@ -68,7 +68,7 @@ inline fn Program.plan(
   }
 
   prove stops[..done] == stops
-  expected = @last_answers(@checklists.by_point[point].watched, state)
+  expected = @expected_answers(@checklists.by_point[point].watched, state)
   Routine { form, point, expected, children }
 }
 
@@ -79,12 +79,12 @@ inline fn with_byte(bytes: u64, count: Int, byte: u32) -> u64 {
   bytes | (u64(byte) << (8 * count))
 }
 
-inline fn Program.last_answers(self, span: Span, state: [u8]) -> Answers {
+inline fn Program.expected_answers(self, span: Span, state: [u8]) -> Answers {
   claim result == @flag_bits(@checklists.watches_in(span), state)
 
   var answers: Answers = 0
   for id in reverse @checklists.watches[span.first..span.first + span.count] {
-    answers = answers * 2 + u16(Int(@watches[id].last_answer.load(state)))
+    answers = answers * 2 + u16(Int(@watches[id].expected.load(state)))
   }
 
   answers

@@ -22,8 +22,8 @@ type Scratch {
 // `interrupt` is the outermost watch that has fired, and hasn't been acted on yet.
 data News { status: Status = :running, interrupt: WatchId? = none }
 
-// How the answers at a point differed from the last. `changed` has the conditions of its checklist
-// that haven't been passed to `note_change` yet.
+// How the answers at a point differed from those expected. `changed` has the conditions of its
+// checklist that haven't been passed to `note_change` yet.
 data Surprise { news: News = News {}, changed: Answers = 0 }
 
 fn Scratch.new<C: Plain, A: Plain>(program: Program<C, A>) -> Scratch {
@@ -99,7 +99,7 @@ inline fn Program.tick_robot<C: Plain, A: Plain, W: World<C, A>>(
 }
 
 // Polls the actions of a robot that has no routine, and rechecks the conditions that may interrupt
-// them. Returns whether the answers were the same as the last, and otherwise leaves surprises.
+// them. Returns whether the answers were as expected, and otherwise leaves surprises.
 inline fn Program.observe<C: Plain, A: Plain, W: World<C, A>>(
   self,
   robot: Size,
@@ -164,7 +164,7 @@ inline fn Program.observe<C: Plain, A: Plain, W: World<C, A>>(
 }
 
 // Rechecks the conditions that may interrupt a robot at a point, from the innermost out. Returns
-// whether the answers were the same as the last.
+// whether the answers were as expected.
 inline fn Program.recheck<C: Plain, A: Plain, W: World<C, A>>(
   self,
   id: PointId,
@@ -202,7 +202,7 @@ inline fn Program.recheck<C: Plain, A: Plain, W: World<C, A>>(
     prove watched(@watches, link) == watched(@watches, watch.outer) + [watch_id]
     link = watch.outer
     prove identical(watch.condition, conditions[watched(@watches, link).size])
-    if transcript.recheck(robot, watch.condition, edit world) != watch.last_answer.load(state) {
+    if transcript.recheck(robot, watch.condition, edit world) != watch.expected.load(state) {
       spec bytes = state
       @note_change(watch_id, edit news, edit state, edit next_interrupt)
       proof flips_safely(self, id, watch_id, bytes, state)
@@ -213,7 +213,7 @@ inline fn Program.recheck<C: Plain, A: Plain, W: World<C, A>>(
   is_calm
 }
 
-// Records that a watch's condition has changed. Call it from the innermost watch out.
+// Records that a watch didn't get the answer that it expects. Call it from the innermost watch out.
 inline fn Program.note_change(
   self,
   id: WatchId,
@@ -226,9 +226,9 @@ inline fn Program.note_change(
   claim news == old news or news == News { ..old news, interrupt: id }
 
   watch = @watches[id]
-  holds = not watch.last_answer.load(state)
-  watch.last_answer.store(edit state, holds)
-  if holds == (watch.trigger == :rise) {
+  if watch.trigger == :when and watch.expected.load(state) {
+    watch.expected.store(edit state, false)  // The branch that failed may interrupt again.
+  } else {
     next_interrupt[id] = news.interrupt
     news.interrupt = id
   }
@@ -437,6 +437,10 @@ inline fn Program.run<C: Plain, A: Plain, W: World<C, A>>(
 
   var at = @start
   var on_trial: WatchId? = none, after_trial = halt
+
+  // Where the robot last went on from a point. Every jump goes down, so a branch whose entry is
+  // below this wasn't running, and has been begun in this tick.
+  var resumed_at = @start
   while at != halt {
     invariant @outline.may_run(at, state) and state.size == @bytes_per_robot
     invariant if on_trial is not none { @outline.may_run(after_trial, scratch.before_trial) }
@@ -455,6 +459,10 @@ inline fn Program.run<C: Plain, A: Plain, W: World<C, A>>(
         state.copy_from(scratch.before_trial)
         on_trial = none
         after_trial
+      }
+      :give_up(watch, next) if @watches[watch].target < resumed_at => {
+        @watches[watch].expected.store(edit state, false)  // It's only blocked, so keep trying it.
+        next
       }
       :give_up(watch, next) => {
         _ = @latch(watch, robot, edit state, edit world)
@@ -481,15 +489,17 @@ inline fn Program.run<C: Plain, A: Plain, W: World<C, A>>(
           entry
         } else if news.interrupt is some(watch) {
           scratch.news[id].interrupt = scratch.next_interrupt[watch]
-          if @watches[watch].trigger == :rise {
+          if @watches[watch].trigger == :when {
             scratch.before_trial.copy_from(state)
             on_trial = watch
             after_trial = at
           }
 
-          @watches[watch].target
+          resumed_at = @watches[watch].target
+          resumed_at
         } else {
-          @points[id].after(news.status)
+          resumed_at = @points[id].after(news.status)
+          resumed_at
         }
       }
     }
@@ -508,7 +518,7 @@ fn Program.latch<C: Plain, A: Plain, W: World<C, A>>(
   edit world: W,
 ) -> Bool {
   holds = world.holds(robot, @watches[watch].condition)
-  @watches[watch].last_answer.store(edit state, holds)
+  @watches[watch].expected.store(edit state, holds)
   holds
 }
 

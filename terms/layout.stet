@@ -212,7 +212,7 @@ spec fn Draft.has_flags(self, first: Int, count: Int, at: Int, scope: Scope) -> 
   0 <= first
     and first + count <= min(@watches.size, @outline.posts.size)
     and every id in first..first + count {
-      @watches[id].last_answer.is_bit(8 * at + id - first)
+      @watches[id].expected.is_bit(8 * at + id - first)
         and @outline.posts[id] == Post { strand: scope.stage.strand, free: scope.free }
     }
 }
@@ -250,7 +250,7 @@ spec fn Draft.keeps_to(self, scope: Scope, first_address: Int, first_watch: Int)
     if @code[at].field() is some(field) { field == scope.slot.field or field.at >= scope.free }
   })
     and every id in max(first_watch, 0)..@watches.size {
-      not @watches[id].last_answer.is_in(0, scope.free)
+      not @watches[id].expected.is_in(0, scope.free)
     }
 }
 
@@ -261,7 +261,7 @@ spec fn Draft.has_grown_within(self, earlier: Draft<C, A>, scope: Scope) -> Bool
     and @watches.size >= earlier.watches.size
     and (every at in 0..earlier.code.size { identical(@code[at], earlier.code[at]) })
     and (every id in 0..earlier.watches.size {
-      @watches[id].last_answer == earlier.watches[id].last_answer
+      @watches[id].expected == earlier.watches[id].expected
     })
     and @keeps_to(scope, earlier.code.size, earlier.watches.size)
 }

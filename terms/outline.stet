@@ -243,7 +243,7 @@ spec fn Outline.allows_point<A: Plain>(self, point: Point<A>, place: Place) -> B
 
 spec fn Outline.allows_watch<C: Plain>(self, id: Int, watch: Watch<C>, post: Post) -> Bool {
   @may_go(post.strand, watch.target)
-    and watch.last_answer.is_within(@strands[post.strand].bytes.from, post.free)
+    and watch.expected.is_within(@strands[post.strand].bytes.from, post.free)
     and @is_posted(watch.outer, post.strand, post.free)
     and if watch.outer is some(outer) { outer < id }
 }

@@ -135,13 +135,13 @@ spec fn unpack(children: Int, point: Int) -> [Int] {
   if children <= 0 { [] } else { [point - children % 256] + unpack(children / 256, point) }
 }
 
-// The last answers of these watches, with the first in the lowest bit.
+// The answers that these watches expect, with the first in the lowest bit.
 spec fn Program.flag_bits(self, ids: [WatchId], state: [u8]) -> Int {
   claim 0 <= result < 1 << ids.size
 
   if ids.is_empty() { return 0 }
   2 * @flag_bits(ids[1..], state)
-    + Int(ids[0] < @watches.size and @watches[ids[0]].last_answer.is_set(state))
+    + Int(ids[0] < @watches.size and @watches[ids[0]].expected.is_set(state))
 }
 
 // Whether a routine says just what a robot's bytes do.

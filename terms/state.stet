@@ -185,7 +185,7 @@ spec fn Program.is_step(self, at: Int, a: [u8], to: Int, b: [u8]) -> Bool {
 spec fn Exits.has(self, address: Int) -> Bool { address == @on_success or address == @on_failure }
 
 spec fn Program.only_flips(self, watch: WatchId, a: [u8], b: [u8]) -> Bool {
-  watch < @watches.size and @watches[watch].last_answer.has_all_changes(a, b)
+  watch < @watches.size and @watches[watch].expected.has_all_changes(a, b)
 }
 
 spec fn Program.leads_to(self, id: Int, to: Int) -> Bool {

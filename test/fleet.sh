@@ -1,6 +1,7 @@
 #!/bin/sh
 # Runs ten thousand robots through the built benchmark, which fails unless every action ends once.
-# The counts of actions and the digests are those of the first, untuned version of the package.
+# The small tree's counts and digest are those of the first, untuned version of the package. The
+# large one has branches that get blocked, and its are from the first version that kept trying them.
 set -e
 
 stet build bench/main.stet -o tmp/bench
@@ -12,7 +13,7 @@ for mode in '' news; do
 361124 started, 181536 finished, 179588 canceled
 the commands' digest is 55232980
 10000 robots, with 19 bytes and 9 lanes each
-402212 started, 241732 finished, 160480 canceled
-the commands' digest is 2668640926
+412851 started, 244616 finished, 168235 canceled
+the commands' digest is 3672862091
 END
 done

@@ -26,7 +26,7 @@ pub data Walker {
   is_running: Bool = false,
   current: Size = 0,  // The child that's being run.
   failures: Int = 0,
-  held: Set<Int> = Set(),       // The children whose conditions held when they were last looked at.
+  spent: Set<Int> = Set(),      // The branches that ran and failed, if their conditions still hold.
   succeeded: Set<Int> = Set(),  // The children of a parallel that are done.
 
   // What `recheck` was told in this tick, about its action or about each condition that it watches.
@@ -166,10 +166,8 @@ fn Walker.walk_retry(edit self, attempts: Int, edit turn: Turn) -> Result {
 
 fn Walker.walk_priority(edit self, conditions: [Int], edit turn: Turn) -> Result {
   for index in 0..@current {
-    holds = @answers[index]
-    has_become_true = holds and not @held.has(index)
-    @remember(index, holds)
-    if not has_become_true { continue }
+    if not @answers[index] { _ = @spent.swap_remove(index) }
+    if not @answers[index] or @spent.has(index) { continue }
     status = @children[index].walk(edit turn)
     if status != :failed {
       @children[@current].halt(edit turn)
@@ -180,22 +178,18 @@ fn Walker.walk_priority(edit self, conditions: [Int], edit turn: Turn) -> Result
 
   while @current < conditions.size {
     condition = conditions[@current]
-    if @children[@current].is_running or turn.ask(condition) {
+    was_running = @children[@current].is_running
+    _ = @spent.swap_remove(@current)
+    if was_running or turn.ask(condition) {
       status = @children[@current].walk(edit turn)
       if status != :failed { return status }
-      @remember(@current, turn.ask(condition))
-    } else {
-      @remember(@current, false)
+      if was_running and turn.ask(condition) { @spent.add(@current) }
     }
 
     @current += 1
   }
 
   @children[@current].walk(edit turn)
-}
-
-fn Walker.remember(edit self, child: Int, holds: Bool) {
-  if holds { @held.add(child) } else { _ = @held.swap_remove(child) }
 }
 
 fn Walker.walk_parallel(edit self, edit turn: Turn) -> Result {
