@@ -2,11 +2,14 @@
 
 ## 2027-01-07: independent review
 
-**No bug was found.** Each case below does what README.md or NOTES.md says.
+**No bug was found.** Each case below did what README.md or NOTES.md then said.
 
 ### For the owner to decide
 Each was run, and could hurt a user. The spec doesn't settle them, so the code is unchanged. The
 worst is first.
+
+*The owner has since answered them all, and NOTES.md has the rules. For 1, a blocked branch takes
+over once it's clear. For 2 and 3, there are strict branches. The rest stay as they are.*
 
 1. **Should a branch that was blocked take over once it's clear?** Take
    `priority([when(battery_low, sequence([check(charger_free), charge]))], work)`. The battery goes
