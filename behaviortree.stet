@@ -28,8 +28,8 @@ type Shape<C: Plain, A: Plain> =
   | parallel(List<Node<C, A>>)
   | race(List<Node<C, A>>)
 
-// A branch of a `priority`. Make one with `when`.
-pub type Branch<C: Plain, A: Plain> { condition: C, body: Node<C, A> }
+// A branch of a `priority`. Make one with `when` or `strict`.
+pub type Branch<C: Plain, A: Plain> { condition: C, body: Node<C, A>, is_strict: Bool }
 
 pub type Attempts = Int where it >= 1
 
@@ -69,7 +69,7 @@ pub fn as_long_as<C: Plain, A: Plain>(condition: C, take child: Node<C, A>) -> N
 
 // A fallback whose branches can interrupt. It tries each branch whose condition holds, in order,
 // and then `otherwise`. While one runs, the conditions of those before it are rechecked on every
-// tick, and a branch whose condition holds takes over as soon as it wouldn't fail at once.
+// tick, and a branch whose condition holds can take over, as `when` and `strict` describe.
 pub fn priority<C: Plain, A: Plain>(
   take branches: List<Branch<C, A>>,
   take otherwise: Node<C, A>,
@@ -77,11 +77,21 @@ pub fn priority<C: Plain, A: Plain>(
   Node { shape: :priority(branches, otherwise) }
 }
 
+// A branch that takes over in the first tick in which its condition holds and its body wouldn't
+// fail at once. If the body has been running and then fails, the later branches are tried, and this
+// one doesn't interrupt again until its condition has gone false and then true.
+//
 // Once the body has begun, it runs on even if the condition stops holding. To stop it then, put an
-// `as_long_as` in the body. If the body has been running and then fails, the branch doesn't
-// interrupt again until its condition has gone false and then true.
+// `as_long_as` in the body.
 pub fn when<C: Plain, A: Plain>(condition: C, take body: Node<C, A>) -> Branch<C, A> {
-  Branch { condition, body }
+  Branch { condition, body, is_strict: false }
+}
+
+// A branch that lets no later one run while its condition holds, such as an emergency stop. It
+// takes over even if its body fails at once, and whenever its body fails, the whole priority does.
+// As with `when`, the body runs on if the condition stops holding.
+pub fn strict<C: Plain, A: Plain>(condition: C, take body: Node<C, A>) -> Branch<C, A> {
+  Branch { condition, body, is_strict: true }
 }
 
 // Runs its children at the same time, and succeeds when all have succeeded. As soon as one fails,

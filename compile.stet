@@ -246,7 +246,7 @@ fn Draft.emit_priority(
 
     proof one_more_branch(branches, index, otherwise, scope)
     inner.watch = @watches[watch].outer  // Only the branches before this one may interrupt it.
-    next = @emit_branch(branches[index].body, watch, inner, Exits { ..exits, on_failure: next })
+    next = @emit_branch(branches[index], watch, inner, exits, later: next)
   }
 
   prove every id in first..first + branches.size {
@@ -295,7 +295,7 @@ fn Draft.add_branch_watches(
     watch = Watch {
       condition: branch.condition,
       expected: Flag(flags, index),
-      trigger: :when,
+      trigger: if branch.is_strict { :strict } else { :when },
       target,
       outer: watches.last() else scope.watch,
     }
@@ -306,22 +306,30 @@ fn Draft.add_branch_watches(
   watches
 }
 
-// Returns the address that tries a branch of a priority, if its condition holds.
+// Returns the address that tries a branch of a priority, if its condition holds. `exits` are the
+// priority's, and `later` tries the branches after this one.
 fn Draft.emit_branch(
   edit self,
-  body: Node<C, A>,
+  branch: Branch<C, A>,
   watch: WatchId,
   scope: Scope,
   exits: Exits,
+  later: Address,
 ) -> Address {
-  proved require @can_add(needs(body, scope), scope, exits)
+  proved require @can_add(needs(branch.body, scope), scope, exits)
+  proved require @outline.may_go(scope.stage.strand, later)
   proved require @outline.is_posted(watch, scope.stage.strand, scope.free)
-  claim @has_added(old self, needs(body, scope), scope, result)
+  claim @has_added(old self, needs(branch.body, scope), scope, result)
 
-  on_failure = @emit(:give_up(watch, exits.on_failure), scope.stage)
-  entry = @emit_node(body, scope, Exits { ..exits, on_failure })
+  on_failure = if branch.is_strict {
+    exits.on_failure
+  } else {
+    @emit(:give_up(watch, later), scope.stage)
+  }
+
+  entry = @emit_node(branch.body, scope, Exits { ..exits, on_failure })
   @set_target(watch, entry)
-  @emit(:latch(watch, Exits { ..exits, on_success: entry }), scope.stage)
+  @emit(:latch(watch, Exits { on_success: entry, on_failure: later }), scope.stage)
 }
 
 type Join = all_succeed | first_ends

@@ -40,7 +40,7 @@ type Instruction<C: Plain> =
   | test(C, Exits)
   // Jumps by whether a watch's condition holds, and expects that answer from now on.
   | latch(WatchId, Exits)
-  // A branch of a priority has failed. If it was on trial, that's undone. Otherwise this sets what
+  // A `when` branch has failed. If it was on trial, that's undone. Otherwise this sets what
   // its watch expects, and jumps.
   | give_up(WatchId, Address)
   // Sets a counter or a slot to 0, and jumps.
@@ -116,3 +116,5 @@ type Trigger =
   // it fails without waiting, the robot's bytes are put back and it goes on where it was. Once the
   // branch has run and failed, it expects true instead, until it gets false.
   | when
+  // It expects false, and fires on true. There's no trial.
+  | strict

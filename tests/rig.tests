@@ -3,12 +3,14 @@ import behaviortree { Command, Fleet, Job, Node, Status, World, compile }
 
 pub type Tree = Node<Char, Char>
 
-type Script { facts: Text, succeeding: Text, failing: Text, asked: Text = "" }
+// The first reading of each condition in `misread` is false, whatever the facts are.
+type Script { facts: Text, succeeding: Text, failing: Text, misread: Text, asked: Text = "" }
 
 Script is World<Char, Char> {
   fn holds(edit self, _robot: Size, condition: Char) -> Bool {
+    is_misread = @misread.chars.has(condition) and not @asked.chars.has(condition)
     @asked.push_char(condition)
-    @facts.chars.has(condition)
+    @facts.chars.has(condition) and not is_misread
   }
 
   fn poll(edit self, job: Job<Char>) -> Status {
@@ -31,13 +33,19 @@ pub fn Rig.new(tree: Tree) -> Rig {
 
 // Ticks once, with `facts` true and the given actions finishing. It describes the commands, and
 // then how the tree ended, if it did.
-pub fn Rig.tick(edit self, facts: Str = "", done: Str = "", failed: Str = "") -> Text {
-  var script = Script { facts, succeeding: done, failing: failed }
+pub fn Rig.tick(
+  edit self,
+  facts: Str = "",
+  done: Str = "",
+  failed: Str = "",
+  misread: Str = "",
+) -> Text {
+  var script = Script { facts, succeeding: done, failing: failed, misread }
   var same_script = copy script
   commands = @fleet.tick(edit script)
   @asked = script.asked
 
-  has_news = facts != @last_facts or done != "" or failed != ""
+  has_news = facts != @last_facts or done != "" or failed != "" or misread != ""
   @last_facts = facts
   expect @twin.tick_with_news(edit same_script, (edit _, _) => has_news) == commands
   expect @twin.status(0) == @fleet.status(0)
