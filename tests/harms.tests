@@ -1,7 +1,7 @@
 // What must never happen to a robot, on random trees. These don't walk the plain tree, so they
 // would catch a rule that it and the package both get wrong.
 import behaviortree { Command, Fleet, Job, Status, World, compile }
-import ./plain { Use, Walker }
+import ./plain { Gate, Use, Walker }
 import ./random_trees { Grower, build }
 import ./random_worlds { Surroundings }
 
@@ -76,7 +76,11 @@ test "an emergency at once replaces whatever a robot is doing" (seed: u64, size:
   var grower = Grower(seed), guards = List<List<Int>>()
   (emergency, halt) = (0, 0)  // The tree's first action is the one that halts.
   stop = Walker { kind: :action(Use { place: 0, action: halt }) }
-  var tree = Walker { kind: :priority([emergency]), children: [stop, grower.grow(size % 96)] }
+  var tree = Walker {
+    kind: :priority([Gate { condition: emergency }]),
+    children: [stop, grower.grow(size % 96)],
+  }
+
   number_actions(edit tree, [], edit guards)
   var fleet = Fleet.new(compile(build(tree)), 1)
   var floor = Floor(seed, grower.condition_count, guards.size)
@@ -89,7 +93,7 @@ test "an emergency at once replaces whatever a robot is doing" (seed: u64, size:
 
 // A branch of a priority, as it can be seen from outside the package.
 type Branch {
-  condition: Int,
+  gate: Gate,
   alone: Fleet<Int, Int>,  // A robot that has just the body as its tree, and hasn't begun.
   own: Set<Int>,           // The actions in the body.
   later: Set<Int>,         // The actions in the rest of the priority.
@@ -120,10 +124,10 @@ fn actions_in(node: Walker) -> List<Int> {
 
 fn branches_in(node: Walker) -> List<Branch> {
   var branches = node.children.flat_map(branches_in)
-  :priority(conditions) = node.kind else return branches
-  for index, condition in conditions {
+  :priority(gates) = node.kind else return branches
+  for index, gate in gates {
     branches.push(Branch {
-      condition,
+      gate,
       alone: Fleet.new(compile(build(node.children[index])), 1),
       own: Set.of(actions_in(node.children[index])),
       later: Set.of(node.children[index + 1..].flat_map(actions_in)),
@@ -163,7 +167,7 @@ test "a robot passes over a possible branch only after it has run and failed" (
       // Nor may it be started over and over, or the later ones would never get anything done.
       if has_failed[i] { expect not floor.runs_any(branch.own) }
 
-      is_passed_over = floor.holds(0, branch.condition) and floor.runs_any(branch.later)
+      is_passed_over = floor.holds(0, branch.gate.condition) and floor.runs_any(branch.later)
       has_failed[i] = is_passed_over and (was_running[i] or has_failed[i])
       if is_passed_over and not has_failed[i] { expect not floor.could_begin(branch) }
     }
@@ -177,12 +181,33 @@ test "a branch that's always blocked changes no command" (seed: u64, size: u8, n
 
   // Each try writes to the bytes that the body shares with the tree, and then fails.
   begun = Walker { kind: :parallel, children: [grower.grow(16), Walker { kind: :fallback }] }
-  above = Walker { kind: :priority([0]), children: [begun, tree] }
+  above = Walker { kind: :priority([Gate { condition: 0 }]), children: [begun, tree] }
   var fleet = Fleet.new(compile(build(tree)), 1), other = Fleet.new(compile(build(above)), 1)
   var floor = Floor(seed, grower.condition_count, guards.size)
   for _ in 0..100 {
     var same_floor = copy floor
     expect same_floor.tick(edit other, news) == floor.tick(edit fleet, news)
     expect other.status(0) == fleet.status(0)
+  }
+}
+
+test "nothing below a strict branch runs while its condition holds" (
+  seed: u64,
+  size: u8,
+  news: Bool,
+) {
+  var grower = Grower(seed), guards = List<List<Int>>()
+  emergency = Gate { condition: 0, is_strict: true }
+  children: List<Walker> = [grower.grow(size % 8), grower.grow(size % 96)]
+  var tree = Walker { kind: :priority([emergency]), children }
+  number_actions(edit tree, [], edit guards)
+  branches = branches_in(tree).filter(branch => branch.gate.is_strict)
+  var fleet = Fleet.new(compile(build(tree)), 1)
+  var floor = Floor(seed, grower.condition_count, guards.size)
+  for _ in 0..100 {
+    _ = floor.tick(edit fleet, news)
+    for branch in branches {
+      if floor.holds(0, branch.gate.condition) { expect not floor.runs_any(branch.later) }
+    }
   }
 }

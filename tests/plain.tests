@@ -8,6 +8,9 @@ pub data Use { place: Int, action: Int }
 
 Use is Ordered
 
+// What a priority knows of a branch, apart from its body.
+pub data Gate { condition: Int, is_strict: Bool = false }
+
 pub type Kind =
   | action(Use)
   | check(Int)
@@ -16,7 +19,7 @@ pub type Kind =
   | fallback
   | retry(Int)
   | as_long_as(Int)
-  | priority(List<Int>)  // There's a condition for each child but the last.
+  | priority(List<Gate>)  // There's a gate for each child but the last.
   | parallel
   | race
 
@@ -72,7 +75,7 @@ fn Walker.walk(edit self, edit turn: Turn) -> Result {
       holds = if @is_running { @answers[0] } else { turn.ask(condition) }
       if holds { @children[0].walk(edit turn) } else { Result.failed }
     }
-    :priority(conditions) => @walk_priority(conditions, edit turn)
+    :priority(gates) => @walk_priority(gates, edit turn)
     :parallel => @walk_parallel(edit turn)
     :race => @walk_race(edit turn)
   }
@@ -123,9 +126,9 @@ fn Walker.recheck_own(edit self, edit turn: Turn) {
   }
 
   if @kind is :as_long_as(condition) { @answers = [turn.ask(condition)] }
-  if @kind is :priority(all) {
+  if @kind is :priority(gates) {
     @answers = List.filled(@current, false)
-    for index in reverse 0..@current { @answers[index] = turn.ask(all[index]) }
+    for index in reverse 0..@current { @answers[index] = turn.ask(gates[index].condition) }
   }
 }
 
@@ -164,26 +167,26 @@ fn Walker.walk_retry(edit self, attempts: Int, edit turn: Turn) -> Result {
   if @failures == attempts { :failed } else { :running }
 }
 
-fn Walker.walk_priority(edit self, conditions: [Int], edit turn: Turn) -> Result {
+fn Walker.walk_priority(edit self, gates: [Gate], edit turn: Turn) -> Result {
   for index in 0..@current {
     if not @answers[index] { _ = @spent.swap_remove(index) }
     if not @answers[index] or @spent.has(index) { continue }
     status = @children[index].walk(edit turn)
-    if status != :failed {
+    if status != :failed or gates[index].is_strict {
       @children[@current].halt(edit turn)
       @current = index
       return status
     }
   }
 
-  while @current < conditions.size {
-    condition = conditions[@current]
+  while @current < gates.size {
+    gate = gates[@current]
     was_running = @children[@current].is_running
     _ = @spent.swap_remove(@current)
-    if was_running or turn.ask(condition) {
+    if was_running or turn.ask(gate.condition) {
       status = @children[@current].walk(edit turn)
-      if status != :failed { return status }
-      if was_running and turn.ask(condition) { @spent.add(@current) }
+      if status != :failed or gate.is_strict { return status }
+      if was_running and turn.ask(gate.condition) { @spent.add(@current) }
     }
 
     @current += 1

@@ -1,12 +1,13 @@
 // Grows random plain trees, and builds the same trees with the package's calls.
 import behaviortree as bt
 import random
-import ./plain { Kind, Use, Walker }
+import ./plain { Gate, Kind, Use, Walker }
 
 pub type Grower {
   rng: random.Rng,
   pub readonly action_count: Size,     // If there are few, twins often run together or in a row.
   pub readonly condition_count: Size,  // If there are few, several nodes depend on each.
+  strictness: F64,                     // How often a branch is strict.
   places: Size = 0,
 }
 
@@ -14,7 +15,8 @@ pub fn Grower.new(seed: u64) -> Grower {
   var rng = random.new(seed)
   action_count = [1, 3, 64, 64][rng.below(4)]
   condition_count = [2, 5, 5, 40][rng.below(4)]
-  Grower { rng, action_count, condition_count }
+  strictness = [0.0, 0.0, 0.2, 0.5][rng.below(4)]
+  Grower { rng, action_count, condition_count, strictness }
 }
 
 // Returns a tree of about `size` nodes.
@@ -27,7 +29,7 @@ pub fn Grower.grow(edit self, size: Int) -> Walker {
     4 => Walker { kind: :as_long_as(@condition()), children: [@grow(size - 1)] }
     5 | 6 => {
       children = @grow_several(max(size - 1, 1))
-      Walker { kind: :priority(List.filled_by(children.size - 1, _ => @condition())), children }
+      Walker { kind: :priority(@gates(children.size - 1)), children }
     }
     7 | 8 => Walker { kind: :parallel, children: @grow_several(size - 1) }
     9 => Walker { kind: :race, children: @grow_several(size - 1) }
@@ -40,7 +42,7 @@ pub fn Grower.many_branches(edit self) -> Walker {
   failing = List.filled(@rng.below(18), Walker { kind: :fallback })
   children = failing + @grow_several(10)
   priority = Walker {
-    kind: :priority(List.filled_by(children.size - 1, _ => @condition())),
+    kind: :priority(@gates(children.size - 1, first_strict: failing.size)),
     children,
   }
 
@@ -61,11 +63,8 @@ pub fn Grower.wide_priority(edit self) -> Walker {
   })
 
   for _ in 0..3 { children.push(@retried(4)) }
-  conditions = List.filled_by(children.size - 1, _ => @condition())
-  priority = Walker {
-    kind: :retry(3),
-    children: [Walker { kind: :priority(conditions), children }],
-  }
+  gates = @gates(children.size - 1, first_strict: children.size - 5)
+  priority = Walker { kind: :retry(3), children: [Walker { kind: :priority(gates), children }] }
 
   if @rng.chance(0.5) { return priority }
   Walker { kind: :parallel, children: [priority, @retried(2)] }
@@ -103,6 +102,14 @@ pub fn Grower.wide_slots(edit self) -> Walker {
   first = Walker { kind: :parallel, children: @grow_several(8) }
   long = Walker { kind: :sequence, children: List.filled_by(260, _ => @action()) }
   Walker { kind: :race, children: [first, Walker { kind: :retry(1000), children: [long] }] }
+}
+
+// None before `first_strict` is strict, so a robot can get past those that fail.
+fn Grower.gates(edit self, count: Size, first_strict: Size = 0) -> List<Gate> {
+  List.filled_by(count, index => Gate {
+    condition: @condition(),
+    is_strict: index >= first_strict and @rng.chance(@strictness),
+  })
 }
 
 fn Grower.condition(edit self) -> Int { @rng.below(@condition_count) }
@@ -145,9 +152,13 @@ pub fn build(walker: Walker) -> bt.Node<Int, Int> {
     :race => bt.race(children)
     :retry(attempts) => bt.retry(attempts, children[0])
     :as_long_as(condition) => bt.as_long_as(condition, children[0])
-    :priority(conditions) => {
-      branches = List.filled_by(conditions.size, i => bt.when(conditions[i], children[i]))
-      bt.priority(branches, children[conditions.size])
+    :priority(gates) => {
+      branches = List.filled_by(gates.size, i => build_branch(gates[i], children[i]))
+      bt.priority(branches, children[gates.size])
     }
   }
+}
+
+fn build_branch(gate: Gate, body: bt.Node<Int, Int>) -> bt.Branch<Int, Int> {
+  if gate.is_strict { bt.strict(gate.condition, body) } else { bt.when(gate.condition, body) }
 }
