@@ -4,7 +4,8 @@
 None.
 
 ## Rules that must always hold
-These are for both kinds of branch, and for `tick` and `tick_with_news`.
+These are for both kinds of branch, for trees with timers or without, and for `tick` and
+`tick_with_news`.
 
 1. Every started action ends exactly once, by finishing or by being canceled.
 2. When a higher-priority branch becomes possible, the actions that it displaces are canceled before
@@ -15,16 +16,21 @@ These are for both kinds of branch, and for `tick` and `tick_with_news`.
 5. One robot's progress never affects another's.
 6. A tick always ends, whatever the tree is.
 7. A robot never stays in a later branch while an earlier one's condition holds and its body could
-   begin, unless that branch ran and failed and its condition has held ever since.
+   begin, unless that branch ran and failed, its condition has held ever since, and its rest, if it
+   has one, hasn't run out.
 8. In a tick in which a strict branch's condition holds, no action of a later branch of its priority
    starts or runs on.
+9. A timer of length n that begins in tick t runs out in exactly tick t + n, by either kind of tick
+   or any mix of them, however long the fleet has been running.
+10. No action under a timeout starts in, or runs on after, the tick in which that timeout runs out.
 
 ## Other rules
 - A strict branch is entered whenever its condition holds, and its priority reaches it or is running
   a later branch. It displaces that branch even if its own body fails at once.
 - If a strict branch's body fails, the whole priority fails in that tick, whatever its condition is
   by then. Otherwise it's like any branch.
-- A try that fails gives no commands, and leaves the running branch's progress as it was.
+- A try that fails gives no commands, and leaves the running branch's progress and timers as they
+  were.
 - A branch has *run* only if it was running at the end of a tick. One that fails on the way into its
   priority is blocked.
 - `tick_with_news` doesn't try a blocked branch for a robot that it skips, since the try would fail
@@ -39,8 +45,23 @@ These are for both kinds of branch, and for `tick` and `tick_with_news`.
 - A robot runs several actions at once only in a parallel or a race.
 - `tick` always rechecks the conditions that may interrupt. `tick_with_news` takes the caller's word
   that nothing has changed, so a wrong `false` delays an interrupt until the next `true`.
-- A retry that's waiting for its next attempt is running, so it can displace a lower branch, and can
-  be interrupted.
+- A node that's waiting or pausing is running, so it can displace a later branch, and can be
+  interrupted.
+- A timer is a wait, a timeout, a retry's pause or a branch's rest. It gives no command, takes no
+  lane, and asks the world nothing.
+- Every tick of the fleet counts as one for every robot's timers, with news or without. A `reset`
+  isn't a tick, and drops that robot's timers.
+- In the tick in which a timeout runs out, its child has its turn first. If that ends the child, its
+  result stands. Otherwise the timeout fails.
+- A pause begins when an attempt fails, and none follows the last attempt.
+- A rest begins when its branch has run and fails, and a try that fails begins none. Each branch
+  rests separately. A rest is over early if the condition goes false, or the priority reaches the
+  branch afresh. From the tick in which it runs out, the branch takes over or is blocked, like any.
+- An interrupt that displaces a node wins over its timer's running out in the same tick.
+- A node that ends or is displaced loses its timers. If it's reached again, they have their whole
+  length.
+- `tick_with_news` asks nothing about a robot that's only waiting for actions and timers, until it
+  has news or one of its timers runs out. It then asks all that `tick` would.
 - An action that would be started and canceled in the same tick gets neither command.
 - After a `reset`, `status` says `:running`, however the robot's tree ended in the last tick.
 - Commands are in order of robot. A robot's cancels, and then its starts, are in the tree's order.
