@@ -6,8 +6,9 @@
 pub module
 
 import ./field { Field, Flag, Width, bits_overlap, bytes_in, capacity, same_value, width_for }
+import ./timer as timers { Time, Timer }
 
-part program, compile, checklist, fleet, routine, tick, transcript
+part program, compile, checklist, fleet, routine, alarm, tick, transcript
 
 // These define the terms that claims use, and the lemmas that their proofs do. None is compiled.
 part terms/layout, terms/outline, terms/state, terms/scratch, terms/questions, terms/books
@@ -23,6 +24,7 @@ type Shape<C: Plain, A: Plain> =
   | sequence(List<Node<C, A>>)
   | fallback(List<Node<C, A>>)
   | retry(Attempts, Node<C, A>)
+  | timeout(Ticks, Node<C, A>)
   | as_long_as(C, Node<C, A>)
   | priority(List<Branch<C, A>>, Node<C, A>)
   | parallel(List<Node<C, A>>)
@@ -32,6 +34,9 @@ type Shape<C: Plain, A: Plain> =
 pub type Branch<C: Plain, A: Plain> { condition: C, body: Node<C, A>, is_strict: Bool }
 
 pub type Attempts = Int where it >= 1
+
+// The length of a timer. One that begins in tick t runs out in tick t + its length.
+pub type Ticks = timers.Ticks
 
 // Starts an action, and runs until the world says that it has succeeded or failed.
 pub fn action<C: Plain, A: Plain>(what: A) -> Node<C, A> { Node { shape: :action(what) } }
@@ -59,6 +64,13 @@ pub fn fallback<C: Plain, A: Plain>(take children: List<Node<C, A>>) -> Node<C, 
 // begins in the tick after the failure, so that the world has had a chance to change.
 pub fn retry<C: Plain, A: Plain>(attempts: Attempts, take child: Node<C, A>) -> Node<C, A> {
   Node { shape: :retry(attempts, child) }
+}
+
+// Ends as its child does, if that takes at most `length` ticks. In the tick in which it runs out,
+// the child has its turn first. If that doesn't end it, its actions are canceled and this node
+// fails.
+pub fn timeout<C: Plain, A: Plain>(length: Ticks, take child: Node<C, A>) -> Node<C, A> {
+  Node { shape: :timeout(length, child) }
 }
 
 // Runs its child while the condition holds. The condition is rechecked on every tick, and once it

@@ -37,6 +37,7 @@ pub fn compile<C: Plain, A: Plain>(tree: Node<C, A>) -> Program<C, A> {
   start = draft.emit(:resume(root, entry), proof_only(scope.stage.at(:resuming)))
   Draft { code, points, watches, bytes_per_robot, lanes_per_robot, outline, .. } = take draft
   checklists = Checklists.new(points, watches)
+  has_timers = code.any(instruction => instruction is :begin_timer(_, _))
   Program {
     code,
     points,
@@ -44,6 +45,7 @@ pub fn compile<C: Plain, A: Plain>(tree: Node<C, A>) -> Program<C, A> {
     checklists,
     start,
     root,
+    has_timers,
     bytes_per_robot,
     lanes_per_robot,
     outline,
@@ -71,7 +73,7 @@ fn points_in<C: Plain, A: Plain>(node: Node<C, A>) -> Int {
     :action(_) => count = 1
     :check(_) => {}
     // allow(deep-input): It goes only as deep as the tree, which the program builds by calls.
-    :invert(child) | :as_long_as(_, child) => count = points_in(child)
+    :invert(child) | :timeout(_, child) | :as_long_as(_, child) => count = points_in(child)
     :retry(attempts, child) => count = points_in(child) + Int(attempts > 1)
     :sequence(children) | :fallback(children) => {
       for child in children { count += points_in(child) }
@@ -156,6 +158,7 @@ fn Draft.emit_node(edit self, node: Node<C, A>, scope: Scope, exits: Exits) -> A
       next
     }
     :retry(attempts, child) => @emit_retry(attempts, child, scope, exits)
+    :timeout(length, child) => @emit_timeout(length, child, scope, exits)
     :as_long_as(condition, child) => {
       watch = @add_watch(
         Watch {
@@ -211,6 +214,28 @@ fn Draft.emit_retry(
   attempt = @emit_node(child, inner, Exits { ..exits, on_failure })
   @set_next(pause, attempt)
   @emit(:clear(counter, attempt), scope.stage)
+}
+
+// Wherever the child has to wait, it goes by way of the timer. So it has its turn first, and an
+// interrupt from further out never gets there.
+fn Draft.emit_timeout(
+  edit self,
+  length: Ticks,
+  child: Node<C, A>,
+  scope: Scope,
+  exits: Exits,
+) -> Address {
+  timer = Timer(scope.free, length)
+  var inner = @reserve(timer.field.width, scope)
+  inner.on_wait = @emit_timer_test(timer, exits.on_failure, scope)
+  entry = @emit_node(child, inner, exits)
+  @emit(:begin_timer(timer, entry), scope.stage)
+}
+
+// Returns an address that goes to `target` if the timer runs out, and otherwise waits.
+fn Draft.emit_timer_test(edit self, timer: Timer, target: Address, scope: Scope) -> Address {
+  ways = Exits { on_success: target, on_failure: scope.on_wait }
+  @emit(:has_run_out(timer, ways), proof_only(scope.stage.at(:waiting)))
 }
 
 fn Draft.emit_priority(

@@ -25,6 +25,8 @@ pub type Fleet<C: Plain, A: Plain> {
   pub readonly program: Program<C, A>,
   states: List<u8>,         // Each robot's bytes, one robot after another.
   routines: List<Routine>,  // One for each robot, and one more for `follow` to read ahead.
+  alarms: List<Time>,       // One for each robot, if the program has timers.
+  now: Time = 0,
   scratch: Scratch,
   transcript: Transcript<C, A>,
 }
@@ -42,8 +44,9 @@ pub fn Fleet.new(take program: Program<C, A>, robots: Size) -> Fleet<C, A> {
   states = List.filled(robots * program.bytes_per_robot, u8(0))
   scratch = Scratch.new(program)
   routines = List.filled(robots + 1, Routine { form: moving_on })
+  alarms = List.filled(if program.has_timers { robots } else { 0 }, u64(0))
   proof robots_begin(program, [], routines[..1], states, routines)
-  Fleet { program, states, routines, scratch, transcript: Transcript.new() }
+  Fleet { program, states, routines, alarms, scratch, transcript: Transcript.new() }
 }
 
 // In any fleet, each running job has a lane that no other job of its robot has.
@@ -67,6 +70,7 @@ pub fn Fleet.add_robot(edit self) -> Size {
 
   @states.grow_by(@program.bytes_per_robot, 0)
   @routines.push(Routine { form: moving_on })
+  if @program.has_timers { @alarms.push(@now) }
   proof robots_begin(@program, old @states, old @routines, @states, @routines)
   @size() - 1
 }
@@ -95,7 +99,7 @@ pub fn Fleet.tick<C: Plain, A: Plain, W: World<C, A>>(
   claim every job: Job<A> { @accounts_for(job, old self, result) }
   claim are_in_order(result, @size())
 
-  @transcript = Transcript.new()
+  @begin_tick()
   gather(@size(), (from, to, edit commands) => @tick_range(from, to, edit world, edit commands))
 }
 
@@ -103,7 +107,8 @@ pub fn Fleet.tick<C: Plain, A: Plain, W: World<C, A>>(
 // news. `has_news` is called once for each robot, before it's advanced. It has to return true if
 // one of the robot's jobs has ended, or one of its conditions has changed, since the last call.
 // That includes a condition that's blocking a branch. If it returns false, a robot that's only
-// waiting for its actions is asked nothing, so nothing can interrupt it.
+// waiting for its actions and timers is asked nothing, so nothing can interrupt it. A timer's
+// running out isn't news: the fleet sees to that itself.
 pub fn Fleet.tick_with_news<C: Plain, A: Plain, W: World<C, A>>(
   edit self,
   edit world: W,
@@ -117,7 +122,7 @@ pub fn Fleet.tick_with_news<C: Plain, A: Plain, W: World<C, A>>(
   claim every job: Job<A> { @accounts_for(job, old self, result) }
   claim are_in_order(result, @size())
 
-  @transcript = Transcript.new()
+  @begin_tick()
   gather(@size(), (from, to, edit commands) => {
     for robot in from..to {
       invariant every other in 0..@size() {
@@ -135,6 +140,12 @@ pub fn Fleet.tick_with_news<C: Plain, A: Plain, W: World<C, A>>(
       }
     }
   })
+}
+
+fn Fleet.begin_tick(edit self) {
+  @transcript = Transcript.new()
+  @now = @now +% 1
+  wake(@alarms, @now, edit @routines)
 }
 
 // Returns the commands that `add` adds for each range of robots, in order.
@@ -202,6 +213,7 @@ fn Fleet.tick_range<C: Plain, A: Plain, W: World<C, A>>(
     edit state = @states[robot * size..(robot + 1) * size]
     @program.tick_robot(
       robot,
+      @now,
       edit @routines[robot],
       edit state,
       edit world,
@@ -209,6 +221,7 @@ fn Fleet.tick_range<C: Plain, A: Plain, W: World<C, A>>(
       edit @scratch,
       edit commands,
     )
+    if @program.has_timers { @alarms[robot] = @program.next_alarm(state, @now) }
     proof others_are_untouched(@program, robot, states, routines, @states, @routines)
     robot += 1
   }

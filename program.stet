@@ -15,6 +15,7 @@ pub type Program<C: Plain, A: Plain> {
   checklists: Checklists<C, A>,
   start: Address,  // Every tick that has work to do begins here.
   root: Slot,      // The slot that holds the robot's point.
+  has_timers: Bool,
   pub readonly bytes_per_robot: Size,
   pub readonly lanes_per_robot: Size,  // Every Job's lane is less than this.
   outline: ProofOnly<Outline>,
@@ -53,6 +54,10 @@ type Instruction<C: Plain> =
   | resume(Slot, Address)
   // Jumps by whether a slot holds this number.
   | is_at(Field, u32, Exits)
+  // Begins a timer, and jumps.
+  | begin_timer(Timer, Address)
+  // Jumps by whether a timer runs out in this tick.
+  | has_run_out(Timer, Exits)
 
 // Holds a point as its distance from `base`, or 0 if its branch hasn't begun.
 data Slot { field: Field, base: PointId }

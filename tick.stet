@@ -43,6 +43,7 @@ fn Scratch.new<C: Plain, A: Plain>(program: Program<C, A>) -> Scratch {
 inline fn Program.tick_robot<C: Plain, A: Plain, W: World<C, A>>(
   self,
   robot: Size,
+  now: Time,
   edit routine: Routine,
   edit state: [u8],
   edit world: W,
@@ -79,7 +80,8 @@ inline fn Program.tick_robot<C: Plain, A: Plain, W: World<C, A>>(
     form >= irregular and @observe(robot, edit state, edit world, edit transcript, edit scratch)
   if not is_calm or form == moving_on {
     spec surprises = scratch.surprises
-    routine = @advance(robot, edit state, edit world, edit scratch, edit commands)
+    routine =
+      @advance(robot, now, form == moving_on, edit state, edit world, edit scratch, edit commands)
     proof adds_handover(
       self,
       robot,
@@ -238,6 +240,8 @@ inline fn Program.note_change(
 inline fn Program.advance<C: Plain, A: Plain, W: World<C, A>>(
   self,
   robot: Size,
+  now: Time,
+  is_moving_on: Bool,
   edit state: [u8],
   edit world: W,
   edit scratch: Scratch,
@@ -256,8 +260,8 @@ inline fn Program.advance<C: Plain, A: Plain, W: World<C, A>>(
   )
 
   var lanes_used: Size = 0
-  has_work = @take_surprises(edit state, edit scratch, edit lanes_used)
-  if has_work { @run(robot, edit state, edit world, edit scratch) }
+  has_news = @take_surprises(edit state, edit scratch, edit lanes_used)
+  if has_news or is_moving_on { @run(robot, now, edit state, edit world, edit scratch) }
   routine = @plan(state, edit scratch.after, edit lanes_used)
   proof has_route(self, old state)
   proof hands_over(
@@ -277,7 +281,7 @@ inline fn Program.advance<C: Plain, A: Plain, W: World<C, A>>(
 }
 
 // Turns the robot's surprises into news, and puts the actions that are still running in the lanes
-// of `scratch.before`. Returns whether `run` has anything to do.
+// of `scratch.before`. Returns whether there's any news.
 inline fn Program.take_surprises(
   self,
   edit state: [u8],
@@ -290,7 +294,7 @@ inline fn Program.take_surprises(
   claim @is_table(scratch.before, lanes_used, still_running(stops, old scratch.surprises))
     and is_blank_from(scratch.after, 0)
 
-  var slot = @root, has_work = false
+  var slot = @root, has_news = false
   spec var done = 0
   proof has_route(self, state)
   loop {
@@ -312,12 +316,12 @@ inline fn Program.take_surprises(
     surprise = replace(edit scratch.surprises[id], Surprise {})
     news = @news_from(surprise, id, edit state, edit scratch.next_interrupt)
     scratch.news[id] = news
-    has_work |= news != News {} or @checklists.by_point[id].form == moving_on
+    has_news |= news != News {}
     prove stops[..done + 1] == stops[..done] + [Int(id)]
     if news.status == :running { @put_in_lane(id, edit scratch.before, edit lanes_used) }
     proof has_route(self, state)
     spec done += 1
-    slot = @points[id].next_slot else return has_work
+    slot = @points[id].next_slot else return has_news
   }
 }
 
@@ -426,6 +430,7 @@ fn Program.job(self, robot: Size, id: PointId) -> Job<A> {
 inline fn Program.run<C: Plain, A: Plain, W: World<C, A>>(
   self,
   robot: Size,
+  now: Time,
   edit state: [u8],
   edit world: W,
   edit scratch: Scratch,
@@ -482,6 +487,11 @@ inline fn Program.run<C: Plain, A: Plain, W: World<C, A>>(
         next
       }
       :is_at(slot, number, exits) => exits.after(slot.load(state) == number)
+      :begin_timer(timer, next) => {
+        timer.begin(edit state, now)
+        next
+      }
+      :has_run_out(timer, exits) => exits.after(timer.ticks_left(state, now) == 0)
       :resume(slot, entry) => {
         id = slot.point(state)
         news = scratch.news[id]

@@ -9,7 +9,7 @@ spec fn point_count<C: Plain, A: Plain>(node: Node<C, A>) -> Int {
   match node.shape {
     :action(_) => 1
     :check(_) => 0
-    :invert(child) | :as_long_as(_, child) => point_count(child)
+    :invert(child) | :timeout(_, child) | :as_long_as(_, child) => point_count(child)
     :retry(attempts, child) => point_count(child) + Int(attempts > 1)
     :sequence(children) | :fallback(children) => children.sum(child => point_count(child))
     :priority(branches, otherwise) =>
@@ -38,6 +38,7 @@ spec fn byte_count<C: Plain, A: Plain>(node: Node<C, A>, width: Width?) -> Int {
     :action(_) | :check(_) => 0
     :invert(child) | :as_long_as(_, child) => byte_count(child, width)
     :retry(attempts, child) => counter_bytes(attempts) + byte_count(child, width)
+    :timeout(length, child) => bytes_in(length) + byte_count(child, width)
     :sequence(children) | :fallback(children) =>
       largest(children.map(child => byte_count(child, width)))
     :priority(branches, otherwise) => {
@@ -68,7 +69,8 @@ spec fn lane_count<C: Plain, A: Plain>(node: Node<C, A>) -> Int {
   match node.shape {
     :action(_) => 1
     :check(_) => 0
-    :invert(child) | :as_long_as(_, child) | :retry(_, child) => lane_count(child)
+    :invert(child) | :as_long_as(_, child) | :retry(_, child) | :timeout(_, child) =>
+      lane_count(child)
     :sequence(children) | :fallback(children) => largest(children.map(child => lane_count(child)))
     :priority(branches, otherwise) =>
       max(largest(branches.map(branch => lane_count(branch.body))), lane_count(otherwise))
@@ -236,6 +238,7 @@ spec fn Instruction.field(self) -> Field? {
   match self {
     :clear(field, _) | :count(field, _, _) | :park(field, _, _) | :is_at(field, _, _) => field
     :resume(slot, _) => slot.field
+    :begin_timer(timer, _) | :has_run_out(timer, _) => timer.field
     :halt | :test(_, _) | :latch(_, _) | :give_up(_, _) => none
   }
 }

@@ -192,7 +192,9 @@ spec fn Outline.allows_instruction<C: Plain>(
       field == strand.slot.field and place.strand == id and @may_park(place, stage.phase, next)
     }
     :resume(slot, entry) => stage.phase is :resuming and slot == strand.slot and @may_go(id, entry)
-    :is_at(_, _, exits) => stage.phase is :waiting
+    :begin_timer(timer, next) =>
+      stage.phase is :inside and strand.holds(timer.field) and @may_go(id, next)
+    :is_at(_, _, exits) | :has_run_out(_, exits) => stage.phase is :waiting
       and @may_wait(id, exits.on_success)
       and @may_wait(id, exits.on_failure)
   }
@@ -251,9 +253,16 @@ spec fn Outline.allows_watch<C: Plain>(self, id: Int, watch: Watch<C>, post: Pos
 spec fn Instruction.jumps_below(self, at: Int) -> Bool {
   match self {
     :halt => true
-    :test(_, exits) | :latch(_, exits) | :count(_, _, exits) | :is_at(_, _, exits) =>
-      exits.are_below(at)
-    :give_up(_, next) | :clear(_, next) | :park(_, _, next) | :resume(_, next) => next < at
+    :test(_, exits)
+      | :latch(_, exits)
+      | :count(_, _, exits)
+      | :is_at(_, _, exits)
+      | :has_run_out(_, exits) => exits.are_below(at)
+    :give_up(_, next)
+      | :clear(_, next)
+      | :park(_, _, next)
+      | :resume(_, next)
+      | :begin_timer(_, next) => next < at
   }
 }
 

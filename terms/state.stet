@@ -169,10 +169,11 @@ spec fn Program.is_step(self, at: Int, a: [u8], to: Int, b: [u8]) -> Bool {
 
   match @code[at] {
     :halt => false
-    :test(_, exits) | :is_at(_, _, exits) => exits.has(to) and a == b
+    :test(_, exits) | :is_at(_, _, exits) | :has_run_out(_, exits) => exits.has(to) and a == b
     :latch(watch, exits) => exits.has(to) and @only_flips(watch, a, b)
     :give_up(watch, next) => to == next and @only_flips(watch, a, b)
     :count(counter, _, exits) => exits.has(to) and extent_of(counter).has_all_changes(a, b)
+    :begin_timer(timer, next) => to == next and extent_of(timer.field).has_all_changes(a, b)
     :clear(field, next) =>
       to == next and extent_of(field).has_all_changes(a, b) and field.value(b) == 0
     :park(field, number, next) =>

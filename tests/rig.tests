@@ -4,7 +4,14 @@ import behaviortree { Command, Fleet, Job, Node, Status, World, compile }
 pub type Tree = Node<Char, Char>
 
 // The first reading of each condition in `misread` is false, whatever the facts are.
-type Script { facts: Text, succeeding: Text, failing: Text, misread: Text, asked: Text = "" }
+type Script {
+  facts: Text,
+  succeeding: Text,
+  failing: Text,
+  misread: Text,
+  asked: Text = "",
+  polls: Int = 0,
+}
 
 Script is World<Char, Char> {
   fn holds(edit self, _robot: Size, condition: Char) -> Bool {
@@ -14,6 +21,7 @@ Script is World<Char, Char> {
   }
 
   fn poll(edit self, job: Job<Char>) -> Status {
+    @polls += 1
     if @succeeding.chars.has(job.action) { return :succeeded }
     if @failing.chars.has(job.action) { :failed } else { :running }
   }
@@ -21,8 +29,9 @@ Script is World<Char, Char> {
 
 pub type Rig {
   pub fleet: Fleet<Char, Char>,
-  pub asked: Text = "",     // The conditions that the last tick asked about.
-  twin: Fleet<Char, Char>,  // It's advanced by `tick_with_news`, and has to do just the same.
+  pub asked: Text = "",           // The conditions that the last tick asked about.
+  twin: Fleet<Char, Char>,        // It's advanced by `tick_with_news`, and has to do just the same.
+  pub was_skipped: Bool = false,  // Whether the twin's last tick asked nothing at all.
   last_facts: Text = "",
 }
 
@@ -49,10 +58,16 @@ pub fn Rig.tick(
   @last_facts = facts
   expect @twin.tick_with_news(edit same_script, (edit _, _) => has_news) == commands
   expect @twin.status(0) == @fleet.status(0)
+  @was_skipped = same_script.asked == "" and same_script.polls == 0
 
   var words = commands.map(describe)
   if @fleet.status(0) != :running { words.push(@fleet.status(0).name) }
   words.join(", ")
+}
+
+// Expects some ticks in which there's no news, nothing happens, and the twin asks nothing.
+pub fn Rig.idle(edit self, ticks: Int) {
+  for _ in 0..ticks { expect @tick(facts: @last_facts) == "" and @was_skipped }
 }
 
 fn describe(command: Command<Char>) -> Text {
