@@ -45,6 +45,12 @@ pub fn action<C: Plain, A: Plain>(what: A) -> Node<C, A> { Node { shape: :action
 // so it never interrupts anything.
 pub fn check<C: Plain, A: Plain>(condition: C) -> Node<C, A> { Node { shape: :check(condition) } }
 
+// Does nothing for `length` ticks, and then succeeds.
+pub fn wait<C: Plain, A: Plain>(length: Ticks) -> Node<C, A> {
+  forever: Node<C, A> = race([])
+  invert(timeout(length, forever))
+}
+
 // Succeeds when its child fails, and fails when it succeeds.
 pub fn invert<C: Plain, A: Plain>(take child: Node<C, A>) -> Node<C, A> {
   Node { shape: :invert(child) }

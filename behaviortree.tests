@@ -6,6 +6,8 @@ test "points are counted exactly, for each kind of node" {
   trees: List<Node<Char, Char>> = [
     a,
     check('X'),
+    wait(2),
+    timeout(2, a),
     invert(a),
     as_long_as('X', a),
     retry(1, a),

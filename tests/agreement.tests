@@ -113,10 +113,11 @@ fn compare(
   ticks: Int,
   grow: fn(edit Grower) -> Walker,
   reset_chance: F64 = 0.01,
+  paces: [F64] = [0.1, 0.4, 0.8],
 ) -> Size {
   var grower = Grower(seed), rng = random.new(~seed)
   tree = grow(edit grower)
-  pace = [0.1, 0.4, 0.8][rng.below(3)]
+  pace = paces[rng.below(paces.size)]
   fickleness = [0.0, 0.0, 0.1, 0.5][rng.below(4)]
   worlds = List.filled_by(robots, _ => {
     Surroundings(
@@ -217,6 +218,21 @@ test "so does one whose retry counts past its first byte" {
 test "so does one whose parallel is far into a large race" {
   seed = u64(each(0..16))
   _ = compare(seed, robots: 2, ticks: 40, grow: (edit grower) => grower.wide_slots())
+}
+
+// In a quiet world it's mostly timers that move a robot, and those of over 255 ticks run out too.
+test "so does one that's full of timers" (seed: u64, tree_size: u8) {
+  _ = compare(
+    seed,
+    robots: 2,
+    ticks: if seed % 8 == 0 { 600 } else { 60 },
+    grow: (edit grower) => {
+      grower.timing = 0.5
+      grower.grow(tree_size % 24)
+    },
+    reset_chance: 0.002,
+    paces: [0.005, 0.05, 0.3],
+  )
 }
 
 // These three cross each limit of a routine, so that robots go in and out of having one.

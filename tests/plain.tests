@@ -14,10 +14,12 @@ pub data Gate { condition: Int, is_strict: Bool = false }
 pub type Kind =
   | action(Use)
   | check(Int)
+  | wait(Int)
   | invert
   | sequence
   | fallback
   | retry(Int)
+  | timeout(Int)
   | as_long_as(Int)
   | priority(List<Gate>)  // There's a gate for each child but the last.
   | parallel
@@ -29,6 +31,7 @@ pub data Walker {
   is_running: Bool = false,
   current: Size = 0,  // The child that's being run.
   failures: Int = 0,
+  ticks_left: Int = 0,          // Until its timer runs out, if that's running. Otherwise it's 0.
   spent: Set<Int> = Set(),      // The branches that ran and failed, if their conditions still hold.
   succeeded: Set<Int> = Set(),  // The children of a parallel that are done.
 
@@ -54,8 +57,15 @@ fn Turn.ask(edit self, condition: Int) -> Bool {
 }
 
 pub fn Walker.tick(edit self, edit turn: Turn) -> Result {
+  @count_down()
   @recheck(edit turn)
   @walk(edit turn)
+}
+
+fn Walker.count_down(edit self) {
+  if not @is_running { return }
+  if @ticks_left > 0 { @ticks_left -= 1 }
+  for edit child in @children { child.count_down() }
 }
 
 fn Walker.walk(edit self, edit turn: Turn) -> Result {
@@ -63,6 +73,10 @@ fn Walker.walk(edit self, edit turn: Turn) -> Result {
   status = match @kind {
     :action(use) => @walk_action(use, edit turn)
     :check(condition) => if turn.ask(condition) { Result.succeeded } else { Result.failed }
+    :wait(length) => {
+      if not @is_running { @ticks_left = length }
+      if @ticks_left == 0 { Result.succeeded } else { Result.running }
+    }
     :invert => match @children[0].walk(edit turn) {
       :running => Result.running
       :succeeded => Result.failed
@@ -71,6 +85,7 @@ fn Walker.walk(edit self, edit turn: Turn) -> Result {
     :sequence => @walk_in_order(:succeeded, edit turn)
     :fallback => @walk_in_order(:failed, edit turn)
     :retry(attempts) => @walk_retry(attempts, edit turn)
+    :timeout(length) => @walk_timeout(length, edit turn)
     :as_long_as(condition) => {
       holds = if @is_running { @answers[0] } else { turn.ask(condition) }
       if holds { @children[0].walk(edit turn) } else { Result.failed }
@@ -96,7 +111,7 @@ fn Walker.halt(edit self, edit turn: Turn) {
     }
   }
 
-  @is_running = false
+  (@is_running, @ticks_left) = (false, 0)
   for edit child in @children {
     if child.is_running { child.halt(edit turn) }
   }
@@ -105,6 +120,7 @@ fn Walker.halt(edit self, edit turn: Turn) {
 // Whether it has somewhere to go in the next tick, even if nothing changes.
 pub fn Walker.is_restless(self) -> Bool {
   not @is_running
+    or @ticks_left == 1
     or (@kind is :retry(_) and not @children[0].is_running)
     or @children.any(child => child.is_running and child.is_restless())
 }
@@ -165,6 +181,12 @@ fn Walker.walk_retry(edit self, attempts: Int, edit turn: Turn) -> Result {
   if status != :failed { return status }
   @failures += 1
   if @failures == attempts { :failed } else { :running }
+}
+
+fn Walker.walk_timeout(edit self, length: Int, edit turn: Turn) -> Result {
+  if not @is_running { @ticks_left = length }
+  status = @children[0].walk(edit turn)
+  if status == :running and @ticks_left == 0 { :failed } else { status }
 }
 
 fn Walker.walk_priority(edit self, gates: [Gate], edit turn: Turn) -> Result {

@@ -8,6 +8,7 @@ pub type Grower {
   pub readonly action_count: Size,     // If there are few, twins often run together or in a row.
   pub readonly condition_count: Size,  // If there are few, several nodes depend on each.
   strictness: F64,                     // How often a branch is strict.
+  pub timing: F64,                     // How often a node has a timer.
   places: Size = 0,
 }
 
@@ -16,11 +17,16 @@ pub fn Grower.new(seed: u64) -> Grower {
   action_count = [1, 3, 64, 64][rng.below(4)]
   condition_count = [2, 5, 5, 40][rng.below(4)]
   strictness = [0.0, 0.0, 0.2, 0.5][rng.below(4)]
-  Grower { rng, action_count, condition_count, strictness }
+  timing = [0.0, 0.0, 0.1, 0.4][rng.below(4)]
+  Grower { rng, action_count, condition_count, strictness, timing }
 }
 
 // Returns a tree of about `size` nodes.
 pub fn Grower.grow(edit self, size: Int) -> Walker {
+  if @rng.chance(@timing / 2.0) {
+    return Walker { kind: :timeout(@length()), children: [@grow(size - 1)] }
+  }
+
   if size <= 1 and @rng.chance(0.9) { return @leaf() }
   match @rng.below(12) {
     0 => Walker { kind: :invert, children: [@grow(size - 1)] }
@@ -120,7 +126,14 @@ fn Grower.attempts(edit self) -> Int {
   [9, 256, 257, 65_537, Int.max_value()][@rng.below(5)]
 }
 
+// Most are short enough to run out. The rest need one, two, three and eight bytes.
+fn Grower.length(edit self) -> Int {
+  if @rng.chance(0.8) { return 1 + @rng.below(6) }
+  [20, 255, 256, 257, 65_537, Int.max_value()][@rng.below(6)]
+}
+
 fn Grower.leaf(edit self) -> Walker {
+  if @rng.chance(@timing / 2.0) { return Walker { kind: :wait(@length()) } }
   if @rng.chance(0.25) { Walker { kind: :check(@condition()) } } else { @action() }
 }
 
@@ -145,6 +158,8 @@ pub fn build(walker: Walker) -> bt.Node<Int, Int> {
   match walker.kind {
     :action(use) => bt.action(use.action)
     :check(condition) => bt.check(condition)
+    :wait(length) => bt.wait(length)
+    :timeout(length) => bt.timeout(length, children[0])
     :invert => bt.invert(children[0])
     :sequence => bt.sequence(children)
     :fallback => bt.fallback(children)
