@@ -23,7 +23,7 @@ type Shape<C: Plain, A: Plain> =
   | invert(Node<C, A>)
   | sequence(List<Node<C, A>>)
   | fallback(List<Node<C, A>>)
-  | retry(Attempts, Node<C, A>)
+  | retry(Attempts, Ticks, Node<C, A>)
   | timeout(Ticks, Node<C, A>)
   | as_long_as(C, Node<C, A>)
   | priority(List<Branch<C, A>>, Node<C, A>)
@@ -67,9 +67,13 @@ pub fn fallback<C: Plain, A: Plain>(take children: List<Node<C, A>>) -> Node<C, 
 }
 
 // Runs its child until it succeeds, and fails once it has failed `attempts` times. Each new attempt
-// begins in the tick after the failure, so that the world has had a chance to change.
-pub fn retry<C: Plain, A: Plain>(attempts: Attempts, take child: Node<C, A>) -> Node<C, A> {
-  Node { shape: :retry(attempts, child) }
+// begins `pause` ticks after the failure, so that the world has had a chance to change.
+pub fn retry<C: Plain, A: Plain>(
+  attempts: Attempts,
+  take child: Node<C, A>,
+  pause: Ticks = 1,
+) -> Node<C, A> {
+  Node { shape: :retry(attempts, pause, child) }
 }
 
 // Ends as its child does, if that takes at most `length` ticks. In the tick in which it runs out,

@@ -12,6 +12,7 @@ test "points are counted exactly, for each kind of node" {
     as_long_as('X', a),
     retry(1, a),
     retry(2, a),
+    retry(2, a, pause: 2),
     sequence([a, a]),
     fallback([a, a, a]),
     priority([when('X', a), when('Y', retry(2, a))], a),

@@ -63,8 +63,8 @@ fn Checklist.new(wait: Wait<A>, span: Span?) -> Checklist<A> {
   var list = Checklist<A> { action: none, lane: 0, watched: span else Span {}, form: irregular }
   match wait {
     :next_tick | :ended(_) => list.form = moving_on
-    :action(_, _) | :other_slots if span is none => {}
-    :other_slots => list.form = no_poll + list.watched.count
+    :action(_, _) | :other_slots | :timer if span is none => {}
+    :other_slots | :timer => list.form = no_poll + list.watched.count
     :action(task, _) => {
       (list.action, list.lane, list.form) = (task.action, task.lane, list.watched.count)
     }

@@ -74,7 +74,7 @@ fn points_in<C: Plain, A: Plain>(node: Node<C, A>) -> Int {
     :check(_) => {}
     // allow(deep-input): It goes only as deep as the tree, which the program builds by calls.
     :invert(child) | :timeout(_, child) | :as_long_as(_, child) => count = points_in(child)
-    :retry(attempts, child) => count = points_in(child) + Int(attempts > 1)
+    :retry(attempts, _, child) => count = points_in(child) + Int(attempts > 1)
     :sequence(children) | :fallback(children) => {
       for child in children { count += points_in(child) }
     }
@@ -157,7 +157,7 @@ fn Draft.emit_node(edit self, node: Node<C, A>, scope: Scope, exits: Exits) -> A
 
       next
     }
-    :retry(attempts, child) => @emit_retry(attempts, child, scope, exits)
+    :retry(attempts, pause, child) => @emit_retry(attempts, pause, child, scope, exits)
     :timeout(length, child) => @emit_timeout(length, child, scope, exits)
     :as_long_as(condition, child) => {
       watch = @add_watch(
@@ -183,12 +183,13 @@ fn Draft.emit_node(edit self, node: Node<C, A>, scope: Scope, exits: Exits) -> A
 fn Draft.emit_retry(
   edit self,
   attempts: Attempts,
+  pause: Ticks,
   child: Node<C, A>,
   scope: Scope,
   exits: Exits,
 ) -> Address {
-  proved require @can_add(retry_needs(attempts, child, scope), scope, exits)
-  claim @has_added(old self, retry_needs(attempts, child, scope), scope, result)
+  proved require @can_add(retry_needs(attempts, pause, child, scope), scope, exits)
+  claim @has_added(old self, retry_needs(attempts, pause, child, scope), scope, result)
 
   // Its counter can count every attempt, and only the retry's own two instructions can touch it.
   claim if attempts > 1 {
@@ -208,11 +209,23 @@ fn Draft.emit_retry(
   limit = u64(attempts - 1)
   counter = Field { at: u32(scope.free), width: width_for(limit) }
   inner = @reserve(counter.width, scope)
-  pause = @add_point(:next_tick, scope)
-  again = @emit_park(pause, scope)
+
+  // A pause of one tick needs no timer. A longer one uses the child's bytes, which are free by
+  // then.
+  timer: Timer? = if pause > 1 { Timer(inner.free, pause) } else { none }
+  paused = @add_point(if timer is none { :next_tick } else { :timer }, scope)
+  var again = @emit_park(paused, scope)
+  if timer is some(own) {
+    _ = @reserve(own.field.width, inner)
+    again = @emit(:begin_timer(own, again), scope.stage)
+  }
+
   on_failure = @emit(:count(counter, limit, Exits { ..exits, on_success: again }), scope.stage)
   attempt = @emit_node(child, inner, Exits { ..exits, on_failure })
-  @set_next(pause, attempt)
+  @set_next(
+    paused,
+    if timer is some(own) { @emit_timer_test(own, attempt, scope) } else { attempt },
+  )
   @emit(:clear(counter, attempt), scope.stage)
 }
 

@@ -97,6 +97,7 @@ type Wait<A: Plain> =
   | action(Task<A>, Exits)
   | other_slots  // This is a parallel or a race, or a child that's done before its siblings.
   | next_tick
+  | timer          // This is a retry's pause of more than one tick.
   | ended(Status)  // The whole tree has ended, and begins again on the next tick.
 
 data Task<A: Plain> { action: A, lane: u32 }

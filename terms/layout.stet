@@ -10,7 +10,7 @@ spec fn point_count<C: Plain, A: Plain>(node: Node<C, A>) -> Int {
     :action(_) => 1
     :check(_) => 0
     :invert(child) | :timeout(_, child) | :as_long_as(_, child) => point_count(child)
-    :retry(attempts, child) => point_count(child) + Int(attempts > 1)
+    :retry(attempts, _, child) => point_count(child) + Int(attempts > 1)
     :sequence(children) | :fallback(children) => children.sum(child => point_count(child))
     :priority(branches, otherwise) =>
       point_count(otherwise) + branches.sum(branch => point_count(branch.body))
@@ -37,7 +37,8 @@ spec fn byte_count<C: Plain, A: Plain>(node: Node<C, A>, width: Width?) -> Int {
   match node.shape {
     :action(_) | :check(_) => 0
     :invert(child) | :as_long_as(_, child) => byte_count(child, width)
-    :retry(attempts, child) => counter_bytes(attempts) + byte_count(child, width)
+    :retry(attempts, pause, child) =>
+      counter_bytes(attempts) + max(pause_bytes(attempts, pause), byte_count(child, width))
     :timeout(length, child) => bytes_in(length) + byte_count(child, width)
     :sequence(children) | :fallback(children) =>
       largest(children.map(child => byte_count(child, width)))
@@ -60,6 +61,10 @@ spec fn counter_bytes(attempts: Int) -> Int {
   if attempts > 1 { bytes_in(attempts - 1) } else { 0 }
 }
 
+spec fn pause_bytes(attempts: Int, pause: Int) -> Int {
+  if attempts > 1 and pause > 1 { bytes_in(pause) } else { 0 }
+}
+
 spec fn slot_width(points: Int, outer: Width?) -> Width { outer else u8(min(bytes_in(points), 8)) }
 
 // The most actions that a node can run at once.
@@ -69,7 +74,7 @@ spec fn lane_count<C: Plain, A: Plain>(node: Node<C, A>) -> Int {
   match node.shape {
     :action(_) => 1
     :check(_) => 0
-    :invert(child) | :as_long_as(_, child) | :retry(_, child) | :timeout(_, child) =>
+    :invert(child) | :as_long_as(_, child) | :retry(_, _, child) | :timeout(_, child) =>
       lane_count(child)
     :sequence(children) | :fallback(children) => largest(children.map(child => lane_count(child)))
     :priority(branches, otherwise) =>
@@ -124,12 +129,17 @@ spec fn priority_needs<C: Plain, A: Plain>(
   }
 }
 
-spec fn retry_needs<C: Plain, A: Plain>(attempts: Int, child: Node<C, A>, scope: Scope) -> Needs {
+spec fn retry_needs<C: Plain, A: Plain>(
+  attempts: Int,
+  pause: Int,
+  child: Node<C, A>,
+  scope: Scope,
+) -> Needs {
   own = needs(child, scope)
   Needs {
     ..own,
     points: own.points + Int(attempts > 1),
-    bytes: counter_bytes(attempts) + own.bytes,
+    bytes: counter_bytes(attempts) + max(pause_bytes(attempts, pause), own.bytes),
   }
 }
 

@@ -73,7 +73,7 @@ spec fn Checklists.is_list_for(
   (if list.form < irregular { @spells(list.watched, watched(watches, point.watch)) })
     and match point.wait {
       :next_tick | :ended(_) => list.form == moving_on
-      :other_slots =>
+      :other_slots | :timer =>
         list.form == irregular or list.form == no_poll + list.watched.count < irregular
       :action(task, _) => {
         list.form == irregular

@@ -113,7 +113,7 @@ fn mark_waits(edit node: Walker) {
 }
 
 fn can_wait_idle(node: Walker) -> Bool {
-  node.kind is :retry(_) | :wait(_)
+  node.kind is :retry(_, _) | :wait(_)
     or (node.kind is :race and node.children.is_empty())
     or node.children.any(can_wait_idle)
 }

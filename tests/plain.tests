@@ -18,7 +18,7 @@ pub type Kind =
   | invert
   | sequence
   | fallback
-  | retry(Int)
+  | retry(Int, Int)  // Its attempts, and its pause.
   | timeout(Int)
   | as_long_as(Int)
   | priority(List<Gate>)  // There's a gate for each child but the last.
@@ -84,7 +84,7 @@ fn Walker.walk(edit self, edit turn: Turn) -> Result {
     }
     :sequence => @walk_in_order(:succeeded, edit turn)
     :fallback => @walk_in_order(:failed, edit turn)
-    :retry(attempts) => @walk_retry(attempts, edit turn)
+    :retry(attempts, pause) => @walk_retry(attempts, pause, edit turn)
     :timeout(length) => @walk_timeout(length, edit turn)
     :as_long_as(condition) => {
       holds = if @is_running { @answers[0] } else { turn.ask(condition) }
@@ -121,7 +121,6 @@ fn Walker.halt(edit self, edit turn: Turn) {
 pub fn Walker.is_restless(self) -> Bool {
   not @is_running
     or @ticks_left == 1
-    or (@kind is :retry(_) and not @children[0].is_running)
     or @children.any(child => child.is_running and child.is_restless())
 }
 
@@ -176,11 +175,14 @@ fn Walker.walk_in_order(edit self, usual: Result, edit turn: Turn) -> Result {
   usual
 }
 
-fn Walker.walk_retry(edit self, attempts: Int, edit turn: Turn) -> Result {
+fn Walker.walk_retry(edit self, attempts: Int, pause: Int, edit turn: Turn) -> Result {
+  if @ticks_left > 0 { return :running }
   status = @children[0].walk(edit turn)
   if status != :failed { return status }
   @failures += 1
-  if @failures == attempts { :failed } else { :running }
+  if @failures == attempts { return :failed }
+  @ticks_left = pause
+  :running
 }
 
 fn Walker.walk_timeout(edit self, length: Int, edit turn: Turn) -> Result {

@@ -31,7 +31,7 @@ pub fn Grower.grow(edit self, size: Int) -> Walker {
   match @rng.below(12) {
     0 => Walker { kind: :invert, children: [@grow(size - 1)] }
     1 | 2 => Walker { kind: :sequence, children: @grow_several(size - 1) }
-    3 => Walker { kind: :retry(@attempts()), children: [@grow(size - 1)] }
+    3 => @retried(size - 1)
     4 => Walker { kind: :as_long_as(@condition()), children: [@grow(size - 1)] }
     5 | 6 => {
       children = @grow_several(max(size - 1, 1))
@@ -70,7 +70,10 @@ pub fn Grower.wide_priority(edit self) -> Walker {
 
   for _ in 0..3 { children.push(@retried(4)) }
   gates = @gates(children.size - 1, first_strict: children.size - 5)
-  priority = Walker { kind: :retry(3), children: [Walker { kind: :priority(gates), children }] }
+  priority = Walker {
+    kind: :retry(3, @pause()),
+    children: [Walker { kind: :priority(gates), children }],
+  }
 
   if @rng.chance(0.5) { return priority }
   Walker { kind: :parallel, children: [priority, @retried(2)] }
@@ -80,11 +83,11 @@ pub fn Grower.wide_priority(edit self) -> Walker {
 pub fn Grower.hopeless(edit self, attempts: Int) -> Walker {
   attempt = Walker { kind: :race, children: [@retried(4), Walker { kind: :fallback }] }
   doomed = Walker { kind: :sequence, children: [attempt, Walker { kind: :fallback }] }
-  Walker { kind: :retry(attempts), children: [doomed] }
+  Walker { kind: :retry(attempts, 1), children: [doomed] }
 }
 
 fn Grower.retried(edit self, size: Int) -> Walker {
-  Walker { kind: :retry(@attempts()), children: [@grow(size)] }
+  Walker { kind: :retry(@attempts(), @pause()), children: [@grow(size)] }
 }
 
 // Returns a parallel that begins with 6 to 11 actions or more.
@@ -107,7 +110,7 @@ pub fn Grower.long_child(edit self, length: Size) -> Walker {
 pub fn Grower.wide_slots(edit self) -> Walker {
   first = Walker { kind: :parallel, children: @grow_several(8) }
   long = Walker { kind: :sequence, children: List.filled_by(260, _ => @action()) }
-  Walker { kind: :race, children: [first, Walker { kind: :retry(1000), children: [long] }] }
+  Walker { kind: :race, children: [first, Walker { kind: :retry(1000, 1), children: [long] }] }
 }
 
 // None before `first_strict` is strict, so a robot can get past those that fail.
@@ -130,6 +133,10 @@ fn Grower.attempts(edit self) -> Int {
 fn Grower.length(edit self) -> Int {
   if @rng.chance(0.8) { return 1 + @rng.below(6) }
   [20, 255, 256, 257, 65_537, Int.max_value()][@rng.below(6)]
+}
+
+fn Grower.pause(edit self) -> Int {
+  if @rng.chance(2.0 * @timing) { @length() } else { 1 }
 }
 
 fn Grower.leaf(edit self) -> Walker {
@@ -165,7 +172,7 @@ pub fn build(walker: Walker) -> bt.Node<Int, Int> {
     :fallback => bt.fallback(children)
     :parallel => bt.parallel(children)
     :race => bt.race(children)
-    :retry(attempts) => bt.retry(attempts, children[0])
+    :retry(attempts, pause) => bt.retry(attempts, children[0], pause)
     :as_long_as(condition) => bt.as_long_as(condition, children[0])
     :priority(gates) => {
       branches = List.filled_by(gates.size, i => build_branch(gates[i], children[i]))
