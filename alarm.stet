@@ -3,14 +3,21 @@ part of behaviortree
 // A robot's *alarm* is the next tick in which one of its timers runs out. It's set whenever the
 // robot's state changes, so no other tick has to look at its timers.
 
+const never_runs_out = u64.max_value()  // No timer has this many ticks left.
+
 // Works out a robot's alarm from its state. It follows the jumps that `run` would take if nothing
-// happened, which pass every timer that's running. They may stop short for a robot that's moving on
-// anyway, but its alarm is set again in the next tick.
+// happened. They test every running timer but the rests, which are in the watches at its points.
+// They may stop short for a robot that's moving on anyway, whose alarm is set again in the next
+// tick.
 fn Program.next_alarm(self, state: [u8], now: Time) -> Time {
-  var at = @start, soonest = u64.max_value()
+  var at = @start, soonest = never_runs_out
   loop {
     at = match @code[at] {
-      :resume(slot, _) => @points[slot.point(state)].next
+      :resume(slot, _) => {
+        point = @points[slot.point(state)]
+        soonest = min(soonest, @shortest_rest(point.watch, state, now))
+        point.next
+      }
       :is_at(_, _, exits) => exits.on_failure
       :has_run_out(timer, exits) => {
         soonest = min(soonest, timer.ticks_left(state, now))
@@ -19,6 +26,17 @@ fn Program.next_alarm(self, state: [u8], now: Time) -> Time {
       else => return now +% soonest
     }
   }
+}
+
+// Returns the ticks until the next rest runs out, of this watch and those around it.
+fn Program.shortest_rest(self, innermost: WatchId?, state: [u8], now: Time) -> u64 {
+  var link = innermost, shortest = never_runs_out
+  while link is some(id) {
+    if @watches[id].rest_left(state, now) is some(left) { shortest = min(shortest, left) }
+    link = @watches[id].outer
+  }
+
+  shortest
 }
 
 // Gives each robot whose alarm is for this tick work to do, whatever the world says about it.

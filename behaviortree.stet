@@ -31,7 +31,12 @@ type Shape<C: Plain, A: Plain> =
   | race(List<Node<C, A>>)
 
 // A branch of a `priority`. Make one with `when` or `strict`.
-pub type Branch<C: Plain, A: Plain> { condition: C, body: Node<C, A>, is_strict: Bool }
+pub type Branch<C: Plain, A: Plain> {
+  condition: C,
+  body: Node<C, A>,
+  is_strict: Bool,
+  rest: Ticks? = none,
+}
 
 pub type Attempts = Int where it >= 1
 
@@ -101,12 +106,17 @@ pub fn priority<C: Plain, A: Plain>(
 
 // A branch that takes over in the first tick in which its condition holds and its body wouldn't
 // fail at once. If the body has been running and then fails, the later branches are tried, and this
-// one doesn't interrupt again until its condition has gone false and then true.
+// one doesn't interrupt again until its condition has gone false and then true. With a `rest`, it
+// may also do so from that many ticks after the failure.
 //
 // Once the body has begun, it runs on even if the condition stops holding. To stop it then, put an
 // `as_long_as` in the body.
-pub fn when<C: Plain, A: Plain>(condition: C, take body: Node<C, A>) -> Branch<C, A> {
-  Branch { condition, body, is_strict: false }
+pub fn when<C: Plain, A: Plain>(
+  condition: C,
+  take body: Node<C, A>,
+  rest: Ticks? = none,
+) -> Branch<C, A> {
+  Branch { condition, body, is_strict: false, rest }
 }
 
 // A branch that lets no later one run while its condition holds, such as an emergency stop. It

@@ -276,6 +276,10 @@ fn Draft.emit_priority(
   var inner = @reserve(branches.size.ceil_div(8), scope)
   watches = @add_branch_watches(branches, scope.free, inner, exits.on_failure)
   inner.watch = watches.last() else scope.watch
+
+  // A branch rests only while a later one runs. So its timer comes before the later ones' bytes,
+  // and shares those of its own body and the earlier ones'.
+  inner = @reserve(branches.sum(branch => branch.rest_width()), inner)
   var next = @emit_node(otherwise, inner, exits)
   for index, watch in reverse watches {
     invariant @has_added(old self, priority_needs(branches, index, otherwise, scope), scope, next)
@@ -284,6 +288,7 @@ fn Draft.emit_priority(
 
     proof one_more_branch(branches, index, otherwise, scope)
     inner.watch = @watches[watch].outer  // Only the branches before this one may interrupt it.
+    inner.free -= branches[index].rest_width()
     next = @emit_branch(branches[index], watch, inner, exits, later: next)
   }
 
@@ -301,6 +306,10 @@ fn Draft.emit_priority(
   }
 
   next
+}
+
+fn Branch.rest_width(self) -> Size {
+  if @rest is some(length) { width_for(u64(length)) } else { 0 }
 }
 
 // Adds a watch for each branch of a priority, each inside the last, with flags from the byte
@@ -362,12 +371,32 @@ fn Draft.emit_branch(
   on_failure = if branch.is_strict {
     exits.on_failure
   } else {
-    @emit(:give_up(watch, later), scope.stage)
+    after = if branch.rest is some(length) {
+      @emit_rest(length, watch, scope, later)
+    } else {
+      later
+    }
+
+    @emit(:give_up(watch, after), scope.stage)
   }
 
   entry = @emit_node(branch.body, scope, Exits { ..exits, on_failure })
   @set_target(watch, entry)
   @emit(:latch(watch, Exits { on_success: entry, on_failure: later }), scope.stage)
+}
+
+// Returns the address that begins a branch's rest, and goes on to `later`. A branch that's only
+// blocked may come this way too, but its watch then expects false, so the timer is never read.
+fn Draft.emit_rest(
+  edit self,
+  length: Ticks,
+  watch: WatchId,
+  scope: Scope,
+  later: Address,
+) -> Address {
+  timer = Timer(scope.free, length)
+  @watches[watch].rest = timer
+  @emit(:begin_timer(timer, later), scope.stage)
 }
 
 type Join = all_succeed | first_ends

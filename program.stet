@@ -112,6 +112,13 @@ type Watch<C: Plain> {
   trigger: Trigger,
   target: Address,
   outer: WatchId?,
+  rest: Timer? = none,  // It's running just while the watch expects true.
+}
+
+// Returns the ticks until the watch's rest runs out, if it's resting.
+inline fn Watch.rest_left(self, state: [u8], now: Time) -> u64? {
+  timer = try @rest
+  if @expected.load(state) { timer.ticks_left(state, now) } else { none }
 }
 
 // The kind of node that a watch is for, which decides what it expects and when it fires.
@@ -120,7 +127,7 @@ type Trigger =
   | as_long_as
   // It expects false, and fires on every tick that it gets true. The branch is then on *trial*: if
   // it fails without waiting, the robot's bytes are put back and it goes on where it was. Once the
-  // branch has run and failed, it expects true instead, until it gets false.
+  // branch has run and failed, it expects true instead, until it gets false or its rest runs out.
   | when
   // It expects false, and fires on true. There's no trial.
   | strict

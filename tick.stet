@@ -76,8 +76,8 @@ inline fn Program.tick_robot<C: Plain, A: Plain, W: World<C, A>>(
   proof can_follow_routine(self, routine, state)
   proof if routine.form < irregular { routine_asks_the_same(self, robot, routine, state) }
   form = routine.form
-  is_calm =
-    form >= irregular and @observe(robot, edit state, edit world, edit transcript, edit scratch)
+  is_calm = form >= irregular
+    and @observe(robot, now, edit state, edit world, edit transcript, edit scratch)
   if not is_calm or form == moving_on {
     spec surprises = scratch.surprises
     routine =
@@ -105,6 +105,7 @@ inline fn Program.tick_robot<C: Plain, A: Plain, W: World<C, A>>(
 inline fn Program.observe<C: Plain, A: Plain, W: World<C, A>>(
   self,
   robot: Size,
+  now: Time,
   edit state: [u8],
   edit world: W,
   edit transcript: Transcript<C, A>,
@@ -142,6 +143,7 @@ inline fn Program.observe<C: Plain, A: Plain, W: World<C, A>>(
     is_calm &= @recheck(
       id,
       robot,
+      now,
       edit news,
       edit state,
       edit world,
@@ -166,11 +168,12 @@ inline fn Program.observe<C: Plain, A: Plain, W: World<C, A>>(
 }
 
 // Rechecks the conditions that may interrupt a robot at a point, from the innermost out. Returns
-// whether the answers were as expected.
+// whether the answers were as expected, and no rest has run out.
 inline fn Program.recheck<C: Plain, A: Plain, W: World<C, A>>(
   self,
   id: PointId,
   robot: Size,
+  now: Time,
   edit news: News,
   edit state: [u8],
   edit world: W,
@@ -204,6 +207,13 @@ inline fn Program.recheck<C: Plain, A: Plain, W: World<C, A>>(
     prove watched(@watches, link) == watched(@watches, watch.outer) + [watch_id]
     link = watch.outer
     prove identical(watch.condition, conditions[watched(@watches, link).size])
+    if watch.rest_left(state, now) == 0 {
+      spec bytes = state
+      watch.expected.store(edit state, false)  // The branch may interrupt again, from this tick on.
+      proof flips_safely(self, id, watch_id, bytes, state)
+      is_calm = false
+    }
+
     if transcript.recheck(robot, watch.condition, edit world) != watch.expected.load(state) {
       spec bytes = state
       @note_change(watch_id, edit news, edit state, edit next_interrupt)

@@ -43,8 +43,9 @@ spec fn byte_count<C: Plain, A: Plain>(node: Node<C, A>, width: Width?) -> Int {
     :sequence(children) | :fallback(children) =>
       largest(children.map(child => byte_count(child, width)))
     :priority(branches, otherwise) => {
-      bodies = largest(branches.map(branch => byte_count(branch.body, width)))
-      (branches.size + 7) / 8 + max(bodies, byte_count(otherwise, width))
+      bodies = branches.map(branch => byte_count(branch.body, width))
+      (branches.size + 7) / 8
+        + with_rests(bodies, rest_bytes(branches), byte_count(otherwise, width))
     }
     :parallel(children) => {
       inner = slot_width(count_below(children, :all_succeed), width)
@@ -63,6 +64,17 @@ spec fn counter_bytes(attempts: Int) -> Int {
 
 spec fn pause_bytes(attempts: Int, pause: Int) -> Int {
   if attempts > 1 and pause > 1 { bytes_in(pause) } else { 0 }
+}
+
+spec fn rest_bytes<C: Plain, A: Plain>(branches: [Branch<C, A>]) -> [Int] {
+  branches.map(branch => if branch.rest is some(length) { bytes_in(length) } else { 0 })
+}
+
+// The bytes for the bodies and the rests of a priority's branches, and for its `last` child. A body
+// runs alone, or else its branch may be resting while a later one runs.
+spec fn with_rests(bodies: [Int], rests: [Int], last: Int) -> Int {
+  if bodies.is_empty() or rests.is_empty() { return last }
+  max(bodies[0], rests[0] + with_rests(bodies[1..], rests[1..], last))
 }
 
 spec fn slot_width(points: Int, outer: Width?) -> Width { outer else u8(min(bytes_in(points), 8)) }

@@ -158,12 +158,16 @@ test "a robot passes over a possible branch only after it has run and failed" (
   var fleet = Fleet.new(compile(build(tree)), 1)
   var floor = Floor(seed, grower.condition_count, guards.size)
 
-  // Whether each branch has run and failed, and its condition has held ever since.
-  var has_failed = List.filled(branches.size, false)
-  for _ in 0..100 {
+  // Whether each branch has run and failed, its condition has held ever since, and its rest isn't
+  // over.
+  var has_failed = List.filled(branches.size, false), last_ran = List.filled(branches.size, 0)
+  for now in 0..100 {
     was_running = branches.map(branch => floor.runs_any(branch.own))
     _ = floor.tick(edit fleet, news)
     for i, branch in branches {
+      if was_running[i] { last_ran[i] = now }
+      if now - last_ran[i] == branch.gate.rest { has_failed[i] = false }
+
       // Nor may it be started over and over, or the later ones would never get anything done.
       if has_failed[i] { expect not floor.runs_any(branch.own) }
 

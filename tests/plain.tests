@@ -8,8 +8,8 @@ pub data Use { place: Int, action: Int }
 
 Use is Ordered
 
-// What a priority knows of a branch, apart from its body.
-pub data Gate { condition: Int, is_strict: Bool = false }
+// What a priority knows of a branch, apart from its body. A strict one's rest is never used.
+pub data Gate { condition: Int, is_strict: Bool = false, rest: Int? = none }
 
 pub type Kind =
   | action(Use)
@@ -31,8 +31,9 @@ pub data Walker {
   is_running: Bool = false,
   current: Size = 0,  // The child that's being run.
   failures: Int = 0,
-  ticks_left: Int = 0,          // Until its timer runs out, if that's running. Otherwise it's 0.
-  spent: Set<Int> = Set(),      // The branches that ran and failed, if their conditions still hold.
+  ticks_left: Int = 0,  // Until its timer runs out, if that's running. Otherwise it's 0.
+  spent: Set<Int> = Set(),  // The branches that ran and failed, if their conditions still hold.
+  rests: Map<Int, Int> = Map(),  // The ticks that are left, for each of those that has a rest.
   succeeded: Set<Int> = Set(),  // The children of a parallel that are done.
 
   // What `recheck` was told in this tick, about its action or about each condition that it watches.
@@ -65,6 +66,7 @@ pub fn Walker.tick(edit self, edit turn: Turn) -> Result {
 fn Walker.count_down(edit self) {
   if not @is_running { return }
   if @ticks_left > 0 { @ticks_left -= 1 }
+  for _, edit left in @rests { left -= 1 }
   for edit child in @children { child.count_down() }
 }
 
@@ -121,6 +123,7 @@ fn Walker.halt(edit self, edit turn: Turn) {
 pub fn Walker.is_restless(self) -> Bool {
   not @is_running
     or @ticks_left == 1
+    or @rests.any((index, left) => index < @current and left == 1)
     or @children.any(child => child.is_running and child.is_restless())
 }
 
@@ -193,7 +196,7 @@ fn Walker.walk_timeout(edit self, length: Int, edit turn: Turn) -> Result {
 
 fn Walker.walk_priority(edit self, gates: [Gate], edit turn: Turn) -> Result {
   for index in 0..@current {
-    if not @answers[index] { _ = @spent.swap_remove(index) }
+    if not @answers[index] or @rests.get(index) == 0 { @forgive(index) }
     if not @answers[index] or @spent.has(index) { continue }
     status = @children[index].walk(edit turn)
     if status != :failed or gates[index].is_strict {
@@ -206,17 +209,25 @@ fn Walker.walk_priority(edit self, gates: [Gate], edit turn: Turn) -> Result {
   while @current < gates.size {
     gate = gates[@current]
     was_running = @children[@current].is_running
-    _ = @spent.swap_remove(@current)
+    @forgive(@current)
     if was_running or turn.ask(gate.condition) {
       status = @children[@current].walk(edit turn)
       if status != :failed or gate.is_strict { return status }
-      if was_running and turn.ask(gate.condition) { @spent.add(@current) }
+      if was_running and turn.ask(gate.condition) {
+        @spent.add(@current)
+        if gate.rest is some(length) { @rests[@current] = length }
+      }
     }
 
     @current += 1
   }
 
   @children[@current].walk(edit turn)
+}
+
+fn Walker.forgive(edit self, branch: Int) {
+  _ = @spent.swap_remove(branch)
+  _ = @rests.swap_remove(branch)
 }
 
 fn Walker.walk_parallel(edit self, edit turn: Turn) -> Result {

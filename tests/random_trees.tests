@@ -118,6 +118,7 @@ fn Grower.gates(edit self, count: Size, first_strict: Size = 0) -> List<Gate> {
   List.filled_by(count, index => Gate {
     condition: @condition(),
     is_strict: index >= first_strict and @rng.chance(@strictness),
+    rest: if @rng.chance(2.0 * @timing) { @length() } else { none },
   })
 }
 
@@ -182,5 +183,9 @@ pub fn build(walker: Walker) -> bt.Node<Int, Int> {
 }
 
 fn build_branch(gate: Gate, body: bt.Node<Int, Int>) -> bt.Branch<Int, Int> {
-  if gate.is_strict { bt.strict(gate.condition, body) } else { bt.when(gate.condition, body) }
+  if gate.is_strict {
+    bt.strict(gate.condition, body)
+  } else {
+    bt.when(gate.condition, body, gate.rest)
+  }
 }
