@@ -81,3 +81,41 @@ test "whatever another robot has left in the scratch space changes nothing" (see
     expect scribbled.states == fleet.states and same_dice.questions == dice.questions
   }
 }
+
+test "timers do the same however long the fleet has been running" (seed: u64, size: u8) {
+  var grower = Grower(seed), rng = random.new(~seed)
+  grower.timing = 0.5
+  var fleet = Fleet.new(compile(build(grower.grow(size % 32))), 1)
+
+  // This clock soon carries out of some number of bytes, or wraps.
+  var aged = copy fleet
+  aged.now = (u64.max_value() >> (8 * rng.below(8))) - u64(rng.below(30))
+  var dice = Dice { rng: random.new(seed) }, same_dice = Dice { rng: random.new(seed) }
+  for _ in 0..60 {
+    has_news = rng.chance(0.2)
+    expect aged.tick_with_news(edit same_dice, (edit _, _) => has_news)
+      == fleet.tick_with_news(edit dice, (edit _, _) => has_news)
+    expect aged.status(0) == fleet.status(0) and same_dice.questions == dice.questions
+  }
+}
+
+test "a fleet keeps alarms only if its tree has timers" {
+  a: Node<Int, Int> = action(0)
+  var fleet = Fleet.new(compile(priority([when(0, retry(3, a))], a)), 5)
+  _ = fleet.add_robot()
+  expect fleet.alarms.is_empty()
+  expect Fleet.new(compile(timeout(1, a)), 5).alarms.size == 5
+}
+
+test "a reset drops just that robot's timers, and isn't a tick" {
+  tree: Node<Int, Int> = timeout(3, action(0))
+  var fleet = Fleet.new(compile(tree), 2), world = Steady {}
+  expect fleet.tick(edit world).size == 2
+  expect fleet.reset(0, edit world).size == 1
+  statuses = List.filled_by(4, _ => {
+    _ = fleet.tick_with_news(edit world, (edit _, _) => false)
+    "{fleet.status(0)} {fleet.status(1)}"
+  })
+
+  expect statuses == ["running running", "running running", "running failed", "failed running"]
+}

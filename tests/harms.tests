@@ -22,13 +22,19 @@ Floor is World<Int, Int> {
   }
 }
 
-fn Floor.new(seed: u64, conditions: Size, actions: Size) -> Floor {
-  Floor { world: Surroundings(~seed, conditions, actions, pace: 0.3, fickleness: 0.0) }
+fn Floor.new(seed: u64, conditions: Size, actions: Size, pace: F64 = 0.3) -> Floor {
+  Floor { world: Surroundings(~seed, conditions, actions, pace, fickleness: 0.0) }
 }
 
-fn Floor.tick(edit self, edit fleet: Fleet<Int, Int>, uses_news: Bool) -> List<Command<Int>> {
+// If it's deaf, it wrongly says that there's never any news.
+fn Floor.tick(
+  edit self,
+  edit fleet: Fleet<Int, Int>,
+  uses_news: Bool,
+  is_deaf: Bool = false,
+) -> List<Command<Int>> {
   @world.move_on()
-  has_news = @world.take_news(@running)
+  has_news = @world.take_news(@running) and not is_deaf
   commands = if uses_news {
     fleet.tick_with_news(edit self, (edit _, _) => has_news)
   } else {
@@ -213,5 +219,87 @@ test "nothing below a strict branch runs while its condition holds" (
     for branch in branches {
       if floor.holds(0, branch.gate.condition) { expect not floor.runs_any(branch.later) }
     }
+  }
+}
+
+// A timeout, as it can be seen from outside the package.
+type Limit {
+  length: Int,
+  marker: Int,    // An action that runs for as long as the timeout does.
+  own: Set<Int>,  // The actions under it.
+}
+
+fn mark_timeouts(edit node: Walker) {
+  for edit child in node.children {
+    mark_timeouts(edit child)
+    if node.kind is :timeout(_) {
+      marker = Walker { kind: :action(Use { place: 0, action: 0 }) }
+      child = Walker { kind: :race, children: [marker, child] }
+    }
+  }
+}
+
+fn limits_in(node: Walker) -> List<Limit> {
+  var limits = node.children.flat_map(limits_in)
+  :timeout(length) = node.kind else return limits
+  actions = actions_in(node)
+  limits.push(Limit { length, marker: actions[0], own: Set.of(actions) })
+  limits
+}
+
+test "no action outlasts a timeout around it, even if the caller reports no news" (
+  seed: u64,
+  size: u8,
+  is_deaf: Bool,
+) {
+  var grower = Grower(seed), guards = List<List<Int>>()
+  grower.timing = 0.5
+  var tree = grower.grow(size % 48)
+  mark_timeouts(edit tree)
+  number_actions(edit tree, [], edit guards)
+  limits = limits_in(tree)
+  var fleet = Fleet.new(compile(build(tree)), 1)
+  var floor = Floor(seed, grower.condition_count, guards.size, pace: 0.1)
+  var began = List.filled(limits.size, 0)
+  for now in 0..100 {
+    commands = floor.tick(edit fleet, uses_news: is_deaf or now % 3 != 0, is_deaf)
+    for i, limit in limits {
+      if commands.any(command => command is :start(job) and job.action == limit.marker) {
+        began[i] = now
+      }
+
+      if now - began[i] >= limit.length { expect not floor.runs_any(limit.own) }
+    }
+  }
+}
+
+// Replaces each wait and timeout with a retry that counts the ticks, as users did before there were
+// timers. One that's too long for that stays.
+fn count_ticks(edit node: Walker) {
+  for edit child in node.children { count_ticks(edit child) }
+  :wait(length) | :timeout(length) = node.kind else return
+  if length == Int.max_value() { return }
+  counter = Walker { kind: :retry(length + 1, 1), children: [Walker { kind: :fallback }] }
+  node = if node.kind is :wait(_) {
+    Walker { kind: :invert, children: [counter] }
+  } else {
+    Walker { kind: :race, children: [node.children[0], counter] }
+  }
+}
+
+test "a wait or a timeout does just what counting the ticks would" (seed: u64, size: u8) {
+  var grower = Grower(seed), guards = List<List<Int>>()
+  grower.timing = 0.5
+  var tree = grower.grow(size % 48)
+  number_actions(edit tree, [], edit guards)
+  var counting = copy tree
+  count_ticks(edit counting)
+  var fleet = Fleet.new(compile(build(tree)), 1), other = Fleet.new(compile(build(counting)), 1)
+  var floor = Floor(seed, grower.condition_count, guards.size, pace: 0.05)
+  for now in 0..300 {
+    var same_floor = copy floor
+    expect floor.tick(edit fleet, uses_news: now % 3 != 0)
+      == same_floor.tick(edit other, uses_news: false)
+    expect other.status(0) == fleet.status(0)
   }
 }
