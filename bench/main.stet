@@ -157,6 +157,9 @@ fn main() -> u8 {
   if not (1 <= robot_count <= 1 << 30 and 1 <= tick_count <= 1 << 30) { return usage() }
   if tree == "small" {
     run_shift(trees.small(), Condition.all[1..6], robot_count, tick_count, tracks_news)
+  } else if tree == "timed" {
+    // About one action in ten takes longer than this.
+    run_shift(trees.small(limit: 180), Condition.all[1..6], robot_count, tick_count, tracks_news)
   } else if tree == "large" {
     run_shift(trees.large(), Condition.all[1..], robot_count, tick_count, tracks_news)
   } else {
@@ -167,6 +170,6 @@ fn main() -> u8 {
 }
 
 fn usage() -> u8 {
-  Log.line("usage: bench small|large ROBOTS TICKS [news]")
+  Log.line("usage: bench small|timed|large ROBOTS TICKS [news]")
   2
 }

@@ -29,34 +29,41 @@ pub table Condition | chance: F64 {
 pub type Action = halt | dock | charge | drive | detour | lift | grip | scan | drop | timer | idle
 pub type Tree = bt.Node<Condition, Action>
 
-fn travel() -> Tree {
-  bt.retry(5, bt.fallback([bt.as_long_as(:path_clear, bt.action(:drive)), bt.action(:detour)]))
+fn step(action: Action, limit: bt.Ticks?) -> Tree {
+  if limit is some(length) { bt.timeout(length, bt.action(action)) } else { bt.action(action) }
 }
 
-fn with_timeout(take work: Tree) -> Tree { bt.race([work, bt.invert(bt.action(:timer))]) }
-
-fn halt() -> Tree { bt.as_long_as(:emergency, bt.action(:halt)) }
-
-fn recharge() -> Tree {
-  bt.sequence([travel(), bt.retry(3, bt.action(:dock)), bt.action(:charge)])
+fn travel(limit: bt.Ticks?) -> Tree {
+  bt.retry(5, bt.fallback([bt.as_long_as(:path_clear, step(:drive, limit)), step(:detour, limit)]))
 }
 
-// A tree of 45 nodes.
-pub fn small() -> Tree {
+fn with_watchdog(take work: Tree, limit: bt.Ticks?) -> Tree {
+  bt.race([work, bt.invert(step(:timer, limit))])
+}
+
+fn halt(limit: bt.Ticks?) -> Tree { bt.as_long_as(:emergency, step(:halt, limit)) }
+
+fn recharge(limit: bt.Ticks?) -> Tree {
+  bt.sequence([travel(limit), bt.retry(3, step(:dock, limit)), step(:charge, limit)])
+}
+
+// A tree of 45 nodes. With a limit, each of its actions also has a timeout of that length.
+pub fn small(limit: bt.Ticks? = none) -> Tree {
   pick: Tree = bt.sequence([
-    bt.parallel([travel(), bt.action(:lift)]),
-    bt.retry(3, bt.sequence([bt.action(:scan), with_timeout(bt.action(:grip))])),
+    bt.parallel([travel(limit), step(:lift, limit)]),
+    bt.retry(3, bt.sequence([step(:scan, limit), with_watchdog(step(:grip, limit), limit)])),
   ])
 
-  order: Tree = bt.sequence([bt.fallback([bt.check(:has_item), pick]), travel(), bt.action(:drop)])
+  order: Tree =
+    bt.sequence([bt.fallback([bt.check(:has_item), pick]), travel(limit), step(:drop, limit)])
   bt.priority(
     [
-      bt.when(:emergency, halt()),
-      bt.when(:battery_low, recharge()),
+      bt.when(:emergency, halt(limit)),
+      bt.when(:battery_low, recharge(limit)),
       bt.when(:has_order, bt.as_long_as(:has_order, order)),
-      bt.when(:needs_count, bt.sequence([travel(), bt.action(:scan)])),
+      bt.when(:needs_count, bt.sequence([travel(limit), step(:scan, limit)])),
     ],
-    otherwise: bt.action(:idle),
+    otherwise: step(:idle, limit),
   )
 }
 
@@ -87,8 +94,8 @@ const guards: List<Condition> = [
 pub fn large() -> Tree {
   var rng = random.new(1)
   urgent: List<bt.Branch<Condition, Action>> = [
-    bt.when(:emergency, halt()),
-    bt.when(:battery_low, recharge()),
+    bt.when(:emergency, halt(none)),
+    bt.when(:battery_low, recharge(none)),
   ]
 
   rest = orders.map(order => bt.when(order, bt.sequence(several(4, 110, 7, edit rng))))
