@@ -10,10 +10,16 @@ const never_runs_out = u64.max_value()  // No timer has this many ticks left.
 // They may stop short for a robot that's moving on anyway, whose alarm is set again in the next
 // tick.
 fn Program.next_alarm(self, state: [u8], now: Time) -> Time {
+  proved require @is_valid(state)
+
   var at = @start, soonest = never_runs_out
   loop {
+    invariant @outline.may_run(at, state)
+    decreases at
+
+    spec from = at
     at = match @code[at] {
-      :resume(slot, _) => {
+      :resume(slot, _) if slot.point(state) != slot.base => {
         point = @points[slot.point(state)]
         soonest = min(soonest, @shortest_rest(point.watch, state, now))
         point.next
@@ -25,13 +31,18 @@ fn Program.next_alarm(self, state: [u8], now: Time) -> Time {
       }
       else => return now +% soonest
     }
+
+    proof steps_safely(self, from, state, at, state)
   }
 }
 
 // Returns the ticks until the next rest runs out, of this watch and those around it.
 fn Program.shortest_rest(self, innermost: WatchId?, state: [u8], now: Time) -> u64 {
   var link = innermost, shortest = never_runs_out
+  proof chains_go_out(self)
   while link is some(id) {
+    decreases if link is some(next) { next + 1 } else { 0 }
+
     if @watches[id].rest_left(state, now) is some(left) { shortest = min(shortest, left) }
     link = @watches[id].outer
   }
@@ -41,6 +52,11 @@ fn Program.shortest_rest(self, innermost: WatchId?, state: [u8], now: Time) -> u
 
 // Gives each robot whose alarm is for this tick work to do, whatever the world says about it.
 fn wake(alarms: [Time], now: Time, edit routines: [Routine]) {
+  claim every robot, routine in routines {
+    routine
+      == if alarms.get(robot) == now { Routine { form: moving_on } } else { (old routines)[robot] }
+  }
+
   for robot, alarm in alarms {
     if alarm == now { routines[robot] = Routine { form: moving_on } }
   }

@@ -192,14 +192,15 @@ fn Draft.emit_retry(
   claim @has_added(old self, retry_needs(attempts, pause, child, scope), scope, result)
 
   // Its counter can count every attempt, and only the retry's own two instructions can touch it.
+  spec counting = old @code.size + 1 + Int(pause > 1)
   claim if attempts > 1 {
     result == @code.size - 1
       and @code[result] is :clear(counter, _)
-      and @code[old @code.size + 1] is :count(counted, limit, _)
+      and @code[counting] is :count(counted, limit, _)
       and counted == counter
       and limit == attempts - 1 < capacity(counter.width)
       and not counter.overlaps(scope.slot.field)
-      and (every at in old @code.size + 2..result { not @code[at].touches(counter) })
+      and (every at in old @code.size..result { at == counting or not @code[at].touches(counter) })
       and every id in old @watches.size..@watches.size {
         not @watches[id].expected.is_in(counter.at, counter.end())
       }
@@ -210,8 +211,7 @@ fn Draft.emit_retry(
   counter = Field { at: u32(scope.free), width: width_for(limit) }
   inner = @reserve(counter.width, scope)
 
-  // A pause of one tick needs no timer. A longer one uses the child's bytes, which are free by
-  // then.
+  // A pause of one tick needs no timer. A longer one shares the child's bytes.
   timer: Timer? = if pause > 1 { Timer(inner.free, pause) } else { none }
   paused = @add_point(if timer is none { :next_tick } else { :timer }, scope)
   var again = @emit_park(paused, scope)
@@ -222,10 +222,8 @@ fn Draft.emit_retry(
 
   on_failure = @emit(:count(counter, limit, Exits { ..exits, on_success: again }), scope.stage)
   attempt = @emit_node(child, inner, Exits { ..exits, on_failure })
-  @set_next(
-    paused,
-    if timer is some(own) { @emit_timer_test(own, attempt, scope) } else { attempt },
-  )
+  next = if timer is some(own) { @emit_timer_test(own, attempt, scope) } else { attempt }
+  @set_next(paused, next)
   @emit(:clear(counter, attempt), scope.stage)
 }
 
@@ -238,6 +236,21 @@ fn Draft.emit_timeout(
   scope: Scope,
   exits: Exits,
 ) -> Address {
+  proved require @can_add(timeout_needs(length, child, scope), scope, exits)
+  claim @has_added(old self, timeout_needs(length, child, scope), scope, result)
+
+  // It begins a timer of its length and tests the same one, which nothing in the child can touch.
+  claim result == @code.size - 1
+    and @code[result] is :begin_timer(own, _)
+    and own.length == length
+    and @code[old @code.size] is :has_run_out(tested, _)
+    and tested == own
+    and not own.field.overlaps(scope.slot.field)
+    and (every at in old @code.size + 1..result { not @code[at].touches(own.field) })
+    and every id in old @watches.size..@watches.size {
+      not @watches[id].expected.is_in(own.field.at, own.field.end())
+    }
+
   timer = Timer(scope.free, length)
   var inner = @reserve(timer.field.width, scope)
   inner.on_wait = @emit_timer_test(timer, exits.on_failure, scope)
@@ -247,6 +260,10 @@ fn Draft.emit_timeout(
 
 // Returns an address that goes to `target` if the timer runs out, and otherwise waits.
 fn Draft.emit_timer_test(edit self, timer: Timer, target: Address, scope: Scope) -> Address {
+  proved require @is_outlined()
+    and @outline.may_go(scope.stage.strand, target)
+    and @outline.may_wait(scope.stage.strand, scope.on_wait)
+
   ways = Exits { on_success: target, on_failure: scope.on_wait }
   @emit(:has_run_out(timer, ways), proof_only(scope.stage.at(:waiting)))
 }
@@ -273,18 +290,20 @@ fn Draft.emit_priority(
       }
   }
 
-  var inner = @reserve(branches.size.ceil_div(8), scope)
-  watches = @add_branch_watches(branches, scope.free, inner, exits.on_failure)
-  inner.watch = watches.last() else scope.watch
+  flagged = @reserve(branches.size.ceil_div(8), scope)
+  watches = @add_branch_watches(branches, scope.free, flagged, exits.on_failure)
 
   // A branch rests only while a later one runs. So its timer comes before the later ones' bytes,
   // and shares those of its own body and the earlier ones'.
-  inner = @reserve(branches.sum(branch => branch.rest_width()), inner)
+  var inner = @reserve(branches.sum(branch => branch.rest_width()), flagged)
+  inner.watch = watches.last() else scope.watch
+  proof otherwise_fits(branches, otherwise, scope)  // The proof is slow without this.
   var next = @emit_node(otherwise, inner, exits)
   for index, watch in reverse watches {
     invariant @has_added(old self, priority_needs(branches, index, otherwise, scope), scope, next)
-    invariant @has_flags(first, branches.size, scope.free, inner)
-    invariant @keeps_to(inner, old @code.size, first + branches.size)
+    invariant inner.free == scope.free + rest_at(branches, index)
+    invariant @has_flags(first, branches.size, scope.free, flagged)
+    invariant @keeps_to(flagged, old @code.size, first + branches.size)
 
     proof one_more_branch(branches, index, otherwise, scope)
     inner.watch = @watches[watch].outer  // Only the branches before this one may interrupt it.
@@ -309,6 +328,8 @@ fn Draft.emit_priority(
 }
 
 fn Branch.rest_width(self) -> Size {
+  claim result == rest_bytes(self)
+
   if @rest is some(length) { width_for(u64(length)) } else { 0 }
 }
 
@@ -364,6 +385,7 @@ fn Draft.emit_branch(
   later: Address,
 ) -> Address {
   proved require @can_add(needs(branch.body, scope), scope, exits)
+  proved require scope.free + rest_bytes(branch) <= @outline.strands[scope.stage.strand].bytes.to
   proved require @outline.may_go(scope.stage.strand, later)
   proved require @outline.is_posted(watch, scope.stage.strand, scope.free)
   claim @has_added(old self, needs(branch.body, scope), scope, result)
@@ -394,8 +416,14 @@ fn Draft.emit_rest(
   scope: Scope,
   later: Address,
 ) -> Address {
+  proved require @is_outlined() and watch < @watches.size
+  proved require @outline.has_scope(scope, Needs { points: 0, bytes: bytes_in(length), lanes: 0 })
+    and @outline.may_go(scope.stage.strand, later)
+  claim @has_grown_in_place(old self, scope) and @points.size == old @points.size
+  claim @outline.may_go(scope.stage.strand, result)
+
   timer = Timer(scope.free, length)
-  @watches[watch].rest = timer
+  @set_rest(watch, timer)
   @emit(:begin_timer(timer, later), scope.stage)
 }
 
@@ -656,6 +684,13 @@ fn Draft.set_target(edit self, id: WatchId, target: Address) {
   claim @is_outlined()
 
   @watches[id].target = target
+}
+
+fn Draft.set_rest(edit self, id: WatchId, rest: Timer) {
+  proved require @is_outlined() and id < @watches.size
+  claim @is_outlined()
+
+  @watches[id].rest = rest
 }
 
 fn Draft.add_strands(edit self, strands: ProofOnly<List<Strand>>) {

@@ -32,14 +32,20 @@ pub type Fleet<C: Plain, A: Plain> {
 }
   claim @routines.last() == Routine { form: moving_on }
   claim @routines.size >= 1 and @states.size == (@routines.size - 1) * @program.bytes_per_robot
-  // Each robot is at points of the program, and its routine says just what its bytes do.
+  claim @alarms.size == if @program.has_timers { @routines.size - 1 } else { 0 }
+  // Each robot is at points of the program, and its routine says just what its bytes do, except
+  // within a tick whose alarm has woken it.
   claim @program.are_robots(@states, @routines)
+  claim every pub method {
+    if (old self).are_all_planned() { @are_all_planned() }
+  }
   // No robot leaves a surprise or a lane in the scratch space for the next.
   claim @program.is_clean(@scratch)
   claim every method { identical(@program, old @program) }
 
 pub fn Fleet.new(take program: Program<C, A>, robots: Size) -> Fleet<C, A> {
   claim result.size() == robots and every robot in 0..robots { result.is_at_start(robot) }
+  claim result.are_all_planned()
 
   states = List.filled(robots * program.bytes_per_robot, u8(0))
   scratch = Scratch.new(program)
@@ -90,7 +96,7 @@ pub fn Fleet.tick<C: Plain, A: Plain, W: World<C, A>>(
   edit world: W,
 ) -> List<Command<A>> {
   claim terminates
-  claim @size() == (old self).size()
+  claim @size() == (old self).size() and @now == old @now +% 1
 
   // It polls each running job once, and rechecks just the conditions that may interrupt.
   claim every robot in 0..@size() { @has_asked(old self, robot) }
@@ -115,7 +121,7 @@ pub fn Fleet.tick_with_news<C: Plain, A: Plain, W: World<C, A>>(
   has_news: fn(edit W, Size) -> Bool,
 ) -> List<Command<A>> {
   claim terminates
-  claim @size() == (old self).size()
+  claim @size() == (old self).size() and @now == old @now +% 1
   claim every robot in 0..@size() { @has_asked(old self, robot) or @has_skipped(old self, robot) }
 
   // Every started action ends exactly once, and a robot's cancels come before its starts.
@@ -128,6 +134,8 @@ pub fn Fleet.tick_with_news<C: Plain, A: Plain, W: World<C, A>>(
       invariant every other in 0..@size() {
         @has_skipped(old self, other) or other < robot and @has_asked(old self, other)
       }
+
+      invariant every other in 0..robot { @is_planned(other) }
 
       // A robot that's skipped has no polls and no commands, so its jobs run on.
       invariant every job: Job<A> {
@@ -143,6 +151,9 @@ pub fn Fleet.tick_with_news<C: Plain, A: Plain, W: World<C, A>>(
 }
 
 fn Fleet.begin_tick(edit self) {
+  claim @size() == (old self).size() and @states == old @states and @now == old @now +% 1
+  claim identical(@transcript, Transcript<C, A>.new())
+
   @transcript = Transcript.new()
   @now = @now +% 1
   wake(@alarms, @now, edit @routines)
@@ -181,8 +192,9 @@ fn Fleet.tick_range<C: Plain, A: Plain, W: World<C, A>>(
     if from <= job.robot { @transcript.tally(job, commands) == Tally {} }
   }
 
-  claim @size() == (old self).size()
+  claim @size() == (old self).size() and @now == old @now
   claim @has_asked_only(old self, from, to)
+  claim @has_planned_only(old self, from, to)
   claim are_in_order(commands, to)
     and @accounts_for_range(from, to, old self, old commands, commands)
 
@@ -193,6 +205,7 @@ fn Fleet.tick_range<C: Plain, A: Plain, W: World<C, A>>(
     invariant @routines.last() == Routine { form: moving_on }
     invariant @program.are_robots(@states, @routines) and @program.is_clean(@scratch)
     invariant from <= robot <= to and @has_asked_only(old self, from, robot)
+    invariant @has_planned_only(old self, from, robot)
     invariant are_in_order(commands, robot)
       and @accounts_for_range(from, robot, old self, old commands, commands)
     decreases to - robot
@@ -236,7 +249,7 @@ pub fn Fleet.reset<C: Plain, A: Plain, W: World<C, A>>(
 ) -> List<Command<A>> {
   require robot < @size()
   claim terminates
-  claim @size() == (old self).size()
+  claim @size() == (old self).size() and @now == old @now
   claim every other in 0..@size() { other == robot or @has_skipped(old self, other) }
 
   // Each of its jobs ends exactly once, and none is left running.
@@ -281,7 +294,7 @@ pub fn Fleet.reset<C: Plain, A: Plain, W: World<C, A>>(
 
   state.fill(0)
   proof begins_validly(@program, state)
-  @routines[robot] = Routine { form: moving_on }
+  @routines[robot] = Routine { form: moving_on }  // So the next tick sets its alarm afresh.
   proof others_are_untouched(@program, robot, old @states, old @routines, @states, @routines)
   commands
 }

@@ -33,14 +33,46 @@ proof fn one_more_branch<C: Plain, A: Plain>(
   spec both = priority_needs(branches, index, otherwise, scope)
   claim both == Needs {
     points: own.points + later.points,
-    bytes: max((branches.size + 7) / 8 + own.bytes, later.bytes),
+    bytes: max(rest_at(branches, index) + own.bytes, later.bytes),
     lanes: max(own.lanes, later.lanes),
   }
 
   claim both.is_within(priority_needs(branches, 0, otherwise, scope))
+  claim rest_at(branches, index + 1)
+    == rest_at(branches, index) + rest_bytes(branches[index])
+    <= later.bytes
 
-  largest_from(branches.map(branch => byte_count(branch.body, scope.fork_width())), index)
+  bodies = branches.map(branch => byte_count(branch.body, scope.fork_width()))
+  rests = branches.map(branch => rest_bytes(branch))
+  with_rests_from(bodies, rests, needs(otherwise, scope).bytes, index)
+  prove rests[..index].sum() == branches[..index].sum(branch => rest_bytes(branch))
   largest_from(branches.map(branch => lane_count(branch.body)), index)
+}
+
+proof fn otherwise_fits<C: Plain, A: Plain>(
+  branches: [Branch<C, A>],
+  otherwise: Node<C, A>,
+  scope: Scope,
+) {
+  spec own = needs(otherwise, scope)
+  spec last = priority_needs(branches, branches.size, otherwise, scope)
+  claim last == Needs { ..own, bytes: rest_at(branches, branches.size) + own.bytes }
+  claim last.is_within(priority_needs(branches, 0, otherwise, scope))
+
+  if not branches.is_empty() {
+    one_more_branch(branches, branches.size - 1, otherwise, scope)
+  }
+}
+
+proof fn with_rests_from(bodies: [Int], rests: [Int], last: Int, index: Int) {
+  require 0 <= index < bodies.size == rests.size
+
+  spec both = with_rests(bodies[index..], rests[index..], last)
+  claim both
+    == max(bodies[index], rests[index] + with_rests(bodies[index + 1..], rests[index + 1..], last))
+  claim rests[..index].sum() + both <= with_rests(bodies, rests, last)
+
+  if index > 0 { with_rests_from(bodies[1..], rests[1..], last, index - 1) }
 }
 
 proof fn largest_from(numbers: [Int], index: Int) {

@@ -168,8 +168,11 @@ proof fn steps_safely<C: Plain, A: Plain>(
 
   // There's a case for each instruction, though the prover could find some by itself.
   if program.code[at] is :test(_, _) { goes_safely(outline, id, to, a) }
-  if program.code[at] is :is_at(_, _, _) { waits_safely(outline, id, to, a) }
-  if program.code[at] is :count(_, _, _) { writes_safely(outline, id, to, a, b) }
+  if program.code[at] is :is_at(_, _, _) | :has_run_out(_, _) { waits_safely(outline, id, to, a) }
+  if program.code[at] is :count(_, _, _) | :begin_timer(_, _) {
+    writes_safely(outline, id, to, a, b)
+  }
+
   if program.code[at] is :latch(watch, _) | :give_up(watch, _) {
     prove outline.allows_watch(watch, program.watches[watch], outline.posts[watch])
     writes_safely(outline, id, to, a, b)

@@ -33,7 +33,7 @@ proof fn can_follow_routine<C: Plain, A: Plain>(
   routine: Routine,
   state: [u8],
 ) {
-  require program.is_valid(state), program.is_routine_for(routine, state)
+  require program.is_valid(state), program.may_be_routine_for(routine, state)
   claim program.can_follow(routine)
   claim every id in routine.points() { program.stops(state).has(id) }
 
@@ -115,6 +115,7 @@ proof fn robots_begin<C: Plain, A: Plain>(
   claim program.are_robots(states, routines)
   claim every robot in first..routines.size - 1 {
     program.stops(program.state_in(states, robot)) == [0]
+      and program.is_routine_for(routines[robot], program.state_in(states, robot))
   }
 
   claim every robot in 0..first {

@@ -44,8 +44,8 @@ spec fn byte_count<C: Plain, A: Plain>(node: Node<C, A>, width: Width?) -> Int {
       largest(children.map(child => byte_count(child, width)))
     :priority(branches, otherwise) => {
       bodies = branches.map(branch => byte_count(branch.body, width))
-      (branches.size + 7) / 8
-        + with_rests(bodies, rest_bytes(branches), byte_count(otherwise, width))
+      rests = branches.map(branch => rest_bytes(branch))
+      (branches.size + 7) / 8 + with_rests(bodies, rests, byte_count(otherwise, width))
     }
     :parallel(children) => {
       inner = slot_width(count_below(children, :all_succeed), width)
@@ -66,13 +66,17 @@ spec fn pause_bytes(attempts: Int, pause: Int) -> Int {
   if attempts > 1 and pause > 1 { bytes_in(pause) } else { 0 }
 }
 
-spec fn rest_bytes<C: Plain, A: Plain>(branches: [Branch<C, A>]) -> [Int] {
-  branches.map(branch => if branch.rest is some(length) { bytes_in(length) } else { 0 })
+spec fn rest_bytes<C: Plain, A: Plain>(branch: Branch<C, A>) -> Int {
+  claim result >= 0
+
+  if branch.rest is some(length) { bytes_in(length) } else { 0 }
 }
 
 // The bytes for the bodies and the rests of a priority's branches, and for its `last` child. A body
 // runs alone, or else its branch may be resting while a later one runs.
 spec fn with_rests(bodies: [Int], rests: [Int], last: Int) -> Int {
+  claim if last >= 0 and (every rest in rests { rest >= 0 }) { result >= 0 }
+
   if bodies.is_empty() or rests.is_empty() { return last }
   max(bodies[0], rests[0] + with_rests(bodies[1..], rests[1..], last))
 }
@@ -123,7 +127,8 @@ spec fn needs_in_turn<C: Plain, A: Plain>(nodes: [Node<C, A>], first: Int, scope
   }
 }
 
-// What a priority needs for its flags, its `otherwise`, and its branches from `first` on.
+// What a priority needs for its flags, its rests, its `otherwise`, and its branches from `first`
+// on.
 spec fn priority_needs<C: Plain, A: Plain>(
   branches: [Branch<C, A>],
   first: Int,
@@ -133,12 +138,25 @@ spec fn priority_needs<C: Plain, A: Plain>(
   require 0 <= first <= branches.size
 
   last = needs(otherwise, scope)
-  bytes = largest(branches.map(branch => byte_count(branch.body, scope.fork_width()))[first..])
+  bodies = branches.map(branch => byte_count(branch.body, scope.fork_width()))
+  rests = branches.map(branch => rest_bytes(branch))
   Needs {
     points: last.points + branches[first..].sum(branch => point_count(branch.body)),
-    bytes: (branches.size + 7) / 8 + max(bytes, last.bytes),
+    bytes: rest_at(branches, first) + with_rests(bodies[first..], rests[first..], last.bytes),
     lanes: max(largest(branches.map(branch => lane_count(branch.body))[first..]), last.lanes),
   }
+}
+
+// How far into a priority's bytes a branch's rest and its body begin.
+spec fn rest_at<C: Plain, A: Plain>(branches: [Branch<C, A>], index: Int) -> Int {
+  require 0 <= index <= branches.size
+
+  (branches.size + 7) / 8 + branches[..index].sum(branch => rest_bytes(branch))
+}
+
+spec fn timeout_needs<C: Plain, A: Plain>(length: Int, child: Node<C, A>, scope: Scope) -> Needs {
+  own = needs(child, scope)
+  Needs { ..own, bytes: bytes_in(length) + own.bytes }
 }
 
 spec fn retry_needs<C: Plain, A: Plain>(

@@ -156,6 +156,20 @@ spec fn Program.is_routine_for(self, routine: Routine, state: [u8]) -> Bool {
     }
 }
 
+// The same, or else the robot's alarm has woken it, and it's yet to be advanced.
+spec fn Program.may_be_routine_for(self, routine: Routine, state: [u8]) -> Bool {
+  @is_routine_for(routine, state) or routine == Routine { form: moving_on }
+}
+
+// Whether a robot's routine says just what its bytes do.
+spec fn Fleet.is_planned(self, robot: Int) -> Bool {
+  0 <= robot < @routines.size and @program.is_routine_for(@routines[robot], @state_of(robot))
+}
+
+spec fn Fleet.are_all_planned(self) -> Bool {
+  every robot in 0..@routines.size - 1 { @is_planned(robot) }
+}
+
 // Whether a routine's form and children suit a robot that's at these points.
 spec fn Program.is_plan_for(self, form: Form, children: [Int], stops: [Int], state: [u8]) -> Bool {
   stops.size > 0
@@ -225,6 +239,16 @@ spec fn Fleet.has_asked_only(self, earlier: Fleet<C, A>, from: Int, to: Int) -> 
     } else {
       (robot >= @routines.size - 1 or @state_of(robot) == earlier.state_of(robot))
         and identical(@transcript.about(robot), earlier.transcript.about(robot))
+    }
+  }
+}
+
+spec fn Fleet.has_planned_only(self, earlier: Fleet<C, A>, from: Int, to: Int) -> Bool {
+  @routines.size == earlier.routines.size and every robot in 0..@routines.size - 1 {
+    if from <= robot < to {
+      @is_planned(robot)
+    } else {
+      @routines[robot] == earlier.routines[robot]
     }
   }
 }

@@ -213,7 +213,7 @@ spec fn Program.state_in(self, states: [u8], robot: Int) -> [u8] {
 spec fn Program.are_robots(self, states: [u8], routines: [Routine]) -> Bool {
   every robot in 0..routines.size - 1 {
     @is_valid(@state_in(states, robot))
-      and @is_routine_for(routines[robot], @state_in(states, robot))
+      and @may_be_routine_for(routines[robot], @state_in(states, robot))
   }
 }
 
