@@ -14,6 +14,7 @@ fn Program.next_alarm(self, state: [u8], now: Time) -> Time {
 
   var at = @start, soonest = never_runs_out
   loop {
+    // These are jumps that `run` could take, so they all go down.
     invariant @outline.may_run(at, state)
     decreases at
 
@@ -39,7 +40,6 @@ fn Program.next_alarm(self, state: [u8], now: Time) -> Time {
 // Returns the ticks until the next rest runs out, of this watch and those around it.
 fn Program.shortest_rest(self, innermost: WatchId?, state: [u8], now: Time) -> u64 {
   var link = innermost, shortest = never_runs_out
-  proof chains_go_out(self)
   while link is some(id) {
     decreases if link is some(next) { next + 1 } else { 0 }
 

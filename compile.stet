@@ -358,7 +358,6 @@ fn Draft.add_branch_watches(
   var watches = List<WatchId>()
   for index, branch in branches {
     invariant @watches.size == first + index and identical(@watches[..first], old @watches)
-    invariant watches.size == index and every i, id in watches { id == first + i }
 
     watch = Watch {
       condition: branch.condition,

@@ -206,7 +206,6 @@ inline fn Program.recheck<C: Plain, A: Plain, W: World<C, A>>(
     watch = @watches[watch_id]
     prove watched(@watches, link) == watched(@watches, watch.outer) + [watch_id]
     link = watch.outer
-    prove identical(watch.condition, conditions[watched(@watches, link).size])
     if watch.rest_left(state, now) == 0 {
       spec bytes = state
       watch.expected.store(edit state, false)  // The branch may interrupt again, from this tick on.

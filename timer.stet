@@ -32,15 +32,13 @@ pub inline fn Timer.ticks_left(self, state: [u8], now: Time) -> u64 {
   claim every began: Time {
     passed = now -% began
     if @began_at(state, began) and passed <= @length { result == @length - passed }
-  } by {
-    cases @field.width
   }
 
   @low_bytes(@field.load(state) -% now)
 }
 
 inline fn Timer.low_bytes(self, number: u64) -> u64 {
-  claim result == number % capacity(@field.width) by { cases @field.width }
+  claim result == number % capacity(@field.width)
 
   number & (u64.max_value() >> (64 - 8 * Int(@field.width)))
 }

@@ -69,12 +69,6 @@ proof fn finishes_or_runs_on<C: Plain, A: Plain>(
   claim Int(program.runs(robot, points, job))
     == Int(program.has_finished(robot, surprises, job))
       + Int(program.runs(robot, still_running(points, surprises), job))
-
-  prove every a in points {
-    every b in points {
-      if program.has_job_at(robot, a, job) and program.has_job_at(robot, b, job) { a == b }
-    }
-  }
 }
 
 // The difference between two tables of lanes is a handover.

@@ -45,7 +45,6 @@ proof fn one_more_branch<C: Plain, A: Plain>(
   bodies = branches.map(branch => byte_count(branch.body, scope.fork_width()))
   rests = branches.map(branch => rest_bytes(branch))
   with_rests_from(bodies, rests, needs(otherwise, scope).bytes, index)
-  prove rests[..index].sum() == branches[..index].sum(branch => rest_bytes(branch))
   largest_from(branches.map(branch => lane_count(branch.body)), index)
 }
 
@@ -58,10 +57,6 @@ proof fn otherwise_fits<C: Plain, A: Plain>(
   spec last = priority_needs(branches, branches.size, otherwise, scope)
   claim last == Needs { ..own, bytes: rest_at(branches, branches.size) + own.bytes }
   claim last.is_within(priority_needs(branches, 0, otherwise, scope))
-
-  if not branches.is_empty() {
-    one_more_branch(branches, branches.size - 1, otherwise, scope)
-  }
 }
 
 proof fn with_rests_from(bodies: [Int], rests: [Int], last: Int, index: Int) {

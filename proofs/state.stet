@@ -216,6 +216,7 @@ proof fn resumes_safely<C: Plain, A: Plain>(program: Program<C, A>, at: Int, sta
     prove outline.allows_point(program.points[point], place)
       and program.points[point].jumps_below(at)
 
+    // It goes on as usual, or else its action has ended or it has been interrupted.
     if to == program.points[point].next {
       follows_safely(outline, place, to, state)
     } else {
