@@ -235,6 +235,12 @@ test "so does one that's full of timers" (seed: u64, tree_size: u8) {
   )
 }
 
+test "so does one that has several branches resting at once" (seed: u64) {
+  _ = compare(seed, robots: 2, ticks: 80, grow: (edit grower) => grower.resting_priority(), paces: [
+    0.005, 0.1,
+  ])
+}
+
 // These three cross each limit of a routine, so that robots go in and out of having one.
 
 test "so does one that watches many conditions at once" (seed: u64) {

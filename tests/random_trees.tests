@@ -79,6 +79,18 @@ pub fn Grower.wide_priority(edit self) -> Walker {
   Walker { kind: :parallel, children: [priority, @retried(2)] }
 }
 
+// Returns a priority whose branches soon fail, so that several rest at once.
+pub fn Grower.resting_priority(edit self) -> Walker {
+  @timing = 0.5
+  bodies = List.filled_by(@rng.between(2, 10), _ => {
+    Walker { kind: :timeout(1 + @rng.below(3)), children: [@grow(3)] }
+  })
+
+  gates =
+    List.filled_by(bodies.size, _ => Gate { condition: @condition(), rest: 1 + @rng.below(20) })
+  Walker { kind: :priority(gates), children: bodies + [@grow(4)] }
+}
+
 // Returns a retry whose every attempt fails, after using whatever bytes it has been given.
 pub fn Grower.hopeless(edit self, attempts: Int) -> Walker {
   attempt = Walker { kind: :race, children: [@retried(4), Walker { kind: :fallback }] }
