@@ -1,4 +1,4 @@
-// The two trees that the benchmark runs.
+// The trees that the benchmark runs.
 import behaviortree as bt
 import random
 
