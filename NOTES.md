@@ -1,7 +1,10 @@
 # Notes
 
 ## Open questions about the spec
-None.
+**Should a hold stop a robot's timers?** The ticket for holds doesn't mention timers, and rules 9
+and 10 must always hold, so for now they run on. A long hold thus uses up a timeout, and the action
+under it fails on release, where the ticket says that each action starts again. Stopping the timers
+would need an exception to rule 9.
 
 ## Rules that must always hold
 These are for both kinds of branch, for trees with timers or without, and for `tick` and
@@ -15,14 +18,19 @@ These are for both kinds of branch, for trees with timers or without, and for `t
    Those that the try of a blocked branch reaches count among them.
 5. One robot's progress never affects another's.
 6. A tick always ends, whatever the tree is.
-7. A robot never stays in a later branch while an earlier one's condition holds and its body could
-   begin, unless that branch ran and failed, its condition has held ever since, and its rest, if it
-   has one, hasn't run out.
+7. A tick never leaves a robot that isn't held in a later branch while an earlier one's condition
+   holds and its body could begin, unless that branch ran and failed, its condition has held ever
+   since, and its rest, if it has one, hasn't run out. A change that comes and goes during a hold
+   doesn't count.
 8. In a tick in which a strict branch's condition holds, no action of a later branch of its priority
    starts or runs on.
 9. A timer of length n that begins in tick t runs out in exactly tick t + n, by either kind of tick
    or any mix of them, however long the fleet has been running.
 10. No action under a timeout starts in, or runs on after, the tick in which that timeout runs out.
+11. A held robot runs nothing until it's released.
+12. Holding or releasing one robot changes nothing for any other.
+13. A fleet in which no robot is ever held gives the same commands as it did before there were
+    holds, as fast.
 
 ## Other rules
 - A strict branch is entered whenever its condition holds, and its priority reaches it or is running
@@ -49,8 +57,8 @@ These are for both kinds of branch, for trees with timers or without, and for `t
   interrupted.
 - A timer is a wait, a timeout, a retry's pause or a branch's rest. It gives no command, takes no
   lane, and asks the world nothing.
-- Every tick of the fleet counts as one for every robot's timers, with news or without. A `reset`
-  isn't a tick, and drops that robot's timers.
+- Every tick of the fleet counts as one for every robot's timers, with news or without, and held or
+  not. A `reset`, a `hold` or a `release` isn't a tick. A `reset` drops that robot's timers.
 - In the tick in which a timeout runs out, its child has its turn first. If that ends the child, its
   result stands. Otherwise the timeout fails.
 - A pause begins when an attempt fails, and none follows the last attempt.
@@ -64,6 +72,19 @@ These are for both kinds of branch, for trees with timers or without, and for `t
   has news or one of its timers runs out. It then asks all that `tick` would.
 - An action that would be started and canceled in the same tick gets neither command.
 - After a `reset`, `status` says `:running`, however the robot's tree ended in the last tick.
+- A `hold` polls and cancels as a `reset` does, but keeps the robot's progress. An action that turns
+  out to have ended gets no cancel, and its result is lost.
+- A tick asks nothing about a held robot, except that `tick_with_news` asks whether it has news, and
+  ignores the answer. So no branch takes over, even a strict one.
+- In the first tick after a `release`, with news or without, the robot's interrupts are rechecked
+  and nothing is polled. Each action that it's still at starts again, in the same lane, and one
+  that's displaced gets neither command. One that hadn't begun its tree, or had ended it, begins it.
+- The timers that ran out during a hold are acted on in that tick, as if they had all run out in it.
+  So a timeout's child still has its turn first, and whatever follows a timer begins then.
+- From a `hold` until that tick, the robot is running no job, and `status` says `:running`. So a
+  `reset` or another `hold` in that time polls nothing and gives no commands.
+- A `reset` leaves a held robot held. Releasing one that isn't held does nothing.
+- `hold`, `release` and `is_held` panic on a robot number that's out of range, as `reset` does.
 - Commands are in order of robot. A robot's cancels, and then its starts, are in the tree's order.
 - The children of a parallel or a race take their turns in order, so a tie goes to the first listed.
 - An empty sequence or parallel succeeds, an empty fallback fails, and an empty race never ends.
