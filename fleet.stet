@@ -261,10 +261,33 @@ pub fn Fleet.reset<C: Plain, A: Plain, W: World<C, A>>(
   proof is_in_fleet(robot, @routines.size - 1, size)
   edit state = @states[robot * size..(robot + 1) * size]
   prove state == (old self).state_of(robot)  // The proof is slow without this.
-  spec stops = @program.stops(state)
+  commands = @program.cancel_jobs(robot, state, edit world, edit @transcript)
+  state.fill(0)
+  proof begins_validly(@program, state)
+  @routines[robot] = Routine { form: moving_on }  // So the next tick sets its alarm afresh.
+  proof others_are_untouched(@program, robot, old @states, old @routines, @states, @routines)
+  commands
+}
+
+// Polls a robot's jobs, and returns a cancel for each that's still running.
+fn Program.cancel_jobs<C: Plain, A: Plain, W: World<C, A>>(
+  self,
+  robot: Size,
+  state: [u8],
+  edit world: W,
+  edit transcript: Transcript<C, A>,
+) -> List<Command<A>> {
+  spec stops = @stops(state)
+  proved require @is_valid(state) and identical(transcript, Transcript<C, A>.new())
+  claim transcript.differs_only_in(Transcript<C, A>.new(), robot)
+  claim result.all(command => command is :cancel(_))
+  claim every job: Job<A> {
+    transcript.tally(job, result).explains(@runs(robot, stops, job), false)
+  }
+
   spec var done = 0
-  proof has_route(@program, state)
-  var commands = List<Command<A>>(), link: Slot? = @program.root
+  proof has_route(self, state)
+  var commands = List<Command<A>>(), link: Slot? = @root
   while link is some(slot) {
     invariant 0 <= done <= stops.size
       and if link is some(next) {
@@ -273,28 +296,24 @@ pub fn Fleet.reset<C: Plain, A: Plain, W: World<C, A>>(
         done == stops.size
       }
 
-    invariant @transcript.differs_only_in(Transcript<C, A>.new(), robot)
+    invariant transcript.differs_only_in(Transcript<C, A>.new(), robot)
     invariant commands.all(command => command is :cancel(_))
     invariant every job: Job<A> {
-      @transcript.tally(job, commands).explains(@program.runs(robot, stops[..done], job), false)
-        and @transcript.tally(job, commands).starts == 0
+      transcript.tally(job, commands).explains(@runs(robot, stops[..done], job), false)
+        and transcript.tally(job, commands).starts == 0
     }
 
     decreases stops.size - done
 
-    proof runs_one_more(@program, robot, stops, done)
+    proof runs_one_more(self, robot, stops, done)
     spec done += 1
-    point = @program.points[slot.point(state)]
+    point = @points[slot.point(state)]
     link = point.next_slot
     :action(task, _) = point.wait else continue
-    if @transcript.poll(task.job(robot), edit world) == :running {
+    if transcript.poll(task.job(robot), edit world) == :running {
       commands.push(:cancel(task.job(robot)))
     }
   }
 
-  state.fill(0)
-  proof begins_validly(@program, state)
-  @routines[robot] = Routine { form: moving_on }  // So the next tick sets its alarm afresh.
-  proof others_are_untouched(@program, robot, old @states, old @routines, @states, @routines)
   commands
 }
