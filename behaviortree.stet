@@ -8,7 +8,7 @@ pub module
 import ./field { Field, Flag, Width, bits_overlap, bytes_in, capacity, same_value, width_for }
 import ./timer as timers { Time, Timer }
 
-part program, compile, checklist, fleet, routine, alarm, tick, transcript
+part program, compile, checklist, fleet, hold, routine, alarm, tick, transcript
 
 // These define the terms that claims use, and the lemmas that their proofs do. None is compiled.
 part terms/layout, terms/outline, terms/state, terms/scratch, terms/questions, terms/books

@@ -16,7 +16,7 @@ pub trait World<C: Plain, A: Plain> {
   holds(edit self, robot: Size, condition: C) -> Bool
 
   // Says how a job is getting on. Each later `tick` asks once, until the job ends, and so does a
-  // `reset` of its robot. Any answer but :running ends it, and it then gets no cancel.
+  // `reset` or a `hold` of its robot. Any answer but :running ends it, and it then gets no cancel.
   poll(edit self, job: Job<A>) -> Status
 }
 
@@ -25,6 +25,7 @@ pub type Fleet<C: Plain, A: Plain> {
   pub readonly program: Program<C, A>,
   states: List<u8>,         // Each robot's bytes, one robot after another.
   routines: List<Routine>,  // One for each robot, and one more for `follow` to read ahead.
+  modes: List<Mode>,        // One for each robot.
   alarms: List<Time>,       // One for each robot, if the program has timers.
   now: Time = 0,
   scratch: Scratch,
@@ -50,9 +51,10 @@ pub fn Fleet.new(take program: Program<C, A>, robots: Size) -> Fleet<C, A> {
   states = List.filled(robots * program.bytes_per_robot, u8(0))
   scratch = Scratch.new(program)
   routines = List.filled(robots + 1, Routine { form: moving_on })
+  modes = List.filled(robots, Mode.working)
   alarms = List.filled(if program.has_timers { robots } else { 0 }, u64(0))
   proof robots_begin(program, [], routines[..1], states, routines)
-  Fleet { program, states, routines, alarms, scratch, transcript: Transcript.new() }
+  Fleet { program, states, routines, modes, alarms, scratch, transcript: Transcript.new() }
 }
 
 // In any fleet, each running job has a lane that no other job of its robot has.
@@ -76,21 +78,24 @@ pub fn Fleet.add_robot(edit self) -> Size {
 
   @states.grow_by(@program.bytes_per_robot, 0)
   @routines.push(Routine { form: moving_on })
+  @modes.push(:working)
   if @program.has_timers { @alarms.push(@now) }
   proof robots_begin(@program, old @states, old @routines, @states, @routines)
   @size() - 1
 }
 
 // Says whether the robot's tree ended in the last tick, and how. If so, the next begins it again.
+// It's :running from a hold until the tick after the release.
 pub fn Fleet.status(self, robot: Size) -> Status {
   require robot < @size()
 
+  if @modes[robot] != :working { return :running }
   point = @program.root.point(@states[robot * @program.bytes_per_robot..])
   if @program.points[point].wait is :ended(status) { status } else { :running }
 }
 
-// Advances every robot, and returns the commands to carry out, in order, before the next tick.
-// Each robot's cancels come before its starts.
+// Advances every robot that isn't held, and returns the commands to carry out, in order, before the
+// next tick. Each robot's cancels come before its starts.
 pub fn Fleet.tick<C: Plain, A: Plain, W: World<C, A>>(
   edit self,
   edit world: W,
@@ -114,7 +119,8 @@ pub fn Fleet.tick<C: Plain, A: Plain, W: World<C, A>>(
 // one of the robot's jobs has ended, or one of its conditions has changed, since the last call.
 // That includes a condition that's blocking a branch. If it returns false, a robot that's only
 // waiting for its actions and timers is asked nothing, so nothing can interrupt it. A timer's
-// running out isn't news: the fleet sees to that itself.
+// running out isn't news: the fleet sees to that itself. Nor is a release, and a held robot's news
+// is ignored.
 pub fn Fleet.tick_with_news<C: Plain, A: Plain, W: World<C, A>>(
   edit self,
   edit world: W,
@@ -224,16 +230,35 @@ fn Fleet.tick_range<C: Plain, A: Plain, W: World<C, A>>(
     spec (states, routines) = (@states, @routines)
     proof is_in_fleet(robot, @routines.size - 1, size)
     edit state = @states[robot * size..(robot + 1) * size]
-    @program.tick_robot(
-      robot,
-      @now,
-      edit @routines[robot],
-      edit state,
-      edit world,
-      edit @transcript,
-      edit @scratch,
-      edit commands,
-    )
+    match @modes[robot] {
+      :working => @program.tick_robot(
+        robot,
+        @now,
+        edit @routines[robot],
+        edit state,
+        edit world,
+        edit @transcript,
+        edit @scratch,
+        edit commands,
+      )
+      :held => {
+        robot += 1
+        continue
+      }
+      :released => {
+        @routines[robot] = @program.carry_on(
+          robot,
+          @now,
+          edit state,
+          edit world,
+          edit @transcript,
+          edit @scratch,
+          edit commands,
+        )
+        @modes[robot] = :working
+      }
+    }
+
     if @program.has_timers { @alarms[robot] = @program.next_alarm(state, @now) }
     proof others_are_untouched(@program, robot, states, routines, @states, @routines)
     robot += 1
@@ -242,6 +267,7 @@ fn Fleet.tick_range<C: Plain, A: Plain, W: World<C, A>>(
 
 // Returns the commands that cancel whatever the robot is doing, and puts it back at the beginning
 // of its tree. Do this for every robot before you drop a fleet, or their actions are left running.
+// A held robot stays held.
 pub fn Fleet.reset<C: Plain, A: Plain, W: World<C, A>>(
   edit self,
   robot: Size,
@@ -256,17 +282,33 @@ pub fn Fleet.reset<C: Plain, A: Plain, W: World<C, A>>(
   claim every job: Job<A> { @accounts_for(job, old self, result) }
   claim @is_at_start(robot) and result.all(command => command is :cancel(_))
 
-  @transcript = Transcript.new()
+  commands = @stop(robot, edit world)
   size = @program.bytes_per_robot
   proof is_in_fleet(robot, @routines.size - 1, size)
+  spec (states, routines) = (@states, @routines)
   edit state = @states[robot * size..(robot + 1) * size]
-  prove state == (old self).state_of(robot)  // The proof is slow without this.
-  commands = @program.cancel_jobs(robot, state, edit world, edit @transcript)
   state.fill(0)
   proof begins_validly(@program, state)
-  @routines[robot] = Routine { form: moving_on }  // So the next tick sets its alarm afresh.
-  proof others_are_untouched(@program, robot, old @states, old @routines, @states, @routines)
+  proof others_are_untouched(@program, robot, states, routines, @states, @routines)
   commands
+}
+
+// Returns the cancels for the jobs that a robot is running, and takes away its routine.
+fn Fleet.stop<C: Plain, A: Plain, W: World<C, A>>(
+  edit self,
+  robot: Size,
+  edit world: W,
+) -> List<Command<A>> {
+  @transcript = Transcript.new()
+  if @modes[robot] != :working { return [] }
+  @routines[robot] = Routine { form: moving_on }  // So its next tick sets its alarm afresh.
+  size = @program.bytes_per_robot
+  @program.cancel_jobs(
+    robot,
+    @states[robot * size..(robot + 1) * size],
+    edit world,
+    edit @transcript,
+  )
 }
 
 // Polls a robot's jobs, and returns a cancel for each that's still running.

@@ -30,6 +30,8 @@ Script is World<Char, Char> {
 pub type Rig {
   pub fleet: Fleet<Char, Char>,
   pub asked: Text = "",           // The conditions that the last tick asked about.
+  pub polls: Int = 0,             // How many jobs the last tick, hold or reset polled.
+  pub lanes: List<Size> = [],     // The lane of each of the last tick's commands.
   twin: Fleet<Char, Char>,        // It's advanced by `tick_with_news`, and has to do just the same.
   pub was_skipped: Bool = false,  // Whether the twin's last tick asked nothing at all.
   last_facts: Text = "",
@@ -52,7 +54,10 @@ pub fn Rig.tick(
   var script = Script { facts, succeeding: done, failing: failed, misread }
   var same_script = copy script
   commands = @fleet.tick(edit script)
-  @asked = script.asked
+  (@asked, @polls) = (script.asked, script.polls)
+  @lanes = commands.map(command => match command {
+    :start(job) | :cancel(job) => job.lane
+  })
 
   has_news = facts != @last_facts or done != "" or failed != "" or misread != ""
   @last_facts = facts
@@ -68,6 +73,34 @@ pub fn Rig.tick(
 // Expects some ticks in which there's no news, nothing happens, and the twin asks nothing.
 pub fn Rig.idle(edit self, ticks: Int) {
   for _ in 0..ticks { expect @tick(facts: @last_facts) == "" and @was_skipped }
+}
+
+// Holds the robot, by which time the actions in `done` have succeeded, and describes the commands.
+pub fn Rig.hold(edit self, done: Str = "") -> Text {
+  @stop(done, (edit fleet, edit script) => fleet.hold(0, edit script))
+}
+
+pub fn Rig.reset(edit self) -> Text {
+  @stop("", (edit fleet, edit script) => fleet.reset(0, edit script))
+}
+
+pub fn Rig.release(edit self) {
+  @fleet.release(0)
+  @twin.release(0)
+}
+
+fn Rig.stop(
+  edit self,
+  done: Str,
+  call: fn(edit Fleet<Char, Char>, edit Script) -> List<Command<Char>>,
+) -> Text {
+  var script = Script { facts: @last_facts, succeeding: done, failing: "", misread: "" }
+  var same_script = copy script
+  commands = call(edit @fleet, edit script)
+  @polls = script.polls
+  expect call(edit @twin, edit same_script) == commands
+  expect script.asked == "" and @fleet.status(0) == :running
+  commands.map(describe).join(", ")
 }
 
 fn describe(command: Command<Char>) -> Text {
