@@ -1,7 +1,8 @@
 part of behaviortree
 
 // A robot's *alarm* is the next tick in which one of its timers runs out. It's set whenever the
-// robot's state changes, so no other tick has to look at its timers.
+// robot's state changes, so no other tick has to look at its timers. A hold sets it to the next
+// tick, where it stays until the robot carries on. So it says how many ticks the robot has missed.
 
 const never_runs_out = u64.max_value()  // No timer has this many ticks left.
 

@@ -248,6 +248,7 @@ fn Fleet.tick_range<C: Plain, A: Plain, W: World<C, A>>(
       :released => {
         @routines[robot] = @program.carry_on(
           robot,
+          since: if @program.has_timers { @alarms[robot] } else { @now },
           @now,
           edit state,
           edit world,

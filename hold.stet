@@ -19,6 +19,7 @@ pub fn Fleet.hold<C: Plain, A: Plain, W: World<C, A>>(
   require robot < @size()
 
   commands = @stop(robot, edit world)
+  if @modes[robot] == :working and @program.has_timers { @alarms[robot] = @now +% 1 }
   @modes[robot] = :held
   commands
 }
@@ -38,10 +39,12 @@ pub fn Fleet.is_held(self, robot: Size) -> Bool {
 }
 
 // Gives a robot its first tick since it was released, and returns its next routine. It has no jobs
-// to poll or cancel, so each action that it ends up at gets a start.
+// to poll or cancel, so each action that it ends up at gets a start. `since` is the first tick that
+// it didn't have.
 fn Program.carry_on<C: Plain, A: Plain, W: World<C, A>>(
   self,
   robot: Size,
+  since: Time,
   now: Time,
   edit state: [u8],
   edit world: W,
@@ -56,6 +59,7 @@ fn Program.carry_on<C: Plain, A: Plain, W: World<C, A>>(
     _ = @recheck(
       id,
       robot,
+      since,
       now,
       edit news,
       edit state,
@@ -67,7 +71,7 @@ fn Program.carry_on<C: Plain, A: Plain, W: World<C, A>>(
     slot = @points[id].next_slot else break
   }
 
-  @run(robot, now, edit state, edit world, edit scratch)
+  @run(robot, since, now, edit state, edit world, edit scratch)
   var lanes_used: Size = 0
   routine = @plan(state, edit scratch.after, edit lanes_used)
   @hand_over(robot, scratch.before, scratch.after, edit commands)

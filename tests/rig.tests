@@ -80,6 +80,14 @@ pub fn Rig.hold(edit self, done: Str = "") -> Text {
   @stop(done, (edit fleet, edit script) => fleet.hold(0, edit script))
 }
 
+// Holds the robot for some ticks, releases it, and describes the hold's commands.
+pub fn Rig.hold_for(edit self, ticks: Int) -> Text {
+  commands = @hold()
+  @idle(ticks)
+  @release()
+  commands
+}
+
 pub fn Rig.reset(edit self) -> Text {
   @stop("", (edit fleet, edit script) => fleet.reset(0, edit script))
 }
