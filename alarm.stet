@@ -10,7 +10,7 @@ const never_runs_out = u64.max_value()  // No timer has this many ticks left.
 // happened. They test every running timer but the rests, which are in the watches at its points.
 // They may stop short for a robot that's moving on anyway, whose alarm is set again in the next
 // tick.
-fn Program.next_alarm(self, state: [u8], now: Time) -> Time {
+inline fn Program.next_alarm(self, state: [u8], now: Time) -> Time {
   proved require @is_valid(state)
 
   var at = @start, soonest = never_runs_out

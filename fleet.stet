@@ -1,5 +1,7 @@
 part of behaviortree
 
+import hint
+
 // How an action, or a robot's whole tree, is getting on.
 pub type Status = running | succeeded | failed
 
@@ -227,39 +229,26 @@ fn Fleet.tick_range<C: Plain, A: Plain, W: World<C, A>>(
       ) else return
     }
 
+    // Testing the form first saves most robots from reading their modes.
+    if @routines[robot].form == moving_on and @modes[robot] != :working {
+      if @modes[robot] == :released { @carry_on(robot, edit world, edit commands) }
+      robot += 1
+      continue
+    }
+
     spec (states, routines) = (@states, @routines)
     proof is_in_fleet(robot, @routines.size - 1, size)
     edit state = @states[robot * size..(robot + 1) * size]
-    match @modes[robot] {
-      :working => @program.tick_robot(
-        robot,
-        @now,
-        edit @routines[robot],
-        edit state,
-        edit world,
-        edit @transcript,
-        edit @scratch,
-        edit commands,
-      )
-      :held => {
-        robot += 1
-        continue
-      }
-      :released => {
-        @routines[robot] = @program.carry_on(
-          robot,
-          since: if @program.has_timers { @alarms[robot] } else { @now },
-          @now,
-          edit state,
-          edit world,
-          edit @transcript,
-          edit @scratch,
-          edit commands,
-        )
-        @modes[robot] = :working
-      }
-    }
-
+    @program.tick_robot(
+      robot,
+      @now,
+      edit @routines[robot],
+      edit state,
+      edit world,
+      edit @transcript,
+      edit @scratch,
+      edit commands,
+    )
     if @program.has_timers { @alarms[robot] = @program.next_alarm(state, @now) }
     proof others_are_untouched(@program, robot, states, routines, @states, @routines)
     robot += 1
@@ -300,6 +289,7 @@ fn Fleet.stop<C: Plain, A: Plain, W: World<C, A>>(
   robot: Size,
   edit world: W,
 ) -> List<Command<A>> {
+  hint.no_inline()  // Inlined, it took a register from the benchmark's loop over news.
   @transcript = Transcript.new()
   if @modes[robot] != :working { return [] }
   @routines[robot] = Routine { form: moving_on }  // So its next tick sets its alarm afresh.

@@ -38,10 +38,34 @@ pub fn Fleet.is_held(self, robot: Size) -> Bool {
   @modes[robot] == :held
 }
 
-// Gives a robot its first tick since it was released, and returns its next routine. It has no jobs
-// to poll or cancel, so each action that it ends up at gets a start. `since` is the first tick that
-// it didn't have.
-fn Program.carry_on<C: Plain, A: Plain, W: World<C, A>>(
+// Gives a robot its first tick since it was released.
+fn Fleet.carry_on<C: Plain, A: Plain, W: World<C, A>>(
+  edit self,
+  robot: Size,
+  edit world: W,
+  edit commands: List<Command<A>>,
+) {
+  hint.no_inline()  // It's rare, so it's kept out of the loop over robots.
+  size = @program.bytes_per_robot
+  edit state = @states[robot * size..(robot + 1) * size]
+  since = if @program.has_timers { @alarms[robot] } else { @now }
+  @routines[robot] = @program.restart(
+    robot,
+    since,
+    @now,
+    edit state,
+    edit world,
+    edit @transcript,
+    edit @scratch,
+    edit commands,
+  )
+  if @program.has_timers { @alarms[robot] = @program.next_alarm(state, @now) }
+  @modes[robot] = :working
+}
+
+// Ticks a robot that has no jobs to poll or cancel, so each action that it ends up at gets a start.
+// `since` is the first tick after its hold. Returns its next routine.
+fn Program.restart<C: Plain, A: Plain, W: World<C, A>>(
   self,
   robot: Size,
   since: Time,
