@@ -3,7 +3,7 @@ import behaviortree { Command, Fleet, Job, Status, World, compile }
 import random
 import ./plain { Question, Turn, Use, Walker }
 import ./random_trees { Grower, build }
-import ./random_worlds { Surroundings }
+import ./random_worlds { Result, Surroundings }
 
 // Keeps its own books of what's running, from the commands alone. So its checks hold the package to
 // the rules even where the plain tree would share a mistake.
@@ -17,6 +17,7 @@ type Audit {
 
   // The use of an action that the plain tree started along with each job. It tells twins apart.
   uses: Map<Job<Int>, Use> = Map(),
+  lanes_of: Map<Use, Size> = Map(),  // A use always starts in the same lane.
 }
 
 Audit is World<Int, Int> {
@@ -71,6 +72,18 @@ fn Audit.reset(edit self, edit fleet: Fleet<Int, Int>, robot: Size) {
   expect not @running.any(job => job.robot == robot)
 }
 
+fn Audit.hold(edit self, edit fleet: Fleet<Int, Int>, robot: Size, edit walker: Walker) {
+  var turn = Turn { world: @worlds[robot] }
+  walker.hold(edit turn)
+  due = @running.filter(job => job.robot == robot)
+  @questions.clear()
+  commands = fleet.hold(robot, edit self)
+  @settle(due, commands)
+  @expect_commands(commands, turn)
+  expect @questions == turn.asked.map(asked => (robot, asked))
+  expect not @running.any(job => job.robot == robot) and fleet.status(robot) == :running
+}
+
 fn Audit.take_news(edit self, robot: Size) -> Bool {
   @worlds[robot].take_news(@running.filter(job => job.robot == robot).map(job => job.action))
 }
@@ -101,12 +114,16 @@ fn Audit.expect_commands(edit self, commands: [Command<Int>], turn: Turn) {
     expect (command is :cancel(_)) == (index < turn.canceled.size)
     match command {
       :cancel(job) => expect @uses[job] == uses[index]
-      :start(job) => @uses[job] = uses[index]
+      :start(job) => {
+        @uses[job] = uses[index]
+        expect @lanes_of.get_or_insert(uses[index], job.lane) == job.lane
+      }
     }
   }
 }
 
-// Returns the fleet's bytes per robot.
+// Returns the fleet's bytes per robot. `hold_chance` is how often a robot is held, and also how
+// often it's released, each time that there's a chance to.
 fn compare(
   seed: u64,
   robots: Size,
@@ -114,6 +131,7 @@ fn compare(
   grow: fn(edit Grower) -> Walker,
   reset_chance: F64 = 0.01,
   paces: [F64] = [0.1, 0.4, 0.8],
+  hold_chance: F64 = 0.0,
 ) -> Size {
   var grower = Grower(seed), rng = random.new(~seed)
   tree = grow(edit grower)
@@ -132,6 +150,7 @@ fn compare(
   var fleet = Fleet.new(compile(build(tree)), robots - 1)
   var walkers: List<Walker> = List.filled(robots - 1, tree)
   var audit = Audit { lanes: fleet.program.lanes_per_robot, worlds }
+  var is_held = List.filled(robots, false)
   for tick in 0..ticks {
     if tick == 5 {
       expect fleet.add_robot() == walkers.size
@@ -139,7 +158,21 @@ fn compare(
     }
 
     for edit world in audit.worlds { world.move_on() }
+    var is_released = List.filled(robots, false)
     for robot in 0..walkers.size {
+      // With two rounds, either call may come first, or be repeated.
+      for _ in 0..if hold_chance > 0.0 { 2 } else { 0 } {
+        if rng.chance(hold_chance) {
+          audit.hold(edit fleet, robot, edit walkers[robot])
+          is_held[robot] = true
+        }
+
+        if rng.chance(hold_chance) {
+          fleet.release(robot)
+          is_released[robot] |= replace(edit is_held[robot], false)
+        }
+      }
+
       if rng.chance(reset_chance) {
         audit.reset(edit fleet, robot)
         walkers[robot] = tree
@@ -150,8 +183,10 @@ fn compare(
     uses_news = rng.chance(0.3)
     has_news = List.filled_by(robots, robot => audit.take_news(robot) or not uses_news)
     var turns = audit.worlds.map(world => Turn { world })
-    is_asked =
-      List.filled_by(walkers.size, robot => has_news[robot] or walkers[robot].is_restless())
+    is_asked = List.filled_by(walkers.size, robot => {
+      not is_held[robot] and (has_news[robot] or is_released[robot] or walkers[robot].is_restless())
+    })
+
     commands = if uses_news {
       audit.tick_with_news(edit fleet, has_news)
     } else {
@@ -166,12 +201,18 @@ fn compare(
 
       // The plain tree is always walked, to show that skipping a robot changes no command.
       if not is_asked[robot] { turns[robot].world.fickleness = 0.0 }
-      status = walkers[robot].tick(edit turns[robot])
+      status = if is_held[robot] {
+        walkers[robot].count_down()
+        Result.running
+      } else {
+        walkers[robot].tick(edit turns[robot])
+      }
+
       audit.expect_commands(
         commands.filter(command => job_of(command).robot == robot),
         turns[robot],
       )
-      expect fleet.status(robot).name == status.name
+      expect fleet.status(robot).name == status.name and fleet.is_held(robot) == is_held[robot]
       if is_asked[robot] {
         questions.append(turns[robot].asked.map(asked => (robot, asked)))
       }
@@ -254,4 +295,49 @@ test "so does one that runs many actions at once" (seed: u64) {
 test "so does one whose parallel has a long child" {
   length = each(250..260)
   _ = compare(u64(length), robots: 2, ticks: 60, grow: (edit grower) => grower.long_child(length))
+}
+
+// In the rest, robots are held and released at random.
+
+test "so does one whose robots are held" (seed: u64, tree_size: u8) {
+  _ = compare(
+    seed,
+    robots: 3,
+    ticks: 40,
+    grow: (edit grower) => grower.grow(tree_size % 48),
+    reset_chance: 0.03,
+    hold_chance: if seed % 2 == 0 { 0.1 } else { 0.4 },
+  )
+}
+
+// Some of these holds last for over 255 ticks.
+test "so does one whose timers run out during holds" (seed: u64, tree_size: u8) {
+  is_long = seed % 8 == 0
+  _ = compare(
+    seed,
+    robots: 2,
+    ticks: if is_long { 900 } else { 80 },
+    grow: (edit grower) => {
+      grower.timing = 0.6
+      if tree_size % 5 == 0 { grower.resting_priority() } else { grower.grow(tree_size % 24) }
+    },
+    reset_chance: 0.002,
+    paces: [0.005, 0.05, 0.3],
+    hold_chance: if is_long { 0.003 } else { 0.1 },
+  )
+}
+
+test "so does one whose held robots are many, or have too many questions for a routine" {
+  seed = u64(each(0..12))
+  _ = compare(
+    seed,
+    robots: 20,
+    ticks: 20,
+    grow: (edit grower) => if seed % 2 == 0 {
+      grower.many_branches()
+    } else {
+      grower.many_children()
+    },
+    hold_chance: 0.1,
+  )
 }

@@ -29,6 +29,8 @@ pub data Walker {
   kind: Kind,
   children: List<Walker> = [],
   is_running: Bool = false,
+  // Whether it's an action that a hold has ended, and that's yet to start again.
+  is_stopped: Bool = false,
   current: Size = 0,  // The child that's being run.
   failures: Int = 0,
   ticks_left: Int = 0,  // Until its timer runs out, if that's running. Otherwise it's 0.
@@ -63,10 +65,22 @@ pub fn Walker.tick(edit self, edit turn: Turn) -> Result {
   @walk(edit turn)
 }
 
-fn Walker.count_down(edit self) {
+// Ends the actions that are running, and changes nothing else.
+pub fn Walker.hold(edit self, edit turn: Turn) {
+  if @is_running and not @is_stopped and @kind is :action(use) {
+    turn.asked.push(:poll(use))
+    if turn.world.poll(use.action) == :running { turn.canceled.push(use) }
+    @is_stopped = true
+  }
+
+  for edit child in @children { child.hold(edit turn) }
+}
+
+// This is all that a tick does to a held robot. A timer that has run out stays at 0.
+pub fn Walker.count_down(edit self) {
   if not @is_running { return }
   if @ticks_left > 0 { @ticks_left -= 1 }
-  for _, edit left in @rests { left -= 1 }
+  for _, edit left in @rests { left = max(left - 1, 0) }
   for edit child in @children { child.count_down() }
 }
 
@@ -108,12 +122,12 @@ fn Walker.halt(edit self, edit turn: Turn) {
     turn.left.push(use)
     if turn.started.has(use) {
       turn.started.retain(other => other != use)  // The robot is never told of it.
-    } else if @result == :running {
+    } else if @result == :running and not @is_stopped {
       turn.canceled.push(use)
     }
   }
 
-  (@is_running, @ticks_left) = (false, 0)
+  (@is_running, @is_stopped, @ticks_left) = (false, false, 0)
   for edit child in @children {
     if child.is_running { child.halt(edit turn) }
   }
@@ -138,7 +152,7 @@ fn Walker.recheck(edit self, edit turn: Turn) {
 fn Walker.recheck_own(edit self, edit turn: Turn) {
   if not @is_running or @kind is :parallel | :race { return }
   for edit child in @children { child.recheck_own(edit turn) }
-  if @kind is :action(use) {
+  if @kind is :action(use) and not @is_stopped {
     turn.asked.push(:poll(use))
     @result = turn.world.poll(use.action)
   }
@@ -158,8 +172,9 @@ fn Walker.recheck_forked(edit self, edit turn: Turn) {
   }
 }
 
-fn Walker.walk_action(self, use: Use, edit turn: Turn) -> Result {
-  if @is_running { return @result }
+fn Walker.walk_action(edit self, use: Use, edit turn: Turn) -> Result {
+  if @is_running and not @is_stopped { return @result }
+  @is_stopped = false
 
   // The package compares where a robot was with where it is, so it couldn't tell if this happened.
   expect not turn.left.has(use)
