@@ -119,3 +119,29 @@ test "a reset drops just that robot's timers, and isn't a tick" {
 
   expect statuses == ["running running", "running running", "running failed", "failed running"]
 }
+
+test "a robot carries on alike whatever the clock and the scratch space hold" (
+  seed: u64,
+  size: u8,
+) {
+  var grower = Grower(seed), rng = random.new(~seed)
+  grower.timing = 0.4
+  var fleet = Fleet.new(compile(build(grower.grow(size % 48))), 1)
+  var aged = copy fleet
+  aged.now = (u64.max_value() >> (8 * rng.below(8))) - u64(rng.below(30))
+  var dice = Dice { rng: random.new(seed) }, same_dice = Dice { rng: random.new(seed) }
+  for _ in 0..60 {
+    if rng.chance(0.3) {
+      expect aged.hold(0, edit same_dice) == fleet.hold(0, edit dice)
+    }
+
+    if rng.chance(0.3) {
+      aged.release(0)
+      fleet.release(0)
+    }
+
+    aged.scribble(edit rng)
+    expect aged.tick(edit same_dice) == fleet.tick(edit dice)
+    expect aged.status(0) == fleet.status(0) and same_dice.questions == dice.questions
+  }
+}

@@ -1,6 +1,7 @@
 // What must never happen to a robot, on random trees. These don't walk the plain tree, so they
 // would catch a rule that it and the package both get wrong.
 import behaviortree { Command, Fleet, Job, Status, World, compile }
+import random
 import ./plain { Gate, Use, Walker }
 import ./random_trees { Grower, build }
 import ./random_worlds { Surroundings }
@@ -41,14 +42,17 @@ fn Floor.tick(
     fleet.tick(edit self)
   }
 
+  @carry_out(commands)
+  commands
+}
+
+fn Floor.carry_out(edit self, commands: [Command<Int>]) {
   for command in commands {
     match command {
       :start(job) => @running.push(job.action)
       :cancel(job) => @running.retain(action => action != job.action)
     }
   }
-
-  commands
 }
 
 // Numbers a tree's actions from the left, and lists for each the conditions of the `as_long_as`
@@ -302,4 +306,84 @@ test "a wait or a timeout does just what counting the ticks would" (seed: u64, s
       == same_floor.tick(edit other, uses_news: false)
     expect other.status(0) == fleet.status(0)
   }
+}
+
+test "a held robot runs nothing, and its release starts nothing that mustn't run" (
+  seed: u64,
+  size: u8,
+  news: Bool,
+) {
+  var grower = Grower(seed), guards = List<List<Int>>(), rng = random.new(~seed)
+  grower.timing = 0.4
+  var tree = grower.grow(size % 48)
+  mark_timeouts(edit tree)
+  number_actions(edit tree, [], edit guards)
+  limits = limits_in(tree)
+  stops = branches_in(tree).filter(branch => branch.gate.is_strict)
+  var fleet = Fleet.new(compile(build(tree)), 1)
+  var floor = Floor(seed, grower.condition_count, guards.size, pace: 0.1)
+
+  // A marker that was running at a hold may start again, but that isn't a new timeout.
+  var began = List.filled(limits.size, 0), at_hold = List<Int>(), held_until = 0
+  for now in 0..400 {
+    if now > held_until and rng.chance(0.2) {
+      at_hold = floor.running
+      floor.carry_out(fleet.hold(0, edit floor))
+      held_until = now + if rng.chance(0.05) { 250 + rng.below(12) } else { rng.below(8) }
+    }
+
+    if now == held_until { fleet.release(0) }
+    commands = floor.tick(edit fleet, news)
+    if now < held_until { expect commands.is_empty() and floor.running.is_empty() }
+    for action in copy floor.running {
+      for condition in guards[action] { expect floor.holds(0, condition) }
+    }
+
+    for branch in stops {
+      if floor.holds(0, branch.gate.condition) { expect not floor.runs_any(branch.later) }
+    }
+
+    for i, limit in limits {
+      if commands.any(command => command is :start(job) and job.action == limit.marker)
+          and not (now == held_until and at_hold.has(limit.marker)) {
+        began[i] = now
+      }
+
+      if now - began[i] >= limit.length { expect not floor.runs_any(limit.own) }
+    }
+  }
+}
+
+// Each robot has a floor of its own.
+type Floors { floors: List<Floor> }
+
+Floors is World<Int, Int> {
+  fn holds(edit self, robot: Size, condition: Int) -> Bool { @floors[robot].holds(0, condition) }
+  fn poll(edit self, job: Job<Int>) -> Status { @floors[job.robot].poll(job) }
+}
+
+test "holding and releasing its neighbors changes nothing for a robot" (seed: u64, size: u8) {
+  var grower = Grower(seed), guards = List<List<Int>>(), rng = random.new(~seed)
+  var tree = grower.grow(size % 48)
+  number_actions(edit tree, [], edit guards)
+  var fleet = Fleet.new(compile(build(tree)), 3), undisturbed = copy fleet
+  var world = Floors {
+    floors: List.filled_by(3, i => Floor(seed +% u64(i), grower.condition_count, guards.size)),
+  }
+
+  for _ in 0..100 {
+    for edit floor in world.floors { floor.world.move_on() }
+    var same_world = copy world
+    for robot in [0, 2] {
+      if rng.chance(0.3) { expect only_for(1, fleet.hold(robot, edit world)).is_empty() }
+      if rng.chance(0.3) { fleet.release(robot) }
+    }
+
+    expect only_for(1, fleet.tick(edit world)) == only_for(1, undisturbed.tick(edit same_world))
+    expect fleet.status(1) == undisturbed.status(1) and not fleet.is_held(1)
+  }
+}
+
+fn only_for(robot: Size, commands: [Command<Int>]) -> List<Command<Int>> {
+  commands.filter(command => (command is :start(job) | :cancel(job)) and job.robot == robot)
 }
