@@ -37,8 +37,9 @@ pub type Fleet<C: Plain, A: Plain> {
   claim @routines.size >= 1 and @states.size == (@routines.size - 1) * @program.bytes_per_robot
   claim @alarms.size == if @program.has_timers { @routines.size - 1 } else { 0 }
   // Each robot is at points of the program, and its routine says just what its bytes do, except
-  // within a tick whose alarm has woken it.
+  // within a tick whose alarm has woken it, and from a hold until it carries on.
   claim @program.are_robots(@states, @routines)
+  claim are_modes_for(@modes, @routines)
   claim every pub method {
     if (old self).are_all_planned() { @are_all_planned() }
   }
@@ -48,7 +49,7 @@ pub type Fleet<C: Plain, A: Plain> {
 
 pub fn Fleet.new(take program: Program<C, A>, robots: Size) -> Fleet<C, A> {
   claim result.size() == robots and every robot in 0..robots { result.is_at_start(robot) }
-  claim result.are_all_planned()
+  claim result.are_all_planned() and every mode in result.modes { mode == :working }
 
   states = List.filled(robots * program.bytes_per_robot, u8(0))
   scratch = Scratch.new(program)
@@ -77,6 +78,7 @@ pub fn Fleet.size(self) -> Size { @routines.size - 1 }
 pub fn Fleet.add_robot(edit self) -> Size {
   claim result == (old self).size() == @size() - 1 and @is_at_start(result)
   claim every robot in 0..result { @state_of(robot) == (old self).state_of(robot) }
+  claim @modes == old @modes + [Mode.working]
 
   @states.grow_by(@program.bytes_per_robot, 0)
   @routines.push(Routine { form: moving_on })
@@ -112,6 +114,11 @@ pub fn Fleet.tick<C: Plain, A: Plain, W: World<C, A>>(
   claim every job: Job<A> { @accounts_for(job, old self, result) }
   claim are_in_order(result, @size())
 
+  // A held robot gets no commands.
+  claim every job: Job<A> {
+    if (old self).mode_of(job.robot) == :held { @transcript.tally(job, result) == Tally {} }
+  }
+
   @begin_tick()
   gather(@size(), (from, to, edit commands) => @tick_range(from, to, edit world, edit commands))
 }
@@ -131,10 +138,16 @@ pub fn Fleet.tick_with_news<C: Plain, A: Plain, W: World<C, A>>(
   claim terminates
   claim @size() == (old self).size() and @now == old @now +% 1
   claim every robot in 0..@size() { @has_asked(old self, robot) or @has_skipped(old self, robot) }
+  claim every robot in 0..@size() { @mode_of(robot) != :released }
 
   // Every started action ends exactly once, and a robot's cancels come before its starts.
   claim every job: Job<A> { @accounts_for(job, old self, result) }
   claim are_in_order(result, @size())
+
+  // A held robot gets no commands.
+  claim every job: Job<A> {
+    if (old self).mode_of(job.robot) == :held { @transcript.tally(job, result) == Tally {} }
+  }
 
   @begin_tick()
   gather(@size(), (from, to, edit commands) => {
@@ -143,7 +156,7 @@ pub fn Fleet.tick_with_news<C: Plain, A: Plain, W: World<C, A>>(
         @has_skipped(old self, other) or other < robot and @has_asked(old self, other)
       }
 
-      invariant every other in 0..robot { @is_planned(other) }
+      invariant every other in 0..robot { @is_planned(other) and @mode_of(other) != :released }
 
       // A robot that's skipped has no polls and no commands, so its jobs run on.
       invariant every job: Job<A> {
@@ -160,6 +173,7 @@ pub fn Fleet.tick_with_news<C: Plain, A: Plain, W: World<C, A>>(
 
 fn Fleet.begin_tick(edit self) {
   claim @size() == (old self).size() and @states == old @states and @now == old @now +% 1
+  claim @modes == old @modes
   claim identical(@transcript, Transcript<C, A>.new())
 
   @transcript = Transcript.new()
@@ -212,6 +226,7 @@ fn Fleet.tick_range<C: Plain, A: Plain, W: World<C, A>>(
     invariant @routines.size == old @routines.size and @states.size == old @states.size
     invariant @routines.last() == Routine { form: moving_on }
     invariant @program.are_robots(@states, @routines) and @program.is_clean(@scratch)
+    invariant are_modes_for(@modes, @routines)
     invariant from <= robot <= to and @has_asked_only(old self, from, robot)
     invariant @has_planned_only(old self, from, robot)
     invariant are_in_order(commands, robot)
@@ -231,11 +246,29 @@ fn Fleet.tick_range<C: Plain, A: Plain, W: World<C, A>>(
 
     // Testing the form first saves most robots from reading their modes.
     if @routines[robot].form == moving_on and @modes[robot] != :working {
-      if @modes[robot] == :released { @carry_on(robot, edit world, edit commands) }
+      spec earlier = self
+      prove every job: Job<A> {
+        if job.robot == robot { @transcript.tally(job, commands) == Tally {} }
+      }
+
+      prove @accounts_for_range(from, robot + 1, old self, old commands, commands)
+      if @modes[robot] == :released {
+        @carry_on(robot, edit world, edit commands)
+        prove every job: Job<A> {
+          job.robot == robot or @is_running(job) == earlier.is_running(job)
+        }
+
+        prove every job: Job<A> {
+          job.robot != robot or not (old self).is_running(job) and not earlier.is_running(job)
+        }
+      }
+
+      prove @accounts_for_range(from, robot + 1, old self, old commands, commands)
       robot += 1
       continue
     }
 
+    prove @mode_of(robot) == :working and (old self).mode_of(robot) == :working
     spec (states, routines) = (@states, @routines)
     proof is_in_fleet(robot, @routines.size - 1, size)
     edit state = @states[robot * size..(robot + 1) * size]
@@ -266,7 +299,7 @@ pub fn Fleet.reset<C: Plain, A: Plain, W: World<C, A>>(
   require robot < @size()
   claim terminates
   claim @size() == (old self).size() and @now == old @now
-  claim every other in 0..@size() { other == robot or @has_skipped(old self, other) }
+  claim @has_touched_only(old self, robot) and @modes == old @modes
 
   // Each of its jobs ends exactly once, and none is left running.
   claim every job: Job<A> { @accounts_for(job, old self, result) }
@@ -289,11 +322,21 @@ fn Fleet.stop<C: Plain, A: Plain, W: World<C, A>>(
   robot: Size,
   edit world: W,
 ) -> List<Command<A>> {
+  proved require robot < @size()
+  claim @has_touched_only(old self, robot) and @states == old @states and @modes == old @modes
+  claim @routines[robot] == Routine { form: moving_on }
+  claim result.all(command => command is :cancel(_))
+  claim every job: Job<A> {
+    @transcript.tally(job, result).explains(job.robot == robot and @is_running(job), false)
+  }
+
   hint.no_inline()  // Inlined, it took a register from the benchmark's loop over news.
   @transcript = Transcript.new()
   if @modes[robot] != :working { return [] }
   @routines[robot] = Routine { form: moving_on }  // So its next tick sets its alarm afresh.
   size = @program.bytes_per_robot
+  proof is_in_fleet(robot, @routines.size - 1, size)
+  prove @states[robot * size..(robot + 1) * size] == (old self).state_of(robot)
   @program.cancel_jobs(
     robot,
     @states[robot * size..(robot + 1) * size],

@@ -17,6 +17,12 @@ pub fn Fleet.hold<C: Plain, A: Plain, W: World<C, A>>(
   edit world: W,
 ) -> List<Command<A>> {
   require robot < @size()
+  claim terminates
+  claim @has_touched_only(old self, robot) and @states == old @states
+
+  // Each of its jobs ends exactly once, and none is left running.
+  claim every job: Job<A> { @accounts_for(job, old self, result) }
+  claim @mode_of(robot) == :held and result.all(command => command is :cancel(_))
 
   commands = @stop(robot, edit world)
   if @modes[robot] == :working and @program.has_timers { @alarms[robot] = @now +% 1 }
@@ -28,12 +34,23 @@ pub fn Fleet.hold<C: Plain, A: Plain, W: World<C, A>>(
 // unless an interrupt or a timeout displaces it.
 pub fn Fleet.release(edit self, robot: Size) {
   require robot < @size()
+  claim identical(self, Fleet { ..old self, modes: @modes })
+  claim @modes
+    == if (old self).is_held(robot) {
+      (old @modes).with_item_at(robot, :released)
+    } else {
+      old @modes
+    }
+
+  claim every job: Job<A> { @is_running(job) == (old self).is_running(job) }
 
   if @modes[robot] == :held { @modes[robot] = :released }
 }
 
+// Says whether the robot has been held, and hasn't been released since.
 pub fn Fleet.is_held(self, robot: Size) -> Bool {
   require robot < @size()
+  claim result == (@mode_of(robot) == :held)
 
   @modes[robot] == :held
 }
@@ -45,9 +62,23 @@ fn Fleet.carry_on<C: Plain, A: Plain, W: World<C, A>>(
   edit world: W,
   edit commands: List<Command<A>>,
 ) {
+  proved require robot < @size() and @mode_of(robot) == :released
+  proved require @transcript.about(robot).is_empty() and are_in_order(commands, robot)
+  proved require every job: Job<A> {
+    if job.robot == robot { @transcript.finishes(job) == 0 }
+  }
+
+  claim @size() == (old self).size() and @now == old @now
+  claim @has_asked_only(old self, robot, robot + 1)
+    and @has_planned_only(old self, robot, robot + 1)
+  claim are_in_order(commands, robot + 1)
+    and @accounts_for_range(robot, robot + 1, old self, old commands, commands)
+
   hint.no_inline()  // It's rare, so it's kept out of the loop over robots.
   size = @program.bytes_per_robot
+  proof is_in_fleet(robot, @routines.size - 1, size)
   edit state = @states[robot * size..(robot + 1) * size]
+  prove state == (old self).state_of(robot)
   since = if @program.has_timers { @alarms[robot] } else { @now }
   @routines[robot] = @program.restart(
     robot,
@@ -61,6 +92,7 @@ fn Fleet.carry_on<C: Plain, A: Plain, W: World<C, A>>(
   )
   if @program.has_timers { @alarms[robot] = @program.next_alarm(state, @now) }
   @modes[robot] = :working
+  proof others_are_untouched(@program, robot, old @states, old @routines, @states, @routines)
 }
 
 // Ticks a robot that has no jobs to poll or cancel, so each action that it ends up at gets a start.
@@ -76,8 +108,32 @@ fn Program.restart<C: Plain, A: Plain, W: World<C, A>>(
   edit scratch: Scratch,
   edit commands: List<Command<A>>,
 ) -> Routine {
+  spec stops = @stops(old state)
+  proved require @is_valid(state) and @is_clean(scratch)
+  proved require transcript.about(robot).is_empty() and are_in_order(commands, robot)
+
+  claim @is_valid(state) and @is_routine_for(result, state) and @is_clean(scratch)
+  claim transcript.has_only(old transcript, robot, @rechecks_for(stops))
+    and transcript.has_same_finishes(old transcript)
+  claim are_in_order(commands, robot + 1)
+  claim every job: Job<A> {
+    if job.robot == robot {
+      tally(job, 0, commands).explains(false, @runs(robot, @stops(state), job))
+    } else {
+      tally(job, 0, commands) == tally(job, 0, old commands)
+    }
+  }
+
   var slot = @root
+  spec var done = 0
+  proof has_route(self, state)
   loop {
+    invariant @is_valid(state) and @stops(state) == stops and @is_clean(scratch)
+    invariant 0 <= done < stops.size and slot.point_in(state) == stops[done]
+    invariant transcript.has_only(old transcript, robot, @rechecks_for(stops[..done]))
+      and transcript.has_same_finishes(old transcript)
+    decreases stops.size - done
+
     id = slot.point(state)
     var news = News {}
     _ = @recheck(
@@ -92,13 +148,35 @@ fn Program.restart<C: Plain, A: Plain, W: World<C, A>>(
       edit scratch.next_interrupt,
     )
     scratch.news[id] = news
+    proof has_route(self, state)
+    spec done += 1
     slot = @points[id].next_slot else break
   }
 
+  prove stops[..done] == stops
   @run(robot, since, now, edit state, edit world, edit scratch)
   var lanes_used: Size = 0
   routine = @plan(state, edit scratch.after, edit lanes_used)
+  proof hands_over(
+    self,
+    robot,
+    [],
+    scratch.surprises,
+    @stops(state),
+    scratch.before,
+    scratch.after,
+    @lanes_per_robot,
+  )
   @hand_over(robot, scratch.before, scratch.after, edit commands)
+  proof adds_handover(
+    self,
+    robot,
+    [],
+    scratch.surprises,
+    @stops(state),
+    old commands,
+    commands[(old commands).size..],
+  )
   scratch.after.fill(none)
   routine
 }

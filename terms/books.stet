@@ -123,9 +123,10 @@ spec fn Program.is_handover(
     }
 }
 
-// Whether a fleet's bytes have a robot running a job.
+// Whether a robot is working, and its bytes have it at a job.
 spec fn Fleet.is_running(self, job: Job<A>) -> Bool {
   job.robot < @routines.size - 1
+    and @mode_of(job.robot) == :working
     and @program.runs(job.robot, @program.stops(@state_of(job.robot)), job)
 }
 

@@ -29,6 +29,12 @@ spec fn Program.notes_for(self, robot: Size, points: [Int]) -> Notes<C, A> {
   @noting(@notes_for(robot, points[..points.size - 1]), robot, last)
 }
 
+// The same, without the polls.
+spec fn Program.rechecks_for(self, points: [Int]) -> Notes<C, A> {
+  last = points.last() else return Notes<C, A> {}
+  @rechecks_for(points[..points.size - 1]).with_rechecks(@conditions_at(last))
+}
+
 // A watch and those around it, from the outermost in.
 spec fn chain<C: Plain>(watches: [Watch<C>], innermost: Int) -> [WatchId] {
   decreases innermost
@@ -156,14 +162,16 @@ spec fn Program.is_routine_for(self, routine: Routine, state: [u8]) -> Bool {
     }
 }
 
-// The same, or else the robot's alarm has woken it, and it's yet to be advanced.
+// The same, or else an alarm has woken the robot or a hold has stopped it, and it's yet to be
+// advanced.
 spec fn Program.may_be_routine_for(self, routine: Routine, state: [u8]) -> Bool {
   @is_routine_for(routine, state) or routine == Routine { form: moving_on }
 }
 
-// Whether a robot's routine says just what its bytes do.
+// Whether a robot's routine says just what its bytes do, if it's working.
 spec fn Fleet.is_planned(self, robot: Int) -> Bool {
-  0 <= robot < @routines.size and @program.is_routine_for(@routines[robot], @state_of(robot))
+  0 <= robot < @routines.size
+    and (@mode_of(robot) != :working or @program.is_routine_for(@routines[robot], @state_of(robot)))
 }
 
 spec fn Fleet.are_all_planned(self) -> Bool {
@@ -219,17 +227,35 @@ spec fn Program.has_followed(
 }
 
 // Whether a robot has been asked about just the jobs it was running, and just the conditions that
-// may interrupt them, once each.
+// may interrupt it, once each, and is now working. One that was held has to have been skipped.
 spec fn Fleet.has_asked(self, earlier: Fleet<C, A>, robot: Size) -> Bool {
-  identical(
-    @transcript.about(robot),
-    @program.notes_for(robot, @program.stops(earlier.state_of(robot))),
-  )
+  stops = @program.stops(earlier.state_of(robot))
+  match earlier.mode_of(robot) {
+    :working => @mode_of(robot) == :working
+      and identical(@transcript.about(robot), @program.notes_for(robot, stops))
+    :released => @mode_of(robot) == :working
+      and identical(@transcript.about(robot), @program.rechecks_for(stops))
+    :held => @has_skipped(earlier, robot)
+  }
 }
 
 // Whether it's as it was, and has been asked nothing.
 spec fn Fleet.has_skipped(self, earlier: Fleet<C, A>, robot: Size) -> Bool {
-  @state_of(robot) == earlier.state_of(robot) and @transcript.about(robot).is_empty()
+  @state_of(robot) == earlier.state_of(robot)
+    and @mode_of(robot) == earlier.mode_of(robot)
+    and @transcript.about(robot).is_empty()
+}
+
+// Whether all but one robot have been skipped, and have the same routines and alarms.
+spec fn Fleet.has_touched_only(self, earlier: Fleet<C, A>, robot: Int) -> Bool {
+  @routines.size == earlier.routines.size
+    and @now == earlier.now
+    and every other in 0..@routines.size - 1 {
+      other == robot
+        or @has_skipped(earlier, other)
+          and @routines[other] == earlier.routines[other]
+          and @alarms.get(other) == earlier.alarms.get(other)
+    }
 }
 
 spec fn Fleet.has_asked_only(self, earlier: Fleet<C, A>, from: Int, to: Int) -> Bool {
@@ -238,6 +264,7 @@ spec fn Fleet.has_asked_only(self, earlier: Fleet<C, A>, from: Int, to: Int) -> 
       @has_asked(earlier, robot)
     } else {
       (robot >= @routines.size - 1 or @state_of(robot) == earlier.state_of(robot))
+        and @mode_of(robot) == earlier.mode_of(robot)
         and identical(@transcript.about(robot), earlier.transcript.about(robot))
     }
   }

@@ -219,6 +219,15 @@ spec fn Program.are_robots(self, states: [u8], routines: [Routine]) -> Bool {
 
 spec fn Fleet.state_of(self, robot: Int) -> [u8] { @program.state_in(@states, robot) }
 
+spec fn Fleet.mode_of(self, robot: Int) -> Mode { @modes.get(robot) else :working }
+
+// Whether each robot has a mode, and only those that are working have routines to follow.
+spec fn are_modes_for(modes: [Mode], routines: [Routine]) -> Bool {
+  modes.size == routines.size - 1 and every robot, mode in modes {
+    mode == :working or routines[robot] == Routine { form: moving_on }
+  }
+}
+
 // Whether it's yet to begin its tree, and so is running nothing.
 spec fn Fleet.is_at_start(self, robot: Size) -> Bool {
   @program.stops(@state_of(robot)) == [Int(not_begun)] and @program.job_at(robot, not_begun) is none
