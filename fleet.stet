@@ -307,7 +307,6 @@ pub fn Fleet.reset<C: Plain, A: Plain, W: World<C, A>>(
 
   commands = @stop(robot, edit world)
   size = @program.bytes_per_robot
-  proof is_in_fleet(robot, @routines.size - 1, size)
   spec (states, routines) = (@states, @routines)
   edit state = @states[robot * size..(robot + 1) * size]
   state.fill(0)
@@ -335,7 +334,6 @@ fn Fleet.stop<C: Plain, A: Plain, W: World<C, A>>(
   if @modes[robot] != :working { return [] }
   @routines[robot] = Routine { form: moving_on }  // So its next tick sets its alarm afresh.
   size = @program.bytes_per_robot
-  proof is_in_fleet(robot, @routines.size - 1, size)
   prove @states[robot * size..(robot + 1) * size] == (old self).state_of(robot)
   @program.cancel_jobs(
     robot,

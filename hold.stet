@@ -130,6 +130,8 @@ fn Program.restart<C: Plain, A: Plain, W: World<C, A>>(
   loop {
     invariant @is_valid(state) and @stops(state) == stops and @is_clean(scratch)
     invariant 0 <= done < stops.size and slot.point_in(state) == stops[done]
+
+    // It has rechecked the points so far, and polled nothing.
     invariant transcript.has_only(old transcript, robot, @rechecks_for(stops[..done]))
       and transcript.has_same_finishes(old transcript)
     decreases stops.size - done
@@ -153,7 +155,6 @@ fn Program.restart<C: Plain, A: Plain, W: World<C, A>>(
     slot = @points[id].next_slot else break
   }
 
-  prove stops[..done] == stops
   @run(robot, since, now, edit state, edit world, edit scratch)
   var lanes_used: Size = 0
   routine = @plan(state, edit scratch.after, edit lanes_used)

@@ -175,14 +175,14 @@ proof fn steps_safely<C: Plain, A: Plain>(
 
   if program.code[at] is :latch(watch, _) | :give_up(watch, _) {
     prove outline.allows_watch(watch, program.watches[watch], outline.posts[watch])
-    writes_safely(outline, id, to, a, b)
+    writes_safely(outline, id, to, a, b)  // A flag is in its strand's own bytes.
   }
 
   if program.code[at] is :clear(field, _) {
     if outline.clears_slot(field, outline.stages[at], to) {
       clears_safely(outline, at, field, to, a, b)
     } else {
-      writes_safely(outline, id, to, a, b)
+      writes_safely(outline, id, to, a, b)  // It's a counter.
     }
   }
 
@@ -191,10 +191,10 @@ proof fn steps_safely<C: Plain, A: Plain>(
   }
 
   if program.code[at] is :resume(slot, _) {
-    parked_with_siblings(outline, id, a)
+    parked_with_siblings(outline, id, a)  // Its later siblings are as ready as it is.
     prove outline.has_turn(id, a)
     if slot.field.value(a) == 0 {
-      goes_safely(outline, id, to, a)
+      goes_safely(outline, id, to, a)  // It hasn't begun.
     } else {
       resumes_safely(program, at, a, to)
     }
