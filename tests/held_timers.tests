@@ -28,6 +28,15 @@ test "an action doesn't start again once its timeout has run out, and the next h
   expect rig.tick() == "cancel h, failed"
 }
 
+test "a timeout around a parallel has its whole time, if it begins after a long hold" {
+  var rig = Rig(sequence([wait(5), timeout(3, parallel([action('g'), action('h')]))]))
+  expect rig.tick() == ""
+  expect rig.hold_for(long_hold()) == ""
+  expect rig.tick() == "start g, start h"
+  rig.idle(2)
+  expect rig.tick() == "cancel g, cancel h, failed"
+}
+
 test "holding a robot again loses none of the ticks that it has missed" {
   var rig = Rig(timed_grip())
   expect rig.tick() == "start g"
