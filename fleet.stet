@@ -1,7 +1,5 @@
 part of behaviortree
 
-import hint
-
 // How an action, or a robot's whole tree, is getting on.
 pub type Status = running | succeeded | failed
 
@@ -315,8 +313,9 @@ pub fn Fleet.reset<C: Plain, A: Plain, W: World<C, A>>(
   commands
 }
 
-// Returns the cancels for the jobs that a robot is running, and takes away its routine.
-fn Fleet.stop<C: Plain, A: Plain, W: World<C, A>>(
+// Returns the cancels for the jobs that a robot is running, and takes away its routine. Without
+// `inline`, the benchmark's ticks with news took 6% more instructions.
+inline fn Fleet.stop<C: Plain, A: Plain, W: World<C, A>>(
   edit self,
   robot: Size,
   edit world: W,
@@ -329,7 +328,6 @@ fn Fleet.stop<C: Plain, A: Plain, W: World<C, A>>(
     @transcript.tally(job, result).explains(job.robot == robot and @is_running(job), false)
   }
 
-  hint.no_inline()  // Inlined, it took a register from the benchmark's loop over news.
   @transcript = Transcript.new()
   if @modes[robot] != :working { return [] }
   @routines[robot] = Routine { form: moving_on }  // So its next tick sets its alarm afresh.

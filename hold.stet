@@ -74,7 +74,6 @@ fn Fleet.carry_on<C: Plain, A: Plain, W: World<C, A>>(
   claim are_in_order(commands, robot + 1)
     and @accounts_for_range(robot, robot + 1, old self, old commands, commands)
 
-  hint.no_inline()  // It's rare, so it's kept out of the loop over robots.
   size = @program.bytes_per_robot
   proof is_in_fleet(robot, @routines.size - 1, size)
   edit state = @states[robot * size..(robot + 1) * size]
