@@ -57,3 +57,60 @@ over once it's clear. For 2 and 3, there are strict branches. The rest stay as t
 - Four minutes of fresh inputs for the existing tests, and two million runs of tests/harms.tests.
 - Eleven planted slips in what's only tested, such as a lost interrupt, an unset counter, a wrong
   `status` and a question that goes round the transcript. The tests caught each.
+
+## 2027-01-07: second review, after strict branches, timers and holds
+
+**No bug was found.** Each case below did what README.md or NOTES.md says.
+
+### For the owner to decide
+Each was run, and could hurt a user. The worst is first. The first three all come from NOTES.md's
+open question, **should a hold stop a robot's timers?**
+
+1. **A hold can cut a warning short.** Take `sequence([race([wait(30), siren]), drive])`. Hold the
+   robot after the siren's first tick, for 29 ticks or more. On release it starts `drive` at once,
+   with no siren, though the hold may have been for someone in the aisle.
+2. **A hold can fail an action that was going well.** The ticket for holds says that each action
+   starts again, that finished steps aren't repeated, and that a retry keeps its attempts. But after
+   a hold of 49 ticks or more, during the timed action:
+   - `priority([when(battery_low, timeout(50, charge))], work)` starts `work`, and is still at it
+     100,000 ticks later, with the battery low throughout.
+   - `sequence([drive, timeout(50, grip), drop])` fails, and then does `drive` again.
+   - `retry(2, timeout(50, grip))` has lost an attempt.
+3. **A hold can turn a failure into a success.** `timeout(10, wait(20))` fails, but succeeds if it's
+   held for 30 ticks, since the order in which its timers ran out is forgotten.
+4. **Should a release repeat the check that let an action begin?** In
+   `sequence([check(aisle_clear), drive])`, a robot that's held while driving starts `drive` again
+   on release, though the aisle is no longer clear. So does one in `when(aisle_clear, drive)`. Today
+   the caller has to use `as_long_as`.
+5. **Should a release let a failed branch interrupt again?** In
+   `priority([when(emergency, halt)], drive)`, `halt` fails and the robot is held. That emergency
+   ends, and another begins. On release the robot drives through the new one, without trying `halt`.
+   A strict branch avoids this.
+6. **Should a hold leave an emergency stop running?** In
+   `priority([strict(emergency, halt)], drive)`, a hold during the emergency cancels `halt`. That
+   matters if `halt` is what applies the brakes.
+7. **Should a hold keep the result of an action that has ended?** As the ticket asks, it's lost. So
+   a `drop` that had succeeded is done twice, and an action that had failed gets an extra attempt.
+
+### What the claims permit
+Three slips were planted in a copy, and the changed functions' claims were still proved. README.md
+now calls each of these only tested.
+- A released robot ignores the ticks that its timers missed. `stet test` catches this.
+- A `hold` or a `reset` cancels a job without polling it. `stet test` catches this too.
+- Undoing a failed try also undoes a takeover in the branch beside it. **Only the thorough tests
+  catch this.** A plain case would: in
+  `parallel([priority([when(low, charge)], work), priority([when(low, check(free))], beep)])`, the
+  tick in which `low` alone becomes true has to cancel `work` and start `charge`, as it does today.
+
+### What was tried
+All of it was from other projects that added the package.
+- 282,000 random trees in a built program, beside a new model that keeps whole deadlines and numbers
+  each run. They mixed both kinds of tick with holds, releases, resets and new robots, and had many
+  ties, and timers and holds of around 256 and 65,536 ticks. All 36 million commands agreed, and so
+  did every status. Each action kept its lane.
+- Holds of about 2^24 ticks, and timers of the largest Int. Lengths below 1 and robot numbers that
+  are out of range panic at the caller's line.
+- README.md's examples and their release, with a `has_news` that edits its world and prints.
+- Timeouts, pauses, rests and strict branches 50,000 deep, and 50,000 timeouts side by side. Adding,
+  holding and releasing two million robots took under a second, with 20 ticks. A tick's time grows
+  with the square of one robot's blocked branches, but is under 0.2 s even with 50,000 of them.
