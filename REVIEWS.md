@@ -114,3 +114,69 @@ All of it was from other projects that added the package.
 - Timeouts, pauses, rests and strict branches 50,000 deep, and 50,000 timeouts side by side. Adding,
   holding and releasing two million robots took under a second, with 20 ticks. A tick's time grows
   with the square of one robot's blocked branches, but is under 0.2 s even with 50,000 of them.
+
+## 2027-01-07: third review, of what the second left out
+
+**No bug was found.** Each case below did what README.md or NOTES.md says.
+
+### For the owner to decide
+Each was run, and could hurt a user. None involves a hold. The worst is first.
+
+1. **Should an interrupt's success count as the interrupted step's?** In
+   `sequence([priority([when(battery_low, charge)], drive), grip])`, a robot that breaks off to
+   charge then starts `grip`, though it never finished `drive`. With `strict(emergency, halt)` as
+   the branch, a `halt` that succeeds starts `grip` during the emergency. README.md says to put a
+   strict branch in the outermost node, but only NOTES.md says that a branch's success is its
+   priority's.
+2. **Should a `retry` stop a branch from being blocked?** Take
+   `priority([when(battery_low, retry(3, sequence([check(charger_free), charge])))], work)`, with
+   the charger busy when the battery goes low. The robot cancels `work`, uses up its attempts on the
+   check, and starts `work` again two ticks later. The charger then comes free, and 100,000 ticks
+   later the robot hasn't once started `charge`. That's the first review's case 1 again, since a
+   pausing branch counts as having run. Today the caller has to put the check outside the `retry`,
+   or give the branch a `rest`.
+3. **Should a branch with nothing to do displace the later ones?** Take
+   `priority([when(has_order, fallback([check(has_item), fetch])), when(battery_low, charge)], work)`.
+   Once all three conditions hold, the robot cancels `charge`. For the 1,000 ticks that were run, it
+   started nothing, and its status was `:succeeded`.
+4. **Should a branch that keeps failing be able to defeat a timeout?** Take
+   `priority([when(battery_low, charge, rest: 20)], fallback([timeout(50, grip), call_help]))`, with
+   a broken charger and a jammed gripper. `grip` is canceled and started again every 21 ticks, so
+   its timeout never runs out, and the robot never calls for help.
+5. **Should README.md warn about mixing the two kinds of tick?** Take a `has_news` that compares the
+   conditions with those at its last call, and `as_long_as(aisle_clear, drive)`. The aisle is
+   blocked at a tick with news, clear at a plain `tick`, which starts `drive`, and then blocked
+   again. `has_news` sees no difference, and the robot drove on through 1,000 ticks with news. The
+   caller is at fault, since the condition did change. But the first review's case 7 suggests just
+   such a plain `tick` as a safeguard.
+6. **Should a rest or a pause outlast the end of the tree?** In
+   `priority([when(battery_low, charge, rest: 600)], sequence([check(has_order), work]))`, a robot
+   with no order starts a failing `charge` every second tick, and not every 600. And when
+   `retry(3, grip, pause: 20)` is the whole tree, a fourth `grip` starts one tick after the third
+   fails.
+
+### What was tried
+All of it was in built callers that aren't committed. Each of the first two searches caught a slip
+that was planted in a copy.
+- **Every history of a small tree,** where earlier reviews drew them at random. That was 41,160
+  trees of up to four nodes, for seven ticks, with every value of two conditions, every result of a
+  job, both kinds of tick, and any holds, releases and resets between them. All 310 million calls
+  agreed with tests/plain.tests. This used a copy of the package with one more function, which shows
+  a robot's state so that equal ones are searched once.
+- **Trees that mean the same but are laid out differently,** with no model. Each of 600,000 random
+  trees ran beside a twin that was padded with nodes that decide nothing: blocked branches, forks of
+  one child, guards that always hold, timers beside it, and about 256 or 65,536 actions that are
+  never reached. All 97 million commands agreed, apart from their lanes, and so did every status.
+- **Other builds.** A thousand of those pairs gave the same commands with `--dev` and `--min`, and
+  as JavaScript and Wasm libraries.
+- **Other hosts.** From JavaScript, Wasm and Python, a `World` that panics in the middle of a tick
+  closes the fleet's handle. So no half-ticked fleet can be used, but nor can it be reset to cancel
+  its jobs. Their stacks don't reach README.md's 50,000 levels: nested parallels stop with an error
+  at 1,000 in Wasm, 2,000 in JavaScript and 20,000 in Python, and work at half of that.
+- **Other callers.** A program compiled into a `const`, four fleets in tasks whose worlds sleep as
+  they answer, a deadline that passes during a tick, and all 256 values of a `u8` as actions.
+- **Times, changing one argument.** README.md's six shifts met its times and, within 0.1 MB, its
+  memory. A tick's time grows about in line with the robots, up to a million, and with the branches,
+  rests and blocked branches, up to 100. Where README.md says only "slower", the step is large: a
+  quiet `tick` takes 11 times as long with nine timed actions at once as with eight, and 8 times as
+  long with 16 watched conditions as with 15. Both are still under 2 ms for 10,000 robots.
