@@ -35,6 +35,16 @@ fn Floor.tick(
   is_deaf: Bool = false,
 ) -> List<Command<Int>> {
   @world.move_on()
+  @tick_as_is(edit fleet, uses_news, is_deaf)
+}
+
+// The same, without letting the world move on first.
+fn Floor.tick_as_is(
+  edit self,
+  edit fleet: Fleet<Int, Int>,
+  uses_news: Bool,
+  is_deaf: Bool = false,
+) -> List<Command<Int>> {
   has_news = @world.take_news(@running) and not is_deaf
   commands = if uses_news {
     fleet.tick_with_news(edit self, (edit _, _) => has_news)
@@ -308,6 +318,11 @@ test "a wait or a timeout does just what counting the ticks would" (seed: u64, s
   }
 }
 
+// Most are short, and some are long enough for a timer's one byte to come round.
+fn hold_length(edit rng: random.Rng) -> Int {
+  if rng.chance(0.05) { 250 + rng.below(12) } else { rng.below(8) }
+}
+
 test "a held robot runs nothing, and its release starts nothing that mustn't run" (
   seed: u64,
   size: u8,
@@ -329,7 +344,7 @@ test "a held robot runs nothing, and its release starts nothing that mustn't run
     if now > held_until and rng.chance(0.2) {
       at_hold = floor.running
       floor.carry_out(fleet.hold(0, edit floor))
-      held_until = now + if rng.chance(0.05) { 250 + rng.below(12) } else { rng.below(8) }
+      held_until = now + hold_length(edit rng)
     }
 
     if now == held_until { fleet.release(0) }
@@ -351,6 +366,44 @@ test "a held robot runs nothing, and its release starts nothing that mustn't run
 
       if now - began[i] >= limit.length { expect not floor.runs_any(limit.own) }
     }
+  }
+}
+
+test "apart from its holds, a robot decides just as a twin that's never held" (
+  seed: u64,
+  size: u8,
+) {
+  var grower = Grower(seed), guards = List<List<Int>>(), rng = random.new(~seed)
+  grower.timing = 0.5
+  var tree = if size % 5 == 0 { grower.resting_priority() } else { grower.grow(size % 48) }
+  number_actions(edit tree, [], edit guards)
+  var fleet = Fleet.new(compile(build(tree)), 1), twin = copy fleet
+  var floor = Floor(seed, grower.condition_count, guards.size, pace: [0.03, 0.3][rng.below(2)])
+
+  // What happens in the ticks that the twin doesn't have.
+  var meanwhile = Floor(~seed, grower.condition_count, guards.size)
+  for _ in 0..100 {
+    floor.world.move_on()
+    var twin_floor = copy floor
+    twin_commands = twin_floor.tick_as_is(edit twin, uses_news: false)
+    var holds = if rng.chance(0.2) { rng.between(1, 3) } else { 0 }
+    for action in copy floor.running {
+      if floor.world.poll(action) != :running { holds = 0 }
+    }
+
+    for _ in 0..holds {
+      floor.carry_out(fleet.hold(0, edit floor))
+      for _ in 0..hold_length(edit rng) {
+        expect meanwhile.tick(edit fleet, rng.chance(0.5)).is_empty()
+      }
+
+      fleet.release(0)
+    }
+
+    commands = floor.tick_as_is(edit fleet, rng.chance(0.7))
+    expect floor.running.sorted() == twin_floor.running.sorted()
+    expect fleet.status(0) == twin.status(0)
+    expect if holds == 0 { commands == twin_commands } else { commands.size == floor.running.size }
   }
 }
 
