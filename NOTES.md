@@ -1,10 +1,7 @@
 # Notes
 
 ## Open questions about the spec
-**Should a hold stop a robot's timers?** The ticket for holds doesn't mention timers, and rules 9
-and 10 must always hold, so for now they run on. A long hold thus uses up a timeout, and the action
-under it fails on release, where the ticket says that each action starts again. Stopping the timers
-would need an exception to rule 9.
+There are none.
 
 ## Rules that must always hold
 These are for both kinds of branch, for trees with timers or without, and for `tick` and
@@ -24,8 +21,8 @@ These are for both kinds of branch, for trees with timers or without, and for `t
    doesn't count.
 8. In a tick in which a strict branch's condition holds, no action of a later branch of its priority
    starts or runs on.
-9. A timer of length n that begins in tick t runs out in exactly tick t + n, by either kind of tick
-   or any mix of them, however long the fleet has been running.
+9. A timer of length n runs out in exactly the nth later tick in which its robot isn't held, by
+   either kind of tick or any mix of them, however long the fleet has been running.
 10. No action under a timeout starts in, or runs on after, the tick in which that timeout runs out.
 11. A held robot runs nothing until it's released.
 12. Holding or releasing one robot changes nothing for any other.
@@ -57,8 +54,9 @@ These are for both kinds of branch, for trees with timers or without, and for `t
   interrupted.
 - A timer is a wait, a timeout, a retry's pause or a branch's rest. It gives no command, takes no
   lane, and asks the world nothing.
-- Every tick of the fleet counts as one for every robot's timers, with news or without, and held or
-  not. A `reset`, a `hold` or a `release` isn't a tick. A `reset` drops that robot's timers.
+- Every tick of the fleet, with news or without, counts as one for the timers of each robot that
+  isn't held. That includes the tick after a `release`. A `reset`, a `hold` or a `release` isn't a
+  tick. A `reset` drops that robot's timers.
 - In the tick in which a timeout runs out, its child has its turn first. If that ends the child, its
   result stands. Otherwise the timeout fails.
 - A pause begins when an attempt fails, and none follows the last attempt.
@@ -79,8 +77,8 @@ These are for both kinds of branch, for trees with timers or without, and for `t
 - In the first tick after a `release`, with news or without, the robot's interrupts are rechecked
   and nothing is polled. Each action that it's still at starts again, in the same lane, and one
   that's displaced gets neither command. One that hadn't begun its tree, or had ended it, begins it.
-- The timers that ran out during a hold are acted on in that tick, as if they had all run out in it.
-  So a timeout's child still has its turn first, and whatever follows a timer begins then.
+- An action that starts again has only what was left of its timeout, and doesn't start if that runs
+  out in this tick.
 - From a `hold` until that tick, the robot is running no job, and `status` says `:running`. So a
   `reset` or another `hold` in that time polls nothing and gives no commands.
 - A `reset` leaves a held robot held. Releasing one that isn't held does nothing.

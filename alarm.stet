@@ -1,16 +1,16 @@
 part of behaviortree
 
-// A robot's *alarm* is the next tick in which one of its timers runs out. It's set whenever the
-// robot's state changes, so no other tick has to look at its timers. A hold sets it to the next
-// tick, where it stays until the robot carries on. So it says how many ticks the robot has missed.
+// A robot's *alarm* is the fleet's next tick in which one of its timers runs out. It's set whenever
+// the robot's state changes or it carries on from a hold, so no other tick has to look at its
+// timers.
 
 const never_runs_out = u64.max_value()  // No timer has this many ticks left.
 
-// Works out a robot's alarm from its state. It follows the jumps that `run` would take if nothing
-// happened. They test every running timer but the rests, which are in the watches at its points.
-// They may stop short for a robot that's moving on anyway, whose alarm is set again in the next
-// tick.
-inline fn Program.next_alarm(self, state: [u8], now: Time) -> Time {
+// Works out the ticks until a robot's alarm, from its state and its own time. It follows the jumps
+// that `run` would take if nothing happened. They test every running timer but the rests, which are
+// in the watches at its points. They may stop short for a robot that's moving on anyway, whose
+// alarm is set again in the next tick.
+inline fn Program.ticks_to_alarm(self, state: [u8], now: Time) -> u64 {
   proved require @is_valid(state)
 
   var at = @start, soonest = never_runs_out
@@ -31,7 +31,7 @@ inline fn Program.next_alarm(self, state: [u8], now: Time) -> Time {
         soonest = min(soonest, timer.ticks_left(state, now))
         exits.on_failure
       }
-      else => return now +% soonest
+      else => return soonest
     }
 
     proof steps_safely(self, from, state, at, state)

@@ -40,7 +40,8 @@ pub type Branch<C: Plain, A: Plain> {
 
 pub type Attempts = Int where it >= 1
 
-// The length of a timer. One that begins in tick t runs out in tick t + its length.
+// The length of a timer. One that begins in tick t runs out in tick t + its length, not counting
+// the ticks in which its robot is held.
 pub type Ticks = timers.Ticks
 
 // Starts an action, and runs until the world says that it has succeeded or failed.

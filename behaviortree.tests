@@ -99,11 +99,11 @@ test "timers do the same however long the fleet has been running" (seed: u64, si
   }
 }
 
-test "a fleet keeps alarms only if its tree has timers" {
+test "a fleet keeps alarms and clocks only if its tree has timers" {
   a: Node<Int, Int> = action(0)
   var fleet = Fleet.new(compile(priority([when(0, retry(3, a))], a)), 5)
   _ = fleet.add_robot()
-  expect fleet.alarms.is_empty()
+  expect fleet.alarms.is_empty() and fleet.clocks.is_empty()
   expect Fleet.new(compile(timeout(1, a)), 5).alarms.size == 5
 }
 

@@ -27,13 +27,14 @@ pub type Fleet<C: Plain, A: Plain> {
   routines: List<Routine>,  // One for each robot, and one more for `follow` to read ahead.
   modes: List<Mode>,        // One for each robot.
   alarms: List<Time>,       // One for each robot, if the program has timers.
+  clocks: List<Time>,       // The same. See `time_of`.
   now: Time = 0,
   scratch: Scratch,
   transcript: Transcript<C, A>,
 }
   claim @routines.last() == Routine { form: moving_on }
   claim @routines.size >= 1 and @states.size == (@routines.size - 1) * @program.bytes_per_robot
-  claim @alarms.size == if @program.has_timers { @routines.size - 1 } else { 0 }
+  claim @alarms.size == @clocks.size == if @program.has_timers { @routines.size - 1 } else { 0 }
   // Each robot is at points of the program, and its routine says just what its bytes do, except
   // within a tick whose alarm has woken it, and from a hold until it carries on.
   claim @program.are_robots(@states, @routines)
@@ -54,8 +55,9 @@ pub fn Fleet.new(take program: Program<C, A>, robots: Size) -> Fleet<C, A> {
   routines = List.filled(robots + 1, Routine { form: moving_on })
   modes = List.filled(robots, Mode.working)
   alarms = List.filled(if program.has_timers { robots } else { 0 }, u64(0))
+  clocks = List.filled(alarms.size, u64(0))
   proof robots_begin(program, [], routines[..1], states, routines)
-  Fleet { program, states, routines, modes, alarms, scratch, transcript: Transcript.new() }
+  Fleet { program, states, routines, modes, alarms, clocks, scratch, transcript: Transcript.new() }
 }
 
 // In any fleet, each running job has a lane that no other job of its robot has.
@@ -81,7 +83,11 @@ pub fn Fleet.add_robot(edit self) -> Size {
   @states.grow_by(@program.bytes_per_robot, 0)
   @routines.push(Routine { form: moving_on })
   @modes.push(:working)
-  if @program.has_timers { @alarms.push(@now) }
+  if @program.has_timers {
+    @alarms.push(@now)
+    @clocks.push(0)
+  }
+
   proof robots_begin(@program, old @states, old @routines, @states, @routines)
   @size() - 1
 }
@@ -269,10 +275,11 @@ fn Fleet.tick_range<C: Plain, A: Plain, W: World<C, A>>(
     prove @mode_of(robot) == :working and (old self).mode_of(robot) == :working
     spec (states, routines) = (@states, @routines)
     proof is_in_fleet(robot, @routines.size - 1, size)
+    time = @time_of(robot)
     edit state = @states[robot * size..(robot + 1) * size]
     @program.tick_robot(
       robot,
-      @now,
+      time,
       edit @routines[robot],
       edit state,
       edit world,
@@ -280,7 +287,10 @@ fn Fleet.tick_range<C: Plain, A: Plain, W: World<C, A>>(
       edit @scratch,
       edit commands,
     )
-    if @program.has_timers { @alarms[robot] = @program.next_alarm(state, @now) }
+    if @program.has_timers {
+      @alarms[robot] = @now +% @program.ticks_to_alarm(state, time)
+    }
+
     proof others_are_untouched(@program, robot, states, routines, @states, @routines)
     robot += 1
   }

@@ -9,8 +9,8 @@ type Mode =
   | released  // It hasn't had a tick since.
 
 // Returns the commands that cancel whatever the robot is doing, as `reset` does, but keeps its
-// progress. Until it's released, ticks ask nothing about it and give it no commands. Its timers run
-// on.
+// progress. Until it's released, ticks ask nothing about it and give it no commands. Its timers
+// stand still.
 pub fn Fleet.hold<C: Plain, A: Plain, W: World<C, A>>(
   edit self,
   robot: Size,
@@ -25,7 +25,7 @@ pub fn Fleet.hold<C: Plain, A: Plain, W: World<C, A>>(
   claim @mode_of(robot) == :held and result.all(command => command is :cancel(_))
 
   commands = @stop(robot, edit world)
-  if @modes[robot] == :working and @program.has_timers { @alarms[robot] = @now +% 1 }
+  if @modes[robot] != :held and @program.has_timers { @clocks[robot] +%= @now }
   @modes[robot] = :held
   commands
 }
@@ -34,7 +34,7 @@ pub fn Fleet.hold<C: Plain, A: Plain, W: World<C, A>>(
 // unless an interrupt or a timeout displaces it.
 pub fn Fleet.release(edit self, robot: Size) {
   require robot < @size()
-  claim identical(self, Fleet { ..old self, modes: @modes })
+  claim identical(self, Fleet { ..old self, modes: @modes, clocks: @clocks })
   claim @modes
     == if (old self).is_held(robot) {
       (old @modes).with_item_at(robot, :released)
@@ -44,7 +44,9 @@ pub fn Fleet.release(edit self, robot: Size) {
 
   claim every job: Job<A> { @is_running(job) == (old self).is_running(job) }
 
-  if @modes[robot] == :held { @modes[robot] = :released }
+  if @modes[robot] != :held { return }
+  if @program.has_timers { @clocks[robot] -%= @now }
+  @modes[robot] = :released
 }
 
 // Says whether the robot has been held, and hasn't been released since.
@@ -53,6 +55,15 @@ pub fn Fleet.is_held(self, robot: Size) -> Bool {
   claim result == (@mode_of(robot) == :held)
 
   @modes[robot] == :held
+}
+
+// The time that a robot's timers go by, which counts only the ticks in which it isn't held. So that
+// no tick has to move it, its clock holds its difference from the fleet's time, except in a hold.
+inline fn Fleet.time_of(self, robot: Size) -> Time {
+  require robot < @routines.size - 1
+
+  if not @program.has_timers { return @now }
+  if @modes[robot] == :held { @clocks[robot] } else { @clocks[robot] +% @now }
 }
 
 // Gives a robot its first tick since it was released.
@@ -76,30 +87,31 @@ fn Fleet.carry_on<C: Plain, A: Plain, W: World<C, A>>(
 
   size = @program.bytes_per_robot
   proof is_in_fleet(robot, @routines.size - 1, size)
+  time = @time_of(robot)
   edit state = @states[robot * size..(robot + 1) * size]
   prove state == (old self).state_of(robot)
-  since = if @program.has_timers { @alarms[robot] } else { @now }
   @routines[robot] = @program.restart(
     robot,
-    since,
-    @now,
+    time,
     edit state,
     edit world,
     edit @transcript,
     edit @scratch,
     edit commands,
   )
-  if @program.has_timers { @alarms[robot] = @program.next_alarm(state, @now) }
+  if @program.has_timers {
+    @alarms[robot] = @now +% @program.ticks_to_alarm(state, time)
+  }
+
   @modes[robot] = :working
   proof others_are_untouched(@program, robot, old @states, old @routines, @states, @routines)
 }
 
 // Ticks a robot that has no jobs to poll or cancel, so each action that it ends up at gets a start.
-// `since` is the first tick after its hold. Returns its next routine.
+// Returns its next routine.
 fn Program.restart<C: Plain, A: Plain, W: World<C, A>>(
   self,
   robot: Size,
-  since: Time,
   now: Time,
   edit state: [u8],
   edit world: W,
@@ -140,7 +152,6 @@ fn Program.restart<C: Plain, A: Plain, W: World<C, A>>(
     _ = @recheck(
       id,
       robot,
-      since,
       now,
       edit news,
       edit state,
@@ -154,7 +165,7 @@ fn Program.restart<C: Plain, A: Plain, W: World<C, A>>(
     slot = @points[id].next_slot else break
   }
 
-  @run(robot, since, now, edit state, edit world, edit scratch)
+  @run(robot, now, edit state, edit world, edit scratch)
   var lanes_used: Size = 0
   routine = @plan(state, edit scratch.after, edit lanes_used)
   proof hands_over(

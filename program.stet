@@ -121,11 +121,6 @@ inline fn Watch.rest_left(self, state: [u8], now: Time) -> u64? {
   if @expected.load(state) { timer.ticks_left(state, now) } else { none }
 }
 
-// Whether it's resting, and that rest runs out in one of the ticks from `since` to `now`.
-inline fn Watch.has_rested(self, state: [u8], since: Time, now: Time) -> Bool {
-  @rest is some(timer) and @expected.load(state) and timer.has_run_out(state, since, now)
-}
-
 // The kind of node that a watch is for, which decides what it expects and when it fires.
 type Trigger =
   // It always expects true, and fires on false.

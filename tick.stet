@@ -143,7 +143,6 @@ inline fn Program.observe<C: Plain, A: Plain, W: World<C, A>>(
     is_calm &= @recheck(
       id,
       robot,
-      since: now,
       now,
       edit news,
       edit state,
@@ -169,12 +168,11 @@ inline fn Program.observe<C: Plain, A: Plain, W: World<C, A>>(
 }
 
 // Rechecks the conditions that may interrupt a robot at a point, from the innermost out. Returns
-// whether the answers were as expected, and no rest has run out from the tick `since` on.
+// whether the answers were as expected, and no rest has run out.
 inline fn Program.recheck<C: Plain, A: Plain, W: World<C, A>>(
   self,
   id: PointId,
   robot: Size,
-  since: Time,
   now: Time,
   edit news: News,
   edit state: [u8],
@@ -208,7 +206,7 @@ inline fn Program.recheck<C: Plain, A: Plain, W: World<C, A>>(
     watch = @watches[watch_id]
     prove watched(@watches, link) == watched(@watches, watch.outer) + [watch_id]
     link = watch.outer
-    if watch.has_rested(state, since, now) {
+    if watch.rest_left(state, now) == 0 {
       spec bytes = state
       watch.expected.store(edit state, false)  // The branch may interrupt again, from this tick on.
       proof flips_safely(self, id, watch_id, bytes, state)
@@ -272,10 +270,7 @@ inline fn Program.advance<C: Plain, A: Plain, W: World<C, A>>(
 
   var lanes_used: Size = 0
   has_news = @take_surprises(edit state, edit scratch, edit lanes_used)
-  if has_news or is_moving_on {
-    @run(robot, since: now, now, edit state, edit world, edit scratch)
-  }
-
+  if has_news or is_moving_on { @run(robot, now, edit state, edit world, edit scratch) }
   routine = @plan(state, edit scratch.after, edit lanes_used)
   proof has_route(self, old state)
   proof hands_over(
@@ -440,12 +435,10 @@ fn Program.job(self, robot: Size, id: PointId) -> Job<A> {
   task.job(robot)
 }
 
-// Runs instructions until the robot has to wait. It acts on the timers that have run out from the
-// tick `since` on, which is `now` unless the robot has been held.
+// Runs instructions until the robot has to wait.
 inline fn Program.run<C: Plain, A: Plain, W: World<C, A>>(
   self,
   robot: Size,
-  since: Time,
   now: Time,
   edit state: [u8],
   edit world: W,
@@ -462,10 +455,6 @@ inline fn Program.run<C: Plain, A: Plain, W: World<C, A>>(
   // Where the robot last went on from a point. Every jump goes down, so a branch whose entry is
   // below this wasn't running, and has been begun in this tick.
   var resumed_at = @start
-
-  // The first byte of the timers that have been begun since then. A timeout's bytes come before its
-  // child's, so a timer that's before this is an old one.
-  var new_timers = state.size
   while at != halt {
     invariant @outline.may_run(at, state) and state.size == @bytes_per_robot
     invariant if on_trial is not none { @outline.may_run(after_trial, scratch.before_trial) }
@@ -509,18 +498,12 @@ inline fn Program.run<C: Plain, A: Plain, W: World<C, A>>(
       :is_at(slot, number, exits) => exits.after(slot.load(state) == number)
       :begin_timer(timer, next) => {
         timer.begin(edit state, now)
-        new_timers = min(new_timers, timer.field.at)
         next
       }
-      :has_run_out(timer, exits) => {
-        exits.after(
-          timer.has_run_out(state, if timer.field.at < new_timers { since } else { now }, now)
-        )
-      }
+      :has_run_out(timer, exits) => exits.after(timer.ticks_left(state, now) == 0)
       :resume(slot, entry) => {
         id = slot.point(state)
         news = scratch.news[id]
-        if id != slot.base { new_timers = state.size }
         if id == slot.base {
           entry
         } else if news.interrupt is some(watch) {

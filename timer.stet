@@ -4,7 +4,7 @@ import ./field { Field, bytes_in, capacity, width_for }
 
 pub type Ticks = Int where it >= 1
 
-// How many ticks a fleet has had. It's only ever used for differences, so it may wrap.
+// How many ticks a fleet or a robot has had. It's only ever used for differences, so it may wrap.
 pub type Time = u64
 
 pub type Timer { pub readonly field: Field, pub readonly length: Ticks }
@@ -26,7 +26,7 @@ pub inline fn Timer.begin(self, edit state: [u8], now: Time) {
   @field.store(edit state, @low_bytes(now +% u64(@length)))
 }
 
-// Its bytes mean nothing once it has run out, so `now` mustn't be after the tick that this is 0.
+// Its bytes mean nothing once it has run out, so it has to be acted on in the tick that this is 0.
 pub inline fn Timer.ticks_left(self, state: [u8], now: Time) -> u64 {
   // It counts down from its length to 0, one each tick, wherever the clock wraps.
   claim every began: Time {
@@ -35,20 +35,6 @@ pub inline fn Timer.ticks_left(self, state: [u8], now: Time) -> u64 {
   }
 
   @low_bytes(@field.load(state) -% now)
-}
-
-// Whether it runs out in one of the ticks from `since` to `now`. It mustn't have begun after
-// `since`, or run out before it.
-pub inline fn Timer.has_run_out(self, state: [u8], since: Time, now: Time) -> Bool {
-  // It's true from its length on, however many ticks have been missed.
-  claim every began: Time {
-    passed = since -% began
-    if @began_at(state, began) and passed <= @length {
-      result == (Int(passed) + Int(now -% since) >= @length)
-    }
-  }
-
-  @ticks_left(state, since) <= now -% since
 }
 
 inline fn Timer.low_bytes(self, number: u64) -> u64 {

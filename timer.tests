@@ -10,14 +10,3 @@ test "a timer counts down from its length, wherever the clock wraps" (filler: u8
 
   expect state[0] == filler and state[timer.field.end()] == filler
 }
-
-test "a timer is known to have run out, however many ticks have been missed" {
-  length = each(1, 255, 256, 65_536)
-  began = each(u64(0), 255, u64.max_value())
-  timer = Timer(0, length)
-  var state = List.filled(timer.field.end(), u8(0))
-  timer.begin(edit state, began)
-  for passed in [1, max(length - 1, 1), length, length + 1, length + 256, length + (1 << 32)] {
-    expect timer.has_run_out(state, began +% 1, began +% u64(passed)) == (passed >= length)
-  }
-}

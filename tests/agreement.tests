@@ -201,13 +201,7 @@ fn compare(
 
       // The plain tree is always walked, to show that skipping a robot changes no command.
       if not is_asked[robot] { turns[robot].world.fickleness = 0.0 }
-      status = if is_held[robot] {
-        walkers[robot].count_down()
-        Result.running
-      } else {
-        walkers[robot].tick(edit turns[robot])
-      }
-
+      status = if is_held[robot] { Result.running } else { walkers[robot].tick(edit turns[robot]) }
       audit.expect_commands(
         commands.filter(command => job_of(command).robot == robot),
         turns[robot],
@@ -311,7 +305,7 @@ test "so does one whose robots are held" (seed: u64, tree_size: u8) {
 }
 
 // Some of these holds last for over 255 ticks.
-test "so does one whose timers run out during holds" (seed: u64, tree_size: u8) {
+test "so does one whose timers are stopped by holds" (seed: u64, tree_size: u8) {
   is_long = seed % 8 == 0
   _ = compare(
     seed,

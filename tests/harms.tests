@@ -340,6 +340,7 @@ test "a held robot runs nothing, and its release starts nothing that mustn't run
 
   // A marker that was running at a hold may start again, but that isn't a new timeout.
   var began = List.filled(limits.size, 0), at_hold = List<Int>(), held_until = 0
+  var time = 0  // The ticks in which it hasn't been held.
   for now in 0..400 {
     if now > held_until and rng.chance(0.2) {
       at_hold = floor.running
@@ -350,6 +351,7 @@ test "a held robot runs nothing, and its release starts nothing that mustn't run
     if now == held_until { fleet.release(0) }
     commands = floor.tick(edit fleet, news)
     if now < held_until { expect commands.is_empty() and floor.running.is_empty() }
+    if now >= held_until { time += 1 }
     for action in copy floor.running {
       for condition in guards[action] { expect floor.holds(0, condition) }
     }
@@ -361,10 +363,10 @@ test "a held robot runs nothing, and its release starts nothing that mustn't run
     for i, limit in limits {
       if commands.any(command => command is :start(job) and job.action == limit.marker)
           and not (now == held_until and at_hold.has(limit.marker)) {
-        began[i] = now
+        began[i] = time
       }
 
-      if now - began[i] >= limit.length { expect not floor.runs_any(limit.own) }
+      if time - began[i] >= limit.length { expect not floor.runs_any(limit.own) }
     }
   }
 }

@@ -76,8 +76,7 @@ pub fn Walker.hold(edit self, edit turn: Turn) {
   for edit child in @children { child.hold(edit turn) }
 }
 
-// This is all that a tick does to a held robot. A timer that has run out stays at 0.
-pub fn Walker.count_down(edit self) {
+fn Walker.count_down(edit self) {
   if not @is_running { return }
   if @ticks_left > 0 { @ticks_left -= 1 }
   for _, edit left in @rests { left = max(left - 1, 0) }
