@@ -75,9 +75,9 @@ pub fn Rig.idle(edit self, ticks: Int) {
   for _ in 0..ticks { expect @tick(facts: @last_facts) == "" and @was_skipped }
 }
 
-// Holds the robot, by which time the actions in `done` have succeeded, and describes the commands.
-pub fn Rig.hold(edit self, done: Str = "") -> Text {
-  @stop(done, (edit fleet, edit script) => fleet.hold(0, edit script))
+// Holds the robot, by which time the given actions have ended, and describes the commands.
+pub fn Rig.hold(edit self, done: Str = "", failed: Str = "") -> Text {
+  @stop(done, failed, (edit fleet, edit script) => fleet.hold(0, edit script))
 }
 
 // Holds the robot for some ticks, releases it, and describes the hold's commands.
@@ -89,7 +89,7 @@ pub fn Rig.hold_for(edit self, ticks: Int) -> Text {
 }
 
 pub fn Rig.reset(edit self) -> Text {
-  @stop("", (edit fleet, edit script) => fleet.reset(0, edit script))
+  @stop("", "", (edit fleet, edit script) => fleet.reset(0, edit script))
 }
 
 pub fn Rig.release(edit self) {
@@ -100,9 +100,10 @@ pub fn Rig.release(edit self) {
 fn Rig.stop(
   edit self,
   done: Str,
+  failed: Str,
   call: fn(edit Fleet<Char, Char>, edit Script) -> List<Command<Char>>,
 ) -> Text {
-  var script = Script { facts: @last_facts, succeeding: done, failing: "", misread: "" }
+  var script = Script { facts: @last_facts, succeeding: done, failing: failed, misread: "" }
   var same_script = copy script
   commands = call(edit @fleet, edit script)
   @polls = script.polls
