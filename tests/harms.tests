@@ -388,11 +388,7 @@ test "apart from its holds, a robot decides just as a twin that's never held" (
     floor.world.move_on()
     var twin_floor = copy floor
     twin_commands = twin_floor.tick_as_is(edit twin, uses_news: false)
-    var holds = if rng.chance(0.2) { rng.between(1, 3) } else { 0 }
-    for action in copy floor.running {
-      if floor.world.poll(action) != :running { holds = 0 }
-    }
-
+    holds = if rng.chance(0.2) { rng.between(1, 3) } else { 0 }
     for _ in 0..holds {
       floor.carry_out(fleet.hold(0, edit floor))
       for _ in 0..hold_length(edit rng) {
