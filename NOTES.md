@@ -28,6 +28,9 @@ These are for both kinds of branch, for trees with timers or without, and for `t
 12. Holding or releasing one robot changes nothing for any other.
 13. A fleet in which no robot is ever held gives the same commands as it did before there were
     holds, as fast.
+14. Leave out the ticks in which a robot is held, and it decides just as if it had never been held,
+    given the same conditions and results. Only the hold's cancels, and the starts that make up for
+    them, differ. That's so however long or many the holds.
 
 ## Other rules
 - A strict branch is entered whenever its condition holds, and its priority reaches it or is running
@@ -71,12 +74,14 @@ These are for both kinds of branch, for trees with timers or without, and for `t
 - An action that would be started and canceled in the same tick gets neither command.
 - After a `reset`, `status` says `:running`, however the robot's tree ended in the last tick.
 - A `hold` polls and cancels as a `reset` does, but keeps the robot's progress. An action that turns
-  out to have ended gets no cancel, and its result is lost.
+  out to have ended gets no cancel, and isn't polled again. Its result is kept for the first tick
+  after the `release`, through any more holds and releases before then. A `reset` drops it.
 - A tick asks nothing about a held robot, except that `tick_with_news` asks whether it has news, and
   ignores the answer. So no branch takes over, even a strict one.
 - In the first tick after a `release`, with news or without, the robot's interrupts are rechecked
-  and nothing is polled. Each action that it's still at starts again, in the same lane, and one
-  that's displaced gets neither command. One that hadn't begun its tree, or had ended it, begins it.
+  and nothing is polled. A kept result counts as if it had just been polled, so an interrupt wins
+  over it. Each action that the robot is still at starts again, in the same lane, and one that's
+  displaced gets neither command. A robot that hadn't begun its tree, or had ended it, begins it.
 - An action that starts again has only what was left of its timeout, and doesn't start if that runs
   out in this tick.
 - From a `hold` until that tick, the robot is running no job, and `status` says `:running`. So a

@@ -28,6 +28,9 @@ pub type Fleet<C: Plain, A: Plain> {
   modes: List<Mode>,        // One for each robot.
   alarms: List<Time>,       // One for each robot, if the program has timers.
   clocks: List<Time>,       // The same. See `time_of`.
+  // For each robot, and then each lane, what the poll of its last hold or reset said. It's read
+  // only for the actions that a released robot is at, all of which its hold polled.
+  results: List<Status>,
   now: Time = 0,
   scratch: Scratch,
   transcript: Transcript<C, A>,
@@ -35,6 +38,7 @@ pub type Fleet<C: Plain, A: Plain> {
   claim @routines.last() == Routine { form: moving_on }
   claim @routines.size >= 1 and @states.size == (@routines.size - 1) * @program.bytes_per_robot
   claim @alarms.size == @clocks.size == if @program.has_timers { @routines.size - 1 } else { 0 }
+  claim @results.size == (@routines.size - 1) * @program.lanes_per_robot
   // Each robot is at points of the program, and its routine says just what its bytes do, except
   // within a tick whose alarm has woken it, and from a hold until it carries on.
   claim @program.are_robots(@states, @routines)
@@ -56,8 +60,19 @@ pub fn Fleet.new(take program: Program<C, A>, robots: Size) -> Fleet<C, A> {
   modes = List.filled(robots, Mode.working)
   alarms = List.filled(if program.has_timers { robots } else { 0 }, u64(0))
   clocks = List.filled(alarms.size, u64(0))
+  results = List.filled(robots * program.lanes_per_robot, Status.running)
   proof robots_begin(program, [], routines[..1], states, routines)
-  Fleet { program, states, routines, modes, alarms, clocks, scratch, transcript: Transcript.new() }
+  Fleet {
+    program,
+    states,
+    routines,
+    modes,
+    alarms,
+    clocks,
+    results,
+    scratch,
+    transcript: Transcript.new(),
+  }
 }
 
 // In any fleet, each running job has a lane that no other job of its robot has.
@@ -83,6 +98,7 @@ pub fn Fleet.add_robot(edit self) -> Size {
   @states.grow_by(@program.bytes_per_robot, 0)
   @routines.push(Routine { form: moving_on })
   @modes.push(:working)
+  @results.grow_by(@program.lanes_per_robot, :running)
   if @program.has_timers {
     @alarms.push(@now)
     @clocks.push(0)
@@ -323,8 +339,8 @@ pub fn Fleet.reset<C: Plain, A: Plain, W: World<C, A>>(
   commands
 }
 
-// Returns the cancels for the jobs that a robot is running, and takes away its routine. Without
-// `inline`, the benchmark's ticks with news took 6% more instructions.
+// Returns the cancels for the jobs that a robot is running, keeps their results, and takes away its
+// routine. Without `inline`, the benchmark's ticks with news took 6% more instructions.
 inline fn Fleet.stop<C: Plain, A: Plain, W: World<C, A>>(
   edit self,
   robot: Size,
@@ -341,21 +357,24 @@ inline fn Fleet.stop<C: Plain, A: Plain, W: World<C, A>>(
   @transcript = Transcript.new()
   if @modes[robot] != :working { return [] }
   @routines[robot] = Routine { form: moving_on }  // So its next tick sets its alarm afresh.
-  size = @program.bytes_per_robot
+  (size, lanes) = (@program.bytes_per_robot, @program.lanes_per_robot)
   prove @states[robot * size..(robot + 1) * size] == (old self).state_of(robot)
   @program.cancel_jobs(
     robot,
     @states[robot * size..(robot + 1) * size],
+    edit @results[robot * lanes..(robot + 1) * lanes],
     edit world,
     edit @transcript,
   )
 }
 
-// Polls a robot's jobs, and returns a cancel for each that's still running.
+// Polls a robot's jobs, puts each one's result in its lane, and returns a cancel for each that's
+// still running.
 fn Program.cancel_jobs<C: Plain, A: Plain, W: World<C, A>>(
   self,
   robot: Size,
   state: [u8],
+  edit results: [Status],
   edit world: W,
   edit transcript: Transcript<C, A>,
 ) -> List<Command<A>> {
@@ -392,9 +411,8 @@ fn Program.cancel_jobs<C: Plain, A: Plain, W: World<C, A>>(
     point = @points[slot.point(state)]
     link = point.next_slot
     :action(task, _) = point.wait else continue
-    if transcript.poll(task.job(robot), edit world) == :running {
-      commands.push(:cancel(task.job(robot)))
-    }
+    results[task.lane] = transcript.poll(task.job(robot), edit world)
+    if results[task.lane] == :running { commands.push(:cancel(task.job(robot))) }
   }
 
   commands

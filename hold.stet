@@ -1,7 +1,8 @@
 part of behaviortree
 
 // A hold leaves a robot's bytes as they are, so it's still at its actions, but they aren't running.
-// It has no routine until the tick after its release, which starts them again.
+// It has no routine until the tick after its release, which acts on the results that the hold
+// heard, and starts the other actions again.
 
 type Mode =
   | working
@@ -9,8 +10,8 @@ type Mode =
   | released  // It hasn't had a tick since.
 
 // Returns the commands that cancel whatever the robot is doing, as `reset` does, but keeps its
-// progress. Until it's released, ticks ask nothing about it and give it no commands. Its timers
-// stand still.
+// progress, and the result of each action that turns out to have ended. Until it's released, ticks
+// ask nothing about it and give it no commands, and its timers stand still.
 pub fn Fleet.hold<C: Plain, A: Plain, W: World<C, A>>(
   edit self,
   robot: Size,
@@ -30,8 +31,8 @@ pub fn Fleet.hold<C: Plain, A: Plain, W: World<C, A>>(
   commands
 }
 
-// Lets a held robot carry on in the next tick, which starts again each action that it was at,
-// unless an interrupt or a timeout displaces it.
+// Lets a held robot carry on in the next tick, which decides just as if there had been no hold.
+// Each action that the hold canceled starts again, unless the robot leaves it in that tick.
 pub fn Fleet.release(edit self, robot: Size) {
   require robot < @size()
   claim identical(self, Fleet { ..old self, modes: @modes, clocks: @clocks })
@@ -85,7 +86,7 @@ fn Fleet.carry_on<C: Plain, A: Plain, W: World<C, A>>(
   claim are_in_order(commands, robot + 1)
     and @accounts_for_range(robot, robot + 1, old self, old commands, commands)
 
-  size = @program.bytes_per_robot
+  (size, lanes) = (@program.bytes_per_robot, @program.lanes_per_robot)
   proof is_in_fleet(robot, @routines.size - 1, size)
   time = @time_of(robot)
   edit state = @states[robot * size..(robot + 1) * size]
@@ -93,6 +94,7 @@ fn Fleet.carry_on<C: Plain, A: Plain, W: World<C, A>>(
   @routines[robot] = @program.restart(
     robot,
     time,
+    @results[robot * lanes..(robot + 1) * lanes],
     edit state,
     edit world,
     edit @transcript,
@@ -108,11 +110,12 @@ fn Fleet.carry_on<C: Plain, A: Plain, W: World<C, A>>(
 }
 
 // Ticks a robot that has no jobs to poll or cancel, so each action that it ends up at gets a start.
-// Returns its next routine.
+// `results` has what its hold heard in each lane. Returns its next routine.
 fn Program.restart<C: Plain, A: Plain, W: World<C, A>>(
   self,
   robot: Size,
   now: Time,
+  results: [Status],
   edit state: [u8],
   edit world: W,
   edit transcript: Transcript<C, A>,
@@ -149,6 +152,7 @@ fn Program.restart<C: Plain, A: Plain, W: World<C, A>>(
 
     id = slot.point(state)
     var news = News {}
+    if @points[id].wait is :action(task, _) { news.status = results[task.lane] }
     _ = @recheck(
       id,
       robot,

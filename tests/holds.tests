@@ -20,15 +20,15 @@ test "a held robot does nothing, and then carries on from where it was" {
   expect rig.tick(done: "g") == "start p"
 }
 
-test "an action that has ended by the hold gets no cancel, and starts again in its lane" {
-  var rig = Rig(parallel([action('d'), action('b'), action('g')]))
-  expect rig.tick() == "start d, start b, start g"
+test "an action that has ended by the hold gets no cancel, and the others start again in their lanes" {
+  var rig = Rig(parallel([action('d'), action('b'), action('p'), action('g')]))
+  expect rig.tick() == "start d, start b, start p, start g"
   lanes = copy rig.lanes
   expect rig.tick(done: "b") == ""
-  expect rig.hold(done: "g") == "cancel d"
+  expect rig.hold(done: "p") == "cancel d, cancel g"
   expect rig.hold() == "" and rig.polls == 0
   rig.release()
-  expect rig.tick() == "start d, start g" and rig.lanes == [lanes[0], lanes[2]]
+  expect rig.tick() == "start d, start g" and rig.lanes == [lanes[0], lanes[3]]
 }
 
 test "a retry keeps its attempts, and a tree that had ended begins again" {

@@ -29,7 +29,7 @@ pub data Walker {
   kind: Kind,
   children: List<Walker> = [],
   is_running: Bool = false,
-  // Whether it's an action that a hold has ended, and that's yet to start again.
+  // Whether it's an action that a hold has polled, and that hasn't had a tick since.
   is_stopped: Bool = false,
   current: Size = 0,  // The child that's being run.
   failures: Int = 0,
@@ -39,6 +39,7 @@ pub data Walker {
   succeeded: Set<Int> = Set(),  // The children of a parallel that are done.
 
   // What `recheck` was told in this tick, about its action or about each condition that it watches.
+  // A stopped action's result is what the hold was told.
   result: Result = :running,
   answers: List<Bool> = [],
 }
@@ -65,11 +66,12 @@ pub fn Walker.tick(edit self, edit turn: Turn) -> Result {
   @walk(edit turn)
 }
 
-// Ends the actions that are running, and changes nothing else.
+// Ends the actions that are running, keeps their results, and changes nothing else.
 pub fn Walker.hold(edit self, edit turn: Turn) {
   if @is_running and not @is_stopped and @kind is :action(use) {
     turn.asked.push(:poll(use))
-    if turn.world.poll(use.action) == :running { turn.canceled.push(use) }
+    @result = turn.world.poll(use.action)
+    if @result == :running { turn.canceled.push(use) }
     @is_stopped = true
   }
 
@@ -172,7 +174,7 @@ fn Walker.recheck_forked(edit self, edit turn: Turn) {
 }
 
 fn Walker.walk_action(edit self, use: Use, edit turn: Turn) -> Result {
-  if @is_running and not @is_stopped { return @result }
+  if @is_running and (not @is_stopped or @result != :running) { return @result }
   @is_stopped = false
 
   // The package compares where a robot was with where it is, so it couldn't tell if this happened.
