@@ -27,7 +27,7 @@ pub type Fleet<C: Plain, A: Plain> {
   routines: List<Routine>,  // One for each robot, and one more for `follow` to read ahead.
   modes: List<Mode>,        // One for each robot.
   alarms: List<Time>,       // One for each robot, if the program has timers.
-  clocks: List<Time>,       // The same. See `time_of`.
+  clocks: List<Time>,       // The same. hold.stet says what they hold.
   // For each robot, and then each lane, what the poll of its last hold or reset said. It's read
   // only for the actions that a released robot is at, all of which its hold polled.
   results: List<Status>,
@@ -94,6 +94,8 @@ pub fn Fleet.add_robot(edit self) -> Size {
   claim result == (old self).size() == @size() - 1 and @is_at_start(result)
   claim every robot in 0..result { @state_of(robot) == (old self).state_of(robot) }
   claim @modes == old @modes + [Mode.working]
+  claim (old @results).is_prefix_of(@results)
+    and every robot in 0..result { @has_aged(old self, robot, 0) }
 
   @states.grow_by(@program.bytes_per_robot, 0)
   @routines.push(Routine { form: moving_on })
@@ -134,7 +136,12 @@ pub fn Fleet.tick<C: Plain, A: Plain, W: World<C, A>>(
   claim every job: Job<A> { @accounts_for(job, old self, result) }
   claim are_in_order(result, @size())
 
-  // A held robot gets no commands.
+  // A held robot's time stands still, its results are kept, and it gets no commands.
+  claim every robot in 0..@size() {
+    @has_aged(old self, robot, if (old self).is_held(robot) { 0 } else { 1 })
+  }
+
+  claim @results == old @results
   claim every job: Job<A> {
     if (old self).mode_of(job.robot) == :held { @transcript.tally(job, result) == Tally {} }
   }
@@ -164,7 +171,12 @@ pub fn Fleet.tick_with_news<C: Plain, A: Plain, W: World<C, A>>(
   claim every job: Job<A> { @accounts_for(job, old self, result) }
   claim are_in_order(result, @size())
 
-  // A held robot gets no commands.
+  // A held robot's time stands still, its results are kept, and it gets no commands.
+  claim every robot in 0..@size() {
+    @has_aged(old self, robot, if (old self).is_held(robot) { 0 } else { 1 })
+  }
+
+  claim @results == old @results
   claim every job: Job<A> {
     if (old self).mode_of(job.robot) == :held { @transcript.tally(job, result) == Tally {} }
   }
@@ -291,7 +303,7 @@ fn Fleet.tick_range<C: Plain, A: Plain, W: World<C, A>>(
     prove @mode_of(robot) == :working and (old self).mode_of(robot) == :working
     spec (states, routines) = (@states, @routines)
     proof is_in_fleet(robot, @routines.size - 1, size)
-    time = @time_of(robot)
+    time = @program.own_time(robot, @clocks, @now)
     edit state = @states[robot * size..(robot + 1) * size]
     @program.tick_robot(
       robot,
@@ -324,6 +336,7 @@ pub fn Fleet.reset<C: Plain, A: Plain, W: World<C, A>>(
   claim terminates
   claim @size() == (old self).size() and @now == old @now
   claim @has_touched_only(old self, robot) and @modes == old @modes
+  claim every other in 0..@size() { @has_aged(old self, other, 0) }
 
   // Each of its jobs ends exactly once, and none is left running.
   claim every job: Job<A> { @accounts_for(job, old self, result) }
@@ -353,6 +366,8 @@ inline fn Fleet.stop<C: Plain, A: Plain, W: World<C, A>>(
   claim every job: Job<A> {
     @transcript.tally(job, result).explains(job.robot == robot and @is_running(job), false)
   }
+
+  claim @has_kept_results(old self, robot)
 
   @transcript = Transcript.new()
   if @modes[robot] != :working { return [] }
@@ -386,6 +401,10 @@ fn Program.cancel_jobs<C: Plain, A: Plain, W: World<C, A>>(
     transcript.tally(job, result).explains(@runs(robot, stops, job), false)
   }
 
+  claim every job: Job<A> {
+    if @runs(robot, stops, job) { transcript.agrees_with(results, job) }
+  }
+
   spec var done = 0
   proof has_route(self, state)
   var commands = List<Command<A>>(), link: Slot? = @root
@@ -402,6 +421,10 @@ fn Program.cancel_jobs<C: Plain, A: Plain, W: World<C, A>>(
     invariant every job: Job<A> {
       transcript.tally(job, commands).explains(@runs(robot, stops[..done], job), false)
         and transcript.tally(job, commands).starts == 0
+    }
+
+    invariant every job: Job<A> {
+      if @runs(robot, stops[..done], job) { transcript.agrees_with(results, job) }
     }
 
     decreases stops.size - done

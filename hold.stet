@@ -3,6 +3,9 @@ part of behaviortree
 // A hold leaves a robot's bytes as they are, so it's still at its actions, but they aren't running.
 // It has no routine until the tick after its release, which acts on the results that the hold
 // heard, and starts the other actions again.
+//
+// A robot's timers go by its own time, which stands still while it's held. Its *clock* holds that
+// time during a hold, and otherwise its difference from the fleet's, so no tick has to move it.
 
 type Mode =
   | working
@@ -25,6 +28,10 @@ pub fn Fleet.hold<C: Plain, A: Plain, W: World<C, A>>(
   claim every job: Job<A> { @accounts_for(job, old self, result) }
   claim @mode_of(robot) == :held and result.all(command => command is :cancel(_))
 
+  // It loses no result, and takes no time from any timer.
+  claim @has_kept_results(old self, robot)
+  claim every other in 0..@size() { @has_aged(old self, other, 0) }
+
   commands = @stop(robot, edit world)
   if @modes[robot] != :held and @program.has_timers { @clocks[robot] +%= @now }
   @modes[robot] = :held
@@ -44,6 +51,7 @@ pub fn Fleet.release(edit self, robot: Size) {
     }
 
   claim every job: Job<A> { @is_running(job) == (old self).is_running(job) }
+  claim every other in 0..@size() { @has_aged(old self, other, 0) }
 
   if @modes[robot] != :held { return }
   if @program.has_timers { @clocks[robot] -%= @now }
@@ -58,13 +66,9 @@ pub fn Fleet.is_held(self, robot: Size) -> Bool {
   @modes[robot] == :held
 }
 
-// The time that a robot's timers go by, which counts only the ticks in which it isn't held. So that
-// no tick has to move it, its clock holds its difference from the fleet's time, except in a hold.
-inline fn Fleet.time_of(self, robot: Size) -> Time {
-  require robot < @routines.size - 1
-
-  if not @program.has_timers { return @now }
-  if @modes[robot] == :held { @clocks[robot] } else { @clocks[robot] +% @now }
+// Returns the time that a robot's timers go by, while it isn't held.
+inline fn Program.own_time(self, robot: Size, clocks: [Time], now: Time) -> Time {
+  if @has_timers { clocks[robot] +% now } else { now }
 }
 
 // Gives a robot its first tick since it was released.
@@ -88,7 +92,7 @@ fn Fleet.carry_on<C: Plain, A: Plain, W: World<C, A>>(
 
   (size, lanes) = (@program.bytes_per_robot, @program.lanes_per_robot)
   proof is_in_fleet(robot, @routines.size - 1, size)
-  time = @time_of(robot)
+  time = @program.own_time(robot, @clocks, @now)
   edit state = @states[robot * size..(robot + 1) * size]
   prove state == (old self).state_of(robot)
   @routines[robot] = @program.restart(

@@ -140,6 +140,21 @@ spec fn Fleet.accounts_for(
   @transcript.tally(job, commands).explains(earlier.is_running(job), @is_running(job))
 }
 
+// Whether a job's lane has a result just if a poll said that the job had ended.
+spec fn Transcript.agrees_with(self, results: [Status], job: Job<A>) -> Bool {
+  job.lane < results.size and (results[job.lane] != :running) == (@finishes(job) > 0)
+}
+
+// Whether a robot has a result for each job that has ended since an earlier fleet, and none for the
+// others that it was running. If it wasn't working, it has the results that it had.
+spec fn Fleet.has_kept_results(self, earlier: Fleet<C, A>, robot: Size) -> Bool {
+  (earlier.mode_of(robot) == :working or @results == earlier.results) and every job: Job<A> {
+    if job.robot == robot and earlier.is_running(job) {
+      @transcript.agrees_with(@results_of(robot), job)
+    }
+  }
+}
+
 // Whether each running job has a lane, which no other job of its robot has.
 spec fn Fleet.has_jobs_in_lanes(self) -> Bool {
   every job: Job<A> {

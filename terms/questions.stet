@@ -246,7 +246,7 @@ spec fn Fleet.has_skipped(self, earlier: Fleet<C, A>, robot: Size) -> Bool {
     and @transcript.about(robot).is_empty()
 }
 
-// Whether all but one robot have been skipped, and have the same routines and alarms.
+// Whether all but one robot have been skipped, and have the same routines, alarms and results.
 spec fn Fleet.has_touched_only(self, earlier: Fleet<C, A>, robot: Int) -> Bool {
   @routines.size == earlier.routines.size
     and @now == earlier.now
@@ -255,6 +255,7 @@ spec fn Fleet.has_touched_only(self, earlier: Fleet<C, A>, robot: Int) -> Bool {
         or @has_skipped(earlier, other)
           and @routines[other] == earlier.routines[other]
           and @alarms.get(other) == earlier.alarms.get(other)
+          and @results_of(other) == earlier.results_of(other)
     }
 }
 

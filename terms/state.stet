@@ -221,6 +221,26 @@ spec fn Fleet.state_of(self, robot: Int) -> [u8] { @program.state_in(@states, ro
 
 spec fn Fleet.mode_of(self, robot: Int) -> Mode { @modes.get(robot) else :working }
 
+spec fn Fleet.results_of(self, robot: Int) -> [Status] {
+  lanes = @program.lanes_per_robot
+  if 0 <= robot and (robot + 1) * lanes <= @results.size {
+    @results[robot * lanes..(robot + 1) * lanes]
+  } else {
+    []
+  }
+}
+
+// The time that a robot's timers go by, if its tree has any.
+spec fn Fleet.time_of(self, robot: Size) -> Time? {
+  clock = try @clocks.get(robot)
+  if @mode_of(robot) == :held { clock } else { @program.own_time(robot, @clocks, @now) }
+}
+
+// Whether that's this many ticks on from an earlier fleet's.
+spec fn Fleet.has_aged(self, earlier: Fleet<C, A>, robot: Size, ticks: u64) -> Bool {
+  if earlier.time_of(robot) is some(time) { @time_of(robot) == time +% ticks }
+}
+
 // Whether each robot has a mode, and only those that are working have routines to follow.
 spec fn are_modes_for(modes: [Mode], routines: [Routine]) -> Bool {
   modes.size == routines.size - 1 and every robot, mode in modes {
