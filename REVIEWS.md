@@ -66,6 +66,9 @@ over once it's clear. For 2 and 3, there are strict branches. The rest stay as t
 Each was run, and could hurt a user. The worst is first. The first three all come from NOTES.md's
 open question, **should a hold stop a robot's timers?**
 
+*The owner has since answered them all, and NOTES.md has the rules. For 1 to 3, a hold stops the
+timers. For 7, it keeps the result. The rest stay as they are.*
+
 1. **A hold can cut a warning short.** Take `sequence([race([wait(30), siren]), drive])`. Hold the
    robot after the siren's first tick, for 29 ticks or more. On release it starts `drive` at once,
    with no siren, though the hold may have been for someone in the aisle.
@@ -121,6 +124,8 @@ All of it was from other projects that added the package.
 
 ### For the owner to decide
 Each was run, and could hurt a user. None involves a hold. The worst is first.
+
+*The owner has since answered them all, and each stays as it is. README.md warns of 1, 2 and 5.*
 
 1. **Should an interrupt's success count as the interrupted step's?** In
    `sequence([priority([when(battery_low, charge)], drive), grip])`, a robot that breaks off to

@@ -73,7 +73,8 @@ pub fn fallback<C: Plain, A: Plain>(take children: List<Node<C, A>>) -> Node<C, 
 }
 
 // Runs its child until it succeeds, and fails once it has failed `attempts` times. Each new attempt
-// begins `pause` ticks after the failure, so that the world has had a chance to change.
+// begins `pause` ticks after the failure, so that the world has had a chance to change. It's
+// running while it pauses, so a check that should block a `when` branch has to come before it.
 pub fn retry<C: Plain, A: Plain>(
   attempts: Attempts,
   take child: Node<C, A>,
@@ -98,6 +99,9 @@ pub fn as_long_as<C: Plain, A: Plain>(condition: C, take child: Node<C, A>) -> N
 // A fallback whose branches can interrupt. It tries each branch whose condition holds, in order,
 // and then `otherwise`. While one runs, the conditions of those before it are rechecked on every
 // tick, and a branch whose condition holds can take over, as `when` and `strict` describe.
+//
+// It succeeds when any branch does, so whatever follows it runs even if `otherwise` was interrupted
+// and never finished. To avoid that, make it the outermost node.
 pub fn priority<C: Plain, A: Plain>(
   take branches: List<Branch<C, A>>,
   take otherwise: Node<C, A>,

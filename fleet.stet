@@ -157,6 +157,9 @@ pub fn Fleet.tick<C: Plain, A: Plain, W: World<C, A>>(
 // waiting for its actions and timers is asked nothing, so nothing can interrupt it. A timer's
 // running out isn't news: the fleet sees to that itself. Nor is a release, and a held robot's news
 // is ignored.
+//
+// If you find news by comparing conditions, compare with those at the last tick of either kind, or
+// you'll miss a change that a plain `tick` saw and that has since been undone.
 pub fn Fleet.tick_with_news<C: Plain, A: Plain, W: World<C, A>>(
   edit self,
   edit world: W,
