@@ -144,7 +144,6 @@ fn Program.restart<C: Plain, A: Plain, W: World<C, A>>(
 
   var slot = @root
   spec var done = 0
-  proof has_route(self, state)
   loop {
     invariant @is_valid(state) and @stops(state) == stops and @is_clean(scratch)
     invariant 0 <= done < stops.size and slot.point_in(state) == stops[done]

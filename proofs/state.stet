@@ -174,7 +174,6 @@ proof fn steps_safely<C: Plain, A: Plain>(
   }
 
   if program.code[at] is :latch(watch, _) | :give_up(watch, _) {
-    prove outline.allows_watch(watch, program.watches[watch], outline.posts[watch])
     writes_safely(outline, id, to, a, b)  // A flag is in its strand's own bytes.
   }
 
@@ -192,7 +191,6 @@ proof fn steps_safely<C: Plain, A: Plain>(
 
   if program.code[at] is :resume(slot, _) {
     parked_with_siblings(outline, id, a)  // Its later siblings are as ready as it is.
-    prove outline.has_turn(id, a)
     if slot.field.value(a) == 0 {
       goes_safely(outline, id, to, a)  // It hasn't begun.
     } else {
