@@ -3,7 +3,7 @@ import behaviortree { action, check, parallel, priority, retry, sequence, when }
 import ./rig { Rig, Tree }
 
 // The conditions are that the battery is Low and the charger is Free, and that there's an Order and
-// the Aisle is clear. The actions are to charge, fetch, grip and work.
+// the Aisle is clear. The actions are to beep, charge, fetch, grip and work.
 fn charging() -> Tree {
   priority([when('L', sequence([check('F'), action('c')]))], action('w'))
 }
@@ -42,4 +42,15 @@ test "each of two blocked branches takes over when it's clear" {
   expect rig.tick(facts: "LO") == "start w"
   expect rig.tick(facts: "LOA") == "cancel w, start f"
   expect rig.tick(facts: "LOAF") == "cancel f, start c"
+}
+
+test "a try that fails doesn't undo a takeover in the branch beside it" {
+  var rig = Rig(parallel([
+    priority([when('L', action('c'))], action('w')),
+    priority([when('L', check('F'))], action('b')),
+  ]))
+
+  expect rig.tick() == "start w, start b"
+  expect rig.tick(facts: "L") == "cancel w, start c"
+  expect rig.tick(facts: "L") == ""
 }

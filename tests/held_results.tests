@@ -1,6 +1,8 @@
-// The condition is that the battery is Low. The actions are to beep, charge, drive, grip, call for
-// help and put down.
-import behaviortree { action, fallback, parallel, priority, retry, sequence, timeout, when }
+// The conditions are that there's an Emergency and the battery is Low. The actions are to beep,
+// charge, drive, grip, call for help, put down, stop and work.
+import behaviortree {
+  action, fallback, parallel, priority, race, retry, sequence, strict, timeout, when,
+}
 import ./rig { Rig }
 
 // Returns a robot that was held for a tick just after it had put its load down, and then released.
@@ -67,4 +69,31 @@ test "a kept result is used only once" {
   expect rig.tick() == "start d"
   expect rig.hold_for(1) == "cancel d"
   expect rig.tick() == "start d"
+}
+
+test "a tie between the results that a hold keeps goes to the first child of a race" {
+  var rig = Rig(fallback([race([action('g'), action('b')]), action('h')]))
+  expect rig.tick() == "start g, start b"
+  expect rig.hold(done: "b", failed: "g") == ""
+  rig.release()
+  expect rig.tick() == "start h"
+}
+
+test "the rest that follows a kept failure begins in the tick after the release" {
+  var rig = Rig(priority([when('L', action('c'), rest: 3)], action('w')))
+  expect rig.tick(facts: "L") == "start c"
+  expect rig.hold(failed: "c") == ""
+  rig.idle(10)
+  rig.release()
+  expect rig.tick(facts: "L") == "start w"
+  rig.idle(2)
+  expect rig.tick(facts: "L") == "cancel w, start c"
+}
+
+test "a strict branch's kept failure fails its priority, though the emergency is over" {
+  var rig = Rig(fallback([priority([strict('E', action('s'))], action('d')), action('h')]))
+  expect rig.tick(facts: "E") == "start s"
+  expect rig.hold(failed: "s") == ""
+  rig.release()
+  expect rig.tick() == "start h"
 }

@@ -2,7 +2,7 @@
 // charge, drive, grip, halt, put down and work.
 import behaviortree {
   Command, Fleet, Job, Status, World, action, compile, parallel, priority, retry, sequence, strict,
-  when,
+  wait, when,
 }
 import sim
 import tasks
@@ -53,6 +53,18 @@ test "no branch takes over from a held robot until the tick after its release" {
   expect rig.tick(facts: "E") == "" and rig.asked == "" and rig.was_skipped
   rig.release()
   expect rig.tick(facts: "L") == "start c"
+}
+
+test "a condition that goes false and comes back during a hold doesn't revive a failed branch" {
+  var rig = Rig(priority([when('L', action('c'))], action('w')))
+  expect rig.tick(facts: "L") == "start c"
+  expect rig.tick(facts: "L", failed: "c") == "start w"
+  expect rig.hold() == "cancel w"
+  expect rig.tick() == ""
+  rig.release()
+  expect rig.tick(facts: "L") == "start w"
+  expect rig.tick() == ""
+  expect rig.tick(facts: "L") == "cancel w, start c"
 }
 
 test "a reset sends a held robot back to the beginning, and it stays held" {
@@ -113,6 +125,25 @@ test "one robot is held and released while another works" {
   expect pair.tick(edit fleet, uses_news) == [start(1, 'd')]
   pair.have_arrived = true
   expect pair.tick(edit fleet, uses_news) == [start(0, 'g'), start(1, 'g')]
+}
+
+test "a robot that's added later has its own time, which only its own hold stops" {
+  uses_news = each(false, true)
+  tree: Tree = sequence([wait(3), action('d')])
+  var fleet = Fleet.new(compile(tree), 1), pair = Pair {}
+  for tick in 1..=11 {
+    due: List<Command<Char>> = match tick {
+      4 => [start(0, 'd')]
+      11 => [start(1, 'd')]
+      else => []
+    }
+
+    expect pair.tick(edit fleet, uses_news) == due
+    for robot in 0..fleet.size() { expect fleet.status(robot) == :running }
+    if tick == 2 { expect fleet.add_robot() == 1 }
+    if tick == 4 { expect fleet.hold(1, edit pair).is_empty() }
+    if tick == 9 { fleet.release(1) }
+  }
 }
 
 test "a robot number that's out of range panics, as it does in a reset" {
