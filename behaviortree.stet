@@ -53,6 +53,8 @@ pub fn check<C: Plain, A: Plain>(condition: C) -> Node<C, A> { Node { shape: :ch
 
 // Does nothing for `length` ticks, and then succeeds.
 pub fn wait<C: Plain, A: Plain>(length: Ticks) -> Node<C, A> {
+  // An empty race never ends, so the timeout always runs out and fails, which `invert` turns into
+  // success. That takes just one point and one timer, so a wait needs no instructions of its own.
   forever: Node<C, A> = race([])
   invert(timeout(length, forever))
 }

@@ -47,8 +47,8 @@ fn Fleet.scribble(edit self, edit rng: random.Rng) {
   watches = @program.watches.size
   for edit byte in @scratch.before_trial { byte = u8(rng.below(256)) }
   for edit next in @scratch.next_interrupt { next = any_watch(watches, edit rng) }
-  for edit news in @scratch.news {
-    news = News { status: Status.all[rng.below(3)], interrupt: any_watch(watches, edit rng) }
+  for edit events in @scratch.events {
+    events = Events { status: Status.all[rng.below(3)], interrupt: any_watch(watches, edit rng) }
   }
 }
 

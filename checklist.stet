@@ -63,8 +63,8 @@ fn Checklist.new(wait: Wait<A>, span: Span?) -> Checklist<A> {
   var list = Checklist<A> { action: none, lane: 0, watched: span else Span {}, form: irregular }
   match wait {
     :next_tick | :ended(_) => list.form = moving_on
-    :action(_, _) | :other_slots | :timer if span is none => {}
-    :other_slots | :timer => list.form = no_poll + list.watched.count
+    :action(_, _) | :other_slots | :long_pause if span is none => {}
+    :other_slots | :long_pause => list.form = no_poll + list.watched.count
     :action(task, _) => {
       (list.action, list.lane, list.form) = (task.action, task.lane, list.watched.count)
     }
@@ -124,7 +124,7 @@ inline fn Program.ask<C: Plain, A: Plain, W: World<C, A>>(
   claim result == (surprises[point] == Surprise {})
   claim @checklists.is_surprise_at(point, surprises[point])
   claim transcript.has_only(old transcript, robot, @noting(noted, robot, point))
-  claim @has_heard_at(transcript, old transcript, robot, point, surprises[point].news.status)
+  claim @has_heard_at(transcript, old transcript, robot, point, surprises[point].events.status)
 
   proof lists_agree(self)
   list = @checklists.by_point[point]
@@ -132,7 +132,7 @@ inline fn Program.ask<C: Plain, A: Plain, W: World<C, A>>(
   if form < no_poll {
     action = list.action else panic("only an action's form has a poll")
     status = transcript.poll(Job { robot, lane: list.lane, action }, edit world)
-    if status != :running { (surprises[point].news.status, is_calm) = (status, false) }
+    if status != :running { (surprises[point].events.status, is_calm) = (status, false) }
   }
 
   count = Int(form % no_poll)

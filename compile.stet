@@ -213,7 +213,7 @@ fn Draft.emit_retry(
 
   // A pause of one tick needs no timer. A longer one shares the child's bytes.
   timer: Timer? = if pause > 1 { Timer(inner.free, pause) } else { none }
-  paused = @add_point(if timer is none { :next_tick } else { :timer }, scope)
+  paused = @add_point(if timer is none { :next_tick } else { :long_pause }, scope)
   var again = @emit_park(paused, scope)
   if timer is some(own) {
     _ = @reserve(own.field.width, inner)

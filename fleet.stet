@@ -80,7 +80,7 @@ pub proof fn jobs_have_own_lanes<C: Plain, A: Plain>(fleet: Fleet<C, A>) {
   claim fleet.has_jobs_in_lanes()
 
   prove every robot in 0..fleet.routines.size - 1 {
-    fleet.program.are_apart(fleet.program.stops(fleet.state_of(robot)))
+    fleet.program.are_apart(fleet.program.parked_at(fleet.state_of(robot)))
   } by {
     has_route(fleet.program, fleet.state_of(robot))
   }
@@ -396,43 +396,43 @@ fn Program.cancel_jobs<C: Plain, A: Plain, W: World<C, A>>(
   edit world: W,
   edit transcript: Transcript<C, A>,
 ) -> List<Command<A>> {
-  spec stops = @stops(state)
+  spec parked = @parked_at(state)
   proved require @is_valid(state) and identical(transcript, Transcript<C, A>.new())
   claim transcript.differs_only_in(Transcript<C, A>.new(), robot)
   claim result.all(command => command is :cancel(_))
   claim every job: Job<A> {
-    transcript.tally(job, result).explains(@runs(robot, stops, job), false)
+    transcript.tally(job, result).explains(@runs(robot, parked, job), false)
   }
 
   claim every job: Job<A> {
-    if @runs(robot, stops, job) { transcript.agrees_with(results, job) }
+    if @runs(robot, parked, job) { transcript.agrees_with(results, job) }
   }
 
   spec var done = 0
   proof has_route(self, state)
   var commands = List<Command<A>>(), link: Slot? = @root
   while link is some(slot) {
-    invariant 0 <= done <= stops.size
+    invariant 0 <= done <= parked.size
       and if link is some(next) {
-        done < stops.size and next.point_in(state) == stops[done]
+        done < parked.size and next.point_in(state) == parked[done]
       } else {
-        done == stops.size
+        done == parked.size
       }
 
     invariant transcript.differs_only_in(Transcript<C, A>.new(), robot)
     invariant commands.all(command => command is :cancel(_))
     invariant every job: Job<A> {
-      transcript.tally(job, commands).explains(@runs(robot, stops[..done], job), false)
+      transcript.tally(job, commands).explains(@runs(robot, parked[..done], job), false)
         and transcript.tally(job, commands).starts == 0
     }
 
     invariant every job: Job<A> {
-      if @runs(robot, stops[..done], job) { transcript.agrees_with(results, job) }
+      if @runs(robot, parked[..done], job) { transcript.agrees_with(results, job) }
     }
 
-    decreases stops.size - done
+    decreases parked.size - done
 
-    proof runs_one_more(self, robot, stops, done)
+    proof runs_one_more(self, robot, parked, done)
     spec done += 1
     point = @points[slot.point(state)]
     link = point.next_slot

@@ -126,17 +126,17 @@ fn Program.restart<C: Plain, A: Plain, W: World<C, A>>(
   edit scratch: Scratch,
   edit commands: List<Command<A>>,
 ) -> Routine {
-  spec stops = @stops(old state)
+  spec parked = @parked_at(old state)
   proved require @is_valid(state) and @is_clean(scratch)
   proved require transcript.about(robot).is_empty() and are_in_order(commands, robot)
 
   claim @is_valid(state) and @is_routine_for(result, state) and @is_clean(scratch)
-  claim transcript.has_only(old transcript, robot, @rechecks_for(stops))
+  claim transcript.has_only(old transcript, robot, @rechecks_for(parked))
     and transcript.has_same_finishes(old transcript)
   claim are_in_order(commands, robot + 1)
   claim every job: Job<A> {
     if job.robot == robot {
-      tally(job, 0, commands).explains(false, @runs(robot, @stops(state), job))
+      tally(job, 0, commands).explains(false, @runs(robot, @parked_at(state), job))
     } else {
       tally(job, 0, commands) == tally(job, 0, old commands)
     }
@@ -145,28 +145,28 @@ fn Program.restart<C: Plain, A: Plain, W: World<C, A>>(
   var slot = @root
   spec var done = 0
   loop {
-    invariant @is_valid(state) and @stops(state) == stops and @is_clean(scratch)
-    invariant 0 <= done < stops.size and slot.point_in(state) == stops[done]
+    invariant @is_valid(state) and @parked_at(state) == parked and @is_clean(scratch)
+    invariant 0 <= done < parked.size and slot.point_in(state) == parked[done]
 
     // It has rechecked the points so far, and polled nothing.
-    invariant transcript.has_only(old transcript, robot, @rechecks_for(stops[..done]))
+    invariant transcript.has_only(old transcript, robot, @rechecks_for(parked[..done]))
       and transcript.has_same_finishes(old transcript)
-    decreases stops.size - done
+    decreases parked.size - done
 
     id = slot.point(state)
-    var news = News {}
-    if @points[id].wait is :action(task, _) { news.status = results[task.lane] }
+    var events = Events {}
+    if @points[id].wait is :action(task, _) { events.status = results[task.lane] }
     _ = @recheck(
       id,
       robot,
       now,
-      edit news,
+      edit events,
       edit state,
       edit world,
       edit transcript,
       edit scratch.next_interrupt,
     )
-    scratch.news[id] = news
+    scratch.events[id] = events
     proof has_route(self, state)
     spec done += 1
     slot = @points[id].next_slot else break
@@ -180,7 +180,7 @@ fn Program.restart<C: Plain, A: Plain, W: World<C, A>>(
     robot,
     [],
     scratch.surprises,
-    @stops(state),
+    @parked_at(state),
     scratch.before,
     scratch.after,
     @lanes_per_robot,
@@ -191,7 +191,7 @@ fn Program.restart<C: Plain, A: Plain, W: World<C, A>>(
     robot,
     [],
     scratch.surprises,
-    @stops(state),
+    @parked_at(state),
     old commands,
     commands[(old commands).size..],
   )

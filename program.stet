@@ -93,11 +93,13 @@ type Point<A: Plain> {
   next_slot: Slot? = none,  // Following these from the root visits every slot that's in use.
 }
 
+// What a robot is waiting for at a point. The `wait` node has no case of its own: it parks at the
+// point of an empty race, under a timeout.
 type Wait<A: Plain> =
   | action(Task<A>, Exits)
-  | other_slots  // This is a parallel or a race, or a child that's done before its siblings.
-  | next_tick
-  | timer          // This is a retry's pause of more than one tick.
+  | other_slots    // This is a parallel or a race, or a child that's done before its siblings.
+  | next_tick      // This is a retry's pause of one tick, or a tree that hasn't begun.
+  | long_pause     // This is a retry's pause of more than one tick.
   | ended(Status)  // The whole tree has ended, and begins again on the next tick.
 
 data Task<A: Plain> { action: A, lane: u32 }

@@ -25,10 +25,10 @@ inline fn Program.plan(
   edit lanes: [PointId?],
   edit lanes_used: Size,
 ) -> Routine {
-  spec stops = @stops(state)
+  spec parked = @parked_at(state)
   proved require @is_valid(state) and is_blank_from(lanes, 0)
   claim @is_routine_for(result, state)
-  claim @is_table(lanes, lanes_used, stops) and lanes_used >= old lanes_used
+  claim @is_table(lanes, lanes_used, parked) and lanes_used >= old lanes_used
 
   proof has_route(self, state)
   proof lists_agree(self)
@@ -39,20 +39,20 @@ inline fn Program.plan(
   var link = @points[point].next_slot
   spec var done = 1
   while link is some(slot) {
-    invariant 1 <= done <= stops.size and link == @points[stops[done - 1]].next_slot
-    invariant @is_table(lanes, lanes_used, stops[..done]) and lanes_used >= old lanes_used
+    invariant 1 <= done <= parked.size and link == @points[parked[done - 1]].next_slot
+    invariant @is_table(lanes, lanes_used, parked[..done]) and lanes_used >= old lanes_used
 
     // `children` has a byte for each of `count` points, and none of them is zero.
     invariant 0 <= count <= 8
       and children < capacity(count)
       and unpack(children, point).size == count
-    invariant @is_plan_for(form, unpack(children, point), stops[..done], state)
-    decreases stops.size - done
+    invariant @is_plan_for(form, unpack(children, point), parked[..done], state)
+    decreases parked.size - done
 
     child = slot.point(state)
-    prove child == stops[done]
+    prove child == parked[done]
     spec done += 1
-    prove stops[..done] == stops[..done - 1] + [Int(child)]
+    prove parked[..done] == parked[..done - 1] + [Int(child)]
     @put_in_lane(child, edit lanes, edit lanes_used)
     link = @points[child].next_slot
     list = @checklists.by_point[child]
@@ -67,7 +67,7 @@ inline fn Program.plan(
     }
   }
 
-  prove stops[..done] == stops
+  prove parked[..done] == parked
   expected = @expected_answers(@checklists.by_point[point].watched, state)
   Routine { form, point, expected, children }
 }

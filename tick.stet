@@ -9,7 +9,7 @@ part of behaviortree
 // is either blank between robots, as Fleet claims, or written before it's read.
 type Scratch {
   surprises: List<Surprise>,  // For each point. They're blank between robots.
-  news: List<News>,  // For each point that the robot is parked at, what `run` has to act on.
+  events: List<Events>,  // For each point that the robot is parked at, what `run` has to act on.
   next_interrupt: List<WatchId?>,  // For each watch that has fired, the next one in that has too.
   before_trial: List<u8>,  // The robot's bytes, which a branch that's on trial may overwrite.
 
@@ -19,19 +19,20 @@ type Scratch {
   after: List<PointId?>,
 }
 
-// `interrupt` is the outermost watch that has fired, and hasn't been acted on yet.
-data News { status: Status = :running, interrupt: WatchId? = none }
+// What has happened at one point: how its action is getting on, and the outermost watch that has
+// fired and hasn't been acted on yet.
+data Events { status: Status = :running, interrupt: WatchId? = none }
 
 // How the answers at a point differed from those expected. `changed` has the conditions of its
 // checklist that haven't been passed to `note_change` yet.
-data Surprise { news: News = News {}, changed: Answers = 0 }
+data Surprise { events: Events = Events {}, changed: Answers = 0 }
 
 fn Scratch.new<C: Plain, A: Plain>(program: Program<C, A>) -> Scratch {
   claim program.is_clean(result)
 
   Scratch {
     surprises: List.filled(program.points.size, Surprise {}),
-    news: List.filled(program.points.size, News {}),
+    events: List.filled(program.points.size, Events {}),
     next_interrupt: List.filled(program.watches.size, none),
     before_trial: List.filled(program.bytes_per_robot, u8(0)),
     before: List.filled(program.lanes_per_robot, none),
@@ -62,12 +63,12 @@ inline fn Program.tick_robot<C: Plain, A: Plain, W: World<C, A>>(
   }
 
   claim @is_valid(state) and @is_routine_for(routine, state) and @is_clean(scratch)
-  claim transcript.has_only(old transcript, robot, @notes_for(robot, @stops(old state)))
+  claim transcript.has_only(old transcript, robot, @notes_for(robot, @parked_at(old state)))
   claim are_in_order(commands, robot + 1)
   claim every job: Job<A> {
     if job.robot == robot {
       transcript.tally(job, commands)
-        .explains(@runs(robot, @stops(old state), job), @runs(robot, @stops(state), job))
+        .explains(@runs(robot, @parked_at(old state), job), @runs(robot, @parked_at(state), job))
     } else {
       transcript.tally(job, commands) == (old transcript).tally(job, old commands)
     }
@@ -85,9 +86,9 @@ inline fn Program.tick_robot<C: Plain, A: Plain, W: World<C, A>>(
     proof adds_handover(
       self,
       robot,
-      @stops(old state),
+      @parked_at(old state),
       surprises,
-      @stops(state),
+      @parked_at(state),
       old commands,
       commands[(old commands).size..],
     )
@@ -111,40 +112,42 @@ inline fn Program.observe<C: Plain, A: Plain, W: World<C, A>>(
   edit transcript: Transcript<C, A>,
   edit scratch: Scratch,
 ) -> Bool {
-  spec stops = @stops(old state)
+  spec parked = @parked_at(old state)
   proved require @is_valid(state) and @is_clean(scratch)
   proved require transcript.about(robot).is_empty()
 
-  claim @is_valid(state) and @stops(state) == stops and @is_surprised(scratch, stops)
+  claim @is_valid(state) and @parked_at(state) == parked and @is_surprised(scratch, parked)
   claim if result { state == old state and @is_clean(scratch) }
-  claim transcript.has_only(old transcript, robot, @notes_for(robot, stops))
+  claim transcript.has_only(old transcript, robot, @notes_for(robot, parked))
   claim @has_heard(transcript, old transcript, robot, scratch.surprises)
 
   var slot = @root, is_calm = true
   spec var done = 0
   proof has_route(self, state)
   loop {
-    invariant @is_valid(state) and @stops(state) == stops and @is_surprised(scratch, stops[..done])
-    invariant 0 <= done < stops.size and slot.point_in(state) == stops[done]
+    invariant @is_valid(state)
+      and @parked_at(state) == parked
+      and @is_surprised(scratch, parked[..done])
+    invariant 0 <= done < parked.size and slot.point_in(state) == parked[done]
     invariant if is_calm { state == old state and @is_clean(scratch) }
-    invariant transcript.has_only(old transcript, robot, @notes_for(robot, stops[..done]))
-    decreases stops.size - done
+    invariant transcript.has_only(old transcript, robot, @notes_for(robot, parked[..done]))
+    decreases parked.size - done
 
     spec (heard, known) = (transcript, scratch.surprises)
     id = slot.point(state)
     point = @points[id]
-    edit news = scratch.surprises[id].news
-    prove news == News {}
+    edit events = scratch.surprises[id].events
+    prove events == Events {}
     if point.wait is :action(task, _) {
-      news.status = transcript.poll(task.job(robot), edit world)
-      is_calm &= news.status == :running
+      events.status = transcript.poll(task.job(robot), edit world)
+      is_calm &= events.status == :running
     }
 
     is_calm &= @recheck(
       id,
       robot,
       now,
-      edit news,
+      edit events,
       edit state,
       edit world,
       edit transcript,
@@ -154,7 +157,7 @@ inline fn Program.observe<C: Plain, A: Plain, W: World<C, A>>(
     proof hears_one_more(
       self,
       robot,
-      stops,
+      parked,
       done,
       old transcript,
       heard,
@@ -174,7 +177,7 @@ inline fn Program.recheck<C: Plain, A: Plain, W: World<C, A>>(
   id: PointId,
   robot: Size,
   now: Time,
-  edit news: News,
+  edit events: Events,
   edit state: [u8],
   edit world: W,
   edit transcript: Transcript<C, A>,
@@ -182,10 +185,10 @@ inline fn Program.recheck<C: Plain, A: Plain, W: World<C, A>>(
 ) -> Bool {
   spec noted = (old transcript).about(robot)
   spec conditions = @conditions_at(id)
-  proved require @is_valid(state) and @stops(state).has(id) and @is_queue(next_interrupt)
-  proved require news.interrupt is none
-  claim @has_noted(id, old news, news, old state, state, next_interrupt)
-  claim if result { state == old state and news == old news }
+  proved require @is_valid(state) and @parked_at(state).has(id) and @is_queue(next_interrupt)
+  proved require events.interrupt is none
+  claim @has_noted(id, old events, events, old state, state, next_interrupt)
+  claim if result { state == old state and events == old events }
   claim transcript.has_only(old transcript, robot, noted.with_rechecks(conditions))
   claim transcript.has_same_finishes(old transcript)
 
@@ -193,9 +196,9 @@ inline fn Program.recheck<C: Plain, A: Plain, W: World<C, A>>(
   proof watches_are_beside(self, id, state)
   proof chains_go_out(self)
   while link is some(watch_id) {
-    invariant @has_noted(id, old news, news, old state, state, next_interrupt)
+    invariant @has_noted(id, old events, events, old state, state, next_interrupt)
     invariant watched(@watches, link).is_prefix_of(@watches_at(id))
-    invariant if link is some(next) and news.interrupt is some(inner) { next < inner }
+    invariant if link is some(next) and events.interrupt is some(inner) { next < inner }
     invariant transcript.has_only(
       old transcript,
       robot,
@@ -215,7 +218,7 @@ inline fn Program.recheck<C: Plain, A: Plain, W: World<C, A>>(
 
     if transcript.recheck(robot, watch.condition, edit world) != watch.expected.load(state) {
       spec bytes = state
-      @note_change(watch_id, edit news, edit state, edit next_interrupt)
+      @note_change(watch_id, edit events, edit state, edit next_interrupt)
       proof flips_safely(self, id, watch_id, bytes, state)
       is_calm = false
     }
@@ -228,20 +231,20 @@ inline fn Program.recheck<C: Plain, A: Plain, W: World<C, A>>(
 inline fn Program.note_change(
   self,
   id: WatchId,
-  edit news: News,
+  edit events: Events,
   edit state: [u8],
   edit next_interrupt: [WatchId?],
 ) {
-  proved require @is_queue(next_interrupt) and @may_queue(id, news.interrupt)
+  proved require @is_queue(next_interrupt) and @may_queue(id, events.interrupt)
   claim @is_queue(next_interrupt) and @only_flips(id, old state, state)
-  claim news == old news or news == News { ..old news, interrupt: id }
+  claim events == old events or events == Events { ..old events, interrupt: id }
 
   watch = @watches[id]
   if watch.trigger == :when and watch.expected.load(state) {
     watch.expected.store(edit state, false)  // The branch that failed may interrupt again.
   } else {
-    next_interrupt[id] = news.interrupt
-    news.interrupt = id
+    next_interrupt[id] = events.interrupt
+    events.interrupt = id
   }
 }
 
@@ -256,29 +259,29 @@ inline fn Program.advance<C: Plain, A: Plain, W: World<C, A>>(
   edit scratch: Scratch,
   edit commands: List<Command<A>>,
 ) -> Routine {
-  proved require @is_valid(state) and @is_surprised(scratch, @stops(state))
+  proved require @is_valid(state) and @is_surprised(scratch, @parked_at(state))
   claim @is_valid(state) and @is_routine_for(result, state) and @is_clean(scratch)
   claim commands.size >= (old commands).size
     and identical(commands[..(old commands).size], old commands)
   claim @is_handover(
     robot,
-    @stops(old state),
+    @parked_at(old state),
     old scratch.surprises,
-    @stops(state),
+    @parked_at(state),
     commands[(old commands).size..],
   )
 
   var lanes_used: Size = 0
-  has_news = @take_surprises(edit state, edit scratch, edit lanes_used)
-  if has_news or is_moving_on { @run(robot, now, edit state, edit world, edit scratch) }
+  has_events = @take_surprises(edit state, edit scratch, edit lanes_used)
+  if has_events or is_moving_on { @run(robot, now, edit state, edit world, edit scratch) }
   routine = @plan(state, edit scratch.after, edit lanes_used)
   proof has_route(self, old state)
   proof hands_over(
     self,
     robot,
-    @stops(old state),
+    @parked_at(old state),
     old scratch.surprises,
-    @stops(state),
+    @parked_at(state),
     scratch.before,
     scratch.after,
     min(lanes_used, @lanes_per_robot),
@@ -289,73 +292,73 @@ inline fn Program.advance<C: Plain, A: Plain, W: World<C, A>>(
   routine
 }
 
-// Turns the robot's surprises into news, and puts the actions that are still running in the lanes
-// of `scratch.before`. Returns whether there's any news.
+// Turns the robot's surprises into events, and puts the actions that are still running in the lanes
+// of `scratch.before`. Returns whether there are any events.
 inline fn Program.take_surprises(
   self,
   edit state: [u8],
   edit scratch: Scratch,
   edit lanes_used: Size,
 ) -> Bool {
-  spec stops = @stops(old state)
-  proved require @is_valid(state) and @is_surprised(scratch, stops) and lanes_used == 0
+  spec parked = @parked_at(old state)
+  proved require @is_valid(state) and @is_surprised(scratch, parked) and lanes_used == 0
   claim @is_valid(state) and @is_usable(scratch) and @has_surprises_at(scratch.surprises, [])
-  claim @is_table(scratch.before, lanes_used, still_running(stops, old scratch.surprises))
+  claim @is_table(scratch.before, lanes_used, still_running(parked, old scratch.surprises))
     and is_blank_from(scratch.after, 0)
 
-  var slot = @root, has_news = false
+  var slot = @root, has_events = false
   spec var done = 0
   proof has_route(self, state)
   loop {
-    invariant @is_valid(state) and @stops(state) == stops
-    invariant 0 <= done < stops.size and slot.point_in(state) == stops[done]
-    invariant @is_usable(scratch) and @has_surprises_at(scratch.surprises, stops[done..])
+    invariant @is_valid(state) and @parked_at(state) == parked
+    invariant 0 <= done < parked.size and slot.point_in(state) == parked[done]
+    invariant @is_usable(scratch) and @has_surprises_at(scratch.surprises, parked[done..])
     invariant @is_table(
       scratch.before,
       lanes_used,
-      still_running(stops[..done], old scratch.surprises),
+      still_running(parked[..done], old scratch.surprises),
     ) and is_blank_from(scratch.after, 0)
-    invariant every i in done..stops.size {
-      scratch.surprises[stops[i]] == (old scratch.surprises)[stops[i]]
+    invariant every i in done..parked.size {
+      scratch.surprises[parked[i]] == (old scratch.surprises)[parked[i]]
     }
 
-    decreases stops.size - done
+    decreases parked.size - done
 
     id = slot.point(state)
     surprise = replace(edit scratch.surprises[id], Surprise {})
-    news = @news_from(surprise, id, edit state, edit scratch.next_interrupt)
-    scratch.news[id] = news
-    has_news |= news != News {}
-    prove stops[..done + 1] == stops[..done] + [Int(id)]
-    if news.status == :running { @put_in_lane(id, edit scratch.before, edit lanes_used) }
+    events = @events_from(surprise, id, edit state, edit scratch.next_interrupt)
+    scratch.events[id] = events
+    has_events |= events != Events {}
+    prove parked[..done + 1] == parked[..done] + [Int(id)]
+    if events.status == :running { @put_in_lane(id, edit scratch.before, edit lanes_used) }
     proof has_route(self, state)
     spec done += 1
-    slot = @points[id].next_slot else return has_news
+    slot = @points[id].next_slot else return has_events
   }
 }
 
-// Turns a point's surprise into news.
-inline fn Program.news_from(
+// Turns a point's surprise into events.
+inline fn Program.events_from(
   self,
   surprise: Surprise,
   id: PointId,
   edit state: [u8],
   edit next_interrupt: [WatchId?],
-) -> News {
-  proved require @is_valid(state) and @stops(state).has(id) and @is_queue(next_interrupt)
+) -> Events {
+  proved require @is_valid(state) and @parked_at(state).has(id) and @is_queue(next_interrupt)
   proved require @is_surprise_at(id, surprise)
-  claim @has_noted(id, surprise.news, result, old state, state, next_interrupt)
+  claim @has_noted(id, surprise.events, result, old state, state, next_interrupt)
 
-  var news = surprise.news, changed = surprise.changed
+  var events = surprise.events, changed = surprise.changed
   spec ids = @watches_at(id)
   spec var left = ids.size
   proof watches_are_beside(self, id, state)
   proof lists_agree(self)
   while changed != 0 {
-    invariant @has_noted(id, surprise.news, news, old state, state, next_interrupt)
+    invariant @has_noted(id, surprise.events, events, old state, state, next_interrupt)
     invariant 0 <= left <= ids.size
     invariant if changed != 0 { surprise.changed != 0 and changed < 1 << left }
-    invariant if changed != 0 and news.interrupt is some(inner) {
+    invariant if changed != 0 and events.interrupt is some(inner) {
       every i in 0..left { ids[i] < inner }
     }
 
@@ -369,11 +372,11 @@ inline fn Program.news_from(
     prove watch == ids[bit]
     spec left = bit
     spec bytes = state
-    @note_change(watch, edit news, edit state, edit next_interrupt)
+    @note_change(watch, edit events, edit state, edit next_interrupt)
     proof flips_safely(self, id, watch, bytes, state)
   }
 
-  news
+  events
 }
 
 // If a point has an action, puts it in its lane, and raises `lanes_used` to cover that.
@@ -447,7 +450,8 @@ inline fn Program.run<C: Plain, A: Plain, W: World<C, A>>(
   proved require @is_valid(state) and @is_usable(scratch)
   claim terminates
   claim @is_valid(state) and @is_usable(scratch)
-  claim scratch == Scratch { ..old scratch, news: scratch.news, before_trial: scratch.before_trial }
+  claim scratch
+    == Scratch { ..old scratch, events: scratch.events, before_trial: scratch.before_trial }
 
   var at = @start
   var on_trial: WatchId? = none, after_trial = halt
@@ -461,7 +465,7 @@ inline fn Program.run<C: Plain, A: Plain, W: World<C, A>>(
     invariant @is_usable(scratch)
 
     // Every jump goes down, but the one that undoes a trial. Each trial uses up an interrupt.
-    decreases (@interrupts_left(scratch.news), Int(on_trial is not none), at)
+    decreases (@interrupts_left(scratch.events), Int(on_trial is not none), at)
 
     spec (from, bytes) = (at, state)
     spec is_undoing = @code[at] is :give_up(watch, _) and on_trial == watch
@@ -503,11 +507,11 @@ inline fn Program.run<C: Plain, A: Plain, W: World<C, A>>(
       :has_run_out(timer, exits) => exits.after(timer.ticks_left(state, now) == 0)
       :resume(slot, entry) => {
         id = slot.point(state)
-        news = scratch.news[id]
+        events = scratch.events[id]
         if id == slot.base {
           entry
-        } else if news.interrupt is some(watch) {
-          scratch.news[id].interrupt = scratch.next_interrupt[watch]
+        } else if events.interrupt is some(watch) {
+          scratch.events[id].interrupt = scratch.next_interrupt[watch]
           if @watches[watch].trigger == :when {
             scratch.before_trial.copy_from(state)
             on_trial = watch
@@ -517,7 +521,7 @@ inline fn Program.run<C: Plain, A: Plain, W: World<C, A>>(
           resumed_at = @watches[watch].target
           resumed_at
         } else {
-          resumed_at = @points[id].after(news.status)
+          resumed_at = @points[id].after(events.status)
           resumed_at
         }
       }

@@ -23,7 +23,7 @@ proof fn hears_one_more<C: Plain, A: Plain>(
     before,
     robot,
     points[done],
-    surprises[points[done]].news.status,
+    surprises[points[done]].events.status,
   )
   claim program.has_heard(after, first, robot, surprises)
 }

@@ -9,7 +9,7 @@ proof fn region_decides(outline: Outline, id: Int, a: [u8], b: [u8]) {
   decreases outline.strands.size - id
   claim outline.are_parked(id, a) == outline.are_parked(id, b)
   claim outline.are_cleared(id, a) == outline.are_cleared(id, b)
-  claim outline.stops(id, a) == outline.stops(id, b)
+  claim outline.parked_at(id, a) == outline.parked_at(id, b)
 
   same_value(outline.strands[id].slot.field, a, b)
   if not outline.strands[id].is_last { region_decides(outline, id + 1, a, b) }
@@ -224,7 +224,7 @@ proof fn resumes_safely<C: Plain, A: Plain>(program: Program<C, A>, at: Int, sta
 }
 
 // A strand's points, and those of its later siblings, are within its region and its parent's lanes.
-spec fn Outline.is_stop_of(self, point: Int, id: Int, state: [u8]) -> Bool {
+spec fn Outline.is_point_of(self, point: Int, id: Int, state: [u8]) -> Bool {
   @has_strand(id)
     and @has_strand(@strands[id].parent)
     and @place(point) is some(place)
@@ -236,33 +236,33 @@ spec fn Outline.is_stop_of(self, point: Int, id: Int, state: [u8]) -> Bool {
     }
 }
 
-proof fn stops_are_within(outline: Outline, id: Int, state: [u8]) {
+proof fn points_are_within(outline: Outline, id: Int, state: [u8]) {
   require outline.is_tree(), outline.are_parked(id, state)
   decreases outline.strands.size - id
-  claim every point in outline.stops(id, state) { outline.is_stop_of(point, id, state) }
+  claim every point in outline.parked_at(id, state) { outline.is_point_of(point, id, state) }
 
   prove outline.is_apart(id)
 
   if not outline.strands[id].is_last {
     prove outline.is_apart(id + 1)
-    stops_are_within(outline, id + 1, state)
+    points_are_within(outline, id + 1, state)
   }
 
   if outline.place_of(id, state) is some(place) and place.child is some(child) {
     prove outline.is_apart(child)
-    stops_are_within(outline, child, state)
+    points_are_within(outline, child, state)
   }
 }
 
-// Whether one point can come before another in a robot's stops.
+// Whether one point can come before another among those that a robot is parked at.
 spec fn Outline.comes_before(self, first: Int, second: Int) -> Bool {
   first != second
     and if @place(first)?.lane is some(high) and @place(second)?.lane is some(low) { low < high }
 }
 
-spec fn Outline.are_in_order(self, stops: [Int]) -> Bool {
-  every j in 0..stops.size {
-    every i in 0..j { @comes_before(stops[i], stops[j]) }
+spec fn Outline.are_in_order(self, parked: [Int]) -> Bool {
+  every j in 0..parked.size {
+    every i in 0..j { @comes_before(parked[i], parked[j]) }
   }
 }
 
@@ -275,32 +275,32 @@ proof fn orders_join(outline: Outline, a: [Int], b: [Int]) {
   claim outline.are_in_order(a + b)
 }
 
-proof fn stops_are_in_order(outline: Outline, id: Int, state: [u8]) {
+proof fn points_are_in_order(outline: Outline, id: Int, state: [u8]) {
   require outline.is_tree(), outline.are_parked(id, state)
   decreases outline.strands.size - id
-  claim outline.are_in_order(outline.stops(id, state))
+  claim outline.are_in_order(outline.parked_at(id, state))
 
   prove outline.is_apart(id)
 
   own = [outline.strands[id].slot.point_in(state)]
-  below = outline.stops_below(id, state)
+  below = outline.parked_below(id, state)
   if outline.place_of(id, state) is some(place) and place.child is some(child) {
     prove outline.is_apart(child)
-    stops_are_within(outline, child, state)
-    stops_are_in_order(outline, child, state)
+    points_are_within(outline, child, state)
+    points_are_in_order(outline, child, state)
     orders_join(outline, own, below)
   }
 
   if not outline.strands[id].is_last {
     prove outline.is_apart(id + 1)
-    stops_are_within(outline, id + 1, state)
-    stops_are_in_order(outline, id + 1, state)
-    orders_join(outline, own + below, outline.stops(id + 1, state))
+    points_are_within(outline, id + 1, state)
+    points_are_in_order(outline, id + 1, state)
+    orders_join(outline, own + below, outline.parked_at(id + 1, state))
   }
 }
 
-spec fn Outline.stops_below(self, id: Int, state: [u8]) -> [Int] {
-  if @place_of(id, state)?.child is some(child) { @stops(child, state) } else { [] }
+spec fn Outline.parked_below(self, id: Int, state: [u8]) -> [Int] {
+  if @place_of(id, state)?.child is some(child) { @parked_at(child, state) } else { [] }
 }
 
 spec fn Outline.slot_of(self, point: Int) -> Slot? {
@@ -316,11 +316,11 @@ spec fn Outline.link_from(self, point: Int) -> Slot? {
 }
 
 // Whether `next_slot` leads from the slot `from` through these points, and then to the slot `to`.
-spec fn Outline.are_linked(self, from: Slot?, stops: [Int], to: Slot?) -> Bool {
-  if stops.is_empty() { return from == to }
-  from == @slot_of(stops[0])
-    and (every i in 1..stops.size { @link_from(stops[i - 1]) == @slot_of(stops[i]) })
-    and @link_from(stops[stops.size - 1]) == to
+spec fn Outline.are_linked(self, from: Slot?, parked: [Int], to: Slot?) -> Bool {
+  if parked.is_empty() { return from == to }
+  from == @slot_of(parked[0])
+    and (every i in 1..parked.size { @link_from(parked[i - 1]) == @slot_of(parked[i]) })
+    and @link_from(parked[parked.size - 1]) == to
 }
 
 proof fn links_join(outline: Outline, from: Slot?, a: [Int], via: Slot?, b: [Int], to: Slot?) {
@@ -328,7 +328,7 @@ proof fn links_join(outline: Outline, from: Slot?, a: [Int], via: Slot?, b: [Int
   claim outline.are_linked(from, a + b, to)
 }
 
-proof fn stops_are_linked(outline: Outline, id: Int, state: [u8]) {
+proof fn points_are_linked(outline: Outline, id: Int, state: [u8]) {
   spec strand = outline.strands[id]
 
   require outline.is_tree(), outline.are_parked(id, state), outline.has_strand(strand.parent)
@@ -336,30 +336,30 @@ proof fn stops_are_linked(outline: Outline, id: Int, state: [u8]) {
 
   claim outline.are_linked(
     strand.slot,
-    outline.stops(id, state),
+    outline.parked_at(id, state),
     outline.strands[strand.parent].next_slot,
   )
 
   own = [strand.slot.point_in(state)]
-  below = outline.stops_below(id, state)
+  below = outline.parked_below(id, state)
   if outline.place_of(id, state) is some(place) and place.child is some(child) {
-    stops_are_linked(outline, child, state)
+    points_are_linked(outline, child, state)
     links_join(outline, strand.slot, own, outline.strands[child].slot, below, strand.next_slot)
   }
 
-  if not strand.is_last { stops_are_linked(outline, id + 1, state) }
+  if not strand.is_last { points_are_linked(outline, id + 1, state) }
 }
 
 proof fn has_route<C: Plain, A: Plain>(program: Program<C, A>, state: [u8]) {
   require program.is_valid(state)
-  claim program.is_route(program.stops(state), state)
+  claim program.is_route(program.parked_at(state), state)
 
   outline = program.outline
-  stops = program.stops(state)
-  stops_are_within(outline, 0, state)
-  stops_are_in_order(outline, 0, state)
-  stops_are_linked(outline, 0, state)
-  prove every id in stops {
+  parked = program.parked_at(state)
+  points_are_within(outline, 0, state)
+  points_are_in_order(outline, 0, state)
+  points_are_linked(outline, 0, state)
+  prove every id in parked {
     outline.place(id) is some(place)
       and outline.allows_point(program.points[id], place)
       and place.lane == program.lane_at(id)
@@ -368,33 +368,33 @@ proof fn has_route<C: Plain, A: Plain>(program: Program<C, A>, state: [u8]) {
       and slot.point_in(state) == id
   }
 
-  prove program.are_apart(stops)
+  prove program.are_apart(parked)
 }
 
 // The flags at one of a robot's points are apart from all of its slots.
 proof fn flags_are_apart(outline: Outline, id: Int, point: Int, place: Place, a: [u8], b: [u8]) {
-  require outline.is_tree(), outline.are_parked(id, a), outline.stops(id, a).has(point)
+  require outline.is_tree(), outline.are_parked(id, a), outline.parked_at(id, a).has(point)
   require outline.place(point) == place,
     outline.is_in_strand(place),
     outline.flag_room(place).has_all_changes(a, b)
   decreases outline.strands.size - id
-  claim outline.are_parked(id, b) and outline.stops(id, b) == outline.stops(id, a)
+  claim outline.are_parked(id, b) and outline.parked_at(id, b) == outline.parked_at(id, a)
 
   strand = outline.strands[id]
   room = outline.flag_room(place)
   is_own = strand.slot.point_in(a) == point
-  is_below = outline.stops_below(id, a).has(point)
+  is_below = outline.parked_below(id, a).has(point)
   prove outline.is_apart(id) and outline.is_apart(place.strand)
   prove if place.child is some(child) { outline.is_apart(child) }
   prove room.is_within(outline.strands[place.strand].bytes)
   if not strand.is_last {
     prove outline.is_apart(id + 1)
-    stops_are_within(outline, id + 1, a)
+    points_are_within(outline, id + 1, a)
   }
 
   if outline.place_of(id, a)?.child is some(child) {
     prove outline.is_apart(child)
-    stops_are_within(outline, child, a)
+    points_are_within(outline, child, a)
   }
 
   prove room.is_within(
@@ -439,12 +439,12 @@ proof fn flips_safely<C: Plain, A: Plain>(
   a: [u8],
   b: [u8],
 ) {
-  require program.is_valid(a), program.stops(a).has(point), program.watches_at(point).has(watch)
+  require program.is_valid(a), program.parked_at(a).has(point), program.watches_at(point).has(watch)
   require program.only_flips(watch, a, b)
-  claim program.is_valid(b) and program.stops(b) == program.stops(a)
+  claim program.is_valid(b) and program.parked_at(b) == program.parked_at(a)
 
   outline = program.outline
-  stops_are_within(outline, 0, a)
+  points_are_within(outline, 0, a)
   if outline.place(point) is some(place) and program.points[point].watch is some(innermost) {
     chain_is_posted(program, innermost, place.strand, outline.flag_room(place).to)
     flags_are_apart(outline, 0, point, place, a, b)
@@ -452,11 +452,11 @@ proof fn flips_safely<C: Plain, A: Plain>(
 }
 
 proof fn watches_are_beside<C: Plain, A: Plain>(program: Program<C, A>, point: Int, state: [u8]) {
-  require program.is_valid(state), program.stops(state).has(point)
+  require program.is_valid(state), program.parked_at(state).has(point)
   claim every watch in program.watches_at(point) { program.is_beside(watch, point) }
 
   outline = program.outline
-  stops_are_within(outline, 0, state)
+  points_are_within(outline, 0, state)
   if outline.place(point) is some(place) and program.points[point].watch is some(innermost) {
     chain_is_posted(program, innermost, place.strand, outline.flag_room(place).to)
   }

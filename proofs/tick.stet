@@ -35,20 +35,20 @@ proof fn can_follow_routine<C: Plain, A: Plain>(
 ) {
   require program.is_valid(state), program.may_be_routine_for(routine, state)
   claim program.can_follow(routine)
-  claim every id in routine.points() { program.stops(state).has(id) }
+  claim every id in routine.points() { program.parked_at(state).has(id) }
 
   has_route(program, state)
   lists_agree(program)
   if routine.form < irregular {
-    stops = program.stops(state)
+    parked = program.parked_at(state)
     children = unpack(routine.children, routine.point)
-    prove every id in children { stops[1..].has(id) }
+    prove every id in children { parked[1..].has(id) }
     prove every j in 0..children.size {
       every i in 0..j { children[i] != children[j] }
     }
 
-    prove every a in stops {
-      every b in stops {
+    prove every a in parked {
+      every b in parked {
         a == b or program.lane_at(a) is none or program.lane_at(a) != program.lane_at(b)
       }
     }
@@ -58,7 +58,7 @@ proof fn can_follow_routine<C: Plain, A: Plain>(
 // Zeroed bytes are a robot that hasn't begun.
 proof fn begins_validly<C: Plain, A: Plain>(program: Program<C, A>, state: [u8]) {
   require state.size == program.bytes_per_robot, every byte in state { byte == 0 }
-  claim program.is_valid(state) and program.stops(state) == [0]
+  claim program.is_valid(state) and program.parked_at(state) == [0]
   claim program.is_routine_for(Routine { form: moving_on }, state)
 }
 
@@ -82,7 +82,7 @@ proof fn can_follow_all<C: Plain, A: Plain>(
     if robot < routines.size - 1 and routines[robot].form < irregular {
       identical(
         program.notes_for(robot, routines[robot].points()),
-        program.notes_for(robot, program.stops(program.state_in(states, robot))),
+        program.notes_for(robot, program.parked_at(program.state_in(states, robot))),
       )
     }
   } by {
@@ -114,7 +114,7 @@ proof fn robots_begin<C: Plain, A: Plain>(
 
   claim program.are_robots(states, routines)
   claim every robot in first..routines.size - 1 {
-    program.stops(program.state_in(states, robot)) == [0]
+    program.parked_at(program.state_in(states, robot)) == [0]
       and program.is_routine_for(routines[robot], program.state_in(states, robot))
   }
 
@@ -123,7 +123,7 @@ proof fn robots_begin<C: Plain, A: Plain>(
   }
 
   prove every robot in first..routines.size - 1 {
-    program.stops(program.state_in(states, robot)) == [0]
+    program.parked_at(program.state_in(states, robot)) == [0]
       and program.is_valid(program.state_in(states, robot))
       and program.is_routine_for(routines[robot], program.state_in(states, robot))
   } by {
@@ -167,11 +167,11 @@ proof fn routine_asks_the_same<C: Plain, A: Plain>(
   require program.is_valid(state), program.is_routine_for(routine, state), routine.form < irregular
   claim identical(
     program.notes_for(robot, routine.points()),
-    program.notes_for(robot, program.stops(state)),
+    program.notes_for(robot, program.parked_at(state)),
   )
 
-  stops = program.stops(state)
-  skips_nothing(program, robot, stops[0], stops[1..])
+  parked = program.parked_at(state)
+  skips_nothing(program, robot, parked[0], parked[1..])
 }
 
 proof fn skips_nothing<C: Plain, A: Plain>(

@@ -54,7 +54,7 @@ spec fn Program.has_job_at(self, robot: Size, id: Int, job: Job<A>) -> Bool {
 // Whether a robot's surprises say that a job has ended.
 spec fn Program.has_finished(self, robot: Size, surprises: [Surprise], job: Job<A>) -> Bool {
   any id in 0..surprises.size {
-    surprises[id].news.status != :running and @has_job_at(robot, id, job)
+    surprises[id].events.status != :running and @has_job_at(robot, id, job)
   }
 }
 
@@ -87,7 +87,7 @@ spec fn Program.has_heard_at(
 }
 
 spec fn still_running(points: [Int], surprises: [Surprise]) -> [Int] {
-  points.filter(id => 0 <= id < surprises.size and surprises[id].news.status == :running)
+  points.filter(id => 0 <= id < surprises.size and surprises[id].events.status == :running)
 }
 
 // Whether the lanes hold just the actions at these points, and none from `used` on.
@@ -127,7 +127,7 @@ spec fn Program.is_handover(
 spec fn Fleet.is_running(self, job: Job<A>) -> Bool {
   job.robot < @routines.size - 1
     and @mode_of(job.robot) == :working
-    and @program.runs(job.robot, @program.stops(@state_of(job.robot)), job)
+    and @program.runs(job.robot, @program.parked_at(@state_of(job.robot)), job)
 }
 
 // Whether a call's polls and commands explain what has become of a job since an earlier fleet.

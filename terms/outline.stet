@@ -239,7 +239,7 @@ spec fn Outline.allows_point<A: Plain>(self, point: Point<A>, place: Place) -> B
       :action(task, exits) =>
         place.lane is some(lane) and lane == task.lane and @may_exit(place.strand, exits)
       :other_slots => place.lane is none
-      :next_tick | :timer | :ended(_) => place.lane is none and place.child is none
+      :next_tick | :long_pause | :ended(_) => place.lane is none and place.child is none
     }
 }
 

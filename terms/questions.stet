@@ -79,7 +79,7 @@ spec fn Checklists.is_list_for(
   (if list.form < irregular { @spells(list.watched, watched(watches, point.watch)) })
     and match point.wait {
       :next_tick | :ended(_) => list.form == moving_on
-      :other_slots | :timer =>
+      :other_slots | :long_pause =>
         list.form == irregular or list.form == no_poll + list.watched.count < irregular
       :action(task, _) => {
         list.form == irregular
@@ -122,7 +122,7 @@ spec fn Checklists.can_ask(self, id: Int, answers: Answers) -> Bool {
 
 // Whether `ask` can leave this at a point.
 spec fn Checklists.is_surprise_at(self, id: Int, surprise: Surprise) -> Bool {
-  surprise.news.interrupt is none and @can_ask(id, surprise.changed)
+  surprise.events.interrupt is none and @can_ask(id, surprise.changed)
 }
 
 // Whether it can leave these, after asking at just these points.
@@ -154,10 +154,10 @@ spec fn Program.flag_bits(self, ids: [WatchId], state: [u8]) -> Int {
 spec fn Program.is_routine_for(self, routine: Routine, state: [u8]) -> Bool {
   opaque
 
-  stops = @stops(state)
-  @is_plan_for(routine.form, unpack(routine.children, routine.point), stops, state)
+  parked = @parked_at(state)
+  @is_plan_for(routine.form, unpack(routine.children, routine.point), parked, state)
     and if routine.form < irregular {
-      routine.point == stops[0]
+      routine.point == parked[0]
         and routine.expected == @flag_bits(@watches_at(routine.point), state)
     }
 }
@@ -179,12 +179,12 @@ spec fn Fleet.are_all_planned(self) -> Bool {
 }
 
 // Whether a routine's form and children suit a robot that's at these points.
-spec fn Program.is_plan_for(self, form: Form, children: [Int], stops: [Int], state: [u8]) -> Bool {
-  stops.size > 0
-    and (form == moving_on) == (any id in stops { @checklists.form_at(id) == moving_on })
+spec fn Program.is_plan_for(self, form: Form, children: [Int], parked: [Int], state: [u8]) -> Bool {
+  parked.size > 0
+    and (form == moving_on) == (any id in parked { @checklists.form_at(id) == moving_on })
     and if form < irregular {
-      form == @checklists.form_at(stops[0])
-        and children == stops[1..].filter(id => @checklists.form_at(id) != no_poll)
+      form == @checklists.form_at(parked[0])
+        and children == parked[1..].filter(id => @checklists.form_at(id) != no_poll)
         and every id in children {
           @checklists.form_at(id) < irregular
             and @checklists.by_point[id].watched.usual == @flag_bits(@watches_at(id), state)
@@ -229,12 +229,12 @@ spec fn Program.has_followed(
 // Whether a robot has been asked about just the jobs it was running, and just the conditions that
 // may interrupt it, once each, and is now working. One that was held has to have been skipped.
 spec fn Fleet.has_asked(self, earlier: Fleet<C, A>, robot: Size) -> Bool {
-  stops = @program.stops(earlier.state_of(robot))
+  parked = @program.parked_at(earlier.state_of(robot))
   match earlier.mode_of(robot) {
     :working => @mode_of(robot) == :working
-      and identical(@transcript.about(robot), @program.notes_for(robot, stops))
+      and identical(@transcript.about(robot), @program.notes_for(robot, parked))
     :released => @mode_of(robot) == :working
-      and identical(@transcript.about(robot), @program.rechecks_for(stops))
+      and identical(@transcript.about(robot), @program.rechecks_for(parked))
     :held => @has_skipped(earlier, robot)
   }
 }

@@ -6,9 +6,9 @@ part of behaviortree
 spec fn Program.is_clean(self, scratch: Scratch) -> Bool { @is_surprised(scratch, []) }
 
 // Once a robot has been asked about, it has surprises only at these points.
-spec fn Program.is_surprised(self, scratch: Scratch, stops: [Int]) -> Bool {
+spec fn Program.is_surprised(self, scratch: Scratch, parked: [Int]) -> Bool {
   @is_usable(scratch)
-    and @has_surprises_at(scratch.surprises, stops)
+    and @has_surprises_at(scratch.surprises, parked)
     and is_blank_from(scratch.before, 0)
     and is_blank_from(scratch.after, 0)
 }
@@ -21,7 +21,7 @@ spec fn Program.has_surprises_at(self, surprises: [Surprise], points: [Int]) -> 
 
 spec fn Program.is_surprise_at(self, id: Int, surprise: Surprise) -> Bool {
   if surprise.changed == 0 {
-    @is_beside(surprise.news.interrupt, id)
+    @is_beside(surprise.events.interrupt, id)
   } else {
     @checklists.is_surprise_at(id, surprise)
   }
@@ -33,11 +33,11 @@ spec fn is_blank_from(lanes: [PointId?], first: Int) -> Bool {
 
 // What's always true of it. Even an interrupt that's left over is one of its own strand's.
 spec fn Program.is_usable(self, scratch: Scratch) -> Bool {
-  scratch.news.size == @points.size
+  scratch.events.size == @points.size
     and scratch.before_trial.size == @bytes_per_robot
     and scratch.before.size == @lanes_per_robot == scratch.after.size
     and @is_queue(scratch.next_interrupt)
-    and every id, news in scratch.news { @is_beside(news.interrupt, id) }
+    and every id, events in scratch.events { @is_beside(events.interrupt, id) }
 }
 
 spec fn Program.is_queue(self, next_interrupt: [WatchId?]) -> Bool {
@@ -53,25 +53,25 @@ spec fn Program.may_queue(self, id: Int, next: WatchId?) -> Bool {
 }
 
 // An upper limit on the interrupts that are still to be acted on.
-spec fn Program.interrupts_left(self, news: [News]) -> Int {
+spec fn Program.interrupts_left(self, events: [Events]) -> Int {
   claim result >= 0
 
-  news.sum(each => if each.interrupt is some(id) { max(@watches.size - id, 0) } else { 0 })
+  events.sum(each => if each.interrupt is some(id) { max(@watches.size - id, 0) } else { 0 })
 }
 
 // Whether a point's changed conditions have been noted without moving the robot.
 spec fn Program.has_noted(
   self,
   id: Int,
-  old_news: News,
-  news: News,
+  old_events: Events,
+  events: Events,
   old_state: [u8],
   state: [u8],
   next_interrupt: [WatchId?],
 ) -> Bool {
   @is_valid(state)
-    and @stops(state) == @stops(old_state)
+    and @parked_at(state) == @parked_at(old_state)
     and @is_queue(next_interrupt)
-    and news.status == old_news.status
-    and @is_beside(news.interrupt, id)
+    and events.status == old_events.status
+    and @is_beside(events.interrupt, id)
 }

@@ -78,17 +78,17 @@ spec fn Outline.may_run(self, address: Int, state: [u8]) -> Bool {
 }
 
 // The points of a strand, of those below it and of its later siblings, in the tree's order.
-spec fn Outline.stops(self, id: Int, state: [u8]) -> [Int] {
+spec fn Outline.parked_at(self, id: Int, state: [u8]) -> [Int] {
   decreases @strands.size - id
 
   place = @place_of(id, state) else return []
   below = if place.child is some(child) and id < child < @strands.size {
-    @stops(child, state)
+    @parked_at(child, state)
   } else {
     []
   }
 
-  later = if @strands[id].is_last { [] } else { @stops(id + 1, state) }
+  later = if @strands[id].is_last { [] } else { @parked_at(id + 1, state) }
   [@strands[id].slot.point_in(state)] + below + later
 }
 
@@ -111,8 +111,8 @@ spec fn Program.is_valid(self, state: [u8]) -> Bool {
   state.size == @bytes_per_robot and @outline.are_parked(0, state)
 }
 
-// The points that a robot is at.
-spec fn Program.stops(self, state: [u8]) -> [Int] { @outline.stops(0, state) }
+// The points that a robot is parked at.
+spec fn Program.parked_at(self, state: [u8]) -> [Int] { @outline.parked_at(0, state) }
 
 spec fn Program.lane_at(self, id: Int) -> Int? {
   if 0 <= id < @points.size and @points[id].wait is :action(task, _) {
@@ -136,15 +136,15 @@ spec fn Program.are_apart(self, points: [Int]) -> Bool {
 }
 
 // Whether following `next_slot` from the root visits just these points.
-spec fn Program.is_route(self, stops: [Int], state: [u8]) -> Bool {
-  stops.size > 0
-    and stops[0] == @root.point_in(state)
-    and @are_apart(stops)
-    and (@points[stops[0]].wait is :other_slots or stops.size == 1)
-    and every i in 0..stops.size {
-      match @points[stops[i]].next_slot {
-        none => i == stops.size - 1
-        some(slot) => i + 1 < stops.size and slot.point_in(state) == stops[i + 1]
+spec fn Program.is_route(self, parked: [Int], state: [u8]) -> Bool {
+  parked.size > 0
+    and parked[0] == @root.point_in(state)
+    and @are_apart(parked)
+    and (@points[parked[0]].wait is :other_slots or parked.size == 1)
+    and every i in 0..parked.size {
+      match @points[parked[i]].next_slot {
+        none => i == parked.size - 1
+        some(slot) => i + 1 < parked.size and slot.point_in(state) == parked[i + 1]
       }
     }
 }
@@ -250,5 +250,6 @@ spec fn are_modes_for(modes: [Mode], routines: [Routine]) -> Bool {
 
 // Whether it's yet to begin its tree, and so is running nothing.
 spec fn Fleet.is_at_start(self, robot: Size) -> Bool {
-  @program.stops(@state_of(robot)) == [Int(not_begun)] and @program.job_at(robot, not_begun) is none
+  @program.parked_at(@state_of(robot)) == [Int(not_begun)]
+    and @program.job_at(robot, not_begun) is none
 }
