@@ -51,14 +51,16 @@ fn Program.shortest_rest(self, innermost: WatchId?, state: [u8], now: Time) -> u
   shortest
 }
 
-// Gives each robot whose alarm is for this tick work to do, whatever the world says about it.
+// Gives each robot whose alarm is for this tick work to do, whatever the world says about it. A
+// stopped robot's alarm is from before its hold, and doesn't count.
 fn wake(alarms: [Time], now: Time, edit routines: [Routine]) {
   claim every robot, routine in routines {
+    before = (old routines)[robot]
     routine
-      == if alarms.get(robot) == now { Routine { form: moving_on } } else { (old routines)[robot] }
+      == if alarms.get(robot) == now and before.form != stopped { woken_routine } else { before }
   }
 
   for robot, alarm in alarms {
-    if alarm == now { routines[robot] = Routine { form: moving_on } }
+    if alarm == now and routines[robot].form != stopped { routines[robot] = woken_routine }
   }
 }

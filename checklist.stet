@@ -24,12 +24,13 @@ const max_span = 15  // `as_constant` has two arms for each count.
 type Answers = u16
 
 // A form below `no_poll` means a poll and that many conditions. One from there on means
-// `form - no_poll` conditions alone. The last two have no checklist to follow.
+// `form - no_poll` conditions alone. The last three have no checklist to follow.
 type Form = u8
 
 const no_poll: Form = max_span + 1
 const irregular: Form = 2 * no_poll    // The questions don't fit.
 const moving_on: Form = irregular + 1  // There's work to do, whatever the answers are.
+const stopped: Form = moving_on + 1    // A hold has stopped the robot. No point has this form.
 
 fn Checklists.new(points: [Point<A>], watches: [Watch<C>]) -> Checklists<C, A> {
   proved require every id in 0..watches.size {

@@ -24,7 +24,7 @@ pub trait World<C: Plain, A: Plain> {
 pub type Fleet<C: Plain, A: Plain> {
   pub readonly program: Program<C, A>,
   states: List<u8>,         // Each robot's bytes, one robot after another.
-  routines: List<Routine>,  // One for each robot, and one more for `follow` to read ahead.
+  routines: List<Routine>,  // One for each robot, and then the spare one.
   modes: List<Mode>,        // One for each robot.
   alarms: List<Time>,       // One for each robot, if the program has timers.
   clocks: List<Time>,       // The same. hold.stet says what they hold.
@@ -35,7 +35,7 @@ pub type Fleet<C: Plain, A: Plain> {
   scratch: Scratch,
   transcript: Transcript<C, A>,
 }
-  claim @routines.last() == Routine { form: moving_on }
+  claim @routines.last() == spare_routine
   claim @routines.size >= 1 and @states.size == (@routines.size - 1) * @program.bytes_per_robot
   claim @alarms.size == @clocks.size == if @program.has_timers { @routines.size - 1 } else { 0 }
   claim @results.size == (@routines.size - 1) * @program.lanes_per_robot
@@ -56,12 +56,13 @@ pub fn Fleet.new(take program: Program<C, A>, robots: Size) -> Fleet<C, A> {
 
   states = List.filled(robots * program.bytes_per_robot, u8(0))
   scratch = Scratch.new(program)
-  routines = List.filled(robots + 1, Routine { form: moving_on })
+  var routines = List.filled(robots + 1, first_routine)
+  routines[robots] = spare_routine
   modes = List.filled(robots, Mode.working)
   alarms = List.filled(if program.has_timers { robots } else { 0 }, u64(0))
   clocks = List.filled(alarms.size, u64(0))
   results = List.filled(robots * program.lanes_per_robot, Status.running)
-  proof robots_begin(program, [], routines[..1], states, routines)
+  proof robots_begin(program, [], [spare_routine], states, routines)
   Fleet {
     program,
     states,
@@ -98,7 +99,8 @@ pub fn Fleet.add_robot(edit self) -> Size {
     and every robot in 0..result { @has_aged(old self, robot, 0) }
 
   @states.grow_by(@program.bytes_per_robot, 0)
-  @routines.push(Routine { form: moving_on })
+  @routines[@routines.size - 1] = first_routine
+  @routines.push(spare_routine)
   @modes.push(:working)
   @results.grow_by(@program.lanes_per_robot, :running)
   if @program.has_timers {
@@ -199,7 +201,7 @@ pub fn Fleet.tick_with_news<C: Plain, A: Plain, W: World<C, A>>(
           and (job.robot < robot or @transcript.tally(job, commands) == Tally {})
       }
 
-      if has_news(edit world, robot) or @routines[robot].form == moving_on {
+      if has_news(edit world, robot) or not @routines[robot].waits_for_news() {
         @tick_range(robot, robot + 1, edit world, edit commands)
       }
     }
@@ -259,7 +261,7 @@ fn Fleet.tick_range<C: Plain, A: Plain, W: World<C, A>>(
   var robot = from
   while robot < to {
     invariant @routines.size == old @routines.size and @states.size == old @states.size
-    invariant @routines.last() == Routine { form: moving_on }
+    invariant @routines.last() == spare_routine
     invariant @program.are_robots(@states, @routines) and @program.is_clean(@scratch)
     invariant are_modes_for(@modes, @routines)
     invariant from <= robot <= to and @has_asked_only(old self, from, robot)
@@ -279,8 +281,7 @@ fn Fleet.tick_range<C: Plain, A: Plain, W: World<C, A>>(
       ) else return
     }
 
-    // Testing the form first saves most robots from reading their modes.
-    if @routines[robot].form == moving_on and @modes[robot] != :working {
+    if @routines[robot].form == stopped {
       spec earlier = self
       prove every job: Job<A> {
         if job.robot == robot { @transcript.tally(job, commands) == Tally {} }
@@ -344,19 +345,24 @@ pub fn Fleet.reset<C: Plain, A: Plain, W: World<C, A>>(
   // Each of its jobs ends exactly once, and none is left running.
   claim every job: Job<A> { @accounts_for(job, old self, result) }
   claim @is_at_start(robot) and result.all(command => command is :cancel(_))
+  claim @routines[robot]
+    == if @mode_of(robot) == :working { first_routine } else { stopped_routine }
 
   commands = @stop(robot, edit world)
   size = @program.bytes_per_robot
   spec (states, routines) = (@states, @routines)
   edit state = @states[robot * size..(robot + 1) * size]
   state.fill(0)
+
+  // Its next tick sets its alarm.
+  if @modes[robot] == :working { @routines[robot] = first_routine }
   proof begins_validly(@program, state)
   proof others_are_untouched(@program, robot, states, routines, @states, @routines)
   commands
 }
 
-// Returns the cancels for the jobs that a robot is running, keeps their results, and takes away its
-// routine. Without `inline`, the benchmark's ticks with news took 6% more instructions.
+// Returns the cancels for the jobs that a robot is running, and keeps their results. Without
+// `inline`, the benchmark's ticks with news took 6% more instructions.
 inline fn Fleet.stop<C: Plain, A: Plain, W: World<C, A>>(
   edit self,
   robot: Size,
@@ -364,7 +370,7 @@ inline fn Fleet.stop<C: Plain, A: Plain, W: World<C, A>>(
 ) -> List<Command<A>> {
   proved require robot < @size()
   claim @has_touched_only(old self, robot) and @states == old @states and @modes == old @modes
-  claim @routines[robot] == Routine { form: moving_on }
+  claim @routines == old @routines
   claim result.all(command => command is :cancel(_))
   claim every job: Job<A> {
     @transcript.tally(job, result).explains(job.robot == robot and @is_running(job), false)
@@ -374,7 +380,6 @@ inline fn Fleet.stop<C: Plain, A: Plain, W: World<C, A>>(
 
   @transcript = Transcript.new()
   if @modes[robot] != :working { return [] }
-  @routines[robot] = Routine { form: moving_on }  // So its next tick sets its alarm afresh.
   (size, lanes) = (@program.bytes_per_robot, @program.lanes_per_robot)
   prove @states[robot * size..(robot + 1) * size] == (old self).state_of(robot)
   @program.cancel_jobs(

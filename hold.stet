@@ -1,8 +1,8 @@
 part of behaviortree
 
 // A hold leaves a robot's bytes as they are, so it's still at its actions, but they aren't running.
-// It has no routine until the tick after its release, which acts on the results that the hold
-// heard, and starts the other actions again.
+// It has the stopped routine until the tick after its release, which acts on the results that the
+// hold heard, and starts the other actions again.
 //
 // A robot's timers go by its own time, which stands still while it's held. Its *clock* holds that
 // time during a hold, and otherwise its difference from the fleet's, so no tick has to move it.
@@ -35,6 +35,7 @@ pub fn Fleet.hold<C: Plain, A: Plain, W: World<C, A>>(
   commands = @stop(robot, edit world)
   if @modes[robot] != :held and @program.has_timers { @clocks[robot] +%= @now }
   @modes[robot] = :held
+  @routines[robot] = stopped_routine
   commands
 }
 

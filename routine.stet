@@ -18,6 +18,22 @@ data Routine {
   children: u64 = 0,
 }
 
+// A robot that's new or has been reset has to begin its tree.
+const first_routine = Routine { form: moving_on }
+
+// A robot has this within a tick in which one of its timers runs out, until its turn comes.
+const woken_routine = Routine { form: moving_on }
+
+// A robot has this from a hold until the tick after its release.
+const stopped_routine = Routine { form: stopped }
+
+// This belongs to no robot. It comes after the last one's, for `follow` to read ahead.
+const spare_routine = Routine { form: irregular }
+
+// Whether a robot with this routine would do nothing in a tick in which it has no news. A stopped
+// one may have been released.
+inline fn Routine.waits_for_news(self) -> Bool { @form <= irregular }
+
 // Works out a robot's routine from its state, and puts each of its actions in its lane.
 inline fn Program.plan(
   self,

@@ -52,7 +52,9 @@ inline fn Program.tick_robot<C: Plain, A: Plain, W: World<C, A>>(
   edit scratch: Scratch,
   edit commands: List<Command<A>>,
 ) {
-  proved require @is_valid(state) and @may_be_routine_for(routine, state)
+  proved require @is_valid(state)
+    and @may_be_routine_for(routine, state)
+    and routine.form != stopped
   proved require @is_surprised(scratch, routine.points())
   proved require identical(transcript.about(robot), @notes_for(robot, routine.points()))
   proved require are_in_order(commands, robot)

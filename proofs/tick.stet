@@ -59,7 +59,7 @@ proof fn can_follow_routine<C: Plain, A: Plain>(
 proof fn begins_validly<C: Plain, A: Plain>(program: Program<C, A>, state: [u8]) {
   require state.size == program.bytes_per_robot, every byte in state { byte == 0 }
   claim program.is_valid(state) and program.parked_at(state) == [0]
-  claim program.is_routine_for(Routine { form: moving_on }, state)
+  claim program.is_routine_for(first_routine, state)
 }
 
 proof fn chains_go_out<C: Plain, A: Plain>(program: Program<C, A>) {
@@ -108,9 +108,10 @@ proof fn robots_begin<C: Plain, A: Plain>(
 
   require first >= 0, old_states.size == first * size, states.size == (routines.size - 1) * size
   require program.are_robots(old_states, old_routines)
-  require old_states.is_prefix_of(states), old_routines.is_prefix_of(routines)
+  require old_states.is_prefix_of(states), first < routines.size
+  require every robot in 0..first { routines[robot] == old_routines[robot] }
   require every at in old_states.size..states.size { states[at] == 0 }
-  require every robot in first..routines.size { routines[robot] == Routine { form: moving_on } }
+  require every robot in first..routines.size - 1 { routines[robot] == first_routine }
 
   claim program.are_robots(states, routines)
   claim every robot in first..routines.size - 1 {
@@ -148,7 +149,7 @@ proof fn others_are_untouched<C: Plain, A: Plain>(
   require routines == old_routines.with_item_at(robot, routines[robot])
   require program.are_robots(old_states, old_routines)
   require program.is_valid(program.state_in(states, robot)),
-    program.is_routine_for(routines[robot], program.state_in(states, robot))
+    program.may_be_routine_for(routines[robot], program.state_in(states, robot))
 
   claim every other in 0..robots {
     other == robot or program.state_in(states, other) == program.state_in(old_states, other)

@@ -165,7 +165,7 @@ spec fn Program.is_routine_for(self, routine: Routine, state: [u8]) -> Bool {
 // The same, or else an alarm has woken the robot or a hold has stopped it, and it's yet to be
 // advanced.
 spec fn Program.may_be_routine_for(self, routine: Routine, state: [u8]) -> Bool {
-  @is_routine_for(routine, state) or routine == Routine { form: moving_on }
+  @is_routine_for(routine, state) or routine == woken_routine or routine == stopped_routine
 }
 
 // Whether a robot's routine says just what its bytes do, if it's working.
@@ -181,6 +181,7 @@ spec fn Fleet.are_all_planned(self) -> Bool {
 // Whether a routine's form and children suit a robot that's at these points.
 spec fn Program.is_plan_for(self, form: Form, children: [Int], parked: [Int], state: [u8]) -> Bool {
   parked.size > 0
+    and form != stopped
     and (form == moving_on) == (any id in parked { @checklists.form_at(id) == moving_on })
     and if form < irregular {
       form == @checklists.form_at(parked[0])

@@ -241,10 +241,14 @@ spec fn Fleet.has_aged(self, earlier: Fleet<C, A>, robot: Size, ticks: u64) -> B
   if earlier.time_of(robot) is some(time) { @time_of(robot) == time +% ticks }
 }
 
-// Whether each robot has a mode, and only those that are working have routines to follow.
+// Whether each robot has a mode, and just those that aren't working have the stopped routine.
 spec fn are_modes_for(modes: [Mode], routines: [Routine]) -> Bool {
   modes.size == routines.size - 1 and every robot, mode in modes {
-    mode == :working or routines[robot] == Routine { form: moving_on }
+    if mode == :working {
+      routines[robot].form != stopped
+    } else {
+      routines[robot] == stopped_routine
+    }
   }
 }
 
