@@ -6,11 +6,11 @@ part of behaviortree
 
 const never_runs_out = u64.max_value()  // No timer has this many ticks left.
 
-// Works out the ticks until a robot's alarm, from its state and its own time. It follows the jumps
+// Works out the ticks until a robot's alarm, from its state and its time. It follows the jumps
 // that `run` would take if nothing happened. They test every running timer but the rests, which are
 // in the watches at its points. They may stop short for a robot that's moving on anyway, whose
 // alarm is set again in the next tick.
-inline fn Program.ticks_to_alarm(self, state: [u8], now: Time) -> u64 {
+inline fn Program.ticks_to_alarm(self, state: [u8], robot_time: RobotTime) -> u64 {
   proved require @is_valid(state)
 
   var at = @start, soonest = never_runs_out
@@ -23,12 +23,12 @@ inline fn Program.ticks_to_alarm(self, state: [u8], now: Time) -> u64 {
     at = match @code[at] {
       :resume(slot, _) if slot.point(state) != slot.base => {
         point = @points[slot.point(state)]
-        soonest = min(soonest, @shortest_rest(point.watch, state, now))
+        soonest = min(soonest, @shortest_rest(point.watch, state, robot_time))
         point.next
       }
       :is_at(_, _, exits) => exits.on_failure
       :has_run_out(timer, exits) => {
-        soonest = min(soonest, timer.ticks_left(state, now))
+        soonest = min(soonest, timer.ticks_left(state, robot_time))
         exits.on_failure
       }
       else => return soonest
@@ -39,12 +39,12 @@ inline fn Program.ticks_to_alarm(self, state: [u8], now: Time) -> u64 {
 }
 
 // Returns the ticks until the next rest runs out, of this watch and those around it.
-fn Program.shortest_rest(self, innermost: WatchId?, state: [u8], now: Time) -> u64 {
+fn Program.shortest_rest(self, innermost: WatchId?, state: [u8], robot_time: RobotTime) -> u64 {
   var link = innermost, shortest = never_runs_out
   while link is some(id) {
     decreases if link is some(next) { next + 1 } else { 0 }
 
-    if @watches[id].rest_left(state, now) is some(left) { shortest = min(shortest, left) }
+    if @watches[id].rest_left(state, robot_time) is some(left) { shortest = min(shortest, left) }
     link = @watches[id].outer
   }
 
@@ -53,14 +53,18 @@ fn Program.shortest_rest(self, innermost: WatchId?, state: [u8], now: Time) -> u
 
 // Gives each robot whose alarm is for this tick work to do, whatever the world says about it. A
 // stopped robot's alarm is from before its hold, and doesn't count.
-fn wake(alarms: [Time], now: Time, edit routines: [Routine]) {
+fn wake(alarms: [FleetTime], fleet_time: FleetTime, edit routines: [Routine]) {
   claim every robot, routine in routines {
     before = (old routines)[robot]
     routine
-      == if alarms.get(robot) == now and before.form != stopped { woken_routine } else { before }
+      == if alarms.get(robot) == fleet_time and before.form != stopped {
+        woken_routine
+      } else {
+        before
+      }
   }
 
   for robot, alarm in alarms {
-    if alarm == now and routines[robot].form != stopped { routines[robot] = woken_routine }
+    if alarm == fleet_time and routines[robot].form != stopped { routines[robot] = woken_routine }
   }
 }

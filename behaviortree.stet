@@ -5,8 +5,9 @@
 
 pub module
 
+import ./clock { FleetTime, RobotClock, RobotTime }
 import ./field { Field, Flag, Width, bits_overlap, bytes_in, capacity, same_value, width_for }
-import ./timer as timers { Time, Timer }
+import ./timer as timers { Timer }
 
 part program, compile, checklist, fleet, hold, routine, alarm, tick, transcript
 

@@ -89,7 +89,7 @@ test "timers do the same however long the fleet has been running" (seed: u64, si
 
   // This clock soon carries out of some number of bytes, or wraps.
   var aged = copy fleet
-  aged.now = (u64.max_value() >> (8 * rng.below(8))) - u64(rng.below(30))
+  aged.fleet_time = (u64.max_value() >> (8 * rng.below(8))) - u64(rng.below(30))
   var dice = Dice { rng: random.new(seed) }, same_dice = Dice { rng: random.new(seed) }
   for _ in 0..60 {
     has_news = rng.chance(0.2)
@@ -128,7 +128,7 @@ test "a robot carries on alike whatever the clock and the scratch space hold" (
   grower.timing = 0.4
   var fleet = Fleet.new(compile(build(grower.grow(size % 48))), 1)
   var aged = copy fleet
-  aged.now = (u64.max_value() >> (8 * rng.below(8))) - u64(rng.below(30))
+  aged.fleet_time = (u64.max_value() >> (8 * rng.below(8))) - u64(rng.below(30))
   var dice = Dice { rng: random.new(seed) }, same_dice = Dice { rng: random.new(seed) }
   for _ in 0..60 {
     if rng.chance(0.3) {

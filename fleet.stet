@@ -23,15 +23,15 @@ pub trait World<C: Plain, A: Plain> {
 // Many robots that run one program.
 pub type Fleet<C: Plain, A: Plain> {
   pub readonly program: Program<C, A>,
-  states: List<u8>,         // Each robot's bytes, one robot after another.
-  routines: List<Routine>,  // One for each robot, and then the spare one.
-  modes: List<Mode>,        // One for each robot.
-  alarms: List<Time>,       // One for each robot, if the program has timers.
-  clocks: List<Time>,       // The same. hold.stet says what they hold.
+  states: List<u8>,          // Each robot's bytes, one robot after another.
+  routines: List<Routine>,   // One for each robot, and then the spare one.
+  modes: List<Mode>,         // One for each robot.
+  alarms: List<FleetTime>,   // One for each robot, if the program has timers.
+  clocks: List<RobotClock>,  // The same. Each tells its robot's time, which a hold stops.
   // For each robot, and then each lane, what the poll of its last hold or reset said. It's read
   // only for the actions that a released robot is at, all of which its hold polled.
   results: List<Status>,
-  now: Time = 0,
+  fleet_time: FleetTime = 0,
   scratch: Scratch,
   transcript: Transcript<C, A>,
 }
@@ -60,7 +60,7 @@ pub fn Fleet.new(take program: Program<C, A>, robots: Size) -> Fleet<C, A> {
   routines[robots] = spare_routine
   modes = List.filled(robots, Mode.working)
   alarms = List.filled(if program.has_timers { robots } else { 0 }, u64(0))
-  clocks = List.filled(alarms.size, u64(0))
+  clocks = List.filled(alarms.size, RobotClock.new())
   results = List.filled(robots * program.lanes_per_robot, Status.running)
   proof robots_begin(program, [], [spare_routine], states, routines)
   Fleet {
@@ -104,8 +104,8 @@ pub fn Fleet.add_robot(edit self) -> Size {
   @modes.push(:working)
   @results.grow_by(@program.lanes_per_robot, :running)
   if @program.has_timers {
-    @alarms.push(@now)
-    @clocks.push(0)
+    @alarms.push(@fleet_time)
+    @clocks.push(RobotClock.new())
   }
 
   proof robots_begin(@program, old @states, old @routines, @states, @routines)
@@ -129,7 +129,7 @@ pub fn Fleet.tick<C: Plain, A: Plain, W: World<C, A>>(
   edit world: W,
 ) -> List<Command<A>> {
   claim terminates
-  claim @size() == (old self).size() and @now == old @now +% 1
+  claim @size() == (old self).size() and @fleet_time == old @fleet_time +% 1
 
   // It polls each running job once, and rechecks just the conditions that may interrupt.
   claim every robot in 0..@size() { @has_asked(old self, robot) }
@@ -168,7 +168,7 @@ pub fn Fleet.tick_with_news<C: Plain, A: Plain, W: World<C, A>>(
   has_news: fn(edit W, Size) -> Bool,
 ) -> List<Command<A>> {
   claim terminates
-  claim @size() == (old self).size() and @now == old @now +% 1
+  claim @size() == (old self).size() and @fleet_time == old @fleet_time +% 1
   claim every robot in 0..@size() { @has_asked(old self, robot) or @has_skipped(old self, robot) }
   claim every robot in 0..@size() { @mode_of(robot) != :released }
 
@@ -209,13 +209,15 @@ pub fn Fleet.tick_with_news<C: Plain, A: Plain, W: World<C, A>>(
 }
 
 fn Fleet.begin_tick(edit self) {
-  claim @size() == (old self).size() and @states == old @states and @now == old @now +% 1
+  claim @size() == (old self).size()
+    and @states == old @states
+    and @fleet_time == old @fleet_time +% 1
   claim @modes == old @modes
   claim identical(@transcript, Transcript<C, A>.new())
 
   @transcript = Transcript.new()
-  @now = @now +% 1
-  wake(@alarms, @now, edit @routines)
+  @fleet_time = @fleet_time +% 1
+  wake(@alarms, @fleet_time, edit @routines)
 }
 
 // Returns the commands that `add` adds for each range of robots, in order.
@@ -251,7 +253,7 @@ fn Fleet.tick_range<C: Plain, A: Plain, W: World<C, A>>(
     if from <= job.robot { @transcript.tally(job, commands) == Tally {} }
   }
 
-  claim @size() == (old self).size() and @now == old @now
+  claim @size() == (old self).size() and @fleet_time == old @fleet_time
   claim @has_asked_only(old self, from, to)
   claim @has_planned_only(old self, from, to)
   claim are_in_order(commands, to)
@@ -307,11 +309,11 @@ fn Fleet.tick_range<C: Plain, A: Plain, W: World<C, A>>(
     prove @mode_of(robot) == :working and (old self).mode_of(robot) == :working
     spec (states, routines) = (@states, @routines)
     proof is_in_fleet(robot, @routines.size - 1, size)
-    time = @program.own_time(robot, @clocks, @now)
+    robot_time = @program.robot_time(robot, @clocks, @fleet_time)
     edit state = @states[robot * size..(robot + 1) * size]
     @program.tick_robot(
       robot,
-      time,
+      robot_time,
       edit @routines[robot],
       edit state,
       edit world,
@@ -320,7 +322,7 @@ fn Fleet.tick_range<C: Plain, A: Plain, W: World<C, A>>(
       edit commands,
     )
     if @program.has_timers {
-      @alarms[robot] = @now +% @program.ticks_to_alarm(state, time)
+      @alarms[robot] = @fleet_time +% @program.ticks_to_alarm(state, robot_time)
     }
 
     proof others_are_untouched(@program, robot, states, routines, @states, @routines)
@@ -338,7 +340,7 @@ pub fn Fleet.reset<C: Plain, A: Plain, W: World<C, A>>(
 ) -> List<Command<A>> {
   require robot < @size()
   claim terminates
-  claim @size() == (old self).size() and @now == old @now
+  claim @size() == (old self).size() and @fleet_time == old @fleet_time
   claim @has_touched_only(old self, robot) and @modes == old @modes
   claim every other in 0..@size() { @has_aged(old self, other, 0) }
 

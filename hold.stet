@@ -3,9 +3,6 @@ part of behaviortree
 // A hold leaves a robot's bytes as they are, so it's still at its actions, but they aren't running.
 // It has the stopped routine until the tick after its release, which acts on the results that the
 // hold heard, and starts the other actions again.
-//
-// A robot's timers go by its own time, which stands still while it's held. Its *clock* holds that
-// time during a hold, and otherwise its difference from the fleet's, so no tick has to move it.
 
 type Mode =
   | working
@@ -33,7 +30,7 @@ pub fn Fleet.hold<C: Plain, A: Plain, W: World<C, A>>(
   claim every other in 0..@size() { @has_aged(old self, other, 0) }
 
   commands = @stop(robot, edit world)
-  if @modes[robot] != :held and @program.has_timers { @clocks[robot] +%= @now }
+  if @modes[robot] != :held and @program.has_timers { @clocks[robot].hold(@fleet_time) }
   @modes[robot] = :held
   @routines[robot] = stopped_routine
   commands
@@ -55,7 +52,7 @@ pub fn Fleet.release(edit self, robot: Size) {
   claim every other in 0..@size() { @has_aged(old self, other, 0) }
 
   if @modes[robot] != :held { return }
-  if @program.has_timers { @clocks[robot] -%= @now }
+  if @program.has_timers { @clocks[robot].release(@fleet_time) }
   @modes[robot] = :released
 }
 
@@ -68,8 +65,13 @@ pub fn Fleet.is_held(self, robot: Size) -> Bool {
 }
 
 // Returns the time that a robot's timers go by, while it isn't held.
-inline fn Program.own_time(self, robot: Size, clocks: [Time], now: Time) -> Time {
-  if @has_timers { clocks[robot] +% now } else { now }
+inline fn Program.robot_time(
+  self,
+  robot: Size,
+  clocks: [RobotClock],
+  fleet_time: FleetTime,
+) -> RobotTime {
+  if @has_timers { clocks[robot].time_at(fleet_time) } else { fleet_time }
 }
 
 // Gives a robot its first tick since it was released.
@@ -85,7 +87,7 @@ fn Fleet.carry_on<C: Plain, A: Plain, W: World<C, A>>(
     if job.robot == robot { @transcript.finishes(job) == 0 }
   }
 
-  claim @size() == (old self).size() and @now == old @now
+  claim @size() == (old self).size() and @fleet_time == old @fleet_time
   claim @has_asked_only(old self, robot, robot + 1)
     and @has_planned_only(old self, robot, robot + 1)
   claim are_in_order(commands, robot + 1)
@@ -93,12 +95,12 @@ fn Fleet.carry_on<C: Plain, A: Plain, W: World<C, A>>(
 
   (size, lanes) = (@program.bytes_per_robot, @program.lanes_per_robot)
   proof is_in_fleet(robot, @routines.size - 1, size)
-  time = @program.own_time(robot, @clocks, @now)
+  robot_time = @program.robot_time(robot, @clocks, @fleet_time)
   edit state = @states[robot * size..(robot + 1) * size]
   prove state == (old self).state_of(robot)
   @routines[robot] = @program.restart(
     robot,
-    time,
+    robot_time,
     @results[robot * lanes..(robot + 1) * lanes],
     edit state,
     edit world,
@@ -107,7 +109,7 @@ fn Fleet.carry_on<C: Plain, A: Plain, W: World<C, A>>(
     edit commands,
   )
   if @program.has_timers {
-    @alarms[robot] = @now +% @program.ticks_to_alarm(state, time)
+    @alarms[robot] = @fleet_time +% @program.ticks_to_alarm(state, robot_time)
   }
 
   @modes[robot] = :working
@@ -119,7 +121,7 @@ fn Fleet.carry_on<C: Plain, A: Plain, W: World<C, A>>(
 fn Program.restart<C: Plain, A: Plain, W: World<C, A>>(
   self,
   robot: Size,
-  now: Time,
+  robot_time: RobotTime,
   results: [Status],
   edit state: [u8],
   edit world: W,
@@ -160,7 +162,7 @@ fn Program.restart<C: Plain, A: Plain, W: World<C, A>>(
     _ = @recheck(
       id,
       robot,
-      now,
+      robot_time,
       edit events,
       edit state,
       edit world,
@@ -173,7 +175,7 @@ fn Program.restart<C: Plain, A: Plain, W: World<C, A>>(
     slot = @points[id].next_slot else break
   }
 
-  @run(robot, now, edit state, edit world, edit scratch)
+  @run(robot, robot_time, edit state, edit world, edit scratch)
   var lanes_used: Size = 0
   routine = @plan(state, edit scratch.after, edit lanes_used)
   proof hands_over(

@@ -118,9 +118,9 @@ type Watch<C: Plain> {
 }
 
 // Returns the ticks until the watch's rest runs out, if it's resting.
-inline fn Watch.rest_left(self, state: [u8], now: Time) -> u64? {
+inline fn Watch.rest_left(self, state: [u8], robot_time: RobotTime) -> u64? {
   timer = try @rest
-  if @expected.load(state) { timer.ticks_left(state, now) } else { none }
+  if @expected.load(state) { timer.ticks_left(state, robot_time) } else { none }
 }
 
 // The kind of node that a watch is for, which decides what it expects and when it fires.

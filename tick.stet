@@ -44,7 +44,7 @@ fn Scratch.new<C: Plain, A: Plain>(program: Program<C, A>) -> Scratch {
 inline fn Program.tick_robot<C: Plain, A: Plain, W: World<C, A>>(
   self,
   robot: Size,
-  now: Time,
+  robot_time: RobotTime,
   edit routine: Routine,
   edit state: [u8],
   edit world: W,
@@ -80,11 +80,18 @@ inline fn Program.tick_robot<C: Plain, A: Plain, W: World<C, A>>(
   proof if routine.form < irregular { routine_asks_the_same(self, robot, routine, state) }
   form = routine.form
   is_calm = form >= irregular
-    and @observe(robot, now, edit state, edit world, edit transcript, edit scratch)
+    and @observe(robot, robot_time, edit state, edit world, edit transcript, edit scratch)
   if not is_calm or form == moving_on {
     spec surprises = scratch.surprises
-    routine =
-      @advance(robot, now, form == moving_on, edit state, edit world, edit scratch, edit commands)
+    routine = @advance(
+      robot,
+      robot_time,
+      form == moving_on,
+      edit state,
+      edit world,
+      edit scratch,
+      edit commands,
+    )
     proof adds_handover(
       self,
       robot,
@@ -108,7 +115,7 @@ inline fn Program.tick_robot<C: Plain, A: Plain, W: World<C, A>>(
 inline fn Program.observe<C: Plain, A: Plain, W: World<C, A>>(
   self,
   robot: Size,
-  now: Time,
+  robot_time: RobotTime,
   edit state: [u8],
   edit world: W,
   edit transcript: Transcript<C, A>,
@@ -148,7 +155,7 @@ inline fn Program.observe<C: Plain, A: Plain, W: World<C, A>>(
     is_calm &= @recheck(
       id,
       robot,
-      now,
+      robot_time,
       edit events,
       edit state,
       edit world,
@@ -178,7 +185,7 @@ inline fn Program.recheck<C: Plain, A: Plain, W: World<C, A>>(
   self,
   id: PointId,
   robot: Size,
-  now: Time,
+  robot_time: RobotTime,
   edit events: Events,
   edit state: [u8],
   edit world: W,
@@ -211,7 +218,7 @@ inline fn Program.recheck<C: Plain, A: Plain, W: World<C, A>>(
     watch = @watches[watch_id]
     prove watched(@watches, link) == watched(@watches, watch.outer) + [watch_id]
     link = watch.outer
-    if watch.rest_left(state, now) == 0 {
+    if watch.rest_left(state, robot_time) == 0 {
       spec bytes = state
       watch.expected.store(edit state, false)  // The branch may interrupt again, from this tick on.
       proof flips_safely(self, id, watch_id, bytes, state)
@@ -254,7 +261,7 @@ inline fn Program.note_change(
 inline fn Program.advance<C: Plain, A: Plain, W: World<C, A>>(
   self,
   robot: Size,
-  now: Time,
+  robot_time: RobotTime,
   is_moving_on: Bool,
   edit state: [u8],
   edit world: W,
@@ -275,7 +282,10 @@ inline fn Program.advance<C: Plain, A: Plain, W: World<C, A>>(
 
   var lanes_used: Size = 0
   has_events = @take_surprises(edit state, edit scratch, edit lanes_used)
-  if has_events or is_moving_on { @run(robot, now, edit state, edit world, edit scratch) }
+  if has_events or is_moving_on {
+    @run(robot, robot_time, edit state, edit world, edit scratch)
+  }
+
   routine = @plan(state, edit scratch.after, edit lanes_used)
   proof has_route(self, old state)
   proof hands_over(
@@ -444,7 +454,7 @@ fn Program.job(self, robot: Size, id: PointId) -> Job<A> {
 inline fn Program.run<C: Plain, A: Plain, W: World<C, A>>(
   self,
   robot: Size,
-  now: Time,
+  robot_time: RobotTime,
   edit state: [u8],
   edit world: W,
   edit scratch: Scratch,
@@ -503,10 +513,10 @@ inline fn Program.run<C: Plain, A: Plain, W: World<C, A>>(
       }
       :is_at(slot, number, exits) => exits.after(slot.load(state) == number)
       :begin_timer(timer, next) => {
-        timer.begin(edit state, now)
+        timer.begin(edit state, robot_time)
         next
       }
-      :has_run_out(timer, exits) => exits.after(timer.ticks_left(state, now) == 0)
+      :has_run_out(timer, exits) => exits.after(timer.ticks_left(state, robot_time) == 0)
       :resume(slot, entry) => {
         id = slot.point(state)
         events = scratch.events[id]

@@ -1,11 +1,9 @@
 // A timer is kept in a robot's bytes as the tick in which it runs out, so it needs no work until
 // then. Only the low bytes of that tick are kept: they can't come round sooner than its length.
+import ./clock { RobotTime }
 import ./field { Field, bytes_in, capacity, width_for }
 
 pub type Ticks = Int where it >= 1
-
-// How many ticks a fleet or a robot has had. It's only ever used for differences, so it may wrap.
-pub type Time = u64
 
 pub type Timer { pub readonly field: Field, pub readonly length: Ticks }
   claim @length < capacity(@field.width)
@@ -19,22 +17,22 @@ pub fn Timer.new(at: Size, length: Ticks) -> Timer {
   Timer { field: Field { at: u32(at), width: width_for(u64(length)) }, length }
 }
 
-pub inline fn Timer.begin(self, edit state: [u8], now: Time) {
-  claim @began_at(state, now)
+pub inline fn Timer.begin(self, edit state: [u8], robot_time: RobotTime) {
+  claim @began_at(state, robot_time)
   claim every i in 0..state.size { @field.at <= i < @field.end() or state[i] == (old state)[i] }
 
-  @field.store(edit state, @low_bytes(now +% u64(@length)))
+  @field.store(edit state, @low_bytes(robot_time +% u64(@length)))
 }
 
 // Its bytes mean nothing once it has run out, so it has to be acted on in the tick that this is 0.
-pub inline fn Timer.ticks_left(self, state: [u8], now: Time) -> u64 {
+pub inline fn Timer.ticks_left(self, state: [u8], robot_time: RobotTime) -> u64 {
   // It counts down from its length to 0, one each tick, wherever the clock wraps.
-  claim every began: Time {
-    passed = now -% began
+  claim every began: RobotTime {
+    passed = robot_time -% began
     if @began_at(state, began) and passed <= @length { result == @length - passed }
   }
 
-  @low_bytes(@field.load(state) -% now)
+  @low_bytes(@field.load(state) -% robot_time)
 }
 
 inline fn Timer.low_bytes(self, number: u64) -> u64 {
@@ -43,6 +41,6 @@ inline fn Timer.low_bytes(self, number: u64) -> u64 {
   number & (u64.max_value() >> (64 - 8 * Int(@field.width)))
 }
 
-spec fn Timer.began_at(self, state: [u8], time: Time) -> Bool {
+spec fn Timer.began_at(self, state: [u8], time: RobotTime) -> Bool {
   @field.value(state) == (time +% u64(@length)) % capacity(@field.width)
 }

@@ -250,7 +250,7 @@ spec fn Fleet.has_skipped(self, earlier: Fleet<C, A>, robot: Size) -> Bool {
 // Whether all but one robot have been skipped, and have the same routines, alarms and results.
 spec fn Fleet.has_touched_only(self, earlier: Fleet<C, A>, robot: Int) -> Bool {
   @routines.size == earlier.routines.size
-    and @now == earlier.now
+    and @fleet_time == earlier.fleet_time
     and every other in 0..@routines.size - 1 {
       other == robot
         or @has_skipped(earlier, other)

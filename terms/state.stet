@@ -231,9 +231,13 @@ spec fn Fleet.results_of(self, robot: Int) -> [Status] {
 }
 
 // The time that a robot's timers go by, if its tree has any.
-spec fn Fleet.time_of(self, robot: Size) -> Time? {
+spec fn Fleet.time_of(self, robot: Size) -> RobotTime? {
   clock = try @clocks.get(robot)
-  if @mode_of(robot) == :held { clock } else { @program.own_time(robot, @clocks, @now) }
+  if @mode_of(robot) == :held {
+    clock.held_time()
+  } else {
+    @program.robot_time(robot, @clocks, @fleet_time)
+  }
 }
 
 // Whether that's this many ticks on from an earlier fleet's.
