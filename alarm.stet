@@ -6,6 +6,31 @@ part of behaviortree
 
 const never_runs_out = u64.max_value()  // No timer has this many ticks left.
 
+// Returns the time that a robot's timers go by, while it isn't held.
+inline fn Program.robot_time(
+  self,
+  robot: Size,
+  clocks: [RobotClock],
+  fleet_time: FleetTime,
+) -> RobotTime {
+  if @has_timers { clocks[robot].time_at(fleet_time) } else { fleet_time }
+}
+
+inline fn Program.set_alarm(
+  self,
+  robot: Size,
+  state: [u8],
+  robot_time: RobotTime,
+  fleet_time: FleetTime,
+  edit alarms: [FleetTime],
+) {
+  proved require @is_valid(state)
+
+  if @has_timers {
+    alarms[robot] = fleet_time +% @ticks_to_alarm(state, robot_time)
+  }
+}
+
 // Works out the ticks until a robot's alarm, from its state and its time. It follows the jumps
 // that `run` would take if nothing happened. They test every running timer but the rests, which are
 // in the watches at its points. They may stop short for a robot that's moving on anyway, whose

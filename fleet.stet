@@ -238,7 +238,8 @@ inline fn gather<A: Plain>(
   commands
 }
 
-// Advances the robots from `from` up to `to`.
+// Advances the robots from `from` up to `to`. Most only follow their routines. Each of the others,
+// unless it's held, is ticked and has its alarm set.
 fn Fleet.tick_range<C: Plain, A: Plain, W: World<C, A>>(
   edit self,
   from: Size,
@@ -254,22 +255,13 @@ fn Fleet.tick_range<C: Plain, A: Plain, W: World<C, A>>(
   }
 
   claim @size() == (old self).size() and @fleet_time == old @fleet_time
-  claim @has_asked_only(old self, from, to)
-  claim @has_planned_only(old self, from, to)
-  claim are_in_order(commands, to)
-    and @accounts_for_range(from, to, old self, old commands, commands)
+  claim @has_advanced(from, to, old self, old commands, commands)
 
   size = @program.bytes_per_robot
   var robot = from
   while robot < to {
-    invariant @routines.size == old @routines.size and @states.size == old @states.size
-    invariant @routines.last() == spare_routine
-    invariant @program.are_robots(@states, @routines) and @program.is_clean(@scratch)
-    invariant are_modes_for(@modes, @routines)
-    invariant from <= robot <= to and @has_asked_only(old self, from, robot)
-    invariant @has_planned_only(old self, from, robot)
-    invariant are_in_order(commands, robot)
-      and @accounts_for_range(from, robot, old self, old commands, commands)
+    invariant @is_between_robots(old self) and from <= robot <= to
+    invariant @has_advanced(from, robot, old self, old commands, commands)
     decreases to - robot
 
     proof can_follow_all(@program, @states, @routines)
@@ -283,49 +275,34 @@ fn Fleet.tick_range<C: Plain, A: Plain, W: World<C, A>>(
       ) else return
     }
 
-    if @routines[robot].form == stopped {
-      spec earlier = self
+    if takes_turn(robot, @routines[robot], edit @modes) {
+      spec (states, routines) = (@states, @routines)
+      proof is_in_fleet(robot, @routines.size - 1, size)
+      robot_time = @program.robot_time(robot, @clocks, @fleet_time)
+      edit state = @states[robot * size..(robot + 1) * size]
+      prove state == (old self).state_of(robot)
+      @program.tick_robot(
+        robot,
+        robot_time,
+        @results,
+        edit @routines[robot],
+        edit state,
+        edit world,
+        edit @transcript,
+        edit @scratch,
+        edit commands,
+      )
+      @program.set_alarm(robot, state, robot_time, @fleet_time, edit @alarms)
+      proof others_are_untouched(@program, robot, states, routines, @states, @routines)
+      prove (routines[robot].form == stopped) == ((old self).mode_of(robot) != :working)
+      prove @mode_of(robot) == :working and @state_of(robot) == state
       prove every job: Job<A> {
-        if job.robot == robot { @transcript.tally(job, commands) == Tally {} }
+        if job.robot == robot { @accounts_for(job, old self, commands) }
       }
 
       prove @accounts_for_range(from, robot + 1, old self, old commands, commands)
-      if @modes[robot] == :released {
-        @carry_on(robot, edit world, edit commands)
-        prove every job: Job<A> {
-          job.robot == robot or @is_running(job) == earlier.is_running(job)
-        }
-
-        prove every job: Job<A> {
-          job.robot != robot or not (old self).is_running(job) and not earlier.is_running(job)
-        }
-      }
-
-      prove @accounts_for_range(from, robot + 1, old self, old commands, commands)
-      robot += 1
-      continue
     }
 
-    prove @mode_of(robot) == :working and (old self).mode_of(robot) == :working
-    spec (states, routines) = (@states, @routines)
-    proof is_in_fleet(robot, @routines.size - 1, size)
-    robot_time = @program.robot_time(robot, @clocks, @fleet_time)
-    edit state = @states[robot * size..(robot + 1) * size]
-    @program.tick_robot(
-      robot,
-      robot_time,
-      edit @routines[robot],
-      edit state,
-      edit world,
-      edit @transcript,
-      edit @scratch,
-      edit commands,
-    )
-    if @program.has_timers {
-      @alarms[robot] = @fleet_time +% @program.ticks_to_alarm(state, robot_time)
-    }
-
-    proof others_are_untouched(@program, robot, states, routines, @states, @routines)
     robot += 1
   }
 }

@@ -64,140 +64,11 @@ pub fn Fleet.is_held(self, robot: Size) -> Bool {
   @modes[robot] == :held
 }
 
-// Returns the time that a robot's timers go by, while it isn't held.
-inline fn Program.robot_time(
-  self,
-  robot: Size,
-  clocks: [RobotClock],
-  fleet_time: FleetTime,
-) -> RobotTime {
-  if @has_timers { clocks[robot].time_at(fleet_time) } else { fleet_time }
-}
-
-// Gives a robot its first tick since it was released.
-fn Fleet.carry_on<C: Plain, A: Plain, W: World<C, A>>(
-  edit self,
-  robot: Size,
-  edit world: W,
-  edit commands: List<Command<A>>,
-) {
-  proved require robot < @size() and @mode_of(robot) == :released
-  proved require @transcript.about(robot).is_empty() and are_in_order(commands, robot)
-  proved require every job: Job<A> {
-    if job.robot == robot { @transcript.finishes(job) == 0 }
-  }
-
-  claim @size() == (old self).size() and @fleet_time == old @fleet_time
-  claim @has_asked_only(old self, robot, robot + 1)
-    and @has_planned_only(old self, robot, robot + 1)
-  claim are_in_order(commands, robot + 1)
-    and @accounts_for_range(robot, robot + 1, old self, old commands, commands)
-
-  (size, lanes) = (@program.bytes_per_robot, @program.lanes_per_robot)
-  proof is_in_fleet(robot, @routines.size - 1, size)
-  robot_time = @program.robot_time(robot, @clocks, @fleet_time)
-  edit state = @states[robot * size..(robot + 1) * size]
-  prove state == (old self).state_of(robot)
-  @routines[robot] = @program.restart(
-    robot,
-    robot_time,
-    @results[robot * lanes..(robot + 1) * lanes],
-    edit state,
-    edit world,
-    edit @transcript,
-    edit @scratch,
-    edit commands,
-  )
-  if @program.has_timers {
-    @alarms[robot] = @fleet_time +% @program.ticks_to_alarm(state, robot_time)
-  }
-
-  @modes[robot] = :working
-  proof others_are_untouched(@program, robot, old @states, old @routines, @states, @routines)
-}
-
-// Ticks a robot that has no jobs to poll or cancel, so each action that it ends up at gets a start.
-// `results` has what its hold heard in each lane. Returns its next routine.
-fn Program.restart<C: Plain, A: Plain, W: World<C, A>>(
-  self,
-  robot: Size,
-  robot_time: RobotTime,
-  results: [Status],
-  edit state: [u8],
-  edit world: W,
-  edit transcript: Transcript<C, A>,
-  edit scratch: Scratch,
-  edit commands: List<Command<A>>,
-) -> Routine {
-  spec parked = @parked_at(old state)
-  proved require @is_valid(state) and @is_clean(scratch)
-  proved require transcript.about(robot).is_empty() and are_in_order(commands, robot)
-
-  claim @is_valid(state) and @is_routine_for(result, state) and @is_clean(scratch)
-  claim transcript.has_only(old transcript, robot, @rechecks_for(parked))
-    and transcript.has_same_finishes(old transcript)
-  claim are_in_order(commands, robot + 1)
-  claim every job: Job<A> {
-    if job.robot == robot {
-      tally(job, 0, commands).explains(false, @runs(robot, @parked_at(state), job))
-    } else {
-      tally(job, 0, commands) == tally(job, 0, old commands)
-    }
-  }
-
-  var slot = @root
-  spec var done = 0
-  loop {
-    invariant @is_valid(state) and @parked_at(state) == parked and @is_clean(scratch)
-    invariant 0 <= done < parked.size and slot.point_in(state) == parked[done]
-
-    // It has rechecked the points so far, and polled nothing.
-    invariant transcript.has_only(old transcript, robot, @rechecks_for(parked[..done]))
-      and transcript.has_same_finishes(old transcript)
-    decreases parked.size - done
-
-    id = slot.point(state)
-    var events = Events {}
-    if @points[id].wait is :action(task, _) { events.status = results[task.lane] }
-    _ = @recheck(
-      id,
-      robot,
-      robot_time,
-      edit events,
-      edit state,
-      edit world,
-      edit transcript,
-      edit scratch.next_interrupt,
-    )
-    scratch.events[id] = events
-    proof has_route(self, state)
-    spec done += 1
-    slot = @points[id].next_slot else break
-  }
-
-  @run(robot, robot_time, edit state, edit world, edit scratch)
-  var lanes_used: Size = 0
-  routine = @plan(state, edit scratch.after, edit lanes_used)
-  proof hands_over(
-    self,
-    robot,
-    [],
-    scratch.surprises,
-    @parked_at(state),
-    scratch.before,
-    scratch.after,
-    @lanes_per_robot,
-  )
-  @hand_over(robot, scratch.before, scratch.after, edit commands)
-  proof adds_handover(
-    self,
-    robot,
-    [],
-    scratch.surprises,
-    @parked_at(state),
-    old commands,
-    commands[(old commands).size..],
-  )
-  scratch.after.fill(none)
-  routine
+// Says whether a robot has a turn in this tick, and puts one that was released back to work.
+inline fn takes_turn(robot: Size, routine: Routine, edit modes: [Mode]) -> Bool {
+  // Testing the form first saves most robots from reading their modes.
+  if routine.form != stopped { return true }
+  if modes[robot] == :held { return false }
+  modes[robot] = :working
+  true
 }

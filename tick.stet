@@ -41,10 +41,12 @@ fn Scratch.new<C: Plain, A: Plain>(program: Program<C, A>) -> Scratch {
 }
 
 // Ticks a robot that has no routine to follow, or that has followed its own and been surprised.
+// If it was stopped, none of its actions is running, so each that it ends up at gets a start.
 inline fn Program.tick_robot<C: Plain, A: Plain, W: World<C, A>>(
   self,
   robot: Size,
   robot_time: RobotTime,
+  results: [Status],
   edit routine: Routine,
   edit state: [u8],
   edit world: W,
@@ -52,9 +54,9 @@ inline fn Program.tick_robot<C: Plain, A: Plain, W: World<C, A>>(
   edit scratch: Scratch,
   edit commands: List<Command<A>>,
 ) {
-  proved require @is_valid(state)
-    and @may_be_routine_for(routine, state)
-    and routine.form != stopped
+  spec parked = @parked_at(old state)
+  spec running = if (old routine).form == stopped { [] } else { parked }
+  proved require @is_valid(state) and @may_be_routine_for(routine, state)
   proved require @is_surprised(scratch, routine.points())
   proved require identical(transcript.about(robot), @notes_for(robot, routine.points()))
   proved require are_in_order(commands, robot)
@@ -65,12 +67,16 @@ inline fn Program.tick_robot<C: Plain, A: Plain, W: World<C, A>>(
   }
 
   claim @is_valid(state) and @is_routine_for(routine, state) and @is_clean(scratch)
-  claim transcript.has_only(old transcript, robot, @notes_for(robot, @parked_at(old state)))
+  claim transcript.has_only(
+    old transcript,
+    robot,
+    @notes_in_tick(robot, parked, (old routine).form == stopped),
+  )
   claim are_in_order(commands, robot + 1)
   claim every job: Job<A> {
     if job.robot == robot {
       transcript.tally(job, commands)
-        .explains(@runs(robot, @parked_at(old state), job), @runs(robot, @parked_at(state), job))
+        .explains(@runs(robot, running, job), @runs(robot, @parked_at(state), job))
     } else {
       transcript.tally(job, commands) == (old transcript).tally(job, old commands)
     }
@@ -80,22 +86,23 @@ inline fn Program.tick_robot<C: Plain, A: Plain, W: World<C, A>>(
   proof if routine.form < irregular { routine_asks_the_same(self, robot, routine, state) }
   form = routine.form
   is_calm = form >= irregular
-    and @observe(robot, robot_time, edit state, edit world, edit transcript, edit scratch)
-  if not is_calm or form == moving_on {
-    spec surprises = scratch.surprises
-    routine = @advance(
+    and @observe(
       robot,
       robot_time,
-      form == moving_on,
+      form,
+      results,
       edit state,
       edit world,
+      edit transcript,
       edit scratch,
-      edit commands,
     )
+  if not is_calm {
+    spec surprises = scratch.surprises
+    routine = @advance(robot, robot_time, form, edit state, edit world, edit scratch, edit commands)
     proof adds_handover(
       self,
       robot,
-      @parked_at(old state),
+      running,
       surprises,
       @parked_at(state),
       old commands,
@@ -110,12 +117,18 @@ inline fn Program.tick_robot<C: Plain, A: Plain, W: World<C, A>>(
   }
 }
 
-// Polls the actions of a robot that has no routine, and rechecks the conditions that may interrupt
-// them. Returns whether the answers were as expected, and otherwise leaves surprises.
+// Polls the actions of a robot that has no routine to follow, and rechecks the conditions that may
+// interrupt them. Returns whether it's calm, which means that it's only waiting and the answers
+// were as expected. Otherwise it leaves them as surprises.
+//
+// A stopped robot has no jobs to poll, so it goes by what its hold kept in the fleet's `results`.
+// Its events are left for `run` directly, so it has no surprises.
 inline fn Program.observe<C: Plain, A: Plain, W: World<C, A>>(
   self,
   robot: Size,
   robot_time: RobotTime,
+  form: Form,
+  results: [Status],
   edit state: [u8],
   edit world: W,
   edit transcript: Transcript<C, A>,
@@ -126,11 +139,15 @@ inline fn Program.observe<C: Plain, A: Plain, W: World<C, A>>(
   proved require transcript.about(robot).is_empty()
 
   claim @is_valid(state) and @parked_at(state) == parked and @is_surprised(scratch, parked)
-  claim if result { state == old state and @is_clean(scratch) }
-  claim transcript.has_only(old transcript, robot, @notes_for(robot, parked))
-  claim @has_heard(transcript, old transcript, robot, scratch.surprises)
+  claim if result {
+    form == irregular and state == old state and @is_clean(scratch)
+  }
 
-  var slot = @root, is_calm = true
+  claim transcript.has_only(old transcript, robot, @notes_in_tick(robot, parked, form == stopped))
+  claim @has_heard(transcript, old transcript, robot, scratch.surprises)
+  claim if form == stopped { @is_clean(scratch) }
+
+  var slot = @root, is_calm = form == irregular
   spec var done = 0
   proof has_route(self, state)
   loop {
@@ -138,17 +155,29 @@ inline fn Program.observe<C: Plain, A: Plain, W: World<C, A>>(
       and @parked_at(state) == parked
       and @is_surprised(scratch, parked[..done])
     invariant 0 <= done < parked.size and slot.point_in(state) == parked[done]
-    invariant if is_calm { state == old state and @is_clean(scratch) }
-    invariant transcript.has_only(old transcript, robot, @notes_for(robot, parked[..done]))
+    invariant if is_calm {
+      form == irregular and state == old state and @is_clean(scratch)
+    }
+
+    invariant transcript.has_only(
+      old transcript,
+      robot,
+      @notes_in_tick(robot, parked[..done], form == stopped),
+    )
+    invariant if form == stopped { @is_clean(scratch) }
     decreases parked.size - done
 
     spec (heard, known) = (transcript, scratch.surprises)
     id = slot.point(state)
     point = @points[id]
-    edit events = scratch.surprises[id].events
-    prove events == Events {}
+    var events = Events {}
     if point.wait is :action(task, _) {
-      events.status = transcript.poll(task.job(robot), edit world)
+      events.status = if form == stopped {
+        results[robot * @lanes_per_robot + task.lane]
+      } else {
+        transcript.poll(task.job(robot), edit world)
+      }
+
       is_calm &= events.status == :running
     }
 
@@ -162,18 +191,29 @@ inline fn Program.observe<C: Plain, A: Plain, W: World<C, A>>(
       edit transcript,
       edit scratch.next_interrupt,
     )
+    if not is_calm {
+      if form == stopped {
+        scratch.events[id] = events
+      } else {
+        scratch.surprises[id].events = events
+      }
+    }
+
     proof has_route(self, state)
-    proof hears_one_more(
-      self,
-      robot,
-      parked,
-      done,
-      old transcript,
-      heard,
-      transcript,
-      known,
-      scratch.surprises,
-    )
+    proof if form != stopped {
+      hears_one_more(
+        self,
+        robot,
+        parked,
+        done,
+        old transcript,
+        heard,
+        transcript,
+        known,
+        scratch.surprises,
+      )
+    }
+
     spec done += 1
     slot = point.next_slot else return is_calm
   }
@@ -257,32 +297,36 @@ inline fn Program.note_change(
   }
 }
 
-// Acts on the robot's surprises, adds its commands, and returns its next routine.
+// Acts on the robot's surprises, adds its commands, and returns its next routine. `form` is that of
+// the routine that it had.
 inline fn Program.advance<C: Plain, A: Plain, W: World<C, A>>(
   self,
   robot: Size,
   robot_time: RobotTime,
-  is_moving_on: Bool,
+  form: Form,
   edit state: [u8],
   edit world: W,
   edit scratch: Scratch,
   edit commands: List<Command<A>>,
 ) -> Routine {
-  proved require @is_valid(state) and @is_surprised(scratch, @parked_at(state))
+  spec running = if form == stopped { [] } else { @parked_at(old state) }
+  proved require @is_valid(state) and @is_surprised(scratch, running)
   claim @is_valid(state) and @is_routine_for(result, state) and @is_clean(scratch)
   claim commands.size >= (old commands).size
     and identical(commands[..(old commands).size], old commands)
   claim @is_handover(
     robot,
-    @parked_at(old state),
+    running,
     old scratch.surprises,
     @parked_at(state),
     commands[(old commands).size..],
   )
 
   var lanes_used: Size = 0
-  has_events = @take_surprises(edit state, edit scratch, edit lanes_used)
-  if has_events or is_moving_on {
+  has_work = form == stopped  // It has its events already, and no running action to put in a lane.
+    or @take_surprises(edit state, edit scratch, edit lanes_used)
+    or form == moving_on
+  if has_work {
     @run(robot, robot_time, edit state, edit world, edit scratch)
   }
 
@@ -291,7 +335,7 @@ inline fn Program.advance<C: Plain, A: Plain, W: World<C, A>>(
   proof hands_over(
     self,
     robot,
-    @parked_at(old state),
+    running,
     old scratch.surprises,
     @parked_at(state),
     scratch.before,

@@ -185,6 +185,22 @@ spec fn Fleet.accounts_for_range(
   }
 }
 
+// Whether the robots from `from` up to `to` have had their turns since an earlier fleet, and no
+// others have.
+spec fn Fleet.has_advanced(
+  self,
+  from: Int,
+  to: Int,
+  earlier: Fleet<C, A>,
+  old_commands: [Command<A>],
+  commands: [Command<A>],
+) -> Bool {
+  @has_asked_only(earlier, from, to)
+    and @has_planned_only(earlier, from, to)
+    and are_in_order(commands, to)
+    and @accounts_for_range(from, to, earlier, old_commands, commands)
+}
+
 // The jobs in `these` that aren't in the same lane of `those`, from the last lane down to `lane`.
 spec fn Program.only_in(
   self,

@@ -35,6 +35,11 @@ spec fn Program.rechecks_for(self, points: [Int]) -> Notes<C, A> {
   @rechecks_for(points[..points.size - 1]).with_rechecks(@conditions_at(last))
 }
 
+// What a tick has to ask, by whether a hold has stopped the robot.
+spec fn Program.notes_in_tick(self, robot: Size, points: [Int], is_stopped: Bool) -> Notes<C, A> {
+  if is_stopped { @rechecks_for(points) } else { @notes_for(robot, points) }
+}
+
 // A watch and those around it, from the outermost in.
 spec fn chain<C: Plain>(watches: [Watch<C>], innermost: Int) -> [WatchId] {
   decreases innermost

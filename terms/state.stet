@@ -256,6 +256,17 @@ spec fn are_modes_for(modes: [Mode], routines: [Routine]) -> Bool {
   }
 }
 
+// Whether it has an earlier fleet's sizes, and keeps those of Fleet's claims that may be broken
+// within a robot's turn.
+spec fn Fleet.is_between_robots(self, earlier: Fleet<C, A>) -> Bool {
+  @routines.size == earlier.routines.size
+    and @states.size == earlier.states.size
+    and @routines.last() == spare_routine
+    and @program.are_robots(@states, @routines)
+    and @program.is_clean(@scratch)
+    and are_modes_for(@modes, @routines)
+}
+
 // Whether it's yet to begin its tree, and so is running nothing.
 spec fn Fleet.is_at_start(self, robot: Size) -> Bool {
   @program.parked_at(@state_of(robot)) == [Int(not_begun)]
