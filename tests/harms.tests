@@ -65,49 +65,101 @@ fn Floor.carry_out(edit self, commands: [Command<Int>]) {
   }
 }
 
-// Numbers a tree's actions from the left, and lists for each the conditions of the `as_long_as`
-// nodes around it.
-fn number_actions(edit node: Walker, around: [Int], edit guards: List<List<Int>>) {
+fn Floor.runs_any(self, actions: Set<Int>) -> Bool { @running.any(action => actions.has(action)) }
+
+// A random tree whose actions all differ, and one robot that runs it.
+type Scene { grower: Grower, tree: Walker, fleet: Fleet<Int, Int>, floor: Floor }
+
+// `timing` is how often a node has a timer. If it's none, the seed decides.
+fn Scene.new(
+  seed: u64,
+  grow: fn(edit Grower) -> Walker,
+  timing: F64? = none,
+  pace: F64 = 0.3,
+) -> Scene {
+  var grower = Grower(seed), actions: Size = 0
+  grower.timing = timing else grower.timing
+  var tree = grow(edit grower)
+  number_actions(edit tree, edit actions)
+  Scene {
+    fleet: fleet_of(tree),
+    floor: Floor(seed, grower.condition_count, actions, pace),
+    grower,
+    tree,
+  }
+}
+
+fn Scene.tick(edit self, uses_news: Bool, is_deaf: Bool = false) -> List<Command<Int>> {
+  @floor.tick(edit @fleet, uses_news, is_deaf)
+}
+
+fn Scene.hold(edit self) { @floor.carry_out(@fleet.hold(0, edit @floor)) }
+
+// Returns a floor for the same tree, on which different things happen.
+fn Scene.another_floor(self, seed: u64) -> Floor {
+  Floor(seed, @grower.condition_count, actions_in(@tree).size)
+}
+
+fn fleet_of(tree: Walker, robots: Size = 1) -> Fleet<Int, Int> {
+  Fleet.new(compile(build(tree)), robots)
+}
+
+// Numbers a tree's actions from the left, and counts them.
+fn number_actions(edit node: Walker, edit count: Size) {
   if node.kind is :action(_) {
-    node.kind = :action(Use { place: guards.size, action: guards.size })
-    guards.push(around)
+    node.kind = :action(Use { place: count, action: count })
+    count += 1
   }
 
-  var inner: List<Int> = around
-  if node.kind is :as_long_as(condition) { inner.push(condition) }
-  for edit child in node.children { number_actions(edit child, inner, edit guards) }
+  for edit child in node.children { number_actions(edit child, edit count) }
+}
+
+fn actions_in(node: Walker) -> List<Int> {
+  if node.kind is :action(use) { [use.action] } else { node.children.flat_map(actions_in) }
+}
+
+// Returns an action that's yet to be numbered.
+fn new_action() -> Walker { Walker { kind: :action(Use { place: 0, action: 0 }) } }
+
+// An `as_long_as`, as it can be seen from outside the package.
+type Guard {
+  condition: Int,
+  own: Set<Int>,  // The actions under it.
+}
+
+fn guards_in(node: Walker) -> List<Guard> {
+  var guards = node.children.flat_map(guards_in)
+  :as_long_as(condition) = node.kind else return guards
+  guards.push(Guard { condition, own: Set.of(actions_in(node)) })
+  guards
+}
+
+fn Floor.expect_none_under_false(edit self, guards: [Guard]) {
+  for guard in guards {
+    if @runs_any(guard.own) { expect @holds(0, guard.condition) }
+  }
 }
 
 test "no action runs on while an as_long_as around it is false" (seed: u64, size: u8, news: Bool) {
-  var grower = Grower(seed), guards = List<List<Int>>()
-  var tree = grower.grow(size % 96)
-  number_actions(edit tree, [], edit guards)
-  var fleet = Fleet.new(compile(build(tree)), 1)
-  var floor = Floor(seed, grower.condition_count, guards.size)
+  var scene = Scene(seed, (edit grower) => grower.grow(size % 96))
+  guards = guards_in(scene.tree)
   for _ in 0..100 {
-    _ = floor.tick(edit fleet, news)
-    for action in copy floor.running {
-      for condition in guards[action] { expect floor.holds(0, condition) }
-    }
+    _ = scene.tick(news)
+    scene.floor.expect_none_under_false(guards)
   }
 }
 
 test "an emergency at once replaces whatever a robot is doing" (seed: u64, size: u8, news: Bool) {
-  var grower = Grower(seed), guards = List<List<Int>>()
   (emergency, halt) = (0, 0)  // The tree's first action is the one that halts.
-  stop = Walker { kind: :action(Use { place: 0, action: halt }) }
-  var tree = Walker {
+  var scene = Scene(seed, (edit grower) => Walker {
     kind: :priority([Gate { condition: emergency }]),
-    children: [stop, grower.grow(size % 96)],
-  }
+    children: [new_action(), grower.grow(size % 96)],
+  })
 
-  number_actions(edit tree, [], edit guards)
-  var fleet = Fleet.new(compile(build(tree)), 1)
-  var floor = Floor(seed, grower.condition_count, guards.size)
   for _ in 0..100 {
-    was_calm = not floor.holds(0, emergency) and not floor.running.has(halt)
-    _ = floor.tick(edit fleet, news)
-    if was_calm and floor.holds(0, emergency) { expect floor.running == [halt] }
+    was_calm = not scene.floor.holds(0, emergency) and not scene.floor.running.has(halt)
+    _ = scene.tick(news)
+    if was_calm and scene.floor.holds(0, emergency) { expect scene.floor.running == [halt] }
   }
 }
 
@@ -121,15 +173,17 @@ type Branch {
 
 // Makes sure that a priority's child has an action running for as long as it runs, so that the
 // commands show where the robot is.
-fn mark_waits(edit node: Walker) {
-  for edit child in node.children {
+fn with_waits_marked(node: Walker) -> Walker {
+  children = node.children.map(child => {
+    marked = with_waits_marked(child)
     if node.kind is :priority(_) and can_wait_idle(child) {
-      marker = Walker { kind: :action(Use { place: 0, action: 0 }) }
-      child = Walker { kind: :race, children: [child, marker] }
+      Walker { kind: :race, children: [marked, new_action()] }
+    } else {
+      marked
     }
+  })
 
-    mark_waits(edit child)
-  }
+  Walker { kind: node.kind, children }
 }
 
 fn can_wait_idle(node: Walker) -> Bool {
@@ -138,17 +192,13 @@ fn can_wait_idle(node: Walker) -> Bool {
     or node.children.any(can_wait_idle)
 }
 
-fn actions_in(node: Walker) -> List<Int> {
-  if node.kind is :action(use) { [use.action] } else { node.children.flat_map(actions_in) }
-}
-
 fn branches_in(node: Walker) -> List<Branch> {
   var branches = node.children.flat_map(branches_in)
   :priority(gates) = node.kind else return branches
   for index, gate in gates {
     branches.push(Branch {
       gate,
-      alone: Fleet.new(compile(build(node.children[index])), 1),
+      alone: fleet_of(node.children[index]),
       own: Set.of(actions_in(node.children[index])),
       later: Set.of(node.children[index + 1..].flat_map(actions_in)),
     })
@@ -156,8 +206,6 @@ fn branches_in(node: Walker) -> List<Branch> {
 
   branches
 }
-
-fn Floor.runs_any(self, actions: Set<Int>) -> Bool { @running.any(action => actions.has(action)) }
 
 fn Floor.could_begin(edit self, branch: Branch) -> Bool {
   var robot = copy branch.alone
@@ -170,20 +218,16 @@ test "a robot passes over a possible branch only after it has run and failed" (
   size: u8,
   news: Bool,
 ) {
-  var grower = Grower(seed), guards = List<List<Int>>()
-  var tree = grower.grow(size % 96)
-  mark_waits(edit tree)
-  number_actions(edit tree, [], edit guards)
-  branches = branches_in(tree)
-  var fleet = Fleet.new(compile(build(tree)), 1)
-  var floor = Floor(seed, grower.condition_count, guards.size)
+  var scene = Scene(seed, (edit grower) => with_waits_marked(grower.grow(size % 96)))
+  branches = branches_in(scene.tree)
+  edit floor = scene.floor
 
   // Whether each branch has run and failed, its condition has held ever since, and its rest isn't
   // over.
   var has_failed = List.filled(branches.size, false), last_ran = List.filled(branches.size, 0)
   for now in 0..100 {
     was_running = branches.map(branch => floor.runs_any(branch.own))
-    _ = floor.tick(edit fleet, news)
+    _ = floor.tick(edit scene.fleet, news)
     for i, branch in branches {
       if was_running[i] { last_ran[i] = now }
       if now - last_ran[i] == branch.gate.rest { has_failed[i] = false }
@@ -199,19 +243,24 @@ test "a robot passes over a possible branch only after it has run and failed" (
 }
 
 test "a branch that's always blocked changes no command" (seed: u64, size: u8, news: Bool) {
-  var grower = Grower(seed), guards = List<List<Int>>()
-  var tree = grower.grow(size % 48)
-  number_actions(edit tree, [], edit guards)
+  var scene = Scene(seed, (edit grower) => grower.grow(size % 48))
 
   // Each try writes to the bytes that the body shares with the tree, and then fails.
-  begun = Walker { kind: :parallel, children: [grower.grow(16), Walker { kind: :fallback }] }
-  above = Walker { kind: :priority([Gate { condition: 0 }]), children: [begun, tree] }
-  var fleet = Fleet.new(compile(build(tree)), 1), other = Fleet.new(compile(build(above)), 1)
-  var floor = Floor(seed, grower.condition_count, guards.size)
+  begun = Walker { kind: :parallel, children: [scene.grower.grow(16), Walker { kind: :fallback }] }
+  above = Walker { kind: :priority([Gate { condition: 0 }]), children: [begun, scene.tree] }
+  var other = fleet_of(above)
   for _ in 0..100 {
-    var same_floor = copy floor
-    expect same_floor.tick(edit other, news) == floor.tick(edit fleet, news)
-    expect other.status(0) == fleet.status(0)
+    var same_floor = copy scene.floor
+    expect same_floor.tick(edit other, news) == scene.tick(news)
+    expect other.status(0) == scene.fleet.status(0)
+  }
+}
+
+fn Floor.expect_none_below_strict(edit self, branches: [Branch]) {
+  for branch in branches {
+    if branch.gate.is_strict and @holds(0, branch.gate.condition) {
+      expect not @runs_any(branch.later)
+    }
   }
 }
 
@@ -220,19 +269,15 @@ test "nothing below a strict branch runs while its condition holds" (
   size: u8,
   news: Bool,
 ) {
-  var grower = Grower(seed), guards = List<List<Int>>()
-  emergency = Gate { condition: 0, is_strict: true }
-  children: List<Walker> = [grower.grow(size % 8), grower.grow(size % 96)]
-  var tree = Walker { kind: :priority([emergency]), children }
-  number_actions(edit tree, [], edit guards)
-  branches = branches_in(tree).filter(branch => branch.gate.is_strict)
-  var fleet = Fleet.new(compile(build(tree)), 1)
-  var floor = Floor(seed, grower.condition_count, guards.size)
+  var scene = Scene(seed, (edit grower) => Walker {
+    kind: :priority([Gate { condition: 0, is_strict: true }]),
+    children: [grower.grow(size % 8), grower.grow(size % 96)],
+  })
+
+  branches = branches_in(scene.tree)
   for _ in 0..100 {
-    _ = floor.tick(edit fleet, news)
-    for branch in branches {
-      if floor.holds(0, branch.gate.condition) { expect not floor.runs_any(branch.later) }
-    }
+    _ = scene.tick(news)
+    scene.floor.expect_none_below_strict(branches)
   }
 }
 
@@ -241,15 +286,15 @@ type Limit {
   length: Int,
   marker: Int,    // An action that runs for as long as the timeout does.
   own: Set<Int>,  // The actions under it.
+  age: Int = 0,   // The robot's ticks since it last began.
 }
 
-fn mark_timeouts(edit node: Walker) {
-  for edit child in node.children {
-    mark_timeouts(edit child)
-    if node.kind is :timeout(_) {
-      marker = Walker { kind: :action(Use { place: 0, action: 0 }) }
-      child = Walker { kind: :race, children: [marker, child] }
-    }
+fn with_timeouts_marked(node: Walker) -> Walker {
+  children = node.children.map(with_timeouts_marked)
+  if node.kind is not :timeout(_) { return Walker { kind: node.kind, children } }
+  Walker {
+    kind: node.kind,
+    children: [Walker { kind: :race, children: [new_action()] + children }],
   }
 }
 
@@ -261,34 +306,36 @@ fn limits_in(node: Walker) -> List<Limit> {
   limits
 }
 
+// Call this after each tick in which the robot isn't held. A start of one of `resumed` only makes
+// up for a hold's cancel, so it isn't a new timeout.
+fn Floor.expect_none_overdue(self, edit limits: [Limit], commands: [Command<Int>], resumed: [Int]) {
+  for edit limit in limits {
+    has_started = commands.any(command => command is :start(job) and job.action == limit.marker)
+    limit.age = if has_started and not resumed.has(limit.marker) { 0 } else { limit.age + 1 }
+    if limit.age >= limit.length { expect not @runs_any(limit.own) }
+  }
+}
+
 test "no action outlasts a timeout around it, even if the caller reports no news" (
   seed: u64,
   size: u8,
   is_deaf: Bool,
 ) {
-  var grower = Grower(seed), guards = List<List<Int>>()
-  grower.timing = 0.5
-  var tree = grower.grow(size % 48)
-  mark_timeouts(edit tree)
-  number_actions(edit tree, [], edit guards)
-  limits = limits_in(tree)
-  var fleet = Fleet.new(compile(build(tree)), 1)
-  var floor = Floor(seed, grower.condition_count, guards.size, pace: 0.1)
-  var began = List.filled(limits.size, 0)
+  var scene = Scene(
+    seed,
+    (edit grower) => with_timeouts_marked(grower.grow(size % 48)),
+    timing: 0.5,
+    pace: 0.1,
+  )
+  var limits = limits_in(scene.tree)
   for now in 0..100 {
-    commands = floor.tick(edit fleet, uses_news: is_deaf or now % 3 != 0, is_deaf)
-    for i, limit in limits {
-      if commands.any(command => command is :start(job) and job.action == limit.marker) {
-        began[i] = now
-      }
-
-      if now - began[i] >= limit.length { expect not floor.runs_any(limit.own) }
-    }
+    commands = scene.tick(uses_news: is_deaf or now % 3 != 0, is_deaf)
+    scene.floor.expect_none_overdue(edit limits, commands, resumed: [])
   }
 }
 
-// Replaces each wait and timeout with a retry that counts the ticks, as users did before there were
-// timers. One that's too long for that stays.
+// Replaces each wait and timeout with a retry that counts the ticks. One that's too long for that
+// stays.
 fn count_ticks(edit node: Walker) {
   for edit child in node.children { count_ticks(edit child) }
   :wait(length) | :timeout(length) = node.kind else return
@@ -302,19 +349,14 @@ fn count_ticks(edit node: Walker) {
 }
 
 test "a wait or a timeout does just what counting the ticks would" (seed: u64, size: u8) {
-  var grower = Grower(seed), guards = List<List<Int>>()
-  grower.timing = 0.5
-  var tree = grower.grow(size % 48)
-  number_actions(edit tree, [], edit guards)
-  var counting = copy tree
+  var scene = Scene(seed, (edit grower) => grower.grow(size % 48), timing: 0.5, pace: 0.05)
+  var counting = copy scene.tree
   count_ticks(edit counting)
-  var fleet = Fleet.new(compile(build(tree)), 1), other = Fleet.new(compile(build(counting)), 1)
-  var floor = Floor(seed, grower.condition_count, guards.size, pace: 0.05)
+  var other = fleet_of(counting)
   for now in 0..300 {
-    var same_floor = copy floor
-    expect floor.tick(edit fleet, uses_news: now % 3 != 0)
-      == same_floor.tick(edit other, uses_news: false)
-    expect other.status(0) == fleet.status(0)
+    var same_floor = copy scene.floor
+    expect scene.tick(uses_news: now % 3 != 0) == same_floor.tick(edit other, uses_news: false)
+    expect other.status(0) == scene.fleet.status(0)
   }
 }
 
@@ -328,46 +370,33 @@ test "a held robot runs nothing, and its release starts nothing that mustn't run
   size: u8,
   news: Bool,
 ) {
-  var grower = Grower(seed), guards = List<List<Int>>(), rng = random.new(~seed)
-  grower.timing = 0.4
-  var tree = grower.grow(size % 48)
-  mark_timeouts(edit tree)
-  number_actions(edit tree, [], edit guards)
-  limits = limits_in(tree)
-  stops = branches_in(tree).filter(branch => branch.gate.is_strict)
-  var fleet = Fleet.new(compile(build(tree)), 1)
-  var floor = Floor(seed, grower.condition_count, guards.size, pace: 0.1)
-
-  // A marker that was running at a hold may start again, but that isn't a new timeout.
-  var began = List.filled(limits.size, 0), at_hold = List<Int>(), held_until = 0
-  var time = 0  // The ticks in which it hasn't been held.
+  var scene = Scene(
+    seed,
+    (edit grower) => with_timeouts_marked(grower.grow(size % 48)),
+    timing: 0.4,
+    pace: 0.1,
+  )
+  (guards, branches) = (guards_in(scene.tree), branches_in(scene.tree))
+  var limits = limits_in(scene.tree), rng = random.new(~seed)
+  var resumed = List<Int>(), held_until = 0
   for now in 0..400 {
     if now > held_until and rng.chance(0.2) {
-      at_hold = floor.running
-      floor.carry_out(fleet.hold(0, edit floor))
+      resumed = copy scene.floor.running
+      scene.hold()
       held_until = now + hold_length(edit rng)
     }
 
-    if now == held_until { fleet.release(0) }
-    commands = floor.tick(edit fleet, news)
-    if now < held_until { expect commands.is_empty() and floor.running.is_empty() }
-    if now >= held_until { time += 1 }
-    for action in copy floor.running {
-      for condition in guards[action] { expect floor.holds(0, condition) }
+    if now == held_until { scene.fleet.release(0) }
+    commands = scene.tick(news)
+    if now < held_until {
+      expect commands.is_empty() and scene.floor.running.is_empty()
+      continue
     }
 
-    for branch in stops {
-      if floor.holds(0, branch.gate.condition) { expect not floor.runs_any(branch.later) }
-    }
-
-    for i, limit in limits {
-      if commands.any(command => command is :start(job) and job.action == limit.marker)
-          and not (now == held_until and at_hold.has(limit.marker)) {
-        began[i] = time
-      }
-
-      if time - began[i] >= limit.length { expect not floor.runs_any(limit.own) }
-    }
+    scene.floor.expect_none_under_false(guards)
+    scene.floor.expect_none_below_strict(branches)
+    scene.floor.expect_none_overdue(edit limits, commands, resumed)
+    resumed.clear()
   }
 }
 
@@ -375,33 +404,36 @@ test "apart from its holds, a robot decides just as a twin that's never held" (
   seed: u64,
   size: u8,
 ) {
-  var grower = Grower(seed), guards = List<List<Int>>(), rng = random.new(~seed)
-  grower.timing = 0.5
-  var tree = if size % 5 == 0 { grower.resting_priority() } else { grower.grow(size % 48) }
-  number_actions(edit tree, [], edit guards)
-  var fleet = Fleet.new(compile(build(tree)), 1), twin = copy fleet
-  var floor = Floor(seed, grower.condition_count, guards.size, pace: [0.03, 0.3][rng.below(2)])
+  var rng = random.new(~seed)
+  var scene = Scene(
+    seed,
+    (edit grower) => if size % 5 == 0 { grower.resting_priority() } else { grower.grow(size % 48) },
+    timing: 0.5,
+    pace: [0.03, 0.3][rng.below(2)],
+  )
+  var twin = copy scene.fleet
 
   // What happens in the ticks that the twin doesn't have.
-  var meanwhile = Floor(~seed, grower.condition_count, guards.size)
+  var meanwhile = scene.another_floor(~seed)
   for _ in 0..100 {
-    floor.world.move_on()
-    var twin_floor = copy floor
+    scene.floor.world.move_on()
+    var twin_floor = copy scene.floor
     twin_commands = twin_floor.tick_as_is(edit twin, uses_news: false)
     holds = if rng.chance(0.2) { rng.between(1, 3) } else { 0 }
     for _ in 0..holds {
-      floor.carry_out(fleet.hold(0, edit floor))
+      scene.hold()
       for _ in 0..hold_length(edit rng) {
-        expect meanwhile.tick(edit fleet, rng.chance(0.5)).is_empty()
+        expect meanwhile.tick(edit scene.fleet, rng.chance(0.5)).is_empty()
       }
 
-      fleet.release(0)
+      scene.fleet.release(0)
     }
 
-    commands = floor.tick_as_is(edit fleet, rng.chance(0.7))
-    expect floor.running.sorted() == twin_floor.running.sorted()
-    expect fleet.status(0) == twin.status(0)
-    expect if holds == 0 { commands == twin_commands } else { commands.size == floor.running.size }
+    commands = scene.floor.tick_as_is(edit scene.fleet, rng.chance(0.7))
+    running = scene.floor.running
+    expect running.sorted() == twin_floor.running.sorted()
+    expect scene.fleet.status(0) == twin.status(0)
+    expect if holds == 0 { commands == twin_commands } else { commands.size == running.size }
   }
 }
 
@@ -414,14 +446,9 @@ Floors is World<Int, Int> {
 }
 
 test "holding and releasing its neighbors changes nothing for a robot" (seed: u64, size: u8) {
-  var grower = Grower(seed), guards = List<List<Int>>(), rng = random.new(~seed)
-  var tree = grower.grow(size % 48)
-  number_actions(edit tree, [], edit guards)
-  var fleet = Fleet.new(compile(build(tree)), 3), undisturbed = copy fleet
-  var world = Floors {
-    floors: List.filled_by(3, i => Floor(seed +% u64(i), grower.condition_count, guards.size)),
-  }
-
+  scene = Scene(seed, (edit grower) => grower.grow(size % 48))
+  var fleet = fleet_of(scene.tree, robots: 3), undisturbed = copy fleet, rng = random.new(~seed)
+  var world = Floors { floors: List.filled_by(3, i => scene.another_floor(seed +% u64(i))) }
   for _ in 0..100 {
     for edit floor in world.floors { floor.world.move_on() }
     var same_world = copy world
