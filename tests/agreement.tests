@@ -122,6 +122,114 @@ fn Audit.expect_commands(edit self, commands: [Command<Int>], turn: Turn) {
   }
 }
 
+// One robot's plain tree, and what has been done to the robot.
+type PlainRobot {
+  walker: Walker,
+  is_held: Bool = false,
+  is_released: Bool = false,  // Whether it has been released since the last tick.
+}
+
+// Whether a tick has to ask about it.
+fn PlainRobot.is_due(self, has_news: Bool) -> Bool {
+  not @is_held and (has_news or @is_released or @walker.is_restless())
+}
+
+// A fleet, and beside it a plain tree for each robot.
+type Comparison { tree: Walker, fleet: Fleet<Int, Int>, audit: Audit, robots: List<PlainRobot> }
+
+// The last of the worlds is for a robot that's yet to be added.
+fn Comparison.new(tree: Walker, take worlds: List<Surroundings>) -> Comparison {
+  fleet = Fleet.new(compile(build(tree)), worlds.size - 1)
+  robots = List.filled(fleet.size(), PlainRobot { walker: tree })
+  Comparison { audit: Audit { lanes: fleet.program.lanes_per_robot, worlds }, tree, fleet, robots }
+}
+
+fn Comparison.add_robot(edit self) {
+  expect @fleet.add_robot() == @robots.size
+  @robots.push(PlainRobot { walker: @tree })
+}
+
+fn Comparison.hold(edit self, robot: Size) {
+  @audit.hold(edit @fleet, robot, edit @robots[robot].walker)
+  @robots[robot].is_held = true
+}
+
+fn Comparison.release(edit self, robot: Size) {
+  @fleet.release(robot)
+  edit plain = @robots[robot]
+  plain.is_released |= replace(edit plain.is_held, false)
+}
+
+fn Comparison.reset(edit self, robot: Size) {
+  @audit.reset(edit @fleet, robot)
+  @robots[robot].walker = @tree
+}
+
+// Holds, releases and resets robots at random, as a caller may between two ticks.
+fn Comparison.disturb(edit self, hold_chance: F64, reset_chance: F64, edit rng: random.Rng) {
+  for robot in 0..@robots.size {
+    // With two rounds, either call may come first, or be repeated.
+    for _ in 0..if hold_chance > 0.0 { 2 } else { 0 } {
+      if rng.chance(hold_chance) { @hold(robot) }
+      if rng.chance(hold_chance) { @release(robot) }
+    }
+
+    if rng.chance(reset_chance) { @reset(robot) }
+  }
+}
+
+// Ticks the fleet and the plain trees, and expects the same of both.
+fn Comparison.tick(edit self, uses_news: Bool) {
+  @audit.questions.clear()
+  has_news = List.filled_by(@audit.worlds.size, robot => @audit.take_news(robot) or not uses_news)
+  is_due = List.filled_by(@robots.size, robot => @robots[robot].is_due(has_news[robot]))
+  var turns = @audit.worlds.map(world => Turn { world })
+  commands = if uses_news {
+    @audit.tick_with_news(edit @fleet, has_news)
+  } else {
+    @fleet.tick(edit @audit)
+  }
+
+  @audit.settle(@audit.running.filter(job => is_due[job.robot]), commands)
+  expect commands.map(command => job_of(command).robot).is_sorted()
+  var questions = List<(Size, Question)>()
+  for robot in 0..@robots.size {
+    // The plain tree is always walked, to show that skipping a robot changes no command.
+    if not is_due[robot] { turns[robot].world.fickleness = 0.0 }
+    @expect_as_plain(robot, commands, edit turns[robot])
+    if uses_news { questions.push((robot, :has_news)) }
+    if is_due[robot] {
+      questions.append(turns[robot].asked.map(asked => (robot, asked)))
+    }
+  }
+
+  // A world may change as it answers, so the order of the questions can change a decision.
+  expect @audit.questions == questions
+}
+
+// Gives a robot's plain tree its turn, and expects the fleet's tick to have done the same.
+fn Comparison.expect_as_plain(edit self, robot: Size, commands: [Command<Int>], edit turn: Turn) {
+  edit plain = @robots[robot]
+  status = if plain.is_held { Result.running } else { plain.walker.tick(edit turn) }
+  plain.is_released = false
+  @audit.expect_commands(commands.filter(command => job_of(command).robot == robot), turn)
+  expect @fleet.status(robot).name == status.name and @fleet.is_held(robot) == plain.is_held
+}
+
+fn draw_worlds(
+  count: Size,
+  grower: Grower,
+  paces: [F64],
+  edit rng: random.Rng,
+) -> List<Surroundings> {
+  pace = paces[rng.below(paces.size)]
+  fickleness = [0.0, 0.0, 0.1, 0.5][rng.below(4)]
+  List.filled_by(count, _ => {
+    seed = u64(rng.below(1 << 60))
+    Surroundings(seed, grower.condition_count, grower.action_count, pace, fickleness)
+  })
+}
+
 // Returns the fleet's bytes per robot. `hold_chance` is how often a robot is held, and also how
 // often it's released, each time that there's a chance to.
 fn compare(
@@ -135,90 +243,17 @@ fn compare(
 ) -> Size {
   var grower = Grower(seed), rng = random.new(~seed)
   tree = grow(edit grower)
-  pace = paces[rng.below(paces.size)]
-  fickleness = [0.0, 0.0, 0.1, 0.5][rng.below(4)]
-  worlds = List.filled_by(robots, _ => {
-    Surroundings(
-      u64(rng.below(1 << 60)),
-      grower.condition_count,
-      grower.action_count,
-      pace,
-      fickleness,
-    )
-  })
-
-  var fleet = Fleet.new(compile(build(tree)), robots - 1)
-  var walkers: List<Walker> = List.filled(robots - 1, tree)
-  var audit = Audit { lanes: fleet.program.lanes_per_robot, worlds }
-  var is_held = List.filled(robots, false)
+  var comparison = Comparison(tree, draw_worlds(robots, grower, paces, edit rng))
   for tick in 0..ticks {
-    if tick == 5 {
-      expect fleet.add_robot() == walkers.size
-      walkers.push(tree)
-    }
-
-    for edit world in audit.worlds { world.move_on() }
-    var is_released = List.filled(robots, false)
-    for robot in 0..walkers.size {
-      // With two rounds, either call may come first, or be repeated.
-      for _ in 0..if hold_chance > 0.0 { 2 } else { 0 } {
-        if rng.chance(hold_chance) {
-          audit.hold(edit fleet, robot, edit walkers[robot])
-          is_held[robot] = true
-        }
-
-        if rng.chance(hold_chance) {
-          fleet.release(robot)
-          is_released[robot] |= replace(edit is_held[robot], false)
-        }
-      }
-
-      if rng.chance(reset_chance) {
-        audit.reset(edit fleet, robot)
-        walkers[robot] = tree
-      }
-    }
-
-    audit.questions.clear()
-    uses_news = rng.chance(0.3)
-    has_news = List.filled_by(robots, robot => audit.take_news(robot) or not uses_news)
-    var turns = audit.worlds.map(world => Turn { world })
-    is_asked = List.filled_by(walkers.size, robot => {
-      not is_held[robot] and (has_news[robot] or is_released[robot] or walkers[robot].is_restless())
-    })
-
-    commands = if uses_news {
-      audit.tick_with_news(edit fleet, has_news)
-    } else {
-      fleet.tick(edit audit)
-    }
-
-    audit.settle(audit.running.filter(job => is_asked[job.robot]), commands)
-    expect commands.map(command => job_of(command).robot).is_sorted()
-    var questions = List<(Size, Question)>()
-    for robot in 0..walkers.size {
-      if uses_news { questions.push((robot, :has_news)) }
-
-      // The plain tree is always walked, to show that skipping a robot changes no command.
-      if not is_asked[robot] { turns[robot].world.fickleness = 0.0 }
-      status = if is_held[robot] { Result.running } else { walkers[robot].tick(edit turns[robot]) }
-      audit.expect_commands(
-        commands.filter(command => job_of(command).robot == robot),
-        turns[robot],
-      )
-      expect fleet.status(robot).name == status.name and fleet.is_held(robot) == is_held[robot]
-      if is_asked[robot] {
-        questions.append(turns[robot].asked.map(asked => (robot, asked)))
-      }
-    }
-
-    // A world may change as it answers, so the order of the questions can change a decision.
-    expect audit.questions == questions
+    if tick == 5 { comparison.add_robot() }
+    for edit world in comparison.audit.worlds { world.move_on() }
+    comparison.disturb(hold_chance, reset_chance, edit rng)
+    comparison.tick(uses_news: rng.chance(0.3))
   }
 
-  for robot in 0..robots { audit.reset(edit fleet, robot) }
-  expect audit.running.is_empty()
-  fleet.program.bytes_per_robot
+  for robot in 0..robots { comparison.reset(robot) }
+  expect comparison.audit.running.is_empty()
+  comparison.fleet.program.bytes_per_robot
 }
 
 test "a fleet decides as the plain tree does" (seed: u64, tree_size: u8) {
