@@ -70,32 +70,68 @@ Dice is World<Int, Int> {
   }
 }
 
+// Two fleets of one robot, which are given the same calls and the same answers. A test tampers with
+// `altered` in some way that should make no difference.
+type Twins { usual: Fleet<Int, Int>, altered: Fleet<Int, Int>, dice: Dice, same_dice: Dice }
+
+// `timing` is how often a node has a timer. If it's none, the seed decides.
+fn Twins.new(seed: u64, size: Int, timing: F64? = none) -> Twins {
+  var grower = Grower(seed)
+  grower.timing = timing else grower.timing
+  fleet = Fleet.new(compile(build(grower.grow(size))), 1)
+  dice = Dice { rng: random.new(seed) }
+  Twins { usual: fleet, altered: fleet, dice, same_dice: dice }
+}
+
+// Makes a call on each fleet, and expects the same of both.
+fn Twins.expect_same(edit self, call: fn(edit Fleet<Int, Int>, edit Dice) -> List<Command<Int>>) {
+  expect call(edit @altered, edit @same_dice) == call(edit @usual, edit @dice)
+  expect @altered.status(0) == @usual.status(0) and @same_dice.questions == @dice.questions
+}
+
+// Sets the fleet's time so that it soon carries out of some number of bytes, or wraps.
+fn Fleet.age(edit self, edit rng: random.Rng) {
+  @fleet_time = (u64.max_value() >> (8 * rng.below(8))) - u64(rng.below(30))
+}
+
 test "whatever another robot has left in the scratch space changes nothing" (seed: u64, size: u8) {
-  var grower = Grower(seed), rng = random.new(~seed)
-  var fleet = Fleet.new(compile(build(grower.grow(size % 64))), 1)
-  var scribbled = copy fleet
-  var dice = Dice { rng: random.new(seed) }, same_dice = Dice { rng: random.new(seed) }
+  var twins = Twins(seed, size % 64), rng = random.new(~seed)
   for _ in 0..60 {
-    scribbled.scribble(edit rng)
-    expect scribbled.tick(edit same_dice) == fleet.tick(edit dice)
-    expect scribbled.states == fleet.states and same_dice.questions == dice.questions
+    twins.altered.scribble(edit rng)
+    twins.expect_same((edit fleet, edit dice) => fleet.tick(edit dice))
+    expect twins.altered.states == twins.usual.states
   }
 }
 
 test "timers do the same however long the fleet has been running" (seed: u64, size: u8) {
-  var grower = Grower(seed), rng = random.new(~seed)
-  grower.timing = 0.5
-  var fleet = Fleet.new(compile(build(grower.grow(size % 32))), 1)
-
-  // This clock soon carries out of some number of bytes, or wraps.
-  var aged = copy fleet
-  aged.fleet_time = (u64.max_value() >> (8 * rng.below(8))) - u64(rng.below(30))
-  var dice = Dice { rng: random.new(seed) }, same_dice = Dice { rng: random.new(seed) }
+  var twins = Twins(seed, size % 32, timing: 0.5), rng = random.new(~seed)
+  twins.altered.age(edit rng)
   for _ in 0..60 {
     has_news = rng.chance(0.2)
-    expect aged.tick_with_news(edit same_dice, (edit _, _) => has_news)
-      == fleet.tick_with_news(edit dice, (edit _, _) => has_news)
-    expect aged.status(0) == fleet.status(0) and same_dice.questions == dice.questions
+    twins.expect_same(
+      (edit fleet, edit dice) => fleet.tick_with_news(edit dice, (edit _, _) => has_news)
+    )
+  }
+}
+
+test "a robot carries on alike whatever the clock and the scratch space hold" (
+  seed: u64,
+  size: u8,
+) {
+  var twins = Twins(seed, size % 48, timing: 0.4), rng = random.new(~seed)
+  twins.altered.age(edit rng)
+  for _ in 0..60 {
+    if rng.chance(0.3) {
+      twins.expect_same((edit fleet, edit dice) => fleet.hold(0, edit dice))
+    }
+
+    if rng.chance(0.3) {
+      twins.usual.release(0)
+      twins.altered.release(0)
+    }
+
+    twins.altered.scribble(edit rng)
+    twins.expect_same((edit fleet, edit dice) => fleet.tick(edit dice))
   }
 }
 
@@ -118,30 +154,4 @@ test "a reset drops just that robot's timers, and isn't a tick" {
   })
 
   expect statuses == ["running running", "running running", "running failed", "failed running"]
-}
-
-test "a robot carries on alike whatever the clock and the scratch space hold" (
-  seed: u64,
-  size: u8,
-) {
-  var grower = Grower(seed), rng = random.new(~seed)
-  grower.timing = 0.4
-  var fleet = Fleet.new(compile(build(grower.grow(size % 48))), 1)
-  var aged = copy fleet
-  aged.fleet_time = (u64.max_value() >> (8 * rng.below(8))) - u64(rng.below(30))
-  var dice = Dice { rng: random.new(seed) }, same_dice = Dice { rng: random.new(seed) }
-  for _ in 0..60 {
-    if rng.chance(0.3) {
-      expect aged.hold(0, edit same_dice) == fleet.hold(0, edit dice)
-    }
-
-    if rng.chance(0.3) {
-      aged.release(0)
-      fleet.release(0)
-    }
-
-    aged.scribble(edit rng)
-    expect aged.tick(edit same_dice) == fleet.tick(edit dice)
-    expect aged.status(0) == fleet.status(0) and same_dice.questions == dice.questions
-  }
 }
