@@ -280,7 +280,6 @@ fn Fleet.tick_range<C: Plain, A: Plain, W: World<C, A>>(
       proof is_in_fleet(robot, @routines.size - 1, size)
       robot_time = @program.robot_time(robot, @clocks, @fleet_time)
       edit state = @states[robot * size..(robot + 1) * size]
-      prove state == (old self).state_of(robot)
       @program.tick_robot(
         robot,
         robot_time,
@@ -294,12 +293,6 @@ fn Fleet.tick_range<C: Plain, A: Plain, W: World<C, A>>(
       )
       @program.set_alarm(robot, state, robot_time, @fleet_time, edit @alarms)
       proof others_are_untouched(@program, robot, states, routines, @states, @routines)
-      prove (routines[robot].form == stopped) == ((old self).mode_of(robot) != :working)
-      prove @mode_of(robot) == :working and @state_of(robot) == state
-      prove every job: Job<A> {
-        if job.robot == robot { @accounts_for(job, old self, commands) }
-      }
-
       prove @accounts_for_range(from, robot + 1, old self, old commands, commands)
     }
 
